@@ -1,0 +1,29 @@
+# Notes
+
+## Open questions about the spec
+SPEC.md is a short brief, so these were decided here. The owner should confirm them.
+
+1. **What is a shift with no clock-out paid?** Paying nothing would treat it as an absence in all
+   but name. So every contract must say how long a day it's made up to. The estimated minutes are
+   paid and count toward overtime like any others, and the payslip flags them for the office.
+2. **Which category wins when several cover a minute?** The best paid one. Night is not a base
+   category: its premium is a share of the ordinary rate, added on top and never compounded.
+3. **Whose day is a shift that passes midnight?** For overtime, attendance and the month it's paid
+   in, the day it began. The rest day and the night window go by the clock instead, so starting a
+   shift at 23:59 doesn't avoid the rest-day rate.
+4. **What is the cap a share of?** The month's gross pay, allowances included.
+5. **What happens to a deduction that doesn't fit?** The part that fits is taken, in the order
+   asked. The rest is shown and not taken. Carrying it to another month is up to the Go service.
+6. **Not in the brief, so not built:** monthly salaries, paid leave, public-holiday rates, shorter
+   Ramadan hours, and a change of contract within a month. A clock-out with no clock-in can't be
+   entered: the office has to supply the clock-in.
+
+## Rules that must always hold
+1. Every minute I worked is paid, under exactly one base category. Daily and weekly overtime never
+   count the same minute twice.
+2. I'm never paid the ordinary rate beyond the day's or the week's limit, or on my rest day.
+3. My deductions never add up to more than the cap.
+4. Nothing is taken from me under a category that my contract forbids or doesn't allow.
+5. If my clock-out is missing, the payslip says so, and I'm not marked absent for that day.
+6. I can check my payslip: each amount follows from the numbers and the clause on its line, and
+   the lines add up to the totals.
