@@ -1,0 +1,174 @@
+// Compiles a contract's text, which has one numbered clause on each line. README.md lists them.
+
+import ./clock { MinuteOfDay, Weekday }
+import ./terms {
+  Clause, Currency, DailyOvertime, DayLength, Decimals, Estimate, HourlyPay, Money, Night, Percent,
+  Percentage, Rate, RestDays, Terms, WeeklyOvertime,
+}
+
+pub table Mistake | explanation: Str {
+  no_reference    | "a clause begins with its number, a colon and a space"
+  unknown_rule    | "this isn't one of the rules that a contract can have"
+  repeated_rule   | "an earlier clause already settles this"
+  bad_currency    | "a currency has three capital letters, and 0 to 4 decimals"
+  bad_amount      | "an amount is a number above 0, with no more decimals than its currency"
+  bad_percent     | "a percentage is written like 125% or 112.5%"
+  below_ordinary  | "overtime and rest days can't pay less than 100%"
+  bad_length      | "a length of time is written like 8:00, and has to fit in its day or week"
+  bad_night       | "the night runs between two different times of day, written like 22:00"
+  bad_weekday     | "a day of the week is written like friday"
+  no_currency     | "no clause names the currency, above the first amount"
+  no_hourly_pay   | "no clause gives the hourly pay"
+  no_estimate     | "no clause says what a missing clock-out is paid"
+}
+
+// Why a contract was refused. Lines count from 1, and there's none if a whole clause is missing.
+pub data BadContract { line: Int?, mistake: Mistake }
+
+BadContract is Shown {
+  fn text(self) -> Text {
+    line = @line else return @mistake.explanation
+    "line {line}: {@mistake.explanation}"
+  }
+}
+
+// The rules that have been read so far.
+type Draft {
+  currency: Currency? = none,
+  hourly: HourlyPay? = none,
+  estimate: Estimate? = none,
+  daily: DailyOvertime? = none,
+  weekly: WeeklyOvertime? = none,
+  rest: RestDays? = none,
+  night: Night? = none,
+}
+
+pub fn compile(source: Str) -> Terms {
+  var draft = Draft {}
+
+  // Windows editors put a byte-order mark at the start of a file.
+  for index, line in source.trim_prefix("\u{feff}").lines() {
+    if line.is_blank() or line.trim().starts_with("#") { continue }
+    draft.add(read_clause(line)) catch mistake { fail BadContract { line: index + 1, mistake } }
+  }
+
+  draft.finish() catch mistake { fail BadContract { line: none, mistake } }
+}
+
+fn read_clause(line: Str) -> Clause {
+  (reference, rest) = line.cut_text(": ")
+  text = rest else fail Mistake.no_reference
+  if reference.is_blank() { fail Mistake.no_reference }
+  Clause { reference: reference.trim(), text: text.trim() }
+}
+
+fn Draft.add(edit self, clause: Clause) {
+  match clause.text.words().list() {
+    ["wages", "are", "in", code, "with", decimals, "decimals"] =>
+      settle(edit @currency, read_currency(code, decimals))
+
+    ["pay", amount, "an", "hour"] =>
+      settle(edit @hourly, HourlyPay { amount: @read_amount(amount), clause })
+
+    ["overtime", "after", limit, "a", "day", "pays", percent] => settle(edit @daily, DailyOvertime {
+      after_minutes: read_limit(limit, days: 1),
+      rate: read_base_rate(percent, clause),
+    })
+
+    ["overtime", "after", limit, "a", "week", "from", weekday, "pays", percent] => settle(
+      edit @weekly,
+      WeeklyOvertime {
+        after_minutes: read_limit(limit, days: 7),
+        first_day: read_weekday(weekday),
+        rate: read_base_rate(percent, clause),
+      },
+    )
+
+    ["rest", "day", weekdays, "pays", percent] => settle(edit @rest, RestDays {
+      weekdays: weekdays.split('+').map(read_weekday),
+      rate: read_base_rate(percent, clause),
+    })
+
+    ["night", "from", from, "to", until, "adds", percent] =>
+      settle(edit @night, read_night(from, until, Rate { percent: read_percent(percent), clause }))
+
+    ["a", "missing", "clock-out", "makes", "the", "day", "up", "to", length] => {
+      day_minutes = DayLength.of(read_limit(length, days: 1)) else fail Mistake.bad_length
+      settle(edit @estimate, Estimate { day_minutes, clause })
+    }
+
+    else => fail Mistake.unknown_rule
+  }
+}
+
+fn Draft.finish(self) -> Terms {
+  Terms {
+    currency: @currency else fail Mistake.no_currency,
+    hourly: @hourly else fail Mistake.no_hourly_pay,
+    estimate: @estimate else fail Mistake.no_estimate,
+    daily: @daily,
+    weekly: @weekly,
+    rest: @rest,
+    night: @night,
+  }
+}
+
+// With two clauses on one subject, a payslip could follow either, so the second is refused.
+fn settle<Rule: Owned>(edit slot: Rule?, take rule: Rule) {
+  if slot is not none { fail Mistake.repeated_rule }
+  slot = rule
+}
+
+fn read_currency(code: Str, decimals: Str) -> Currency {
+  if code.size != 3 or not code.bytes.all(c => c is 'A'..='Z') { fail Mistake.bad_currency }
+  places = decimals.to_u64() else fail Mistake.bad_currency
+  Currency { code, decimals: Decimals.of(places) else fail Mistake.bad_currency }
+}
+
+fn Draft.read_amount(self, text: Str) -> Money {
+  currency = @currency else fail Mistake.no_currency
+  amount = read_number(text, currency.decimals) else fail Mistake.bad_amount
+  if amount == 0 { fail Mistake.bad_amount }
+  amount
+}
+
+// Reads digits with an optional point, as a count of the last of `places` decimal places.
+fn read_number(text: Str, places: Decimals) -> Money? {
+  (whole, after_point) = text.cut('.')
+  fraction = after_point else ""
+  if whole.is_empty() or fraction.size > places { return none }
+  Money.of(try "{whole}{fraction.pad_end(places, '0')}".to_u64())
+}
+
+fn read_percent(text: Str) -> Percent {
+  number = text.strip_suffix("%") else fail Mistake.bad_percent
+  Percentage.units(read_number(number, 2) else fail Mistake.bad_percent)
+}
+
+// "Pays 25%" is most likely a slip for 125%, and would cut the pay for the hardest hours.
+fn read_base_rate(text: Str, clause: Clause) -> Rate {
+  percent = read_percent(text)
+  if percent < 100 { fail Mistake.below_ordinary }
+  Rate { percent, clause }
+}
+
+// A limit such as 80:00 a day is a slip that would quietly turn overtime off.
+fn read_limit(text: Str, days: u8) -> Size {
+  minutes = clock.read_length(text) else fail Mistake.bad_length
+  if minutes > Int(days) * clock.minutes_per_day { fail Mistake.bad_length }
+  minutes
+}
+
+fn read_weekday(text: Str) -> Weekday { Weekday.from_name(text) else fail Mistake.bad_weekday }
+
+fn read_night(from_text: Str, until_text: Str, rate: Rate) -> Night {
+  from = clock.read_time_of_day(from_text) else fail Mistake.bad_night
+  until = if until_text == "24:00" {
+    0
+  } else {
+    clock.read_time_of_day(until_text) else fail Mistake.bad_night
+  }
+
+  if from == until { fail Mistake.bad_night }
+  Night { from, until, rate }
+}

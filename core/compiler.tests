@@ -1,0 +1,97 @@
+const least = """
+    1: wages are in AED with 2 decimals
+    2: pay 12.5 an hour
+    3: a missing clock-out makes the day up to 8:00
+    """
+
+fn with_clause(rule: Str) -> Terms { compile("{least}\n4: {rule}") }
+
+test "a contract needs only a currency, hourly pay and a rule for missing clock-outs" {
+  compiled = compile(least)
+  expect compiled.currency == Currency { code: "AED", decimals: 2 }
+  expect compiled.hourly.amount == 1250
+  expect compiled.hourly.clause == Clause { reference: "2", text: "pay 12.5 an hour" }
+  expect compiled.estimate.day_minutes == 480
+  expect compiled.daily is none and compiled.weekly is none
+  expect compiled.rest is none and compiled.night is none
+}
+
+test "each rule about time is compiled with its clause" {
+  compiled = compile("""
+      {least}
+      # Comments and blank lines are skipped.
+
+      Art. 4(a): overtime after 7:30 a day pays 112.5%
+      4b: overtime after 48:00 a week from saturday pays 125%
+      5: rest day friday+saturday pays 150%
+      6: night from 22:00 to 04:00 adds 25%
+      """)
+
+  expect compiled.daily is some(daily)
+    and daily.after_minutes == 450
+    and daily.rate.percent == 112.5
+    and daily.rate.clause.reference == "Art. 4(a)"
+  expect compiled.weekly is some(weekly)
+    and weekly.after_minutes == 2880
+    and weekly.first_day == :saturday
+    and weekly.rate.percent == 125
+  expect compiled.rest is some(rest)
+    and rest.weekdays == [:friday, :saturday]
+    and rest.rate.percent == 150
+  expect compiled.night is some(night)
+    and night.from == 1320
+    and night.until == 240
+    and night.rate.percent == 25
+}
+
+expect with_clause("night from 20:00 to 24:00 adds 5%").night?.until == 0
+expect compile("\u{feff}" + least.replace("\n", "\r\n")) == compile(least)
+expect compile(least.replace("AED with 2", "KWD with 3")).hourly.amount == 12_500
+
+test "a bad clause is refused, with its line" {
+  (rule, mistake) = each(
+    ("pay well", Mistake.unknown_rule),
+    ("pay 13.00 an hour", Mistake.repeated_rule),
+    ("wages are in aed with 2 decimals", Mistake.bad_currency),
+    ("wages are in AED with 5 decimals", Mistake.bad_currency),
+    ("overtime after 8:00 a day pays 125", Mistake.bad_percent),
+    ("overtime after 8:00 a day pays -125%", Mistake.bad_percent),
+    ("overtime after 8:00 a day pays 99.99%", Mistake.below_ordinary),
+    ("overtime after 24:01 a day pays 125%", Mistake.bad_length),
+    ("overtime after 168:01 a week from monday pays 125%", Mistake.bad_length),
+    ("a missing clock-out makes the day up to 0:00", Mistake.bad_length),
+    ("rest day someday pays 150%", Mistake.bad_weekday),
+    ("rest day friday pays 50%", Mistake.below_ordinary),
+    ("night from 22:00 to 22:00 adds 25%", Mistake.bad_night),
+    ("night from 22:00 to 25:00 adds 25%", Mistake.bad_night),
+  )
+
+  expect with_clause(rule) fails BadContract { line: 4, mistake }
+}
+
+test "an amount is never rounded or guessed" {
+  amount = each("0", "0.00", "12.505", "-1", "+1", "1,200", "1e3", ".5", "92233720368547758.08")
+  expect compile(least.replace("12.5", amount)) fails BadContract { line: 2, mistake: :bad_amount }
+}
+
+test "a clause needs a number" {
+  line = each("rest day friday pays 150%", ": rest day friday pays 150%")
+  expect compile(line) fails BadContract { line: 1, mistake: :no_reference }
+}
+
+test "a contract that leaves out a needed rule is refused" {
+  expect compile("") fails BadContract { line: none, mistake: :no_currency }
+  expect compile(least.replace("1: ", "# ")) fails BadContract { line: 2, mistake: :no_currency }
+  expect compile(least.replace("2: ", "# ")) fails BadContract {
+    line: none,
+    mistake: :no_hourly_pay,
+  }
+
+  expect compile(least.replace("3: ", "# ")) fails BadContract { line: none, mistake: :no_estimate }
+}
+
+test "any text in a number's place is compiled or refused, without a panic" (word: Text) {
+  for rule in ["overtime after {word} a day pays 125%", "night from 1:00 to 2:00 adds {word}%"] {
+    _ = with_clause(rule) catch BadContract(_) { continue }
+  }
+}

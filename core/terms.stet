@@ -1,0 +1,42 @@
+// A contract's pay rules, once they're compiled. Each rule keeps the clause that it came from.
+
+import ./clock { MinuteOfDay, Weekday }
+
+// An amount in the currency's smallest unit, such as fils.
+pub type Money = Int where it >= 0
+
+// A percentage with two decimal places.
+pub type Percentage = Decimal(2)
+pub type Percent = Percentage where it >= 0
+
+// No currency in ISO 4217 has more than four decimal places.
+pub type Decimals = Int where 0 <= it <= 4
+pub data Currency { code: Text, decimals: Decimals }
+
+// One rule of a contract, with its number and its own words.
+pub data Clause { reference: Text, text: Text }
+
+// A percentage of the hourly pay, and the clause that grants it.
+pub data Rate { percent: Percent, clause: Clause }
+
+pub data HourlyPay { amount: Money, clause: Clause }
+pub data DailyOvertime { after_minutes: Size, rate: Rate }
+pub data WeeklyOvertime { after_minutes: Size, first_day: Weekday, rate: Rate }
+pub data RestDays { weekdays: List<Weekday>, rate: Rate }
+
+// The window runs through midnight if `until` is before `from`.
+pub data Night { from: MinuteOfDay, until: MinuteOfDay, rate: Rate } where from != until
+
+// The length that a day is made up to while a clock-out is missing.
+pub type DayLength = Int where 1 <= it <= clock.minutes_per_day
+pub data Estimate { day_minutes: DayLength, clause: Clause }
+
+pub data Terms {
+  currency: Currency,
+  hourly: HourlyPay,
+  estimate: Estimate,
+  daily: DailyOvertime?,
+  weekly: WeeklyOvertime?,
+  rest: RestDays?,
+  night: Night?,
+}
