@@ -1,5 +1,19 @@
 import ./clock { ClockTime }
+import ./compiler
 import ./shifts { Shift }
+import ./terms { Terms }
+
+pub const contract_text = """
+    1: wages are in AED with 2 decimals
+    2: pay 12.00 an hour
+    3: a missing clock-out makes the day up to 8:00
+    4.1: overtime after 8:00 a day pays 125%
+    4.2: overtime after 40:00 a week from saturday pays 125%
+    5.1: rest day friday pays 150%
+    5.2: night from 22:00 to 04:00 adds 25%
+    """
+
+pub fn usual_terms() -> Terms { compiler.compile(contract_text) }
 
 // Reads a time such as "2027-01-04 06:00", or "04 06:00" for one in January 2027. The 1st of that
 // month is a Friday.
@@ -12,3 +26,8 @@ pub fn shift(clock_in: Str, clock_out: Str) -> Shift {
 }
 
 pub fn open_shift(clock_in: Str) -> Shift { Shift { clock_in: at(clock_in), clock_out: none } }
+
+// Returns the same hours on each of some days of January 2027.
+pub fn daily_shifts(days: [Int], clock_in: Str, clock_out: Str) -> List<Shift> {
+  days.map(day => shift("{day.zero_pad(2)} {clock_in}", "{day.zero_pad(2)} {clock_out}"))
+}

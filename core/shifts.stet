@@ -1,5 +1,6 @@
 // Puts clocked shifts in order, and estimates the end of any that has no clock-out.
 
+import time { DayNumber }
 import ./clock { ClockTime, Minute, day_of }
 import ./terms { DayLength }
 
@@ -22,7 +23,7 @@ BadShift is Shown {
 pub data Span { start: Minute, end: Minute, is_estimated: Bool } where start <= end
 
 // A shift belongs to the day on which it began, even if it runs past midnight.
-pub fn Span.day(self) -> Int { day_of(@start) }
+pub fn Span.day(self) -> DayNumber { day_of(@start) }
 
 // Returns a span for each shift, earliest first.
 pub fn resolve(shifts: [Shift], day_minutes: DayLength) -> List<Span> {

@@ -1,0 +1,142 @@
+// Divides shifts into stretches, each of which is paid in one way.
+
+import time { Date }
+import ./clock { ClockTime, Minute, MinuteOfDay, day_of, minutes_per_day }
+import ./shifts { Span }
+import ./terms { Percent, Rate, Terms }
+
+// The base category of a minute. Each worked minute has exactly one.
+pub type Category = ordinary | daily_overtime | weekly_overtime | rest_day
+
+// Unbroken work under one label, from `start` up to but not including `end`.
+pub data Stretch {
+  // The day on which its shift began.
+  workday: Date,
+  start: ClockTime,
+  end: ClockTime,
+  minutes: Size,
+  category: Category,
+  // The night premium is paid on top of the base category.
+  is_night: Bool,
+  // Its shift has no clock-out, so the contract's estimate stands in for the clock.
+  is_estimated: Bool,
+}
+
+// Returns none if the contract has no such category.
+pub fn base_rate(terms: Terms, category: Category) -> Rate? {
+  match category {
+    :ordinary => Rate { percent: 100, clause: terms.hourly.clause }
+    :daily_overtime => terms.daily?.rate
+    :weekly_overtime => terms.weekly?.rate
+    :rest_day => terms.rest?.rate
+  }
+}
+
+// Returns the first day of the week that `day` is in. Without weekly overtime, no day affects
+// another, so each stands alone.
+pub fn week_start(terms: Terms, day: time.DayNumber) -> Int {
+  weekly = terms.weekly else return day
+  day - clock.days_since(weekly.first_day, day)
+}
+
+pub fn is_rest_day(terms: Terms, day: time.DayNumber) -> Bool {
+  terms.rest is some(rest) and rest.weekdays.any(weekday => clock.falls_on(day, weekday))
+}
+
+fn is_night(terms: Terms, minute: MinuteOfDay) -> Bool {
+  night = terms.night else return false
+  if night.from < night.until { return night.from <= minute < night.until }
+  minute >= night.from or minute < night.until
+}
+
+// What has been counted toward the limits. A day counts every minute, but a week counts only
+// ordinary ones, so a minute of overtime doesn't also bring weekly overtime closer.
+type Counts { worked_in_day: Int, ordinary_in_week: Int }
+
+// Of the clauses that cover a minute, the best paid wins. On a tie, the rest day comes before daily
+// overtime, and that before weekly.
+fn best_category(terms: Terms, is_rest: Bool, counts: Counts) -> Category {
+  var best = Category.ordinary, percent: Percent = 0
+  if terms.weekly is some(weekly) and counts.ordinary_in_week >= weekly.after_minutes {
+    (best, percent) = (:weekly_overtime, weekly.rate.percent)
+  }
+
+  if terms.daily is some(daily)
+      and counts.worked_in_day >= daily.after_minutes
+      and daily.rate.percent >= percent {
+    (best, percent) = (:daily_overtime, daily.rate.percent)
+  }
+
+  if is_rest and terms.rest is some(rest) and rest.rate.percent >= percent { best = :rest_day }
+  best
+}
+
+// Returns the minutes until midnight or an edge of the night window, whichever is first.
+fn until_clock_boundary(terms: Terms, minute: MinuteOfDay) -> Int {
+  var next = minutes_per_day
+  if terms.night is some(night) {
+    if night.from > minute { next = night.from }
+    if night.until > minute { next = min(next, night.until) }
+  }
+
+  next - minute
+}
+
+// Returns how many of the next `minutes` can be worked before a limit is crossed.
+fn before_limit(terms: Terms, counts: Counts, category: Category, minutes: Int) -> Int {
+  var room = minutes
+  if terms.daily is some(daily) and counts.worked_in_day < daily.after_minutes {
+    room = min(room, daily.after_minutes - counts.worked_in_day)
+  }
+
+  if category == :ordinary and terms.weekly is some(weekly) {
+    room = min(room, weekly.after_minutes - counts.ordinary_in_week)
+  }
+
+  room
+}
+
+// Returns the stretch of `span` that begins at `start`.
+fn next_stretch(terms: Terms, span: Span, start: Minute, counts: Counts) -> Stretch {
+  time_of_day = start.floor_mod(minutes_per_day)
+  category = best_category(terms, is_rest_day(terms, day_of(start)), counts)
+  on_the_clock = min(span.end - start, until_clock_boundary(terms, time_of_day))
+  minutes = before_limit(terms, counts, category, on_the_clock)
+
+  Stretch {
+    workday: Date.from_day_number(span.day()),
+    start: ClockTime.from_number(start),
+    end: ClockTime.from_number(start + minutes),
+    minutes,
+    category,
+    is_night: is_night(terms, time_of_day),
+    is_estimated: span.is_estimated,
+  }
+}
+
+// Labels every minute of the spans, which have to be in order.
+pub fn label(terms: Terms, spans: [Span]) -> List<Stretch> {
+  var stretches = List<Stretch>()
+  var worked_by_day = Map<Int, Int>(), ordinary_by_week = Map<Int, Int>()
+  for span in spans {
+    (day, week) = (span.day(), week_start(terms, span.day()))
+    var start = span.start
+    while start < span.end {
+      counts = Counts {
+        worked_in_day: worked_by_day.get(day) else 0,
+        ordinary_in_week: ordinary_by_week.get(week) else 0,
+      }
+
+      stretch = next_stretch(terms, span, start, counts)
+      worked_by_day[day] = counts.worked_in_day + stretch.minutes
+      if stretch.category == :ordinary {
+        ordinary_by_week[week] = counts.ordinary_in_week + stretch.minutes
+      }
+
+      start += stretch.minutes
+      stretches.push(stretch)
+    }
+  }
+
+  stretches
+}
