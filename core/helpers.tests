@@ -1,6 +1,8 @@
+import time { YearMonth }
 import ./clock { ClockTime }
 import ./compiler
 import ./shifts { Shift }
+import ./payslips { Timesheet }
 import ./terms { Terms }
 
 pub const contract_text = """
@@ -30,4 +32,12 @@ pub fn open_shift(clock_in: Str) -> Shift { Shift { clock_in: at(clock_in), cloc
 // Returns the same hours on each of some days of January 2027.
 pub fn daily_shifts(days: [Int], clock_in: Str, clock_out: Str) -> List<Shift> {
   days.map(day => shift("{day.zero_pad(2)} {clock_in}", "{day.zero_pad(2)} {clock_out}"))
+}
+
+pub fn january(worked: [Shift]) -> Timesheet {
+  Timesheet {
+    month: YearMonth { year: 2027, month: 1 },
+    complete_from: at("2026-12-26 00:00").date,
+    shifts: worked,
+  }
 }

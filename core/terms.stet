@@ -9,6 +9,9 @@ pub type Money = Int where it >= 0
 pub type Percentage = Decimal(2)
 pub type Percent = Percentage where it >= 0
 
+// 100%, in the `units` of a Percent.
+pub const whole_in_units = 10_000
+
 // No currency in ISO 4217 has more than four decimal places.
 pub type Decimals = Int where 0 <= it <= 4
 pub data Currency { code: Text, decimals: Decimals }

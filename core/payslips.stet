@@ -1,0 +1,81 @@
+// Puts one worker's payslip for one month together.
+
+import time { Date, YearMonth }
+import ./clock { ClockTime }
+import ./earnings { Earning }
+import ./shifts { Shift, Span }
+import ./stretches { Stretch }
+import ./terms { Clause, Currency, Money, Terms }
+
+// What the wage office knows of one worker's month.
+pub data Timesheet {
+  month: YearMonth,
+  // The caller's word that no shift from this date on was left out. The month's first week may
+  // begin in the month before, and weekly overtime depends on those days too.
+  complete_from: Date,
+  // In any order. A shift is paid in the month in which it began.
+  shifts: List<Shift>,
+}
+
+// The timesheet doesn't go back to the start of the month's first week.
+pub data StartsTooLate { needed_from: Date }
+
+StartsTooLate is Shown {
+  fn text(self) -> Text { "the timesheet has to be complete from {@needed_from}" }
+}
+
+// Something that the office should settle with the worker, since it may change the pay.
+pub type Flag =
+  | missing_clock_out(clock_in: ClockTime, estimated_minutes: Size, clause: Clause)
+  // It's paid as clocked, but a clock-out and the next clock-in may both be missing.
+  | longer_than_a_day(clock_in: ClockTime, minutes: Size)
+
+pub data Payslip {
+  month: YearMonth,
+  currency: Currency,
+  // Every minute of the shifts that began in the month, earliest first.
+  stretches: List<Stretch>,
+  // The clock-ins of the timesheet's other shifts, which this payslip doesn't pay.
+  other_months: List<ClockTime>,
+  flags: List<Flag>,
+  earnings: List<Earning>,
+  gross: Money,
+}
+
+// Returns the first day whose shifts can affect the month's pay.
+pub fn needed_from(terms: Terms, month: YearMonth) -> Date {
+  week_start = stretches.week_start(terms, month.first_day().day_number())
+  Date.from_day_number(max(week_start, clock.first_day))
+}
+
+pub fn make(terms: Terms, sheet: Timesheet) -> Payslip {
+  since = needed_from(terms, sheet.month)
+  if sheet.complete_from > since { fail StartsTooLate { needed_from: since } }
+
+  (first, last) = (sheet.month.first_day().day_number(), sheet.month.last_day().day_number())
+  spans = shifts.resolve(sheet.shifts, terms.estimate.day_minutes)
+  counted = spans.filter(span => since.day_number() <= span.day() <= last)
+  worked = stretches.label(terms, counted).filter(stretch => stretch.workday.day_number() >= first)
+  lines = earnings.for_time(terms, worked)
+
+  Payslip {
+    month: sheet.month,
+    currency: terms.currency,
+    stretches: worked,
+    other_months: spans.filter(span => not first <= span.day() <= last).map(clock_in_of),
+    flags: counted.filter_map(span => flag_for(terms, span)),
+    earnings: lines,
+    gross: earnings.total(lines),
+  }
+}
+
+fn clock_in_of(span: Span) -> ClockTime { ClockTime.from_number(span.start) }
+
+fn flag_for(terms: Terms, span: Span) -> Flag? {
+  (clock_in, minutes) = (clock_in_of(span), span.end - span.start)
+  if span.is_estimated {
+    return :missing_clock_out(clock_in, minutes, terms.estimate.clause)
+  }
+
+  if minutes > clock.minutes_per_day { :longer_than_a_day(clock_in, minutes) } else { none }
+}

@@ -1,0 +1,86 @@
+import ./core/helpers { at, contract_text, daily_shifts, january, open_shift, shift }
+import ./core/shifts { Shift }
+
+fn pay(worked: [Shift]) -> Payslip { compile(contract_text).payslip(january(worked)) }
+
+// Returns each line's clause and amount.
+fn amounts(slip: Payslip) -> List<(Text, Int)> {
+  slip.earnings.map(line => (line.clause.reference, Int(line.amount)))
+}
+
+test "each line has its clause, and they add up to the gross" {
+  slip = pay(
+    daily_shifts([2, 3, 4, 5, 6], "06:00", "15:00")
+      + [shift("07 20:00", "07 23:00"), shift("08 06:00", "08 10:00")]
+  )
+
+  // That's 40 hours at 12.00, 5 and 3 at 15.00, 4 at 18.00, and 3.00 for one hour of night.
+  expect amounts(slip) == [("2", 48_000), ("4.1", 7500), ("4.2", 4500), ("5.1", 7200), ("5.2", 300)]
+  expect slip.gross == 67_500
+  expect slip.flags == [] and slip.other_months == []
+}
+
+expect pay([]).earnings == []
+
+test "a line is rounded once, with a half going to the worker" {
+  contract = compile(contract_text.replace("12.00", "0.10"))
+  expect contract.payslip(january(daily_shifts([4, 5], "06:00", "06:01"))).gross == 0
+  expect contract.payslip(january(daily_shifts([4, 5, 6], "06:00", "06:01"))).gross == 1
+}
+
+test "last month's days count toward the first week, and aren't paid again" {
+  december = [26, 27, 28, 29, 30].map(day => shift("2026-12-{day} 06:00", "2026-12-{day} 14:00"))
+  contract = compile(contract_text.replace("day friday", "day thursday"))
+  slip = contract.payslip(january(december + [shift("01 06:00", "01 14:00")]))
+  expect amounts(slip) == [("4.2", 12_000)]
+  expect slip.other_months == december.map(worked => worked.clock_in)
+}
+
+test "a shift across the end of a month is paid whole in the month it began" {
+  slip = pay([shift("2026-12-31 20:00", "01 04:00"), shift("31 20:00", "2027-02-01 04:00")])
+  expect slip.stretches[0].start == at("31 20:00")
+  expect amounts(slip) == [("2", 9600), ("5.2", 1800)]
+}
+
+test "a timesheet that misses part of the first week is refused" {
+  sheet = Timesheet { ..january([]), complete_from: at("2026-12-27 00:00").date }
+  saturday = at("2026-12-26 00:00").date
+  expect compile(contract_text).payslip(sheet) fails StartsTooLate { needed_from: saturday }
+
+  without_weeks = compile(contract_text.replace("4.2: ", "# "))
+  expect "{without_weeks.needed_from(sheet.month)}" == "2027-01-01"
+}
+
+expect "{compile(contract_text).needed_from(YearMonth { year: 0, month: 1 })}" == "0000-01-01"
+
+test "a missing clock-out is flagged, and paid by the contract's estimate" {
+  slip = pay([open_shift("04 06:00")])
+  expect slip.flags is [:missing_clock_out(clock_in, 480, clause)]
+    and clock_in == at("04 06:00")
+    and clause.reference == "3"
+  expect slip.gross == 9600
+}
+
+test "a missing clock-out is flagged even if nothing is added for it" {
+  slip = pay([shift("04 06:00", "04 14:00"), open_shift("04 15:00")])
+  expect slip.flags is [:missing_clock_out(_, 0, _)]
+}
+
+test "a shift of more than a day is paid and flagged" {
+  expect pay([shift("04 06:00", "05 06:00")]).flags == []
+  slip = pay([shift("04 06:00", "05 06:01")])
+  expect slip.flags == [:longer_than_a_day(at("04 06:00"), 1441)]
+  expect slip.stretches.sum(stretch => stretch.minutes) == 1441
+}
+
+test "pay that's too large is refused, and doesn't wrap" {
+  // In turn, these overflow a line's amount, its percentage and the sum of the lines.
+  (usual, huge) = each(
+    ("12.00", "90000000000000000"),
+    ("a day pays 125%", "a day pays 90000000000000000%"),
+    ("12.00", "11000000000000000"),
+  )
+
+  contract = compile(contract_text.replace(usual, huge))
+  expect contract.payslip(january([shift("04 06:00", "04 15:00")])) fails TooLarge {}
+}
