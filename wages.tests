@@ -84,3 +84,59 @@ test "pay that's too large is refused, and doesn't wrap" {
   contract = compile(contract_text.replace(usual, huge))
   expect contract.payslip(january([shift("04 06:00", "04 15:00")])) fails TooLarge {}
 }
+
+const allowances = """
+    6.1: allowance housing is 400.00 a month
+    6.2: allowance meals is 15.00 a day present
+    6.3: allowance attendance is 100.00 a month without absence
+    """
+
+fn pay_with_allowances(sheet: Timesheet) -> Payslip {
+  compile("{contract_text}\n{allowances}").payslip(sheet)
+}
+
+// Returns eight hours on each of the month's 26 working days, apart from the 4th.
+fn all_but_the_fourth() -> List<Shift> {
+  var days = List<Int>()
+  for day in 1..=31 {
+    if day % 7 != 1 and day != 4 { days.push(day) }
+  }
+
+  daily_shifts(days, "06:00", "14:00")
+}
+
+test "an absence loses that day's meals and the attendance allowance, but not housing" {
+  slip = pay_with_allowances(january(all_but_the_fourth()))
+  expect slip.attendance.absent == [at("04 00:00").date]
+  expect amounts(slip).last_items(3) == [("6.1", 40_000), ("6.2", 37_500), ("6.3", 0)]
+}
+
+test "an excused day is neither present nor absent" {
+  sheet = Timesheet { ..january(all_but_the_fourth()), excused: [at("04 00:00").date] }
+  expect amounts(pay_with_allowances(sheet)).last_items(2) == [("6.2", 37_500), ("6.3", 10_000)]
+}
+
+test "a day with a missing clock-out is paid like a full day, and isn't an absence" {
+  missing = pay_with_allowances(january(all_but_the_fourth() + [open_shift("04 06:00")]))
+  clocked = pay_with_allowances(january(all_but_the_fourth() + [shift("04 06:00", "04 14:00")]))
+  expect missing.attendance.absent == []
+  expect missing.earnings == clocked.earnings
+  expect amounts(missing).last_items(2) == [("6.2", 39_000), ("6.3", 10_000)]
+}
+
+test "two shifts on one day earn one day's allowance" {
+  slip =
+    pay_with_allowances(january([shift("04 06:00", "04 10:00"), shift("04 15:00", "04 19:00")]))
+  expect amounts(slip).has(("6.2", 1500))
+}
+
+test "nobody is absent on a day on which they worked" {
+  fourth = at("04 00:00").date
+  expect pay([shift("03 16:00", "04 00:00")]).attendance.absent.has(fourth)
+  expect not pay([shift("03 16:00", "04 00:01")]).attendance.absent.has(fourth)
+}
+
+test "an allowance that's too large is refused" {
+  contract = compile("{contract_text}\n6: allowance meals is 90000000000000000 a day present")
+  expect contract.payslip(january(daily_shifts([4, 5], "06:00", "07:00"))) fails TooLarge {}
+}

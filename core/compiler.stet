@@ -2,8 +2,8 @@
 
 import ./clock { MinuteOfDay, Weekday }
 import ./terms {
-  Clause, Currency, DailyOvertime, DayLength, Decimals, Estimate, HourlyPay, Money, Night, Percent,
-  Percentage, Rate, RestDays, Terms, WeeklyOvertime,
+  Allowance, Per, Clause, Currency, DailyOvertime, DayLength, Decimals, Estimate, HourlyPay, Money,
+  Night, Percent, Percentage, Rate, RestDays, Terms, WeeklyOvertime,
 }
 
 pub table Mistake | explanation: Str {
@@ -17,6 +17,7 @@ pub table Mistake | explanation: Str {
   bad_length      | "a length of time is written like 8:00, and has to fit in its day or week"
   bad_night       | "the night runs between two different times of day, written like 22:00"
   bad_weekday     | "a day of the week is written like friday"
+  bad_name        | "a name has only lower-case letters, digits and underscores"
   no_currency     | "no clause names the currency, above the first amount"
   no_hourly_pay   | "no clause gives the hourly pay"
   no_estimate     | "no clause says what a missing clock-out is paid"
@@ -41,6 +42,7 @@ type Draft {
   weekly: WeeklyOvertime? = none,
   rest: RestDays? = none,
   night: Night? = none,
+  allowances: List<Allowance> = [],
 }
 
 pub fn compile(source: Str) -> Terms {
@@ -97,8 +99,21 @@ fn Draft.add(edit self, clause: Clause) {
       settle(edit @estimate, Estimate { day_minutes, clause })
     }
 
+    ["allowance", name, "is", amount, "a", "month"] => @add_allowance(name, amount, :month, clause)
+
+    ["allowance", name, "is", amount, "a", "month", "without", "absence"] =>
+      @add_allowance(name, amount, :month_without_absence, clause)
+
+    ["allowance", name, "is", amount, "a", "day", "present"] =>
+      @add_allowance(name, amount, :day_present, clause)
+
     else => fail Mistake.unknown_rule
   }
+}
+
+fn Draft.add_allowance(edit self, name: Str, amount: Str, per: Per, clause: Clause) {
+  if @allowances.any(earlier => earlier.name == name) { fail Mistake.repeated_rule }
+  @allowances.push(Allowance { name: read_name(name), amount: @read_amount(amount), per, clause })
 }
 
 fn Draft.finish(self) -> Terms {
@@ -110,6 +125,7 @@ fn Draft.finish(self) -> Terms {
     weekly: @weekly,
     rest: @rest,
     night: @night,
+    allowances: @allowances,
   }
 }
 
@@ -157,6 +173,12 @@ fn read_limit(text: Str, days: u8) -> Size {
   minutes = clock.read_length(text) else fail Mistake.bad_length
   if minutes > Int(days) * clock.minutes_per_day { fail Mistake.bad_length }
   minutes
+}
+
+// A name is a key for the caller's translations, so each has only one spelling.
+fn read_name(text: Str) -> Text {
+  if not text.bytes.all(c => c is 'a'..='z' | '0'..='9' | '_') { fail Mistake.bad_name }
+  text
 }
 
 fn read_weekday(text: Str) -> Weekday { Weekday.from_name(text) else fail Mistake.bad_weekday }

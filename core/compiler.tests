@@ -64,9 +64,17 @@ test "a bad clause is refused, with its line" {
     ("rest day friday pays 50%", Mistake.below_ordinary),
     ("night from 22:00 to 22:00 adds 25%", Mistake.bad_night),
     ("night from 22:00 to 25:00 adds 25%", Mistake.bad_night),
+    ("allowance Housing is 400 a month", Mistake.bad_name),
+    ("allowance housing is 400 a year", Mistake.unknown_rule),
   )
 
   expect with_clause(rule) fails BadContract { line: 4, mistake }
+}
+
+test "an allowance can't be granted twice" {
+  expect with_clause(
+    "allowance food is 300 a month\n5: allowance food is 10 a day present"
+  ) fails BadContract { line: 5, mistake: :repeated_rule }
 }
 
 test "an amount is never rounded or guessed" {

@@ -1,13 +1,18 @@
-// Prices a month's stretches. Each line holds all that's needed to work its amount out again.
+// Prices a month's stretches and allowances. Each line holds all that's needed to work its amount
+// out again.
 
+import ./attendance { Attendance }
 import ./stretches { Category, Stretch }
-import ./terms { Clause, Money, Percent, Rate, Terms }
+import ./terms { Allowance, Per, Clause, Money, Percent, Rate, Terms }
 
 // Some minutes at a percentage of the hourly pay.
 pub data PaidTime { minutes: Size, hourly_pay: Money, percent: Percent }
 
 // What a line pays for.
-pub type Basis = base(category: Category, time: PaidTime) | night_premium(PaidTime)
+pub type Basis =
+  | base(category: Category, time: PaidTime)
+  | night_premium(time: PaidTime)
+  | allowance(name: Text, per: Per, times: Size, rate: Money)
 
 // One line of pay.
 pub data Earning { basis: Basis, amount: Money, clause: Clause }
@@ -53,6 +58,21 @@ fn price(time: PaidTime) -> Money {
   weighted_minutes = time.minutes.checked_mul(time.percent.units) else fail TooLarge {}
   time.hourly_pay.mul_div(weighted_minutes, 60 * terms.whole_in_units, :half_up)
     else fail TooLarge {}
+}
+
+// An allowance that wasn't earned still gets a line, so that the worker can see its clause.
+pub fn for_allowance(allowance: Allowance, days: Attendance) -> Earning {
+  times = match allowance.per {
+    :month => 1
+    :day_present => days.present.size
+    :month_without_absence => if days.absent.is_empty() { 1 } else { 0 }
+  }
+
+  Earning {
+    basis: :allowance(allowance.name, allowance.per, times, allowance.amount),
+    amount: allowance.amount.checked_mul(times) else fail TooLarge {},
+    clause: allowance.clause,
+  }
 }
 
 pub fn total(lines: [Earning]) -> Money {

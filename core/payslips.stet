@@ -1,6 +1,7 @@
 // Puts one worker's payslip for one month together.
 
 import time { Date, YearMonth }
+import ./attendance { Attendance }
 import ./clock { ClockTime }
 import ./earnings { Earning }
 import ./shifts { Shift, Span }
@@ -15,6 +16,8 @@ pub data Timesheet {
   complete_from: Date,
   // In any order. A shift is paid in the month in which it began.
   shifts: List<Shift>,
+  // Days on which no work was due, such as leave, holidays and days before the worker was hired.
+  excused: List<Date> = [],
 }
 
 // The timesheet doesn't go back to the start of the month's first week.
@@ -37,6 +40,7 @@ pub data Payslip {
   stretches: List<Stretch>,
   // The clock-ins of the timesheet's other shifts, which this payslip doesn't pay.
   other_months: List<ClockTime>,
+  attendance: Attendance,
   flags: List<Flag>,
   earnings: List<Earning>,
   gross: Money,
@@ -56,13 +60,16 @@ pub fn make(terms: Terms, sheet: Timesheet) -> Payslip {
   spans = shifts.resolve(sheet.shifts, terms.estimate.day_minutes)
   counted = spans.filter(span => since.day_number() <= span.day() <= last)
   worked = stretches.label(terms, counted).filter(stretch => stretch.workday.day_number() >= first)
-  lines = earnings.for_time(terms, worked)
+  days = attendance.in_month(terms, sheet.month, spans, sheet.excused)
+  var lines = earnings.for_time(terms, worked)
+  for allowance in terms.allowances { lines.push(earnings.for_allowance(allowance, days)) }
 
   Payslip {
     month: sheet.month,
     currency: terms.currency,
     stretches: worked,
     other_months: spans.filter(span => not first <= span.day() <= last).map(clock_in_of),
+    attendance: days,
     flags: counted.filter_map(span => flag_for(terms, span)),
     earnings: lines,
     gross: earnings.total(lines),

@@ -34,6 +34,10 @@ pub data Night { from: MinuteOfDay, until: MinuteOfDay, rate: Rate } where from 
 pub type DayLength = Int where 1 <= it <= clock.minutes_per_day
 pub data Estimate { day_minutes: DayLength, clause: Clause }
 
+// What an allowance is paid for.
+pub type Per = month | day_present | month_without_absence
+pub data Allowance { name: Text, amount: Money, per: Per, clause: Clause }
+
 pub data Terms {
   currency: Currency,
   hourly: HourlyPay,
@@ -42,4 +46,5 @@ pub data Terms {
   weekly: WeeklyOvertime?,
   rest: RestDays?,
   night: Night?,
+  allowances: List<Allowance>,
 }

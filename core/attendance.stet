@@ -1,0 +1,35 @@
+// Finds the days of a month on which a worker was present or absent.
+
+import time { Date, YearMonth }
+import ./clock { minutes_per_day }
+import ./shifts { Span }
+import ./stretches
+import ./terms { Terms }
+
+pub data Attendance {
+  // The days that have a clock-in, with or without a clock-out.
+  present: List<Date>,
+  // The days with no clock-in and no work, apart from rest days and excused days.
+  absent: List<Date>,
+}
+
+pub fn in_month(terms: Terms, month: YearMonth, spans: [Span], excused: [Date]) -> Attendance {
+  dates = month.first_day().through(month.last_day())
+  Attendance {
+    present: dates.filter(date => has_clock_in(spans, date)),
+    absent: dates.filter(date => is_absent(terms, spans, excused, date)),
+  }
+}
+
+fn has_clock_in(spans: [Span], date: Date) -> Bool {
+  spans.any(span => span.day() == date.day_number())
+}
+
+// Work left over from the night before counts. Otherwise a night worker who clocked in just after
+// midnight would be absent for the day before.
+fn is_absent(terms: Terms, spans: [Span], excused: [Date], date: Date) -> Bool {
+  day = date.day_number()
+  if stretches.is_rest_day(terms, day) or excused.has(date) { return false }
+  midnight = day * minutes_per_day
+  not has_clock_in(spans, date) and not spans.any(span => span.start < midnight < span.end)
+}
