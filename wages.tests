@@ -1,5 +1,7 @@
+import ./core/deductions { Request }
 import ./core/helpers { at, contract_text, daily_shifts, january, open_shift, shift }
 import ./core/shifts { Shift }
+import ./core/terms { Money }
 
 fn pay(worked: [Shift]) -> Payslip { compile(contract_text).payslip(january(worked)) }
 
@@ -139,4 +141,49 @@ test "nobody is absent on a day on which they worked" {
 test "an allowance that's too large is refused" {
   contract = compile("{contract_text}\n6: allowance meals is 90000000000000000 a day present")
   expect contract.payslip(january(daily_shifts([4, 5], "06:00", "07:00"))) fails TooLarge {}
+}
+
+const limits = """
+    7.1: deductions take at most 10% of gross pay
+    7.2: may deduct advance, damage
+    7.3: never deduct recruitment, visa
+    """
+
+// The gross pay is 96.00, unless the contract changes it.
+fn deduct(requests: [(Str, Money)], contract: Str = contract_text) -> Payslip {
+  asked = requests.map(((category, amount)) => Request { category, amount })
+  sheet = Timesheet { ..january([shift("04 06:00", "04 14:00")]), deductions: asked }
+  compile("{contract}\n{limits}").payslip(sheet)
+}
+
+fn rulings(slip: Payslip) -> List<Text> {
+  slip.deductions.map(line => "{line.taken} {line.ruling.name} {line.clause?.reference else "-"}")
+}
+
+test "deductions are taken in order until they reach the cap" {
+  slip = deduct([("advance", 600), ("damage", 500), ("advance", 1)])
+  expect rulings(slip) == ["600 allowed 7.2", "360 capped 7.2", "0 capped 7.2"]
+  expect slip.cap is some(cap) and cap.amount == 960 and cap.clause.reference == "7.1"
+  expect (slip.deducted, slip.net) == (960, 8640)
+}
+
+test "a refused deduction is shown, and uses none of the cap" {
+  slip = deduct([("visa", 500), ("Visa", 500), ("", 500), ("advance", 960)])
+  expect rulings(slip)
+    == ["0 forbidden 7.3", "0 not_in_contract -", "0 not_in_contract -", "960 allowed 7.2"]
+}
+
+test "the cap is rounded down" {
+  slip = deduct([("advance", Int.max_value())], contract_text.replace("12.00", "12.01"))
+  expect (slip.gross, slip.deducted) == (9608, 960)
+}
+
+test "a contract that says nothing of deductions allows none" {
+  sheet = Timesheet {
+    ..january([open_shift("04 06:00")]),
+    deductions: [Request { category: "advance", amount: 1 }],
+  }
+
+  slip = compile(contract_text).payslip(sheet)
+  expect slip.cap is none and slip.net == slip.gross
 }

@@ -2,8 +2,9 @@
 
 import ./clock { MinuteOfDay, Weekday }
 import ./terms {
-  Allowance, Per, Clause, Currency, DailyOvertime, DayLength, Decimals, Estimate, HourlyPay, Money,
-  Night, Percent, Percentage, Rate, RestDays, Terms, WeeklyOvertime,
+  Allowance, DeductionLimit, Listed, Share, Per, Clause, Currency, DailyOvertime, DayLength,
+  Decimals, Estimate, HourlyPay, Money, Night, Percent, Percentage, Rate, RestDays, Terms,
+  WeeklyOvertime,
 }
 
 pub table Mistake | explanation: Str {
@@ -14,6 +15,7 @@ pub table Mistake | explanation: Str {
   bad_amount      | "an amount is a number above 0, with no more decimals than its currency"
   bad_percent     | "a percentage is written like 125% or 112.5%"
   below_ordinary  | "overtime and rest days can't pay less than 100%"
+  above_gross     | "deductions can't take more than 100%"
   bad_length      | "a length of time is written like 8:00, and has to fit in its day or week"
   bad_night       | "the night runs between two different times of day, written like 22:00"
   bad_weekday     | "a day of the week is written like friday"
@@ -21,6 +23,7 @@ pub table Mistake | explanation: Str {
   no_currency     | "no clause names the currency, above the first amount"
   no_hourly_pay   | "no clause gives the hourly pay"
   no_estimate     | "no clause says what a missing clock-out is paid"
+  no_cap          | "deductions are allowed, but no clause caps them"
 }
 
 // Why a contract was refused. Lines count from 1, and there's none if a whole clause is missing.
@@ -43,6 +46,9 @@ type Draft {
   rest: RestDays? = none,
   night: Night? = none,
   allowances: List<Allowance> = [],
+  deduction_limit: DeductionLimit? = none,
+  allowed: List<Listed> = [],
+  forbidden: List<Listed> = [],
 }
 
 pub fn compile(source: Str) -> Terms {
@@ -65,7 +71,9 @@ fn read_clause(line: Str) -> Clause {
 }
 
 fn Draft.add(edit self, clause: Clause) {
-  match clause.text.words().list() {
+  // A list such as "friday, saturday" is matched as one word.
+  joined = clause.text.replace(", ", ",")
+  match joined.words().list() {
     ["wages", "are", "in", code, "with", decimals, "decimals"] =>
       settle(edit @currency, read_currency(code, decimals))
 
@@ -87,7 +95,7 @@ fn Draft.add(edit self, clause: Clause) {
     )
 
     ["rest", "day", weekdays, "pays", percent] => settle(edit @rest, RestDays {
-      weekdays: weekdays.split('+').map(read_weekday),
+      weekdays: weekdays.split(',').map(read_weekday),
       rate: read_base_rate(percent, clause),
     })
 
@@ -107,6 +115,19 @@ fn Draft.add(edit self, clause: Clause) {
     ["allowance", name, "is", amount, "a", "day", "present"] =>
       @add_allowance(name, amount, :day_present, clause)
 
+    ["deductions", "take", "at", "most", share, "of", "gross", "pay"] => {
+      percent = Share.of(read_percent(share)) else fail Mistake.above_gross
+      settle(edit @deduction_limit, DeductionLimit { percent, clause })
+    }
+
+    ["may", "deduct", names] => for name in names.split(',') {
+      @allowed.push(@new_listing(name, clause))
+    }
+
+    ["never", "deduct", names] => for name in names.split(',') {
+      @forbidden.push(@new_listing(name, clause))
+    }
+
     else => fail Mistake.unknown_rule
   }
 }
@@ -116,7 +137,14 @@ fn Draft.add_allowance(edit self, name: Str, amount: Str, per: Per, clause: Clau
   @allowances.push(Allowance { name: read_name(name), amount: @read_amount(amount), per, clause })
 }
 
+fn Draft.new_listing(self, name: Str, clause: Clause) -> Listed {
+  if (@allowed + @forbidden).any(earlier => earlier.category == name) { fail Mistake.repeated_rule }
+  Listed { category: read_name(name), clause }
+}
+
 fn Draft.finish(self) -> Terms {
+  if not @allowed.is_empty() and @deduction_limit is none { fail Mistake.no_cap }
+
   Terms {
     currency: @currency else fail Mistake.no_currency,
     hourly: @hourly else fail Mistake.no_hourly_pay,
@@ -126,6 +154,9 @@ fn Draft.finish(self) -> Terms {
     rest: @rest,
     night: @night,
     allowances: @allowances,
+    deduction_limit: @deduction_limit,
+    allowed: @allowed,
+    forbidden: @forbidden,
   }
 }
 
@@ -177,7 +208,10 @@ fn read_limit(text: Str, days: u8) -> Size {
 
 // A name is a key for the caller's translations, so each has only one spelling.
 fn read_name(text: Str) -> Text {
-  if not text.bytes.all(c => c is 'a'..='z' | '0'..='9' | '_') { fail Mistake.bad_name }
+  if text.is_empty() or not text.bytes.all(c => c is 'a'..='z' | '0'..='9' | '_') {
+    fail Mistake.bad_name
+  }
+
   text
 }
 

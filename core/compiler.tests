@@ -23,7 +23,7 @@ test "each rule about time is compiled with its clause" {
 
       Art. 4(a): overtime after 7:30 a day pays 112.5%
       4b: overtime after 48:00 a week from saturday pays 125%
-      5: rest day friday+saturday pays 150%
+      5: rest day friday, saturday pays 150%
       6: night from 22:00 to 04:00 adds 25%
       """)
 
@@ -64,6 +64,9 @@ test "a bad clause is refused, with its line" {
     ("rest day friday pays 50%", Mistake.below_ordinary),
     ("night from 22:00 to 22:00 adds 25%", Mistake.bad_night),
     ("night from 22:00 to 25:00 adds 25%", Mistake.bad_night),
+    ("deductions take at most 100.01% of gross pay", Mistake.above_gross),
+    ("never deduct Visa", Mistake.bad_name),
+    ("never deduct visa,", Mistake.bad_name),
     ("allowance Housing is 400 a month", Mistake.bad_name),
     ("allowance housing is 400 a year", Mistake.unknown_rule),
   )
@@ -76,6 +79,15 @@ test "an allowance can't be granted twice" {
     "allowance food is 300 a month\n5: allowance food is 10 a day present"
   ) fails BadContract { line: 5, mistake: :repeated_rule }
 }
+
+test "a category can't be both allowed and forbidden" {
+  (first, second) = each(("may", "never"), ("never", "may"))
+  expect with_clause(
+    "{first} deduct visa, fine\n5: {second} deduct damage, fine"
+  ) fails BadContract { line: 5, mistake: :repeated_rule }
+}
+
+expect with_clause("may deduct advance") fails BadContract { line: none, mistake: :no_cap }
 
 test "an amount is never rounded or guessed" {
   amount = each("0", "0.00", "12.505", "-1", "+1", "1,200", "1e3", ".5", "92233720368547758.08")

@@ -3,6 +3,7 @@
 import time { Date, YearMonth }
 import ./attendance { Attendance }
 import ./clock { ClockTime }
+import ./deductions { Cap, Deduction, Request }
 import ./earnings { Earning }
 import ./shifts { Shift, Span }
 import ./stretches { Stretch }
@@ -18,6 +19,8 @@ pub data Timesheet {
   shifts: List<Shift>,
   // Days on which no work was due, such as leave, holidays and days before the worker was hired.
   excused: List<Date> = [],
+  // The most important first, since they may not all fit under the cap.
+  deductions: List<Request> = [],
 }
 
 // The timesheet doesn't go back to the start of the month's first week.
@@ -44,6 +47,12 @@ pub data Payslip {
   flags: List<Flag>,
   earnings: List<Earning>,
   gross: Money,
+  // It's none if the contract has no cap, and then nothing is deducted.
+  cap: Cap?,
+  // One for each request, in the same order, including those that were refused.
+  deductions: List<Deduction>,
+  deducted: Money,
+  net: Money,
 }
 
 // Returns the first day whose shifts can affect the month's pay.
@@ -64,6 +73,11 @@ pub fn make(terms: Terms, sheet: Timesheet) -> Payslip {
   var lines = earnings.for_time(terms, worked)
   for allowance in terms.allowances { lines.push(earnings.for_allowance(allowance, days)) }
 
+  gross = earnings.total(lines)
+  cap = deductions.cap_for(terms, gross)
+  decided = deductions.decide(terms, sheet.deductions, cap?.amount else 0)
+  deducted = decided.sum(line => line.taken)
+
   Payslip {
     month: sheet.month,
     currency: terms.currency,
@@ -72,7 +86,11 @@ pub fn make(terms: Terms, sheet: Timesheet) -> Payslip {
     attendance: days,
     flags: counted.filter_map(span => flag_for(terms, span)),
     earnings: lines,
-    gross: earnings.total(lines),
+    gross,
+    cap,
+    deductions: decided,
+    deducted,
+    net: gross - deducted,
   }
 }
 

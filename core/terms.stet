@@ -38,6 +38,13 @@ pub data Estimate { day_minutes: DayLength, clause: Clause }
 pub type Per = month | day_present | month_without_absence
 pub data Allowance { name: Text, amount: Money, per: Per, clause: Clause }
 
+// The share of gross pay that all deductions together may take.
+pub type Share = Percentage where 0 <= it <= 100
+pub data DeductionLimit { percent: Share, clause: Clause }
+
+// A category of deduction that a clause allows or forbids.
+pub data Listed { category: Text, clause: Clause }
+
 pub data Terms {
   currency: Currency,
   hourly: HourlyPay,
@@ -47,4 +54,7 @@ pub data Terms {
   rest: RestDays?,
   night: Night?,
   allowances: List<Allowance>,
+  deduction_limit: DeductionLimit?,
+  allowed: List<Listed>,
+  forbidden: List<Listed>,
 }

@@ -1,0 +1,56 @@
+// Decides how much of each requested deduction may be taken.
+
+import ./terms { Clause, Money, Percent, Terms, whole_in_units }
+
+// A deduction that the office asks for. Its category is matched exactly.
+pub data Request { category: Text, amount: Money }
+
+pub type Ruling =
+  | allowed
+  // Its category is allowed, but only some of it, or none, fits under the cap.
+  | capped
+  | forbidden
+  // No clause allows its category.
+  | not_in_contract
+
+// One request, and what became of it. The clause is the one that allows or forbids its category.
+pub data Deduction { request: Request, taken: Money, ruling: Ruling, clause: Clause? }
+
+// The most that can be deducted this month.
+pub data Cap { percent: Percent, amount: Money, clause: Clause }
+
+// The amount is rounded down, since rounding up would pass the cap. It's none if the contract has
+// no cap, and then nothing can be deducted.
+pub fn cap_for(terms: Terms, gross: Money) -> Cap? {
+  limit = try terms.deduction_limit
+  amount = gross.mul_div(limit.percent.units, whole_in_units, :floor) else never
+  Cap { percent: limit.percent, amount, clause: limit.clause }
+}
+
+// Returns a line for each request. Earlier ones have the first call on the cap.
+pub fn decide(terms: Terms, requests: [Request], cap: Money) -> List<Deduction> {
+  var lines = List<Deduction>(), room = cap
+  for request in requests {
+    line = decide_one(terms, request, room)
+    room -= line.taken
+    lines.push(line)
+  }
+
+  lines
+}
+
+fn decide_one(terms: Terms, request: Request, room: Money) -> Deduction {
+  if terms.forbidden.first_where(listed => listed.category == request.category) is some(ban) {
+    return Deduction { request, taken: 0, ruling: :forbidden, clause: ban.clause }
+  }
+
+  permit = terms.allowed.first_where(listed => listed.category == request.category)
+    else return Deduction { request, taken: 0, ruling: :not_in_contract, clause: none }
+
+  Deduction {
+    request,
+    taken: min(request.amount, room),
+    ruling: if request.amount <= room { :allowed } else { :capped },
+    clause: permit.clause,
+  }
+}
