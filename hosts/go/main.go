@@ -1,0 +1,79 @@
+// Command payslip prints one worker's payslip. It stands in for the payroll service, which keeps
+// the worker's identity and all the wording to itself.
+package main
+
+import (
+	"bytes"
+	"encoding/json"
+	"errors"
+	"fmt"
+	"os"
+
+	"stet/wages"
+)
+
+// A record is what the office keeps for one worker's month. Only its timesheet goes to the library.
+type record struct {
+	Worker    string
+	Timesheet wages.Timesheet
+}
+
+func main() {
+	if len(os.Args) != 3 {
+		fmt.Fprintln(os.Stderr, "usage: payslip CONTRACT.txt RECORD.json")
+		os.Exit(2)
+	}
+	text, err := run(os.Args[1], os.Args[2])
+	if err == nil {
+		_, err = fmt.Print(text)
+	}
+	if err != nil {
+		fmt.Fprintln(os.Stderr, "payslip:", err)
+		os.Exit(1)
+	}
+}
+
+func run(contractPath, recordPath string) (string, error) {
+	contract, err := loadContract(contractPath)
+	if err != nil {
+		return "", fmt.Errorf("%s: %w", contractPath, err)
+	}
+	defer contract.Close()
+
+	month, err := loadRecord(recordPath)
+	if err != nil {
+		return "", fmt.Errorf("%s: %w", recordPath, err)
+	}
+	slip, err := contract.Payslip(month.Timesheet)
+	if err != nil {
+		return "", fmt.Errorf("%s: %w", recordPath, err)
+	}
+	return render(month.Worker, slip), nil
+}
+
+func loadContract(path string) (*wages.Contract, error) {
+	source, err := os.ReadFile(path)
+	if err != nil {
+		return nil, err
+	}
+	return wages.Compile(string(source))
+}
+
+func loadRecord(path string) (record, error) {
+	source, err := os.ReadFile(path)
+	if err != nil {
+		return record{}, err
+	}
+
+	// A misspelled "ClockOut" mustn't pass for a missing one.
+	decoder := json.NewDecoder(bytes.NewReader(source))
+	decoder.DisallowUnknownFields()
+	var month record
+	if err := decoder.Decode(&month); err != nil {
+		return record{}, err
+	}
+	if decoder.More() {
+		return record{}, errors.New("there's more than one record")
+	}
+	return month, nil
+}

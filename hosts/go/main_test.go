@@ -1,0 +1,173 @@
+package main
+
+import (
+	"errors"
+	"os"
+	"path/filepath"
+	"reflect"
+	"sync"
+	"testing"
+	"time"
+
+	"stet/wages"
+)
+
+func sample(t testing.TB) (*wages.Contract, wages.Timesheet) {
+	t.Helper()
+	contract, err := loadContract("sample/contract.txt")
+	must(t, err)
+	t.Cleanup(func() { contract.Close() })
+	month, err := loadRecord("sample/january.json")
+	must(t, err)
+	return contract, month.Timesheet
+}
+
+func must(t testing.TB, err error) {
+	t.Helper()
+	if err != nil {
+		t.Fatal(err)
+	}
+}
+
+// minute returns the time that's n minutes into 2027.
+func minute(n int) *wages.ClockTime {
+	at := time.Date(2027, 1, 1, 0, n, 0, 0, time.UTC)
+	date := wages.TimeDate{Year: at.Year(), Month: int(at.Month()), Day: at.Day()}
+	return &wages.ClockTime{Date: date, Hour: at.Hour(), Minute: at.Minute()}
+}
+
+func TestSamplePayslip(t *testing.T) {
+	got, err := run("sample/contract.txt", "sample/january.json")
+	must(t, err)
+	want, err := os.ReadFile("sample/payslip.txt")
+	must(t, err)
+	if got != string(want) {
+		t.Errorf("the payslip isn't sample/payslip.txt:\n%s", got)
+	}
+}
+
+func TestBadContractNamesItsLine(t *testing.T) {
+	_, err := wages.Compile("1: wages are in AED with 2 decimals\n2: pay 12.505 an hour")
+	var bad wages.BadContract
+	if !errors.As(err, &bad) || *bad.Line != 2 || bad.Mistake != wages.MistakeBadAmount {
+		t.Errorf("got %v", err)
+	}
+}
+
+func TestShiftEnteredTwiceIsRefused(t *testing.T) {
+	contract, sheet := sample(t)
+	sheet.Shifts = append(sheet.Shifts, sheet.Shifts[2])
+	_, err := contract.Payslip(sheet)
+	var overlap wages.BadShiftOverlap
+	if !errors.As(err, &overlap) || overlap.First.String() != "2027-01-02 06:00" {
+		t.Errorf("got %v", err)
+	}
+}
+
+func TestTimesheetHasToCoverTheFirstWeek(t *testing.T) {
+	contract, sheet := sample(t)
+	needed, err := contract.NeededFrom(sheet.Month)
+	must(t, err)
+	sheet.CompleteFrom = minute(0).Date
+	_, err = contract.Payslip(sheet)
+	var late wages.StartsTooLate
+	if !errors.As(err, &late) || late.NeededFrom != needed || needed.String() != "2026-12-26" {
+		t.Errorf("got %v and %v", err, needed)
+	}
+}
+
+func TestImpossibleValuesAreRejected(t *testing.T) {
+	for name, spoil := range map[string]func(*wages.Timesheet){
+		"negative deduction": func(s *wages.Timesheet) { s.Deductions[0].Amount = -1 },
+		"no clock-in":        func(s *wages.Timesheet) { s.Shifts[0].ClockIn = wages.ClockTime{} },
+		"hour 24":            func(s *wages.Timesheet) { s.Shifts[0].ClockOut.Hour = 24 },
+		"30 February":        func(s *wages.Timesheet) { s.Excused[0].Month, s.Excused[0].Day = 2, 30 },
+	} {
+		contract, sheet := sample(t)
+		spoil(&sheet)
+		if _, err := contract.Payslip(sheet); !errors.Is(err, wages.ErrInvalidArgument) {
+			t.Errorf("%s: got %v", name, err)
+		}
+	}
+}
+
+func TestBadRecordIsRefused(t *testing.T) {
+	for _, text := range []string{`{"Timesheet": {"Shifts": [{"Clock_out": ""}]}}`, `{} {}`} {
+		path := filepath.Join(t.TempDir(), "record.json")
+		must(t, os.WriteFile(path, []byte(text), 0o600))
+		if _, err := loadRecord(path); err == nil {
+			t.Errorf("%s was accepted", text)
+		}
+	}
+}
+
+func TestEveryCodeHasWording(t *testing.T) {
+	if len(categoryNames) != len(wages.CategoryCases()) || len(rulingNames) != len(wages.RulingCases()) {
+		t.Error("a category or a ruling has no name")
+	}
+
+	// This panics on a flag or a basis that it doesn't know.
+	slip := wages.Payslip{Flags: wages.FlagCases()}
+	for _, basis := range wages.BasisCases() {
+		slip.Earnings = append(slip.Earnings, wages.Earning{Basis: basis})
+	}
+	render("", slip)
+}
+
+func TestMoneyHasItsCurrencysDecimals(t *testing.T) {
+	for decimals, want := range map[int]string{0: "75", 2: "0.75", 3: "0.075"} {
+		if got := (page{currency: wages.Currency{Decimals: decimals}}).money(75); got != want {
+			t.Errorf("got %s, want %s", got, want)
+		}
+	}
+}
+
+func TestGoroutinesShareAContract(t *testing.T) {
+	contract, sheet := sample(t)
+	var group sync.WaitGroup
+	for shifts := range len(sheet.Shifts) {
+		own := sheet
+		own.Shifts = sheet.Shifts[:shifts]
+		want, err := contract.Payslip(own)
+		must(t, err)
+		group.Add(1)
+		go func() {
+			defer group.Done()
+			for range 50 {
+				if got, err := contract.Payslip(own); err != nil || !reflect.DeepEqual(got, want) {
+					t.Errorf("the payslip for %d shifts changed: %v", shifts, err)
+				}
+			}
+		}()
+	}
+	group.Wait()
+}
+
+// No month can have more shifts than this one, which has one for each minute.
+func TestFullestMonth(t *testing.T) {
+	const minutes = 31 * 24 * 60
+	contract, sheet := sample(t)
+	sheet.Shifts = nil
+	for n := minutes - 1; n >= 0; n-- {
+		sheet.Shifts = append(sheet.Shifts, wages.Shift{ClockIn: *minute(n), ClockOut: minute(n + 1)})
+	}
+	slip, err := contract.Payslip(sheet)
+	must(t, err)
+	paid := 0
+	for _, earning := range slip.Earnings {
+		if base, ok := earning.Basis.(wages.BasisBase); ok {
+			paid += base.Time.Minutes
+		}
+	}
+	if paid != minutes || len(slip.Stretches) != minutes {
+		t.Errorf("paid %d minutes in %d stretches", paid, len(slip.Stretches))
+	}
+}
+
+func BenchmarkPayslip(b *testing.B) {
+	contract, sheet := sample(b)
+	for b.Loop() {
+		_, err := contract.Payslip(sheet)
+		must(b, err)
+	}
+}

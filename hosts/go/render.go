@@ -1,0 +1,144 @@
+package main
+
+import (
+	"fmt"
+	"strings"
+	"text/tabwriter"
+
+	"stet/wages"
+)
+
+// The library returns codes and numbers, so a translation replaces only the words in this file.
+var categoryNames = map[wages.Category]string{
+	wages.CategoryOrdinary:       "ordinary",
+	wages.CategoryDailyOvertime:  "daily overtime",
+	wages.CategoryWeeklyOvertime: "weekly overtime",
+	wages.CategoryRestDay:        "rest day",
+}
+
+var rulingNames = map[wages.Ruling]string{
+	wages.RulingAllowed:       "allowed",
+	wages.RulingCapped:        "held to the cap",
+	wages.RulingForbidden:     "forbidden",
+	wages.RulingNotInContract: "not in the contract",
+}
+
+// A page is a payslip that's being written. Tabs separate its columns.
+type page struct {
+	table    *tabwriter.Writer
+	currency wages.Currency
+}
+
+func render(worker string, slip wages.Payslip) string {
+	var text strings.Builder
+	p := page{tabwriter.NewWriter(&text, 0, 0, 2, ' ', 0), slip.Currency}
+	p.line("Payslip of %s for %s, in %s", worker, slip.Month, slip.Currency.Code)
+	p.flags(slip)
+	p.earnings(slip)
+	p.deductions(slip)
+	p.line("\nNet pay: %s", p.money(slip.Net))
+	p.hours(slip)
+	p.table.Flush()
+	return text.String()
+}
+
+func (p page) flags(slip wages.Payslip) {
+	if len(slip.Flags) > 0 {
+		p.line("\nPlease settle these with the wage office")
+	}
+	for _, flag := range slip.Flags {
+		switch flag := flag.(type) {
+		case wages.FlagMissingClockOut:
+			p.line("  The shift from %s has no clock-out, and is counted as %s for now.  %s",
+				flag.ClockIn, length(flag.EstimatedMinutes), cite(flag.Clause))
+		case wages.FlagLongerThanADay:
+			p.line("  The shift from %s is clocked as %s long.", flag.ClockIn, length(flag.Minutes))
+		default:
+			panic(fmt.Sprintf("no wording for %T", flag))
+		}
+	}
+}
+
+func (p page) earnings(slip wages.Payslip) {
+	p.line("\nEarnings")
+	for _, earning := range slip.Earnings {
+		name, working := p.explain(earning.Basis)
+		p.line("  %s\t%s\t%9s\t%s", name, working, p.money(earning.Amount), cite(earning.Clause))
+	}
+	p.line("  gross pay\t\t%9s", p.money(slip.Gross))
+}
+
+// explain returns what a line pays for, and the sum that gives its amount.
+func (p page) explain(basis wages.Basis) (name, working string) {
+	timed := func(t wages.PaidTime) string {
+		return fmt.Sprintf("%s x %s x %s", length(t.Minutes), p.money(t.HourlyPay), percent(t.Percent))
+	}
+	switch basis := basis.(type) {
+	case wages.BasisBase:
+		return categoryNames[basis.Category], timed(basis.Time)
+	case wages.BasisNightPremium:
+		return "night premium", timed(basis.Time)
+	case wages.BasisAllowance:
+		return basis.Name + " allowance", fmt.Sprintf("%d x %s", basis.Times, p.money(basis.Rate))
+	}
+	panic(fmt.Sprintf("no wording for %T", basis))
+}
+
+func (p page) deductions(slip wages.Payslip) {
+	if len(slip.Deductions) == 0 {
+		return
+	}
+	p.line("\nDeductions")
+	if slip.Cap != nil {
+		p.line("  The cap is %s of %s, which is %s.  %s",
+			percent(slip.Cap.Percent), p.money(slip.Gross), p.money(slip.Cap.Amount), cite(slip.Cap.Clause))
+	}
+	for _, d := range slip.Deductions {
+		clause := "[no clause]"
+		if d.Clause != nil {
+			clause = cite(*d.Clause)
+		}
+		p.line("  %s\t%s asked, %s\t%9s\t%s",
+			d.Request.Category, p.money(d.Request.Amount), rulingNames[d.Ruling], p.money(d.Taken), clause)
+	}
+	p.line("  total\t\t%9s", p.money(slip.Deducted))
+}
+
+func (p page) hours(slip wages.Payslip) {
+	p.line("\nHours")
+	for _, s := range slip.Stretches {
+		label := categoryNames[s.Category]
+		if s.IsNight {
+			label += ", night"
+		}
+		if s.IsEstimated {
+			label += ", estimated"
+		}
+		p.line("  %s to %02d:%02d\t%5s\t%s", s.Start, s.End.Hour, s.End.Minute, length(s.Minutes), label)
+	}
+	for _, date := range slip.Attendance.Absent {
+		p.line("  Absent on %s.", date)
+	}
+	for _, clockIn := range slip.OtherMonths {
+		p.line("  The shift from %s belongs on another month's payslip.", clockIn)
+	}
+}
+
+func (p page) line(format string, values ...any) {
+	fmt.Fprintf(p.table, format+"\n", values...)
+}
+
+func (p page) money(amount wages.Int) string {
+	decimals := int(p.currency.Decimals)
+	digits := fmt.Sprintf("%0*d", decimals+1, amount)
+	if decimals == 0 {
+		return digits
+	}
+	return digits[:len(digits)-decimals] + "." + digits[len(digits)-decimals:]
+}
+
+func length(minutes wages.Int) string { return fmt.Sprintf("%d:%02d", minutes/60, minutes%60) }
+
+func percent(p wages.Percentage) string { return strings.TrimSuffix(p.String(), ".00") + "%" }
+
+func cite(clause wages.Clause) string { return fmt.Sprintf("[%s: %s]", clause.Reference, clause.Text) }
