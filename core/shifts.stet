@@ -7,13 +7,17 @@ import ./terms { DayLength }
 // One line of a time card. A worker who clocks out for a break has two shifts that day.
 pub data Shift { clock_in: ClockTime, clock_out: ClockTime? }
 
-// Clock times that contradict each other. Each shift is named by its clock-in.
-pub type BadShift = not_after_clock_in(ClockTime) | overlap(first: ClockTime, second: ClockTime)
+// Clock times that can't be true. Each shift is named by its clock-in.
+pub type BadShift =
+  | not_after_clock_in(clock_in: ClockTime)
+  | longer_than_a_month(clock_in: ClockTime)
+  | overlap(first: ClockTime, second: ClockTime)
 
 BadShift is Shown {
   fn text(self) -> Text {
     match self {
       :not_after_clock_in(at) => "the shift from {at} has a clock-out that isn't after its clock-in"
+      :longer_than_a_month(at) => "the shift from {at} is longer than a month"
       :overlap(first, second) => "the shifts from {first} and from {second} overlap"
     }
   }
@@ -41,8 +45,12 @@ fn as_clocked(shift: Shift) -> Span {
   clock_out = shift.clock_out else return Span { start, end: start, is_estimated: true }
 
   // Some clocks close a forgotten shift at its own start, which would hide a missing clock-out.
-  if clock_out.number() <= start { fail BadShift.not_after_clock_in(shift.clock_in) }
-  Span { start, end: clock_out.number(), is_estimated: false }
+  end = clock_out.number()
+  if end <= start { fail BadShift.not_after_clock_in(shift.clock_in) }
+
+  // A mistyped year would otherwise be paid as years of overtime.
+  if end - start > 31 * clock.minutes_per_day { fail BadShift.longer_than_a_month(shift.clock_in) }
+  Span { start, end, is_estimated: false }
 }
 
 fn refuse_overlaps(spans: [Span]) {

@@ -17,6 +17,13 @@ test "a clock-out has to be after its clock-in" {
   )
 }
 
+test "a shift can't be longer than the longest month" {
+  expect ends([shift("04 06:00", "2027-02-04 06:00")]).size == 1
+  expect ends([
+    shift("04 06:00", each("2027-02-04 06:01", "9999-01-04 14:00")),
+  ]) fails BadShift.longer_than_a_month(at("04 06:00"))
+}
+
 test "shifts that share a minute are refused" {
   first = shift("04 06:00", "04 14:00")
   second =
