@@ -19,9 +19,22 @@ pub data Deduction { request: Request, taken: Money, ruling: Ruling, clause: Cla
 // The most that can be deducted this month.
 pub data Cap { percent: Percent, amount: Money, clause: Clause }
 
+pub spec fn may_deduct(terms: Terms, category: Str) -> Bool {
+  terms.allowed.any(listed => listed.category == category)
+    and not terms.forbidden.any(listed => listed.category == category)
+}
+
+pub spec fn is_within_cap(terms: Terms, deducted: Int, gross: Int) -> Bool {
+  limit = terms.deduction_limit else return deducted == 0
+  deducted * 10_000 <= gross * limit.percent.units
+}
+
 // The amount is rounded down, since rounding up would pass the cap. It's none if the contract has
 // no cap, and then nothing can be deducted.
 pub fn cap_for(terms: Terms, gross: Money) -> Cap? {
+  claim is_within_cap(terms, result?.amount else 0, gross)
+  claim not is_within_cap(terms, (result?.amount else 0) + 1, gross)
+
   limit = try terms.deduction_limit
   amount = gross.mul_div(limit.percent.units, whole_in_units, :floor) else never
   Cap { percent: limit.percent, amount, clause: limit.clause }
@@ -29,6 +42,18 @@ pub fn cap_for(terms: Terms, gross: Money) -> Cap? {
 
 // Returns a line for each request. Earlier ones have the first call on the cap.
 pub fn decide(terms: Terms, requests: [Request], cap: Money) -> List<Deduction> {
+  claim result.map(line => line.request) == requests
+  claim every line in result { line.taken <= line.request.amount }
+  claim every line in result { line.taken == 0 or may_deduct(terms, line.request.category) }
+
+  // All that's allowed is taken, up to the cap.
+  claim result.sum(line => line.taken)
+    == min(cap, requests.sum(request => if may_deduct(terms, request.category) {
+      request.amount
+    } else {
+      0
+    }))
+
   var lines = List<Deduction>(), room = cap
   for request in requests {
     line = decide_one(terms, request, room)

@@ -62,6 +62,21 @@ pub fn needed_from(terms: Terms, month: YearMonth) -> Date {
 }
 
 pub fn make(terms: Terms, sheet: Timesheet) -> Payslip {
+  // Deductions stay within the cap, and use only categories that the contract allows.
+  claim if succeeds {
+    result.deducted == result.deductions.sum(line => line.taken)
+      and deductions.is_within_cap(terms, result.deducted, result.gross)
+      and result.net == result.gross - result.deducted
+  }
+
+  claim if succeeds {
+    result.deductions.map(line => line.request) == sheet.deductions
+      and every line in result.deductions {
+        line.taken <= line.request.amount
+          and (line.taken == 0 or deductions.may_deduct(terms, line.request.category))
+      }
+  }
+
   since = needed_from(terms, sheet.month)
   if sheet.complete_from > since { fail StartsTooLate { needed_from: since } }
 
