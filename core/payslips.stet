@@ -61,7 +61,29 @@ pub fn needed_from(terms: Terms, month: YearMonth) -> Date {
   Date.from_day_number(max(week_start, clock.first_day))
 }
 
+spec fn is_in_month(date: Date, month: YearMonth) -> Bool {
+  date.year == month.year and date.month == month.month
+}
+
 pub fn make(terms: Terms, sheet: Timesheet) -> Payslip {
+  // A missing clock-out is flagged.
+  claim if succeeds {
+    every shift in sheet.shifts {
+      if shift.clock_out is none and is_in_month(shift.clock_in.date, sheet.month) {
+        result.flags.any(flag => flag is :missing_clock_out(at, _, _) and at == shift.clock_in)
+      }
+    }
+  }
+
+  // A day with a clock-in is never an absence, whether or not it has a clock-out.
+  claim if succeeds {
+    every shift in sheet.shifts {
+      not result.attendance.absent.has(shift.clock_in.date)
+        and (result.attendance.present.has(shift.clock_in.date)
+          == is_in_month(shift.clock_in.date, sheet.month))
+    }
+  }
+
   // Deductions stay within the cap, and use only categories that the contract allows.
   claim if succeeds {
     result.deducted == result.deductions.sum(line => line.taken)

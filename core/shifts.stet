@@ -29,8 +29,35 @@ pub data Span { start: Minute, end: Minute, is_estimated: Bool } where start <= 
 // A shift belongs to the day on which it began, even if it runs past midnight.
 pub fn Span.day(self) -> DayNumber { day_of(@start) }
 
+// The span has the shift's clock times, and is an estimate just when there's no clock-out.
+pub spec fn is_span_of(span: Span, shift: Shift) -> Bool {
+  span.start == shift.clock_in.number() and match shift.clock_out {
+    some(clock_out) => not span.is_estimated and span.end == clock_out.number()
+    none => span.is_estimated
+  }
+}
+
+pub spec fn are_in_order(spans: [Span]) -> Bool {
+  every later in 0..spans.size {
+    every earlier in 0..later { spans[earlier].end <= spans[later].start }
+  }
+}
+
 // Returns a span for each shift, earliest first.
 pub fn resolve(shifts: [Shift], day_minutes: DayLength) -> List<Span> {
+  claim if succeeds { are_in_order(result) }
+  claim if succeeds {
+    every shift in shifts {
+      any span in result { is_span_of(span, shift) }
+    }
+  }
+
+  claim if succeeds {
+    every span in result {
+      any shift in shifts { is_span_of(span, shift) }
+    }
+  }
+
   var spans = List<Span>()
   for shift in shifts { spans.push(as_clocked(shift)) }
   spans.sort_by(span => span.start)
@@ -54,6 +81,8 @@ fn as_clocked(shift: Shift) -> Span {
 }
 
 fn refuse_overlaps(spans: [Span]) {
+  claim if succeeds { are_in_order(spans) }
+
   for at in 1..spans.size {
     (first, second) = (spans[at - 1], spans[at])
     if second.start < first.end or second.start == first.start {
@@ -64,6 +93,14 @@ fn refuse_overlaps(spans: [Span]) {
 
 // Extends each estimated span until its day has `day_minutes` in all, or the next shift begins.
 fn estimate_ends(edit spans: List<Span>, day_minutes: DayLength) {
+  claim if are_in_order(old spans) { are_in_order(spans) }
+  claim spans.size == (old spans).size
+  claim every at, before in old spans {
+    spans[at].start == before.start
+      and spans[at].is_estimated == before.is_estimated
+      and (before.is_estimated or spans[at].end == before.end)
+  }
+
   var minutes_by_day = Map<Int, Int>()
   for span in spans {
     minutes_by_day.get_or_insert(span.day(), 0) += span.end - span.start
