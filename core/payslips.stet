@@ -62,10 +62,41 @@ pub fn needed_from(terms: Terms, month: YearMonth) -> Date {
 }
 
 spec fn is_in_month(date: Date, month: YearMonth) -> Bool {
-  date.year == month.year and date.month == month.month
+  month.first_day().day_number() <= date.day_number() <= month.last_day().day_number()
+}
+
+spec fn comes_from(stretch: Stretch, shift: Shift) -> Bool {
+  stretch.workday == shift.clock_in.date
+    and shift.clock_in.number() <= stretch.start.number()
+    and match shift.clock_out {
+      some(clock_out) => not stretch.is_estimated and stretch.end.number() <= clock_out.number()
+      none => stretch.is_estimated
+    }
 }
 
 pub fn make(terms: Terms, sheet: Timesheet) -> Payslip {
+  // No minute is in two stretches.
+  claim if succeeds { stretches.are_apart(result.stretches) }
+
+  // Every clocked minute of the month's shifts is in a stretch.
+  claim if succeeds {
+    every shift in sheet.shifts {
+      if shift.clock_out is some(clock_out) and is_in_month(shift.clock_in.date, sheet.month) {
+        every minute in shift.clock_in.number()..clock_out.number() {
+          any stretch in result.stretches { stretches.covers(stretch, minute) }
+        }
+      }
+    }
+  }
+
+  // Every stretch comes from one of the month's shifts.
+  claim if succeeds {
+    every stretch in result.stretches {
+      is_in_month(stretch.workday, sheet.month)
+        and any shift in sheet.shifts { comes_from(stretch, shift) }
+    }
+  }
+
   // A missing clock-out is flagged.
   claim if succeeds {
     every shift in sheet.shifts {
@@ -105,7 +136,11 @@ pub fn make(terms: Terms, sheet: Timesheet) -> Payslip {
   (first, last) = (sheet.month.first_day().day_number(), sheet.month.last_day().day_number())
   spans = shifts.resolve(sheet.shifts, terms.estimate.day_minutes)
   counted = spans.filter(span => since.day_number() <= span.day() <= last)
-  worked = stretches.label(terms, counted).filter(stretch => stretch.workday.day_number() >= first)
+  worked = stretches.from_day(stretches.label(terms, counted), first)
+  prove every stretch in worked {
+    any span in spans { stretches.is_part_of(stretch, span) and span.day() <= last }
+  }
+
   days = attendance.in_month(terms, sheet.month, spans, sheet.excused)
   var lines = earnings.for_time(terms, worked)
   for allowance in terms.allowances { lines.push(earnings.for_allowance(allowance, days)) }

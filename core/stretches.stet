@@ -22,6 +22,29 @@ pub data Stretch {
   is_estimated: Bool,
 }
 
+pub spec fn covers(stretch: Stretch, minute: Int) -> Bool {
+  stretch.start.number() <= minute < stretch.end.number()
+}
+
+// Each stretch counts its own minutes, and no two share one.
+pub spec fn are_apart(stretches: [Stretch]) -> Bool {
+  (every stretch in stretches {
+    stretch.minutes == stretch.end.number() - stretch.start.number()
+  })
+    and every later in 0..stretches.size {
+      every earlier in 0..later {
+        stretches[earlier].end.number() <= stretches[later].start.number()
+      }
+    }
+}
+
+pub spec fn is_part_of(stretch: Stretch, span: Span) -> Bool {
+  span.start <= stretch.start.number()
+    and stretch.end.number() <= span.end
+    and stretch.workday.day_number() == span.day()
+    and stretch.is_estimated == span.is_estimated
+}
+
 // Returns none if the contract has no such category.
 pub fn base_rate(terms: Terms, category: Category) -> Rate? {
   match category {
@@ -98,6 +121,10 @@ fn before_limit(terms: Terms, counts: Counts, category: Category, minutes: Int) 
 
 // Returns the stretch of `span` that begins at `start`.
 fn next_stretch(terms: Terms, span: Span, start: Minute, counts: Counts) -> Stretch {
+  proved require span.start <= start < span.end
+  claim result.start.number() == start and result.end.number() == start + result.minutes
+  claim result.minutes > 0 and is_part_of(result, span)
+
   time_of_day = start.floor_mod(minutes_per_day)
   category = best_category(terms, is_rest_day(terms, day_of(start)), counts)
   on_the_clock = min(span.end - start, until_clock_boundary(terms, time_of_day))
@@ -116,12 +143,52 @@ fn next_stretch(terms: Terms, span: Span, start: Minute, counts: Counts) -> Stre
 
 // Labels every minute of the spans, which have to be in order.
 pub fn label(terms: Terms, spans: [Span]) -> List<Stretch> {
+  proved require shifts.are_in_order(spans)
+  claim are_apart(result)
+  claim every stretch in result {
+    any span in spans { is_part_of(stretch, span) }
+  }
+
+  claim every span in spans {
+    every minute in span.start..span.end {
+      any stretch in result { covers(stretch, minute) and is_part_of(stretch, span) }
+    }
+  }
+
   var stretches = List<Stretch>()
   var worked_by_day = Map<Int, Int>(), ordinary_by_week = Map<Int, Int>()
-  for span in spans {
+  for at, span in spans {
+    invariant are_apart(stretches)
+    invariant every stretch in stretches {
+      any done in spans[..at] { is_part_of(stretch, done) }
+    }
+
+    invariant every done in spans[..at] {
+      every minute in done.start..done.end {
+        any stretch in stretches { covers(stretch, minute) and is_part_of(stretch, done) }
+      }
+    }
+
     (day, week) = (span.day(), week_start(terms, span.day()))
     var start = span.start
     while start < span.end {
+      invariant span.start <= start <= span.end
+      invariant are_apart(stretches)
+      invariant every stretch in stretches { stretch.end.number() <= start }
+      invariant every stretch in stretches {
+        any done in spans[..at + 1] { is_part_of(stretch, done) }
+      }
+
+      invariant every done in spans[..at] {
+        every minute in done.start..done.end {
+          any stretch in stretches { covers(stretch, minute) and is_part_of(stretch, done) }
+        }
+      }
+
+      invariant every minute in span.start..start {
+        any stretch in stretches { covers(stretch, minute) and is_part_of(stretch, span) }
+      }
+
       counts = Counts {
         worked_in_day: worked_by_day.get(day) else 0,
         ordinary_in_week: ordinary_by_week.get(week) else 0,
@@ -139,4 +206,14 @@ pub fn label(terms: Terms, spans: [Span]) -> List<Stretch> {
   }
 
   stretches
+}
+
+// Returns the stretches of the shifts that began on or after `day`.
+pub fn from_day(stretches: [Stretch], day: Int) -> List<Stretch> {
+  claim if are_apart(stretches) { are_apart(result) }
+  claim every stretch in result {
+    stretches.has(stretch) and stretch.workday.day_number() >= day
+  }
+
+  stretches.filter(stretch => stretch.workday.day_number() >= day)
 }
