@@ -24,14 +24,81 @@ TooLarge is Shown {
   fn text(self) -> Text { "the pay is too large to work out" }
 }
 
-// Returns a line for each category that was worked, and then one for the night premium.
-pub fn for_time(terms: Terms, worked: [Stretch]) -> List<Earning> {
+// The lines pay each stretch's minutes once under its own category, and once more if it's at night.
+pub spec fn pay_for(lines: [Earning], worked: [Stretch]) -> Bool {
+  (every category: Category {
+    lines.sum(line => base_minutes(line, category)) == minutes_under(worked, category)
+  })
+    and lines.sum(night_minutes)
+      == worked.sum(stretch => if stretch.is_night { stretch.minutes } else { 0 })
+}
+
+spec fn minutes_under(worked: [Stretch], category: Category) -> Int {
+  worked.sum(stretch => if stretch.category == category { stretch.minutes } else { 0 })
+}
+
+spec fn base_minutes(line: Earning, category: Category) -> Int {
+  if line.basis is :base(paid, time) and paid == category { time.minutes } else { 0 }
+}
+
+spec fn night_minutes(line: Earning) -> Int {
+  if line.basis is :night_premium(time) { time.minutes } else { 0 }
+}
+
+// The amount is what the line's own numbers come to, to the nearest unit, with a half rounded up.
+pub spec fn adds_up(line: Earning) -> Bool {
+  match line.basis {
+    :base(_, time) | :night_premium(time) =>
+      line.amount == (time.minutes * time.percent.units * time.hourly_pay + 300_000) / 600_000
+    :allowance(_, _, times, rate) => line.amount == times * rate
+  }
+}
+
+// The line's rate is the contract's for what it pays, and its clause is the one that gives that
+// rate.
+pub spec fn follows_contract(line: Earning, terms: Terms) -> Bool {
+  match line.basis {
+    :base(category, time) => time.hourly_pay == terms.hourly.amount and match category {
+      :ordinary => time.percent == 100 and line.clause == terms.hourly.clause
+      :daily_overtime => terms.daily?.rate == Rate { percent: time.percent, clause: line.clause }
+      :weekly_overtime => terms.weekly?.rate == Rate { percent: time.percent, clause: line.clause }
+      :rest_day => terms.rest?.rate == Rate { percent: time.percent, clause: line.clause }
+    }
+    :night_premium(time) => time.hourly_pay == terms.hourly.amount
+      and terms.night?.rate == Rate { percent: time.percent, clause: line.clause }
+    :allowance(name, per, _, rate) =>
+      terms.allowances.has(Allowance { name, amount: rate, per, clause: line.clause })
+  }
+}
+
+// Returns a line for each category that was worked, then the night premium, and then the
+// allowances.
+pub fn itemize(terms: Terms, worked: [Stretch], days: Attendance) -> List<Earning> {
+  claim if succeeds { pay_for(result, worked) }
+  claim if succeeds {
+    every line in result { adds_up(line) and follows_contract(line, terms) }
+  }
+
   var lines = List<Earning>()
-  for category in Category.all {
+  for at, category in Category.all {
+    invariant every line in lines { adds_up(line) and follows_contract(line, terms) }
+    invariant lines.sum(night_minutes) == 0
+    invariant every other: Category {
+      lines.sum(line => base_minutes(line, other))
+        == if Int(other) < at { minutes_under(worked, other) } else { 0 }
+    }
+
     if base_line(terms, worked, category) is some(line) { lines.push(line) }
   }
 
   if night_line(terms, worked) is some(line) { lines.push(line) }
+  for allowance in terms.allowances {
+    invariant pay_for(lines, worked)
+    invariant every line in lines { adds_up(line) and follows_contract(line, terms) }
+
+    lines.push(allowance_line(allowance, days))
+  }
+
   lines
 }
 
@@ -45,23 +112,27 @@ fn base_line(terms: Terms, worked: [Stretch], category: Category) -> Earning? {
 }
 
 fn night_line(terms: Terms, worked: [Stretch]) -> Earning? {
-  rate = (try terms.night).rate
   minutes = worked.sum(stretch => if stretch.is_night { stretch.minutes } else { 0 })
   if minutes == 0 { return none }
 
+  rate = terms.night?.rate else panic("only a clause makes a stretch night")
   time = PaidTime { minutes, hourly_pay: terms.hourly.amount, percent: rate.percent }
   Earning { basis: :night_premium(time), amount: price(time), clause: rate.clause }
 }
 
 // A line is rounded once, so the way that its minutes were divided up can't change the pay.
 fn price(time: PaidTime) -> Money {
+  claim if succeeds {
+    result == (time.minutes * time.percent.units * time.hourly_pay + 300_000) / 600_000
+  }
+
   weighted_minutes = time.minutes.checked_mul(time.percent.units) else fail TooLarge {}
   time.hourly_pay.mul_div(weighted_minutes, 60 * terms.whole_in_units, :half_up)
     else fail TooLarge {}
 }
 
 // An allowance that wasn't earned still gets a line, so that the worker can see its clause.
-pub fn for_allowance(allowance: Allowance, days: Attendance) -> Earning {
+fn allowance_line(allowance: Allowance, days: Attendance) -> Earning {
   times = match allowance.per {
     :month => 1
     :day_present => days.present.size
@@ -76,6 +147,8 @@ pub fn for_allowance(allowance: Allowance, days: Attendance) -> Earning {
 }
 
 pub fn total(lines: [Earning]) -> Money {
+  claim if succeeds { result == lines.sum(line => line.amount) }
+
   var sum: Money = 0
   for line in lines { sum = sum.checked_add(line.amount) else fail TooLarge {} }
   sum

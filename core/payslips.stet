@@ -97,6 +97,15 @@ pub fn make(terms: Terms, sheet: Timesheet) -> Payslip {
     }
   }
 
+  // The lines pay for just those stretches, at the contract's rates, and add up to the gross.
+  claim if succeeds {
+    earnings.pay_for(result.earnings, result.stretches)
+      and result.gross == result.earnings.sum(line => line.amount)
+      and every line in result.earnings {
+        earnings.adds_up(line) and earnings.follows_contract(line, terms)
+      }
+  }
+
   // A missing clock-out is flagged.
   claim if succeeds {
     every shift in sheet.shifts {
@@ -141,9 +150,16 @@ pub fn make(terms: Terms, sheet: Timesheet) -> Payslip {
     any span in spans { stretches.is_part_of(stretch, span) and span.day() <= last }
   }
 
+  prove every span in spans {
+    if first <= span.day() <= last {
+      every minute in span.start..span.end {
+        any stretch in worked { stretches.covers(stretch, minute) }
+      }
+    }
+  }
+
   days = attendance.in_month(terms, sheet.month, spans, sheet.excused)
-  var lines = earnings.for_time(terms, worked)
-  for allowance in terms.allowances { lines.push(earnings.for_allowance(allowance, days)) }
+  lines = earnings.itemize(terms, worked, days)
 
   gross = earnings.total(lines)
   cap = deductions.cap_for(terms, gross)
