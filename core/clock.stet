@@ -61,3 +61,7 @@ pub fn days_since(weekday: Weekday, day: time.DayNumber) -> Int {
 }
 
 pub fn falls_on(day: time.DayNumber, weekday: Weekday) -> Bool { days_since(weekday, day) == 0 }
+
+pub proof fn weekdays_match_the_calendar(date: Date, weekday: Weekday) {
+  claim falls_on(date.day_number(), weekday) == (date.weekday() == Int(weekday) + 1)
+}

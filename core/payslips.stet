@@ -97,6 +97,12 @@ pub fn make(terms: Terms, sheet: Timesheet) -> Payslip {
     }
   }
 
+  // The ordinary rate is never paid beyond a limit, or on a rest day.
+  claim if succeeds {
+    stretches.keep_to_limits(terms, result.stretches)
+      and every stretch in result.stretches { stretches.respects_rest(terms, stretch) }
+  }
+
   // The lines pay for just those stretches, at the contract's rates, and add up to the gross.
   claim if succeeds {
     earnings.pay_for(result.earnings, result.stretches)

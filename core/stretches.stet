@@ -45,6 +45,42 @@ pub spec fn is_part_of(stretch: Stretch, span: Span) -> Bool {
     and stretch.is_estimated == span.is_estimated
 }
 
+spec fn ordinary_minutes(stretch: Stretch) -> Int {
+  if stretch.category == :ordinary { stretch.minutes } else { 0 }
+}
+
+spec fn ordinary_in_day(stretches: [Stretch], day: Int) -> Int {
+  stretches.sum(stretch => if stretch.workday.day_number() == day {
+    ordinary_minutes(stretch)
+  } else {
+    0
+  })
+}
+
+spec fn ordinary_in_week(terms: Terms, stretches: [Stretch], week: Int) -> Int {
+  stretches.sum(stretch => if week_start(terms, stretch.workday.day_number()) == week {
+    ordinary_minutes(stretch)
+  } else {
+    0
+  })
+}
+
+// No day or week has more ordinary minutes than the contract's limit.
+pub spec fn keep_to_limits(terms: Terms, stretches: [Stretch]) -> Bool {
+  (terms.daily is not some(daily)
+      or every day: Int { ordinary_in_day(stretches, day) <= daily.after_minutes })
+    and (terms.weekly is not some(weekly) or every week: Int {
+      ordinary_in_week(terms, stretches, week) <= weekly.after_minutes
+    })
+}
+
+// The stretch lies within one date, and isn't ordinary if that's a rest day.
+pub spec fn respects_rest(terms: Terms, stretch: Stretch) -> Bool {
+  day = stretch.start.date.day_number()
+  stretch.end.number() <= (day + 1) * 1440
+    and not (stretch.category == :ordinary and is_rest_day(terms, day))
+}
+
 // Returns none if the contract has no such category.
 pub fn base_rate(terms: Terms, category: Category) -> Rate? {
   match category {
@@ -58,6 +94,10 @@ pub fn base_rate(terms: Terms, category: Category) -> Rate? {
 // Returns the first day of the week that `day` is in. Without weekly overtime, no day affects
 // another, so each stands alone.
 pub fn week_start(terms: Terms, day: time.DayNumber) -> Int {
+  claim if terms.weekly is some(weekly) {
+    0 <= day - result < 7 and (result + 3).floor_mod(7) == Int(weekly.first_day)
+  }
+
   weekly = terms.weekly else return day
   day - clock.days_since(weekly.first_day, day)
 }
@@ -123,7 +163,14 @@ fn before_limit(terms: Terms, counts: Counts, category: Category, minutes: Int) 
 fn next_stretch(terms: Terms, span: Span, start: Minute, counts: Counts) -> Stretch {
   proved require span.start <= start < span.end
   claim result.start.number() == start and result.end.number() == start + result.minutes
-  claim result.minutes > 0 and is_part_of(result, span)
+  claim result.minutes > 0 and is_part_of(result, span) and respects_rest(terms, result)
+  claim if result.category == :ordinary and terms.daily is some(daily) {
+    counts.worked_in_day + result.minutes <= daily.after_minutes
+  }
+
+  claim if result.category == :ordinary and terms.weekly is some(weekly) {
+    counts.ordinary_in_week + result.minutes <= weekly.after_minutes
+  }
 
   time_of_day = start.floor_mod(minutes_per_day)
   category = best_category(terms, is_rest_day(terms, day_of(start)), counts)
@@ -141,10 +188,24 @@ fn next_stretch(terms: Terms, span: Span, start: Minute, counts: Counts) -> Stre
   }
 }
 
+spec fn are_counted(
+  terms: Terms,
+  stretches: [Stretch],
+  by_day: Map<Int, Int>,
+  by_week: Map<Int, Int>,
+) -> Bool {
+  (every day: Int { ordinary_in_day(stretches, day) <= (by_day.get(day) else 0) })
+    and every week: Int {
+      ordinary_in_week(terms, stretches, week) == (by_week.get(week) else 0)
+    }
+}
+
 // Labels every minute of the spans, which have to be in order.
 pub fn label(terms: Terms, spans: [Span]) -> List<Stretch> {
   proved require shifts.are_in_order(spans)
   claim are_apart(result)
+  claim keep_to_limits(terms, result)
+  claim every stretch in result { respects_rest(terms, stretch) }
   claim every stretch in result {
     any span in spans { is_part_of(stretch, span) }
   }
@@ -158,7 +219,9 @@ pub fn label(terms: Terms, spans: [Span]) -> List<Stretch> {
   var stretches = List<Stretch>()
   var worked_by_day = Map<Int, Int>(), ordinary_by_week = Map<Int, Int>()
   for at, span in spans {
-    invariant are_apart(stretches)
+    invariant are_apart(stretches) and keep_to_limits(terms, stretches)
+    invariant every stretch in stretches { respects_rest(terms, stretch) }
+    invariant are_counted(terms, stretches, worked_by_day, ordinary_by_week)
     invariant every stretch in stretches {
       any done in spans[..at] { is_part_of(stretch, done) }
     }
@@ -173,7 +236,9 @@ pub fn label(terms: Terms, spans: [Span]) -> List<Stretch> {
     var start = span.start
     while start < span.end {
       invariant span.start <= start <= span.end
-      invariant are_apart(stretches)
+      invariant are_apart(stretches) and keep_to_limits(terms, stretches)
+      invariant every stretch in stretches { respects_rest(terms, stretch) }
+      invariant are_counted(terms, stretches, worked_by_day, ordinary_by_week)
       invariant every stretch in stretches { stretch.end.number() <= start }
       invariant every stretch in stretches {
         any done in spans[..at + 1] { is_part_of(stretch, done) }
@@ -211,6 +276,10 @@ pub fn label(terms: Terms, spans: [Span]) -> List<Stretch> {
 // Returns the stretches of the shifts that began on or after `day`.
 pub fn from_day(stretches: [Stretch], day: Int) -> List<Stretch> {
   claim if are_apart(stretches) { are_apart(result) }
+  claim every terms: Terms {
+    if keep_to_limits(terms, stretches) { keep_to_limits(terms, result) }
+  }
+
   claim every stretch in result {
     stretches.has(stretch) and stretch.workday.day_number() >= day
   }
