@@ -57,6 +57,8 @@ pub data Payslip {
 
 // Returns the first day whose shifts can affect the month's pay.
 pub fn needed_from(terms: Terms, month: YearMonth) -> Date {
+  claim result.day_number() <= month.first_day().day_number()
+
   week_start = stretches.week_start(terms, month.first_day().day_number())
   Date.from_day_number(max(week_start, clock.first_day))
 }
@@ -151,13 +153,17 @@ pub fn make(terms: Terms, sheet: Timesheet) -> Payslip {
   (first, last) = (sheet.month.first_day().day_number(), sheet.month.last_day().day_number())
   spans = shifts.resolve(sheet.shifts, terms.estimate.day_minutes)
   counted = spans.filter(span => since.day_number() <= span.day() <= last)
+  prove every span in spans {
+    if first <= span.day() <= last { counted.has(span) }
+  }
+
   worked = stretches.from_day(stretches.label(terms, counted), first)
   prove every stretch in worked {
     any span in spans { stretches.is_part_of(stretch, span) and span.day() <= last }
   }
 
-  prove every span in spans {
-    if first <= span.day() <= last {
+  prove every span in counted {
+    if first <= span.day() {
       every minute in span.start..span.end {
         any stretch in worked { stretches.covers(stretch, minute) }
       }
@@ -178,7 +184,7 @@ pub fn make(terms: Terms, sheet: Timesheet) -> Payslip {
     stretches: worked,
     other_months: spans.filter(span => not first <= span.day() <= last).map(clock_in_of),
     attendance: days,
-    flags: counted.filter_map(span => flag_for(terms, span)),
+    flags: flags_for(terms, counted),
     earnings: lines,
     gross,
     cap,
@@ -189,6 +195,16 @@ pub fn make(terms: Terms, sheet: Timesheet) -> Payslip {
 }
 
 fn clock_in_of(span: Span) -> ClockTime { ClockTime.from_number(span.start) }
+
+fn flags_for(terms: Terms, spans: [Span]) -> List<Flag> {
+  claim every span in spans {
+    if span.is_estimated {
+      result.any(flag => flag is :missing_clock_out(at, _, _) and at.number() == span.start)
+    }
+  }
+
+  spans.filter_map(span => flag_for(terms, span))
+}
 
 fn flag_for(terms: Terms, span: Span) -> Flag? {
   (clock_in, minutes) = (clock_in_of(span), span.end - span.start)

@@ -1,5 +1,7 @@
 // Divides shifts into stretches, each of which is paid in one way.
 
+part stretch_claims
+
 import time { Date }
 import ./clock { ClockTime, Minute, MinuteOfDay, day_of, minutes_per_day }
 import ./shifts { Span }
@@ -22,65 +24,6 @@ pub data Stretch {
   is_estimated: Bool,
 }
 
-pub spec fn covers(stretch: Stretch, minute: Int) -> Bool {
-  stretch.start.number() <= minute < stretch.end.number()
-}
-
-// Each stretch counts its own minutes, and no two share one.
-pub spec fn are_apart(stretches: [Stretch]) -> Bool {
-  (every stretch in stretches {
-    stretch.minutes == stretch.end.number() - stretch.start.number()
-  })
-    and every later in 0..stretches.size {
-      every earlier in 0..later {
-        stretches[earlier].end.number() <= stretches[later].start.number()
-      }
-    }
-}
-
-pub spec fn is_part_of(stretch: Stretch, span: Span) -> Bool {
-  span.start <= stretch.start.number()
-    and stretch.end.number() <= span.end
-    and stretch.workday.day_number() == span.day()
-    and stretch.is_estimated == span.is_estimated
-}
-
-spec fn ordinary_minutes(stretch: Stretch) -> Int {
-  if stretch.category == :ordinary { stretch.minutes } else { 0 }
-}
-
-spec fn ordinary_in_day(stretches: [Stretch], day: Int) -> Int {
-  stretches.sum(stretch => if stretch.workday.day_number() == day {
-    ordinary_minutes(stretch)
-  } else {
-    0
-  })
-}
-
-spec fn ordinary_in_week(terms: Terms, stretches: [Stretch], week: Int) -> Int {
-  stretches.sum(stretch => if week_start(terms, stretch.workday.day_number()) == week {
-    ordinary_minutes(stretch)
-  } else {
-    0
-  })
-}
-
-// No day or week has more ordinary minutes than the contract's limit.
-pub spec fn keep_to_limits(terms: Terms, stretches: [Stretch]) -> Bool {
-  (terms.daily is not some(daily)
-      or every day: Int { ordinary_in_day(stretches, day) <= daily.after_minutes })
-    and (terms.weekly is not some(weekly) or every week: Int {
-      ordinary_in_week(terms, stretches, week) <= weekly.after_minutes
-    })
-}
-
-// The stretch lies within one date, and isn't ordinary if that's a rest day.
-pub spec fn respects_rest(terms: Terms, stretch: Stretch) -> Bool {
-  day = stretch.start.date.day_number()
-  stretch.end.number() <= (day + 1) * 1440
-    and not (stretch.category == :ordinary and is_rest_day(terms, day))
-}
-
 // Returns none if the contract has no such category.
 pub fn base_rate(terms: Terms, category: Category) -> Rate? {
   match category {
@@ -94,6 +37,7 @@ pub fn base_rate(terms: Terms, category: Category) -> Rate? {
 // Returns the first day of the week that `day` is in. Without weekly overtime, no day affects
 // another, so each stands alone.
 pub fn week_start(terms: Terms, day: time.DayNumber) -> Int {
+  // Day -3 was a Monday.
   claim if terms.weekly is some(weekly) {
     0 <= day - result < 7 and (result + 3).floor_mod(7) == Int(weekly.first_day)
   }
@@ -188,71 +132,27 @@ fn next_stretch(terms: Terms, span: Span, start: Minute, counts: Counts) -> Stre
   }
 }
 
-spec fn are_counted(
-  terms: Terms,
-  stretches: [Stretch],
-  by_day: Map<Int, Int>,
-  by_week: Map<Int, Int>,
-) -> Bool {
-  (every day: Int { ordinary_in_day(stretches, day) <= (by_day.get(day) else 0) })
-    and every week: Int {
-      ordinary_in_week(terms, stretches, week) == (by_week.get(week) else 0)
-    }
-}
-
 // Labels every minute of the spans, which have to be in order.
 pub fn label(terms: Terms, spans: [Span]) -> List<Stretch> {
   proved require shifts.are_in_order(spans)
-  claim are_apart(result)
-  claim keep_to_limits(terms, result)
-  claim every stretch in result { respects_rest(terms, stretch) }
-  claim every stretch in result {
-    any span in spans { is_part_of(stretch, span) }
-  }
-
-  claim every span in spans {
-    every minute in span.start..span.end {
-      any stretch in result { covers(stretch, minute) and is_part_of(stretch, span) }
-    }
-  }
+  claim are_sound(terms, result) and come_from(result, spans) and fill(result, spans)
 
   var stretches = List<Stretch>()
   var worked_by_day = Map<Int, Int>(), ordinary_by_week = Map<Int, Int>()
   for at, span in spans {
-    invariant are_apart(stretches) and keep_to_limits(terms, stretches)
-    invariant every stretch in stretches { respects_rest(terms, stretch) }
+    invariant are_sound(terms, stretches)
     invariant are_counted(terms, stretches, worked_by_day, ordinary_by_week)
-    invariant every stretch in stretches {
-      any done in spans[..at] { is_part_of(stretch, done) }
-    }
-
-    invariant every done in spans[..at] {
-      every minute in done.start..done.end {
-        any stretch in stretches { covers(stretch, minute) and is_part_of(stretch, done) }
-      }
-    }
+    invariant come_from(stretches, spans[..at]) and fill(stretches, spans[..at])
 
     (day, week) = (span.day(), week_start(terms, span.day()))
     var start = span.start
     while start < span.end {
       invariant span.start <= start <= span.end
-      invariant are_apart(stretches) and keep_to_limits(terms, stretches)
-      invariant every stretch in stretches { respects_rest(terms, stretch) }
+      invariant are_sound(terms, stretches)
       invariant are_counted(terms, stretches, worked_by_day, ordinary_by_week)
+      invariant come_from(stretches, spans[..at + 1]) and fill(stretches, spans[..at])
+      invariant fill_until(stretches, span, start)
       invariant every stretch in stretches { stretch.end.number() <= start }
-      invariant every stretch in stretches {
-        any done in spans[..at + 1] { is_part_of(stretch, done) }
-      }
-
-      invariant every done in spans[..at] {
-        every minute in done.start..done.end {
-          any stretch in stretches { covers(stretch, minute) and is_part_of(stretch, done) }
-        }
-      }
-
-      invariant every minute in span.start..start {
-        any stretch in stretches { covers(stretch, minute) and is_part_of(stretch, span) }
-      }
 
       counts = Counts {
         worked_in_day: worked_by_day.get(day) else 0,
@@ -283,6 +183,8 @@ pub fn from_day(stretches: [Stretch], day: Int) -> List<Stretch> {
   claim every stretch in result {
     stretches.has(stretch) and stretch.workday.day_number() >= day
   }
+
+  claim every stretch in stretches { stretch.workday.day_number() < day or result.has(stretch) }
 
   stretches.filter(stretch => stretch.workday.day_number() >= day)
 }
