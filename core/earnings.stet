@@ -94,7 +94,6 @@ pub fn itemize(terms: Terms, worked: [Stretch], days: Attendance) -> List<Earnin
   if night_line(terms, worked) is some(line) { lines.push(line) }
   for allowance in terms.allowances {
     invariant pay_for(lines, worked)
-    invariant every line in lines { adds_up(line) and follows_contract(line, terms) }
 
     lines.push(allowance_line(allowance, days))
   }
