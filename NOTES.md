@@ -27,3 +27,24 @@ SPEC.md is a short brief, so these were decided here. The owner should confirm t
 5. If my clock-out is missing, the payslip says so, and I'm not marked absent for that day.
 6. I can check my payslip: each amount follows from the numbers and the clause on its line, and
    the lines add up to the totals.
+
+## Other rules
+- Every minute of a workday counts toward its daily limit. Only ordinary minutes count toward the
+  weekly limit.
+- When categories pay the same, the rest day comes before daily overtime, and that before weekly.
+- A contract is refused if overtime or a rest day pays under 100%, if two clauses settle the same
+  thing, or if it allows deductions without a cap.
+- Each line is rounded once, to the nearest unit, with a half going to the worker. The cap is
+  rounded down.
+- Breaks are unpaid only if the worker clocks out for them.
+- An estimate runs from the clock-in until that day's shifts come to the contract's length, or until
+  the next clock-in. It may be no minutes at all, and is still flagged.
+- Shifts in the days before the 1st that count toward its week are flagged too.
+- A shift of over 24 hours is paid as clocked, and flagged.
+- A timesheet is refused if two shifts overlap or have the same clock-in, if a clock-out isn't after
+  its clock-in, or if a shift is longer than 31 days.
+- A day is an absence if it has no clock-in and no work from the night before, and is neither a rest
+  day nor excused. Only a day with a clock-in earns a daily allowance.
+- A monthly allowance is paid in full, however little of the month was worked.
+- Names of allowances and deductions have only lower-case letters, digits and underscores, and a
+  requested deduction's category has to match exactly.
