@@ -39,7 +39,8 @@ SPEC.md is a short brief, so these were decided here. The owner should confirm t
 - Breaks are unpaid only if the worker clocks out for them.
 - An estimate runs from the clock-in until that day's shifts come to the contract's length, or until
   the next clock-in. It may be no minutes at all, and is still flagged.
-- Shifts in the days before the 1st that count toward its week are flagged too.
+- A timesheet has to be complete from the day before the 1st, or from the start of the 1st's week if
+  that's earlier. Shifts in those days are flagged too, since they can change this month's pay.
 - A shift of over 24 hours is paid as clocked, and flagged.
 - A timesheet is refused if two shifts overlap or have the same clock-in, if a clock-out isn't after
   its clock-in, or if a shift is longer than 31 days.

@@ -15,8 +15,8 @@ export fn compile(source: Str) -> Contract fails compiler.BadContract {
   Contract { terms: compiler.compile(source) }
 }
 
-// Returns the date from which the month's timesheet has to be complete. With weekly overtime,
-// that's the start of the week that the 1st is in.
+// Returns the date from which the month's timesheet has to be complete. That's the day before the
+// 1st, or with weekly overtime, the start of the 1st's week if that's earlier.
 export fn Contract.needed_from(self, month: YearMonth) -> Date {
   payslips.needed_from(@terms, month)
 }

@@ -50,7 +50,7 @@ test "a timesheet that misses part of the first week is refused" {
   expect compile(contract_text).payslip(sheet) fails StartsTooLate { needed_from: saturday }
 
   without_weeks = compile(contract_text.replace("4.2: ", "# "))
-  expect "{without_weeks.needed_from(sheet.month)}" == "2027-01-01"
+  expect "{without_weeks.needed_from(sheet.month)}" == "2026-12-31"
 }
 
 expect "{compile(contract_text).needed_from(YearMonth { year: 0, month: 1 })}" == "0000-01-01"
@@ -136,6 +136,31 @@ test "nobody is absent on a day on which they worked" {
   fourth = at("04 00:00").date
   expect pay([shift("03 16:00", "04 00:00")]).attendance.absent.has(fourth)
   expect not pay([shift("03 16:00", "04 00:01")]).attendance.absent.has(fourth)
+}
+
+// Returns January's payslip from just the shifts that the contract asks for.
+fn pay_as_asked(contract: Contract, worked: [Shift]) -> Payslip {
+  since = contract.needed_from(january([]).month)
+  asked = worked.filter(one => one.clock_in.date >= since)
+  contract.payslip(Timesheet { ..january(asked), complete_from: since })
+}
+
+test "the night before the 1st is asked for, even if its week isn't" {
+  (usual, changed) = each(("4.2: ", "# "), ("from saturday", "from friday"))
+  contract = compile(contract_text.replace("day friday", "day sunday").replace(usual, changed))
+  night = shift("2026-12-31 20:00", "01 04:00")
+  first = at("01 00:00").date
+  expect not pay_as_asked(contract, [night]).attendance.absent.has(first)
+
+  unfinished = pay_as_asked(contract, [open_shift("2026-12-31 20:00")])
+  expect not unfinished.attendance.absent.has(first)
+  expect unfinished.flags is [:missing_clock_out(_, 480, _)]
+
+  // December has paid for the hour from 03:00 already.
+  early = shift("01 03:00", "01 11:00")
+  expect pay_as_asked(contract, [night, early]) fails BadShift.overlap(
+    night.clock_in, early.clock_in,
+  )
 }
 
 test "an allowance that's too large is refused" {

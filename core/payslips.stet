@@ -12,8 +12,8 @@ import ./terms { Clause, Currency, Money, Terms }
 // What the wage office knows of one worker's month.
 pub data Timesheet {
   month: YearMonth,
-  // The caller's word that no shift from this date on was left out. The month's first week may
-  // begin in the month before, and weekly overtime depends on those days too.
+  // The caller's word that no shift from this date on was left out. The month's first week and its
+  // first night may begin in the month before, and the pay depends on those days too.
   complete_from: Date,
   // In any order. A shift is paid in the month in which it began.
   shifts: List<Shift>,
@@ -23,7 +23,7 @@ pub data Timesheet {
   deductions: List<Request> = [],
 }
 
-// The timesheet doesn't go back to the start of the month's first week.
+// The timesheet doesn't go back to the start of the month's first week, or to the eve of the 1st.
 pub data StartsTooLate { needed_from: Date }
 
 StartsTooLate is Shown {
@@ -55,12 +55,14 @@ pub data Payslip {
   net: Money,
 }
 
-// Returns the first day whose shifts can affect the month's pay.
+// Returns the first day whose shifts can affect the month's pay. That's never later than the eve of
+// the 1st, since work that's left over from that night keeps the 1st from being an absence.
 pub fn needed_from(terms: Terms, month: YearMonth) -> Date {
   claim result.day_number() <= month.first_day().day_number()
 
-  week_start = stretches.week_start(terms, month.first_day().day_number())
-  Date.from_day_number(max(week_start, clock.first_day))
+  first = month.first_day().day_number()
+  since = min(stretches.week_start(terms, first), first - 1)
+  Date.from_day_number(max(since, clock.first_day))
 }
 
 spec fn is_in_month(date: Date, month: YearMonth) -> Bool {
