@@ -1,0 +1,132 @@
+// Draws random contracts and time cards, as plain numbers. Minutes count from a case's `origin`.
+
+import random { Rng }
+import time { Date, YearMonth }
+import /core/clock { ClockTime }
+import /core/payslips { Timesheet }
+import /core/shifts { Shift }
+
+const weekdays = ["monday", "tuesday", "wednesday", "thursday", "friday", "saturday", "sunday"]
+
+// Weekdays count from 1 for Monday. Percentages are in hundredths, and 0 means that the clause is
+// left out.
+pub data Rules {
+  hourly: Int,
+  made_up_to: Int,
+  daily_limit: Int,
+  daily_percent: Int,
+  weekly_limit: Int,
+  weekly_percent: Int,
+  week_start: Int,
+  rest_days: List<Int>,
+  rest_percent: Int,
+  night_from: Int,
+  night_length: Int,
+  night_percent: Int,
+}
+
+pub data Card { start: Int, end: Int? }
+
+// The cards are in order, and run from the month before `month` to the month after.
+pub data Case { rules: Rules, month: YearMonth, origin: Date, cards: List<Card> }
+
+pub fn draw(edit rng: Rng) -> Case {
+  // These have leap days, a century that has none, and days on both sides of the start of 1970.
+  year = [1, 1969, 1970, 2000, 2027, 2028, 2100, 9998][rng.below(8)]
+  month = YearMonth { year, month: 1 + rng.below(12) }
+  origin = month.first_day().plus_days(-12) else panic("that's a date")
+  Case { rules: draw_rules(edit rng), month, origin, cards: draw_cards(edit rng) }
+}
+
+// Half of the lengths are whole hours, so that limits and edges often coincide.
+fn draw_length(edit rng: Rng, hours: Int) -> Int {
+  if rng.below(2) == 0 { 60 * rng.below(hours) } else { rng.below(60 * hours) }
+}
+
+// Two of these often tie, or differ only in their last place.
+fn draw_percent(edit rng: Rng) -> Int {
+  [0, 10_000, 12_500, 12_500, 12_501, 15_000, 20_000, 10_000 + rng.below(15_000)][rng.below(8)]
+}
+
+fn draw_rules(edit rng: Rng) -> Rules {
+  var days: List<Int> = [1, 2, 3, 4, 5, 6, 7]
+  rng.shuffle(edit days)
+  Rules {
+    hourly: 1 + rng.below(5000),
+    made_up_to: 60 + draw_length(edit rng, [12, 23][rng.below(2)]),
+    daily_limit: draw_length(edit rng, 13),
+    daily_percent: draw_percent(edit rng),
+    weekly_limit: draw_length(edit rng, 60),
+    weekly_percent: draw_percent(edit rng),
+    week_start: 1 + rng.below(7),
+    rest_days: days[..1 + rng.below(3)],
+    rest_percent: draw_percent(edit rng),
+    night_from: draw_length(edit rng, 24),
+    night_length: 60 + draw_length(edit rng, 23),
+    night_percent: draw_percent(edit rng) / 5,
+  }
+}
+
+fn draw_cards(edit rng: Rng) -> List<Card> {
+  var cards = List<Card>(), now = 0
+  while now < 52 * 1440 {
+    start = now + draw_length(edit rng, [1, 4, 24, 50][rng.below(4)])
+    now = start + max(1, draw_length(edit rng, [6, 14, 14, 14, 60][rng.below(5)]))
+    cards.push(Card { start, end: if rng.below(6) == 0 { none } else { now } })
+  }
+
+  cards
+}
+
+fn hours(minutes: Int) -> Text { "{minutes / 60}:{(minutes % 60).zero_pad(2)}" }
+fn dinars(fils: Int) -> Text { "{fils / 1000}.{(fils % 1000).zero_pad(3)}" }
+
+fn percentage(hundredths: Int) -> Text {
+  "{hundredths / 100}.{(hundredths % 100).zero_pad(2)}".without_trailing_zeros() + "%"
+}
+
+// The clauses are named after what they pay for.
+pub fn Rules.contract_text(self) -> Text {
+  first_day = weekdays[@week_start - 1]
+  rest_days = @rest_days.map(day => weekdays[day - 1]).join(", ")
+  night_until = hours((@night_from + @night_length) % 1440)
+  var text = "1: wages are in KWD with 3 decimals\n"
+  text.add("ordinary: pay {dinars(@hourly)} an hour\n")
+  text.add("estimate: a missing clock-out makes the day up to {hours(@made_up_to)}\n")
+  for (rule, percent) in [
+    ("daily_overtime: overtime after {hours(@daily_limit)} a day pays", @daily_percent),
+    (
+      "weekly_overtime: overtime after {hours(@weekly_limit)} a week from {first_day} pays",
+      @weekly_percent,
+    ),
+    ("rest_day: rest day {rest_days} pays", @rest_percent),
+    ("night: night from {hours(@night_from)} to {night_until} adds", @night_percent),
+  ] {
+    if percent > 0 { text.add("{rule} {percentage(percent)}\n") }
+  }
+
+  text
+}
+
+pub fn Case.date_of(self, minute: Int) -> Date {
+  @origin.plus_days(minute / 1440) else panic("that's a date")
+}
+
+pub fn Case.time_of(self, minute: Int) -> ClockTime {
+  ClockTime { date: @date_of(minute), hour: minute % 1440 / 60, minute: minute % 60 }
+}
+
+pub fn Case.minute_of(self, at: ClockTime) -> Int {
+  time.days_between(@origin, at.date) * 1440 + at.hour * 60 + at.minute
+}
+
+// Returns the month's timesheet with all of the cards, in a random order.
+pub fn Case.timesheet(self, edit rng: Rng) -> Timesheet {
+  var worked = @cards.map(card => Shift {
+    clock_in: @time_of(card.start),
+    clock_out: card.end.map(end => @time_of(end)),
+  })
+
+  rng.shuffle(edit worked)
+  Timesheet { month: @month, complete_from: @origin, shifts: worked }
+}
