@@ -3,10 +3,17 @@
 import random { Rng }
 import time { Date, YearMonth }
 import /core/clock { ClockTime }
+import /core/deductions { Request }
 import /core/payslips { Timesheet }
 import /core/shifts { Shift }
 
 const weekdays = ["monday", "tuesday", "wednesday", "thursday", "friday", "saturday", "sunday"]
+
+// Some are parts of others, which a match that isn't exact would confuse.
+const categories = ["advance", "advance_2", "damage", "visa", "visa_fee"]
+
+// An allowance. `per` is its clause's last words.
+pub data Grant { name: Text, amount: Int, per: Text }
 
 // Weekdays count from 1 for Monday. Percentages are in hundredths, and 0 means that the clause is
 // left out.
@@ -23,19 +30,38 @@ pub data Rules {
   night_from: Int,
   night_length: Int,
   night_percent: Int,
+  grants: List<Grant>,
+  // Unlike the other percentages, this can be 0 in a clause.
+  cap_percent: Int?,
+  allowed: List<Text>,
+  forbidden: List<Text>,
 }
 
 pub data Card { start: Int, end: Int? }
 
 // The cards are in order, and run from the month before `month` to the month after.
-pub data Case { rules: Rules, month: YearMonth, origin: Date, cards: List<Card> }
+pub data Case {
+  rules: Rules,
+  month: YearMonth,
+  origin: Date,
+  cards: List<Card>,
+  excused_days: List<Int>,
+  requests: List<Request>,
+}
 
 pub fn draw(edit rng: Rng) -> Case {
   // These have leap days, a century that has none, and days on both sides of the start of 1970.
   year = [1, 1969, 1970, 2000, 2027, 2028, 2100, 9998][rng.below(8)]
   month = YearMonth { year, month: 1 + rng.below(12) }
   origin = month.first_day().plus_days(-12) else panic("that's a date")
-  Case { rules: draw_rules(edit rng), month, origin, cards: draw_cards(edit rng) }
+  Case {
+    rules: draw_rules(edit rng),
+    month,
+    origin,
+    cards: draw_cards(edit rng),
+    excused_days: List.filled_by([0, 5, 80][rng.below(3)], _ => rng.below(50)),
+    requests: List.filled_by(rng.below(8), _ => draw_request(edit rng)),
+  }
 }
 
 // Half of the lengths are whole hours, so that limits and edges often coincide.
@@ -51,6 +77,16 @@ fn draw_percent(edit rng: Rng) -> Int {
 fn draw_rules(edit rng: Rng) -> Rules {
   var days: List<Int> = [1, 2, 3, 4, 5, 6, 7]
   rng.shuffle(edit days)
+
+  cap_percent: Int? = if rng.below(5) == 0 {
+    none
+  } else {
+    [0, 1000, 10_000, rng.below(10_000)][rng.below(4)]
+  }
+
+  var names = categories.map(name => "{name}")
+  rng.shuffle(edit names)
+
   Rules {
     hourly: 1 + rng.below(5000),
     made_up_to: 60 + draw_length(edit rng, [12, 23][rng.below(2)]),
@@ -64,6 +100,23 @@ fn draw_rules(edit rng: Rng) -> Rules {
     night_from: draw_length(edit rng, 24),
     night_length: 60 + draw_length(edit rng, 23),
     night_percent: draw_percent(edit rng) / 5,
+    grants: List.filled_by(rng.below(6), at => draw_grant(edit rng, "grant_{at}")),
+    cap_percent,
+    allowed: names[..if cap_percent is none { 0 } else { rng.below(4) }],
+    forbidden: names[3..3 + rng.below(3)],
+  }
+}
+
+fn draw_grant(edit rng: Rng, name: Str) -> Grant {
+  per = ["month", "day present", "month without absence"][rng.below(3)]
+  Grant { name, amount: 1 + rng.below(50_000), per }
+}
+
+fn draw_request(edit rng: Rng) -> Request {
+  category = categories[rng.below(categories.size)]
+  Request {
+    category: if rng.below(10) == 0 { category.upper_ascii() } else { category },
+    amount: rng.below([1, 50_000, 50_000, 2_000_000][rng.below(4)]),
   }
 }
 
@@ -105,6 +158,16 @@ pub fn Rules.contract_text(self) -> Text {
     if percent > 0 { text.add("{rule} {percentage(percent)}\n") }
   }
 
+  for grant in @grants {
+    text.add("{grant.name}: allowance {grant.name} is {dinars(grant.amount)} a {grant.per}\n")
+  }
+
+  if @cap_percent is some(percent) {
+    text.add("cap: deductions take at most {percentage(percent)} of gross pay\n")
+  }
+
+  if not @allowed.is_empty() { text.add("may: may deduct {@allowed.join(", ")}\n") }
+  for name in @forbidden { text.add("no_{name}: never deduct {name}\n") }
   text
 }
 
@@ -128,5 +191,11 @@ pub fn Case.timesheet(self, edit rng: Rng) -> Timesheet {
   })
 
   rng.shuffle(edit worked)
-  Timesheet { month: @month, complete_from: @origin, shifts: worked }
+  Timesheet {
+    month: @month,
+    complete_from: @origin,
+    shifts: worked,
+    excused: @excused_days.map(day => @date_of(day * 1440)),
+    deductions: @requests,
+  }
 }

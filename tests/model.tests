@@ -2,6 +2,8 @@
 // the library, and counts minutes in its own way.
 
 import random
+import time { Date }
+import /core/payslips { Flag }
 import /wages
 import ./cases { Card, Case, Rules }
 
@@ -85,6 +87,91 @@ fn model_lines(rules: Rules, labels: [Label]) -> List<(Text, Int)> {
   lines
 }
 
+// Returns the days present, and the days absent.
+fn model_attendance(drawn: Case) -> (List<Date>, List<Date>) {
+  ends = model_ends(drawn.rules, drawn.cards)
+  var days_with_work = Set<Int>()
+  for at, card in drawn.cards {
+    for minute in card.start..ends[at] { days_with_work.add(minute / 1440) }
+  }
+
+  var present = List<Date>(), absent = List<Date>()
+  for day in 0..60 {
+    date = drawn.date_of(day * 1440)
+    if date.year_month() != drawn.month { continue }
+
+    is_rest = drawn.rules.rest_percent > 0 and drawn.rules.rest_days.has(date.weekday())
+    if drawn.cards.any(card => card.start / 1440 == day) {
+      present.push(date)
+    } else if not (is_rest or drawn.excused_days.has(day) or days_with_work.has(day)) {
+      absent.push(date)
+    }
+  }
+
+  (present, absent)
+}
+
+fn model_allowances(drawn: Case) -> List<(Text, Int)> {
+  (present, absent) = model_attendance(drawn)
+  drawn.rules.grants.map(
+    grant => (
+      grant.name,
+      match grant.per {
+        "day present" => grant.amount * present.size
+        "month without absence" if absent.size > 0 => 0
+        else => grant.amount
+      },
+    )
+  )
+}
+
+fn model_flags(drawn: Case) -> List<Text> {
+  (rules, ends) = (drawn.rules, model_ends(drawn.rules, drawn.cards))
+  first = time.days_between(drawn.origin, drawn.month.first_day())
+  var week = first
+  while rules.weekly_percent > 0 and drawn.date_of(week * 1440).weekday() != rules.week_start {
+    week -= 1
+  }
+
+  var flags = List<Text>()
+  for at, card in drawn.cards {
+    if card.start / 1440 < min(week, first - 1) { continue }
+    if drawn.date_of(card.start).year_month() > drawn.month { continue }
+
+    minutes = ends[at] - card.start
+    if card.end is none { flags.push("{card.start} is missing, {minutes} by estimate") }
+    if minutes > 1440 { flags.push("{card.start} is long, {minutes}") }
+  }
+
+  flags
+}
+
+fn describe(drawn: Case, flag: Flag) -> Text {
+  match flag {
+    :missing_clock_out(at, minutes, clause) =>
+      "{drawn.minute_of(at)} is missing, {minutes} by {clause.reference}"
+    :longer_than_a_day(at, minutes) => "{drawn.minute_of(at)} is long, {minutes}"
+  }
+}
+
+// Returns what's taken for each request, with its ruling and clause.
+fn model_deductions(drawn: Case, cap: Int) -> List<(Int, Text)> {
+  var lines = List<(Int, Text)>(), asked = 0
+  for request in drawn.requests {
+    if drawn.rules.forbidden.has(request.category) {
+      lines.push((0, "forbidden no_{request.category}"))
+    } else if drawn.rules.allowed.has(request.category) {
+      taken = min(asked + request.amount, cap) - min(asked, cap)
+      asked += request.amount
+      lines.push((taken, if taken == request.amount { "allowed may" } else { "capped may" }))
+    } else {
+      lines.push((0, "not_in_contract -"))
+    }
+  }
+
+  lines
+}
+
 test "a payslip agrees with the model, minute by minute" (seed: u64) {
   set_time_limit(120s)
   var rng = random.new(seed)
@@ -104,7 +191,37 @@ test "a payslip agrees with the model, minute by minute" (seed: u64) {
   }
 
   expect done == expected.size
-  lines = model_lines(drawn.rules, expected)
+  lines = model_lines(drawn.rules, expected) + model_allowances(drawn)
   expect slip.earnings.map(line => (line.clause.reference, Int(line.amount))) == lines
   expect slip.gross == lines.sum(line => line.1)
+}
+
+test "attendance and flags agree with the model" (seed: u64) {
+  set_time_limit(120s)
+  var rng = random.new(seed)
+  drawn = cases.draw(edit rng)
+  slip = wages.compile(drawn.rules.contract_text()).payslip(drawn.timesheet(edit rng))
+
+  expect (slip.attendance.present, slip.attendance.absent) == model_attendance(drawn)
+  expect slip.flags.map(flag => describe(drawn, flag)) == model_flags(drawn)
+
+  clock_ins = drawn.cards.map(card => drawn.time_of(card.start))
+  expect slip.other_months == clock_ins.filter(at => at.date.year_month() != drawn.month)
+}
+
+test "deductions agree with the model" (seed: u64) {
+  var rng = random.new(seed)
+  drawn = cases.draw(edit rng)
+  slip = wages.compile(drawn.rules.contract_text()).payslip(drawn.timesheet(edit rng))
+
+  cap = slip.gross * (drawn.rules.cap_percent else 0) / 10_000
+  expect slip.cap.map(shown => "{shown.percent.units} {shown.amount} {shown.clause.reference}")
+    == drawn.rules.cap_percent.map(percent => "{percent} {cap} cap")
+
+  expected = model_deductions(drawn, cap)
+  expect expected == slip.deductions.map(
+    line => (Int(line.taken), "{line.ruling.name} {line.clause?.reference else "-"}")
+  )
+
+  expect slip.net == slip.gross - expected.sum(line => line.0)
 }
