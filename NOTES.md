@@ -14,7 +14,11 @@ SPEC.md is a short brief, so these were decided here. The owner should confirm t
 4. **What is the cap a share of?** The month's gross pay, allowances included.
 5. **What happens to a deduction that doesn't fit?** The part that fits is taken, in the order
    asked. The rest is shown and not taken. Carrying it to another month is up to the Go service.
-6. **Not in the brief, so not built:** monthly salaries, paid leave, public-holiday rates, shorter
+6. **What if a month is paid before the next one's first clock-in is known?** An estimate on its last
+   night may then run into that shift. Both months pay those minutes, and the week that they share
+   may pass its limit. Both payslips flag the estimate, the later one at its shorter length, and
+   it's left to the office to settle. Cutting it at midnight would underpay most night workers.
+7. **Not in the brief, so not built:** monthly salaries, paid leave, public-holiday rates, shorter
    Ramadan hours, and a change of contract within a month. A clock-out with no clock-in can't be
    entered: the office has to supply the clock-in.
 

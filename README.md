@@ -66,9 +66,11 @@ fmt.Println(slip.Gross, slip.Deducted, slip.Net) // 54625 2000 52625
 ```
 
 - Amounts are in the currency's smallest unit, and times are on the site's own clock.
-- Pass every shift from the date that `contract.NeededFrom(month)` returns, since the month's first
-  week and first night may begin in the month before. Pass the next month's first shift too if you
-  have it, so that an estimate on the last night stops there. Only shifts that began in the month are paid.
+- Pass every shift from the date that `contract.NeededFrom(month)` returns, and any earlier one that
+  was clocked out on or after it. The month's first week and first night may begin in the month
+  before. Only shifts that began in the month are paid.
+- Pass the next month's first shift too if you have it. Without it, an estimate on the last night can
+  run into that shift, and both months would pay for those minutes.
 - Show `slip.Flags` to the office. The pay may change once they're settled.
 - `Payslip` fails with a `BadShift`, `StartsTooLate` or `TooLarge`, and with `ErrInvalidArgument` for
   a value such as 30 February or a negative deduction.

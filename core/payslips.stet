@@ -12,8 +12,8 @@ import ./terms { Clause, Currency, Money, Terms }
 // What the wage office knows of one worker's month.
 pub data Timesheet {
   month: YearMonth,
-  // The caller's word that no shift from this date on was left out. The month's first week and its
-  // first night may begin in the month before, and the pay depends on those days too.
+  // The caller's word that no shift from this date on was left out, nor one that was clocked out
+  // since. The month's first week and first night may begin in the month before.
   complete_from: Date,
   // In any order. A shift is paid in the month in which it began.
   shifts: List<Shift>,

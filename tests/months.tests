@@ -1,0 +1,96 @@
+// Sets the payslips of two neighboring months side by side, for the week and the night that they
+// share.
+
+import random
+import time { Date, YearMonth }
+import /core/helpers { at, contract_text, january, open_shift, shift }
+import /core/payslips { Payslip, Timesheet }
+import /core/stretches { Stretch }
+import /wages { Contract }
+import ./cases { Case }
+
+// Returns a timesheet for the month with no more shifts than README.md tells a caller to pass.
+fn as_asked(contract: Contract, whole: Timesheet, month: YearMonth) -> Timesheet {
+  since = contract.needed_from(month)
+  var shifts = whole.shifts.filter(one => (one.clock_out else one.clock_in).date >= since)
+  shifts.sort_by(one => one.clock_in.number())
+  shifts.truncate(shifts.count(one => one.clock_in.date <= month.last_day()) + 1)
+  Timesheet { ..whole, month, complete_from: since, shifts }
+}
+
+test "shifts that aren't asked for can't change a payslip" (seed: u64) {
+  var rng = random.new(seed)
+  drawn = cases.draw(edit rng)
+  (contract, whole) = (wages.compile(drawn.rules.contract_text()), drawn.timesheet(edit rng))
+
+  expect Payslip { ..contract.payslip(as_asked(contract, whole, drawn.month)), other_months: [] }
+    == Payslip { ..contract.payslip(whole), other_months: [] }
+}
+
+// Draws a case, and returns the stretches of all three of its months' payslips.
+fn three_months(seed: u64) -> (Case, List<Stretch>) {
+  var rng = random.new(seed)
+  drawn = cases.draw(edit rng)
+  (contract, whole) = (wages.compile(drawn.rules.contract_text()), drawn.timesheet(edit rng))
+
+  var paid = List<Stretch>()
+  for offset in -1..=1 {
+    month = drawn.month.plus_months(offset) else panic("that's a month")
+    paid.append(contract.payslip(as_asked(contract, whole, month)).stretches)
+  }
+
+  (drawn, paid)
+}
+
+test "neighboring payslips pay each clocked minute once between them" (seed: u64) {
+  set_time_limit(120s)
+  (drawn, paid) = three_months(seed)
+  var times_paid = List.filled(60 * 1440, 0)
+  for stretch in paid {
+    for minute in drawn.minute_of(stretch.start)..drawn.minute_of(stretch.end) {
+      times_paid[minute] += 1
+    }
+  }
+
+  expect times_paid.max() == 1
+  for card in drawn.cards {
+    expect not times_paid[card.start..card.end else card.start].has(0)
+  }
+}
+
+test "a week that two payslips share has one limit" (seed: u64) {
+  (drawn, paid) = three_months(seed)
+  if drawn.rules.weekly_percent == 0 { return }
+
+  var ordinary_by_week = Map<Date, Int>()
+  for stretch in paid {
+    days_in = (stretch.workday.weekday() + 7 - drawn.rules.week_start) % 7
+    week = stretch.workday.plus_days(-days_in) else panic("that's a date")
+    edit ordinary = ordinary_by_week.get_or_insert(week, 0)
+    if stretch.category == :ordinary { ordinary += stretch.minutes }
+
+    expect ordinary <= drawn.rules.weekly_limit
+    if stretch.category == :weekly_overtime { expect ordinary == drawn.rules.weekly_limit }
+  }
+}
+
+const december = YearMonth { year: 2026, month: 12 }
+
+test "a long shift from before the date that's asked for keeps the 1st from being an absence" {
+  contract = wages.compile(contract_text.replace("4.2: ", "# ").replace("5.1: ", "# "))
+  whole = january([shift("2026-12-30 20:00", "01 04:00")])
+  slip = contract.payslip(as_asked(contract, whole, whole.month))
+  expect slip.stretches == [] and slip.attendance.absent.first() == at("02 00:00").date
+}
+
+// December can't know of a shift that it isn't given. NOTES.md has this as an open question.
+test "an estimate that ran into the next month's shift is flagged again at its true length" {
+  contract = wages.compile(contract_text.replace("4.2: ", each("4.2: ", "# ")))
+  (night, early) = (open_shift("2026-12-31 22:00"), shift("01 02:00", "01 10:00"))
+  expect contract.payslip(as_asked(contract, january([night]), december)).flags
+    is [:missing_clock_out(_, 480, _)]
+
+  both = january([night, early])
+  expect contract.payslip(as_asked(contract, both, each(december, both.month))).flags
+    is [:missing_clock_out(_, 240, _)]
+}
