@@ -1,0 +1,161 @@
+// Writes random terms out as a contract, in any order and spacing, and compiles them back.
+
+import random { Rng }
+import /core/clock { Weekday }
+import /core/compiler { BadContract }
+import /core/terms {
+  Allowance, Clause, Currency, DailyOvertime, DeductionLimit, Estimate, HourlyPay, Listed, Night,
+  Per, Percentage, Rate, RestDays, Terms, WeeklyOvertime,
+}
+
+// Keeps each clause that it's asked to write.
+type Writer { rng: Rng, clauses: List<Clause> = [] }
+
+fn Writer.pick(edit self, choices: [Str]) -> Text { choices[@rng.below(choices.size)] }
+
+fn Writer.clause(edit self, rule: Str) -> Clause {
+  clause = Clause {
+    reference: "{@pick(["", "4.", "Art. ", "مادة "])}{@clauses.size}",
+    text: rule.replace(" ", @pick([" ", "  ", "\t"])).replace(",", @pick([",", ", "])),
+  }
+
+  @clauses.push(clause)
+  clause
+}
+
+// Writes a count of the last of `places` decimal places, with or without the zeros at its end.
+fn Writer.number(edit self, units: Int, places: Int) -> Text {
+  if places == 0 { return "{units}" }
+  digits = units.zero_pad(places + 1)
+  text = "{digits[..digits.size - places]}.{digits[digits.size - places..]}"
+  if @rng.below(2) == 0 { text } else { text.without_trailing_zeros() }
+}
+
+// Returns 0 to `most`, which is often a round number.
+fn Writer.units(edit self, most: Int) -> Int {
+  step = [1, 10, 100, 10_000][@rng.below(4)]
+  @rng.below(most / step + 1) * step
+}
+
+fn Writer.rate(edit self, rule: Str, least: Int) -> Rate {
+  units = least + @units(30_000)
+  Rate { percent: Percentage.units(units), clause: @clause("{rule} {@number(units, 2)}%") }
+}
+
+fn hours(minutes: Int) -> Text { "{minutes / 60}:{(minutes % 60).zero_pad(2)}" }
+
+fn Writer.least_terms(edit self) -> Terms {
+  currency = Currency { code: @pick(["AED", "KWD", "QAR"]), decimals: @rng.below(5) }
+  _ = @clause("wages are in {currency.code} with {currency.decimals} decimals")
+  (amount, day_minutes) = (max(1, @units(1_000_000)), 1 + @rng.below(1440))
+  pay = @clause("pay {@number(amount, currency.decimals)} an hour")
+  estimate = @clause("a missing clock-out makes the day up to {hours(day_minutes)}")
+  Terms {
+    currency,
+    hourly: HourlyPay { amount, clause: pay },
+    estimate: Estimate { day_minutes, clause: estimate },
+    daily: none,
+    weekly: none,
+    rest: none,
+    night: none,
+    allowances: [],
+    deduction_limit: none,
+    allowed: [],
+    forbidden: [],
+  }
+}
+
+type Subject = daily | weekly | rest | night | cap | allowance | permit | ban
+
+fn Writer.add(edit self, edit terms: Terms, subject: Subject) {
+  var days = copy Weekday.all[..]
+  @rng.shuffle(edit days)
+  names = List.filled_by(1 + @rng.below(4), at => "name_{@clauses.size}{"_x".repeat(at)}")
+
+  match subject {
+    :daily => {
+      after_minutes = @rng.below(1441)
+      rate = @rate("overtime after {hours(after_minutes)} a day pays", 10_000)
+      terms.daily = DailyOvertime { after_minutes, rate }
+    }
+    :weekly => {
+      after_minutes = @rng.below(7 * 1440 + 1)
+      rate = @rate("overtime after {hours(after_minutes)} a week from {days[0].name} pays", 10_000)
+      terms.weekly = WeeklyOvertime { after_minutes, first_day: days[0], rate }
+    }
+    :rest => {
+      days.truncate(1 + @rng.below(7))
+      rate = @rate("rest day {days.map(day => day.name).join(",")} pays", 10_000)
+      terms.rest = RestDays { weekdays: days, rate }
+    }
+    :night => {
+      from = @rng.below(1440)
+      until = (from + 1 + @rng.below(1439)) % 1440
+      rate = @rate("night from {hours(from)} to {hours(until)} adds", 0)
+      terms.night = Night { from, until, rate }
+    }
+    :cap => {
+      units = @units(10_000)
+      clause = @clause("deductions take at most {@number(units, 2)}% of gross pay")
+      terms.deduction_limit = DeductionLimit { percent: Percentage.units(units), clause }
+    }
+    :allowance => {
+      (amount, per) = (max(1, @units(100_000_000)), Per.all[@rng.below(3)])
+      written = @number(amount, terms.currency.decimals)
+      clause = @clause("allowance {names[0]} is {written} a {per.name.replace("_", " ")}")
+      terms.allowances.push(Allowance { name: names[0], amount, per, clause })
+    }
+    :permit => {
+      clause = @clause("may deduct {names.join(",")}")
+      for category in names { terms.allowed.push(Listed { category, clause }) }
+    }
+    :ban => {
+      clause = @clause("never deduct {names.join(",")}")
+      for category in names { terms.forbidden.push(Listed { category, clause }) }
+    }
+  }
+}
+
+fn Writer.terms(edit self) -> Terms {
+  var subjects = Subject.all + List.filled_by(6, at => Subject.all[Int(Subject.allowance) + at % 3])
+  @rng.shuffle(edit subjects)
+
+  var terms = @least_terms()
+  for subject in subjects {
+    if @rng.below(5) > 0 { @add(edit terms, subject) }
+  }
+
+  terms
+}
+
+fn Writer.source(edit self) -> Text {
+  var text = @pick(["", "\u{feff}"])
+  for clause in copy @clauses {
+    text.add(@pick(["", "", "  ", "\n", " \t\r\n", " # 9: may deduct anything\n"]))
+    text.add("{clause.reference}{@pick([": ", " :  "])}{clause.text}{@pick(["\n", "\r\n", " \n"])}")
+  }
+
+  text
+}
+
+test "a contract compiles to just the terms that it was written from" (seed: u64) {
+  var writer = Writer { rng: random.new(seed) }
+  terms = writer.terms()
+  source = writer.source()
+  if terms.deduction_limit is none and terms.allowed != [] {
+    expect compiler.compile(source) fails BadContract { line: none, mistake: :no_cap }
+  } else {
+    expect compiler.compile(source) == terms
+    expect compiler.compile(source.trim_end()) == terms
+  }
+}
+
+test "no clause can be given twice" (seed: u64) {
+  var writer = Writer { rng: random.new(seed) }
+  _ = writer.terms()
+  source = writer.source()
+  repeated = BadContract { line: source.count("\n") + 1, mistake: :repeated_rule }
+  for clause in writer.clauses {
+    expect compiler.compile("{source}99: {clause.text}") fails repeated
+  }
+}
