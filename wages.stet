@@ -4,6 +4,7 @@ import time { Date, YearMonth }
 import ./core/compiler
 import ./core/earnings { TooLarge }
 import ./core/payslips { Payslip, StartsTooLate, Timesheet }
+import ./core/promises
 import ./core/shifts { BadShift }
 import ./core/terms { Terms }
 
@@ -24,5 +25,21 @@ export fn Contract.needed_from(self, month: YearMonth) -> Date {
 // Works out one worker's pay for one month.
 export fn Contract.payslip(self, sheet: Timesheet) -> Payslip
     fails BadShift | StartsTooLate | TooLarge {
+  // Every worked minute is paid once, under one base category.
+  claim if succeeds { promises.has_each_minute_once(sheet, result) }
+  claim if succeeds { promises.has_only_its_shifts(sheet, result) }
+  claim if succeeds { promises.limits_ordinary_time(@terms, result) }
+
+  // Each amount follows from the contract.
+  claim if succeeds { promises.can_be_checked(@terms, result) }
+
+  // A missing clock-out is flagged, and never treated as an absence.
+  claim if succeeds { promises.flags_missing_clock_outs(sheet, result) }
+  claim if succeeds { promises.counts_clock_ins_as_present(sheet, result) }
+
+  // Deductions never exceed the cap, or use a forbidden category.
+  claim if succeeds { promises.keeps_to_the_cap(@terms, result) }
+  claim if succeeds { promises.deducts_only_what_is_allowed(@terms, sheet, result) }
+
   payslips.make(@terms, sheet)
 }

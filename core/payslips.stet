@@ -5,6 +5,7 @@ import ./attendance { Attendance }
 import ./clock { ClockTime }
 import ./deductions { Cap, Deduction, Request }
 import ./earnings { Earning }
+import ./promises
 import ./shifts { Shift, Span }
 import ./stretches { Stretch }
 import ./terms { Clause, Currency, Money, Terms }
@@ -65,89 +66,15 @@ pub fn needed_from(terms: Terms, month: YearMonth) -> Date {
   Date.from_day_number(max(since, clock.first_day))
 }
 
-spec fn is_in_month(date: Date, month: YearMonth) -> Bool {
-  month.first_day().day_number() <= date.day_number() <= month.last_day().day_number()
-}
-
-spec fn comes_from(stretch: Stretch, shift: Shift) -> Bool {
-  stretch.workday == shift.clock_in.date
-    and shift.clock_in.number() <= stretch.start.number()
-    and match shift.clock_out {
-      some(clock_out) => not stretch.is_estimated and stretch.end.number() <= clock_out.number()
-      none => stretch.is_estimated
-    }
-}
-
 pub fn make(terms: Terms, sheet: Timesheet) -> Payslip {
-  // No minute is in two stretches.
-  claim if succeeds { stretches.are_apart(result.stretches) }
-
-  // Every clocked minute of the month's shifts is in a stretch.
-  claim if succeeds {
-    every shift in sheet.shifts {
-      if shift.clock_out is some(clock_out) and is_in_month(shift.clock_in.date, sheet.month) {
-        every minute in shift.clock_in.number()..clock_out.number() {
-          any stretch in result.stretches { stretches.covers(stretch, minute) }
-        }
-      }
-    }
-  }
-
-  // Every stretch comes from one of the month's shifts.
-  claim if succeeds {
-    every stretch in result.stretches {
-      is_in_month(stretch.workday, sheet.month)
-        and any shift in sheet.shifts { comes_from(stretch, shift) }
-    }
-  }
-
-  // The ordinary rate is never paid beyond a limit, or on a rest day.
-  claim if succeeds {
-    stretches.keep_to_limits(terms, result.stretches)
-      and every stretch in result.stretches { stretches.respects_rest(terms, stretch) }
-  }
-
-  // The lines pay for just those stretches, at the contract's rates, and add up to the gross.
-  claim if succeeds {
-    earnings.pay_for(result.earnings, result.stretches)
-      and result.gross == result.earnings.sum(line => line.amount)
-      and every line in result.earnings {
-        earnings.adds_up(line) and earnings.follows_contract(line, terms)
-      }
-  }
-
-  // A missing clock-out is flagged.
-  claim if succeeds {
-    every shift in sheet.shifts {
-      if shift.clock_out is none and is_in_month(shift.clock_in.date, sheet.month) {
-        result.flags.any(flag => flag is :missing_clock_out(at, _, _) and at == shift.clock_in)
-      }
-    }
-  }
-
-  // A day with a clock-in is never an absence, whether or not it has a clock-out.
-  claim if succeeds {
-    every shift in sheet.shifts {
-      not result.attendance.absent.has(shift.clock_in.date)
-        and (result.attendance.present.has(shift.clock_in.date)
-          == is_in_month(shift.clock_in.date, sheet.month))
-    }
-  }
-
-  // Deductions stay within the cap, and use only categories that the contract allows.
-  claim if succeeds {
-    result.deducted == result.deductions.sum(line => line.taken)
-      and deductions.is_within_cap(terms, result.deducted, result.gross)
-      and result.net == result.gross - result.deducted
-  }
-
-  claim if succeeds {
-    result.deductions.map(line => line.request) == sheet.deductions
-      and every line in result.deductions {
-        line.taken <= line.request.amount
-          and (line.taken == 0 or deductions.may_deduct(terms, line.request.category))
-      }
-  }
+  claim if succeeds { promises.has_each_minute_once(sheet, result) }
+  claim if succeeds { promises.has_only_its_shifts(sheet, result) }
+  claim if succeeds { promises.limits_ordinary_time(terms, result) }
+  claim if succeeds { promises.can_be_checked(terms, result) }
+  claim if succeeds { promises.flags_missing_clock_outs(sheet, result) }
+  claim if succeeds { promises.counts_clock_ins_as_present(sheet, result) }
+  claim if succeeds { promises.keeps_to_the_cap(terms, result) }
+  claim if succeeds { promises.deducts_only_what_is_allowed(terms, sheet, result) }
 
   since = needed_from(terms, sheet.month)
   if sheet.complete_from > since { fail StartsTooLate { needed_from: since } }
