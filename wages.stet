@@ -40,6 +40,7 @@ export fn Contract.payslip(self, sheet: Timesheet) -> Payslip
   // Deductions never exceed the cap, or use a forbidden category.
   claim if succeeds { promises.keeps_to_the_cap(@terms, result) }
   claim if succeeds { promises.deducts_only_what_is_allowed(@terms, sheet, result) }
+  claim if succeeds { promises.explains_deductions(@terms, result) }
 
   payslips.make(@terms, sheet)
 }

@@ -1,6 +1,6 @@
 // Decides how much of each requested deduction may be taken.
 
-import ./terms { Clause, Money, Percent, Terms, whole_in_units }
+import ./terms { Clause, Listed, Money, Percent, Terms, whole_in_units }
 
 // A deduction that the office asks for. Its category is matched exactly.
 pub data Request { category: Text, amount: Money }
@@ -29,11 +29,45 @@ pub spec fn is_within_cap(terms: Terms, deducted: Int, gross: Int) -> Bool {
   deducted * 10_000 <= gross * limit.percent.units
 }
 
+// The cap has the contract's percentage and clause, and is that share of the gross, rounded down.
+pub spec fn is_cap_of(cap: Cap?, terms: Terms, gross: Int) -> Bool {
+  limit = terms.deduction_limit else return cap is none
+  cap is some(shown)
+    and shown.percent == limit.percent
+    and shown.clause == limit.clause
+    and shown.amount == gross * limit.percent.units / 10_000
+}
+
+// Each line's ruling says what was taken and why. A request is only cut once the cap is used up.
+pub spec fn are_explained(terms: Terms, lines: [Deduction], cap: Int) -> Bool {
+  every at, line in lines {
+    is_explained(terms, line, cap - lines[..at].sum(earlier => earlier.taken))
+  }
+}
+
+spec fn is_explained(terms: Terms, line: Deduction, room: Int) -> Bool {
+  category = line.request.category
+  is_permitted = may_deduct(terms, category) and cites(line, terms.allowed)
+  match line.ruling {
+    :allowed => is_permitted and line.taken == line.request.amount
+    :capped => is_permitted and line.taken == room and room < line.request.amount
+    :forbidden => line.taken == 0 and cites(line, terms.forbidden)
+    :not_in_contract => line.taken == 0
+      and line.clause is none
+      and not (terms.allowed + terms.forbidden).any(listed => listed.category == category)
+  }
+}
+
+spec fn cites(line: Deduction, listings: [Listed]) -> Bool {
+  listings.any(listed => listed.category == line.request.category and line.clause == listed.clause)
+}
+
 // The amount is rounded down, since rounding up would pass the cap. It's none if the contract has
 // no cap, and then nothing can be deducted.
 pub fn cap_for(terms: Terms, gross: Money) -> Cap? {
   claim is_within_cap(terms, result?.amount else 0, gross)
   claim not is_within_cap(terms, (result?.amount else 0) + 1, gross)
+  claim is_cap_of(result, terms, gross)
 
   limit = try terms.deduction_limit
   amount = gross.mul_div(limit.percent.units, whole_in_units, :floor) else never
@@ -45,6 +79,7 @@ pub fn decide(terms: Terms, requests: [Request], cap: Money) -> List<Deduction> 
   claim result.map(line => line.request) == requests
   claim every line in result { line.taken <= line.request.amount }
   claim every line in result { line.taken == 0 or may_deduct(terms, line.request.category) }
+  claim are_explained(terms, result, cap)
 
   // All that's allowed is taken, up to the cap.
   claim result.sum(line => line.taken)

@@ -75,6 +75,7 @@ pub fn make(terms: Terms, sheet: Timesheet) -> Payslip {
   claim if succeeds { promises.counts_clock_ins_as_present(sheet, result) }
   claim if succeeds { promises.keeps_to_the_cap(terms, result) }
   claim if succeeds { promises.deducts_only_what_is_allowed(terms, sheet, result) }
+  claim if succeeds { promises.explains_deductions(terms, result) }
 
   since = needed_from(terms, sheet.month)
   if sheet.complete_from > since { fail StartsTooLate { needed_from: since } }

@@ -86,3 +86,9 @@ pub spec fn deducts_only_what_is_allowed(terms: Terms, sheet: Timesheet, slip: P
       and (line.taken == 0 or deductions.may_deduct(terms, line.request.category))
   }
 }
+
+// The cap, the rulings and the clauses that the payslip shows are the ones that were applied.
+pub spec fn explains_deductions(terms: Terms, slip: Payslip) -> Bool {
+  deductions.is_cap_of(slip.cap, terms, slip.gross)
+    and deductions.are_explained(terms, slip.deductions, slip.cap?.amount else 0)
+}
