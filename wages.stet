@@ -32,6 +32,7 @@ export fn Contract.payslip(self, sheet: Timesheet) -> Payslip
 
   // Each amount follows from the contract.
   claim if succeeds { promises.can_be_checked(@terms, result) }
+  claim if succeeds { promises.pays_each_allowance(@terms, result) }
 
   // A missing clock-out is flagged, and never treated as an absence.
   claim if succeeds { promises.flags_missing_clock_outs(sheet, result) }

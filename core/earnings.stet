@@ -71,10 +71,28 @@ pub spec fn follows_contract(line: Earning, terms: Terms) -> Bool {
   }
 }
 
+// Each of the contract's allowances has one line, in the contract's order, and there are no others.
+pub spec fn grant_allowances(lines: [Earning], allowances: [Allowance], days: Attendance) -> Bool {
+  granted = lines.filter(line => line.basis is :allowance(_, _, _, _))
+  granted.size == allowances.size
+    and every at, allowance in allowances { grants(granted[at], allowance, days) }
+}
+
+spec fn grants(line: Earning, allowance: Allowance, days: Attendance) -> Bool {
+  line.basis is :allowance(name, per, times, rate)
+    and allowance == Allowance { name, amount: rate, per, clause: line.clause }
+    and match per {
+      :month => times == 1
+      :day_present => times == days.present.size
+      :month_without_absence => times == if days.absent.size == 0 { 1 } else { 0 }
+    }
+}
+
 // Returns a line for each category that was worked, then the night premium, and then the
 // allowances.
 pub fn itemize(terms: Terms, worked: [Stretch], days: Attendance) -> List<Earning> {
   claim if succeeds { pay_for(result, worked) }
+  claim if succeeds { grant_allowances(result, terms.allowances, days) }
   claim if succeeds {
     every line in result { adds_up(line) and follows_contract(line, terms) }
   }

@@ -71,6 +71,7 @@ pub fn make(terms: Terms, sheet: Timesheet) -> Payslip {
   claim if succeeds { promises.has_only_its_shifts(sheet, result) }
   claim if succeeds { promises.limits_ordinary_time(terms, result) }
   claim if succeeds { promises.can_be_checked(terms, result) }
+  claim if succeeds { promises.pays_each_allowance(terms, result) }
   claim if succeeds { promises.flags_missing_clock_outs(sheet, result) }
   claim if succeeds { promises.counts_clock_ins_as_present(sheet, result) }
   claim if succeeds { promises.keeps_to_the_cap(terms, result) }

@@ -56,6 +56,11 @@ pub spec fn can_be_checked(terms: Terms, slip: Payslip) -> Bool {
     }
 }
 
+// Each allowance is listed once, and paid as often as the payslip's attendance earns it.
+pub spec fn pays_each_allowance(terms: Terms, slip: Payslip) -> Bool {
+  earnings.grant_allowances(slip.earnings, terms.allowances, slip.attendance)
+}
+
 pub spec fn flags_missing_clock_outs(sheet: Timesheet, slip: Payslip) -> Bool {
   every shift in sheet.shifts {
     if shift.clock_out is none and is_in_month(shift.clock_in.date, sheet.month) {
