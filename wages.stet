@@ -35,7 +35,8 @@ export fn Contract.payslip(self, sheet: Timesheet) -> Payslip
   claim if succeeds { promises.pays_each_allowance(@terms, result) }
 
   // A missing clock-out is flagged, and never treated as an absence.
-  claim if succeeds { promises.flags_missing_clock_outs(sheet, result) }
+  claim if succeeds { promises.flags_doubtful_shifts(@terms, sheet, result.flags) }
+  claim if succeeds { promises.makes_days_up(@terms, sheet, result.flags) }
   claim if succeeds { promises.counts_clock_ins_as_present(sheet, result) }
 
   // Deductions never exceed the cap, or use a forbidden category.

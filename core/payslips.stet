@@ -1,5 +1,7 @@
 // Puts one worker's payslip for one month together.
 
+part payslip_proofs
+
 import time { Date, YearMonth }
 import ./attendance { Attendance }
 import ./clock { ClockTime }
@@ -72,7 +74,8 @@ pub fn make(terms: Terms, sheet: Timesheet) -> Payslip {
   claim if succeeds { promises.limits_ordinary_time(terms, result) }
   claim if succeeds { promises.can_be_checked(terms, result) }
   claim if succeeds { promises.pays_each_allowance(terms, result) }
-  claim if succeeds { promises.flags_missing_clock_outs(sheet, result) }
+  claim if succeeds { promises.flags_doubtful_shifts(terms, sheet, result.flags) }
+  claim if succeeds { promises.makes_days_up(terms, sheet, result.flags) }
   claim if succeeds { promises.counts_clock_ins_as_present(sheet, result) }
   claim if succeeds { promises.keeps_to_the_cap(terms, result) }
   claim if succeeds { promises.deducts_only_what_is_allowed(terms, sheet, result) }
@@ -84,9 +87,7 @@ pub fn make(terms: Terms, sheet: Timesheet) -> Payslip {
   (first, last) = (sheet.month.first_day().day_number(), sheet.month.last_day().day_number())
   spans = shifts.resolve(sheet.shifts, terms.estimate.day_minutes)
   counted = spans.filter(span => since.day_number() <= span.day() <= last)
-  prove every span in spans {
-    if first <= span.day() <= last { counted.has(span) }
-  }
+  prove are_counted(terms, sheet, spans, counted)
 
   worked = stretches.from_day(stretches.label(terms, counted), first)
   prove every stretch in worked {
@@ -100,6 +101,10 @@ pub fn make(terms: Terms, sheet: Timesheet) -> Payslip {
       }
     }
   }
+
+  flags = flags_for(terms, counted)
+  proof flags_match_shifts(terms, sheet, spans, counted, flags)
+  proof estimates_are_fair(terms, sheet, spans, counted, flags)
 
   days = attendance.in_month(terms, sheet.month, spans, sheet.excused)
   lines = earnings.itemize(terms, worked, days)
@@ -115,7 +120,7 @@ pub fn make(terms: Terms, sheet: Timesheet) -> Payslip {
     stretches: worked,
     other_months: spans.filter(span => not first <= span.day() <= last).map(clock_in_of),
     attendance: days,
-    flags: flags_for(terms, counted),
+    flags,
     earnings: lines,
     gross,
     cap,
@@ -128,11 +133,12 @@ pub fn make(terms: Terms, sheet: Timesheet) -> Payslip {
 fn clock_in_of(span: Span) -> ClockTime { ClockTime.from_number(span.start) }
 
 fn flags_for(terms: Terms, spans: [Span]) -> List<Flag> {
-  claim every span in spans {
-    if span.is_estimated {
-      result.any(flag => flag is :missing_clock_out(at, _, _) and at.number() == span.start)
-    }
+  claim if shifts.are_in_order(spans) { promises.are_in_order(result) }
+  claim every day: Int {
+    promises.estimated_on(result, day) == shifts.estimated_on(spans, day)
   }
+
+  claim report_all(terms, result, spans)
 
   spans.filter_map(span => flag_for(terms, span))
 }

@@ -2,15 +2,22 @@
 // calls.
 
 import time { Date, YearMonth }
+import ./clock { ClockTime }
 import ./deductions
 import ./earnings
-import ./payslips { Payslip, Timesheet }
+import ./payslips { Flag, Payslip, Timesheet }
 import ./shifts { Shift }
 import ./stretches { Stretch }
 import ./terms { Terms }
 
 spec fn is_in_month(date: Date, month: YearMonth) -> Bool {
   month.first_day().day_number() <= date.day_number() <= month.last_day().day_number()
+}
+
+// The day is in the month, in the week of its 1st, or the eve of its 1st.
+pub spec fn is_counted(terms: Terms, month: YearMonth, day: Int) -> Bool {
+  first = month.first_day().day_number()
+  min(stretches.week_start(terms, first), first - 1) <= day <= month.last_day().day_number()
 }
 
 // Every clocked minute of the month's shifts is in a stretch, and no minute is in two.
@@ -61,12 +68,77 @@ pub spec fn pays_each_allowance(terms: Terms, slip: Payslip) -> Bool {
   earnings.grant_allowances(slip.earnings, terms.allowances, slip.attendance)
 }
 
-pub spec fn flags_missing_clock_outs(sheet: Timesheet, slip: Payslip) -> Bool {
-  every shift in sheet.shifts {
-    if shift.clock_out is none and is_in_month(shift.clock_in.date, sheet.month) {
-      slip.flags.any(flag => flag is :missing_clock_out(at, _, _) and at == shift.clock_in)
+// Each shift that counts is flagged once if it has no clock-out or is longer than a day. No other
+// is.
+pub spec fn flags_doubtful_shifts(terms: Terms, sheet: Timesheet, flags: [Flag]) -> Bool {
+  has_all = every shift in sheet.shifts {
+    if is_counted(terms, sheet.month, shift.clock_in.date.day_number())
+        and (shift.clock_out is none or shifts.clocked_minutes(shift) > 1440) {
+      any flag in flags { is_flag_of(terms, flag, shift) }
     }
   }
+
+  has_no_others = every flag in flags {
+    is_counted(terms, sheet.month, flagged_at(flag).date.day_number())
+      and any shift in sheet.shifts { is_flag_of(terms, flag, shift) }
+  }
+
+  has_all and has_no_others and are_in_order(flags)
+}
+
+spec fn is_flag_of(terms: Terms, flag: Flag, shift: Shift) -> Bool {
+  flagged_at(flag) == shift.clock_in and match flag {
+    :missing_clock_out(_, _, clause) => shift.clock_out is none and clause == terms.estimate.clause
+    :longer_than_a_day(_, minutes) => minutes == shifts.clocked_minutes(shift) and minutes > 1440
+  }
+}
+
+pub spec fn flagged_at(flag: Flag) -> ClockTime {
+  match flag {
+    :missing_clock_out(at, _, _) | :longer_than_a_day(at, _) => at
+  }
+}
+
+pub spec fn are_in_order(flags: [Flag]) -> Bool {
+  every later in 0..flags.size {
+    every earlier in 0..later {
+      flagged_at(flags[earlier]).number() < flagged_at(flags[later]).number()
+    }
+  }
+}
+
+pub spec fn estimated_on(flags: [Flag], day: Int) -> Int {
+  flags.sum(flag => if flag is :missing_clock_out(at, minutes, _) and at.date.day_number() == day {
+    minutes
+  } else {
+    0
+  })
+}
+
+// An estimate makes its day up to the contract's length, and no further. Only the next clock-in or
+// the end of the calendar stops it sooner.
+pub spec fn makes_days_up(terms: Terms, sheet: Timesheet, flags: [Flag]) -> Bool {
+  every flag in flags {
+    if flag is :missing_clock_out(at, minutes, _) {
+      is_fair_estimate(terms, sheet, flags, at, minutes)
+    }
+  }
+}
+
+spec fn is_fair_estimate(
+  terms: Terms,
+  sheet: Timesheet,
+  flags: [Flag],
+  at: ClockTime,
+  minutes: Int,
+) -> Bool {
+  (day, end) = (at.date.day_number(), at.number() + minutes)
+  in_day = shifts.clocked_on(sheet.shifts, day) + estimated_on(flags, day)
+  is_cut_short = end == clock.last_minute
+    or (minutes > 0 and any next in sheet.shifts { next.clock_in.number() == end })
+
+  (in_day >= terms.estimate.day_minutes or is_cut_short)
+    and (in_day <= terms.estimate.day_minutes or minutes == 0)
 }
 
 // A day with a clock-in is never an absence, whether or not it has a clock-out.

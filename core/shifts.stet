@@ -1,5 +1,7 @@
 // Puts clocked shifts in order, and estimates the end of any that has no clock-out.
 
+part shift_claims
+
 import time { DayNumber }
 import ./clock { ClockTime, Minute, day_of }
 import ./terms { DayLength }
@@ -29,37 +31,20 @@ pub data Span { start: Minute, end: Minute, is_estimated: Bool } where start <= 
 // A shift belongs to the day on which it began, even if it runs past midnight.
 pub fn Span.day(self) -> DayNumber { day_of(@start) }
 
-// The span has the shift's clock times, and is an estimate just when there's no clock-out.
-pub spec fn is_span_of(span: Span, shift: Shift) -> Bool {
-  span.start == shift.clock_in.number() and match shift.clock_out {
-    some(clock_out) => not span.is_estimated and span.end == clock_out.number()
-    none => span.is_estimated
-  }
-}
-
-pub spec fn are_in_order(spans: [Span]) -> Bool {
-  every later in 0..spans.size {
-    every earlier in 0..later { spans[earlier].end <= spans[later].start }
-  }
-}
-
 // Returns a span for each shift, earliest first.
 pub fn resolve(shifts: [Shift], day_minutes: DayLength) -> List<Span> {
-  claim if succeeds { are_in_order(result) }
+  claim if succeeds { are_in_order(result) and are_spans_of(result, shifts) }
   claim if succeeds {
-    every shift in shifts {
-      any span in result { is_span_of(span, shift) }
-    }
-  }
-
-  claim if succeeds {
-    every span in result {
-      any shift in shifts { is_span_of(span, shift) }
-    }
+    are_made_up(result, day_minutes) and add_up_to(result, shifts)
   }
 
   var spans = List<Span>()
-  for shift in shifts { spans.push(as_clocked(shift)) }
+  for at, shift in shifts {
+    invariant every day: Int { minutes_on(spans, day) == clocked_on(shifts[..at], day) }
+
+    spans.push(as_clocked(shift))
+  }
+
   spans.sort_by(span => span.start)
   refuse_overlaps(spans)
   estimate_ends(edit spans, day_minutes)
@@ -93,7 +78,15 @@ fn refuse_overlaps(spans: [Span]) {
 
 // Extends each estimated span until its day has `day_minutes` in all, or the next shift begins.
 fn estimate_ends(edit spans: List<Span>, day_minutes: DayLength) {
-  claim if are_in_order(old spans) { are_in_order(spans) }
+  proved require are_in_order(spans)
+  proved require every span in spans { not span.is_estimated or span.end == span.start }
+  claim are_in_order(spans)
+  claim are_made_up(spans, day_minutes)
+
+  claim every day: Int {
+    minutes_on(spans, day) == minutes_on(old spans, day) + estimated_on(spans, day)
+  }
+
   claim spans.size == (old spans).size
   claim every at, before in old spans {
     spans[at].start == before.start
@@ -102,11 +95,22 @@ fn estimate_ends(edit spans: List<Span>, day_minutes: DayLength) {
   }
 
   var minutes_by_day = Map<Int, Int>()
-  for span in spans {
+  for at, span in spans {
+    invariant every day: Int {
+      (minutes_by_day.get(day) else 0) == minutes_on(spans[..at], day)
+    }
+
     minutes_by_day.get_or_insert(span.day(), 0) += span.end - span.start
   }
 
   for at in 0..spans.size {
+    invariant are_in_order(spans) and spans.size == (old spans).size
+    invariant every day: Int { (minutes_by_day.get(day) else 0) == minutes_on(spans, day) }
+    invariant every other in at..spans.size { spans[other] == (old spans)[other] }
+    invariant every other in 0..at {
+      not spans[other].is_estimated or makes_up_day(spans[other], spans, day_minutes)
+    }
+
     span = spans[at]
     if not span.is_estimated { continue }
 

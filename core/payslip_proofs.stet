@@ -1,0 +1,68 @@
+// Lemmas that carry what's known of a timesheet's spans over to its payslip.
+
+part of payslips
+
+spec fn reports(terms: Terms, flag: Flag, span: Span) -> Bool {
+  at = promises.flagged_at(flag)
+  at == ClockTime.from_number(span.start)
+    and at.number() == span.start
+    and at.date.day_number() == span.day()
+    and match flag {
+      :missing_clock_out(_, minutes, clause) =>
+        span.is_estimated and minutes == span.end - span.start and clause == terms.estimate.clause
+      :longer_than_a_day(_, minutes) =>
+        not span.is_estimated and minutes == span.end - span.start and minutes > 1440
+    }
+}
+
+spec fn report_all(terms: Terms, flags: [Flag], spans: [Span]) -> Bool {
+  (every flag in flags {
+    any span in spans { reports(terms, flag, span) }
+  })
+    and every span in spans {
+      if span.is_estimated or span.end - span.start > 1440 {
+        any flag in flags { reports(terms, flag, span) }
+      }
+    }
+}
+
+// `spans` are the timesheet's, and `counted` are those of them that count toward its month.
+spec fn are_counted(terms: Terms, sheet: Timesheet, spans: [Span], counted: [Span]) -> Bool {
+  shifts.are_in_order(spans)
+    and shifts.are_spans_of(spans, sheet.shifts)
+    and (every span in counted {
+      spans.has(span) and promises.is_counted(terms, sheet.month, span.day())
+    })
+    and every span in spans {
+      not promises.is_counted(terms, sheet.month, span.day()) or counted.has(span)
+    }
+}
+
+proof fn flags_match_shifts(
+  terms: Terms,
+  sheet: Timesheet,
+  spans: [Span],
+  counted: [Span],
+  flags: [Flag],
+) {
+  require are_counted(terms, sheet, spans, counted), report_all(terms, flags, counted)
+  require promises.are_in_order(flags)
+  claim promises.flags_doubtful_shifts(terms, sheet, flags)
+}
+
+proof fn estimates_are_fair(
+  terms: Terms,
+  sheet: Timesheet,
+  spans: [Span],
+  counted: [Span],
+  flags: [Flag],
+) {
+  require are_counted(terms, sheet, spans, counted), report_all(terms, flags, counted)
+  require shifts.are_made_up(spans, terms.estimate.day_minutes),
+    shifts.add_up_to(spans, sheet.shifts)
+  require every span in counted {
+    promises.estimated_on(flags, span.day()) == shifts.estimated_on(spans, span.day())
+  }
+
+  claim promises.makes_days_up(terms, sheet, flags)
+}

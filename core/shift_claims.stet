@@ -1,0 +1,78 @@
+// The terms in which the claims about shifts are stated.
+
+part of shifts
+
+// The span has the shift's clock times, and is an estimate just when there's no clock-out.
+pub spec fn is_span_of(span: Span, shift: Shift) -> Bool {
+  span.start == shift.clock_in.number()
+    and shift.clock_in == ClockTime.from_number(span.start)
+    and span.day() == shift.clock_in.date.day_number()
+    and match shift.clock_out {
+      some(clock_out) => not span.is_estimated and span.end == clock_out.number()
+      none => span.is_estimated
+    }
+}
+
+// There's a span for each shift, and no others.
+pub spec fn are_spans_of(spans: [Span], shifts: [Shift]) -> Bool {
+  (every shift in shifts {
+    any span in spans { is_span_of(span, shift) }
+  })
+    and every span in spans {
+      any shift in shifts { is_span_of(span, shift) }
+    }
+}
+
+pub spec fn are_in_order(spans: [Span]) -> Bool {
+  every later in 0..spans.size {
+    every earlier in 0..later {
+      spans[earlier].start < spans[later].start and spans[earlier].end <= spans[later].start
+    }
+  }
+}
+
+pub spec fn clocked_minutes(shift: Shift) -> Int {
+  (shift.clock_out else shift.clock_in).number() - shift.clock_in.number()
+}
+
+pub spec fn clocked_on(shifts: [Shift], day: Int) -> Int {
+  shifts.sum(shift => if shift.clock_in.date.day_number() == day {
+    clocked_minutes(shift)
+  } else {
+    0
+  })
+}
+
+pub spec fn estimated_on(spans: [Span], day: Int) -> Int {
+  spans.sum(span => if span.is_estimated and span.day() == day { span.end - span.start } else { 0 })
+}
+
+pub spec fn minutes_on(spans: [Span], day: Int) -> Int {
+  spans.sum(span => if span.day() == day { span.end - span.start } else { 0 })
+}
+
+// The span can't be any longer, since a later one begins at its end, or the calendar ends there.
+pub spec fn is_cut_short(span: Span, spans: [Span]) -> Bool {
+  span.end == clock.last_minute
+    or any next in spans { span.start < next.start and next.start == span.end }
+}
+
+// The estimate makes its day up to `day_minutes` unless it's cut short, and never goes beyond that.
+pub spec fn makes_up_day(span: Span, spans: [Span], day_minutes: Int) -> Bool {
+  in_day = minutes_on(spans, span.day())
+  (in_day >= day_minutes or is_cut_short(span, spans))
+    and (in_day <= day_minutes or span.end == span.start)
+    and span.end - span.start <= day_minutes
+}
+
+pub spec fn are_made_up(spans: [Span], day_minutes: Int) -> Bool {
+  every span in spans {
+    not span.is_estimated or makes_up_day(span, spans, day_minutes)
+  }
+}
+
+pub spec fn add_up_to(spans: [Span], shifts: [Shift]) -> Bool {
+  every day: Int {
+    minutes_on(spans, day) == clocked_on(shifts, day) + estimated_on(spans, day)
+  }
+}
