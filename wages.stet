@@ -33,10 +33,14 @@ export fn Contract.payslip(self, sheet: Timesheet) -> Payslip
   // Each amount follows from the contract.
   claim if succeeds { promises.can_be_checked(@terms, result) }
   claim if succeeds { promises.pays_each_allowance(@terms, result) }
+  claim if succeeds {
+    promises.records_attendance(@terms, sheet, result.flags, result.attendance)
+  }
 
   // A missing clock-out is flagged, and never treated as an absence.
   claim if succeeds { promises.flags_doubtful_shifts(@terms, sheet, result.flags) }
   claim if succeeds { promises.makes_days_up(@terms, sheet, result.flags) }
+  claim if succeeds { promises.has_the_worked_minutes(sheet, result) }
   claim if succeeds { promises.counts_clock_ins_as_present(sheet, result) }
 
   // Deductions never exceed the cap, or use a forbidden category.

@@ -13,7 +13,24 @@ pub data Attendance {
   absent: List<Date>,
 }
 
+pub spec fn follows_spans(
+  days: Attendance,
+  terms: Terms,
+  month: YearMonth,
+  spans: [Span],
+  excused: [Date],
+) -> Bool {
+  every date: Date {
+    is_in_month =
+      month.first_day().day_number() <= date.day_number() <= month.last_day().day_number()
+    days.present.count_of(date) == (if is_in_month and has_clock_in(spans, date) { 1 } else { 0 })
+      and days.absent.has(date) == (is_in_month and is_absent(terms, spans, excused, date))
+  }
+}
+
 pub fn in_month(terms: Terms, month: YearMonth, spans: [Span], excused: [Date]) -> Attendance {
+  claim follows_spans(result, terms, month, spans, excused)
+
   dates = month.first_day().through(month.last_day())
   Attendance {
     present: dates.filter(date => has_clock_in(spans, date)),

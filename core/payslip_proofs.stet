@@ -66,3 +66,45 @@ proof fn estimates_are_fair(
 
   claim promises.makes_days_up(terms, sheet, flags)
 }
+
+proof fn spans_are_worked(
+  terms: Terms,
+  sheet: Timesheet,
+  spans: [Span],
+  counted: [Span],
+  flags: [Flag],
+) {
+  require are_counted(terms, sheet, spans, counted), report_all(terms, flags, counted)
+  claim every day: Int, minute: Int {
+    shifts.has_minute(counted, day, minute)
+      == (promises.is_counted(terms, sheet.month, day)
+        and promises.is_worked(sheet, flags, day, minute))
+  }
+}
+
+proof fn attendance_matches_shifts(
+  terms: Terms,
+  sheet: Timesheet,
+  spans: [Span],
+  counted: [Span],
+  flags: [Flag],
+  days: Attendance,
+) {
+  require are_counted(terms, sheet, spans, counted), report_all(terms, flags, counted)
+  require shifts.are_made_up(spans, terms.estimate.day_minutes)
+  require attendance.follows_spans(days, terms, sheet.month, spans, sheet.excused)
+  claim promises.records_attendance(terms, sheet, flags, days)
+
+  prove every date: Date {
+    midnight = date.day_number() * 1440
+    every span in spans {
+      if promises.is_in_month(date, sheet.month) and span.start < midnight < span.end {
+        promises.is_worked(sheet, flags, span.day(), midnight)
+      }
+    }
+  }
+
+  prove every day: Int, minute: Int {
+    if promises.is_worked(sheet, flags, day, minute) { shifts.has_minute(spans, day, minute) }
+  }
+}

@@ -74,8 +74,13 @@ pub fn make(terms: Terms, sheet: Timesheet) -> Payslip {
   claim if succeeds { promises.limits_ordinary_time(terms, result) }
   claim if succeeds { promises.can_be_checked(terms, result) }
   claim if succeeds { promises.pays_each_allowance(terms, result) }
+  claim if succeeds {
+    promises.records_attendance(terms, sheet, result.flags, result.attendance)
+  }
+
   claim if succeeds { promises.flags_doubtful_shifts(terms, sheet, result.flags) }
   claim if succeeds { promises.makes_days_up(terms, sheet, result.flags) }
+  claim if succeeds { promises.has_the_worked_minutes(sheet, result) }
   claim if succeeds { promises.counts_clock_ins_as_present(sheet, result) }
   claim if succeeds { promises.keeps_to_the_cap(terms, result) }
   claim if succeeds { promises.deducts_only_what_is_allowed(terms, sheet, result) }
@@ -104,9 +109,12 @@ pub fn make(terms: Terms, sheet: Timesheet) -> Payslip {
 
   flags = flags_for(terms, counted)
   proof flags_match_shifts(terms, sheet, spans, counted, flags)
+  proof spans_are_worked(terms, sheet, spans, counted, flags)
   proof estimates_are_fair(terms, sheet, spans, counted, flags)
 
   days = attendance.in_month(terms, sheet.month, spans, sheet.excused)
+  proof attendance_matches_shifts(terms, sheet, spans, counted, flags, days)
+
   lines = earnings.itemize(terms, worked, days)
 
   gross = earnings.total(lines)

@@ -2,6 +2,7 @@
 // calls.
 
 import time { Date, YearMonth }
+import ./attendance { Attendance }
 import ./clock { ClockTime }
 import ./deductions
 import ./earnings
@@ -10,7 +11,7 @@ import ./shifts { Shift }
 import ./stretches { Stretch }
 import ./terms { Terms }
 
-spec fn is_in_month(date: Date, month: YearMonth) -> Bool {
+pub spec fn is_in_month(date: Date, month: YearMonth) -> Bool {
   month.first_day().day_number() <= date.day_number() <= month.last_day().day_number()
 }
 
@@ -139,6 +140,52 @@ spec fn is_fair_estimate(
 
   (in_day >= terms.estimate.day_minutes or is_cut_short)
     and (in_day <= terms.estimate.day_minutes or minutes == 0)
+}
+
+// A shift that began on `day` has this minute, by its clock times or by the estimate in its flag.
+pub spec fn is_worked(sheet: Timesheet, flags: [Flag], day: Int, minute: Int) -> Bool {
+  is_clocked = any shift in sheet.shifts {
+    is_within(shift.clock_in, shifts.clocked_minutes(shift), day, minute)
+  }
+
+  is_clocked or any flag in flags {
+    flag is :missing_clock_out(at, minutes, _) and is_within(at, minutes, day, minute)
+  }
+}
+
+spec fn is_within(clock_in: ClockTime, minutes: Int, day: Int, minute: Int) -> Bool {
+  clock_in.date.day_number() == day and 0 <= minute - clock_in.number() < minutes
+}
+
+// The stretches have just the month's worked minutes, so an estimate is paid as its flag says.
+pub spec fn has_the_worked_minutes(sheet: Timesheet, slip: Payslip) -> Bool {
+  (first, last) = (sheet.month.first_day().day_number(), sheet.month.last_day().day_number())
+  every day: Int, minute: Int {
+    stretches.has_minute(slip.stretches, day, minute)
+      == (first <= day <= last and is_worked(sheet, slip.flags, day, minute))
+  }
+}
+
+// Each of the month's days with a clock-in is present, once. Any other is absent, unless it's a
+// rest day, is excused or has work from the night before.
+pub spec fn records_attendance(
+  terms: Terms,
+  sheet: Timesheet,
+  flags: [Flag],
+  days: Attendance,
+) -> Bool {
+  every date: Date {
+    has_clock_in = any shift in sheet.shifts { shift.clock_in.date == date }
+    is_present = is_in_month(date, sheet.month) and has_clock_in
+    is_absent = is_in_month(date, sheet.month)
+      and not has_clock_in
+      and not stretches.is_rest_day(terms, date.day_number())
+      and not sheet.excused.has(date)
+      and not any day: Int { is_worked(sheet, flags, day, date.day_number() * 1440) }
+
+    days.present.count_of(date) == (if is_present { 1 } else { 0 })
+      and days.absent.has(date) == is_absent
+  }
 }
 
 // A day with a clock-in is never an absence, whether or not it has a clock-out.

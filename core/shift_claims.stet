@@ -31,6 +31,10 @@ pub spec fn are_in_order(spans: [Span]) -> Bool {
   }
 }
 
+pub spec fn has_minute(spans: [Span], day: Int, minute: Int) -> Bool {
+  any span in spans { span.day() == day and span.start <= minute < span.end }
+}
+
 pub spec fn clocked_minutes(shift: Shift) -> Int {
   (shift.clock_out else shift.clock_in).number() - shift.clock_in.number()
 }

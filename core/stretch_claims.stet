@@ -6,6 +6,12 @@ pub spec fn covers(stretch: Stretch, minute: Int) -> Bool {
   stretch.start.number() <= minute < stretch.end.number()
 }
 
+pub spec fn has_minute(stretches: [Stretch], day: Int, minute: Int) -> Bool {
+  any stretch in stretches {
+    stretch.workday.day_number() == day and covers(stretch, minute)
+  }
+}
+
 // Each stretch counts its own minutes, and no two share one.
 pub spec fn are_apart(stretches: [Stretch]) -> Bool {
   (every stretch in stretches {

@@ -47,6 +47,10 @@ pub fn week_start(terms: Terms, day: time.DayNumber) -> Int {
 }
 
 pub fn is_rest_day(terms: Terms, day: time.DayNumber) -> Bool {
+  claim result
+    == (terms.rest is some(rest)
+      and any weekday in rest.weekdays { Date.from_day_number(day).weekday() == Int(weekday) + 1 })
+
   terms.rest is some(rest) and rest.weekdays.any(weekday => clock.falls_on(day, weekday))
 }
 
@@ -136,6 +140,9 @@ fn next_stretch(terms: Terms, span: Span, start: Minute, counts: Counts) -> Stre
 pub fn label(terms: Terms, spans: [Span]) -> List<Stretch> {
   proved require shifts.are_in_order(spans)
   claim are_sound(terms, result) and come_from(result, spans) and fill(result, spans)
+  claim every day: Int, minute: Int {
+    has_minute(result, day, minute) == shifts.has_minute(spans, day, minute)
+  }
 
   var stretches = List<Stretch>()
   var worked_by_day = Map<Int, Int>(), ordinary_by_week = Map<Int, Int>()
@@ -185,6 +192,11 @@ pub fn from_day(stretches: [Stretch], day: Int) -> List<Stretch> {
   }
 
   claim every stretch in stretches { stretch.workday.day_number() < day or result.has(stretch) }
+
+  claim every workday: Int, minute: Int {
+    has_minute(result, workday, minute)
+      == (workday >= day and has_minute(stretches, workday, minute))
+  }
 
   stretches.filter(stretch => stretch.workday.day_number() >= day)
 }
