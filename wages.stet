@@ -29,6 +29,7 @@ export fn Contract.payslip(self, sheet: Timesheet) -> Payslip
   claim if succeeds { promises.has_each_minute_once(sheet, result) }
   claim if succeeds { promises.has_only_its_shifts(sheet, result) }
   claim if succeeds { promises.limits_ordinary_time(@terms, result) }
+  claim if succeeds { promises.labels_each_minute(@terms, sheet, result) }
 
   // Each amount follows from the contract.
   claim if succeeds { promises.can_be_checked(@terms, result) }

@@ -72,6 +72,7 @@ pub fn make(terms: Terms, sheet: Timesheet) -> Payslip {
   claim if succeeds { promises.has_each_minute_once(sheet, result) }
   claim if succeeds { promises.has_only_its_shifts(sheet, result) }
   claim if succeeds { promises.limits_ordinary_time(terms, result) }
+  claim if succeeds { promises.labels_each_minute(terms, sheet, result) }
   claim if succeeds { promises.can_be_checked(terms, result) }
   claim if succeeds { promises.pays_each_allowance(terms, result) }
   claim if succeeds {
@@ -94,7 +95,8 @@ pub fn make(terms: Terms, sheet: Timesheet) -> Payslip {
   counted = spans.filter(span => since.day_number() <= span.day() <= last)
   prove are_counted(terms, sheet, spans, counted)
 
-  worked = stretches.from_day(stretches.label(terms, counted), first)
+  labeled = stretches.label(terms, counted)
+  worked = stretches.from_day(labeled, first)
   prove every stretch in worked {
     any span in spans { stretches.is_part_of(stretch, span) and span.day() <= last }
   }
@@ -111,6 +113,7 @@ pub fn make(terms: Terms, sheet: Timesheet) -> Payslip {
   proof flags_match_shifts(terms, sheet, spans, counted, flags)
   proof spans_are_worked(terms, sheet, spans, counted, flags)
   proof estimates_are_fair(terms, sheet, spans, counted, flags)
+  prove promises.labels_counted_days(terms, sheet, flags, labeled)
 
   days = attendance.in_month(terms, sheet.month, spans, sheet.excused)
   proof attendance_matches_shifts(terms, sheet, spans, counted, flags, days)

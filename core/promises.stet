@@ -166,6 +166,30 @@ pub spec fn has_the_worked_minutes(sheet: Timesheet, slip: Payslip) -> Bool {
   }
 }
 
+// Each minute has the best paid category that covers it, and is night just if it's in the window.
+// The week's count may begin before the 1st, so the stretches are the end of a longer list.
+pub spec fn labels_each_minute(terms: Terms, sheet: Timesheet, slip: Payslip) -> Bool {
+  first = sheet.month.first_day().day_number()
+  any labeled: List<Stretch> {
+    labels_counted_days(terms, sheet, slip.flags, labeled)
+      and slip.stretches == labeled.filter(stretch => stretch.workday.day_number() >= first)
+  }
+}
+
+pub spec fn labels_counted_days(
+  terms: Terms,
+  sheet: Timesheet,
+  flags: [Flag],
+  labeled: [Stretch],
+) -> Bool {
+  stretches.are_sound(terms, labeled)
+    and stretches.have_right_labels(terms, labeled)
+    and every day: Int, minute: Int {
+      stretches.has_minute(labeled, day, minute)
+        == (is_counted(terms, sheet.month, day) and is_worked(sheet, flags, day, minute))
+    }
+}
+
 // Each of the month's days with a clock-in is present, once. Any other is absent, unless it's a
 // rest day, is excused or has work from the night before.
 pub spec fn records_attendance(

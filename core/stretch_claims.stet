@@ -35,6 +35,10 @@ spec fn ordinary_minutes(stretch: Stretch) -> Int {
   if stretch.category == :ordinary { stretch.minutes } else { 0 }
 }
 
+spec fn worked_in_day(stretches: [Stretch], day: Int) -> Int {
+  stretches.sum(stretch => if stretch.workday.day_number() == day { stretch.minutes } else { 0 })
+}
+
 spec fn ordinary_in_day(stretches: [Stretch], day: Int) -> Int {
   stretches.sum(stretch => if stretch.workday.day_number() == day {
     ordinary_minutes(stretch)
@@ -67,7 +71,7 @@ pub spec fn respects_rest(terms: Terms, stretch: Stretch) -> Bool {
     and not (stretch.category == :ordinary and is_rest_day(terms, day))
 }
 
-spec fn are_sound(terms: Terms, stretches: [Stretch]) -> Bool {
+pub spec fn are_sound(terms: Terms, stretches: [Stretch]) -> Bool {
   are_apart(stretches)
     and keep_to_limits(terms, stretches)
     and every stretch in stretches { respects_rest(terms, stretch) }
@@ -90,14 +94,17 @@ spec fn fill(stretches: [Stretch], spans: [Span]) -> Bool {
   every span in spans { fill_until(stretches, span, span.end) }
 }
 
-// The running counts leave out none of the stretches' ordinary minutes.
+// The running counts are those of the stretches.
 spec fn are_counted(
   terms: Terms,
   stretches: [Stretch],
   by_day: Map<Int, Int>,
   by_week: Map<Int, Int>,
 ) -> Bool {
-  (every day: Int { ordinary_in_day(stretches, day) <= (by_day.get(day) else 0) })
+  (every day: Int {
+    ordinary_in_day(stretches, day) <= worked_in_day(stretches, day)
+  })
+    and (every day: Int { worked_in_day(stretches, day) == (by_day.get(day) else 0) })
     and every week: Int {
       ordinary_in_week(terms, stretches, week) == (by_week.get(week) else 0)
     }

@@ -1,6 +1,6 @@
 // Divides shifts into stretches, each of which is paid in one way.
 
-part stretch_claims
+part stretch_claims, label_claims
 
 import time { Date }
 import ./clock { ClockTime, Minute, MinuteOfDay, day_of, minutes_per_day }
@@ -112,6 +112,7 @@ fn next_stretch(terms: Terms, span: Span, start: Minute, counts: Counts) -> Stre
   proved require span.start <= start < span.end
   claim result.start.number() == start and result.end.number() == start + result.minutes
   claim result.minutes > 0 and is_part_of(result, span) and respects_rest(terms, result)
+  claim is_right_after(terms, result, counts)
   claim if result.category == :ordinary and terms.daily is some(daily) {
     counts.worked_in_day + result.minutes <= daily.after_minutes
   }
@@ -140,6 +141,7 @@ fn next_stretch(terms: Terms, span: Span, start: Minute, counts: Counts) -> Stre
 pub fn label(terms: Terms, spans: [Span]) -> List<Stretch> {
   proved require shifts.are_in_order(spans)
   claim are_sound(terms, result) and come_from(result, spans) and fill(result, spans)
+  claim have_right_labels(terms, result)
   claim every day: Int, minute: Int {
     has_minute(result, day, minute) == shifts.has_minute(spans, day, minute)
   }
@@ -147,7 +149,7 @@ pub fn label(terms: Terms, spans: [Span]) -> List<Stretch> {
   var stretches = List<Stretch>()
   var worked_by_day = Map<Int, Int>(), ordinary_by_week = Map<Int, Int>()
   for at, span in spans {
-    invariant are_sound(terms, stretches)
+    invariant are_sound(terms, stretches) and have_right_labels(terms, stretches)
     invariant are_counted(terms, stretches, worked_by_day, ordinary_by_week)
     invariant come_from(stretches, spans[..at]) and fill(stretches, spans[..at])
 
@@ -155,7 +157,7 @@ pub fn label(terms: Terms, spans: [Span]) -> List<Stretch> {
     var start = span.start
     while start < span.end {
       invariant span.start <= start <= span.end
-      invariant are_sound(terms, stretches)
+      invariant are_sound(terms, stretches) and have_right_labels(terms, stretches)
       invariant are_counted(terms, stretches, worked_by_day, ordinary_by_week)
       invariant come_from(stretches, spans[..at + 1]) and fill(stretches, spans[..at])
       invariant fill_until(stretches, span, start)
@@ -167,6 +169,7 @@ pub fn label(terms: Terms, spans: [Span]) -> List<Stretch> {
       }
 
       stretch = next_stretch(terms, span, start, counts)
+      proof labels_stay_right(terms, stretches, stretch, counts)
       worked_by_day[day] = counts.worked_in_day + stretch.minutes
       if stretch.category == :ordinary {
         ordinary_by_week[week] = counts.ordinary_in_week + stretch.minutes
