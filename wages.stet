@@ -1,6 +1,7 @@
 // Turns a contract's pay rules and a month's clock times into a payslip that a worker can check.
 
 import time { Date, YearMonth }
+import ./core/clock
 import ./core/compiler
 import ./core/earnings { TooLarge }
 import ./core/payslips { Payslip, StartsTooLate, Timesheet }
@@ -19,12 +20,23 @@ export fn compile(source: Str) -> Contract fails compiler.BadContract {
 // Returns the date from which the month's timesheet has to be complete. That's the day before the
 // 1st, or with weekly overtime, the start of the 1st's week if that's earlier.
 export fn Contract.needed_from(self, month: YearMonth) -> Date {
+  claim never panics
+  claim result.day_number() == max(promises.first_counted(@terms, month), clock.first_day)
+
   payslips.needed_from(@terms, month)
 }
 
 // Works out one worker's pay for one month.
 export fn Contract.payslip(self, sheet: Timesheet) -> Payslip
     fails BadShift | StartsTooLate | TooLarge {
+  // A valid timesheet gets a payslip, and no other does.
+  claim never panics
+  claim terminates
+  claim (fails StartsTooLate) == not promises.goes_back_far_enough(@terms, sheet)
+  claim (fails BadShift)
+    == (promises.goes_back_far_enough(@terms, sheet) and not shifts.are_possible(sheet.shifts))
+  claim if fails TooLarge(_) { not earnings.is_modest(@terms) }
+
   // Every worked minute is paid once, under one base category.
   claim if succeeds { promises.has_each_minute_once(sheet, result) }
   claim if succeeds { promises.has_only_its_shifts(sheet, result) }

@@ -29,7 +29,7 @@ pub spec fn follows_spans(
 }
 
 pub fn in_month(terms: Terms, month: YearMonth, spans: [Span], excused: [Date]) -> Attendance {
-  claim follows_spans(result, terms, month, spans, excused)
+  claim follows_spans(result, terms, month, spans, excused) and result.present.size <= 31
 
   dates = month.first_day().through(month.last_day())
   Attendance {

@@ -9,6 +9,7 @@ pub const minutes_per_day = 1440
 pub const first_day = -719_528
 const first_minute = first_day * minutes_per_day
 pub const last_minute = 2_932_897 * minutes_per_day - 1
+pub const calendar_minutes = last_minute - first_minute
 
 // A time, counted in minutes from the start of 1970.
 pub type Minute = Int where first_minute <= it <= last_minute

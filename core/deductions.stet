@@ -67,7 +67,7 @@ spec fn cites(line: Deduction, listings: [Listed]) -> Bool {
 pub fn cap_for(terms: Terms, gross: Money) -> Cap? {
   claim is_within_cap(terms, result?.amount else 0, gross)
   claim not is_within_cap(terms, (result?.amount else 0) + 1, gross)
-  claim is_cap_of(result, terms, gross)
+  claim is_cap_of(result, terms, gross) and (result?.amount else 0) <= gross
 
   limit = try terms.deduction_limit
   amount = gross.mul_div(limit.percent.units, whole_in_units, :floor) else never
@@ -80,6 +80,7 @@ pub fn decide(terms: Terms, requests: [Request], cap: Money) -> List<Deduction> 
   claim every line in result { line.taken <= line.request.amount }
   claim every line in result { line.taken == 0 or may_deduct(terms, line.request.category) }
   claim are_explained(terms, result, cap)
+  claim every at in 0..=result.size { result[..at].sum(line => line.taken) <= cap }
 
   // All that's allowed is taken, up to the cap.
   claim result.sum(line => line.taken)

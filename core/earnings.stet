@@ -2,6 +2,7 @@
 // out again.
 
 import ./attendance { Attendance }
+import ./clock
 import ./stretches { Category, Stretch }
 import ./terms { Allowance, Per, Clause, Money, Percent, Rate, Terms }
 
@@ -88,29 +89,62 @@ spec fn grants(line: Earning, allowance: Allowance, days: Attendance) -> Bool {
     }
 }
 
+// Within these bounds, which are far beyond any real contract, no month's pay is too large.
+pub spec fn is_modest(terms: Terms) -> Bool {
+  terms.hourly.amount <= 1_000_000_000
+    and terms.allowances.sum(allowance => allowance.amount) <= 1_000_000_000_000_000
+    and is_modest_rate(terms.daily?.rate)
+    and is_modest_rate(terms.weekly?.rate)
+    and is_modest_rate(terms.rest?.rate)
+    and is_modest_rate(terms.night?.rate)
+}
+
+spec fn is_modest_rate(rate: Rate?) -> Bool { rate is not some(given) or given.percent <= 1000 }
+
+// Under a modest contract, not even every minute of the calendar comes to more than this.
+const most_for_time = 1_000_000_000_000_000_000
+
 // Returns a line for each category that was worked, then the night premium, and then the
 // allowances.
 pub fn itemize(terms: Terms, worked: [Stretch], days: Attendance) -> List<Earning> {
+  proved require stretches.are_apart(worked) and days.present.size <= 31
+  proved require every stretch in worked { stretches.has_clauses(terms, stretch) }
+  claim if is_modest(terms) {
+    succeeds and result.sum(line => line.amount) <= Int.max_value()
+  }
+
   claim if succeeds { pay_for(result, worked) }
   claim if succeeds { grant_allowances(result, terms.allowances, days) }
   claim if succeeds {
     every line in result { adds_up(line) and follows_contract(line, terms) }
   }
 
+  proof stretches.fit_in_the_calendar(worked)
+
   var lines = List<Earning>()
   for at, category in Category.all {
     invariant every line in lines { adds_up(line) and follows_contract(line, terms) }
     invariant lines.sum(night_minutes) == 0
+    invariant if is_modest(terms) { lines.sum(line => line.amount) <= at * most_for_time }
     invariant every other: Category {
       lines.sum(line => base_minutes(line, other))
         == if Int(other) < at { minutes_under(worked, other) } else { 0 }
+    }
+
+    prove every done in 0..=worked.size {
+      minutes_under(worked[..done], category) <= worked.sum(stretch => stretch.minutes)
     }
 
     if base_line(terms, worked, category) is some(line) { lines.push(line) }
   }
 
   if night_line(terms, worked) is some(line) { lines.push(line) }
-  for allowance in terms.allowances {
+  for at, allowance in terms.allowances {
+    invariant if is_modest(terms) {
+      lines.sum(line => line.amount)
+        <= 5 * most_for_time + 31 * terms.allowances[..at].sum(earlier => earlier.amount)
+    }
+
     invariant pay_for(lines, worked)
 
     lines.push(allowance_line(allowance, days))
@@ -139,6 +173,12 @@ fn night_line(terms: Terms, worked: [Stretch]) -> Earning? {
 
 // A line is rounded once, so the way that its minutes were divided up can't change the pay.
 fn price(time: PaidTime) -> Money {
+  claim if time.minutes <= clock.calendar_minutes
+      and time.percent <= 1000
+      and time.hourly_pay <= 1_000_000_000 {
+    succeeds and result <= most_for_time
+  }
+
   claim if succeeds {
     result == (time.minutes * time.percent.units * time.hourly_pay + 300_000) / 600_000
   }
@@ -164,6 +204,7 @@ fn allowance_line(allowance: Allowance, days: Attendance) -> Earning {
 }
 
 pub fn total(lines: [Earning]) -> Money {
+  claim succeeds == (lines.sum(line => line.amount) <= Int.max_value())
   claim if succeeds { result == lines.sum(line => line.amount) }
 
   var sum: Money = 0

@@ -125,3 +125,8 @@ proof fn labels_stay_right(terms: Terms, stretches: [Stretch], next: Stretch, co
       == counts.ordinary_in_week
   }
 }
+
+// The contract has a clause for each part of the stretch's label.
+pub spec fn has_clauses(terms: Terms, stretch: Stretch) -> Bool {
+  base_rate(terms, stretch.category) is not none and not (stretch.is_night and terms.night is none)
+}

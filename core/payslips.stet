@@ -69,6 +69,13 @@ pub fn needed_from(terms: Terms, month: YearMonth) -> Date {
 }
 
 pub fn make(terms: Terms, sheet: Timesheet) -> Payslip {
+  claim never panics
+  claim terminates
+  claim (fails StartsTooLate) == not promises.goes_back_far_enough(terms, sheet)
+  claim (fails shifts.BadShift)
+    == (promises.goes_back_far_enough(terms, sheet) and not shifts.are_possible(sheet.shifts))
+  claim if fails earnings.TooLarge(_) { not earnings.is_modest(terms) }
+
   claim if succeeds { promises.has_each_minute_once(sheet, result) }
   claim if succeeds { promises.has_only_its_shifts(sheet, result) }
   claim if succeeds { promises.limits_ordinary_time(terms, result) }
@@ -113,7 +120,6 @@ pub fn make(terms: Terms, sheet: Timesheet) -> Payslip {
   proof flags_match_shifts(terms, sheet, spans, counted, flags)
   proof spans_are_worked(terms, sheet, spans, counted, flags)
   proof estimates_are_fair(terms, sheet, spans, counted, flags)
-  prove promises.labels_counted_days(terms, sheet, flags, labeled)
 
   days = attendance.in_month(terms, sheet.month, spans, sheet.excused)
   proof attendance_matches_shifts(terms, sheet, spans, counted, flags, days)
@@ -125,7 +131,7 @@ pub fn make(terms: Terms, sheet: Timesheet) -> Payslip {
   decided = deductions.decide(terms, sheet.deductions, cap?.amount else 0)
   deducted = decided.sum(line => line.taken)
 
-  Payslip {
+  slip = Payslip {
     month: sheet.month,
     currency: terms.currency,
     stretches: worked,
@@ -139,6 +145,9 @@ pub fn make(terms: Terms, sheet: Timesheet) -> Payslip {
     deducted,
     net: gross - deducted,
   }
+
+  prove promises.labels_counted_days(terms, sheet, slip, labeled)
+  slip
 }
 
 fn clock_in_of(span: Span) -> ClockTime { ClockTime.from_number(span.start) }

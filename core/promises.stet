@@ -15,10 +15,19 @@ pub spec fn is_in_month(date: Date, month: YearMonth) -> Bool {
   month.first_day().day_number() <= date.day_number() <= month.last_day().day_number()
 }
 
-// The day is in the month, in the week of its 1st, or the eve of its 1st.
-pub spec fn is_counted(terms: Terms, month: YearMonth, day: Int) -> Bool {
+// The eve of the month's 1st, or the start of the 1st's week if that's earlier.
+pub spec fn first_counted(terms: Terms, month: YearMonth) -> Int {
   first = month.first_day().day_number()
-  min(stretches.week_start(terms, first), first - 1) <= day <= month.last_day().day_number()
+  min(stretches.week_start(terms, first), first - 1)
+}
+
+pub spec fn is_counted(terms: Terms, month: YearMonth, day: Int) -> Bool {
+  first_counted(terms, month) <= day <= month.last_day().day_number()
+}
+
+// The timesheet is complete for every day that counts, as far back as the calendar goes.
+pub spec fn goes_back_far_enough(terms: Terms, sheet: Timesheet) -> Bool {
+  sheet.complete_from.day_number() <= max(first_counted(terms, sheet.month), clock.first_day)
 }
 
 // Every clocked minute of the month's shifts is in a stretch, and no minute is in two.
@@ -169,24 +178,21 @@ pub spec fn has_the_worked_minutes(sheet: Timesheet, slip: Payslip) -> Bool {
 // Each minute has the best paid category that covers it, and is night just if it's in the window.
 // The week's count may begin before the 1st, so the stretches are the end of a longer list.
 pub spec fn labels_each_minute(terms: Terms, sheet: Timesheet, slip: Payslip) -> Bool {
-  first = sheet.month.first_day().day_number()
-  any labeled: List<Stretch> {
-    labels_counted_days(terms, sheet, slip.flags, labeled)
-      and slip.stretches == labeled.filter(stretch => stretch.workday.day_number() >= first)
-  }
+  any labeled: List<Stretch> { labels_counted_days(terms, sheet, slip, labeled) }
 }
 
 pub spec fn labels_counted_days(
   terms: Terms,
   sheet: Timesheet,
-  flags: [Flag],
+  slip: Payslip,
   labeled: [Stretch],
 ) -> Bool {
-  stretches.are_sound(terms, labeled)
+  slip.stretches == stretches.starting_from(labeled, sheet.month.first_day().day_number())
+    and stretches.are_sound(terms, labeled)
     and stretches.have_right_labels(terms, labeled)
     and every day: Int, minute: Int {
       stretches.has_minute(labeled, day, minute)
-        == (is_counted(terms, sheet.month, day) and is_worked(sheet, flags, day, minute))
+        == (is_counted(terms, sheet.month, day) and is_worked(sheet, slip.flags, day, minute))
     }
 }
 

@@ -39,6 +39,33 @@ pub spec fn clocked_minutes(shift: Shift) -> Int {
   (shift.clock_out else shift.clock_in).number() - shift.clock_in.number()
 }
 
+// Each clock-out is after its clock-in by at most 31 days, and no shift begins with or during
+// another.
+pub spec fn are_possible(shifts: [Shift]) -> Bool {
+  (every shift in shifts {
+    shift.clock_out is none or 0 < clocked_minutes(shift) <= 31 * 1440
+  })
+    and every later in 0..shifts.size {
+      every earlier in 0..later {
+        is_before(shifts[earlier], shifts[later]) or is_before(shifts[later], shifts[earlier])
+      }
+    }
+}
+
+spec fn is_before(first: Shift, second: Shift) -> Bool {
+  second.clock_in.number() - first.clock_in.number() >= max(clocked_minutes(first), 1)
+}
+
+spec fn are_separate(a: Span, b: Span) -> Bool {
+  (a.start < b.start and a.end <= b.start) or (b.start < a.start and b.end <= a.start)
+}
+
+spec fn are_all_separate(spans: [Span]) -> Bool {
+  every later in 0..spans.size {
+    every earlier in 0..later { are_separate(spans[earlier], spans[later]) }
+  }
+}
+
 pub spec fn clocked_on(shifts: [Shift], day: Int) -> Int {
   shifts.sum(shift => if shift.clock_in.date.day_number() == day {
     clocked_minutes(shift)

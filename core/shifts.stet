@@ -33,6 +33,7 @@ pub fn Span.day(self) -> DayNumber { day_of(@start) }
 
 // Returns a span for each shift, earliest first.
 pub fn resolve(shifts: [Shift], day_minutes: DayLength) -> List<Span> {
+  claim succeeds == are_possible(shifts)
   claim if succeeds { are_in_order(result) and are_spans_of(result, shifts) }
   claim if succeeds {
     are_made_up(result, day_minutes) and add_up_to(result, shifts)
@@ -45,7 +46,9 @@ pub fn resolve(shifts: [Shift], day_minutes: DayLength) -> List<Span> {
     spans.push(as_clocked(shift))
   }
 
+  prove are_all_separate(spans) == are_possible(shifts)
   spans.sort_by(span => span.start)
+  prove are_all_separate(spans) == are_possible(shifts)
   refuse_overlaps(spans)
   estimate_ends(edit spans, day_minutes)
   spans
@@ -66,7 +69,7 @@ fn as_clocked(shift: Shift) -> Span {
 }
 
 fn refuse_overlaps(spans: [Span]) {
-  claim if succeeds { are_in_order(spans) }
+  claim succeeds == are_in_order(spans)
 
   for at in 1..spans.size {
     (first, second) = (spans[at - 1], spans[at])

@@ -12,6 +12,10 @@ pub spec fn has_minute(stretches: [Stretch], day: Int, minute: Int) -> Bool {
   }
 }
 
+pub spec fn starting_from(stretches: [Stretch], day: Int) -> [Stretch] {
+  stretches.filter(stretch => stretch.workday.day_number() >= day)
+}
+
 // Each stretch counts its own minutes, and no two share one.
 pub spec fn are_apart(stretches: [Stretch]) -> Bool {
   (every stretch in stretches {
@@ -72,9 +76,9 @@ pub spec fn respects_rest(terms: Terms, stretch: Stretch) -> Bool {
 }
 
 pub spec fn are_sound(terms: Terms, stretches: [Stretch]) -> Bool {
-  are_apart(stretches)
-    and keep_to_limits(terms, stretches)
-    and every stretch in stretches { respects_rest(terms, stretch) }
+  are_apart(stretches) and keep_to_limits(terms, stretches) and every stretch in stretches {
+    respects_rest(terms, stretch) and has_clauses(terms, stretch)
+  }
 }
 
 spec fn come_from(stretches: [Stretch], spans: [Span]) -> Bool {
@@ -108,4 +112,27 @@ spec fn are_counted(
     and every week: Int {
       ordinary_in_week(terms, stretches, week) == (by_week.get(week) else 0)
     }
+}
+
+pub proof fn fit_in_the_calendar(stretches: [Stretch]) {
+  require are_apart(stretches)
+
+  spec minutes_after = if stretches.last() is some(last) {
+    clock.last_minute - last.end.number()
+  } else {
+    clock.calendar_minutes
+  }
+
+  claim stretches.sum(stretch => stretch.minutes) + minutes_after <= clock.calendar_minutes
+
+  if stretches.size > 0 { fit_in_the_calendar(stretches[..stretches.size - 1]) }
+}
+
+proof fn counts_are_small(terms: Terms, stretches: [Stretch], day: Int, week: Int) {
+  require are_apart(stretches)
+  claim 0 <= worked_in_day(stretches, day) <= clock.calendar_minutes
+  claim 0 <= ordinary_in_week(terms, stretches, week) <= clock.calendar_minutes
+
+  fit_in_the_calendar(stretches)
+  prove ordinary_in_week(terms, stretches, week) <= stretches.sum(stretch => stretch.minutes)
 }

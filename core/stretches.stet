@@ -110,9 +110,10 @@ fn before_limit(terms: Terms, counts: Counts, category: Category, minutes: Int) 
 // Returns the stretch of `span` that begins at `start`.
 fn next_stretch(terms: Terms, span: Span, start: Minute, counts: Counts) -> Stretch {
   proved require span.start <= start < span.end
+  proved require counts.worked_in_day >= 0 and counts.ordinary_in_week >= 0
   claim result.start.number() == start and result.end.number() == start + result.minutes
   claim result.minutes > 0 and is_part_of(result, span) and respects_rest(terms, result)
-  claim is_right_after(terms, result, counts)
+  claim is_right_after(terms, result, counts) and has_clauses(terms, result)
   claim if result.category == :ordinary and terms.daily is some(daily) {
     counts.worked_in_day + result.minutes <= daily.after_minutes
   }
@@ -168,6 +169,7 @@ pub fn label(terms: Terms, spans: [Span]) -> List<Stretch> {
         ordinary_in_week: ordinary_by_week.get(week) else 0,
       }
 
+      proof counts_are_small(terms, stretches, day, week)
       stretch = next_stretch(terms, span, start, counts)
       proof labels_stay_right(terms, stretches, stretch, counts)
       worked_by_day[day] = counts.worked_in_day + stretch.minutes
@@ -185,6 +187,7 @@ pub fn label(terms: Terms, spans: [Span]) -> List<Stretch> {
 
 // Returns the stretches of the shifts that began on or after `day`.
 pub fn from_day(stretches: [Stretch], day: Int) -> List<Stretch> {
+  claim result == starting_from(stretches, day)
   claim if are_apart(stretches) { are_apart(result) }
   claim every terms: Terms {
     if keep_to_limits(terms, stretches) { keep_to_limits(terms, result) }
