@@ -4,6 +4,7 @@ import time { Date, YearMonth }
 import ./core/clock
 import ./core/compiler
 import ./core/earnings { TooLarge }
+import ./core/months
 import ./core/payslips { Payslip, StartsTooLate, Timesheet }
 import ./core/promises
 import ./core/shifts { BadShift }
@@ -40,6 +41,7 @@ export fn Contract.payslip(self, sheet: Timesheet) -> Payslip
   // Every worked minute is paid once, under one base category.
   claim if succeeds { promises.has_each_minute_once(sheet, result) }
   claim if succeeds { promises.has_only_its_shifts(sheet, result) }
+  claim if succeeds { promises.stops_at_clock_ins(sheet, result) }
   claim if succeeds { promises.limits_ordinary_time(@terms, result) }
   claim if succeeds { promises.labels_each_minute(@terms, sheet, result) }
 
@@ -62,4 +64,16 @@ export fn Contract.payslip(self, sheet: Timesheet) -> Payslip
   claim if succeeds { promises.explains_deductions(@terms, result) }
 
   payslips.make(@terms, sheet)
+}
+
+// No minute is paid in two months, if their timesheets have the shifts around the month's end.
+pub proof fn months_share_no_minute(contract: Contract, earlier: Timesheet, later: Timesheet) {
+  require earlier.month.last_day() < later.month.first_day()
+  claim if contract.payslip(earlier) returns first and contract.payslip(later) returns second {
+    months.share_no_minute(earlier, first, later, second)
+  }
+
+  if contract.payslip(earlier) returns first and contract.payslip(later) returns second {
+    months.minutes_are_not_shared(earlier, first, later, second)
+  }
 }

@@ -78,6 +78,7 @@ pub fn make(terms: Terms, sheet: Timesheet) -> Payslip {
 
   claim if succeeds { promises.has_each_minute_once(sheet, result) }
   claim if succeeds { promises.has_only_its_shifts(sheet, result) }
+  claim if succeeds { promises.stops_at_clock_ins(sheet, result) }
   claim if succeeds { promises.limits_ordinary_time(terms, result) }
   claim if succeeds { promises.labels_each_minute(terms, sheet, result) }
   claim if succeeds { promises.can_be_checked(terms, result) }

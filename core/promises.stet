@@ -58,6 +58,17 @@ spec fn comes_from(stretch: Stretch, shift: Shift) -> Bool {
     }
 }
 
+// No work runs into a later day's shift, not even an estimate, and not even into another month's.
+pub spec fn stops_at_clock_ins(sheet: Timesheet, slip: Payslip) -> Bool {
+  every stretch in slip.stretches {
+    every shift in sheet.shifts {
+      if stretch.workday.day_number() < shift.clock_in.date.day_number() {
+        stretch.end.number() <= shift.clock_in.number()
+      }
+    }
+  }
+}
+
 // The ordinary rate is never paid beyond a limit, or on a rest day.
 pub spec fn limits_ordinary_time(terms: Terms, slip: Payslip) -> Bool {
   stretches.keep_to_limits(terms, slip.stretches)
