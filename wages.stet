@@ -77,3 +77,19 @@ pub proof fn months_share_no_minute(contract: Contract, earlier: Timesheet, late
     months.minutes_are_not_shared(earlier, first, later, second)
   }
 }
+
+// A week that two months share has one limit, if they agree on the work in its days before the 1st.
+pub proof fn months_share_a_weekly_limit(contract: Contract, earlier: Timesheet, later: Timesheet) {
+  require earlier.month.last_day().day_number() + 1 == later.month.first_day().day_number()
+  claim if contract.payslip(earlier) returns first
+      and contract.payslip(later) returns second
+      and months.agree_on_shared_days(contract.terms, earlier, first, later, second) {
+    months.share_one_limit(contract.terms, first, later, second)
+  }
+
+  if contract.payslip(earlier) returns first
+      and contract.payslip(later) returns second
+      and months.agree_on_shared_days(contract.terms, earlier, first, later, second) {
+    months.limit_is_shared(contract.terms, earlier, first, later, second)
+  }
+}

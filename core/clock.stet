@@ -7,7 +7,7 @@ pub const minutes_per_day = 1440
 
 // The years 0 to 9999, which are those that a Date can hold.
 pub const first_day = -719_528
-const first_minute = first_day * minutes_per_day
+pub const first_minute = first_day * minutes_per_day
 pub const last_minute = 2_932_897 * minutes_per_day - 1
 pub const calendar_minutes = last_minute - first_minute
 

@@ -3,6 +3,8 @@
 import ./payslips { Payslip, Timesheet }
 import ./promises
 import ./shifts
+import ./stretches { Stretch }
+import ./terms { Terms }
 
 // The earlier timesheet has the later month's first clock-in, or one before that in a month after
 // its own.
@@ -52,4 +54,63 @@ pub proof fn minutes_are_not_shared(
   require promises.has_only_its_shifts(earlier, first), promises.has_only_its_shifts(later, second)
   require promises.stops_at_clock_ins(earlier, first), shifts.are_possible(later.shifts)
   claim share_no_minute(earlier, first, later, second)
+}
+
+// The week that has the later month's 1st.
+spec fn shared_week(terms: Terms, later: Timesheet) -> Int {
+  stretches.week_start(terms, later.month.first_day().day_number())
+}
+
+// Both months have the same minutes, clocked or estimated, for that week's days before the 1st.
+pub spec fn agree_on_shared_days(
+  terms: Terms,
+  earlier: Timesheet,
+  first: Payslip,
+  later: Timesheet,
+  second: Payslip,
+) -> Bool {
+  every day: Int, minute: Int {
+    if shared_week(terms, later) <= day < later.month.first_day().day_number() {
+      promises.is_worked(earlier, first.flags, day, minute)
+        == promises.is_worked(later, second.flags, day, minute)
+    }
+  }
+}
+
+pub spec fn share_one_limit(
+  terms: Terms,
+  first: Payslip,
+  later: Timesheet,
+  second: Payslip,
+) -> Bool {
+  weekly = terms.weekly else return true
+  week = shared_week(terms, later)
+  stretches.ordinary_in_week(terms, first.stretches, week)
+      + stretches.ordinary_in_week(terms, second.stretches, week)
+    <= weekly.after_minutes
+}
+
+pub proof fn limit_is_shared(
+  terms: Terms,
+  earlier: Timesheet,
+  first: Payslip,
+  later: Timesheet,
+  second: Payslip,
+) {
+  require earlier.month.last_day().day_number() + 1 == later.month.first_day().day_number()
+  require promises.labels_each_minute(terms, earlier, first),
+    promises.labels_each_minute(terms, later, second)
+  require agree_on_shared_days(terms, earlier, first, later, second)
+  claim share_one_limit(terms, first, later, second)
+
+  week = shared_week(terms, later)
+  prove every a: List<Stretch>, b: List<Stretch> {
+    if promises.labels_counted_days(terms, earlier, first, a)
+        and promises.labels_counted_days(terms, later, second, b) {
+      share_one_limit(terms, first, later, second)
+    }
+  } by {
+    stretches.week_carries_over(terms, a, b, week, later.month.first_day().day_number())
+    stretches.earlier_days_are_not_in_week(terms, a, week, earlier.month.first_day().day_number())
+  }
 }

@@ -200,6 +200,7 @@ pub spec fn labels_counted_days(
 ) -> Bool {
   slip.stretches == stretches.starting_from(labeled, sheet.month.first_day().day_number())
     and stretches.are_sound(terms, labeled)
+    and stretches.have_days_in_order(labeled)
     and stretches.have_right_labels(terms, labeled)
     and every day: Int, minute: Int {
       stretches.has_minute(labeled, day, minute)

@@ -28,6 +28,16 @@ pub spec fn are_apart(stretches: [Stretch]) -> Bool {
     }
 }
 
+pub spec fn have_days_in_order(stretches: [Stretch]) -> Bool {
+  every earlier in stretches {
+    every later in stretches {
+      if earlier.workday.day_number() < later.workday.day_number() {
+        earlier.end.number() <= later.start.number()
+      }
+    }
+  }
+}
+
 pub spec fn is_part_of(stretch: Stretch, span: Span) -> Bool {
   span.start <= stretch.start.number()
     and stretch.end.number() <= span.end
@@ -51,7 +61,7 @@ spec fn ordinary_in_day(stretches: [Stretch], day: Int) -> Int {
   })
 }
 
-spec fn ordinary_in_week(terms: Terms, stretches: [Stretch], week: Int) -> Int {
+pub spec fn ordinary_in_week(terms: Terms, stretches: [Stretch], week: Int) -> Int {
   stretches.sum(stretch => if week_start(terms, stretch.workday.day_number()) == week {
     ordinary_minutes(stretch)
   } else {

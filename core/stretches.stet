@@ -1,6 +1,6 @@
 // Divides shifts into stretches, each of which is paid in one way.
 
-part stretch_claims, label_claims
+part stretch_claims, label_claims, week_proofs
 
 import time { Date }
 import ./clock { ClockTime, Minute, MinuteOfDay, day_of, minutes_per_day }
@@ -142,7 +142,7 @@ fn next_stretch(terms: Terms, span: Span, start: Minute, counts: Counts) -> Stre
 pub fn label(terms: Terms, spans: [Span]) -> List<Stretch> {
   proved require shifts.are_in_order(spans)
   claim are_sound(terms, result) and come_from(result, spans) and fill(result, spans)
-  claim have_right_labels(terms, result)
+  claim have_right_labels(terms, result) and have_days_in_order(result)
   claim every day: Int, minute: Int {
     has_minute(result, day, minute) == shifts.has_minute(spans, day, minute)
   }
