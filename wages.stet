@@ -15,6 +15,10 @@ pub type Contract { terms: Terms }
 
 // Compiles a contract's text, or says which line is wrong and why.
 export fn compile(source: Str) -> Contract fails compiler.BadContract {
+  claim never panics
+  claim terminates
+  claim if succeeds { compiler.are_terms_of(result.terms, source) }
+
   Contract { terms: compiler.compile(source) }
 }
 

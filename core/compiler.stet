@@ -1,5 +1,7 @@
 // Compiles a contract's text, which has one numbered clause on each line. README.md lists them.
 
+part compiler_claims
+
 import ./clock { MinuteOfDay, Weekday }
 import ./terms {
   Allowance, DeductionLimit, Listed, Share, Per, Clause, Currency, DailyOvertime, DayLength,
@@ -52,10 +54,15 @@ type Draft {
 }
 
 pub fn compile(source: Str) -> Terms {
+  claim if succeeds { are_terms_of(result, source) }
+
   var draft = Draft {}
 
   // Windows editors put a byte-order mark at the start of a file.
-  for index, line in source.trim_prefix("\u{feff}").lines() {
+  lines = source.trim_prefix("\u{feff}").lines()
+  for index, line in lines {
+    invariant is_draft_of(draft, lines[..index])
+
     if line.is_blank() or line.trim().starts_with("#") { continue }
     draft.add(read_clause(line)) catch mistake { fail BadContract { line: index + 1, mistake } }
   }
@@ -71,6 +78,25 @@ fn read_clause(line: Str) -> Clause {
 }
 
 fn Draft.add(edit self, clause: Clause) {
+  claim if succeeds { has_rule(self, clause) }
+  claim if succeeds {
+    every other: Clause {
+      if has_rule(old self, other) { has_rule(self, other) }
+    }
+  }
+
+  claim if succeeds {
+    every other: Clause {
+      if cites(self, other) { other == clause or cites(old self, other) }
+    }
+  }
+
+  claim if succeeds and @currency is some(currency) {
+    old @currency == currency or states_currency(clause, currency)
+  }
+
+  claim if succeeds and is_as_stated(old self) { is_as_stated(self) }
+
   // A list such as "friday, saturday" is matched as one word.
   joined = clause.text.replace(", ", ",")
   match joined.words().list() {
@@ -121,10 +147,14 @@ fn Draft.add(edit self, clause: Clause) {
     }
 
     ["may", "deduct", names] => for name in names.split(',') {
+      invariant lists_all_but(@allowed, names, clause, _rest.remaining())
+
       @allowed.push(@new_listing(name, clause))
     }
 
     ["never", "deduct", names] => for name in names.split(',') {
+      invariant lists_all_but(@forbidden, names, clause, _rest.remaining())
+
       @forbidden.push(@new_listing(name, clause))
     }
 
@@ -181,13 +211,18 @@ fn Draft.read_amount(self, text: Str) -> Money {
 
 // Reads digits with an optional point, as a count of the last of `places` decimal places.
 fn read_number(text: Str, places: Decimals) -> Money? {
+  claim if result is some(units) { spells_number(text, places, units) }
+
   (whole, after_point) = text.cut('.')
   fraction = after_point else ""
   if whole.is_empty() or fraction.size > places { return none }
+  proof zeros_multiply(whole + fraction, places - fraction.size)
   Money.of(try "{whole}{fraction.pad_end(places, '0')}".to_u64())
 }
 
 fn read_percent(text: Str) -> Percent {
+  claim if succeeds { spells_percent(text, result) }
+
   number = text.strip_suffix("%") else fail Mistake.bad_percent
   Percentage.units(read_number(number, 2) else fail Mistake.bad_percent)
 }

@@ -1,0 +1,164 @@
+// What it means for compiled terms to be those of a contract's text.
+
+part of compiler
+
+// Each clause of the text is in the terms, they have no others, and each rule is what its clause
+// says.
+pub spec fn are_terms_of(terms: Terms, source: Str) -> Bool {
+  is_draft_of(as_draft(terms), source.trim_prefix("\u{feff}").lines())
+}
+
+spec fn as_draft(terms: Terms) -> Draft {
+  Draft {
+    currency: terms.currency,
+    hourly: terms.hourly,
+    estimate: terms.estimate,
+    daily: terms.daily,
+    weekly: terms.weekly,
+    rest: terms.rest,
+    night: terms.night,
+    allowances: terms.allowances,
+    deduction_limit: terms.deduction_limit,
+    allowed: terms.allowed,
+    forbidden: terms.forbidden,
+  }
+}
+
+spec fn is_draft_of(draft: Draft, lines: [Str]) -> Bool {
+  has_all = every line in lines {
+    is_skipped(line)
+      or any clause: Clause { is_written_on(clause, line) and has_rule(draft, clause) }
+  }
+
+  has_no_others = every clause: Clause {
+    not cites(draft, clause) or any line in lines { is_written_on(clause, line) }
+  }
+
+  has_currency = draft.currency is not some(currency) or any line in lines {
+    any clause: Clause {
+      is_written_on(clause, line) and states_currency(clause, currency)
+    }
+  }
+
+  has_all and has_no_others and has_currency and is_as_stated(draft)
+}
+
+spec fn is_skipped(line: Str) -> Bool { line.is_blank() or line.trim().starts_with("#") }
+
+spec fn is_written_on(clause: Clause, line: Str) -> Bool {
+  (reference, rest) = line.cut_text(": ")
+  not is_skipped(line)
+    and rest is some(text)
+    and clause.reference == reference.trim()
+    and clause.text == text.trim()
+}
+
+spec fn words_of(clause: Clause) -> List<List<u8>> { clause.text.replace(", ", ",").word_list() }
+
+// The draft has all that the clause gives, in the place for its subject.
+spec fn has_rule(draft: Draft, clause: Clause) -> Bool {
+  match words_of(clause) {
+    ["wages", ..] => draft.currency is some(currency) and states_currency(clause, currency)
+    ["pay", ..] => draft.hourly?.clause == clause
+    ["a", "missing", ..] => draft.estimate?.clause == clause
+    ["overtime", _, _, _, "day", ..] => draft.daily?.rate.clause == clause
+    ["overtime", _, _, _, "week", ..] => draft.weekly?.rate.clause == clause
+    ["rest", ..] => draft.rest?.rate.clause == clause
+    ["night", ..] => draft.night?.rate.clause == clause
+    ["allowance", ..] => draft.allowances.any(allowance => allowance.clause == clause)
+    ["deductions", ..] => draft.deduction_limit?.clause == clause
+    ["may", "deduct", names] => lists_all(draft.allowed, names, clause)
+    ["never", "deduct", names] => lists_all(draft.forbidden, names, clause)
+    else => false
+  }
+}
+
+spec fn lists_all(listings: [Listed], names: [u8], clause: Clause) -> Bool {
+  every name in names.parts(',') {
+    any listed in listings { listed.category == name and listed.clause == clause }
+  }
+}
+
+spec fn lists_all_but(listings: [Listed], names: [u8], clause: Clause, left: [List<u8>]) -> Bool {
+  every name in names.parts(',') {
+    left.has(name) or any listed in listings { listed.category == name and listed.clause == clause }
+  }
+}
+
+spec fn cites(draft: Draft, clause: Clause) -> Bool {
+  draft.hourly?.clause == clause
+    or draft.estimate?.clause == clause
+    or draft.daily?.rate.clause == clause
+    or draft.weekly?.rate.clause == clause
+    or draft.rest?.rate.clause == clause
+    or draft.night?.rate.clause == clause
+    or draft.deduction_limit?.clause == clause
+    or draft.allowances.any(allowance => allowance.clause == clause)
+    or draft.allowed.any(listed => listed.clause == clause)
+    or draft.forbidden.any(listed => listed.clause == clause)
+}
+
+// Each rule is what the words of its own clause say.
+spec fn is_as_stated(draft: Draft) -> Bool {
+  (draft.deduction_limit is not some(limit) or states_cap(limit))
+    and (every listed in draft.allowed { states_listing("may", listed) })
+    and (every listed in draft.forbidden { states_listing("never", listed) })
+    and (every allowance in draft.allowances { states_allowance(allowance, draft.currency) })
+    and every at, allowance in draft.allowances {
+      every earlier in 0..at { draft.allowances[earlier].name != allowance.name }
+    }
+}
+
+spec fn states_currency(clause: Clause, currency: Currency) -> Bool {
+  words_of(clause) is ["wages", "are", "in", code, "with", decimals, "decimals"]
+    and currency.code == code
+    and currency.decimals == value_of_digits(decimals, 10)
+}
+
+spec fn states_cap(limit: DeductionLimit) -> Bool {
+  words_of(limit.clause) is ["deductions", "take", "at", "most", share, "of", "gross", "pay"]
+    and spells_percent(share, limit.percent)
+}
+
+spec fn states_listing(verb: [u8], listed: Listed) -> Bool {
+  words_of(listed.clause) is [first, "deduct", names]
+    and first == verb
+    and any name in names.parts(',') { listed.category == name }
+}
+
+spec fn states_allowance(allowance: Allowance, currency: Currency?) -> Bool {
+  words = words_of(allowance.clause)
+  words is ["allowance", name, "is", amount, "a", ..]
+    and allowance.name == name
+    and spells_amount(amount, currency, allowance.amount)
+    and match allowance.per {
+      :month => words[5..] is ["month"]
+      :day_present => words[5..] is ["day", "present"]
+      :month_without_absence => words[5..] is ["month", "without", "absence"]
+    }
+}
+
+spec fn spells_amount(text: [u8], currency: Currency?, amount: Int) -> Bool {
+  currency is some(known) and spells_number(text, known.decimals, amount)
+}
+
+spec fn spells_percent(text: [u8], percent: Percentage) -> Bool {
+  text.last() == '%' and spells_number(text[..text.size - 1], 2, percent.units)
+}
+
+// The text is exactly `units` of the last of `places` decimal places.
+spec fn spells_number(text: [u8], places: Int, units: Int) -> Bool {
+  (whole, after_point) = text.cut('.')
+  fraction = after_point else []
+  fraction.size <= places
+    and (every digit in whole + fraction { '0' <= digit <= '9' })
+    and units == value_of_digits(whole + fraction, 10) * 10.power(places - fraction.size)
+}
+
+proof fn zeros_multiply(digits: [u8], count: Int) {
+  require count >= 0
+  claim value_of_digits(digits + repeated_byte('0', count), 10)
+    == value_of_digits(digits, 10) * 10.power(count)
+
+  if count > 0 { zeros_multiply(digits, count - 1) }
+}
