@@ -43,8 +43,15 @@ pub fn ClockTime.from_number(number: Minute) -> ClockTime {
 
 pub fn day_of(minute: Minute) -> time.DayNumber { minute.floor_div(minutes_per_day) }
 
+pub spec fn spells_length(text: [u8], minutes: Int) -> Bool {
+  (hours, rest) = text.cut(':')
+  rest is some(past) and minutes == value_of_digits(hours, 10) * 60 + value_of_digits(past, 10)
+}
+
 // Reads a length of time such as 8:00 or 47:30, and returns it in minutes.
 pub fn read_length(text: Str) -> Size? {
+  claim if result is some(length) { spells_length(text, length) }
+
   (hours_text, rest) = text.cut(':')
   minutes_text = try rest
   hours = try u32.of(try hours_text.to_u64())

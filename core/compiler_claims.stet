@@ -100,6 +100,19 @@ spec fn cites(draft: Draft, clause: Clause) -> Bool {
 
 // Each rule is what the words of its own clause say.
 spec fn is_as_stated(draft: Draft) -> Bool {
+  has_time_as_stated(draft) and has_money_as_stated(draft)
+}
+
+spec fn has_time_as_stated(draft: Draft) -> Bool {
+  (draft.hourly is not some(hourly) or states_pay(hourly, draft.currency))
+    and (draft.estimate is not some(estimate) or states_estimate(estimate))
+    and (draft.daily is not some(daily) or states_daily(daily))
+    and (draft.weekly is not some(weekly) or states_weekly(weekly))
+    and (draft.rest is not some(rest) or states_rest(rest))
+    and (draft.night is not some(night) or states_night(night))
+}
+
+spec fn has_money_as_stated(draft: Draft) -> Bool {
   (draft.deduction_limit is not some(limit) or states_cap(limit))
     and (every listed in draft.allowed { states_listing("may", listed) })
     and (every listed in draft.forbidden { states_listing("never", listed) })
@@ -113,6 +126,45 @@ spec fn states_currency(clause: Clause, currency: Currency) -> Bool {
   words_of(clause) is ["wages", "are", "in", code, "with", decimals, "decimals"]
     and currency.code == code
     and currency.decimals == value_of_digits(decimals, 10)
+}
+
+spec fn states_pay(hourly: HourlyPay, currency: Currency?) -> Bool {
+  words_of(hourly.clause) is ["pay", amount, "an", "hour"]
+    and spells_amount(amount, currency, hourly.amount)
+}
+
+spec fn states_estimate(estimate: Estimate) -> Bool {
+  words_of(estimate.clause)
+      is ["a", "missing", "clock-out", "makes", "the", "day", "up", "to", length]
+    and clock.spells_length(length, estimate.day_minutes)
+}
+
+spec fn states_daily(daily: DailyOvertime) -> Bool {
+  words_of(daily.rate.clause) is ["overtime", "after", limit, "a", "day", "pays", percent]
+    and clock.spells_length(limit, daily.after_minutes)
+    and spells_base_rate(percent, daily.rate)
+}
+
+spec fn states_weekly(weekly: WeeklyOvertime) -> Bool {
+  words_of(weekly.rate.clause)
+      is ["overtime", "after", limit, "a", "week", "from", weekday, "pays", percent]
+    and clock.spells_length(limit, weekly.after_minutes)
+    and weekly.first_day.name == weekday
+    and spells_base_rate(percent, weekly.rate)
+}
+
+spec fn states_rest(rest: RestDays) -> Bool {
+  words_of(rest.rate.clause) is ["rest", "day", names, "pays", percent]
+    and spells_base_rate(percent, rest.rate)
+    and rest.weekdays.size == names.parts(',').size
+    and every at, weekday in rest.weekdays { weekday.name == names.parts(',')[at] }
+}
+
+spec fn states_night(night: Night) -> Bool {
+  words_of(night.rate.clause) is ["night", "from", from, "to", until, "adds", percent]
+    and clock.spells_length(from, night.from)
+    and (clock.spells_length(until, night.until) or (until == "24:00" and night.until == 0))
+    and spells_percent(percent, night.rate.percent)
 }
 
 spec fn states_cap(limit: DeductionLimit) -> Bool {
@@ -139,7 +191,12 @@ spec fn states_allowance(allowance: Allowance, currency: Currency?) -> Bool {
 }
 
 spec fn spells_amount(text: [u8], currency: Currency?, amount: Int) -> Bool {
-  currency is some(known) and spells_number(text, known.decimals, amount)
+  currency is some(known) and spells_number(text, known.decimals, amount) and amount > 0
+}
+
+// No other base category pays less than ordinary time.
+spec fn spells_base_rate(text: [u8], rate: Rate) -> Bool {
+  spells_percent(text, rate.percent) and rate.percent >= 100
 }
 
 spec fn spells_percent(text: [u8], percent: Percentage) -> Bool {
