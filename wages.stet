@@ -50,6 +50,10 @@ export fn Contract.payslip(self, sheet: Timesheet) -> Payslip
   claim if succeeds { promises.labels_each_minute(@terms, sheet, result) }
 
   // Each amount follows from the contract.
+  claim if succeeds {
+    result.month == sheet.month and result.currency == @terms.currency
+  }
+
   claim if succeeds { promises.can_be_checked(@terms, result) }
   claim if succeeds { promises.pays_each_allowance(@terms, result) }
   claim if succeeds {

@@ -81,6 +81,10 @@ pub fn make(terms: Terms, sheet: Timesheet) -> Payslip {
   claim if succeeds { promises.stops_at_clock_ins(sheet, result) }
   claim if succeeds { promises.limits_ordinary_time(terms, result) }
   claim if succeeds { promises.labels_each_minute(terms, sheet, result) }
+  claim if succeeds {
+    result.month == sheet.month and result.currency == terms.currency
+  }
+
   claim if succeeds { promises.can_be_checked(terms, result) }
   claim if succeeds { promises.pays_each_allowance(terms, result) }
   claim if succeeds {
