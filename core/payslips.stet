@@ -151,6 +151,7 @@ pub fn make(terms: Terms, sheet: Timesheet) -> Payslip {
     net: gross - deducted,
   }
 
+  // This is the longer list that `labels_each_minute` says exists.
   prove promises.labels_counted_days(terms, sheet, slip, labeled)
   slip
 }

@@ -144,5 +144,4 @@ proof fn counts_are_small(terms: Terms, stretches: [Stretch], day: Int, week: In
   claim 0 <= ordinary_in_week(terms, stretches, week) <= clock.calendar_minutes
 
   fit_in_the_calendar(stretches)
-  prove ordinary_in_week(terms, stretches, week) <= stretches.sum(stretch => stretch.minutes)
 }

@@ -85,7 +85,11 @@ proof fn weeks_agree(terms: Terms, a: [Stretch], b: [Stretch], week: Int, end: M
     weeks_agree(terms, a, b, week, end - 1)
     is_ordinary_in_both(terms, a, b, week, end - 1)
     is_ordinary_in_both(terms, b, a, week, end - 1)
+
+    // The last minute is ordinary in both lists or in neither, so it adds as much to this count
     week_grows_by_one(terms, a, week, end - 1)
+
+    // as it does to this one.
     week_grows_by_one(terms, b, week, end - 1)
   }
 }
@@ -126,17 +130,6 @@ pub proof fn week_carries_over(terms: Terms, a: [Stretch], b: [Stretch], week: I
 
   weeks_agree(terms, a, b, week, edge)
   prove ordinary_before(terms, a, week, edge) == ordinary_in_week(terms, a, week)
-  week_splits(terms, b, week, day, edge)
-}
-
-proof fn week_splits(terms: Terms, stretches: [Stretch], week: Int, day: Int, edge: Int) {
-  require every one in stretches {
-    minutes_before(one, edge) == if one.workday.day_number() < day { one.minutes } else { 0 }
-  }
-
-  claim ordinary_before(terms, stretches, week, edge)
-      + ordinary_in_week(terms, starting_from(stretches, day), week)
-    == ordinary_in_week(terms, stretches, week)
 }
 
 pub proof fn earlier_days_are_not_in_week(terms: Terms, stretches: [Stretch], week: Int, day: Int) {
