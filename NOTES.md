@@ -31,6 +31,8 @@ SPEC.md is a short brief, so these were decided here. The owner should confirm t
 5. If my clock-out is missing, the payslip says so, and I'm not marked absent for that day.
 6. I can check my payslip: each amount follows from the numbers and the clause on its line, and
    the lines add up to the totals.
+7. The rules that I'm paid by are those of my contract's text, with none left out.
+8. If my timesheet is valid, I get a payslip.
 
 ## Other rules
 - Every minute of a workday counts toward its daily limit. Only ordinary minutes count toward the

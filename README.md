@@ -76,30 +76,55 @@ fmt.Println(slip.Gross, slip.Deducted, slip.Net) // 54625 2000 52625
   a value such as 30 February or a negative deduction.
 
 ## What's proved
-For every compiled contract and timesheet for which a payslip is returned:
+The claims are in wages.stet, on the functions that Go calls. None of those can panic, short of running
+out of memory. core/promises.stet, core/compiler_claims.stet and core/months.stet spell the claims out.
 
-- **Each minute is paid once.** Every clocked minute of a shift that began in the month is in
-  exactly one stretch, which has one base category. Each category's lines pay exactly its
-  stretches' minutes. Every stretch is from one of those shifts, and is within its clock times unless
-  it's marked as estimated.
-- **The ordinary rate has limits.** The payslip's ordinary minutes never pass the daily limit for
-  one workday or the weekly limit for one week, and none is on a rest day.
+**A compiled contract is its text.** No clause is dropped and none is invented. Each rate, limit, rest
+day, allowance, cap, and allowed or forbidden category is what its own clause's words say.
+
+**A valid timesheet gets a payslip, and no other does.** It's valid if it's complete from the date
+that's needed, each clock-out is after its clock-in by at most 31 days, and no shift begins with or
+during another. The one exception is `TooLarge`. That takes a contract with a rate over 1,000%, or, in
+the smallest unit, hourly pay over 10^9 or allowances that add up to over 10^15.
+
+On every payslip:
+
+- **Each minute is paid once.** The stretches have just the clocked and estimated minutes of the shifts
+  that began in the month. Each minute is in one stretch, which has one base category. Each
+  category's lines pay exactly its stretches' minutes.
+- **Each minute has the right label.** It has the best paid category that covers it, and is ordinary
+  only if none does. So overtime begins neither early nor late, counting the week's days before the
+  1st, and no rest day is ordinary. A minute is night just if it's in the contract's window.
 - **The lines can be checked.** Each has the contract's rate and that rate's clause, and its amount is
   what its own numbers come to. The lines add up to the gross, and the net is that less the deductions.
+- **Each allowance is listed once,** and paid as often as the attendance earns it. The days present
+  and absent are exactly those that NOTES.md describes.
 - **Deductions never pass the cap,** or what was asked for. Nothing is taken under a category that's
-  forbidden or that no clause allows.
-- **A missing clock-out is flagged,** for each of the month's shifts that has one. A day with a
-  clock-in counts as present, and is never an absence.
+  forbidden or that no clause allows. The cap, rulings and clauses shown are the ones applied, and an
+  allowed request is only cut if it doesn't fit in what the earlier ones left.
+- **A missing clock-out is flagged and paid, and its day is never an absence.** The estimate makes the
+  day up to the contract's length and no further, unless the next clock-in or the end of the year
+  9999 comes first. A shift of over a day is flagged too, and nothing else is.
 
-The claims are on `make` in core/payslips.stet. They share with the code its way of counting a clock
-time in minutes and of looking up a rest day, and the model below tests those.
+On two months' payslips under one contract:
+
+- **No minute is paid in both,** if the earlier timesheet has the later month's first shift. For
+  clocked minutes, it's also enough that the later timesheet has the shifts that run into its month.
+- **A week that they share keeps to one weekly limit,** if they have the same clocked and estimated
+  minutes for its days before the 1st.
+
+The claims share with the code its way of counting a clock time in minutes, which the model below
+tests, and Stet's ways of splitting a text into lines and words.
 
 ## What's only tested
-- Against a separate minute-by-minute model, on random contracts and months: that overtime begins no
-  earlier than it should, which premium category wins, which minutes are night, how the days before
-  the 1st count toward its week, and how long an estimate is.
-- By examples: reading a contract's text, which timesheets are refused, which other days are absences,
-  how often an allowance is paid, and the ruling and clause that are shown for a deduction.
+- That a well-formed contract is accepted and one that repeats a clause is refused, on random contracts
+  (tests/contracts.tests). The other refusals, and the line and mistake that each names, by examples.
+- That the shifts asked for under "Call it from Go" are enough: more can't change the pay, and with them
+  two months agree on the days that they share (tests/months.tests).
+- Which of two missing clock-outs on one day gets the minutes, that each category is rounded on a single
+  line, the order of the lines, and the list of other months' shifts. These are compared with a separate
+  minute-by-minute model of the payslip, on random contracts and months (tests/model.tests).
+- Which shift or date a refused timesheet's error names, by examples.
 - The Go that's generated from the Stet source, and the caller. The proofs are about the source.
 
-Overflow is checked on every call, and gives an error. Nothing can check that the caller passed every shift.
+Overflow is checked on every call, and gives `TooLarge`. Nothing can check that the caller passed every shift.
