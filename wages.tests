@@ -138,6 +138,13 @@ test "nobody is absent on a day on which they worked" {
   expect not pay([shift("03 16:00", "04 00:01")]).attendance.absent.has(fourth)
 }
 
+test "a night's missing clock-out doesn't make an absence of the day that it ran into" {
+  // This worker starts at about midnight, so the 4th has two clock-ins and the 5th has none.
+  around = [shift("04 00:05", "04 08:05"), shift("06 00:05", "06 08:05")]
+  night = each(shift("04 23:55", "05 07:55"), open_shift("04 23:55"))
+  expect not pay(around + [night]).attendance.absent.has(at("05 00:00").date)
+}
+
 // Returns January's payslip from just the shifts that the contract asks for.
 fn pay_as_asked(contract: Contract, worked: [Shift]) -> Payslip {
   since = contract.needed_from(january([]).month)
