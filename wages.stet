@@ -74,6 +74,18 @@ export fn Contract.payslip(self, sheet: Timesheet) -> Payslip
   payslips.make(@terms, sheet)
 }
 
+// Nobody is absent because a clock-out is missing, from a shift that fitted in the contract's day.
+pub proof fn missing_clock_outs_add_no_absence(
+  contract: Contract,
+  clocked: Timesheet,
+  forgotten: Timesheet,
+) {
+  require promises.only_lacks_clock_outs(contract.terms, forgotten, clocked)
+  claim if contract.payslip(clocked) returns full and contract.payslip(forgotten) returns slip {
+    every date in slip.attendance.absent { full.attendance.absent.has(date) }
+  }
+}
+
 // No minute is paid in two months, if their timesheets have the shifts around the month's end.
 pub proof fn months_share_no_minute(contract: Contract, earlier: Timesheet, later: Timesheet) {
   require earlier.month.last_day() < later.month.first_day()

@@ -239,6 +239,18 @@ pub spec fn counts_clock_ins_as_present(sheet: Timesheet, slip: Payslip) -> Bool
   }
 }
 
+// The timesheets have the same shifts, but some that fit in the contract's day have no clock-out.
+pub spec fn only_lacks_clock_outs(terms: Terms, forgotten: Timesheet, clocked: Timesheet) -> Bool {
+  forgotten.month == clocked.month
+    and forgotten.excused == clocked.excused
+    and forgotten.shifts.size == clocked.shifts.size
+    and every at, shift in clocked.shifts {
+      forgotten.shifts[at] == shift
+        or (forgotten.shifts[at] == Shift { ..shift, clock_out: none }
+          and shifts.clocked_minutes(shift) <= terms.estimate.day_minutes)
+    }
+}
+
 pub spec fn keeps_to_the_cap(terms: Terms, slip: Payslip) -> Bool {
   slip.deducted == slip.deductions.sum(line => line.taken)
     and deductions.is_within_cap(terms, slip.deducted, slip.gross)
