@@ -28,7 +28,8 @@ SPEC.md is a short brief, so these were decided here. The owner should confirm t
 2. I'm never paid the ordinary rate beyond the day's or the week's limit, or on my rest day.
 3. My deductions never add up to more than the cap.
 4. Nothing is taken from me under a category that my contract forbids or doesn't allow.
-5. If my clock-out is missing, the payslip says so, and I'm not marked absent for that day.
+5. If my clock-out is missing, the payslip says so, and it doesn't make me absent, on that day or on
+   the one that my night ran into.
 6. I can check my payslip: each amount follows from the numbers and the clause on its line, and
    the lines add up to the totals.
 7. The rules that I'm paid by are those of my contract's text, with none left out.
@@ -51,7 +52,8 @@ SPEC.md is a short brief, so these were decided here. The owner should confirm t
 - A timesheet is refused if two shifts overlap or have the same clock-in, if a clock-out isn't after
   its clock-in, or if a shift is longer than 31 days.
 - A day is an absence if it has no clock-in and no work from the night before, and is neither a rest
-  day nor excused. Only a day with a clock-in earns a daily allowance.
+  day nor excused. For this, a shift with no clock-out lasts the contract's whole day, or until the
+  next clock-in, even if it's paid for less. Only a day with a clock-in earns a daily allowance.
 - A monthly allowance is paid in full, however little of the month was worked.
 - Names of allowances and deductions have only lower-case letters, digits and underscores, and a
   requested deduction's category has to match exactly.

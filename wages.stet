@@ -57,7 +57,7 @@ export fn Contract.payslip(self, sheet: Timesheet) -> Payslip
   claim if succeeds { promises.can_be_checked(@terms, result) }
   claim if succeeds { promises.pays_each_allowance(@terms, result) }
   claim if succeeds {
-    promises.records_attendance(@terms, sheet, result.flags, result.attendance)
+    promises.records_attendance(@terms, sheet, result.attendance)
   }
 
   // A missing clock-out is flagged, and never treated as an absence.
@@ -83,6 +83,12 @@ pub proof fn missing_clock_outs_add_no_absence(
   require promises.only_lacks_clock_outs(contract.terms, forgotten, clocked)
   claim if contract.payslip(clocked) returns full and contract.payslip(forgotten) returns slip {
     every date in slip.attendance.absent { full.attendance.absent.has(date) }
+  }
+
+  if contract.payslip(clocked) returns full and contract.payslip(forgotten) returns slip {
+    payslips.no_absence_is_added(
+      contract.terms, clocked, full.attendance, forgotten, slip.attendance,
+    )
   }
 }
 

@@ -145,6 +145,12 @@ test "a night's missing clock-out doesn't make an absence of the day that it ran
   expect not pay(around + [night]).attendance.absent.has(at("05 00:00").date)
 }
 
+test "a missing clock-out doesn't excuse a day that its shift couldn't have reached" {
+  fifth = at("05 00:00").date
+  expect pay([open_shift("04 16:00")]).attendance.absent.has(fifth)
+  expect pay([open_shift("04 20:00"), shift("04 21:00", "04 22:00")]).attendance.absent.has(fifth)
+}
+
 // Returns January's payslip from just the shifts that the contract asks for.
 fn pay_as_asked(contract: Contract, worked: [Shift]) -> Payslip {
   since = contract.needed_from(january([]).month)

@@ -47,6 +47,13 @@ fn has_clock_in(spans: [Span], date: Date) -> Bool {
 fn is_absent(terms: Terms, spans: [Span], excused: [Date], date: Date) -> Bool {
   day = date.day_number()
   if stretches.is_rest_day(terms, day) or excused.has(date) { return false }
-  midnight = day * minutes_per_day
-  not has_clock_in(spans, date) and not spans.any(span => span.start < midnight < span.end)
+  not has_clock_in(spans, date) and not may_be_at_work(terms, spans, day * minutes_per_day)
+}
+
+// A shift with no clock-out may have lasted the contract's whole day, even if it's paid for less
+// because its date has other work. The spans have to be in order.
+fn may_be_at_work(terms: Terms, spans: [Span], midnight: Int) -> Bool {
+  latest = spans.last_where(span => span.start < midnight) else return false
+  midnight
+    < if latest.is_estimated { latest.start + terms.estimate.day_minutes } else { latest.end }
 }

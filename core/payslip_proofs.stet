@@ -86,25 +86,28 @@ proof fn attendance_matches_shifts(
   terms: Terms,
   sheet: Timesheet,
   spans: [Span],
-  counted: [Span],
-  flags: [Flag],
   days: Attendance,
 ) {
-  require are_counted(terms, sheet, spans, counted), report_all(terms, flags, counted)
-  require shifts.are_made_up(spans, terms.estimate.day_minutes)
+  require shifts.are_in_order(spans), shifts.are_spans_of(spans, sheet.shifts)
   require attendance.follows_spans(days, terms, sheet.month, spans, sheet.excused)
-  claim promises.records_attendance(terms, sheet, flags, days)
+  claim promises.records_attendance(terms, sheet, days)
+}
 
-  prove every date: Date {
-    midnight = date.day_number() * 1440
-    every span in spans {
-      if promises.is_in_month(date, sheet.month) and span.start < midnight < span.end {
-        promises.is_worked(sheet, flags, span.day(), midnight)
-      }
+pub proof fn no_absence_is_added(
+  terms: Terms,
+  clocked: Timesheet,
+  full: Attendance,
+  forgotten: Timesheet,
+  days: Attendance,
+) {
+  require promises.only_lacks_clock_outs(terms, forgotten, clocked)
+  require shifts.are_possible(clocked.shifts), promises.records_attendance(terms, clocked, full)
+  require promises.records_attendance(terms, forgotten, days)
+  claim every date in days.absent { full.absent.has(date) }
+
+  prove every at in 0..clocked.shifts.size, minute: Int {
+    if promises.may_run_past(terms, clocked, clocked.shifts[at], minute) {
+      promises.may_run_past(terms, forgotten, forgotten.shifts[at], minute)
     }
-  }
-
-  prove every day: Int, minute: Int {
-    if promises.is_worked(sheet, flags, day, minute) { shifts.has_minute(spans, day, minute) }
   }
 }

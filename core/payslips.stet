@@ -87,10 +87,7 @@ pub fn make(terms: Terms, sheet: Timesheet) -> Payslip {
 
   claim if succeeds { promises.can_be_checked(terms, result) }
   claim if succeeds { promises.pays_each_allowance(terms, result) }
-  claim if succeeds {
-    promises.records_attendance(terms, sheet, result.flags, result.attendance)
-  }
-
+  claim if succeeds { promises.records_attendance(terms, sheet, result.attendance) }
   claim if succeeds { promises.flags_doubtful_shifts(terms, sheet, result.flags) }
   claim if succeeds { promises.makes_days_up(terms, sheet, result.flags) }
   claim if succeeds { promises.has_the_worked_minutes(sheet, result) }
@@ -127,7 +124,7 @@ pub fn make(terms: Terms, sheet: Timesheet) -> Payslip {
   proof estimates_are_fair(terms, sheet, spans, counted, flags)
 
   days = attendance.in_month(terms, sheet.month, spans, sheet.excused)
-  proof attendance_matches_shifts(terms, sheet, spans, counted, flags, days)
+  proof attendance_matches_shifts(terms, sheet, spans, days)
 
   lines = earnings.itemize(terms, worked, days)
 

@@ -209,13 +209,8 @@ pub spec fn labels_counted_days(
 }
 
 // Each of the month's days with a clock-in is present, once. Any other is absent, unless it's a
-// rest day, is excused or has work from the night before.
-pub spec fn records_attendance(
-  terms: Terms,
-  sheet: Timesheet,
-  flags: [Flag],
-  days: Attendance,
-) -> Bool {
+// rest day, is excused or may have work from the night before.
+pub spec fn records_attendance(terms: Terms, sheet: Timesheet, days: Attendance) -> Bool {
   every date: Date {
     has_clock_in = any shift in sheet.shifts { shift.clock_in.date == date }
     is_present = is_in_month(date, sheet.month) and has_clock_in
@@ -223,10 +218,22 @@ pub spec fn records_attendance(
       and not has_clock_in
       and not stretches.is_rest_day(terms, date.day_number())
       and not sheet.excused.has(date)
-      and not any day: Int { is_worked(sheet, flags, day, date.day_number() * 1440) }
+      and not any shift in sheet.shifts {
+        may_run_past(terms, sheet, shift, date.day_number() * 1440)
+      }
 
     days.present.count_of(date) == (if is_present { 1 } else { 0 })
       and days.absent.has(date) == is_absent
+  }
+}
+
+// Without a clock-out, a shift may last for the contract's whole day, or until the next clock-in.
+pub spec fn may_run_past(terms: Terms, sheet: Timesheet, shift: Shift, minute: Int) -> Bool {
+  start = shift.clock_in.number()
+  start < minute and match shift.clock_out {
+    some(clock_out) => minute < clock_out.number()
+    none => minute < start + terms.estimate.day_minutes
+      and not any next in sheet.shifts { start < next.clock_in.number() < minute }
   }
 }
 

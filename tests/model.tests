@@ -89,10 +89,13 @@ fn model_lines(rules: Rules, labels: [Label]) -> List<(Text, Int)> {
 
 // Returns the days present, and the days absent.
 fn model_attendance(drawn: Case) -> (List<Date>, List<Date>) {
-  ends = model_ends(drawn.rules, drawn.cards)
   var days_with_work = Set<Int>()
   for at, card in drawn.cards {
-    for minute in card.start..ends[at] { days_with_work.add(minute / 1440) }
+    end = card.end else (card.start + drawn.rules.made_up_to)
+    for minute in card.start..end {
+      if drawn.cards.get(at + 1)?.start == minute { break }
+      days_with_work.add(minute / 1440)
+    }
   }
 
   var present = List<Date>(), absent = List<Date>()
