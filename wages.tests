@@ -75,6 +75,12 @@ test "a shift of more than a day is paid and flagged" {
   expect slip.stretches.sum(stretch => stretch.minutes) == 1441
 }
 
+test "last month's shift is flagged if it's clocked as running into this one" {
+  slip = pay([shift("2026-12-24 06:00", "14 06:00")])
+  expect slip.stretches == [] and slip.attendance.absent.first() == at("16 00:00").date
+  expect slip.flags == [:longer_than_a_day(at("2026-12-24 06:00"), 21 * 1440)]
+}
+
 test "pay that's too large is refused, and doesn't wrap" {
   // In turn, these overflow a line's amount, its percentage and the sum of the lines.
   (usual, huge) = each(
