@@ -27,6 +27,26 @@ test "shifts that aren't asked for can't change a payslip" (seed: u64) {
     == Payslip { ..contract.payslip(whole), other_months: [] }
 }
 
+test "settling a doubtful shift can't change a payslip that didn't flag it" (seed: u64) {
+  set_time_limit(120s)
+  var rng = random.new(seed)
+  drawn = cases.draw(edit rng)
+  (contract, whole) = (wages.compile(drawn.rules.contract_text()), drawn.timesheet(edit rng))
+  slip = contract.payslip(whole)
+  flagged = slip.flags.map(flag => match flag {
+    :missing_clock_out(clock_in, _, _) | :longer_than_a_day(clock_in, _) => clock_in
+  })
+
+  var settled = copy whole
+  for edit one in settled.shifts {
+    start = drawn.minute_of(one.clock_in)
+    is_doubtful = one.clock_out is not some(clock_out) or drawn.minute_of(clock_out) - start > 1440
+    if is_doubtful and not flagged.has(one.clock_in) { one.clock_out = drawn.time_of(start + 1) }
+  }
+
+  expect contract.payslip(settled) == slip
+}
+
 // Draws a case, and returns the stretches of all three of its months' payslips.
 fn three_months(seed: u64) -> (Case, List<Stretch>) {
   var rng = random.new(seed)
