@@ -47,7 +47,8 @@ SPEC.md is a short brief, so these were decided here. The owner should confirm t
 - An estimate runs from the clock-in until that day's shifts come to the contract's length, or until
   the next clock-in. It may be no minutes at all, and is still flagged.
 - A timesheet has to be complete from the day before the 1st, or from the start of the 1st's week if
-  that's earlier. Shifts in those days are flagged too, since they can change this month's pay.
+  that's earlier. Shifts in those days are flagged too, since they can change this month's pay, and
+  so is an earlier one that's clocked as running into the month.
 - A shift of over 24 hours is paid as clocked, and flagged.
 - A timesheet is refused if two shifts overlap or have the same clock-in, if a clock-out isn't after
   its clock-in, or if a shift is longer than 31 days.

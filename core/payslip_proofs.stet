@@ -38,14 +38,27 @@ spec fn are_counted(terms: Terms, sheet: Timesheet, spans: [Span], counted: [Spa
     }
 }
 
-proof fn flags_match_shifts(
-  terms: Terms,
-  sheet: Timesheet,
-  spans: [Span],
-  counted: [Span],
-  flags: [Flag],
-) {
-  require are_counted(terms, sheet, spans, counted), report_all(terms, flags, counted)
+spec fn is_relevant(terms: Terms, month: YearMonth, span: Span) -> Bool {
+  promises.is_counted(terms, month, span.day())
+    or (not span.is_estimated and span.start < month.first_day().day_number() * 1440 < span.end)
+}
+
+// The flags report just the doubtful spans that are relevant to the month.
+spec fn are_flagged(terms: Terms, month: YearMonth, spans: [Span], flags: [Flag]) -> Bool {
+  (every flag in flags {
+    any span in spans {
+      is_relevant(terms, month, span) and reports(terms, flag, span)
+    }
+  })
+    and every span in spans {
+      if is_relevant(terms, month, span) and (span.is_estimated or span.end - span.start > 1440) {
+        any flag in flags { reports(terms, flag, span) }
+      }
+    }
+}
+
+proof fn flags_match_shifts(terms: Terms, sheet: Timesheet, spans: [Span], flags: [Flag]) {
+  require shifts.are_spans_of(spans, sheet.shifts), are_flagged(terms, sheet.month, spans, flags)
   require promises.are_in_order(flags)
   claim promises.flags_doubtful_shifts(terms, sheet, flags)
 }
@@ -57,7 +70,7 @@ proof fn estimates_are_fair(
   counted: [Span],
   flags: [Flag],
 ) {
-  require are_counted(terms, sheet, spans, counted), report_all(terms, flags, counted)
+  require are_counted(terms, sheet, spans, counted), are_flagged(terms, sheet.month, spans, flags)
   require shifts.are_made_up(spans, terms.estimate.day_minutes),
     shifts.add_up_to(spans, sheet.shifts)
   require every span in counted {
@@ -74,7 +87,7 @@ proof fn spans_are_worked(
   counted: [Span],
   flags: [Flag],
 ) {
-  require are_counted(terms, sheet, spans, counted), report_all(terms, flags, counted)
+  require are_counted(terms, sheet, spans, counted), are_flagged(terms, sheet.month, spans, flags)
   claim every day: Int, minute: Int {
     shifts.has_minute(counted, day, minute)
       == (promises.is_counted(terms, sheet.month, day)

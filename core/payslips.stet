@@ -118,8 +118,8 @@ pub fn make(terms: Terms, sheet: Timesheet) -> Payslip {
     }
   }
 
-  flags = flags_for(terms, counted)
-  proof flags_match_shifts(terms, sheet, spans, counted, flags)
+  flags = flags_in_month(terms, sheet.month, spans)
+  proof flags_match_shifts(terms, sheet, spans, flags)
   proof spans_are_worked(terms, sheet, spans, counted, flags)
   proof estimates_are_fair(terms, sheet, spans, counted, flags)
 
@@ -154,6 +154,23 @@ pub fn make(terms: Terms, sheet: Timesheet) -> Payslip {
 }
 
 fn clock_in_of(span: Span) -> ClockTime { ClockTime.from_number(span.start) }
+
+// A long shift from before the days that count still changes the attendance, if it reaches the 1st.
+fn flags_in_month(terms: Terms, month: YearMonth, spans: [Span]) -> List<Flag> {
+  proved require shifts.are_in_order(spans), shifts.are_made_up(spans, terms.estimate.day_minutes)
+  claim promises.are_in_order(result) and are_flagged(terms, month, spans, result)
+  claim every day: Int {
+    if promises.is_counted(terms, month, day) {
+      promises.estimated_on(result, day) == shifts.estimated_on(spans, day)
+    }
+  }
+
+  (since, last) = (needed_from(terms, month).day_number(), month.last_day().day_number())
+  opening = month.first_day().day_number() * clock.minutes_per_day
+  relevant = spans.filter(span => since <= span.day() <= last or span.start < opening < span.end)
+  prove shifts.are_in_order(relevant)
+  flags_for(terms, relevant)
+}
 
 fn flags_for(terms: Terms, spans: [Span]) -> List<Flag> {
   claim if shifts.are_in_order(spans) { promises.are_in_order(result) }

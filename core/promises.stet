@@ -89,19 +89,27 @@ pub spec fn pays_each_allowance(terms: Terms, slip: Payslip) -> Bool {
   earnings.grant_allowances(slip.earnings, terms.allowances, slip.attendance)
 }
 
-// Each shift that counts is flagged once if it has no clock-out or is longer than a day. No other
-// is.
+// The shift began on a day that counts, or is clocked as running into the month from before.
+spec fn is_relevant(terms: Terms, month: YearMonth, shift: Shift) -> Bool {
+  opening = month.first_day().day_number() * 1440
+  is_counted(terms, month, shift.clock_in.date.day_number())
+    or (shift.clock_out is some(clock_out)
+      and shift.clock_in.number() < opening < clock_out.number())
+}
+
+// Each relevant shift is flagged once if it has no clock-out or is longer than a day. No other is.
 pub spec fn flags_doubtful_shifts(terms: Terms, sheet: Timesheet, flags: [Flag]) -> Bool {
   has_all = every shift in sheet.shifts {
-    if is_counted(terms, sheet.month, shift.clock_in.date.day_number())
+    if is_relevant(terms, sheet.month, shift)
         and (shift.clock_out is none or shifts.clocked_minutes(shift) > 1440) {
       any flag in flags { is_flag_of(terms, flag, shift) }
     }
   }
 
   has_no_others = every flag in flags {
-    is_counted(terms, sheet.month, flagged_at(flag).date.day_number())
-      and any shift in sheet.shifts { is_flag_of(terms, flag, shift) }
+    any shift in sheet.shifts {
+      is_relevant(terms, sheet.month, shift) and is_flag_of(terms, flag, shift)
+    }
   }
 
   has_all and has_no_others and are_in_order(flags)

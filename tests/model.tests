@@ -138,7 +138,7 @@ fn model_flags(drawn: Case) -> List<Text> {
 
   var flags = List<Text>()
   for at, card in drawn.cards {
-    if card.start / 1440 < min(week, first - 1) { continue }
+    if card.start / 1440 < min(week, first - 1) and ends[at] <= first * 1440 { continue }
     if drawn.date_of(card.start).year_month() > drawn.month { continue }
 
     minutes = ends[at] - card.start
