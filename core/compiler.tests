@@ -99,6 +99,13 @@ test "a clause needs a number" {
   expect compile(line) fails BadContract { line: 1, mistake: :no_reference }
 }
 
+test "a stray line break doesn't hide a clause in a comment" {
+  expect compile("{least}\n# Overtime\r4: overtime after 8:00 a day pays 125%") fails BadContract {
+    line: 4,
+    ..,
+  }
+}
+
 test "a contract that leaves out a needed rule is refused" {
   expect compile("") fails BadContract { line: none, mistake: :no_currency }
   expect compile(least.replace("1: ", "# ")) fails BadContract { line: 2, mistake: :no_currency }
