@@ -159,3 +159,17 @@ test "no clause can be given twice" (seed: u64) {
     expect compiler.compile("{source}99: {clause.text}") fails repeated
   }
 }
+
+test "however one of its lines ends, a contract is refused or keeps all its terms" (seed: u64) {
+  var writer = Writer { rng: random.new(seed) }
+  terms = writer.terms()
+  source = writer.source()
+  for at, byte in source.bytes {
+    if byte != '\n' { continue }
+
+    // These are all of Unicode's other line breaks.
+    ending = writer.pick(["\r", "\u{b}", "\u{c}", "\u{85}", "\u{2028}", "\u{2029}"])
+    compiled = compiler.compile(source[..at] + ending + source[at + 1..]) catch _ { continue }
+    expect compiled == terms
+  }
+}
