@@ -41,8 +41,10 @@ SPEC.md is a short brief, so these were decided here. The owner should confirm t
 - When categories pay the same, the rest day comes before daily overtime, and that before weekly.
 - A contract is refused if overtime or a rest day pays under 100%, if two clauses settle the same
   thing, or if it allows deductions without a cap.
-- Each line is rounded once, to the nearest unit, with a half going to the worker. The cap is
-  rounded down.
+- A contract's lines end with LF or CR LF. Any other line break within a line is refused, even in a
+  comment.
+- Each line of pay is rounded once, to the nearest unit, with a half going to the worker. The cap
+  is rounded down.
 - Breaks are unpaid only if the worker clocks out for them.
 - An estimate runs from the clock-in until that day's shifts come to the contract's length, or until
   the next clock-in. It may be no minutes at all, and is still flagged.

@@ -26,6 +26,7 @@ pub table Mistake | explanation: Str {
   no_hourly_pay   | "no clause gives the hourly pay"
   no_estimate     | "no clause says what a missing clock-out is paid"
   no_cap          | "deductions are allowed, but no clause caps them"
+  bad_line_break  | "a line has to end with LF or CR LF, and this has another kind of break in it"
 }
 
 // Why a contract was refused. Lines count from 1, and there's none if a whole clause is missing.
@@ -63,11 +64,22 @@ pub fn compile(source: Str) -> Terms {
   for index, line in lines {
     invariant is_draft_of(draft, lines[..index])
 
-    if line.is_blank() or line.trim().starts_with("#") { continue }
+    if line.is_blank() { continue }
+    if has_line_break(line.trim()) {
+      fail BadContract { line: index + 1, mistake: :bad_line_break }
+    }
+
+    if line.trim().starts_with("#") { continue }
     draft.add(read_clause(line)) catch mistake { fail BadContract { line: index + 1, mistake } }
   }
 
   draft.finish() catch mistake { fail BadContract { line: none, mistake } }
+}
+
+// Some editors begin a new line at these. A clause after one would be lost in a comment, and a
+// clause before one in the next clause's number.
+fn has_line_break(text: Str) -> Bool {
+  text.chars.any(c => c is '\r' | '\u{b}' | '\u{c}' | '\u{85}' | '\u{2028}' | '\u{2029}')
 }
 
 fn read_clause(line: Str) -> Clause {

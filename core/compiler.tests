@@ -102,7 +102,7 @@ test "a clause needs a number" {
 test "a stray line break doesn't hide a clause in a comment" {
   expect compile("{least}\n# Overtime\r4: overtime after 8:00 a day pays 125%") fails BadContract {
     line: 4,
-    ..,
+    mistake: :bad_line_break,
   }
 }
 
