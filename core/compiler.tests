@@ -106,6 +106,14 @@ test "a stray line break doesn't hide a clause in a comment" {
   }
 }
 
+test "an invisible character before its # doesn't make a comment a clause" {
+  capped = "{least}\n4: deductions take at most 10% of gross pay"
+  expect compile("{capped}\n\u{200f}# 5: may deduct visa") fails BadContract {
+    line: 5,
+    mistake: :no_reference,
+  }
+}
+
 test "a contract that leaves out a needed rule is refused" {
   expect compile("") fails BadContract { line: none, mistake: :no_currency }
   expect compile(least.replace("1: ", "# ")) fails BadContract { line: 2, mistake: :no_currency }
