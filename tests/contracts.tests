@@ -1,6 +1,7 @@
 // Writes random terms out as a contract, in any order and spacing, and compiles them back.
 
 import random { Rng }
+import unicode
 import /core/clock { Weekday }
 import /core/compiler { BadContract }
 import /core/terms {
@@ -170,6 +171,20 @@ test "however one of its lines ends, a contract is refused or keeps all its term
     // These are all of Unicode's other line breaks.
     ending = writer.pick(["\r", "\u{b}", "\u{c}", "\u{85}", "\u{2028}", "\u{2029}"])
     compiled = compiler.compile(source[..at] + ending + source[at + 1..]) catch _ { continue }
+    expect compiled == terms
+  }
+}
+
+test "whatever can't be seen before a comment, it never becomes a clause" {
+  var writer = Writer { rng: random.new(0) }
+  terms = writer.least_terms()
+  source = writer.source()
+  for code in 0..=0x10_ffff {
+    c = Char.of(u32(code)) else continue
+    is_unseen = c.is_space() or c.is_unsafe_to_print() or unicode.is_default_ignorable(c)
+    if not is_unseen { continue }
+
+    compiled = compiler.compile("{source}{c} {c}# 9: never deduct visa") catch _ { continue }
     expect compiled == terms
   }
 }
