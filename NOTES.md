@@ -43,6 +43,8 @@ SPEC.md is a short brief, so these were decided here. The owner should confirm t
   thing, or if it allows deductions without a cap.
 - A contract's lines end with LF or CR LF. Any other line break within a line is refused, even in a
   comment.
+- A clause's number is whatever comes before its first colon and space. It's refused if it's
+  invisible, or if only invisible characters come before a # in it.
 - Each line of pay is rounded once, to the nearest unit, with a half going to the worker. The cap
   is rounded down.
 - Breaks are unpaid only if the worker clocks out for them.

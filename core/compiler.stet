@@ -2,6 +2,7 @@
 
 part compiler_claims
 
+import unicode
 import ./clock { MinuteOfDay, Weekday }
 import ./terms {
   Allowance, DeductionLimit, Listed, Share, Per, Clause, Currency, DailyOvertime, DayLength,
@@ -85,8 +86,15 @@ fn has_line_break(text: Str) -> Bool {
 fn read_clause(line: Str) -> Clause {
   (reference, rest) = line.cut_text(": ")
   text = rest else fail Mistake.no_reference
-  if reference.is_blank() { fail Mistake.no_reference }
+
+  // If nothing shows before a #, the line looks like a comment, and mustn't be in force.
+  (before_hash, _) = reference.cut('#')
+  if before_hash.chars.all(is_invisible) { fail Mistake.no_reference }
   Clause { reference: reference.trim(), text: text.trim() }
+}
+
+fn is_invisible(c: Char) -> Bool {
+  c.is_space() or c.is_unsafe_to_print() or unicode.is_default_ignorable(c)
 }
 
 fn Draft.add(edit self, clause: Clause) {

@@ -46,6 +46,7 @@ test "each rule about time is compiled with its clause" {
 
 expect with_clause("night from 20:00 to 24:00 adds 5%").night?.until == 0
 expect compile("\u{feff}" + least.replace("\n", "\r\n")) == compile(least)
+expect compile(least.replace("2: ", "مادة #2: ")).hourly.clause.reference == "مادة #2"
 expect compile(least.replace("AED with 2", "KWD with 3")).hourly.amount == 12_500
 
 test "a bad clause is refused, with its line" {
