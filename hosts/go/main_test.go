@@ -2,9 +2,12 @@ package main
 
 import (
 	"errors"
+	"fmt"
 	"os"
 	"path/filepath"
 	"reflect"
+	"runtime"
+	"strings"
 	"sync"
 	"testing"
 	"time"
@@ -52,6 +55,32 @@ func TestBadContractNamesItsLine(t *testing.T) {
 	if !errors.As(err, &bad) || *bad.Line != 2 || bad.Mistake != wages.MistakeBadAmount {
 		t.Errorf("got %v", err)
 	}
+}
+
+// checkCompileCost compiles the sample contract with a head and a thousand numbered items after it.
+// It counts the bytes allocated, which unlike the time don't depend on the machine.
+func checkCompileCost(t *testing.T, head, item string) {
+	t.Helper()
+	contractText, err := os.ReadFile("sample/contract.txt")
+	must(t, err)
+	source := string(contractText) + head
+	for n := range 1000 {
+		source += strings.ReplaceAll(item, "N", fmt.Sprint(n))
+	}
+
+	var before, after runtime.MemStats
+	runtime.ReadMemStats(&before)
+	contract, err := wages.Compile(source)
+	runtime.ReadMemStats(&after)
+	must(t, err)
+	contract.Close()
+	if used := int(after.TotalAlloc - before.TotalAlloc); used > 200*len(source) {
+		t.Errorf("%q: %d bytes of contract took %d to compile", head+item, len(source), used)
+	}
+}
+
+func TestLongContractIsCheapToCompile(t *testing.T) {
+	checkCompileCost(t, "7: never deduct fee", ", fee_N")
 }
 
 func TestShiftEnteredTwiceIsRefused(t *testing.T) {
