@@ -81,6 +81,11 @@ func checkCompileCost(t *testing.T, head, item string) {
 
 func TestLongContractIsCheapToCompile(t *testing.T) {
 	checkCompileCost(t, "7: never deduct fee", ", fee_N")
+	checkCompileCost(t, "7: may deduct fee", ", fee_N")
+	checkCompileCost(t, "", "7.N: never deduct fee_N\n")
+	checkCompileCost(t, "", "7.N: may deduct fee_N\n")
+	checkCompileCost(t, "", "7.N: allowance extra_N is 1.00 a month\n")
+	checkCompileCost(t, "", "# Comment N\n")
 }
 
 func TestShiftEnteredTwiceIsRefused(t *testing.T) {
