@@ -166,16 +166,22 @@ fn Draft.add(edit self, clause: Clause) {
       settle(edit @deduction_limit, DeductionLimit { percent, clause })
     }
 
-    ["may", "deduct", names] => for name in names.split(',') {
-      invariant lists_all_but(@allowed, names, clause, _rest.remaining())
+    ["may", "deduct", names] => {
+      frozen = Frozen.of(clause)
+      for name in names.split(',') {
+        invariant lists_all_but(@allowed, names, clause, _rest.remaining())
 
-      @allowed.push(@new_listing(name, clause))
+        @allowed.push(@new_listing(name, frozen))
+      }
     }
 
-    ["never", "deduct", names] => for name in names.split(',') {
-      invariant lists_all_but(@forbidden, names, clause, _rest.remaining())
+    ["never", "deduct", names] => {
+      frozen = Frozen.of(clause)
+      for name in names.split(',') {
+        invariant lists_all_but(@forbidden, names, clause, _rest.remaining())
 
-      @forbidden.push(@new_listing(name, clause))
+        @forbidden.push(@new_listing(name, frozen))
+      }
     }
 
     else => fail Mistake.unknown_rule
@@ -187,8 +193,10 @@ fn Draft.add_allowance(edit self, name: Str, amount: Str, per: Per, clause: Clau
   @allowances.push(Allowance { name: read_name(name), amount: @read_amount(amount), per, clause })
 }
 
-fn Draft.new_listing(self, name: Str, clause: Clause) -> Listed {
-  if (@allowed + @forbidden).any(earlier => earlier.category == name) { fail Mistake.repeated_rule }
+fn Draft.new_listing(self, name: Str, clause: Frozen<Clause>) -> Listed {
+  is_allowed = @allowed.any(earlier => earlier.category == name)
+  is_forbidden = @forbidden.any(earlier => earlier.category == name)
+  if is_allowed or is_forbidden { fail Mistake.repeated_rule }
   Listed { category: read_name(name), clause }
 }
 

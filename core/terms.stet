@@ -42,8 +42,9 @@ pub data Allowance { name: Text, amount: Money, per: Per, clause: Clause }
 pub type Share = Percentage where 0 <= it <= 100
 pub data DeductionLimit { percent: Share, clause: Clause }
 
-// A category of deduction that a clause allows or forbids.
-pub data Listed { category: Text, clause: Clause }
+// A category of deduction that a clause allows or forbids. One clause may list many, which share
+// it.
+pub data Listed { category: Text, clause: Frozen<Clause> }
 
 pub data Terms {
   currency: Currency,

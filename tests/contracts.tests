@@ -108,11 +108,15 @@ fn Writer.add(edit self, edit terms: Terms, subject: Subject) {
     }
     :permit => {
       clause = @clause("may deduct {names.join(",")}")
-      for category in names { terms.allowed.push(Listed { category, clause }) }
+      for category in names {
+        terms.allowed.push(Listed { category, clause: Frozen.of(clause) })
+      }
     }
     :ban => {
       clause = @clause("never deduct {names.join(",")}")
-      for category in names { terms.forbidden.push(Listed { category, clause }) }
+      for category in names {
+        terms.forbidden.push(Listed { category, clause: Frozen.of(clause) })
+      }
     }
   }
 }
