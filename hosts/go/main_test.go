@@ -125,14 +125,24 @@ func TestImpossibleValuesAreRejected(t *testing.T) {
 	}
 }
 
-func TestBadRecordIsRefused(t *testing.T) {
-	for _, text := range []string{`{"Timesheet": {"Shifts": [{"Clock_out": ""}]}}`, `{} {}`} {
-		path := filepath.Join(t.TempDir(), "record.json")
-		must(t, os.WriteFile(path, []byte(text), 0o600))
-		if _, err := loadRecord(path); err == nil {
-			t.Errorf("%s was accepted", text)
-		}
+func checkRefused(t *testing.T, text string) {
+	t.Helper()
+	path := filepath.Join(t.TempDir(), "record.json")
+	must(t, os.WriteFile(path, []byte(text), 0o600))
+	if _, err := loadRecord(path); err == nil {
+		t.Errorf("%s was accepted", text)
 	}
+}
+
+func TestBadRecordIsRefused(t *testing.T) {
+	checkRefused(t, `{"Timesheet": {"Shifts": [{"Clock_out": ""}]}}`)
+	checkRefused(t, `{} {}`)
+	checkRefused(t, `{}} {"Worker": "Another"}`)
+
+	// The "}, {" between two shifts was left out.
+	checkRefused(t, `{"Timesheet": {"Shifts": [{
+		"ClockIn": "2027-01-04 06:00", "ClockOut": "2027-01-04 14:00",
+		"ClockIn": "2027-01-05 06:00", "ClockOut": "2027-01-05 14:00"}]}}`)
 }
 
 func TestEveryCodeHasWording(t *testing.T) {
