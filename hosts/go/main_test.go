@@ -6,6 +6,7 @@ import (
 	"os"
 	"path/filepath"
 	"reflect"
+	"regexp"
 	"runtime"
 	"strings"
 	"sync"
@@ -143,6 +144,23 @@ func TestBadRecordIsRefused(t *testing.T) {
 	checkRefused(t, `{"Timesheet": {"Shifts": [{
 		"ClockIn": "2027-01-04 06:00", "ClockOut": "2027-01-04 14:00",
 		"ClockIn": "2027-01-05 06:00", "ClockOut": "2027-01-05 14:00"}]}}`)
+}
+
+func TestNoPartOfARecordIsIgnored(t *testing.T) {
+	source, err := os.ReadFile("sample/january.json")
+	must(t, err)
+	text := string(source)
+
+	// Any field may be given twice, and the decoder matches names in either case.
+	for _, at := range regexp.MustCompile(`"\w+":`).FindAllStringIndex(text, -1) {
+		key := text[at[0]:at[1]]
+		for _, again := range []string{key, strings.ToLower(key), strings.ToUpper(key)} {
+			checkRefused(t, text[:at[0]]+again+" null, "+text[at[0]:])
+		}
+	}
+	for extra := '!'; extra <= '~'; extra++ {
+		checkRefused(t, text+string(extra))
+	}
 }
 
 func TestEveryCodeHasWording(t *testing.T) {
