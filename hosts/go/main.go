@@ -7,7 +7,10 @@ import (
 	"encoding/json"
 	"errors"
 	"fmt"
+	"io"
 	"os"
+	"slices"
+	"strings"
 
 	"stet/wages"
 )
@@ -72,8 +75,39 @@ func loadRecord(path string) (record, error) {
 	if err := decoder.Decode(&month); err != nil {
 		return record{}, err
 	}
-	if decoder.More() {
-		return record{}, errors.New("there's more than one record")
+	if _, err := decoder.Token(); err != io.EOF {
+		return record{}, errors.New("there's more after the record")
+	}
+	if err := refuseRepeatedKeys(json.NewDecoder(bytes.NewReader(source))); err != nil {
+		return record{}, err
 	}
 	return month, nil
+}
+
+// refuseRepeatedKeys reads one value. Decode lets a key overwrite an earlier one of the same name, in
+// either case, which would lose a shift without a word.
+func refuseRepeatedKeys(decoder *json.Decoder) error {
+	opening, err := decoder.Token()
+	if _, hasMembers := opening.(json.Delim); !hasMembers {
+		return err
+	}
+	var keys []string
+	for decoder.More() {
+		if opening == json.Delim('{') {
+			token, err := decoder.Token()
+			if err != nil {
+				return err
+			}
+			key := token.(string)
+			if slices.ContainsFunc(keys, func(earlier string) bool { return strings.EqualFold(earlier, key) }) {
+				return fmt.Errorf("%q is given twice, at byte %d", key, decoder.InputOffset())
+			}
+			keys = append(keys, key)
+		}
+		if err := refuseRepeatedKeys(decoder); err != nil {
+			return err
+		}
+	}
+	_, err = decoder.Token()
+	return err
 }
