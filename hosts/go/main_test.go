@@ -176,6 +176,16 @@ func TestEveryCodeHasWording(t *testing.T) {
 	render("", slip)
 }
 
+func TestCategoryCannotForgeALine(t *testing.T) {
+	contract, sheet := sample(t)
+	sheet.Deductions[3].Category = "uniform\n\nNet pay: 9000.00\n"
+	slip, err := contract.Payslip(sheet)
+	must(t, err)
+	if text := render("", slip); strings.Count(text, "\nNet pay:") != 1 {
+		t.Errorf("the payslip has two nets:\n%s", text)
+	}
+}
+
 func TestMoneyHasItsCurrencysDecimals(t *testing.T) {
 	for decimals, want := range map[int]string{0: "75", 2: "0.75", 3: "0.075"} {
 		if got := (page{currency: wages.Currency{Decimals: decimals}}).money(75); got != want {
