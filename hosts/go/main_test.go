@@ -12,6 +12,7 @@ import (
 	"sync"
 	"testing"
 	"time"
+	"unicode"
 
 	"stet/wages"
 )
@@ -183,6 +184,29 @@ func TestCategoryCannotForgeALine(t *testing.T) {
 	must(t, err)
 	if text := render("", slip); strings.Count(text, "\nNet pay:") != 1 {
 		t.Errorf("the payslip has two nets:\n%s", text)
+	}
+}
+
+func TestOutsideTextCannotChangeTheLayout(t *testing.T) {
+	renderWith := func(text string) string {
+		clause := wages.Clause{Reference: text, Text: text}
+		return render(text, wages.Payslip{
+			Flags:      []wages.Flag{wages.FlagMissingClockOut{Clause: clause}},
+			Earnings:   []wages.Earning{{Basis: wages.BasisAllowance{Name: text}, Clause: clause}},
+			Cap:        &wages.Cap{Clause: clause},
+			Deductions: []wages.Deduction{{Request: wages.Request{Category: text}, Clause: &clause}},
+		})
+	}
+	for c := range rune(0x10000) {
+		if unicode.In(c, unicode.Cc, unicode.Zl, unicode.Zp, unicode.Bidi_Control) &&
+			renderWith("a"+string(c)+"b") != renderWith("a b") {
+			t.Errorf("%U isn't printed as a space", c)
+		}
+	}
+
+	// This name has a zero-width joiner, which is part of its spelling.
+	if name := "आचार्\u200dय"; !strings.Contains(renderWith(name), name) {
+		t.Errorf("%s was changed", name)
 	}
 }
 
