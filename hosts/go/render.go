@@ -4,6 +4,7 @@ import (
 	"fmt"
 	"strings"
 	"text/tabwriter"
+	"unicode"
 
 	"stet/wages"
 )
@@ -124,8 +125,21 @@ func (p page) hours(slip wages.Payslip) {
 	}
 }
 
+// line lets only the format lay the page out, so that a name or a category can't forge a line.
 func (p page) line(format string, values ...any) {
+	for at, value := range values {
+		if text, ok := value.(string); ok {
+			values[at] = strings.Map(blankControl, text)
+		}
+	}
 	fmt.Fprintf(p.table, format+"\n", values...)
+}
+
+func blankControl(c rune) rune {
+	if unicode.In(c, unicode.Cc, unicode.Zl, unicode.Zp, unicode.Bidi_Control) {
+		return ' '
+	}
+	return c
 }
 
 func (p page) money(amount wages.Int) string {
