@@ -63,6 +63,12 @@ pub fn read_time_of_day(text: Str) -> MinuteOfDay? { MinuteOfDay.of(try read_len
 
 pub type Weekday = monday | tuesday | wednesday | thursday | friday | saturday | sunday
 
+// A contract names its days, and the other claims go by their positions.
+claim every weekday: Weekday {
+  weekday.name
+    == ["monday", "tuesday", "wednesday", "thursday", "friday", "saturday", "sunday"][Int(weekday)]
+}
+
 // Returns 0 to 6. Day 0, which was 1 January 1970, was a Thursday.
 pub fn days_since(weekday: Weekday, day: time.DayNumber) -> Int {
   (day + Int(Weekday.thursday) - Int(weekday)).floor_mod(7)

@@ -42,6 +42,8 @@ pub fn week_start(terms: Terms, day: time.DayNumber) -> Int {
     0 <= day - result < 7 and (result + 3).floor_mod(7) == Int(weekly.first_day)
   }
 
+  claim if terms.weekly is none { result == day }
+
   weekly = terms.weekly else return day
   day - clock.days_since(weekly.first_day, day)
 }
