@@ -6,6 +6,9 @@ SPEC.md is a short brief, so these were decided here. The owner should confirm t
 1. **What is a shift with no clock-out paid?** Paying nothing would treat it as an absence in all
    but name. So every contract must say how long a day it's made up to. The estimated minutes are
    paid and count toward overtime like any others, and the payslip flags them for the office.
+   But if its date already has a full day's work, as with clock-ins at 00:05 and 23:55, the second
+   night is paid nothing until it's settled. And a shift that really ran longer than the contract's
+   day may leave the next day absent. The alternative is to estimate each such shift by itself.
 2. **Which category wins when several cover a minute?** The best paid one. Night is not a base
    category: its premium is a share of the ordinary rate, added on top and never compounded.
 3. **Whose day is a shift that passes midnight?** For overtime, attendance and the month it's paid
@@ -18,9 +21,19 @@ SPEC.md is a short brief, so these were decided here. The owner should confirm t
    night may then run into that shift. Both months pay those minutes, and the week that they share
    may pass its limit. Both payslips flag the estimate, the later one at its shorter length, and
    it's left to the office to settle. Cutting it at midnight would underpay most night workers.
-7. **Not in the brief, so not built:** monthly salaries, paid leave, public-holiday rates, shorter
-   Ramadan hours, and a change of contract within a month. A clock-out with no clock-in can't be
-   entered: the office has to supply the clock-in.
+   The alternative is to refuse the payslip until the caller says that the next day is complete too.
+7. **Does a break after midnight begin a new workday?** It does now, since each clock-in belongs to
+   its own date. A 12-hour night from 18:00 has 4:00 of daily overtime, but with a clocked break at
+   midnight it has none, and earns two daily allowances. The alternative is a clause that says how
+   long a break has to be to end the workday, or at what hour the workday begins.
+8. **Is a night worker absent if they skip a night?** Not now, if the night before ran past
+   midnight. So working every other night keeps the attendance allowance. Telling that from a late
+   clock-in would take a roster, or that same clause.
+9. **Should a payslip show last month's hours in its first week?** They count toward weekly overtime,
+   but only their clock-ins are listed, so checking that week takes both payslips.
+10. **Not in the brief, so not built:** monthly salaries, paid leave, public-holiday rates, shorter
+    Ramadan hours, and a change of contract within a month. A clock-out with no clock-in can't be
+    entered: the office has to supply the clock-in.
 
 ## Rules that must always hold
 1. Every minute I worked is paid, under exactly one base category. Daily and weekly overtime never
@@ -28,8 +41,8 @@ SPEC.md is a short brief, so these were decided here. The owner should confirm t
 2. I'm never paid the ordinary rate beyond the day's or the week's limit, or on my rest day.
 3. My deductions never add up to more than the cap.
 4. Nothing is taken from me under a category that my contract forbids or doesn't allow.
-5. If my clock-out is missing, the payslip says so, and it doesn't make me absent, on that day or on
-   the one that my night ran into.
+5. If my clock-out is missing, the payslip says so, and I'm not marked absent for that day, nor for
+   the next if the contract's day would have run into it.
 6. I can check my payslip: each amount follows from the numbers and the clause on its line, and
    the lines add up to the totals.
 7. The rules that I'm paid by are those of my contract's text, with none left out.
@@ -44,7 +57,8 @@ SPEC.md is a short brief, so these were decided here. The owner should confirm t
 - A contract's lines end with LF or CR LF. Any other line break within a line is refused, even in a
   comment.
 - A clause's number is whatever comes before its first colon and space. It's refused if it's
-  invisible, or if only invisible characters come before a # in it.
+  invisible, or if only invisible characters come before a # in it. Two clauses may have the same
+  number, and only # begins a comment, so `// 6.2: may deduct fine` is in force.
 - Each line of pay is rounded once, to the nearest unit, with a half going to the worker. The cap
   is rounded down.
 - Breaks are unpaid only if the worker clocks out for them.
@@ -62,3 +76,5 @@ SPEC.md is a short brief, so these were decided here. The owner should confirm t
 - A monthly allowance is paid in full, however little of the month was worked.
 - Names of allowances and deductions have only lower-case letters, digits and underscores, and a
   requested deduction's category has to match exactly.
+- The Go caller refuses a record with an unknown or repeated key, or with anything after it. It prints
+  control characters and direction marks in a name, a category or a clause as spaces.

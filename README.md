@@ -102,9 +102,12 @@ On every payslip:
 - **Deductions never pass the cap,** or what was asked for. Nothing is taken under a category that's
   forbidden or that no clause allows. The cap, rulings and clauses shown are the ones applied, and an
   allowed request is only cut if it doesn't fit in what the earlier ones left.
-- **A missing clock-out is flagged and paid, and its day is never an absence.** The estimate makes the
+- **A missing clock-out is flagged, and its day is never an absence.** Nor does it add an absence on
+  any other day, if the shift really fitted in the contract's day. Its estimate is paid, and makes the
   day up to the contract's length and no further, unless the next clock-in or the end of the year
-  9999 comes first. A shift of over a day is flagged too, and nothing else is.
+  9999 comes first. That's nothing if the day is already full. A shift of over a day is flagged too,
+  and nothing else is. Flags are for the shifts that began from `NeededFrom` to the month's end, and
+  any earlier one that's clocked as running into the month.
 
 On two months' payslips under one contract:
 
@@ -114,17 +117,21 @@ On two months' payslips under one contract:
   minutes for its days before the 1st.
 
 The claims share with the code its way of counting a clock time in minutes, which the model below
-tests, and Stet's ways of splitting a text into lines and words.
+tests, its way of telling a comment, and Stet's ways of splitting a text into lines and words.
 
 ## What's only tested
 - That a well-formed contract is accepted and one that repeats a clause is refused, on random contracts
   (tests/contracts.tests). The other refusals, and the line and mistake that each names, by examples.
+- That an odd line break can't hide a clause, nor an invisible character make one of a comment
+  (tests/contracts.tests).
+- That settling a doubtful shift can't change a payslip that didn't flag it (tests/months.tests).
 - That the shifts asked for under "Call it from Go" are enough: more can't change the pay, and with them
   two months agree on the days that they share (tests/months.tests).
 - Which of two missing clock-outs on one day gets the minutes, that each category is rounded on a single
   line, the order of the lines, and the list of other months' shifts. These are compared with a separate
   minute-by-minute model of the payslip, on random contracts and months (tests/model.tests).
 - Which shift or date a refused timesheet's error names, by examples.
-- The Go that's generated from the Stet source, and the caller. The proofs are about the source.
+- The Go that's generated from the Stet source, the memory that compiling takes, and the caller. The
+  proofs are about the source.
 
 Overflow is checked on every call, and gives `TooLarge`. Nothing can check that the caller passed every shift.
