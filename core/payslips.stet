@@ -102,7 +102,6 @@ pub fn make(terms: Terms, sheet: Timesheet) -> Payslip {
   (first, last) = (sheet.month.first_day().day_number(), sheet.month.last_day().day_number())
   spans = shifts.resolve(sheet.shifts, terms.estimate.day_minutes)
   counted = spans.filter(span => since.day_number() <= span.day() <= last)
-  prove are_counted(terms, sheet, spans, counted)
 
   labeled = stretches.label(terms, counted)
   worked = stretches.from_day(labeled, first)

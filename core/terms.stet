@@ -42,8 +42,7 @@ pub data Allowance { name: Text, amount: Money, per: Per, clause: Clause }
 pub type Share = Percentage where 0 <= it <= 100
 pub data DeductionLimit { percent: Share, clause: Clause }
 
-// A category of deduction that a clause allows or forbids. One clause may list many, which share
-// it.
+// A category of deduction that a clause allows or forbids. All that it lists share one copy of it.
 pub data Listed { category: Text, clause: Frozen<Clause> }
 
 pub data Terms {
