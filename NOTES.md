@@ -3,25 +3,9 @@
 ## Open questions about the spec
 SPEC.md is a short brief, so these were decided here. The owner should confirm them.
 
-1. **What is a shift with no clock-out paid?** Paying nothing would treat it as an absence in all
-   but name. So every contract must say how long a day it's made up to. The estimated minutes are
-   paid and count toward overtime like any others, and the payslip flags them for the office.
-   But if its date already has a full day's work, as with clock-ins at 00:05 and 23:55, the second
-   night is paid nothing until it's settled. And a shift that really ran longer than the contract's
-   day may leave the next day absent. The alternative is to estimate each such shift by itself.
-2. **Which category wins when several cover a minute?** The best paid one. Night is not a base
-   category: its premium is a share of the ordinary rate, added on top and never compounded.
 3. **Whose day is a shift that passes midnight?** For overtime, attendance and the month it's paid
    in, the day it began. The rest day and the night window go by the clock instead, so starting a
    shift at 23:59 doesn't avoid the rest-day rate.
-4. **What is the cap a share of?** The month's gross pay, allowances included.
-5. **What happens to a deduction that doesn't fit?** The part that fits is taken, in the order
-   asked. The rest is shown and not taken. Carrying it to another month is up to the Go service.
-6. **What if a month is paid before the next one's first clock-in is known?** An estimate on its last
-   night may then run into that shift. Both months pay those minutes, and the week that they share
-   may pass its limit. Both payslips flag the estimate, the later one at its shorter length, and
-   it's left to the office to settle. Cutting it at midnight would underpay most night workers.
-   The alternative is to refuse the payslip until the caller says that the next day is complete too.
 7. **Does a break after midnight begin a new workday?** It does now, since each clock-in belongs to
    its own date. A 12-hour night from 18:00 has 4:00 of daily overtime, but with a clocked break at
    midnight it has none, and earns two daily allowances. The alternative is a clause that says how
@@ -31,9 +15,6 @@ SPEC.md is a short brief, so these were decided here. The owner should confirm t
    clock-in would take a roster, or that same clause.
 9. **Should a payslip show last month's hours in its first week?** They count toward weekly overtime,
    but only their clock-ins are listed, so checking that week takes both payslips.
-10. **Not in the brief, so not built:** monthly salaries, paid leave, public-holiday rates, shorter
-    Ramadan hours, and a change of contract within a month. A clock-out with no clock-in can't be
-    entered: the office has to supply the clock-in.
 
 ## Rules that must always hold
 1. Every minute I worked is paid, under exactly one base category. Daily and weekly overtime never
@@ -52,6 +33,7 @@ SPEC.md is a short brief, so these were decided here. The owner should confirm t
 - Every minute of a workday counts toward its daily limit. Only ordinary minutes count toward the
   weekly limit.
 - When categories pay the same, the rest day comes before daily overtime, and that before weekly.
+- Night is not a base category. Its premium is a share of the ordinary rate, added on top.
 - A contract is refused if overtime or a rest day pays under 100%, if two clauses settle the same
   thing, or if it allows deductions without a cap.
 - A contract's lines end with LF or CR LF. Any other line break within a line is refused, even in a
@@ -59,11 +41,13 @@ SPEC.md is a short brief, so these were decided here. The owner should confirm t
 - A clause's number is whatever comes before its first colon and space. It's refused if it's
   invisible, or if only invisible characters come before a # in it. Two clauses may have the same
   number, and only # begins a comment, so `// 6.2: may deduct fine` is in force.
-- Each line of pay is rounded once, to the nearest unit, with a half going to the worker. The cap
-  is rounded down.
+- Each line of pay is rounded once, to the nearest unit, with a half going to the worker.
+- The cap is a share of the month's gross pay, allowances included, and is rounded down.
+- Deductions are taken in the order asked, as far as they fit. The rest is shown and not taken, and
+  carrying it to another month is up to the Go service.
 - Breaks are unpaid only if the worker clocks out for them.
 - An estimate runs from the clock-in until that day's shifts come to the contract's length, or until
-  the next clock-in. It may be no minutes at all, and is still flagged.
+  the next clock-in. It counts toward overtime. It may be no minutes at all, and is still flagged.
 - A timesheet has to be complete from the day before the 1st, or from the start of the 1st's week if
   that's earlier. Shifts in those days are flagged too, since they can change this month's pay, and
   so is an earlier one that's clocked as running into the month.

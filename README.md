@@ -37,7 +37,10 @@ any amount.
     6.3: never deduct recruitment, visa
 
 The names of allowances and deductions are yours to choose. A deduction that no clause allows is
-never taken. [NOTES.md](NOTES.md) has the finer rules, and the questions for the owner.
+never taken. [NOTES.md](NOTES.md) has the finer rules.
+
+There are no monthly salaries, paid leave, public-holiday rates or shorter Ramadan hours, and a
+contract can't change within a month. For a clock-out with no clock-in, the office has to supply one.
 
 ## Call it from Go
 In your go.mod, require `stet/wages` and replace it with the built folder, as hosts/go/go.mod does.
@@ -70,7 +73,8 @@ fmt.Println(slip.Gross, slip.Deducted, slip.Net) // 54625 2000 52625
   was clocked out on or after it. The month's first week and first night may begin in the month
   before. Only shifts that began in the month are paid.
 - Pass the next month's first shift too if you have it. Without it, an estimate on the last night can
-  run into that shift, and both months would pay for those minutes.
+  run into that shift. Both months would pay for those minutes, and the week that they share could
+  pass its limit. Neither payslip is refused, and both flag the estimate for the office to settle.
 - Show `slip.Flags` to the office. The pay may change once they're settled.
 - `Payslip` fails with a `BadShift`, `StartsTooLate` or `TooLarge`, and with `ErrInvalidArgument` for
   a value such as 30 February or a negative deduction.

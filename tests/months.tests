@@ -103,7 +103,7 @@ test "a long shift from before the date that's asked for keeps the 1st from bein
   expect slip.stretches == [] and slip.attendance.absent.first() == at("02 00:00").date
 }
 
-// December can't know of a shift that it isn't given. NOTES.md has this as an open question.
+// December can't know of a shift that it isn't given. README.md warns the caller of this.
 test "an estimate that ran into the next month's shift is flagged again at its true length" {
   contract = wages.compile(contract_text.replace("4.2: ", each("4.2: ", "# ")))
   (night, early) = (open_shift("2026-12-31 22:00"), shift("01 02:00", "01 10:00"))
