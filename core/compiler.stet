@@ -7,7 +7,7 @@ import ./clock { MinuteOfDay, Weekday }
 import ./terms {
   Allowance, DeductionLimit, Listed, Share, Per, Clause, Currency, DailyOvertime, DayLength,
   Decimals, Estimate, HourlyPay, Money, Night, Percent, Percentage, Rate, RestDays, Terms,
-  WeeklyOvertime,
+  WeeklyOvertime, Workday,
 }
 
 pub table Mistake | explanation: Str {
@@ -28,6 +28,7 @@ pub table Mistake | explanation: Str {
   no_estimate     | "no clause says what a missing clock-out is paid"
   no_cap          | "deductions are allowed, but no clause caps them"
   bad_line_break  | "a line has to end with LF or CR LF, and this has another kind of break in it"
+  bad_workday     | "the workday begins at a time from 00:00 to 23:59"
 }
 
 // Why a contract was refused. Lines count from 1, and there's none if a whole clause is missing.
@@ -45,6 +46,7 @@ type Draft {
   currency: Currency? = none,
   hourly: HourlyPay? = none,
   estimate: Estimate? = none,
+  workday: Workday? = none,
   daily: DailyOvertime? = none,
   weekly: WeeklyOvertime? = none,
   rest: RestDays? = none,
@@ -153,6 +155,11 @@ fn Draft.add(edit self, clause: Clause) {
       settle(edit @estimate, Estimate { day_minutes, clause })
     }
 
+    ["the", "workday", "begins", "at", time_of_day] => {
+      begins = clock.read_time_of_day(time_of_day) else fail Mistake.bad_workday
+      settle(edit @workday, Workday { begins, clause })
+    }
+
     ["allowance", name, "is", amount, "a", "month"] => @add_allowance(name, amount, :month, clause)
 
     ["allowance", name, "is", amount, "a", "month", "without", "absence"] =>
@@ -207,6 +214,7 @@ fn Draft.finish(self) -> Terms {
     currency: @currency else fail Mistake.no_currency,
     hourly: @hourly else fail Mistake.no_hourly_pay,
     estimate: @estimate else fail Mistake.no_estimate,
+    workday: @workday,
     daily: @daily,
     weekly: @weekly,
     rest: @rest,

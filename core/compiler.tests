@@ -1,3 +1,5 @@
+import ./helpers { noon_contract_text }
+
 const least = """
     1: wages are in AED with 2 decimals
     2: pay 12.5 an hour
@@ -73,6 +75,19 @@ test "a bad clause is refused, with its line" {
   )
 
   expect with_clause(rule) fails BadContract { line: 4, mistake }
+}
+
+test "the workday begins at a time from 00:00 to 23:59" {
+  expect with_clause("the workday begins at 00:00").workday?.begins == 0
+  expect with_clause("the workday begins at 23:59").workday?.begins == 1439
+
+  source = noon_contract_text.replace("12:00", each("24:00", "12:60", "noon", "-1:00", "12"))
+  expect compile(source) fails BadContract { line: 4, mistake: :bad_workday }
+}
+
+test "the workday can't begin twice" {
+  source = "{noon_contract_text}\n9: the workday begins at 04:00"
+  expect compile(source) fails BadContract { line: 11, mistake: :repeated_rule }
 }
 
 test "an allowance can't be granted twice" {

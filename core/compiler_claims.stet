@@ -13,6 +13,7 @@ spec fn as_draft(terms: Terms) -> Draft {
     currency: terms.currency,
     hourly: terms.hourly,
     estimate: terms.estimate,
+    workday: terms.workday,
     daily: terms.daily,
     weekly: terms.weekly,
     rest: terms.rest,
@@ -61,6 +62,7 @@ spec fn has_rule(draft: Draft, clause: Clause) -> Bool {
     ["wages", ..] => draft.currency is some(currency) and states_currency(clause, currency)
     ["pay", ..] => draft.hourly?.clause == clause
     ["a", "missing", ..] => draft.estimate?.clause == clause
+    ["the", "workday", ..] => draft.workday?.clause == clause
     ["overtime", _, _, _, "day", ..] => draft.daily?.rate.clause == clause
     ["overtime", _, _, _, "week", ..] => draft.weekly?.rate.clause == clause
     ["rest", ..] => draft.rest?.rate.clause == clause
@@ -88,6 +90,7 @@ spec fn lists_all_but(listings: [Listed], names: [u8], clause: Clause, left: [Li
 spec fn cites(draft: Draft, clause: Clause) -> Bool {
   draft.hourly?.clause == clause
     or draft.estimate?.clause == clause
+    or draft.workday?.clause == clause
     or draft.daily?.rate.clause == clause
     or draft.weekly?.rate.clause == clause
     or draft.rest?.rate.clause == clause
@@ -106,6 +109,7 @@ spec fn is_as_stated(draft: Draft) -> Bool {
 spec fn has_time_as_stated(draft: Draft) -> Bool {
   (draft.hourly is not some(hourly) or states_pay(hourly, draft.currency))
     and (draft.estimate is not some(estimate) or states_estimate(estimate))
+    and (draft.workday is not some(workday) or states_workday(workday))
     and (draft.daily is not some(daily) or states_daily(daily))
     and (draft.weekly is not some(weekly) or states_weekly(weekly))
     and (draft.rest is not some(rest) or states_rest(rest))
@@ -137,6 +141,11 @@ spec fn states_estimate(estimate: Estimate) -> Bool {
   words_of(estimate.clause)
       is ["a", "missing", "clock-out", "makes", "the", "day", "up", "to", length]
     and clock.spells_length(length, estimate.day_minutes)
+}
+
+spec fn states_workday(workday: Workday) -> Bool {
+  words_of(workday.clause) is ["the", "workday", "begins", "at", time_of_day]
+    and clock.spells_length(time_of_day, workday.begins)
 }
 
 spec fn states_daily(daily: DailyOvertime) -> Bool {

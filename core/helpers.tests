@@ -15,6 +15,19 @@ pub const contract_text = """
     5.2: night from 22:00 to 04:00 adds 25%
     """
 
+pub const noon_contract_text = """
+    1: wages are in AED with 2 decimals
+    2.1: pay 12.00 an hour
+    2.2: a missing clock-out makes the day up to 8:00
+    2.3: the workday begins at 12:00
+    3.1: overtime after 8:00 a day pays 125%
+    3.2: overtime after 45:00 a week from saturday pays 125%
+    4: rest day friday pays 150%
+    5.1: allowance meals is 15.00 a day present
+    5.2: allowance attendance is 100.00 a month without absence
+    8: deductions take at most 10% of gross pay
+    """
+
 pub fn usual_terms() -> Terms { compiler.compile(contract_text) }
 
 // Reads a time such as "2027-01-04 06:00", or "04 06:00" for one in January 2027. The 1st of that

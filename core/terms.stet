@@ -34,6 +34,9 @@ pub data Night { from: MinuteOfDay, until: MinuteOfDay, rate: Rate } where from 
 pub type DayLength = Int where 1 <= it <= clock.minutes_per_day
 pub data Estimate { day_minutes: DayLength, clause: Clause }
 
+// A date's workday runs from this time on that date until the same time on the next.
+pub data Workday { begins: MinuteOfDay, clause: Clause }
+
 // What an allowance is paid for.
 pub type Per = month | day_present | month_without_absence
 pub data Allowance { name: Text, amount: Money, per: Per, clause: Clause }
@@ -49,6 +52,7 @@ pub data Terms {
   currency: Currency,
   hourly: HourlyPay,
   estimate: Estimate,
+  workday: Workday?,
   daily: DailyOvertime?,
   weekly: WeeklyOvertime?,
   rest: RestDays?,

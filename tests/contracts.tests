@@ -6,7 +6,7 @@ import /core/clock { Weekday }
 import /core/compiler { BadContract }
 import /core/terms {
   Allowance, Clause, Currency, DailyOvertime, DeductionLimit, Estimate, HourlyPay, Listed, Night,
-  Per, Percentage, Rate, RestDays, Terms, WeeklyOvertime,
+  Per, Percentage, Rate, RestDays, Terms, WeeklyOvertime, Workday,
 }
 
 // Keeps each clause that it's asked to write.
@@ -55,6 +55,7 @@ fn Writer.least_terms(edit self) -> Terms {
     currency,
     hourly: HourlyPay { amount, clause: pay },
     estimate: Estimate { day_minutes, clause: estimate },
+    workday: none,
     daily: none,
     weekly: none,
     rest: none,
@@ -66,7 +67,7 @@ fn Writer.least_terms(edit self) -> Terms {
   }
 }
 
-type Subject = daily | weekly | rest | night | cap | allowance | permit | ban
+type Subject = workday | daily | weekly | rest | night | cap | allowance | permit | ban
 
 fn Writer.add(edit self, edit terms: Terms, subject: Subject) {
   var days = copy Weekday.all[..]
@@ -74,6 +75,10 @@ fn Writer.add(edit self, edit terms: Terms, subject: Subject) {
   names = List.filled_by(1 + @rng.below(4), at => "name_{@clauses.size}{"_x".repeat(at)}")
 
   match subject {
+    :workday => {
+      begins = @rng.below(1440)
+      terms.workday = Workday { begins, clause: @clause("the workday begins at {hours(begins)}") }
+    }
     :daily => {
       after_minutes = @rng.below(1441)
       rate = @rate("overtime after {hours(after_minutes)} a day pays", 10_000)
