@@ -1,0 +1,82 @@
+// Pays night workers under a contract whose workday begins at noon.
+
+import time { YearMonth }
+import /core/helpers { at, january, noon_contract_text, open_shift, shift }
+import /core/payslips { Payslip, Timesheet }
+import /core/shifts { Shift }
+import /wages
+
+// The month is one of 2027's.
+fn pay(worked: [Shift], month: time.Month = 1, contract: Str = noon_contract_text) -> Payslip {
+  sheet = Timesheet { ..january(worked), month: YearMonth { year: 2027, month } }
+  wages.compile(contract).payslip(sheet)
+}
+
+// Returns the night after a day in January, which has a break at midnight.
+fn night(day: Int) -> List<Shift> {
+  evening = at("{day.zero_pad(2)} 18:00")
+  next = evening.date.plus_days(1) else panic("that's a date")
+  [shift("{evening}", "{next} 00:00"), shift("{next} 01:00", "{next} 06:00")]
+}
+
+// Returns what each line pays for, unless it pays nothing.
+fn paid_for(slip: Payslip) -> List<Text> {
+  slip.earnings.filter(line => line.amount > 0).map(line => match line.basis {
+    :base(category, paid) => "{paid.minutes / 60}:{(paid.minutes % 60).zero_pad(2)} {category.name}"
+    :night_premium(_) => "night"
+    :allowance(name, _, times, _) => "{times} {name}"
+  })
+}
+
+test "a break at midnight doesn't split a night, even at the month's end" {
+  first = pay(night(31))
+  expect paid_for(first) == ["8:00 ordinary", "3:00 daily_overtime", "1 meals"]
+  expect first.gross == 15_600
+
+  second = pay(night(31), month: 2)
+  expect second.gross == 0 and second.attendance.absent.first()?.day == 1
+}
+
+test "without its clause, the workday begins at midnight" {
+  (usual, changed) = each(("2.3: ", "# "), ("12:00", "00:00"))
+  contract = noon_contract_text.replace(usual, changed)
+  expect pay(night(31), 1, contract).gross == 8700
+  expect pay(night(31), 2, contract).gross == 7500
+}
+
+test "a skipped night is an absence" {
+  var worked = List<Shift>()
+  for day in 1..=31 {
+    if day % 7 != 1 and day != 12 { worked.append(night(day)) }
+  }
+
+  slip = pay(worked)
+  expect slip.attendance.absent == [at("12 00:00").date] and slip.attendance.present.size == 25
+  expect paid_for(slip) == [
+    "189:00 ordinary",
+    "63:00 daily_overtime",
+    "3:00 weekly_overtime",
+    "20:00 rest_day",
+    "25 meals",
+  ]
+
+  expect slip.gross == 399_300
+}
+
+test "the rest day goes by the clock, whenever the workday begins" {
+  slip = pay(night(7))
+  expect paid_for(slip) == ["6:00 ordinary", "5:00 rest_day", "1 meals"] and slip.gross == 17_700
+}
+
+test "an estimate makes up its own workday" {
+  slip = pay([shift("04 00:05", "04 08:05"), open_shift("04 23:55")])
+  expect slip.attendance.present == [at("03 00:00").date, at("04 00:00").date]
+  expect slip.flags is [:missing_clock_out(clock_in, 480, _)] and clock_in == at("04 23:55")
+  expect paid_for(slip) == ["16:00 ordinary", "2 meals"] and slip.gross == 22_200
+}
+
+test "a clock-in just as the workday begins is in the new one" {
+  slip = pay([shift("05 11:59", "05 12:00"), shift("05 12:00", "05 20:00")])
+  expect slip.attendance.present == [at("04 00:00").date, at("05 00:00").date]
+  expect paid_for(slip) == ["8:01 ordinary", "2 meals"] and slip.gross == 12_620
+}
