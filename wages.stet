@@ -43,9 +43,9 @@ export fn Contract.payslip(self, sheet: Timesheet) -> Payslip
   claim if fails TooLarge(_) { not earnings.is_modest(@terms) }
 
   // Every worked minute is paid once, under one base category.
-  claim if succeeds { promises.has_each_minute_once(sheet, result) }
-  claim if succeeds { promises.has_only_its_shifts(sheet, result) }
-  claim if succeeds { promises.stops_at_clock_ins(sheet, result) }
+  claim if succeeds { promises.has_each_minute_once(@terms, sheet, result) }
+  claim if succeeds { promises.has_only_its_shifts(@terms, sheet, result) }
+  claim if succeeds { promises.stops_at_clock_ins(@terms, sheet, result) }
   claim if succeeds { promises.limits_ordinary_time(@terms, result) }
   claim if succeeds { promises.labels_each_minute(@terms, sheet, result) }
 
@@ -63,8 +63,8 @@ export fn Contract.payslip(self, sheet: Timesheet) -> Payslip
   // A missing clock-out is flagged, and never treated as an absence.
   claim if succeeds { promises.flags_doubtful_shifts(@terms, sheet, result.flags) }
   claim if succeeds { promises.makes_days_up(@terms, sheet, result.flags) }
-  claim if succeeds { promises.has_the_worked_minutes(sheet, result) }
-  claim if succeeds { promises.counts_clock_ins_as_present(sheet, result) }
+  claim if succeeds { promises.has_the_worked_minutes(@terms, sheet, result) }
+  claim if succeeds { promises.counts_clock_ins_as_present(@terms, sheet, result) }
 
   // Deductions never exceed the cap, or use a forbidden category.
   claim if succeeds { promises.keeps_to_the_cap(@terms, result) }
@@ -96,11 +96,11 @@ pub proof fn missing_clock_outs_add_no_absence(
 pub proof fn months_share_no_minute(contract: Contract, earlier: Timesheet, later: Timesheet) {
   require earlier.month.last_day() < later.month.first_day()
   claim if contract.payslip(earlier) returns first and contract.payslip(later) returns second {
-    months.share_no_minute(earlier, first, later, second)
+    months.share_no_minute(contract.terms, earlier, first, later, second)
   }
 
   if contract.payslip(earlier) returns first and contract.payslip(later) returns second {
-    months.minutes_are_not_shared(earlier, first, later, second)
+    months.minutes_are_not_shared(contract.terms, earlier, first, later, second)
   }
 }
 

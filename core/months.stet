@@ -2,25 +2,26 @@
 
 import ./payslips { Payslip, Timesheet }
 import ./promises
-import ./shifts
+import ./shifts { workday_of }
 import ./stretches { Stretch }
 import ./terms { Terms }
 
 // The earlier timesheet has the later month's first clock-in, or one before that in a month after
 // its own.
-pub spec fn has_next_clock_in(earlier: Timesheet, later: Timesheet) -> Bool {
+pub spec fn has_next_clock_in(terms: Terms, earlier: Timesheet, later: Timesheet) -> Bool {
   every shift in later.shifts {
-    not promises.is_in_month(shift.clock_in.date, later.month) or any next in earlier.shifts {
-      next.clock_in.date.day_number() > earlier.month.last_day().day_number()
-        and next.clock_in.number() <= shift.clock_in.number()
-    }
+    not promises.is_in_month(workday_of(terms, shift.clock_in), later.month)
+      or any next in earlier.shifts {
+        workday_of(terms, next.clock_in) > earlier.month.last_day().day_number()
+          and next.clock_in.number() <= shift.clock_in.number()
+      }
   }
 }
 
 // The later timesheet has each shift of the earlier month that was clocked out on or after its 1st.
-pub spec fn has_last_night(earlier: Timesheet, later: Timesheet) -> Bool {
+pub spec fn has_last_night(terms: Terms, earlier: Timesheet, later: Timesheet) -> Bool {
   every shift in earlier.shifts {
-    if promises.is_in_month(shift.clock_in.date, earlier.month)
+    if promises.is_in_month(workday_of(terms, shift.clock_in), earlier.month)
         and shift.clock_out is some(clock_out)
         and clock_out.date.day_number() >= later.month.first_day().day_number() {
       later.shifts.has(shift)
@@ -31,29 +32,32 @@ pub spec fn has_last_night(earlier: Timesheet, later: Timesheet) -> Bool {
 // The payslips share no clocked minute if either timesheet has the other's shifts at the month's
 // end. For an estimate, it has to be the earlier one.
 pub spec fn share_no_minute(
+  terms: Terms,
   earlier: Timesheet,
   first: Payslip,
   later: Timesheet,
   second: Payslip,
 ) -> Bool {
   every before in first.stretches {
-    if has_next_clock_in(earlier, later)
-        or (has_last_night(earlier, later) and not before.is_estimated) {
+    if has_next_clock_in(terms, earlier, later)
+        or (has_last_night(terms, earlier, later) and not before.is_estimated) {
       every after in second.stretches { before.end.number() <= after.start.number() }
     }
   }
 }
 
 pub proof fn minutes_are_not_shared(
+  terms: Terms,
   earlier: Timesheet,
   first: Payslip,
   later: Timesheet,
   second: Payslip,
 ) {
   require earlier.month.last_day().day_number() < later.month.first_day().day_number()
-  require promises.has_only_its_shifts(earlier, first), promises.has_only_its_shifts(later, second)
-  require promises.stops_at_clock_ins(earlier, first), shifts.are_possible(later.shifts)
-  claim share_no_minute(earlier, first, later, second)
+  require promises.has_only_its_shifts(terms, earlier, first),
+    promises.has_only_its_shifts(terms, later, second)
+  require promises.stops_at_clock_ins(terms, earlier, first), shifts.are_possible(later.shifts)
+  claim share_no_minute(terms, earlier, first, later, second)
 }
 
 // The week that has the later month's 1st.
@@ -71,8 +75,8 @@ pub spec fn agree_on_shared_days(
 ) -> Bool {
   every day: Int, minute: Int {
     if shared_week(terms, later) <= day < later.month.first_day().day_number() {
-      promises.is_worked(earlier, first.flags, day, minute)
-        == promises.is_worked(later, second.flags, day, minute)
+      promises.is_worked(terms, earlier, first.flags, day, minute)
+        == promises.is_worked(terms, later, second.flags, day, minute)
     }
   }
 }

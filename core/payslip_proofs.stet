@@ -29,7 +29,7 @@ spec fn report_all(terms: Terms, flags: [Flag], spans: [Span]) -> Bool {
 // `spans` are the timesheet's, and `counted` are those of them that count toward its month.
 spec fn are_counted(terms: Terms, sheet: Timesheet, spans: [Span], counted: [Span]) -> Bool {
   shifts.are_in_order(spans)
-    and shifts.are_spans_of(spans, sheet.shifts)
+    and shifts.are_spans_of(terms, spans, sheet.shifts)
     and (every span in counted {
       spans.has(span) and promises.is_counted(terms, sheet.month, span.day())
     })
@@ -58,7 +58,8 @@ spec fn are_flagged(terms: Terms, month: YearMonth, spans: [Span], flags: [Flag]
 }
 
 proof fn flags_match_shifts(terms: Terms, sheet: Timesheet, spans: [Span], flags: [Flag]) {
-  require shifts.are_spans_of(spans, sheet.shifts), are_flagged(terms, sheet.month, spans, flags)
+  require shifts.are_spans_of(terms, spans, sheet.shifts),
+    are_flagged(terms, sheet.month, spans, flags)
   require promises.are_in_order(flags)
   claim promises.flags_doubtful_shifts(terms, sheet, flags)
 }
@@ -72,9 +73,9 @@ proof fn estimates_are_fair(
 ) {
   require are_counted(terms, sheet, spans, counted), are_flagged(terms, sheet.month, spans, flags)
   require shifts.are_made_up(spans, terms.estimate.day_minutes),
-    shifts.add_up_to(spans, sheet.shifts)
+    shifts.add_up_to(terms, spans, sheet.shifts)
   require every span in counted {
-    promises.estimated_on(flags, span.day()) == shifts.estimated_on(spans, span.day())
+    promises.estimated_on(terms, flags, span.day()) == shifts.estimated_on(spans, span.day())
   }
 
   claim promises.makes_days_up(terms, sheet, flags)
@@ -91,7 +92,7 @@ proof fn spans_are_worked(
   claim every day: Int, minute: Int {
     shifts.has_minute(counted, day, minute)
       == (promises.is_counted(terms, sheet.month, day)
-        and promises.is_worked(sheet, flags, day, minute))
+        and promises.is_worked(terms, sheet, flags, day, minute))
   }
 }
 
@@ -101,7 +102,7 @@ proof fn attendance_matches_shifts(
   spans: [Span],
   days: Attendance,
 ) {
-  require shifts.are_in_order(spans), shifts.are_spans_of(spans, sheet.shifts)
+  require shifts.are_in_order(spans), shifts.are_spans_of(terms, spans, sheet.shifts)
   require attendance.follows_spans(days, terms, sheet.month, spans, sheet.excused)
   claim promises.records_attendance(terms, sheet, days)
 }

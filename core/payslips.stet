@@ -76,9 +76,9 @@ pub fn make(terms: Terms, sheet: Timesheet) -> Payslip {
     == (promises.goes_back_far_enough(terms, sheet) and not shifts.are_possible(sheet.shifts))
   claim if fails earnings.TooLarge(_) { not earnings.is_modest(terms) }
 
-  claim if succeeds { promises.has_each_minute_once(sheet, result) }
-  claim if succeeds { promises.has_only_its_shifts(sheet, result) }
-  claim if succeeds { promises.stops_at_clock_ins(sheet, result) }
+  claim if succeeds { promises.has_each_minute_once(terms, sheet, result) }
+  claim if succeeds { promises.has_only_its_shifts(terms, sheet, result) }
+  claim if succeeds { promises.stops_at_clock_ins(terms, sheet, result) }
   claim if succeeds { promises.limits_ordinary_time(terms, result) }
   claim if succeeds { promises.labels_each_minute(terms, sheet, result) }
   claim if succeeds {
@@ -90,8 +90,8 @@ pub fn make(terms: Terms, sheet: Timesheet) -> Payslip {
   claim if succeeds { promises.records_attendance(terms, sheet, result.attendance) }
   claim if succeeds { promises.flags_doubtful_shifts(terms, sheet, result.flags) }
   claim if succeeds { promises.makes_days_up(terms, sheet, result.flags) }
-  claim if succeeds { promises.has_the_worked_minutes(sheet, result) }
-  claim if succeeds { promises.counts_clock_ins_as_present(sheet, result) }
+  claim if succeeds { promises.has_the_worked_minutes(terms, sheet, result) }
+  claim if succeeds { promises.counts_clock_ins_as_present(terms, sheet, result) }
   claim if succeeds { promises.keeps_to_the_cap(terms, result) }
   claim if succeeds { promises.deducts_only_what_is_allowed(terms, sheet, result) }
   claim if succeeds { promises.explains_deductions(terms, result) }
@@ -100,7 +100,7 @@ pub fn make(terms: Terms, sheet: Timesheet) -> Payslip {
   if sheet.complete_from > since { fail StartsTooLate { needed_from: since } }
 
   (first, last) = (sheet.month.first_day().day_number(), sheet.month.last_day().day_number())
-  spans = shifts.resolve(sheet.shifts, terms.estimate.day_minutes)
+  spans = shifts.resolve(terms, sheet.shifts)
   counted = spans.filter(span => since.day_number() <= span.day() <= last)
 
   labeled = stretches.label(terms, counted)
@@ -160,7 +160,7 @@ fn flags_in_month(terms: Terms, month: YearMonth, spans: [Span]) -> List<Flag> {
   claim promises.are_in_order(result) and are_flagged(terms, month, spans, result)
   claim every day: Int {
     if promises.is_counted(terms, month, day) {
-      promises.estimated_on(result, day) == shifts.estimated_on(spans, day)
+      promises.estimated_on(terms, result, day) == shifts.estimated_on(spans, day)
     }
   }
 
@@ -174,7 +174,7 @@ fn flags_in_month(terms: Terms, month: YearMonth, spans: [Span]) -> List<Flag> {
 fn flags_for(terms: Terms, spans: [Span]) -> List<Flag> {
   claim if shifts.are_in_order(spans) { promises.are_in_order(result) }
   claim every day: Int {
-    promises.estimated_on(result, day) == shifts.estimated_on(spans, day)
+    promises.estimated_on(terms, result, day) == shifts.estimated_on(spans, day)
   }
 
   claim report_all(terms, result, spans)

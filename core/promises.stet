@@ -7,12 +7,12 @@ import ./clock { ClockTime }
 import ./deductions
 import ./earnings
 import ./payslips { Flag, Payslip, Timesheet }
-import ./shifts { Shift }
+import ./shifts { Shift, start_of, workday_of }
 import ./stretches { Stretch }
 import ./terms { Terms }
 
-pub spec fn is_in_month(date: Date, month: YearMonth) -> Bool {
-  month.first_day().day_number() <= date.day_number() <= month.last_day().day_number()
+pub spec fn is_in_month(day: Int, month: YearMonth) -> Bool {
+  month.first_day().day_number() <= day <= month.last_day().day_number()
 }
 
 // The eve of the month's 1st, or the start of the 1st's week if that's earlier.
@@ -31,9 +31,10 @@ pub spec fn goes_back_far_enough(terms: Terms, sheet: Timesheet) -> Bool {
 }
 
 // Every clocked minute of the month's shifts is in a stretch, and no minute is in two.
-pub spec fn has_each_minute_once(sheet: Timesheet, slip: Payslip) -> Bool {
+pub spec fn has_each_minute_once(terms: Terms, sheet: Timesheet, slip: Payslip) -> Bool {
   stretches.are_apart(slip.stretches) and every shift in sheet.shifts {
-    if shift.clock_out is some(clock_out) and is_in_month(shift.clock_in.date, sheet.month) {
+    if shift.clock_out is some(clock_out)
+        and is_in_month(workday_of(terms, shift.clock_in), sheet.month) {
       every minute in shift.clock_in.number()..clock_out.number() {
         any stretch in slip.stretches { stretches.covers(stretch, minute) }
       }
@@ -42,15 +43,15 @@ pub spec fn has_each_minute_once(sheet: Timesheet, slip: Payslip) -> Bool {
 }
 
 // Every stretch comes from one of the month's shifts.
-pub spec fn has_only_its_shifts(sheet: Timesheet, slip: Payslip) -> Bool {
+pub spec fn has_only_its_shifts(terms: Terms, sheet: Timesheet, slip: Payslip) -> Bool {
   every stretch in slip.stretches {
-    is_in_month(stretch.workday, sheet.month)
-      and any shift in sheet.shifts { comes_from(stretch, shift) }
+    is_in_month(stretch.workday.day_number(), sheet.month)
+      and any shift in sheet.shifts { comes_from(terms, stretch, shift) }
   }
 }
 
-spec fn comes_from(stretch: Stretch, shift: Shift) -> Bool {
-  stretch.workday == shift.clock_in.date
+spec fn comes_from(terms: Terms, stretch: Stretch, shift: Shift) -> Bool {
+  stretch.workday.day_number() == workday_of(terms, shift.clock_in)
     and shift.clock_in.number() <= stretch.start.number()
     and match shift.clock_out {
       some(clock_out) => not stretch.is_estimated and stretch.end.number() <= clock_out.number()
@@ -58,11 +59,11 @@ spec fn comes_from(stretch: Stretch, shift: Shift) -> Bool {
     }
 }
 
-// No work runs into a later day's shift, not even an estimate, and not even into another month's.
-pub spec fn stops_at_clock_ins(sheet: Timesheet, slip: Payslip) -> Bool {
+// No work runs into a later workday's shift, not even an estimate, nor into another month's.
+pub spec fn stops_at_clock_ins(terms: Terms, sheet: Timesheet, slip: Payslip) -> Bool {
   every stretch in slip.stretches {
     every shift in sheet.shifts {
-      if stretch.workday.day_number() < shift.clock_in.date.day_number() {
+      if stretch.workday.day_number() < workday_of(terms, shift.clock_in) {
         stretch.end.number() <= shift.clock_in.number()
       }
     }
@@ -89,10 +90,10 @@ pub spec fn pays_each_allowance(terms: Terms, slip: Payslip) -> Bool {
   earnings.grant_allowances(slip.earnings, terms.allowances, slip.attendance)
 }
 
-// The shift began on a day that counts, or is clocked as running into the month from before.
+// The shift began in a workday that counts, or is clocked as running into the month from before.
 spec fn is_relevant(terms: Terms, month: YearMonth, shift: Shift) -> Bool {
-  opening = month.first_day().day_number() * 1440
-  is_counted(terms, month, shift.clock_in.date.day_number())
+  opening = start_of(terms, month.first_day().day_number())
+  is_counted(terms, month, workday_of(terms, shift.clock_in))
     or (shift.clock_out is some(clock_out)
       and shift.clock_in.number() < opening < clock_out.number())
 }
@@ -136,16 +137,16 @@ pub spec fn are_in_order(flags: [Flag]) -> Bool {
   }
 }
 
-pub spec fn estimated_on(flags: [Flag], day: Int) -> Int {
-  flags.sum(flag => if flag is :missing_clock_out(at, minutes, _) and at.date.day_number() == day {
+pub spec fn estimated_on(terms: Terms, flags: [Flag], day: Int) -> Int {
+  flags.sum(flag => if flag is :missing_clock_out(at, minutes, _) and workday_of(terms, at) == day {
     minutes
   } else {
     0
   })
 }
 
-// An estimate makes its day up to the contract's length, and no further. Only the next clock-in or
-// the end of the calendar stops it sooner.
+// An estimate makes its workday up to the contract's length, and no further. Only the next clock-in
+// or the end of the calendar stops it sooner.
 pub spec fn makes_days_up(terms: Terms, sheet: Timesheet, flags: [Flag]) -> Bool {
   every flag in flags {
     if flag is :missing_clock_out(at, minutes, _) {
@@ -161,8 +162,8 @@ spec fn is_fair_estimate(
   at: ClockTime,
   minutes: Int,
 ) -> Bool {
-  (day, end) = (at.date.day_number(), at.number() + minutes)
-  in_day = shifts.clocked_on(sheet.shifts, day) + estimated_on(flags, day)
+  (day, end) = (workday_of(terms, at), at.number() + minutes)
+  in_day = shifts.clocked_on(terms, sheet.shifts, day) + estimated_on(terms, flags, day)
   is_cut_short = end == clock.last_minute
     or (minutes > 0 and any next in sheet.shifts { next.clock_in.number() == end })
 
@@ -170,27 +171,33 @@ spec fn is_fair_estimate(
     and (in_day <= terms.estimate.day_minutes or minutes == 0)
 }
 
-// A shift that began on `day` has this minute, by its clock times or by the estimate in its flag.
-pub spec fn is_worked(sheet: Timesheet, flags: [Flag], day: Int, minute: Int) -> Bool {
+// A shift of the workday `day` has this minute, by its clock times or by the estimate in its flag.
+pub spec fn is_worked(
+  terms: Terms,
+  sheet: Timesheet,
+  flags: [Flag],
+  day: Int,
+  minute: Int,
+) -> Bool {
   is_clocked = any shift in sheet.shifts {
-    is_within(shift.clock_in, shifts.clocked_minutes(shift), day, minute)
+    is_within(terms, shift.clock_in, shifts.clocked_minutes(shift), day, minute)
   }
 
   is_clocked or any flag in flags {
-    flag is :missing_clock_out(at, minutes, _) and is_within(at, minutes, day, minute)
+    flag is :missing_clock_out(at, minutes, _) and is_within(terms, at, minutes, day, minute)
   }
 }
 
-spec fn is_within(clock_in: ClockTime, minutes: Int, day: Int, minute: Int) -> Bool {
-  clock_in.date.day_number() == day and 0 <= minute - clock_in.number() < minutes
+spec fn is_within(terms: Terms, clock_in: ClockTime, minutes: Int, day: Int, minute: Int) -> Bool {
+  workday_of(terms, clock_in) == day and 0 <= minute - clock_in.number() < minutes
 }
 
 // The stretches have just the month's worked minutes, so an estimate is paid as its flag says.
-pub spec fn has_the_worked_minutes(sheet: Timesheet, slip: Payslip) -> Bool {
+pub spec fn has_the_worked_minutes(terms: Terms, sheet: Timesheet, slip: Payslip) -> Bool {
   (first, last) = (sheet.month.first_day().day_number(), sheet.month.last_day().day_number())
   every day: Int, minute: Int {
     stretches.has_minute(slip.stretches, day, minute)
-      == (first <= day <= last and is_worked(sheet, slip.flags, day, minute))
+      == (first <= day <= last and is_worked(terms, sheet, slip.flags, day, minute))
   }
 }
 
@@ -212,23 +219,23 @@ pub spec fn labels_counted_days(
     and stretches.have_right_labels(terms, labeled)
     and every day: Int, minute: Int {
       stretches.has_minute(labeled, day, minute)
-        == (is_counted(terms, sheet.month, day) and is_worked(sheet, slip.flags, day, minute))
+        == (is_counted(terms, sheet.month, day)
+          and is_worked(terms, sheet, slip.flags, day, minute))
     }
 }
 
-// Each of the month's days with a clock-in is present, once. Any other is absent, unless it's a
-// rest day, is excused or may have work from the night before.
+// Each of the month's workdays with a clock-in is present, once. Any other is absent, unless it's
+// dated on a rest day, is excused or may have work left over from an earlier one.
 pub spec fn records_attendance(terms: Terms, sheet: Timesheet, days: Attendance) -> Bool {
   every date: Date {
-    has_clock_in = any shift in sheet.shifts { shift.clock_in.date == date }
-    is_present = is_in_month(date, sheet.month) and has_clock_in
-    is_absent = is_in_month(date, sheet.month)
+    day = date.day_number()
+    has_clock_in = any shift in sheet.shifts { workday_of(terms, shift.clock_in) == day }
+    is_present = is_in_month(day, sheet.month) and has_clock_in
+    is_absent = is_in_month(day, sheet.month)
       and not has_clock_in
-      and not stretches.is_rest_day(terms, date.day_number())
+      and not stretches.is_rest_day(terms, day)
       and not sheet.excused.has(date)
-      and not any shift in sheet.shifts {
-        may_run_past(terms, sheet, shift, date.day_number() * 1440)
-      }
+      and not any shift in sheet.shifts { may_run_past(terms, sheet, shift, start_of(terms, day)) }
 
     days.present.count_of(date) == (if is_present { 1 } else { 0 })
       and days.absent.has(date) == is_absent
@@ -245,12 +252,12 @@ pub spec fn may_run_past(terms: Terms, sheet: Timesheet, shift: Shift, minute: I
   }
 }
 
-// A day with a clock-in is never an absence, whether or not it has a clock-out.
-pub spec fn counts_clock_ins_as_present(sheet: Timesheet, slip: Payslip) -> Bool {
+// A workday with a clock-in is never an absence, whether or not it has a clock-out.
+pub spec fn counts_clock_ins_as_present(terms: Terms, sheet: Timesheet, slip: Payslip) -> Bool {
   every shift in sheet.shifts {
-    not slip.attendance.absent.has(shift.clock_in.date)
-      and (slip.attendance.present.has(shift.clock_in.date)
-        == is_in_month(shift.clock_in.date, sheet.month))
+    workday = Date.from_day_number(workday_of(terms, shift.clock_in))
+    not slip.attendance.absent.has(workday)
+      and slip.attendance.present.has(workday) == is_in_month(workday.day_number(), sheet.month)
   }
 }
 

@@ -2,11 +2,20 @@
 
 part of shifts
 
+// The minute at which the workday that's dated `day` begins.
+pub spec fn start_of(terms: Terms, day: Int) -> Int { day * 1440 + (terms.workday?.begins else 0) }
+
+// The workday that has a clock-in. The calendar has none before its first day's.
+pub spec fn workday_of(terms: Terms, clock_in: ClockTime) -> DayNumber {
+  day = clock_in.date.day_number()
+  if clock_in.number() < start_of(terms, day) and day > clock.first_day { day - 1 } else { day }
+}
+
 // The span has the shift's clock times, and is an estimate just when there's no clock-out.
-pub spec fn is_span_of(span: Span, shift: Shift) -> Bool {
+pub spec fn is_span_of(terms: Terms, span: Span, shift: Shift) -> Bool {
   span.start == shift.clock_in.number()
     and shift.clock_in == ClockTime.from_number(span.start)
-    and span.day() == shift.clock_in.date.day_number()
+    and span.day() == workday_of(terms, shift.clock_in)
     and match shift.clock_out {
       some(clock_out) => not span.is_estimated and span.end == clock_out.number()
       none => span.is_estimated
@@ -14,12 +23,12 @@ pub spec fn is_span_of(span: Span, shift: Shift) -> Bool {
 }
 
 // There's a span for each shift, and no others.
-pub spec fn are_spans_of(spans: [Span], shifts: [Shift]) -> Bool {
+pub spec fn are_spans_of(terms: Terms, spans: [Span], shifts: [Shift]) -> Bool {
   (every shift in shifts {
-    any span in spans { is_span_of(span, shift) }
+    any span in spans { is_span_of(terms, span, shift) }
   })
     and every span in spans {
-      any shift in shifts { is_span_of(span, shift) }
+      any shift in shifts { is_span_of(terms, span, shift) }
     }
 }
 
@@ -66,8 +75,8 @@ spec fn are_all_separate(spans: [Span]) -> Bool {
   }
 }
 
-pub spec fn clocked_on(shifts: [Shift], day: Int) -> Int {
-  shifts.sum(shift => if shift.clock_in.date.day_number() == day {
+pub spec fn clocked_on(terms: Terms, shifts: [Shift], day: Int) -> Int {
+  shifts.sum(shift => if workday_of(terms, shift.clock_in) == day {
     clocked_minutes(shift)
   } else {
     0
@@ -102,8 +111,8 @@ pub spec fn are_made_up(spans: [Span], day_minutes: Int) -> Bool {
   }
 }
 
-pub spec fn add_up_to(spans: [Span], shifts: [Shift]) -> Bool {
+pub spec fn add_up_to(terms: Terms, spans: [Span], shifts: [Shift]) -> Bool {
   every day: Int {
-    minutes_on(spans, day) == clocked_on(shifts, day) + estimated_on(spans, day)
+    minutes_on(spans, day) == clocked_on(terms, shifts, day) + estimated_on(spans, day)
   }
 }

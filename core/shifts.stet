@@ -4,7 +4,7 @@ part shift_claims
 
 import time { DayNumber }
 import ./clock { ClockTime, Minute, day_of }
-import ./terms { DayLength }
+import ./terms { DayLength, Terms }
 
 // One line of a time card. A worker who clocks out for a break has two shifts that day.
 pub data Shift { clock_in: ClockTime, clock_out: ClockTime? }
@@ -32,16 +32,18 @@ pub data Span { start: Minute, end: Minute, is_estimated: Bool } where start <= 
 pub fn Span.day(self) -> DayNumber { day_of(@start) }
 
 // Returns a span for each shift, earliest first.
-pub fn resolve(shifts: [Shift], day_minutes: DayLength) -> List<Span> {
+pub fn resolve(terms: Terms, shifts: [Shift]) -> List<Span> {
   claim succeeds == are_possible(shifts)
-  claim if succeeds { are_in_order(result) and are_spans_of(result, shifts) }
+  claim if succeeds { are_in_order(result) and are_spans_of(terms, result, shifts) }
   claim if succeeds {
-    are_made_up(result, day_minutes) and add_up_to(result, shifts)
+    are_made_up(result, terms.estimate.day_minutes) and add_up_to(terms, result, shifts)
   }
 
   var spans = List<Span>()
   for at, shift in shifts {
-    invariant every day: Int { minutes_on(spans, day) == clocked_on(shifts[..at], day) }
+    invariant every day: Int {
+      minutes_on(spans, day) == clocked_on(terms, shifts[..at], day)
+    }
 
     spans.push(as_clocked(shift))
   }
@@ -50,7 +52,7 @@ pub fn resolve(shifts: [Shift], day_minutes: DayLength) -> List<Span> {
   spans.sort_by(span => span.start)
   prove are_all_separate(spans) == are_possible(shifts)
   refuse_overlaps(spans)
-  estimate_ends(edit spans, day_minutes)
+  estimate_ends(edit spans, terms.estimate.day_minutes)
   spans
 }
 

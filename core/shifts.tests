@@ -1,7 +1,7 @@
-import ./helpers { at, open_shift, shift }
+import ./helpers { at, open_shift, shift, usual_terms }
 
 fn ends(shifts: [Shift]) -> List<ClockTime> {
-  resolve(shifts, 480).map(span => ClockTime.from_number(span.end))
+  resolve(usual_terms(), shifts).map(span => ClockTime.from_number(span.end))
 }
 
 expect ends([]) == []

@@ -20,6 +20,7 @@ pub data Grant { name: Text, amount: Int, per: Text }
 pub data Rules {
   hourly: Int,
   made_up_to: Int,
+  workday_begins: Int?,
   daily_limit: Int,
   daily_percent: Int,
   weekly_limit: Int,
@@ -74,6 +75,14 @@ fn draw_percent(edit rng: Rng) -> Int {
   [0, 10_000, 12_500, 12_500, 12_501, 15_000, 20_000, 10_000 + rng.below(15_000)][rng.below(8)]
 }
 
+fn draw_beginning(edit rng: Rng) -> Int? {
+  match rng.below(8) {
+    0 | 1 => none
+    2 => [0, 1, 1439][rng.below(3)]
+    else => draw_length(edit rng, 24)
+  }
+}
+
 fn draw_rules(edit rng: Rng) -> Rules {
   var days: List<Int> = [1, 2, 3, 4, 5, 6, 7]
   rng.shuffle(edit days)
@@ -90,6 +99,7 @@ fn draw_rules(edit rng: Rng) -> Rules {
   Rules {
     hourly: 1 + rng.below(5000),
     made_up_to: 60 + draw_length(edit rng, [12, 23][rng.below(2)]),
+    workday_begins: draw_beginning(edit rng),
     daily_limit: draw_length(edit rng, 13),
     daily_percent: draw_percent(edit rng),
     weekly_limit: draw_length(edit rng, 60),
@@ -146,6 +156,10 @@ pub fn Rules.contract_text(self) -> Text {
   var text = "1: wages are in KWD with 3 decimals\n"
   text.add("ordinary: pay {dinars(@hourly)} an hour\n")
   text.add("estimate: a missing clock-out makes the day up to {hours(@made_up_to)}\n")
+  if @workday_begins is some(begins) {
+    text.add("workday: the workday begins at {hours(begins)}\n")
+  }
+
   for (rule, percent) in [
     ("daily_overtime: overtime after {hours(@daily_limit)} a day pays", @daily_percent),
     (
@@ -173,6 +187,16 @@ pub fn Rules.contract_text(self) -> Text {
 
 pub fn Case.date_of(self, minute: Int) -> Date {
   @origin.plus_days(minute / 1440) else panic("that's a date")
+}
+
+// The workday that's dated `origin` is 0.
+pub fn Rules.workday_of(self, minute: Int) -> Int {
+  (minute - (@workday_begins else 0)).floor_div(1440)
+}
+
+// Returns the month that has the minute's workday.
+pub fn Case.month_of(self, minute: Int) -> YearMonth {
+  @date_of(@rules.workday_of(minute) * 1440).year_month()
 }
 
 pub fn Case.time_of(self, minute: Int) -> ClockTime {

@@ -7,7 +7,7 @@ import /core/payslips { Flag }
 import /wages
 import ./cases { Card, Case, Rules }
 
-data Label { minute: Int, category: Text, is_night: Bool, is_estimated: Bool }
+data Label { minute: Int, workday: Date, category: Text, is_night: Bool, is_estimated: Bool }
 
 // Returns each card's end, with the missing ones filled in.
 fn model_ends(rules: Rules, cards: [Card]) -> List<Int> {
@@ -16,7 +16,9 @@ fn model_ends(rules: Rules, cards: [Card]) -> List<Int> {
     if card.end is not none { continue }
     var in_day = 0
     for other, each_card in cards {
-      if each_card.start / 1440 == card.start / 1440 { in_day += ends[other] - each_card.start }
+      if rules.workday_of(each_card.start) == rules.workday_of(card.start) {
+        in_day += ends[other] - each_card.start
+      }
     }
 
     while in_day < rules.made_up_to and cards.get(at + 1)?.start != ends[at] {
@@ -32,12 +34,12 @@ fn model_labels(drawn: Case) -> List<Label> {
   (rules, cards) = (drawn.rules, drawn.cards)
   ends = model_ends(rules, cards)
   var labels = List<Label>(), in_week = 0
-  for day in 0..60 {
+  for day in -1..60 {
     date = drawn.date_of(day * 1440)
     if date.weekday() == rules.week_start { in_week = 0 }
     var in_day = 0
     for at, card in cards {
-      if card.start / 1440 != day { continue }
+      if rules.workday_of(card.start) != day { continue }
       for minute in card.start..ends[at] {
         is_rest = rules.rest_days.has(drawn.date_of(minute).weekday())
         rest = if is_rest { rules.rest_percent } else { 0 }
@@ -60,7 +62,13 @@ fn model_labels(drawn: Case) -> List<Label> {
 
         into_night = (minute + 1440 - rules.night_from) % 1440
         is_night = rules.night_percent > 0 and into_night < rules.night_length
-        labels.push(Label { minute, category, is_night, is_estimated: card.end is none })
+        labels.push(Label {
+          minute,
+          workday: date,
+          category,
+          is_night,
+          is_estimated: card.end is none,
+        })
       }
     }
   }
@@ -94,7 +102,7 @@ fn model_attendance(drawn: Case) -> (List<Date>, List<Date>) {
     end = card.end else (card.start + drawn.rules.made_up_to)
     for minute in card.start..end {
       if drawn.cards.get(at + 1)?.start == minute { break }
-      days_with_work.add(minute / 1440)
+      days_with_work.add(drawn.rules.workday_of(minute))
     }
   }
 
@@ -104,7 +112,7 @@ fn model_attendance(drawn: Case) -> (List<Date>, List<Date>) {
     if date.year_month() != drawn.month { continue }
 
     is_rest = drawn.rules.rest_percent > 0 and drawn.rules.rest_days.has(date.weekday())
-    if drawn.cards.any(card => card.start / 1440 == day) {
+    if drawn.cards.any(card => drawn.rules.workday_of(card.start) == day) {
       present.push(date)
     } else if not (is_rest or drawn.excused_days.has(day) or days_with_work.has(day)) {
       absent.push(date)
@@ -138,8 +146,9 @@ fn model_flags(drawn: Case) -> List<Text> {
 
   var flags = List<Text>()
   for at, card in drawn.cards {
-    if card.start / 1440 < min(week, first - 1) and ends[at] <= first * 1440 { continue }
-    if drawn.date_of(card.start).year_month() > drawn.month { continue }
+    began_earlier = rules.workday_of(card.start) < min(week, first - 1)
+    if began_earlier and rules.workday_of(ends[at] - 1) < first { continue }
+    if drawn.month_of(card.start) > drawn.month { continue }
 
     minutes = ends[at] - card.start
     if card.end is none { flags.push("{card.start} is missing, {minutes} by estimate") }
@@ -186,9 +195,9 @@ test "a payslip agrees with the model, minute by minute" (seed: u64) {
   for stretch in slip.stretches {
     expect stretch.minutes == drawn.minute_of(stretch.end) - drawn.minute_of(stretch.start)
     for minute in drawn.minute_of(stretch.start)..drawn.minute_of(stretch.end) {
-      (is_night, is_estimated) = (stretch.is_night, stretch.is_estimated)
+      (workday, is_night, is_estimated) = (stretch.workday, stretch.is_night, stretch.is_estimated)
       expect expected.get(done)
-        == Label { minute, category: stretch.category.name, is_night, is_estimated }
+        == Label { minute, workday, category: stretch.category.name, is_night, is_estimated }
       done += 1
     }
   }
@@ -208,8 +217,8 @@ test "attendance and flags agree with the model" (seed: u64) {
   expect (slip.attendance.present, slip.attendance.absent) == model_attendance(drawn)
   expect slip.flags.map(flag => describe(drawn, flag)) == model_flags(drawn)
 
-  clock_ins = drawn.cards.map(card => drawn.time_of(card.start))
-  expect slip.other_months == clock_ins.filter(at => at.date.year_month() != drawn.month)
+  others = drawn.cards.filter(card => drawn.month_of(card.start) != drawn.month)
+  expect slip.other_months == others.map(card => drawn.time_of(card.start))
 }
 
 test "deductions agree with the model" (seed: u64) {

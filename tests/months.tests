@@ -10,11 +10,17 @@ import /wages { Contract }
 import ./cases { Case }
 
 // Returns a timesheet for the month with no more shifts than README.md tells a caller to pass.
-fn as_asked(contract: Contract, whole: Timesheet, month: YearMonth) -> Timesheet {
+fn as_asked(
+  contract: Contract,
+  whole: Timesheet,
+  month: YearMonth,
+  workday_begins: Int? = none,
+) -> Timesheet {
   since = contract.needed_from(month)
   var shifts = whole.shifts.filter(one => (one.clock_out else one.clock_in).date >= since)
   shifts.sort_by(one => one.clock_in.number())
-  shifts.truncate(shifts.count(one => one.clock_in.date <= month.last_day()) + 1)
+  end = (month.last_day().day_number() + 1) * 1440 + (workday_begins else 0)
+  shifts.truncate(shifts.count(one => one.clock_in.number() < end) + 1)
   Timesheet { ..whole, month, complete_from: since, shifts }
 }
 
@@ -23,7 +29,8 @@ test "shifts that aren't asked for can't change a payslip" (seed: u64) {
   drawn = cases.draw(edit rng)
   (contract, whole) = (wages.compile(drawn.rules.contract_text()), drawn.timesheet(edit rng))
 
-  expect Payslip { ..contract.payslip(as_asked(contract, whole, drawn.month)), other_months: [] }
+  asked = as_asked(contract, whole, drawn.month, drawn.rules.workday_begins)
+  expect Payslip { ..contract.payslip(asked), other_months: [] }
     == Payslip { ..contract.payslip(whole), other_months: [] }
 }
 
@@ -56,7 +63,8 @@ fn three_months(seed: u64) -> (Case, List<Stretch>) {
   var paid = List<Stretch>()
   for offset in -1..=1 {
     month = drawn.month.plus_months(offset) else panic("that's a month")
-    paid.append(contract.payslip(as_asked(contract, whole, month)).stretches)
+    asked = as_asked(contract, whole, month, drawn.rules.workday_begins)
+    paid.append(contract.payslip(asked).stretches)
   }
 
   (drawn, paid)
