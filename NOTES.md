@@ -3,33 +3,24 @@
 ## Open questions about the spec
 SPEC.md is a short brief, so these were decided here. The owner should confirm them.
 
-3. **Whose day is a shift that passes midnight?** For overtime, attendance and the month it's paid
-   in, the day it began. The rest day and the night window go by the clock instead, so starting a
-   shift at 23:59 doesn't avoid the rest-day rate.
-7. **Does a break after midnight begin a new workday?** It does now, since each clock-in belongs to
-   its own date. A 12-hour night from 18:00 has 4:00 of daily overtime, but with a clocked break at
-   midnight it has none, and earns two daily allowances. The alternative is a clause that says how
-   long a break has to be to end the workday, or at what hour the workday begins.
-8. **Is a night worker absent if they skip a night?** Not now, if the night before ran past
-   midnight. So working every other night keeps the attendance allowance. Telling that from a late
-   clock-in would take a roster, or that same clause.
 9. **Should a payslip show last month's hours in its first week?** They count toward weekly overtime,
    but only their clock-ins are listed, so checking that week takes both payslips.
 
 ## Rules that must always hold
-1. Every minute I worked is paid, under exactly one base category. Daily and weekly overtime never
-   count the same minute twice.
-2. I'm never paid the ordinary rate beyond the day's or the week's limit, or on my rest day.
+1. Whenever my workday begins, every minute I worked is paid once, in one month and under one base
+   category. Daily and weekly overtime never count the same minute twice.
+2. I'm never paid the ordinary rate beyond the workday's or the week's limit, or on my rest day.
 3. My deductions never add up to more than the cap.
 4. Nothing is taken from me under a category that my contract forbids or doesn't allow.
-5. If my clock-out is missing, the payslip says so, and I'm not marked absent for that day, nor for
-   the next if the contract's day would have run into it.
+5. If my clock-out is missing, the payslip says so, and I'm not marked absent for its workday, nor
+   for the next if the contract's day would have run into it.
 6. I can check my payslip: each amount follows from the numbers and the clause on its line, and
    the lines add up to the totals.
 7. The rules that I'm paid by are those of my contract's text, with none left out.
 8. If my timesheet is valid, I get a payslip.
 
 ## Other rules
+- The workday of 1 January 0000 also has that date's earlier hours, since no month comes before it.
 - Every minute of a workday counts toward its daily limit. Only ordinary minutes count toward the
   weekly limit.
 - When categories pay the same, the rest day comes before daily overtime, and that before weekly.
@@ -46,17 +37,18 @@ SPEC.md is a short brief, so these were decided here. The owner should confirm t
 - Deductions are taken in the order asked, as far as they fit. The rest is shown and not taken, and
   carrying it to another month is up to the Go service.
 - Breaks are unpaid only if the worker clocks out for them.
-- An estimate runs from the clock-in until that day's shifts come to the contract's length, or until
-  the next clock-in. It counts toward overtime. It may be no minutes at all, and is still flagged.
+- An estimate runs from the clock-in until its workday's shifts come to the contract's length, or
+  until the next clock-in. It counts toward overtime. It may be no minutes at all, and is still flagged.
 - A timesheet has to be complete from the day before the 1st, or from the start of the 1st's week if
   that's earlier. Shifts in those days are flagged too, since they can change this month's pay, and
-  so is an earlier one that's clocked as running into the month.
+  so is an earlier one that's clocked as running into the 1st's workday.
 - A shift of over 24 hours is paid as clocked, and flagged.
 - A timesheet is refused if two shifts overlap or have the same clock-in, if a clock-out isn't after
   its clock-in, or if a shift is longer than 31 days.
-- A day is an absence if it has no clock-in and no work from the night before, and is neither a rest
-  day nor excused. For this, a shift with no clock-out lasts the contract's whole day, or until the
-  next clock-in, even if it's paid for less. Only a day with a clock-in earns a daily allowance.
+- A workday is an absence if it has no clock-in, no earlier work runs past its beginning, and its
+  date is neither a rest day nor excused. For this, a shift with no clock-out lasts the contract's
+  whole day, or until the next clock-in, even if it's paid for less. Only a workday with a clock-in
+  is present, and earns a daily allowance.
 - A monthly allowance is paid in full, however little of the month was worked.
 - Names of allowances and deductions have only lower-case letters, digits and underscores, and a
   requested deduction's category has to match exactly.

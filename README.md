@@ -25,6 +25,7 @@ any amount.
     1: wages are in AED with 2 decimals
     2.1: pay 12.50 an hour
     2.2: a missing clock-out makes the day up to 8:00
+    2.3: the workday begins at 04:00
     3.1: overtime after 8:00 a day pays 125%
     3.2: overtime after 45:00 a week from saturday pays 125%
     4.1: rest day friday, saturday pays 150%
@@ -38,6 +39,16 @@ any amount.
 
 The names of allowances and deductions are yours to choose. A deduction that no clause allows is
 never taken. [NOTES.md](NOTES.md) has the finer rules.
+
+A date's workday runs from the contract's time on that date until that time on the next, or from
+midnight to midnight without the clause. A whole shift belongs to the workday that has its clock-in,
+and a clock-in at exactly that time is in the new one. Overtime, estimates, flags, the dates present,
+absent and excused, and the month that pays all go by the workday. The rest-day rate and the night
+premium go by the clock.
+
+- Choose a time when nobody is at work, such as 12:00 for a night crew. Otherwise a break can split
+  one day's work between two workdays.
+- Changing the time between months can leave a shift on that 1st in both months, or in neither.
 
 There are no monthly salaries, paid leave, public-holiday rates or shorter Ramadan hours, and a
 contract can't change within a month. For a clock-out with no clock-in, the office has to supply one.
@@ -71,7 +82,9 @@ fmt.Println(slip.Gross, slip.Deducted, slip.Net) // 54625 2000 52625
 - Amounts are in the currency's smallest unit, and times are on the site's own clock.
 - Pass every shift from the date that `contract.NeededFrom(month)` returns, and any earlier one that
   was clocked out on or after it. The month's first week and first night may begin in the month
-  before. Only shifts that began in the month are paid.
+  before. Only the shifts of the month's workdays are paid.
+- A month's timesheet runs until the workday begins on the next 1st. If that's at 12:00, January
+  needs every shift that was clocked in before 12:00 on 1 February.
 - Pass the next month's first shift too if you have it. Without it, an estimate on the last night can
   run into that shift. Both months would pay for those minutes, and the week that they share could
   pass its limit. Neither payslip is refused, and both flag the estimate for the office to settle.
@@ -91,10 +104,10 @@ that's needed, each clock-out is after its clock-in by at most 31 days, and no s
 during another. The one exception is `TooLarge`. That takes a contract with a rate over 1,000%, or, in
 the smallest unit, hourly pay over 10^9 or allowances that add up to over 10^15.
 
-On every payslip:
+On every payslip, whenever the workday begins:
 
 - **Each minute is paid once.** The stretches have just the clocked and estimated minutes of the shifts
-  that began in the month. Each minute is in one stretch, which has one base category. Each
+  of the month's workdays. Each minute is in one stretch, which has one base category. Each
   category's lines pay exactly its stretches' minutes.
 - **Each minute has the right label.** It has the best paid category that covers it, and is ordinary
   only if none does. So overtime begins neither early nor late, counting the week's days before the
@@ -106,12 +119,12 @@ On every payslip:
 - **Deductions never pass the cap,** or what was asked for. Nothing is taken under a category that's
   forbidden or that no clause allows. The cap, rulings and clauses shown are the ones applied, and an
   allowed request is only cut if it doesn't fit in what the earlier ones left.
-- **A missing clock-out is flagged, and its day is never an absence.** Nor does it add an absence on
-  any other day, if the shift really fitted in the contract's day. Its estimate is paid, and makes the
-  day up to the contract's length and no further, unless the next clock-in or the end of the year
+- **A missing clock-out is flagged, and its workday is never an absence.** Nor does it add an absence
+  on any other, if the shift really fitted in the contract's day. Its estimate is paid, and makes the
+  workday up to the contract's length and no further, unless the next clock-in or the end of the year
   9999 comes first. That's nothing if the day is already full. A shift of over a day is flagged too,
-  and nothing else is. Flags are for the shifts that began from `NeededFrom` to the month's end, and
-  any earlier one that's clocked as running into the month.
+  and nothing else is. Flags are for the shifts of the workdays from `NeededFrom` to the month's
+  last, and any earlier one that's clocked as running into the 1st's workday.
 
 On two months' payslips under one contract:
 

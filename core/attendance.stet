@@ -1,4 +1,4 @@
-// Finds the days of a month on which a worker was present or absent.
+// Finds the workdays of a month on which a worker was present or absent.
 
 import time { Date, YearMonth }
 import ./clock { minutes_per_day }
@@ -7,9 +7,9 @@ import ./stretches
 import ./terms { Terms }
 
 pub data Attendance {
-  // The days that have a clock-in, with or without a clock-out.
+  // The workdays that have a clock-in, with or without a clock-out.
   present: List<Date>,
-  // The days with no clock-in and no work, apart from rest days and excused days.
+  // The workdays with no clock-in and no work, apart from rest days and excused days.
   absent: List<Date>,
 }
 
@@ -39,21 +39,21 @@ pub fn in_month(terms: Terms, month: YearMonth, spans: [Span], excused: [Date]) 
 }
 
 fn has_clock_in(spans: [Span], date: Date) -> Bool {
-  spans.any(span => span.day() == date.day_number())
+  spans.any(span => span.workday == date.day_number())
 }
 
-// Work left over from the night before counts. Otherwise a night worker who clocked in just after
-// midnight would be absent for the day before.
+// Work left over from an earlier workday counts. Otherwise a worker who clocked in just before a
+// workday began would be absent for it.
 fn is_absent(terms: Terms, spans: [Span], excused: [Date], date: Date) -> Bool {
   day = date.day_number()
   if stretches.is_rest_day(terms, day) or excused.has(date) { return false }
-  not has_clock_in(spans, date) and not may_be_at_work(terms, spans, day * minutes_per_day)
+  not has_clock_in(spans, date)
+    and not may_be_at_work(terms, spans, day * minutes_per_day + terms.workday_begins())
 }
 
 // A shift with no clock-out may have lasted the contract's whole day, even if it's paid for less
-// because its date has other work. The spans have to be in order.
-fn may_be_at_work(terms: Terms, spans: [Span], midnight: Int) -> Bool {
-  latest = spans.last_where(span => span.start < midnight) else return false
-  midnight
-    < if latest.is_estimated { latest.start + terms.estimate.day_minutes } else { latest.end }
+// because its workday has other work. The spans have to be in order.
+fn may_be_at_work(terms: Terms, spans: [Span], minute: Int) -> Bool {
+  latest = spans.last_where(span => span.start < minute) else return false
+  minute < if latest.is_estimated { latest.start + terms.estimate.day_minutes } else { latest.end }
 }

@@ -6,7 +6,7 @@ spec fn reports(terms: Terms, flag: Flag, span: Span) -> Bool {
   at = promises.flagged_at(flag)
   at == ClockTime.from_number(span.start)
     and at.number() == span.start
-    and at.date.day_number() == span.day()
+    and shifts.workday_of(terms, at) == span.workday
     and match flag {
       :missing_clock_out(_, minutes, clause) =>
         span.is_estimated and minutes == span.end - span.start and clause == terms.estimate.clause
@@ -31,16 +31,17 @@ spec fn are_counted(terms: Terms, sheet: Timesheet, spans: [Span], counted: [Spa
   shifts.are_in_order(spans)
     and shifts.are_spans_of(terms, spans, sheet.shifts)
     and (every span in counted {
-      spans.has(span) and promises.is_counted(terms, sheet.month, span.day())
+      spans.has(span) and promises.is_counted(terms, sheet.month, span.workday)
     })
     and every span in spans {
-      not promises.is_counted(terms, sheet.month, span.day()) or counted.has(span)
+      not promises.is_counted(terms, sheet.month, span.workday) or counted.has(span)
     }
 }
 
 spec fn is_relevant(terms: Terms, month: YearMonth, span: Span) -> Bool {
-  promises.is_counted(terms, month, span.day())
-    or (not span.is_estimated and span.start < month.first_day().day_number() * 1440 < span.end)
+  opening = shifts.start_of(terms, month.first_day().day_number())
+  promises.is_counted(terms, month, span.workday)
+    or (not span.is_estimated and span.start < opening < span.end)
 }
 
 // The flags report just the doubtful spans that are relevant to the month.
@@ -75,7 +76,7 @@ proof fn estimates_are_fair(
   require shifts.are_made_up(spans, terms.estimate.day_minutes),
     shifts.add_up_to(terms, spans, sheet.shifts)
   require every span in counted {
-    promises.estimated_on(terms, flags, span.day()) == shifts.estimated_on(spans, span.day())
+    promises.estimated_on(terms, flags, span.workday) == shifts.estimated_on(spans, span.workday)
   }
 
   claim promises.makes_days_up(terms, sheet, flags)

@@ -18,7 +18,7 @@ pub data Timesheet {
   // The caller's word that no shift from this date on was left out, nor one that was clocked out
   // since. The month's first week and first night may begin in the month before.
   complete_from: Date,
-  // In any order. A shift is paid in the month in which it began.
+  // In any order. A shift is paid in the month that has its workday.
   shifts: List<Shift>,
   // Days on which no work was due, such as leave, holidays and days before the worker was hired.
   excused: List<Date> = [],
@@ -42,7 +42,7 @@ pub type Flag =
 pub data Payslip {
   month: YearMonth,
   currency: Currency,
-  // Every minute of the shifts that began in the month, earliest first.
+  // Every minute of the shifts that began in the month's workdays, earliest first.
   stretches: List<Stretch>,
   // The clock-ins of the timesheet's other shifts, which this payslip doesn't pay.
   other_months: List<ClockTime>,
@@ -101,16 +101,16 @@ pub fn make(terms: Terms, sheet: Timesheet) -> Payslip {
 
   (first, last) = (sheet.month.first_day().day_number(), sheet.month.last_day().day_number())
   spans = shifts.resolve(terms, sheet.shifts)
-  counted = spans.filter(span => since.day_number() <= span.day() <= last)
+  counted = spans.filter(span => since.day_number() <= span.workday <= last)
 
   labeled = stretches.label(terms, counted)
   worked = stretches.from_day(labeled, first)
   prove every stretch in worked {
-    any span in spans { stretches.is_part_of(stretch, span) and span.day() <= last }
+    any span in spans { stretches.is_part_of(stretch, span) and span.workday <= last }
   }
 
   prove every span in counted {
-    if first <= span.day() {
+    if first <= span.workday {
       every minute in span.start..span.end {
         any stretch in worked { stretches.covers(stretch, minute) }
       }
@@ -136,7 +136,7 @@ pub fn make(terms: Terms, sheet: Timesheet) -> Payslip {
     month: sheet.month,
     currency: terms.currency,
     stretches: worked,
-    other_months: spans.filter(span => not first <= span.day() <= last).map(clock_in_of),
+    other_months: spans.filter(span => not first <= span.workday <= last).map(clock_in_of),
     attendance: days,
     flags,
     earnings: lines,
@@ -157,6 +157,7 @@ fn clock_in_of(span: Span) -> ClockTime { ClockTime.from_number(span.start) }
 // A long shift from before the days that count still changes the attendance, if it reaches the 1st.
 fn flags_in_month(terms: Terms, month: YearMonth, spans: [Span]) -> List<Flag> {
   proved require shifts.are_in_order(spans), shifts.are_made_up(spans, terms.estimate.day_minutes)
+  proved require shifts.have_their_workdays(terms, spans)
   claim promises.are_in_order(result) and are_flagged(terms, month, spans, result)
   claim every day: Int {
     if promises.is_counted(terms, month, day) {
@@ -165,13 +166,14 @@ fn flags_in_month(terms: Terms, month: YearMonth, spans: [Span]) -> List<Flag> {
   }
 
   (since, last) = (needed_from(terms, month).day_number(), month.last_day().day_number())
-  opening = month.first_day().day_number() * clock.minutes_per_day
-  relevant = spans.filter(span => since <= span.day() <= last or span.start < opening < span.end)
+  opening = month.first_day().day_number() * clock.minutes_per_day + terms.workday_begins()
+  relevant = spans.filter(span => since <= span.workday <= last or span.start < opening < span.end)
   prove shifts.are_in_order(relevant)
   flags_for(terms, relevant)
 }
 
 fn flags_for(terms: Terms, spans: [Span]) -> List<Flag> {
+  proved require shifts.have_their_workdays(terms, spans)
   claim if shifts.are_in_order(spans) { promises.are_in_order(result) }
   claim every day: Int {
     promises.estimated_on(terms, result, day) == shifts.estimated_on(spans, day)

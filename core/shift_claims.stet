@@ -15,7 +15,7 @@ pub spec fn workday_of(terms: Terms, clock_in: ClockTime) -> DayNumber {
 pub spec fn is_span_of(terms: Terms, span: Span, shift: Shift) -> Bool {
   span.start == shift.clock_in.number()
     and shift.clock_in == ClockTime.from_number(span.start)
-    and span.day() == workday_of(terms, shift.clock_in)
+    and span.workday == workday_of(terms, shift.clock_in)
     and match shift.clock_out {
       some(clock_out) => not span.is_estimated and span.end == clock_out.number()
       none => span.is_estimated
@@ -32,16 +32,24 @@ pub spec fn are_spans_of(terms: Terms, spans: [Span], shifts: [Shift]) -> Bool {
     }
 }
 
+pub spec fn have_their_workdays(terms: Terms, spans: [Span]) -> Bool {
+  every span in spans {
+    span.workday == workday_of(terms, ClockTime.from_number(span.start))
+  }
+}
+
 pub spec fn are_in_order(spans: [Span]) -> Bool {
   every later in 0..spans.size {
     every earlier in 0..later {
-      spans[earlier].start < spans[later].start and spans[earlier].end <= spans[later].start
+      spans[earlier].start < spans[later].start
+        and spans[earlier].end <= spans[later].start
+        and spans[earlier].workday <= spans[later].workday
     }
   }
 }
 
 pub spec fn has_minute(spans: [Span], day: Int, minute: Int) -> Bool {
-  any span in spans { span.day() == day and span.start <= minute < span.end }
+  any span in spans { span.workday == day and span.start <= minute < span.end }
 }
 
 pub spec fn clocked_minutes(shift: Shift) -> Int {
@@ -84,11 +92,15 @@ pub spec fn clocked_on(terms: Terms, shifts: [Shift], day: Int) -> Int {
 }
 
 pub spec fn estimated_on(spans: [Span], day: Int) -> Int {
-  spans.sum(span => if span.is_estimated and span.day() == day { span.end - span.start } else { 0 })
+  spans.sum(span => if span.is_estimated and span.workday == day {
+    span.end - span.start
+  } else {
+    0
+  })
 }
 
 pub spec fn minutes_on(spans: [Span], day: Int) -> Int {
-  spans.sum(span => if span.day() == day { span.end - span.start } else { 0 })
+  spans.sum(span => if span.workday == day { span.end - span.start } else { 0 })
 }
 
 // The span can't be any longer, since a later one begins at its end, or the calendar ends there.
@@ -99,7 +111,7 @@ pub spec fn is_cut_short(span: Span, spans: [Span]) -> Bool {
 
 // The estimate makes its day up to `day_minutes` unless it's cut short, and never goes beyond that.
 pub spec fn makes_up_day(span: Span, spans: [Span], day_minutes: Int) -> Bool {
-  in_day = minutes_on(spans, span.day())
+  in_day = minutes_on(spans, span.workday)
   (in_day >= day_minutes or is_cut_short(span, spans))
     and (in_day <= day_minutes or span.end == span.start)
     and span.end - span.start <= day_minutes

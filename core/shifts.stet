@@ -25,11 +25,10 @@ BadShift is Shown {
   }
 }
 
-// The minutes of one shift, from `start` up to but not including `end`.
-pub data Span { start: Minute, end: Minute, is_estimated: Bool } where start <= end
-
-// A shift belongs to the day on which it began, even if it runs past midnight.
-pub fn Span.day(self) -> DayNumber { day_of(@start) }
+// The minutes of one shift, from `start` up to but not including `end`. They all belong to the
+// workday that has `start`, even if they run into the next.
+pub data Span { workday: DayNumber, start: Minute, end: Minute, is_estimated: Bool }
+  where start <= end
 
 // Returns a span for each shift, earliest first.
 pub fn resolve(terms: Terms, shifts: [Shift]) -> List<Span> {
@@ -45,7 +44,7 @@ pub fn resolve(terms: Terms, shifts: [Shift]) -> List<Span> {
       minutes_on(spans, day) == clocked_on(terms, shifts[..at], day)
     }
 
-    spans.push(as_clocked(shift))
+    spans.push(as_clocked(terms, shift))
   }
 
   prove are_all_separate(spans) == are_possible(shifts)
@@ -57,9 +56,10 @@ pub fn resolve(terms: Terms, shifts: [Shift]) -> List<Span> {
 }
 
 // A shift with no clock-out is empty until its end is estimated.
-fn as_clocked(shift: Shift) -> Span {
+fn as_clocked(terms: Terms, shift: Shift) -> Span {
   start = shift.clock_in.number()
-  clock_out = shift.clock_out else return Span { start, end: start, is_estimated: true }
+  workday = workday_at(terms, start)
+  clock_out = shift.clock_out else return Span { workday, start, end: start, is_estimated: true }
 
   // Some clocks close a forgotten shift at its own start, which would hide a missing clock-out.
   end = clock_out.number()
@@ -67,10 +67,19 @@ fn as_clocked(shift: Shift) -> Span {
 
   // A mistyped year would otherwise be paid as years of overtime.
   if end - start > 31 * clock.minutes_per_day { fail BadShift.longer_than_a_month(shift.clock_in) }
-  Span { start, end, is_estimated: false }
+  Span { workday, start, end, is_estimated: false }
+}
+
+// The calendar's first workday also has the hours before it, which no month would pay otherwise.
+fn workday_at(terms: Terms, minute: Minute) -> DayNumber {
+  day_of(max(minute - terms.workday_begins(), clock.first_minute))
 }
 
 fn refuse_overlaps(spans: [Span]) {
+  proved require every a in spans {
+    every b in spans { a.start > b.start or a.workday <= b.workday }
+  }
+
   claim succeeds == are_in_order(spans)
 
   for at in 1..spans.size {
@@ -81,7 +90,7 @@ fn refuse_overlaps(spans: [Span]) {
   }
 }
 
-// Extends each estimated span until its day has `day_minutes` in all, or the next shift begins.
+// Extends each estimated span until its workday has `day_minutes`, or the next shift begins.
 fn estimate_ends(edit spans: List<Span>, day_minutes: DayLength) {
   proved require are_in_order(spans)
   proved require every span in spans { not span.is_estimated or span.end == span.start }
@@ -105,7 +114,12 @@ fn estimate_ends(edit spans: List<Span>, day_minutes: DayLength) {
       (minutes_by_day.get(day) else 0) == minutes_on(spans[..at], day)
     }
 
-    minutes_by_day.get_or_insert(span.day(), 0) += span.end - span.start
+    invariant every day: Int {
+      (minutes_by_day.get(day) else 0)
+        <= if at == 0 { 0 } else { spans[at - 1].end - clock.first_minute }
+    }
+
+    minutes_by_day.get_or_insert(span.workday, 0) += span.end - span.start
   }
 
   for at in 0..spans.size {
@@ -120,7 +134,7 @@ fn estimate_ends(edit spans: List<Span>, day_minutes: DayLength) {
     if not span.is_estimated { continue }
 
     next_start = spans.get(at + 1)?.start else clock.last_minute
-    edit so_far = minutes_by_day.get_or_insert(span.day(), 0)
+    edit so_far = minutes_by_day.get_or_insert(span.workday, 0)
     added = min(max(day_minutes - so_far, 0), next_start - span.start)
     so_far += added
     spans[at].end = span.start + added

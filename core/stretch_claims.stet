@@ -41,7 +41,7 @@ pub spec fn have_days_in_order(stretches: [Stretch]) -> Bool {
 pub spec fn is_part_of(stretch: Stretch, span: Span) -> Bool {
   span.start <= stretch.start.number()
     and stretch.end.number() <= span.end
-    and stretch.workday.day_number() == span.day()
+    and stretch.workday.day_number() == span.workday
     and stretch.is_estimated == span.is_estimated
 }
 

@@ -12,7 +12,7 @@ pub type Category = ordinary | daily_overtime | weekly_overtime | rest_day
 
 // Unbroken work under one label, from `start` up to but not including `end`.
 pub data Stretch {
-  // The day on which its shift began.
+  // The workday in which its shift began.
   workday: Date,
   start: ClockTime,
   end: ClockTime,
@@ -130,7 +130,7 @@ fn next_stretch(terms: Terms, span: Span, start: Minute, counts: Counts) -> Stre
   minutes = before_limit(terms, counts, category, on_the_clock)
 
   Stretch {
-    workday: Date.from_day_number(span.day()),
+    workday: Date.from_day_number(span.workday),
     start: ClockTime.from_number(start),
     end: ClockTime.from_number(start + minutes),
     minutes,
@@ -156,7 +156,7 @@ pub fn label(terms: Terms, spans: [Span]) -> List<Stretch> {
     invariant are_counted(terms, stretches, worked_by_day, ordinary_by_week)
     invariant come_from(stretches, spans[..at]) and fill(stretches, spans[..at])
 
-    (day, week) = (span.day(), week_start(terms, span.day()))
+    (day, week) = (span.workday, week_start(terms, span.workday))
     var start = span.start
     while start < span.end {
       invariant span.start <= start <= span.end
@@ -187,7 +187,7 @@ pub fn label(terms: Terms, spans: [Span]) -> List<Stretch> {
   stretches
 }
 
-// Returns the stretches of the shifts that began on or after `day`.
+// Returns the stretches of the workdays from `day` on.
 pub fn from_day(stretches: [Stretch], day: Int) -> List<Stretch> {
   claim result == starting_from(stretches, day)
   claim if are_apart(stretches) { are_apart(result) }

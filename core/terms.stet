@@ -62,3 +62,6 @@ pub data Terms {
   allowed: List<Listed>,
   forbidden: List<Listed>,
 }
+
+// Without a clause, the workday begins at midnight.
+pub fn Terms.workday_begins(self) -> MinuteOfDay { @workday?.begins else 0 }

@@ -80,3 +80,24 @@ test "a clock-in just as the workday begins is in the new one" {
   expect slip.attendance.present == [at("04 00:00").date, at("05 00:00").date]
   expect paid_for(slip) == ["8:01 ordinary", "2 meals"] and slip.gross == 12_620
 }
+
+test "earlier work prevents an absence only by running past the workday's beginning" {
+  fifth = at("05 00:00").date
+  until_noon = each(shift("05 04:00", "05 12:00"), open_shift("05 04:00"))
+  expect pay([until_noon]).attendance.absent.has(fifth)
+
+  past_noon = each(shift("05 04:00", "05 12:01"), open_shift("05 04:01"))
+  expect not pay([past_noon]).attendance.absent.has(fifth)
+}
+
+test "a long shift from last month is flagged only if it runs into the 1st's workday" {
+  expect pay([shift("2026-12-24 06:00", "01 12:00")]).flags == []
+  expect pay([shift("2026-12-24 06:00", "01 12:01")]).flags is [:longer_than_a_day(_, _)]
+}
+
+test "a shift before the calendar's first workday is still paid" {
+  early = shift("0000-01-01 01:00", "0000-01-01 06:00")
+  first = early.clock_in.date
+  sheet = Timesheet { month: first.year_month(), complete_from: first, shifts: [early] }
+  expect paid_for(wages.compile(noon_contract_text).payslip(sheet)) == ["5:00 ordinary", "1 meals"]
+}
