@@ -54,3 +54,4 @@ SPEC.md is a short brief, so these were decided here. The owner should confirm t
   requested deduction's category has to match exactly.
 - The Go caller refuses a record with an unknown or repeated key, or with anything after it. It prints
   control characters and direction marks in a name, a category or a clause as spaces.
+- Under a workday clause, the Go caller names the workday of each stretch that's on another date.

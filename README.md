@@ -44,7 +44,7 @@ A date's workday runs from the contract's time on that date until that time on t
 midnight to midnight without the clause. A whole shift belongs to the workday that has its clock-in,
 and a clock-in at exactly that time is in the new one. Overtime, estimates, flags, the dates present,
 absent and excused, and the month that pays all go by the workday. The rest-day rate and the night
-premium go by the clock.
+premium go by the clock. The payslip carries the clause, as `Workday`.
 
 - Choose a time when nobody is at work, such as 12:00 for a night crew. Otherwise a break can split
   one day's work between two workdays.

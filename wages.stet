@@ -51,7 +51,9 @@ export fn Contract.payslip(self, sheet: Timesheet) -> Payslip
 
   // Each amount follows from the contract.
   claim if succeeds {
-    result.month == sheet.month and result.currency == @terms.currency
+    result.month == sheet.month
+      and result.currency == @terms.currency
+      and result.workday == @terms.workday
   }
 
   claim if succeeds { promises.can_be_checked(@terms, result) }

@@ -10,7 +10,7 @@ import ./earnings { Earning }
 import ./promises
 import ./shifts { Shift, Span }
 import ./stretches { Stretch }
-import ./terms { Clause, Currency, Money, Terms }
+import ./terms { Clause, Currency, Money, Terms, Workday }
 
 // What the wage office knows of one worker's month.
 pub data Timesheet {
@@ -42,6 +42,8 @@ pub type Flag =
 pub data Payslip {
   month: YearMonth,
   currency: Currency,
+  // It's none if the contract has no such clause, and then the workday begins at midnight.
+  workday: Workday?,
   // Every minute of the shifts that began in the month's workdays, earliest first.
   stretches: List<Stretch>,
   // The clock-ins of the timesheet's other shifts, which this payslip doesn't pay.
@@ -82,7 +84,9 @@ pub fn make(terms: Terms, sheet: Timesheet) -> Payslip {
   claim if succeeds { promises.limits_ordinary_time(terms, result) }
   claim if succeeds { promises.labels_each_minute(terms, sheet, result) }
   claim if succeeds {
-    result.month == sheet.month and result.currency == terms.currency
+    result.month == sheet.month
+      and result.currency == terms.currency
+      and result.workday == terms.workday
   }
 
   claim if succeeds { promises.can_be_checked(terms, result) }
@@ -135,6 +139,7 @@ pub fn make(terms: Terms, sheet: Timesheet) -> Payslip {
   slip = Payslip {
     month: sheet.month,
     currency: terms.currency,
+    workday: terms.workday,
     stretches: worked,
     other_months: spans.filter(span => not first <= span.workday <= last).map(clock_in_of),
     attendance: days,

@@ -51,6 +51,48 @@ func TestSamplePayslip(t *testing.T) {
 	}
 }
 
+// checkHours prints a payslip under the sample contract with one change, and compares its hours' start.
+func checkHours(t *testing.T, usual, changed string, sheet wages.Timesheet, want ...string) {
+	t.Helper()
+	source, err := os.ReadFile("sample/contract.txt")
+	must(t, err)
+	contract, err := wages.Compile(strings.Replace(string(source), usual, changed, 1))
+	must(t, err)
+	defer contract.Close()
+	slip, err := contract.Payslip(sheet)
+	must(t, err)
+	_, hours, _ := strings.Cut(render("", slip), "\nHours\n")
+	if !strings.HasPrefix(hours, "  "+strings.Join(want, "\n  ")+"\n") {
+		t.Errorf("the hours are:\n%s", hours)
+	}
+}
+
+// timesheet returns an empty one for a month of 2027.
+func timesheet(month int) wages.Timesheet {
+	return wages.Timesheet{
+		Month:        wages.TimeYearMonth{Year: 2027, Month: month},
+		CompleteFrom: wages.TimeDate{Year: 2026, Month: 12, Day: 26},
+	}
+}
+
+// shift counts its day from 1 January 2027, which is 1, and its hours from that day's start.
+func shift(day, from, until int) wages.Shift {
+	start := (day - 1) * 24
+	return wages.Shift{ClockIn: *minute((start + from) * 60), ClockOut: minute((start + until) * 60)}
+}
+
+func TestWorkdayIsPrintedAboveTheHours(t *testing.T) {
+	const firstOfMay = 121
+	sheet := timesheet(5)
+	sheet.Shifts = []wages.Shift{shift(firstOfMay, 18, 24), shift(firstOfMay+1, 1, 4)}
+	checkHours(t, "3.1:", "2.3: the workday begins at 12:00\n3.1:", sheet,
+		"Each workday begins at 12:00.  [2.3: the workday begins at 12:00]",
+		"2027-05-01 18:00 to 22:00   4:00  ordinary",
+		"2027-05-01 22:00 to 00:00   2:00  ordinary, night",
+		"2027-05-02 01:00 to 03:00   2:00  ordinary, night, workday of 2027-05-01",
+		"2027-05-02 03:00 to 04:00   1:00  daily overtime, night, workday of 2027-05-01")
+}
+
 func TestBadContractNamesItsLine(t *testing.T) {
 	_, err := wages.Compile("1: wages are in AED with 2 decimals\n2: pay 12.505 an hour")
 	var bad wages.BadContract
@@ -191,6 +233,7 @@ func TestOutsideTextCannotChangeTheLayout(t *testing.T) {
 	renderWith := func(text string) string {
 		clause := wages.Clause{Reference: text, Text: text}
 		return render(text, wages.Payslip{
+			Workday:    &wages.Workday{Clause: clause},
 			Flags:      []wages.Flag{wages.FlagMissingClockOut{Clause: clause}},
 			Earnings:   []wages.Earning{{Basis: wages.BasisAllowance{Name: text}, Clause: clause}},
 			Cap:        &wages.Cap{Clause: clause},

@@ -107,6 +107,9 @@ func (p page) deductions(slip wages.Payslip) {
 
 func (p page) hours(slip wages.Payslip) {
 	p.line("\nHours")
+	if day := slip.Workday; day != nil {
+		p.line("  Each workday begins at %02d:%02d.  %s", day.Begins/60, day.Begins%60, cite(day.Clause))
+	}
 	for _, s := range slip.Stretches {
 		label := categoryNames[s.Category]
 		if s.IsNight {
@@ -114,6 +117,10 @@ func (p page) hours(slip wages.Payslip) {
 		}
 		if s.IsEstimated {
 			label += ", estimated"
+		}
+		// The times alone don't show which day and week a stretch counts toward.
+		if slip.Workday != nil && s.Workday != s.Start.Date {
+			label += ", workday of " + s.Workday.String()
 		}
 		p.line("  %s to %02d:%02d\t%5s\t%s", s.Start, s.End.Hour, s.End.Minute, length(s.Minutes), label)
 	}
