@@ -130,6 +130,18 @@ test "an invisible character before its # doesn't make a comment a clause" {
   }
 }
 
+test "a struck-out clause is refused" {
+  number = each("// 9", "-- 9", "; 9", "* 9", "\u{ff03} 9", "\u{200f}// 9")
+  source = "{noon_contract_text}\n{number}: may deduct fine"
+  expect compile(source) fails BadContract { line: 11, mistake: :no_reference }
+}
+
+test "a clause's number may be in any script, or be another's too" {
+  number = each("Art. 4(a)", "(a)", "§ 9", "مادة #2", "٩", "8", "\u{200f}9")
+  expect compile("{noon_contract_text}\n{number}: may deduct fine").allowed is [fine]
+    and fine.clause.reference == number
+}
+
 test "a contract that leaves out a needed rule is refused" {
   expect compile("") fails BadContract { line: none, mistake: :no_currency }
   expect compile(least.replace("1: ", "# ")) fails BadContract { line: 2, mistake: :no_currency }
