@@ -18,6 +18,7 @@ export fn compile(source: Str) -> Contract fails compiler.BadContract {
   claim never panics
   claim terminates
   claim if succeeds { compiler.are_terms_of(result.terms, source) }
+  claim if succeeds { compiler.is_all_numbered(source) }
 
   Contract { terms: compiler.compile(source) }
 }

@@ -59,6 +59,7 @@ type Draft {
 
 pub fn compile(source: Str) -> Terms {
   claim if succeeds { are_terms_of(result, source) }
+  claim if succeeds { is_all_numbered(source) }
 
   var draft = Draft {}
 

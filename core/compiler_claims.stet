@@ -8,6 +8,21 @@ pub spec fn are_terms_of(terms: Terms, source: Str) -> Bool {
   is_draft_of(as_draft(terms), source.trim_prefix("\u{feff}").lines())
 }
 
+// Each line is skipped or begins with a number, so none was struck out with a mark such as //
+// or --.
+pub spec fn is_all_numbered(source: Str) -> Bool {
+  every line in source.trim_prefix("\u{feff}").lines() { is_skipped(line) or is_numbered(line) }
+}
+
+spec fn is_numbered(line: Str) -> Bool {
+  number = line.cut_text(": ").0.char_list()
+  any at, c in number {
+    (unicode.is_letter(c) or unicode.is_digit(c) or c is '(' | '§')
+      and not is_invisible(c)
+      and every before in 0..at { is_invisible(number[before]) }
+  }
+}
+
 spec fn as_draft(terms: Terms) -> Draft {
   Draft {
     currency: terms.currency,

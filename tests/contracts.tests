@@ -184,16 +184,39 @@ test "however one of its lines ends, a contract is refused or keeps all its term
   }
 }
 
+fn is_unseen(c: Char) -> Bool {
+  c.is_space() or c.is_unsafe_to_print() or unicode.is_default_ignorable(c)
+}
+
 test "whatever can't be seen before a comment, it never becomes a clause" {
   var writer = Writer { rng: random.new(0) }
   terms = writer.least_terms()
   source = writer.source()
   for code in 0..=0x10_ffff {
     c = Char.of(u32(code)) else continue
-    is_unseen = c.is_space() or c.is_unsafe_to_print() or unicode.is_default_ignorable(c)
-    if not is_unseen { continue }
+    if not is_unseen(c) { continue }
 
     compiled = compiler.compile("{source}{c} {c}# 9: never deduct visa") catch _ { continue }
     expect compiled == terms
+  }
+}
+
+test "a line is in force just if it begins with a letter, a digit, ( or §" {
+  set_time_limit(120s)
+  var writer = Writer { rng: random.new(0) }
+  _ = writer.least_terms()
+  source = writer.source().replace("\u{feff}", "")
+  for code in 0..=0x10_ffff {
+    c = Char.of(u32(code)) else continue
+    if is_unseen(c) or c == '#' { continue }
+
+    // The line comes first, so that most of these contracts are refused quickly.
+    marked = "{writer.pick(["", " ", "\u{200f}", "\u{3164}"])}{c} 9: never deduct visa\n{source}"
+    kind = unicode.category(c).label
+    if kind.starts_with("L") or kind == "Nd" or c is '(' | '§' {
+      expect compiler.compile(marked).forbidden.size == 1
+    } else {
+      expect compiler.compile(marked) fails BadContract { line: 1, mistake: :no_reference }
+    }
   }
 }
