@@ -18,6 +18,7 @@ SPEC.md is a short brief, so these were decided here. The owner should confirm t
    the lines add up to the totals.
 7. The rules that I'm paid by are those of my contract's text, with none left out.
 8. If my timesheet is valid, I get a payslip.
+9. A line that I struck out with a mark such as // or -- is never in force.
 
 ## Other rules
 - The workday of 1 January 0000 also has that date's earlier hours, since no month comes before it.
@@ -29,9 +30,8 @@ SPEC.md is a short brief, so these were decided here. The owner should confirm t
   thing, or if it allows deductions without a cap.
 - A contract's lines end with LF or CR LF. Any other line break within a line is refused, even in a
   comment.
-- A clause's number is whatever comes before its first colon and space. It's refused if it's
-  invisible, or if only invisible characters come before a # in it. Two clauses may have the same
-  number, and only # begins a comment, so `// 6.2: may deduct fine` is in force.
+- A clause's number is whatever comes before its first colon and space. A digit is a decimal one, so
+  a number can't begin with a sign such as Ⅳ or ①.
 - Each line of pay is rounded once, to the nearest unit, with a half going to the worker.
 - The cap is a share of the month's gross pay, allowances included, and is rounded down.
 - Deductions are taken in the order asked, as far as they fit. The rest is shown and not taken, and

@@ -18,9 +18,11 @@ Build the Go package, which needs Go 1.24 and no cgo, and run the small caller i
 That prints [this payslip](hosts/go/sample/payslip.txt).
 
 ## Write a contract
-Each line is one clause: its number, a colon, a space and a rule. A line that begins with # is a
-comment. These are all the rules, and a contract needs the first three. The currency comes before
-any amount.
+Each line is one clause: its number, a colon, a space and a rule. The number's first visible character
+has to be a letter or a digit of any script, `(` or `§`. Two clauses may share a number. Only # begins
+a comment, so a contract with a line that's struck out by another mark, such as // or --, is refused.
+
+These are all the rules, and a contract needs the first three. The currency comes before any amount.
 
     1: wages are in AED with 2 decimals
     2.1: pay 12.50 an hour
@@ -97,7 +99,8 @@ The claims are in wages.stet, on the functions that Go calls. None of those can 
 out of memory. core/promises.stet, core/compiler_claims.stet and core/months.stet spell the claims out.
 
 **A compiled contract is its text.** No clause is dropped and none is invented. Each rate, limit, rest
-day, allowance, cap, and allowed or forbidden category is what its own clause's words say.
+day, allowance, cap, and allowed or forbidden category is what its own clause's words say, and so is
+the workday's beginning. No contract compiles if a clause's number begins with a mark such as //.
 
 **A valid timesheet gets a payslip, and no other does.** It's valid if it's complete from the date
 that's needed, each clock-out is after its clock-in by at most 31 days, and no shift begins with or
@@ -134,11 +137,13 @@ On two months' payslips under one contract:
   minutes for its days before the 1st.
 
 The claims share with the code its way of counting a clock time in minutes, which the model below
-tests, its way of telling a comment, and Stet's ways of splitting a text into lines and words.
+tests, its ways of telling a comment and an invisible character, and Stet's ways of telling letters and
+digits and of splitting a text into lines and words.
 
 ## What's only tested
 - That a well-formed contract is accepted and one that repeats a clause is refused, on random contracts
   (tests/contracts.tests). The other refusals, and the line and mistake that each names, by examples.
+- That any visible letter or digit of Unicode can begin a clause's number (tests/contracts.tests).
 - That an odd line break can't hide a clause, nor an invisible character make one of a comment
   (tests/contracts.tests).
 - That settling a doubtful shift can't change a payslip that didn't flag it (tests/months.tests).

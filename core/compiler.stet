@@ -67,6 +67,7 @@ pub fn compile(source: Str) -> Terms {
   lines = source.trim_prefix("\u{feff}").lines()
   for index, line in lines {
     invariant is_draft_of(draft, lines[..index])
+    invariant every earlier in lines[..index] { is_skipped(earlier) or is_numbered(earlier) }
 
     if line.is_blank() { continue }
     if has_line_break(line.trim()) {
@@ -87,12 +88,18 @@ fn has_line_break(text: Str) -> Bool {
 }
 
 fn read_clause(line: Str) -> Clause {
+  claim if succeeds { is_numbered(line) }
+  claim if succeeds and not is_skipped(line) { is_written_on(result, line) }
+
   (reference, rest) = line.cut_text(": ")
   text = rest else fail Mistake.no_reference
 
-  // If nothing shows before a #, the line looks like a comment, and mustn't be in force.
-  (before_hash, _) = reference.cut('#')
-  if before_hash.chars.all(is_invisible) { fail Mistake.no_reference }
+  // A line that begins with a mark such as // or -- looks struck out, and mustn't be in force.
+  first = reference.chars.first_where(c => not is_invisible(c)) else fail Mistake.no_reference
+  if not (unicode.is_letter(first) or unicode.is_digit(first) or first is '(' | '§') {
+    fail Mistake.no_reference
+  }
+
   Clause { reference: reference.trim(), text: text.trim() }
 }
 

@@ -15,6 +15,8 @@ pub spec fn is_all_numbered(source: Str) -> Bool {
 }
 
 spec fn is_numbered(line: Str) -> Bool {
+  opaque
+
   number = line.cut_text(": ").0.char_list()
   any at, c in number {
     (unicode.is_letter(c) or unicode.is_digit(c) or c is '(' | '§')
