@@ -51,12 +51,12 @@ func TestSamplePayslip(t *testing.T) {
 	}
 }
 
-// checkHours prints a payslip under the sample contract with one change, and compares its hours' start.
-func checkHours(t *testing.T, usual, changed string, sheet wages.Timesheet, want ...string) {
+// checkHours adds a line to the sample contract, and checks how the printed hours begin.
+func checkHours(t *testing.T, extra string, sheet wages.Timesheet, want ...string) {
 	t.Helper()
 	source, err := os.ReadFile("sample/contract.txt")
 	must(t, err)
-	contract, err := wages.Compile(strings.Replace(string(source), usual, changed, 1))
+	contract, err := wages.Compile(string(source) + extra)
 	must(t, err)
 	defer contract.Close()
 	slip, err := contract.Payslip(sheet)
@@ -85,12 +85,23 @@ func TestWorkdayIsPrintedAboveTheHours(t *testing.T) {
 	const firstOfMay = 121
 	sheet := timesheet(5)
 	sheet.Shifts = []wages.Shift{shift(firstOfMay, 18, 24), shift(firstOfMay+1, 1, 4)}
-	checkHours(t, "3.1:", "2.3: the workday begins at 12:00\n3.1:", sheet,
+	checkHours(t, "2.3: the workday begins at 12:00", sheet,
 		"Each workday begins at 12:00.  [2.3: the workday begins at 12:00]",
 		"2027-05-01 18:00 to 22:00   4:00  ordinary",
 		"2027-05-01 22:00 to 00:00   2:00  ordinary, night",
 		"2027-05-02 01:00 to 03:00   2:00  ordinary, night, workday of 2027-05-01",
 		"2027-05-02 03:00 to 04:00   1:00  daily overtime, night, workday of 2027-05-01")
+}
+
+func TestFirstWeekIsPrintedAboveTheHours(t *testing.T) {
+	sheet := timesheet(2)
+	for day := 30; day <= 35; day++ {
+		sheet.Shifts = append(sheet.Shifts, shift(day, 13, 22))
+	}
+	checkHours(t, "", sheet,
+		"The week from 2027-01-30 has 16:00 ordinary already counted before the 1st.  "+
+			"[3.2: overtime after 45:00 a week from saturday pays 125%]",
+		"2027-02-01 13:00 to 21:00   8:00  ordinary")
 }
 
 func TestBadContractNamesItsLine(t *testing.T) {
