@@ -50,6 +50,10 @@ export fn Contract.payslip(self, sheet: Timesheet) -> Payslip
   claim if succeeds { promises.limits_ordinary_time(@terms, result) }
   claim if succeeds { promises.labels_each_minute(@terms, sheet, result) }
 
+  // The payslip alone shows where each week's overtime begins.
+  claim if succeeds { promises.names_the_first_week(@terms, result) }
+  claim if succeeds { promises.shows_where_overtime_begins(@terms, result) }
+
   // Each amount follows from the contract.
   claim if succeeds {
     result.month == sheet.month
@@ -107,7 +111,8 @@ pub proof fn months_share_no_minute(contract: Contract, earlier: Timesheet, late
   }
 }
 
-// A week that two months share has one limit, if they agree on the work in its days before the 1st.
+// A week that two months share has one limit, and the later shows the ordinary minutes that the
+// earlier paid in it, if they agree on the work in its days before the 1st.
 pub proof fn months_share_a_weekly_limit(contract: Contract, earlier: Timesheet, later: Timesheet) {
   require earlier.month.last_day().day_number() + 1 == later.month.first_day().day_number()
   claim if contract.payslip(earlier) returns first

@@ -89,9 +89,10 @@ pub spec fn share_one_limit(
 ) -> Bool {
   weekly = terms.weekly else return true
   week = shared_week(terms, later)
-  stretches.ordinary_in_week(terms, first.stretches, week)
-      + stretches.ordinary_in_week(terms, second.stretches, week)
-    <= weekly.after_minutes
+  paid_earlier = stretches.ordinary_in_week(terms, first.stretches, week)
+  promises.already_counted(second) == paid_earlier
+    and paid_earlier + stretches.ordinary_in_week(terms, second.stretches, week)
+      <= weekly.after_minutes
 }
 
 pub proof fn limit_is_shared(

@@ -39,11 +39,17 @@ pub type Flag =
   // It's paid as clocked, but a clock-out and the next clock-in may both be missing.
   | longer_than_a_day(clock_in: ClockTime, minutes: Size)
 
+// The week that has the 1st, and the ordinary minutes of its workdays before then. Those count
+// toward the clause's limit, but are paid in the month before.
+pub data FirstWeek { first_date: Date, ordinary_minutes: Size, clause: Clause }
+
 pub data Payslip {
   month: YearMonth,
   currency: Currency,
   // It's none if the contract has no such clause, and then the workday begins at midnight.
   workday: Workday?,
+  // It's none if the contract has no weekly overtime, or a week begins on the 1st.
+  first_week: FirstWeek?,
   // Every minute of the shifts that began in the month's workdays, earliest first.
   stretches: List<Stretch>,
   // The clock-ins of the timesheet's other shifts, which this payslip doesn't pay.
@@ -83,6 +89,8 @@ pub fn make(terms: Terms, sheet: Timesheet) -> Payslip {
   claim if succeeds { promises.stops_at_clock_ins(terms, sheet, result) }
   claim if succeeds { promises.limits_ordinary_time(terms, result) }
   claim if succeeds { promises.labels_each_minute(terms, sheet, result) }
+  claim if succeeds { promises.names_the_first_week(terms, result) }
+  claim if succeeds { promises.shows_where_overtime_begins(terms, result) }
   claim if succeeds {
     result.month == sheet.month
       and result.currency == terms.currency
@@ -140,6 +148,7 @@ pub fn make(terms: Terms, sheet: Timesheet) -> Payslip {
     month: sheet.month,
     currency: terms.currency,
     workday: terms.workday,
+    first_week: none,
     stretches: worked,
     other_months: spans.filter(span => not first <= span.workday <= last).map(clock_in_of),
     attendance: days,

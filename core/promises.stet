@@ -213,7 +213,11 @@ pub spec fn labels_counted_days(
   slip: Payslip,
   labeled: [Stretch],
 ) -> Bool {
-  slip.stretches == stretches.starting_from(labeled, sheet.month.first_day().day_number())
+  first = sheet.month.first_day().day_number()
+  week = stretches.week_start(terms, first)
+  slip.stretches == stretches.starting_from(labeled, first)
+    and already_counted(slip) + stretches.ordinary_in_week(terms, slip.stretches, week)
+      == stretches.ordinary_in_week(terms, labeled, week)
     and stretches.are_sound(terms, labeled)
     and stretches.have_days_in_order(labeled)
     and stretches.have_right_labels(terms, labeled)
@@ -222,6 +226,38 @@ pub spec fn labels_counted_days(
         == (is_counted(terms, sheet.month, day)
           and is_worked(terms, sheet, slip.flags, day, minute))
     }
+}
+
+pub spec fn already_counted(slip: Payslip) -> Int { slip.first_week?.ordinary_minutes else 0 }
+
+// The payslip has the 1st's week just if that began earlier, as far back as the calendar goes.
+pub spec fn names_the_first_week(terms: Terms, slip: Payslip) -> Bool {
+  first = slip.month.first_day().day_number()
+  week = stretches.week_start(terms, first)
+  shown = slip.first_week else return week == first
+  week < first
+    and shown.first_date.day_number() == max(week, clock.first_day)
+    and terms.weekly?.rate.clause == shown.clause
+}
+
+// Counting only what's on the payslip, a minute is ordinary only while its week is under the limit,
+// and weekly overtime only once the week has come to exactly that.
+pub spec fn shows_where_overtime_begins(terms: Terms, slip: Payslip) -> Bool {
+  weekly = terms.weekly else return true
+  every stretch in slip.stretches {
+    every minute in stretch.start.number()..stretch.end.number() {
+      so_far = shown_before(terms, slip, stretch.workday, minute)
+      (stretch.category != :ordinary or so_far < weekly.after_minutes)
+        and (stretch.category != :weekly_overtime or so_far == weekly.after_minutes)
+    }
+  }
+}
+
+// The ordinary minutes that the payslip shows in the workday's week, before `minute`.
+pub spec fn shown_before(terms: Terms, slip: Payslip, workday: Date, minute: Int) -> Int {
+  week = stretches.week_start(terms, workday.day_number())
+  stretches.ordinary_before(terms, slip.stretches, week, minute)
+    + if week < slip.month.first_day().day_number() { already_counted(slip) } else { 0 }
 }
 
 // Each of the month's workdays with a clock-in is present, once. Any other is absent, unless it's
