@@ -1,10 +1,7 @@
 # Notes
 
 ## Open questions about the spec
-SPEC.md is a short brief, so these were decided here. The owner should confirm them.
-
-9. **Should a payslip show last month's hours in its first week?** They count toward weekly overtime,
-   but only their clock-ins are listed, so checking that week takes both payslips.
+None.
 
 ## Rules that must always hold
 1. Whenever my workday begins, every minute I worked is paid once, in one month and under one base
@@ -19,9 +16,9 @@ SPEC.md is a short brief, so these were decided here. The owner should confirm t
 7. The rules that I'm paid by are those of my contract's text, with none left out.
 8. If my timesheet is valid, I get a payslip.
 9. A line that I struck out with a mark such as // or -- is never in force.
+10. I can tell from this payslip alone where each week's overtime begins.
 
 ## Other rules
-- The workday of 1 January 0000 also has that date's earlier hours, since no month comes before it.
 - Every minute of a workday counts toward its daily limit. Only ordinary minutes count toward the
   weekly limit.
 - When categories pay the same, the rest day comes before daily overtime, and that before weekly.
@@ -38,7 +35,7 @@ SPEC.md is a short brief, so these were decided here. The owner should confirm t
   carrying it to another month is up to the Go service.
 - Breaks are unpaid only if the worker clocks out for them.
 - An estimate runs from the clock-in until its workday's shifts come to the contract's length, or
-  until the next clock-in. It counts toward overtime. It may be no minutes at all, and is still flagged.
+  until the next clock-in. It counts toward overtime, and is flagged even if it has no minutes.
 - A timesheet has to be complete from the day before the 1st, or from the start of the 1st's week if
   that's earlier. Shifts in those days are flagged too, since they can change this month's pay, and
   so is an earlier one that's clocked as running into the 1st's workday.
@@ -49,6 +46,8 @@ SPEC.md is a short brief, so these were decided here. The owner should confirm t
   date is neither a rest day nor excused. For this, a shift with no clock-out lasts the contract's
   whole day, or until the next clock-in, even if it's paid for less. Only a workday with a clock-in
   is present, and earns a daily allowance.
+- Nothing comes before 1 January 0000. So its workday also has that date's earlier hours, and a week
+  that began earlier is shown as from that date.
 - A monthly allowance is paid in full, however little of the month was worked.
 - Names of allowances and deductions have only lower-case letters, digits and underscores, and a
   requested deduction's category has to match exactly.

@@ -90,6 +90,9 @@ fmt.Println(slip.Gross, slip.Deducted, slip.Net) // 54625 2000 52625
 - Pass the next month's first shift too if you have it. Without it, an estimate on the last night can
   run into that shift. Both months would pay for those minutes, and the week that they share could
   pass its limit. Neither payslip is refused, and both flag the estimate for the office to settle.
+- Show `slip.Workday` and `slip.FirstWeek` above the hours, unless they're nil. `FirstWeek` is there if
+  the contract has weekly overtime and the 1st's week began earlier. It has that week's first date, the
+  ordinary minutes of its workdays before the 1st, estimates included, and the weekly clause.
 - Show `slip.Flags` to the office. The pay may change once they're settled.
 - `Payslip` fails with a `BadShift`, `StartsTooLate` or `TooLarge`, and with `ErrInvalidArgument` for
   a value such as 30 February or a negative deduction.
@@ -115,6 +118,9 @@ On every payslip, whenever the workday begins:
 - **Each minute has the right label.** It has the best paid category that covers it, and is ordinary
   only if none does. So overtime begins neither early nor late, counting the week's days before the
   1st, and no rest day is ordinary. A minute is night just if it's in the contract's window.
+- **The payslip alone shows where weekly overtime begins.** Counting its own ordinary minutes, on top
+  of those in `FirstWeek`, a minute is ordinary only under the week's limit, and weekly overtime only
+  once the count is exactly that. `FirstWeek` and `Workday` are as described above.
 - **The lines can be checked.** Each has the contract's rate and that rate's clause, and its amount is
   what its own numbers come to. The lines add up to the gross, and the net is that less the deductions.
 - **Each allowance is listed once,** and paid as often as the attendance earns it. The days present
@@ -134,7 +140,8 @@ On two months' payslips under one contract:
 - **No minute is paid in both,** if the earlier timesheet has the later month's first shift. For
   clocked minutes, it's also enough that the later timesheet has the shifts that run into its month.
 - **A week that they share keeps to one weekly limit,** if they have the same clocked and estimated
-  minutes for its days before the 1st.
+  minutes for its days before the 1st. The later one's `FirstWeek` then has just the ordinary minutes
+  that the earlier one paid in that week.
 
 The claims share with the code its way of counting a clock time in minutes, which the model below
 tests, its ways of telling a comment and an invisible character, and Stet's ways of telling letters and

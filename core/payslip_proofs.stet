@@ -108,6 +108,25 @@ proof fn attendance_matches_shifts(
   claim promises.records_attendance(terms, sheet, days)
 }
 
+proof fn overtime_is_shown(terms: Terms, sheet: Timesheet, slip: Payslip, labeled: [Stretch]) {
+  require promises.labels_counted_days(terms, sheet, slip, labeled), slip.month == sheet.month
+  claim promises.shows_where_overtime_begins(terms, slip)
+
+  first = sheet.month.first_day().day_number()
+  prove every stretch in slip.stretches {
+    every minute in stretch.start.number()..stretch.end.number() {
+      promises.agrees_with_shown_count(terms, slip, stretch, minute)
+    }
+  } by {
+    stretches.count_resumes(terms, labeled, first, stretch, minute)
+    week = stretches.week_start(terms, stretch.workday.day_number())
+    prove week >= first or week == stretches.week_start(terms, first)
+    if week >= first {
+      stretches.earlier_days_are_not_in_week(terms, labeled, week, first)
+    }
+  }
+}
+
 pub proof fn no_absence_is_added(
   terms: Terms,
   clocked: Timesheet,

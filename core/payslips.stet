@@ -148,7 +148,7 @@ pub fn make(terms: Terms, sheet: Timesheet) -> Payslip {
     month: sheet.month,
     currency: terms.currency,
     workday: terms.workday,
-    first_week: none,
+    first_week: first_week_of(terms, sheet.month, labeled),
     stretches: worked,
     other_months: spans.filter(span => not first <= span.workday <= last).map(clock_in_of),
     attendance: days,
@@ -163,7 +163,24 @@ pub fn make(terms: Terms, sheet: Timesheet) -> Payslip {
 
   // This is the longer list that `labels_each_minute` says exists.
   prove promises.labels_counted_days(terms, sheet, slip, labeled)
+  proof overtime_is_shown(terms, sheet, slip, labeled)
   slip
+}
+
+fn first_week_of(terms: Terms, month: YearMonth, labeled: [Stretch]) -> FirstWeek? {
+  proved require stretches.are_apart(labeled)
+
+  weekly = try terms.weekly
+  first = month.first_day().day_number()
+  week = stretches.week_start(terms, first)
+  if week == first { return none }
+
+  FirstWeek {
+    // A week that began before the calendar did has no earlier date to give.
+    first_date: Date.from_day_number(max(week, clock.first_day)),
+    ordinary_minutes: stretches.carried_into(terms, labeled, first),
+    clause: weekly.rate.clause,
+  }
 }
 
 fn clock_in_of(span: Span) -> ClockTime { ClockTime.from_number(span.start) }

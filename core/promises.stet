@@ -243,21 +243,26 @@ pub spec fn names_the_first_week(terms: Terms, slip: Payslip) -> Bool {
 // Counting only what's on the payslip, a minute is ordinary only while its week is under the limit,
 // and weekly overtime only once the week has come to exactly that.
 pub spec fn shows_where_overtime_begins(terms: Terms, slip: Payslip) -> Bool {
-  weekly = terms.weekly else return true
   every stretch in slip.stretches {
     every minute in stretch.start.number()..stretch.end.number() {
-      so_far = shown_before(terms, slip, stretch.workday, minute)
-      (stretch.category != :ordinary or so_far < weekly.after_minutes)
-        and (stretch.category != :weekly_overtime or so_far == weekly.after_minutes)
+      agrees_with_shown_count(terms, slip, stretch, minute)
     }
   }
 }
 
-// The ordinary minutes that the payslip shows in the workday's week, before `minute`.
-pub spec fn shown_before(terms: Terms, slip: Payslip, workday: Date, minute: Int) -> Int {
-  week = stretches.week_start(terms, workday.day_number())
-  stretches.ordinary_before(terms, slip.stretches, week, minute)
+pub spec fn agrees_with_shown_count(
+  terms: Terms,
+  slip: Payslip,
+  stretch: Stretch,
+  minute: Int,
+) -> Bool {
+  weekly = terms.weekly else return true
+  week = stretches.week_start(terms, stretch.workday.day_number())
+  so_far = stretches.ordinary_before(terms, slip.stretches, week, minute)
     + if week < slip.month.first_day().day_number() { already_counted(slip) } else { 0 }
+
+  (stretch.category != :ordinary or so_far < weekly.after_minutes)
+    and (stretch.category != :weekly_overtime or so_far == weekly.after_minutes)
 }
 
 // Each of the month's workdays with a clock-in is present, once. Any other is absent, unless it's

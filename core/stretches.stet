@@ -208,3 +208,25 @@ pub fn from_day(stretches: [Stretch], day: Int) -> List<Stretch> {
 
   stretches.filter(stretch => stretch.workday.day_number() >= day)
 }
+
+// Returns the ordinary minutes of the workdays that come before `day` in its week.
+pub fn carried_into(terms: Terms, stretches: [Stretch], day: time.DayNumber) -> Size {
+  proved require are_apart(stretches)
+  claim result + ordinary_in_week(terms, starting_from(stretches, day), week_start(terms, day))
+    == ordinary_in_week(terms, stretches, week_start(terms, day))
+
+  week = week_start(terms, day)
+  var minutes = 0
+  for at, stretch in stretches {
+    invariant 0 <= minutes <= stretches[..at].sum(one => one.minutes)
+    invariant minutes + ordinary_in_week(terms, starting_from(stretches[..at], day), week)
+      == ordinary_in_week(terms, stretches[..at], week)
+
+    proof fit_in_the_calendar(stretches[..at + 1])
+    if stretch.category == :ordinary and week <= stretch.workday.day_number() < day {
+      minutes += stretch.minutes
+    }
+  }
+
+  minutes
+}

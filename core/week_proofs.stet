@@ -137,3 +137,29 @@ pub proof fn earlier_days_are_not_in_week(terms: Terms, stretches: [Stretch], we
   claim ordinary_in_week(terms, starting_from(stretches, day), week)
     == ordinary_in_week(terms, stretches, week)
 }
+
+// By any minute of a workday from `day` on, all the work of the earlier workdays has been counted.
+pub proof fn count_resumes(terms: Terms, all: [Stretch], day: Int, stretch: Stretch, minute: Int) {
+  require are_sound(terms, all), have_right_labels(terms, all), have_days_in_order(all)
+  require starting_from(all, day).has(stretch), covers(stretch, minute)
+
+  spec week = week_start(terms, stretch.workday.day_number())
+  spec later = starting_from(all, day)
+  spec so_far = ordinary_in_week(terms, all, week)
+    - ordinary_in_week(terms, later, week)
+    + ordinary_before(terms, later, week, minute)
+
+  claim if terms.weekly is some(weekly) {
+    (stretch.category != :ordinary or so_far < weekly.after_minutes)
+      and (stretch.category != :weekly_overtime or so_far == weekly.after_minutes)
+  }
+
+  prove all.has(stretch) and stretch.workday.day_number() >= day
+  prove every one in all {
+    one.workday.day_number() >= day or minutes_before(one, minute) == one.minutes
+  }
+
+  prove so_far == ordinary_before(terms, all, week, minute)
+  prove ordinary_before(terms, all, week, minute) <= ordinary_in_week(terms, all, week)
+  prove is_right_at(terms, all, stretch, minute)
+}

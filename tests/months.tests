@@ -102,6 +102,23 @@ test "a week that two payslips share has one limit" (seed: u64) {
   }
 }
 
+test "a payslip shows the ordinary minutes that last month paid in its first week" (seed: u64) {
+  var rng = random.new(seed)
+  drawn = cases.draw(edit rng)
+  (contract, whole) = (wages.compile(drawn.rules.contract_text()), drawn.timesheet(edit rng))
+  slip = contract.payslip(as_asked(contract, whole, drawn.month, drawn.rules.workday_begins))
+
+  days_in = (drawn.month.first_day().weekday() + 7 - drawn.rules.week_start) % 7
+  expect (slip.first_week is none) == (drawn.rules.weekly_percent == 0 or days_in == 0)
+  week = slip.first_week else return
+  expect drawn.month.first_day().plus_days(-days_in) == week.first_date
+
+  earlier = as_asked(contract, whole, week.first_date.year_month(), drawn.rules.workday_begins)
+  paid = contract.payslip(earlier).stretches.filter(one => one.workday >= week.first_date)
+  expect week.ordinary_minutes
+    == paid.sum(one => if one.category == :ordinary { one.minutes } else { 0 })
+}
+
 const december = YearMonth { year: 2026, month: 12 }
 
 test "a long shift from before the date that's asked for keeps the 1st from being an absence" {

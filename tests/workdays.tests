@@ -1,4 +1,4 @@
-// Pays night workers under a contract whose workday begins at noon.
+// Pays nights, and weeks that span two months, under a contract whose workday begins at noon.
 
 import time { YearMonth }
 import /core/helpers { at, january, noon_contract_text, open_shift, shift }
@@ -19,13 +19,20 @@ fn night(day: Int) -> List<Shift> {
   [shift("{evening}", "{next} 00:00"), shift("{next} 01:00", "{next} 06:00")]
 }
 
+fn hours(minutes: Int) -> Text { "{minutes / 60}:{(minutes % 60).zero_pad(2)}" }
+
 // Returns what each line pays for, unless it pays nothing.
 fn paid_for(slip: Payslip) -> List<Text> {
   slip.earnings.filter(line => line.amount > 0).map(line => match line.basis {
-    :base(category, paid) => "{paid.minutes / 60}:{(paid.minutes % 60).zero_pad(2)} {category.name}"
+    :base(category, paid) => "{hours(paid.minutes)} {category.name}"
     :night_premium(_) => "night"
     :allowance(name, _, times, _) => "{times} {name}"
   })
+}
+
+fn first_week(slip: Payslip) -> Text? {
+  week = try slip.first_week
+  "{hours(week.ordinary_minutes)} from {week.first_date} by {week.clause.reference}"
 }
 
 test "a break at midnight doesn't split a night, even at the month's end" {
@@ -35,6 +42,7 @@ test "a break at midnight doesn't split a night, even at the month's end" {
 
   second = pay(night(31), month: 2)
   expect second.gross == 0 and second.attendance.absent.first()?.day == 1
+  expect first_week(second) == "8:00 from 2027-01-30 by 3.2"
 }
 
 test "without its clause, the workday begins at midnight" {
@@ -100,4 +108,32 @@ test "a shift before the calendar's first workday is still paid" {
   first = early.clock_in.date
   sheet = Timesheet { month: first.year_month(), complete_from: first, shifts: [early] }
   expect paid_for(wages.compile(noon_contract_text).payslip(sheet)) == ["5:00 ordinary", "1 meals"]
+
+  // That date is a Saturday, so this contract's week begins before the calendar too.
+  from_monday = wages.compile(noon_contract_text.replace("saturday", "monday"))
+  expect first_week(from_monday.payslip(sheet)) == "0:00 from 0000-01-01 by 3.2"
+}
+
+fn six_days_into_february() -> List<Shift> {
+  dates = ["01-30", "01-31", "02-01", "02-02", "02-03", "02-04"]
+  dates.map(date => shift("2027-{date} 13:00", "2027-{date} 22:00"))
+}
+
+test "a payslip shows the hours that its first week had in the month before" {
+  slip = pay(six_days_into_february(), month: 2)
+  expect first_week(slip) == "16:00 from 2027-01-30 by 3.2"
+  expect paid_for(slip)
+    == ["29:00 ordinary", "4:00 daily_overtime", "3:00 weekly_overtime", "4 meals"]
+  expect slip.gross == 51_300
+}
+
+test "the first week is shown even if its hours are estimated, or there are none" {
+  expect first_week(pay([open_shift("31 13:00")], month: 2)) == "8:00 from 2027-01-30 by 3.2"
+  expect first_week(pay(six_days_into_february())) == "0:00 from 2026-12-26 by 3.2"
+}
+
+test "the first week isn't shown if it begins on the 1st, or there's no weekly overtime" {
+  worked = six_days_into_february()
+  expect pay(worked, month: 5).first_week is none
+  expect pay(worked, 2, noon_contract_text.replace("3.2: ", "# ")).first_week is none
 }

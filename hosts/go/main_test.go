@@ -245,6 +245,7 @@ func TestOutsideTextCannotChangeTheLayout(t *testing.T) {
 		clause := wages.Clause{Reference: text, Text: text}
 		return render(text, wages.Payslip{
 			Workday:    &wages.Workday{Clause: clause},
+			FirstWeek:  &wages.FirstWeek{Clause: clause},
 			Flags:      []wages.Flag{wages.FlagMissingClockOut{Clause: clause}},
 			Earnings:   []wages.Earning{{Basis: wages.BasisAllowance{Name: text}, Clause: clause}},
 			Cap:        &wages.Cap{Clause: clause},

@@ -110,6 +110,10 @@ func (p page) hours(slip wages.Payslip) {
 	if day := slip.Workday; day != nil {
 		p.line("  Each workday begins at %02d:%02d.  %s", day.Begins/60, day.Begins%60, cite(day.Clause))
 	}
+	if week := slip.FirstWeek; week != nil {
+		p.line("  The week from %s has %s ordinary already counted before the 1st.  %s",
+			week.FirstDate, length(week.OrdinaryMinutes), cite(week.Clause))
+	}
 	for _, s := range slip.Stretches {
 		label := categoryNames[s.Category]
 		if s.IsNight {

@@ -25,6 +25,7 @@ Deductions
 Net pay: 2466.19
 
 Hours
+  The week from 2026-12-26 has 16:00 ordinary already counted before the 1st.  [3.2: overtime after 45:00 a week from saturday pays 125%]
   2027-01-02 06:00 to 14:00   8:00  ordinary
   2027-01-03 06:00 to 14:00   8:00  ordinary
   2027-01-04 06:00 to 14:00   8:00  ordinary
