@@ -1,7 +1,10 @@
 # Notes
 
 ## Open questions about the spec
-None.
+1. **Can a letter strike a line out?** `x 9: may deduct fine` and `(deleted) 9: may deduct fine` are
+   in force, since a number may begin that way. So is a line that begins with a letter that looks like
+   a dash, such as 一. The one exception is the Arabic tatweel (ـ, U+0640). Unicode counts it as a
+   letter, but it's typed as a dash, so it's refused like one.
 
 ## Rules that must always hold
 1. Whenever my workday begins, every minute I worked is paid once, in one month and under one base

@@ -150,7 +150,8 @@ digits and of splitting a text into lines and words.
 ## What's only tested
 - That a well-formed contract is accepted and one that repeats a clause is refused, on random contracts
   (tests/contracts.tests). The other refusals, and the line and mistake that each names, by examples.
-- That any visible letter or digit of Unicode can begin a clause's number (tests/contracts.tests).
+- That any visible letter or digit of Unicode can begin a clause's number, apart from the Arabic
+  tatweel, which is taken for a dash (tests/contracts.tests).
 - That an odd line break can't hide a clause, nor an invisible character make one of a comment
   (tests/contracts.tests).
 - That settling a doubtful shift can't change a payslip that didn't flag it (tests/months.tests).

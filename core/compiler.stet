@@ -96,11 +96,15 @@ fn read_clause(line: Str) -> Clause {
 
   // A line that begins with a mark such as // or -- looks struck out, and mustn't be in force.
   first = reference.chars.first_where(c => not is_invisible(c)) else fail Mistake.no_reference
-  if not (unicode.is_letter(first) or unicode.is_digit(first) or first is '(' | '§') {
-    fail Mistake.no_reference
-  }
-
+  if not can_begin_number(first) { fail Mistake.no_reference }
   Clause { reference: reference.trim(), text: text.trim() }
+}
+
+// Unicode counts this Arabic stroke as a letter, but people type it as a dash.
+const tatweel: Char = '\u{640}'
+
+fn can_begin_number(c: Char) -> Bool {
+  c != tatweel and (unicode.is_letter(c) or unicode.is_digit(c) or c is '(' | '§')
 }
 
 fn is_invisible(c: Char) -> Bool {

@@ -131,7 +131,7 @@ test "an invisible character before its # doesn't make a comment a clause" {
 }
 
 test "a struck-out clause is refused" {
-  number = each("// 9", "-- 9", "; 9", "* 9", "\u{ff03} 9", "\u{200f}// 9")
+  number = each("// 9", "-- 9", "; 9", "* 9", "\u{ff03} 9", "\u{200f}// 9", "\u{640}\u{640} 9")
   source = "{noon_contract_text}\n{number}: may deduct fine"
   expect compile(source) fails BadContract { line: 11, mistake: :no_reference }
 }

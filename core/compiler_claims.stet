@@ -20,6 +20,7 @@ spec fn is_numbered(line: Str) -> Bool {
   number = line.cut_text(": ").0.char_list()
   any at, c in number {
     (unicode.is_letter(c) or unicode.is_digit(c) or c is '(' | '§')
+      and c != tatweel
       and not is_invisible(c)
       and every before in 0..at { is_invisible(number[before]) }
   }

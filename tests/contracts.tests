@@ -213,7 +213,8 @@ test "a line is in force just if it begins with a letter, a digit, ( or §" {
     // The line comes first, so that most of these contracts are refused quickly.
     marked = "{writer.pick(["", " ", "\u{200f}", "\u{3164}"])}{c} 9: never deduct visa\n{source}"
     kind = unicode.category(c).label
-    if kind.starts_with("L") or kind == "Nd" or c is '(' | '§' {
+    is_arabic_dash = c == '\u{640}'
+    if (kind.starts_with("L") and not is_arabic_dash) or kind == "Nd" or c is '(' | '§' {
       expect compiler.compile(marked).forbidden.size == 1
     } else {
       expect compiler.compile(marked) fails BadContract { line: 1, mistake: :no_reference }
