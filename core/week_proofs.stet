@@ -154,12 +154,10 @@ pub proof fn count_resumes(terms: Terms, all: [Stretch], day: Int, stretch: Stre
       and (stretch.category != :weekly_overtime or so_far == weekly.after_minutes)
   }
 
-  prove all.has(stretch) and stretch.workday.day_number() >= day
   prove every one in all {
     one.workday.day_number() >= day or minutes_before(one, minute) == one.minutes
   }
 
   prove so_far == ordinary_before(terms, all, week, minute)
-  prove ordinary_before(terms, all, week, minute) <= ordinary_in_week(terms, all, week)
   prove is_right_at(terms, all, stretch, minute)
 }
