@@ -1,10 +1,7 @@
 # Notes
 
 ## Open questions about the spec
-1. **Can a letter strike a line out?** `x 9: may deduct fine` and `(deleted) 9: may deduct fine` are
-   in force, since a number may begin that way. So is a line that begins with a letter that looks like
-   a dash, such as 一. The one exception is the Arabic tatweel (ـ, U+0640). Unicode counts it as a
-   letter, but it's typed as a dash, so it's refused like one.
+None.
 
 ## Rules that must always hold
 1. Whenever my workday begins, every minute I worked is paid once, in one month and under one base
@@ -31,7 +28,8 @@
 - A contract's lines end with LF or CR LF. Any other line break within a line is refused, even in a
   comment.
 - A clause's number is whatever comes before its first colon and space. A digit is a decimal one, so
-  a number can't begin with a sign such as Ⅳ or ①.
+  a number can't begin with a sign such as Ⅳ or ①. Nor can it begin with the Arabic tatweel (ـ,
+  U+0640), which Unicode counts as a letter, but is typed as a dash.
 - Each line of pay is rounded once, to the nearest unit, with a half going to the worker.
 - The cap is a share of the month's gross pay, allowances included, and is rounded down.
 - Deductions are taken in the order asked, as far as they fit. The rest is shown and not taken, and

@@ -22,6 +22,10 @@ Each line is one clause: its number, a colon, a space and a rule. The number's f
 has to be a letter or a digit of any script, `(` or `§`. Two clauses may share a number. Only # begins
 a comment, so a contract with a line that's struck out by another mark, such as // or --, is refused.
 
+**A letter or `(deleted)` doesn't strike a line out.** `x 9: may deduct fine` and
+`(deleted) 9: may deduct fine` are in force, since a number may begin that way. So is a line that
+begins with a letter that looks like a dash, such as 一. Remove the line, or begin it with #.
+
 These are all the rules, and a contract needs the first three. The currency comes before any amount.
 
     1: wages are in AED with 2 decimals
