@@ -6,8 +6,8 @@ import unicode
 import ./clock { MinuteOfDay, Weekday }
 import ./terms {
   Allowance, DeductionLimit, Listed, Share, Per, Clause, Currency, DailyOvertime, DayLength,
-  Decimals, Estimate, HourlyPay, Money, Night, Percent, Percentage, Rate, RestDays, Terms,
-  WeeklyOvertime, Workday,
+  Decimals, Estimate, FullDayOff, HourlyPay, Money, Night, Percent, Percentage, Rate, RestDays,
+  Terms, WeeklyOvertime, Workday,
 }
 
 pub table Mistake | explanation: Str {
@@ -17,7 +17,7 @@ pub table Mistake | explanation: Str {
   bad_currency    | "a currency has three capital letters, and 0 to 4 decimals"
   bad_amount      | "an amount is a number above 0, with no more decimals than its currency"
   bad_percent     | "a percentage is written like 125% or 112.5%"
-  below_ordinary  | "overtime and rest days can't pay less than 100%"
+  below_ordinary  | "overtime, rest days and holiday work can't pay less than 100%"
   above_gross     | "deductions can't take more than 100%"
   bad_length      | "a length of time is written like 8:00, and has to fit in its day or week"
   bad_night       | "the night runs between two different times of day, written like 22:00"
@@ -29,6 +29,7 @@ pub table Mistake | explanation: Str {
   no_cap          | "deductions are allowed, but no clause caps them"
   bad_line_break  | "a line has to end with LF or CR LF, and this has another kind of break in it"
   bad_workday     | "the workday begins at a time from 00:00 to 23:59"
+  no_day_off      | "holidays or leave are paid, but no clause says what a day off counts as"
 }
 
 // Why a contract was refused. Lines count from 1, and there's none if a whole clause is missing.
@@ -51,6 +52,8 @@ type Draft {
   weekly: WeeklyOvertime? = none,
   rest: RestDays? = none,
   night: Night? = none,
+  day_off: FullDayOff? = none,
+  holiday: Rate? = none,
   allowances: List<Allowance> = [],
   deduction_limit: DeductionLimit? = none,
   allowed: List<Listed> = [],
@@ -172,6 +175,14 @@ fn Draft.add(edit self, clause: Clause) {
       settle(edit @workday, Workday { begins, clause })
     }
 
+    ["a", "day", "off", "counts", "as", length] => {
+      minutes = DayLength.of(read_limit(length, days: 1)) else fail Mistake.bad_length
+      settle(edit @day_off, FullDayOff { minutes, clause })
+    }
+
+    ["work", "on", "a", "public", "holiday", "pays", percent] =>
+      settle(edit @holiday, read_base_rate(percent, clause))
+
     ["allowance", name, "is", amount, "a", "month"] => @add_allowance(name, amount, :month, clause)
 
     ["allowance", name, "is", amount, "a", "month", "without", "absence"] =>
@@ -221,6 +232,7 @@ fn Draft.new_listing(self, name: Str, clause: Frozen<Clause>) -> Listed {
 
 fn Draft.finish(self) -> Terms {
   if not @allowed.is_empty() and @deduction_limit is none { fail Mistake.no_cap }
+  if @holiday is not none and @day_off is none { fail Mistake.no_day_off }
 
   Terms {
     currency: @currency else fail Mistake.no_currency,
@@ -231,6 +243,8 @@ fn Draft.finish(self) -> Terms {
     weekly: @weekly,
     rest: @rest,
     night: @night,
+    day_off: @day_off,
+    holiday: @holiday,
     allowances: @allowances,
     deduction_limit: @deduction_limit,
     allowed: @allowed,

@@ -1,4 +1,4 @@
-import ./helpers { noon_contract_text }
+import ./helpers { leave_contract_text, noon_contract_text }
 
 const least = """
     1: wages are in AED with 2 decimals
@@ -88,6 +88,28 @@ test "the workday begins at a time from 00:00 to 23:59" {
 test "the workday can't begin twice" {
   source = "{noon_contract_text}\n9: the workday begins at 04:00"
   expect compile(source) fails BadContract { line: 11, mistake: :repeated_rule }
+}
+
+test "a day off counts as 0:01 to 24:00" {
+  expect with_clause("a day off counts as 0:01").day_off?.minutes == 1
+  expect with_clause("a day off counts as 24:00").day_off?.minutes == 1440
+
+  source = leave_contract_text.replace("as 8:00", each("as 0:00", "as 24:01", "as 8"))
+  expect compile(source) fails BadContract { line: 12, mistake: :bad_length }
+}
+
+test "holiday work pays at least 100%" {
+  expect compile(leave_contract_text.replace("200%", "100%")).holiday is some(rate)
+    and rate.percent == 100
+
+  source = leave_contract_text.replace("200%", each("99%", "99.99%"))
+  expect compile(source) fails BadContract { line: 13, mistake: :below_ordinary }
+}
+
+test "holidays need the length of a day off, anywhere in the contract" {
+  without = leave_contract_text.replace("7.1: ", "# ")
+  expect compile(without) fails BadContract { line: none, mistake: :no_day_off }
+  expect compile("{without}\n7.1: a day off counts as 8:00") == compile(leave_contract_text)
 }
 
 test "an allowance can't be granted twice" {

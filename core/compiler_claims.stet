@@ -36,6 +36,8 @@ spec fn as_draft(terms: Terms) -> Draft {
     weekly: terms.weekly,
     rest: terms.rest,
     night: terms.night,
+    day_off: terms.day_off,
+    holiday: terms.holiday,
     allowances: terms.allowances,
     deduction_limit: terms.deduction_limit,
     allowed: terms.allowed,
@@ -85,6 +87,8 @@ spec fn has_rule(draft: Draft, clause: Clause) -> Bool {
     ["overtime", _, _, _, "week", ..] => draft.weekly?.rate.clause == clause
     ["rest", ..] => draft.rest?.rate.clause == clause
     ["night", ..] => draft.night?.rate.clause == clause
+    ["a", "day", ..] => draft.day_off?.clause == clause
+    ["work", ..] => draft.holiday?.clause == clause
     ["allowance", ..] => draft.allowances.any(allowance => allowance.clause == clause)
     ["deductions", ..] => draft.deduction_limit?.clause == clause
     ["may", "deduct", names] => lists_all(draft.allowed, names, clause)
@@ -113,6 +117,8 @@ spec fn cites(draft: Draft, clause: Clause) -> Bool {
     or draft.weekly?.rate.clause == clause
     or draft.rest?.rate.clause == clause
     or draft.night?.rate.clause == clause
+    or draft.day_off?.clause == clause
+    or draft.holiday?.clause == clause
     or draft.deduction_limit?.clause == clause
     or draft.allowances.any(allowance => allowance.clause == clause)
     or draft.allowed.any(listed => listed.clause == clause)
@@ -121,7 +127,7 @@ spec fn cites(draft: Draft, clause: Clause) -> Bool {
 
 // Each rule is what the words of its own clause say.
 spec fn is_as_stated(draft: Draft) -> Bool {
-  has_time_as_stated(draft) and has_money_as_stated(draft)
+  has_time_as_stated(draft) and has_days_off_as_stated(draft) and has_money_as_stated(draft)
 }
 
 spec fn has_time_as_stated(draft: Draft) -> Bool {
@@ -132,6 +138,11 @@ spec fn has_time_as_stated(draft: Draft) -> Bool {
     and (draft.weekly is not some(weekly) or states_weekly(weekly))
     and (draft.rest is not some(rest) or states_rest(rest))
     and (draft.night is not some(night) or states_night(night))
+}
+
+spec fn has_days_off_as_stated(draft: Draft) -> Bool {
+  (draft.day_off is not some(day_off) or states_day_off(day_off))
+    and (draft.holiday is not some(holiday) or states_holiday(holiday))
 }
 
 spec fn has_money_as_stated(draft: Draft) -> Bool {
@@ -192,6 +203,16 @@ spec fn states_night(night: Night) -> Bool {
     and clock.spells_length(from, night.from)
     and (clock.spells_length(until, night.until) or (until == "24:00" and night.until == 0))
     and spells_percent(percent, night.rate.percent)
+}
+
+spec fn states_day_off(day_off: FullDayOff) -> Bool {
+  words_of(day_off.clause) is ["a", "day", "off", "counts", "as", length]
+    and clock.spells_length(length, day_off.minutes)
+}
+
+spec fn states_holiday(holiday: Rate) -> Bool {
+  words_of(holiday.clause) is ["work", "on", "a", "public", "holiday", "pays", percent]
+    and spells_base_rate(percent, holiday)
 }
 
 spec fn states_cap(limit: DeductionLimit) -> Bool {

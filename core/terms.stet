@@ -37,6 +37,9 @@ pub data Estimate { day_minutes: DayLength, clause: Clause }
 // A date's workday runs from this time on that date until the same time on the next.
 pub data Workday { begins: MinuteOfDay, clause: Clause }
 
+// The length of a holiday or a day of leave on which nothing was worked.
+pub data FullDayOff { minutes: DayLength, clause: Clause }
+
 // What an allowance is paid for.
 pub type Per = month | day_present | month_without_absence
 pub data Allowance { name: Text, amount: Money, per: Per, clause: Clause }
@@ -57,6 +60,8 @@ pub data Terms {
   weekly: WeeklyOvertime?,
   rest: RestDays?,
   night: Night?,
+  day_off: FullDayOff?,
+  holiday: Rate?,
   allowances: List<Allowance>,
   deduction_limit: DeductionLimit?,
   allowed: List<Listed>,

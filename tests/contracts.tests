@@ -5,8 +5,8 @@ import unicode
 import /core/clock { Weekday }
 import /core/compiler { BadContract }
 import /core/terms {
-  Allowance, Clause, Currency, DailyOvertime, DeductionLimit, Estimate, HourlyPay, Listed, Night,
-  Per, Percentage, Rate, RestDays, Terms, WeeklyOvertime, Workday,
+  Allowance, Clause, Currency, DailyOvertime, DeductionLimit, Estimate, FullDayOff, HourlyPay,
+  Listed, Night, Per, Percentage, Rate, RestDays, Terms, WeeklyOvertime, Workday,
 }
 
 // Keeps each clause that it's asked to write.
@@ -60,6 +60,8 @@ fn Writer.least_terms(edit self) -> Terms {
     weekly: none,
     rest: none,
     night: none,
+    day_off: none,
+    holiday: none,
     allowances: [],
     deduction_limit: none,
     allowed: [],
@@ -67,7 +69,18 @@ fn Writer.least_terms(edit self) -> Terms {
   }
 }
 
-type Subject = workday | daily | weekly | rest | night | cap | allowance | permit | ban
+type Subject =
+  | workday
+  | daily
+  | weekly
+  | rest
+  | night
+  | day_off
+  | holiday
+  | cap
+  | allowance
+  | permit
+  | ban
 
 fn Writer.add(edit self, edit terms: Terms, subject: Subject) {
   var days = copy Weekday.all[..]
@@ -100,6 +113,12 @@ fn Writer.add(edit self, edit terms: Terms, subject: Subject) {
       rate = @rate("night from {hours(from)} to {hours(until)} adds", 0)
       terms.night = Night { from, until, rate }
     }
+    :day_off => {
+      minutes = 1 + @rng.below(1440)
+      clause = @clause("a day off counts as {hours(minutes)}")
+      terms.day_off = FullDayOff { minutes, clause }
+    }
+    :holiday => terms.holiday = @rate("work on a public holiday pays", 10_000)
     :cap => {
       units = @units(10_000)
       clause = @clause("deductions take at most {@number(units, 2)}% of gross pay")
@@ -154,6 +173,8 @@ test "a contract compiles to just the terms that it was written from" (seed: u64
   source = writer.source()
   if terms.deduction_limit is none and terms.allowed != [] {
     expect compiler.compile(source) fails BadContract { line: none, mistake: :no_cap }
+  } else if terms.day_off is none and terms.holiday is not none {
+    expect compiler.compile(source) fails BadContract { line: none, mistake: :no_day_off }
   } else {
     expect compiler.compile(source) == terms
     expect compiler.compile(source.trim_end()) == terms
