@@ -6,8 +6,8 @@ import unicode
 import ./clock { MinuteOfDay, Weekday }
 import ./terms {
   Allowance, DeductionLimit, Listed, Share, Per, Clause, Currency, DailyOvertime, DayLength,
-  Decimals, Estimate, FullDayOff, HourlyPay, Money, Night, Percent, Percentage, Rate, RestDays,
-  Terms, WeeklyOvertime, Workday,
+  Decimals, Estimate, FullDayOff, HourlyPay, LeaveKind, Money, Night, Percent, Percentage, Rate,
+  RestDays, Step, StepDays, Terms, WeeklyOvertime, Workday,
 }
 
 pub table Mistake | explanation: Str {
@@ -30,6 +30,8 @@ pub table Mistake | explanation: Str {
   bad_line_break  | "a line has to end with LF or CR LF, and this has another kind of break in it"
   bad_workday     | "the workday begins at a time from 00:00 to 23:59"
   no_day_off      | "holidays or leave are paid, but no clause says what a day off counts as"
+  above_ordinary  | "leave can't pay more than 100%"
+  bad_leave_days  | "a step of leave lasts 1 to 366 days"
 }
 
 // Why a contract was refused. Lines count from 1, and there's none if a whole clause is missing.
@@ -54,6 +56,7 @@ type Draft {
   night: Night? = none,
   day_off: FullDayOff? = none,
   holiday: Rate? = none,
+  leave: List<LeaveKind> = [],
   allowances: List<Allowance> = [],
   deduction_limit: DeductionLimit? = none,
   allowed: List<Listed> = [],
@@ -136,7 +139,8 @@ fn Draft.add(edit self, clause: Clause) {
 
   // A list such as "friday, saturday" is matched as one word.
   joined = clause.text.replace(", ", ",")
-  match joined.words().list() {
+  words = joined.words().list()
+  match words {
     ["wages", "are", "in", code, "with", decimals, "decimals"] =>
       settle(edit @currency, read_currency(code, decimals))
 
@@ -182,6 +186,11 @@ fn Draft.add(edit self, clause: Clause) {
 
     ["work", "on", "a", "public", "holiday", "pays", percent] =>
       settle(edit @holiday, read_base_rate(percent, clause))
+
+    ["leave", name, "pays", ..] => {
+      if @leave.any(earlier => earlier.name == name) { fail Mistake.repeated_rule }
+      @leave.push(read_leave(name, words[3..], clause))
+    }
 
     ["allowance", name, "is", amount, "a", "month"] => @add_allowance(name, amount, :month, clause)
 
@@ -232,7 +241,8 @@ fn Draft.new_listing(self, name: Str, clause: Frozen<Clause>) -> Listed {
 
 fn Draft.finish(self) -> Terms {
   if not @allowed.is_empty() and @deduction_limit is none { fail Mistake.no_cap }
-  if @holiday is not none and @day_off is none { fail Mistake.no_day_off }
+  pays_days_off = @holiday is not none or not @leave.is_empty()
+  if pays_days_off and @day_off is none { fail Mistake.no_day_off }
 
   Terms {
     currency: @currency else fail Mistake.no_currency,
@@ -245,6 +255,7 @@ fn Draft.finish(self) -> Terms {
     night: @night,
     day_off: @day_off,
     holiday: @holiday,
+    leave: @leave,
     allowances: @allowances,
     deduction_limit: @deduction_limit,
     allowed: @allowed,
@@ -294,6 +305,34 @@ fn read_base_rate(text: Str, clause: Clause) -> Rate {
   percent = read_percent(text)
   if percent < 100 { fail Mistake.below_ordinary }
   Rate { percent, clause }
+}
+
+// Reads words such as "100% for 15 days then 50%". Each step but the last takes five of them.
+fn read_leave(name: Str, words: [Str], clause: Clause) -> LeaveKind {
+  var kind = LeaveKind { name: read_name(name), steps: [], thereafter: 0, clause }
+  loop {
+    match words[5 * kind.steps.size..] {
+      [percent, "for", days, "days", "then", ..] => kind.steps.push(read_step(percent, days))
+      [percent, "for", days, "days"] => {
+        kind.steps.push(read_step(percent, days))
+        return kind
+      }
+      [percent] => return LeaveKind { ..kind, thereafter: read_leave_percent(percent) }
+      else => fail Mistake.unknown_rule
+    }
+  }
+}
+
+fn read_step(percent: Str, days: Str) -> Step {
+  count = days.to_u64() else fail Mistake.bad_leave_days
+  Step {
+    percent: read_leave_percent(percent),
+    days: StepDays.of(count) else fail Mistake.bad_leave_days,
+  }
+}
+
+fn read_leave_percent(text: Str) -> Share {
+  Share.of(read_percent(text)) else fail Mistake.above_ordinary
 }
 
 // A limit such as 80:00 a day is a slip that would quietly turn overtime off.

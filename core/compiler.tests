@@ -106,7 +106,54 @@ test "holiday work pays at least 100%" {
   expect compile(source) fails BadContract { line: 13, mistake: :below_ordinary }
 }
 
-test "holidays need the length of a day off, anywhere in the contract" {
+fn with_sick_pay(steps: Str) -> Terms {
+  compile(leave_contract_text.replace("100% for 15 days then 50% for 30 days", steps))
+}
+
+test "leave is compiled with its steps, and pays nothing after the last has ended" {
+  expect compile(leave_contract_text).leave is [annual, sick]
+    and (annual.name, annual.clause.reference) == ("annual", "7.3")
+    and annual.steps == []
+    and annual.thereafter == 100
+    and sick.steps == [Step { percent: 100, days: 15 }, Step { percent: 50, days: 30 }]
+    and sick.thereafter == 0
+
+  expect with_sick_pay("0% for 1 days then 100% for 366 days then 12.5%").leave is [_, sick]
+    and sick.steps == [Step { percent: 0, days: 1 }, Step { percent: 100, days: 366 }]
+    and sick.thereafter == 12.5
+
+  expect compile("{leave_contract_text}\n7.5: leave unpaid pays 0%").leave.size == 3
+}
+
+test "bad steps of leave are refused, with their line" {
+  (steps, mistake) = each(
+    ("101%", Mistake.above_ordinary),
+    ("100.01% for 15 days", Mistake.above_ordinary),
+    ("100% for 0 days", Mistake.bad_leave_days),
+    ("100% for 367 days", Mistake.bad_leave_days),
+    ("100% for 1.5 days", Mistake.bad_leave_days),
+    ("100% for 15 days then half", Mistake.bad_percent),
+    ("100% then 50% for 30 days", Mistake.unknown_rule),
+    ("100% for 15 days then", Mistake.unknown_rule),
+    ("100% for 15 days 50%", Mistake.unknown_rule),
+    ("100% for 15", Mistake.unknown_rule),
+    ("100% for 1 day", Mistake.unknown_rule),
+    ("", Mistake.unknown_rule),
+  )
+
+  expect with_sick_pay(steps) fails BadContract { line: 15, mistake }
+}
+
+test "a kind of leave is named as an allowance is, and only once" {
+  (name, mistake) = each(("annual", Mistake.repeated_rule), ("Annual", Mistake.bad_name))
+  source = "{leave_contract_text}\n8: leave {name} pays 50%"
+  expect compile(source) fails BadContract { line: 16, mistake }
+}
+
+test "holidays and leave need the length of a day off, anywhere in the contract" {
+  rule = each("work on a public holiday pays 200%", "leave unpaid pays 0%")
+  expect with_clause(rule) fails BadContract { line: none, mistake: :no_day_off }
+
   without = leave_contract_text.replace("7.1: ", "# ")
   expect compile(without) fails BadContract { line: none, mistake: :no_day_off }
   expect compile("{without}\n7.1: a day off counts as 8:00") == compile(leave_contract_text)

@@ -38,6 +38,7 @@ spec fn as_draft(terms: Terms) -> Draft {
     night: terms.night,
     day_off: terms.day_off,
     holiday: terms.holiday,
+    leave: terms.leave,
     allowances: terms.allowances,
     deduction_limit: terms.deduction_limit,
     allowed: terms.allowed,
@@ -89,6 +90,7 @@ spec fn has_rule(draft: Draft, clause: Clause) -> Bool {
     ["night", ..] => draft.night?.rate.clause == clause
     ["a", "day", ..] => draft.day_off?.clause == clause
     ["work", ..] => draft.holiday?.clause == clause
+    ["leave", ..] => draft.leave.any(kind => kind.clause == clause)
     ["allowance", ..] => draft.allowances.any(allowance => allowance.clause == clause)
     ["deductions", ..] => draft.deduction_limit?.clause == clause
     ["may", "deduct", names] => lists_all(draft.allowed, names, clause)
@@ -120,6 +122,7 @@ spec fn cites(draft: Draft, clause: Clause) -> Bool {
     or draft.day_off?.clause == clause
     or draft.holiday?.clause == clause
     or draft.deduction_limit?.clause == clause
+    or draft.leave.any(kind => kind.clause == clause)
     or draft.allowances.any(allowance => allowance.clause == clause)
     or draft.allowed.any(listed => listed.clause == clause)
     or draft.forbidden.any(listed => listed.clause == clause)
@@ -143,6 +146,10 @@ spec fn has_time_as_stated(draft: Draft) -> Bool {
 spec fn has_days_off_as_stated(draft: Draft) -> Bool {
   (draft.day_off is not some(day_off) or states_day_off(day_off))
     and (draft.holiday is not some(holiday) or states_holiday(holiday))
+    and (every kind in draft.leave { states_leave(kind) })
+    and every at, kind in draft.leave {
+      every earlier in 0..at { draft.leave[earlier].name != kind.name }
+    }
 }
 
 spec fn has_money_as_stated(draft: Draft) -> Bool {
@@ -213,6 +220,32 @@ spec fn states_day_off(day_off: FullDayOff) -> Bool {
 spec fn states_holiday(holiday: Rate) -> Bool {
   words_of(holiday.clause) is ["work", "on", "a", "public", "holiday", "pays", percent]
     and spells_base_rate(percent, holiday)
+}
+
+spec fn states_leave(kind: LeaveKind) -> Bool {
+  words = words_of(kind.clause)
+  words is ["leave", name, "pays", ..] and kind.name == name and spells_steps(words[3..], kind)
+}
+
+// The words are those of the steps that end, and then of one that doesn't, or else that's at 0%.
+spec fn spells_steps(words: [List<u8>], kind: LeaveKind) -> Bool {
+  end = 5 * kind.steps.size
+  has_last_step = if words.size == end + 1 {
+    spells_percent(words[end], kind.thereafter)
+  } else {
+    words.size == end - 1 and kind.thereafter == 0
+  }
+
+  has_last_step and every at, step in kind.steps { spells_step(words, 5 * at, step) }
+}
+
+spec fn spells_step(words: [List<u8>], from: Int, step: Step) -> Bool {
+  0 <= from <= words.size - 4
+    and spells_percent(words[from], step.percent)
+    and words[from + 1] == "for"
+    and step.days == value_of_digits(words[from + 2], 10)
+    and words[from + 3] == "days"
+    and (words.size == from + 4 or words[from + 4] == "then")
 }
 
 spec fn states_cap(limit: DeductionLimit) -> Bool {

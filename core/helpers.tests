@@ -42,6 +42,8 @@ pub const leave_contract_text = """
     6.2: may deduct advance
     7.1: a day off counts as 8:00
     7.2: work on a public holiday pays 200%
+    7.3: leave annual pays 100%
+    7.4: leave sick pays 100% for 15 days then 50% for 30 days
     """
 
 pub fn usual_terms() -> Terms { compiler.compile(contract_text) }

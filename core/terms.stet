@@ -8,6 +8,7 @@ pub type Money = Int where it >= 0
 // A percentage with two decimal places.
 pub type Percentage = Decimal(2)
 pub type Percent = Percentage where it >= 0
+pub type Share = Percentage where 0 <= it <= 100
 
 // 100%, in the `units` of a Percent.
 pub const whole_in_units = 10_000
@@ -40,12 +41,18 @@ pub data Workday { begins: MinuteOfDay, clause: Clause }
 // The length of a holiday or a day of leave on which nothing was worked.
 pub data FullDayOff { minutes: DayLength, clause: Clause }
 
+// Some days of leave, at a share of the hourly pay.
+pub type StepDays = Int where 1 <= it <= 366
+pub data Step { percent: Share, days: StepDays }
+
+// `steps` has those that end. All later days make one more step, which pays `thereafter`.
+pub data LeaveKind { name: Text, steps: List<Step>, thereafter: Share, clause: Clause }
+
 // What an allowance is paid for.
 pub type Per = month | day_present | month_without_absence
 pub data Allowance { name: Text, amount: Money, per: Per, clause: Clause }
 
 // The share of gross pay that all deductions together may take.
-pub type Share = Percentage where 0 <= it <= 100
 pub data DeductionLimit { percent: Share, clause: Clause }
 
 // A category of deduction that a clause allows or forbids. All that it lists share one copy of it.
@@ -62,6 +69,7 @@ pub data Terms {
   night: Night?,
   day_off: FullDayOff?,
   holiday: Rate?,
+  leave: List<LeaveKind>,
   allowances: List<Allowance>,
   deduction_limit: DeductionLimit?,
   allowed: List<Listed>,

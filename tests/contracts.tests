@@ -6,7 +6,7 @@ import /core/clock { Weekday }
 import /core/compiler { BadContract }
 import /core/terms {
   Allowance, Clause, Currency, DailyOvertime, DeductionLimit, Estimate, FullDayOff, HourlyPay,
-  Listed, Night, Per, Percentage, Rate, RestDays, Terms, WeeklyOvertime, Workday,
+  LeaveKind, Listed, Night, Per, Percentage, Rate, RestDays, Step, Terms, WeeklyOvertime, Workday,
 }
 
 // Keeps each clause that it's asked to write.
@@ -62,6 +62,7 @@ fn Writer.least_terms(edit self) -> Terms {
     night: none,
     day_off: none,
     holiday: none,
+    leave: [],
     allowances: [],
     deduction_limit: none,
     allowed: [],
@@ -81,6 +82,7 @@ type Subject =
   | allowance
   | permit
   | ban
+  | leave
 
 fn Writer.add(edit self, edit terms: Terms, subject: Subject) {
   var days = copy Weekday.all[..]
@@ -142,11 +144,27 @@ fn Writer.add(edit self, edit terms: Terms, subject: Subject) {
         terms.forbidden.push(Listed { category, clause: Frozen.of(clause) })
       }
     }
+    :leave => terms.leave.push(@leave(names[0]))
   }
 }
 
+fn Writer.leave(edit self, name: Str) -> LeaveKind {
+  var steps = List<Step>(), parts = List<Text>()
+  for _ in 0..@rng.below(5) {
+    (units, days) = (@units(10_000), 1 + @rng.below(366))
+    steps.push(Step { percent: Percentage.units(units), days })
+    parts.push("{@number(units, 2)}% for {days} days")
+  }
+
+  is_endless = steps.is_empty() or @rng.below(2) == 0
+  last = if is_endless { @units(10_000) } else { 0 }
+  if is_endless { parts.push("{@number(last, 2)}%") }
+  clause = @clause("leave {name} pays {parts.join(" then ")}")
+  LeaveKind { name, steps, thereafter: Percentage.units(last), clause }
+}
+
 fn Writer.terms(edit self) -> Terms {
-  var subjects = Subject.all + List.filled_by(6, at => Subject.all[Int(Subject.allowance) + at % 3])
+  var subjects = Subject.all + List.filled_by(8, at => Subject.all[Int(Subject.allowance) + at % 4])
   @rng.shuffle(edit subjects)
 
   var terms = @least_terms()
@@ -173,7 +191,7 @@ test "a contract compiles to just the terms that it was written from" (seed: u64
   source = writer.source()
   if terms.deduction_limit is none and terms.allowed != [] {
     expect compiler.compile(source) fails BadContract { line: none, mistake: :no_cap }
-  } else if terms.day_off is none and terms.holiday is not none {
+  } else if terms.day_off is none and (terms.holiday is not none or terms.leave != []) {
     expect compiler.compile(source) fails BadContract { line: none, mistake: :no_day_off }
   } else {
     expect compiler.compile(source) == terms

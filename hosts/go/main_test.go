@@ -140,6 +140,8 @@ func TestLongContractIsCheapToCompile(t *testing.T) {
 	checkCompileCost(t, "", "7.N: never deduct fee_N\n")
 	checkCompileCost(t, "", "7.N: may deduct fee_N\n")
 	checkCompileCost(t, "", "7.N: allowance extra_N is 1.00 a month\n")
+	checkCompileCost(t, "7: a day off counts as 8:00\n", "7.N: leave kind_N pays 50%\n")
+	checkCompileCost(t, "7: a day off counts as 8:00\n8: leave sick pays 50% for 1 days", " then 50% for 1 days")
 	checkCompileCost(t, "", "# Comment N\n")
 }
 
