@@ -112,7 +112,7 @@ pub proof fn months_share_no_minute(contract: Contract, earlier: Timesheet, late
 }
 
 // A week that two months share has one limit, and the later shows the ordinary minutes that the
-// earlier paid in it, if they agree on the work in its days before the 1st.
+// earlier paid in it, if they agree on the work and the holidays in its days before the 1st.
 pub proof fn months_share_a_weekly_limit(contract: Contract, earlier: Timesheet, later: Timesheet) {
   require earlier.month.last_day().day_number() + 1 == later.month.first_day().day_number()
   claim if contract.payslip(earlier) returns first

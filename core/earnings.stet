@@ -64,6 +64,7 @@ pub spec fn follows_contract(line: Earning, terms: Terms) -> Bool {
       :daily_overtime => terms.daily?.rate == Rate { percent: time.percent, clause: line.clause }
       :weekly_overtime => terms.weekly?.rate == Rate { percent: time.percent, clause: line.clause }
       :rest_day => terms.rest?.rate == Rate { percent: time.percent, clause: line.clause }
+      :holiday => terms.holiday == Rate { percent: time.percent, clause: line.clause }
     }
     :night_premium(time) => time.hourly_pay == terms.hourly.amount
       and terms.night?.rate == Rate { percent: time.percent, clause: line.clause }
@@ -96,6 +97,7 @@ pub spec fn is_modest(terms: Terms) -> Bool {
     and is_modest_rate(terms.daily?.rate)
     and is_modest_rate(terms.weekly?.rate)
     and is_modest_rate(terms.rest?.rate)
+    and is_modest_rate(terms.holiday)
     and is_modest_rate(terms.night?.rate)
 }
 
@@ -142,7 +144,7 @@ pub fn itemize(terms: Terms, worked: [Stretch], days: Attendance) -> List<Earnin
   for at, allowance in terms.allowances {
     invariant if is_modest(terms) {
       lines.sum(line => line.amount)
-        <= 5 * most_for_time + 31 * terms.allowances[..at].sum(earlier => earlier.amount)
+        <= 6 * most_for_time + 31 * terms.allowances[..at].sum(earlier => earlier.amount)
     }
 
     invariant pay_for(lines, worked)

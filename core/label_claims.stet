@@ -51,21 +51,27 @@ spec fn rest_offer(terms: Terms, date: Date) -> Int {
   }
 }
 
+spec fn holiday_offer(terms: Terms, is_holiday: Bool) -> Int {
+  if terms.holiday is some(rate) and is_holiday { rate.percent.units } else { -1 }
+}
+
 // The category is the best paid of those that cover the minute, and is ordinary only if none does.
 spec fn is_best_paid(
   terms: Terms,
   category: Category,
   date: Date,
+  is_holiday: Bool,
   in_day: Int,
   in_week: Int,
 ) -> Bool {
   (daily, weekly) = (daily_offer(terms, in_day), weekly_offer(terms, in_week))
-  rest = rest_offer(terms, date)
+  (holiday, rest) = (holiday_offer(terms, is_holiday), rest_offer(terms, date))
   match category {
-    :ordinary => rest < 0 and daily < 0 and weekly < 0
-    :rest_day => rest >= 0 and rest >= daily and rest >= weekly
-    :daily_overtime => daily > rest and daily >= weekly
-    :weekly_overtime => weekly > rest and weekly > daily
+    :ordinary => holiday < 0 and rest < 0 and daily < 0 and weekly < 0
+    :holiday => holiday >= 0 and holiday >= rest and holiday >= daily and holiday >= weekly
+    :rest_day => rest > holiday and rest >= daily and rest >= weekly
+    :daily_overtime => daily > holiday and daily > rest and daily >= weekly
+    :weekly_overtime => weekly > holiday and weekly > rest and weekly > daily
   }
 }
 
@@ -74,51 +80,64 @@ spec fn is_in_night(terms: Terms, minute: Int) -> Bool {
     and (minute - night.from).floor_mod(1440) < (night.until - night.from).floor_mod(1440)
 }
 
-spec fn is_right_at(terms: Terms, stretches: [Stretch], stretch: Stretch, minute: Int) -> Bool {
-  day = stretch.workday.day_number()
+spec fn is_right_at(
+  terms: Terms,
+  holidays: [Date],
+  stretches: [Stretch],
+  stretch: Stretch,
+  minute: Int,
+) -> Bool {
+  (day, date) = (stretch.workday.day_number(), stretch.start.date)
   in_day = worked_before(stretches, day, minute)
   in_week = ordinary_before(terms, stretches, week_start(terms, day), minute)
-  is_best_paid(terms, stretch.category, stretch.start.date, in_day, in_week)
+  is_best_paid(terms, stretch.category, date, holidays.has(date), in_day, in_week)
     and stretch.is_night == is_in_night(terms, minute)
 }
 
-pub spec fn have_right_labels(terms: Terms, stretches: [Stretch]) -> Bool {
+pub spec fn have_right_labels(terms: Terms, holidays: [Date], stretches: [Stretch]) -> Bool {
   every stretch in stretches {
     every minute in stretch.start.number()..stretch.end.number() {
-      is_right_at(terms, stretches, stretch, minute)
+      is_right_at(terms, holidays, stretches, stretch, minute)
     }
   }
 }
 
 // The stretch's label is right for each of its minutes, if it comes after these counts.
-spec fn is_right_after(terms: Terms, stretch: Stretch, counts: Counts) -> Bool {
+spec fn is_right_after(terms: Terms, stretch: Stretch, is_holiday: Bool, counts: Counts) -> Bool {
   every minute in stretch.start.number()..stretch.end.number() {
     done = minute - stretch.start.number()
+    in_day = counts.worked_in_day + done
     in_week = counts.ordinary_in_week + if stretch.category == :ordinary { done } else { 0 }
-    is_best_paid(terms, stretch.category, stretch.start.date, counts.worked_in_day + done, in_week)
+    is_best_paid(terms, stretch.category, stretch.start.date, is_holiday, in_day, in_week)
       and stretch.is_night == is_in_night(terms, minute)
   }
 }
 
-proof fn labels_stay_right(terms: Terms, stretches: [Stretch], next: Stretch, counts: Counts) {
-  require are_apart(stretches), have_right_labels(terms, stretches)
+proof fn labels_stay_right(
+  terms: Terms,
+  holidays: [Date],
+  stretches: [Stretch],
+  next: Stretch,
+  counts: Counts,
+) {
+  require are_apart(stretches), have_right_labels(terms, holidays, stretches)
   require every stretch in stretches { stretch.end.number() <= next.start.number() }
   require next.minutes == next.end.number() - next.start.number(),
-    is_right_after(terms, next, counts)
+    is_right_after(terms, next, holidays.has(next.start.date), counts)
   require counts.worked_in_day == worked_in_day(stretches, next.workday.day_number())
   require counts.ordinary_in_week
     == ordinary_in_week(terms, stretches, week_start(terms, next.workday.day_number()))
-  claim have_right_labels(terms, stretches + [next])
+  claim have_right_labels(terms, holidays, stretches + [next])
 
   prove every stretch in stretches {
     every minute in stretch.start.number()..stretch.end.number() {
-      is_right_at(terms, stretches + [next], stretch, minute)
+      is_right_at(terms, holidays, stretches + [next], stretch, minute)
     }
   }
 
   day = next.workday.day_number()
   prove every minute in next.start.number()..next.end.number() {
-    is_right_at(terms, stretches + [next], next, minute)
+    is_right_at(terms, holidays, stretches + [next], next, minute)
   } by {
     prove worked_before(stretches, day, minute) == counts.worked_in_day
     prove ordinary_before(terms, stretches, week_start(terms, day), minute)

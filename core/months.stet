@@ -65,7 +65,8 @@ spec fn shared_week(terms: Terms, later: Timesheet) -> Int {
   stretches.week_start(terms, later.month.first_day().day_number())
 }
 
-// Both months have the same minutes, clocked or estimated, for that week's days before the 1st.
+// Both months have the same minutes, clocked or estimated, for that week's days before the 1st,
+// and agree on which of those fall on a holiday.
 pub spec fn agree_on_shared_days(
   terms: Terms,
   earlier: Timesheet,
@@ -75,8 +76,9 @@ pub spec fn agree_on_shared_days(
 ) -> Bool {
   every day: Int, minute: Int {
     if shared_week(terms, later) <= day < later.month.first_day().day_number() {
-      promises.is_worked(terms, earlier, first.flags, day, minute)
-        == promises.is_worked(terms, later, second.flags, day, minute)
+      is_worked = promises.is_worked(terms, earlier, first.flags, day, minute)
+      is_worked == promises.is_worked(terms, later, second.flags, day, minute)
+        and (not is_worked or stretches.agree_on_date(earlier.holidays, later.holidays, minute))
     }
   }
 }
@@ -115,7 +117,15 @@ pub proof fn limit_is_shared(
       share_one_limit(terms, first, later, second)
     }
   } by {
-    stretches.week_carries_over(terms, a, b, week, later.month.first_day().day_number())
+    stretches.week_carries_over(
+      terms,
+      earlier.holidays,
+      a,
+      later.holidays,
+      b,
+      week,
+      later.month.first_day().day_number(),
+    )
     stretches.earlier_days_are_not_in_week(terms, a, week, earlier.month.first_day().day_number())
   }
 }

@@ -118,7 +118,7 @@ proof fn overtime_is_shown(terms: Terms, sheet: Timesheet, slip: Payslip, labele
       promises.agrees_with_shown_count(terms, slip, stretch, minute)
     }
   } by {
-    stretches.count_resumes(terms, labeled, first, stretch, minute)
+    stretches.count_resumes(terms, sheet.holidays, labeled, first, stretch, minute)
     week = stretches.week_start(terms, stretch.workday.day_number())
     prove week >= first or week == stretches.week_start(terms, first)
     if week >= first {

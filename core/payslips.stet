@@ -24,6 +24,8 @@ pub data Timesheet {
   excused: List<Date> = [],
   // The most important first, since they may not all fit under the cap.
   deductions: List<Request> = [],
+  // The public holidays, from the date that's needed until the month's last shift ends.
+  holidays: List<Date> = [],
 }
 
 // The timesheet doesn't go back to the start of the month's first week, or to the eve of the 1st.
@@ -115,7 +117,7 @@ pub fn make(terms: Terms, sheet: Timesheet) -> Payslip {
   spans = shifts.resolve(terms, sheet.shifts)
   counted = spans.filter(span => since.day_number() <= span.workday <= last)
 
-  labeled = stretches.label(terms, counted)
+  labeled = stretches.label(terms, sheet.holidays, counted)
   worked = stretches.from_day(labeled, first)
   prove every stretch in worked {
     any span in spans { stretches.is_part_of(stretch, span) and span.workday <= last }

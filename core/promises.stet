@@ -220,7 +220,7 @@ pub spec fn labels_counted_days(
       == stretches.ordinary_in_week(terms, labeled, week)
     and stretches.are_sound(terms, labeled)
     and stretches.have_days_in_order(labeled)
-    and stretches.have_right_labels(terms, labeled)
+    and stretches.have_right_labels(terms, sheet.holidays, labeled)
     and every day: Int, minute: Int {
       stretches.has_minute(labeled, day, minute)
         == (is_counted(terms, sheet.month, day)

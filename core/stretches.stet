@@ -8,7 +8,7 @@ import ./shifts { Span }
 import ./terms { Percent, Rate, Terms }
 
 // The base category of a minute. Each worked minute has exactly one.
-pub type Category = ordinary | daily_overtime | weekly_overtime | rest_day
+pub type Category = ordinary | daily_overtime | weekly_overtime | rest_day | holiday
 
 // Unbroken work under one label, from `start` up to but not including `end`.
 pub data Stretch {
@@ -31,6 +31,7 @@ pub fn base_rate(terms: Terms, category: Category) -> Rate? {
     :daily_overtime => terms.daily?.rate
     :weekly_overtime => terms.weekly?.rate
     :rest_day => terms.rest?.rate
+    :holiday => terms.holiday
   }
 }
 
@@ -66,9 +67,9 @@ fn is_night(terms: Terms, minute: MinuteOfDay) -> Bool {
 // ordinary ones, so a minute of overtime doesn't also bring weekly overtime closer.
 type Counts { worked_in_day: Int, ordinary_in_week: Int }
 
-// Of the clauses that cover a minute, the best paid wins. On a tie, the rest day comes before daily
-// overtime, and that before weekly.
-fn best_category(terms: Terms, is_rest: Bool, counts: Counts) -> Category {
+// Of the clauses that cover a minute, the best paid wins. On a tie, a holiday comes first, then the
+// rest day, then daily overtime, and then weekly.
+fn best_category(terms: Terms, is_rest: Bool, is_holiday: Bool, counts: Counts) -> Category {
   var best = Category.ordinary, percent: Percent = 0
   if terms.weekly is some(weekly) and counts.ordinary_in_week >= weekly.after_minutes {
     (best, percent) = (:weekly_overtime, weekly.rate.percent)
@@ -80,7 +81,11 @@ fn best_category(terms: Terms, is_rest: Bool, counts: Counts) -> Category {
     (best, percent) = (:daily_overtime, daily.rate.percent)
   }
 
-  if is_rest and terms.rest is some(rest) and rest.rate.percent >= percent { best = :rest_day }
+  if is_rest and terms.rest is some(rest) and rest.rate.percent >= percent {
+    (best, percent) = (:rest_day, rest.rate.percent)
+  }
+
+  if is_holiday and terms.holiday is some(rate) and rate.percent >= percent { best = :holiday }
   best
 }
 
@@ -109,13 +114,19 @@ fn before_limit(terms: Terms, counts: Counts, category: Category, minutes: Int) 
   room
 }
 
-// Returns the stretch of `span` that begins at `start`.
-fn next_stretch(terms: Terms, span: Span, start: Minute, counts: Counts) -> Stretch {
+// Returns the stretch of `span` that begins at `start`. `is_holiday` is about that minute's date.
+fn next_stretch(
+  terms: Terms,
+  span: Span,
+  start: Minute,
+  is_holiday: Bool,
+  counts: Counts,
+) -> Stretch {
   proved require span.start <= start < span.end
   proved require counts.worked_in_day >= 0 and counts.ordinary_in_week >= 0
   claim result.start.number() == start and result.end.number() == start + result.minutes
   claim result.minutes > 0 and is_part_of(result, span) and respects_rest(terms, result)
-  claim is_right_after(terms, result, counts) and has_clauses(terms, result)
+  claim is_right_after(terms, result, is_holiday, counts) and has_clauses(terms, result)
   claim if result.category == :ordinary and terms.daily is some(daily) {
     counts.worked_in_day + result.minutes <= daily.after_minutes
   }
@@ -125,7 +136,7 @@ fn next_stretch(terms: Terms, span: Span, start: Minute, counts: Counts) -> Stre
   }
 
   time_of_day = start.floor_mod(minutes_per_day)
-  category = best_category(terms, is_rest_day(terms, day_of(start)), counts)
+  category = best_category(terms, is_rest_day(terms, day_of(start)), is_holiday, counts)
   on_the_clock = min(span.end - start, until_clock_boundary(terms, time_of_day))
   minutes = before_limit(terms, counts, category, on_the_clock)
 
@@ -141,18 +152,19 @@ fn next_stretch(terms: Terms, span: Span, start: Minute, counts: Counts) -> Stre
 }
 
 // Labels every minute of the spans, which have to be in order.
-pub fn label(terms: Terms, spans: [Span]) -> List<Stretch> {
+pub fn label(terms: Terms, holidays: [Date], spans: [Span]) -> List<Stretch> {
   proved require shifts.are_in_order(spans)
   claim are_sound(terms, result) and come_from(result, spans) and fill(result, spans)
-  claim have_right_labels(terms, result) and have_days_in_order(result)
+  claim have_right_labels(terms, holidays, result) and have_days_in_order(result)
   claim every day: Int, minute: Int {
     has_minute(result, day, minute) == shifts.has_minute(spans, day, minute)
   }
 
+  holiday_dates = Set.of(holidays)
   var stretches = List<Stretch>()
   var worked_by_day = Map<Int, Int>(), ordinary_by_week = Map<Int, Int>()
   for at, span in spans {
-    invariant are_sound(terms, stretches) and have_right_labels(terms, stretches)
+    invariant are_sound(terms, stretches) and have_right_labels(terms, holidays, stretches)
     invariant are_counted(terms, stretches, worked_by_day, ordinary_by_week)
     invariant come_from(stretches, spans[..at]) and fill(stretches, spans[..at])
 
@@ -160,7 +172,7 @@ pub fn label(terms: Terms, spans: [Span]) -> List<Stretch> {
     var start = span.start
     while start < span.end {
       invariant span.start <= start <= span.end
-      invariant are_sound(terms, stretches) and have_right_labels(terms, stretches)
+      invariant are_sound(terms, stretches) and have_right_labels(terms, holidays, stretches)
       invariant are_counted(terms, stretches, worked_by_day, ordinary_by_week)
       invariant come_from(stretches, spans[..at + 1]) and fill(stretches, spans[..at])
       invariant fill_until(stretches, span, start)
@@ -172,8 +184,9 @@ pub fn label(terms: Terms, spans: [Span]) -> List<Stretch> {
       }
 
       proof counts_are_small(terms, stretches, day, week)
-      stretch = next_stretch(terms, span, start, counts)
-      proof labels_stay_right(terms, stretches, stretch, counts)
+      is_holiday = holiday_dates.has(Date.from_day_number(day_of(start)))
+      stretch = next_stretch(terms, span, start, is_holiday, counts)
+      proof labels_stay_right(terms, holidays, stretches, stretch, counts)
       worked_by_day[day] = counts.worked_in_day + stretch.minutes
       if stretch.category == :ordinary {
         ordinary_by_week[week] = counts.ordinary_in_week + stretch.minutes

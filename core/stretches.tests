@@ -9,7 +9,7 @@ fn describe(stretch: Stretch) -> Text {
 }
 
 fn labels(terms: Terms, worked: [Shift]) -> List<Text> {
-  label(terms, shifts.resolve(terms, worked)).map(describe)
+  label(terms, [], shifts.resolve(terms, worked)).map(describe)
 }
 
 test "daily overtime begins after the limit, and a break doesn't reset it" {

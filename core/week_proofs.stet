@@ -39,6 +39,22 @@ spec fn have_same_work(terms: Terms, a: [Stretch], b: [Stretch], week: Int, end:
   }
 }
 
+// Both lists have the minute's date, or neither does.
+pub spec fn agree_on_date(a: [Date], b: [Date], minute: Int) -> Bool {
+  every date: Date {
+    date.day_number() != minute.floor_div(1440) or a.has(date) == b.has(date)
+  }
+}
+
+// The lists agree on the date of each minute that's worked in the week.
+spec fn have_same_holidays(terms: Terms, a: [Date], b: [Date], work: [Stretch], week: Int) -> Bool {
+  every day: time.DayNumber, minute: Int {
+    if week_start(terms, day) == week and has_minute(work, day, minute) {
+      agree_on_date(a, b, minute)
+    }
+  }
+}
+
 proof fn days_agree(terms: Terms, a: [Stretch], b: [Stretch], day: time.DayNumber, end: Minute) {
   require are_apart(a), are_apart(b), have_same_work(terms, a, b, week_start(terms, day), end)
   claim worked_before(a, day, end) == worked_before(b, day, end)
@@ -51,10 +67,20 @@ proof fn days_agree(terms: Terms, a: [Stretch], b: [Stretch], day: time.DayNumbe
   }
 }
 
-proof fn is_ordinary_in_both(terms: Terms, a: [Stretch], b: [Stretch], week: Int, minute: Minute) {
-  require are_sound(terms, a), have_right_labels(terms, a)
-  require are_sound(terms, b), have_right_labels(terms, b)
+proof fn is_ordinary_in_both(
+  terms: Terms,
+  a_holidays: [Date],
+  a: [Stretch],
+  b_holidays: [Date],
+  b: [Stretch],
+  week: Int,
+  minute: Minute,
+) {
+  require are_sound(terms, a), have_right_labels(terms, a_holidays, a)
+  require are_sound(terms, b), have_right_labels(terms, b_holidays, b)
   require have_same_work(terms, a, b, week, minute + 1)
+  require agree_on_date(a_holidays, b_holidays, minute)
+    or not has_ordinary_minute(terms, a, week, minute)
   require ordinary_before(terms, a, week, minute) == ordinary_before(terms, b, week, minute)
   claim if has_ordinary_minute(terms, a, week, minute) {
     has_ordinary_minute(terms, b, week, minute)
@@ -67,24 +93,34 @@ proof fn is_ordinary_in_both(terms: Terms, a: [Stretch], b: [Stretch], week: Int
     prove has_minute(b, day, minute)
     if b.first_where(one => one.workday.day_number() == day and covers(one, minute))
         is some(theirs) {
-      prove is_right_at(terms, a, ours, minute) and is_right_at(terms, b, theirs, minute)
+      prove is_right_at(terms, a_holidays, a, ours, minute)
+        and is_right_at(terms, b_holidays, b, theirs, minute)
       prove ours.start.date.day_number() == theirs.start.date.day_number()
       prove theirs.category == :ordinary
     }
   }
 }
 
-proof fn weeks_agree(terms: Terms, a: [Stretch], b: [Stretch], week: Int, end: Minute) {
-  require are_sound(terms, a), have_right_labels(terms, a)
-  require are_sound(terms, b), have_right_labels(terms, b)
+proof fn weeks_agree(
+  terms: Terms,
+  a_holidays: [Date],
+  a: [Stretch],
+  b_holidays: [Date],
+  b: [Stretch],
+  week: Int,
+  end: Minute,
+) {
+  require are_sound(terms, a), have_right_labels(terms, a_holidays, a)
+  require are_sound(terms, b), have_right_labels(terms, b_holidays, b)
   require have_same_work(terms, a, b, week, end)
+  require have_same_holidays(terms, a_holidays, b_holidays, a, week)
   claim ordinary_before(terms, a, week, end) == ordinary_before(terms, b, week, end)
   decreases end - clock.first_minute
 
   if end > clock.first_minute {
-    weeks_agree(terms, a, b, week, end - 1)
-    is_ordinary_in_both(terms, a, b, week, end - 1)
-    is_ordinary_in_both(terms, b, a, week, end - 1)
+    weeks_agree(terms, a_holidays, a, b_holidays, b, week, end - 1)
+    is_ordinary_in_both(terms, a_holidays, a, b_holidays, b, week, end - 1)
+    is_ordinary_in_both(terms, b_holidays, b, a_holidays, a, week, end - 1)
 
     // The last minute is ordinary in both lists or in neither, so it adds as much to this count
     week_grows_by_one(terms, a, week, end - 1)
@@ -96,9 +132,18 @@ proof fn weeks_agree(terms: Terms, a: [Stretch], b: [Stretch], week: Int, end: M
 
 // If `a` has the week's work before `day`, and `b` has all of it, then the ordinary minutes of `a`
 // are those that `b` counts before that day.
-pub proof fn week_carries_over(terms: Terms, a: [Stretch], b: [Stretch], week: Int, day: Int) {
-  require are_sound(terms, a), have_right_labels(terms, a)
-  require are_sound(terms, b), have_right_labels(terms, b), have_days_in_order(b)
+pub proof fn week_carries_over(
+  terms: Terms,
+  a_holidays: [Date],
+  a: [Stretch],
+  b_holidays: [Date],
+  b: [Stretch],
+  week: Int,
+  day: Int,
+) {
+  require are_sound(terms, a), have_right_labels(terms, a_holidays, a)
+  require are_sound(terms, b), have_right_labels(terms, b_holidays, b), have_days_in_order(b)
+  require have_same_holidays(terms, a_holidays, b_holidays, a, week)
   require every workday: time.DayNumber, minute: Int {
     if week_start(terms, workday) == week {
       has_minute(a, workday, minute) == (workday < day and has_minute(b, workday, minute))
@@ -128,7 +173,7 @@ pub proof fn week_carries_over(terms: Terms, a: [Stretch], b: [Stretch], week: I
     prove has_minute(a, one.workday.day_number(), one.end.number() - 1)
   }
 
-  weeks_agree(terms, a, b, week, edge)
+  weeks_agree(terms, a_holidays, a, b_holidays, b, week, edge)
   prove ordinary_before(terms, a, week, edge) == ordinary_in_week(terms, a, week)
 }
 
@@ -139,8 +184,15 @@ pub proof fn earlier_days_are_not_in_week(terms: Terms, stretches: [Stretch], we
 }
 
 // By any minute of a workday from `day` on, all the work of the earlier workdays has been counted.
-pub proof fn count_resumes(terms: Terms, all: [Stretch], day: Int, stretch: Stretch, minute: Int) {
-  require are_sound(terms, all), have_right_labels(terms, all), have_days_in_order(all)
+pub proof fn count_resumes(
+  terms: Terms,
+  holidays: [Date],
+  all: [Stretch],
+  day: Int,
+  stretch: Stretch,
+  minute: Int,
+) {
+  require are_sound(terms, all), have_right_labels(terms, holidays, all), have_days_in_order(all)
   require starting_from(all, day).has(stretch), covers(stretch, minute)
 
   spec week = week_start(terms, stretch.workday.day_number())
@@ -159,5 +211,5 @@ pub proof fn count_resumes(terms: Terms, all: [Stretch], day: Int, stretch: Stre
   }
 
   prove so_far == ordinary_before(terms, all, week, minute)
-  prove is_right_at(terms, all, stretch, minute)
+  prove is_right_at(terms, holidays, all, stretch, minute)
 }

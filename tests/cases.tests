@@ -31,6 +31,9 @@ pub data Rules {
   night_from: Int,
   night_length: Int,
   night_percent: Int,
+  // A contract without this has no rate for holidays either.
+  day_off: Int?,
+  holiday_percent: Int,
   grants: List<Grant>,
   // Unlike the other percentages, this can be 0 in a clause.
   cap_percent: Int?,
@@ -47,6 +50,7 @@ pub data Case {
   origin: Date,
   cards: List<Card>,
   excused_days: List<Int>,
+  holidays: List<Int>,
   requests: List<Request>,
 }
 
@@ -61,6 +65,7 @@ pub fn draw(edit rng: Rng) -> Case {
     origin,
     cards: draw_cards(edit rng),
     excused_days: List.filled_by([0, 5, 80][rng.below(3)], _ => rng.below(50)),
+    holidays: List.filled_by([0, 4, 12, 60][rng.below(4)], _ => rng.below(56)),
     requests: List.filled_by(rng.below(8), _ => draw_request(edit rng)),
   }
 }
@@ -96,6 +101,7 @@ fn draw_rules(edit rng: Rng) -> Rules {
   var names = categories.map(name => "{name}")
   rng.shuffle(edit names)
 
+  day_off: Int? = if rng.below(6) == 0 { none } else { max(1, draw_length(edit rng, 24)) }
   Rules {
     hourly: 1 + rng.below(5000),
     made_up_to: 60 + draw_length(edit rng, [12, 23][rng.below(2)]),
@@ -110,6 +116,8 @@ fn draw_rules(edit rng: Rng) -> Rules {
     night_from: draw_length(edit rng, 24),
     night_length: 60 + draw_length(edit rng, 23),
     night_percent: draw_percent(edit rng) / 5,
+    day_off,
+    holiday_percent: if day_off is none { 0 } else { draw_percent(edit rng) },
     grants: List.filled_by(rng.below(6), at => draw_grant(edit rng, "grant_{at}")),
     cap_percent,
     allowed: names[..if cap_percent is none { 0 } else { rng.below(4) }],
@@ -167,11 +175,13 @@ pub fn Rules.contract_text(self) -> Text {
       @weekly_percent,
     ),
     ("rest_day: rest day {rest_days} pays", @rest_percent),
+    ("holiday: work on a public holiday pays", @holiday_percent),
     ("night: night from {hours(@night_from)} to {night_until} adds", @night_percent),
   ] {
     if percent > 0 { text.add("{rule} {percentage(percent)}\n") }
   }
 
+  if @day_off is some(length) { text.add("day_off: a day off counts as {hours(length)}\n") }
   for grant in @grants {
     text.add("{grant.name}: allowance {grant.name} is {dinars(grant.amount)} a {grant.per}\n")
   }
@@ -221,5 +231,6 @@ pub fn Case.timesheet(self, edit rng: Rng) -> Timesheet {
     shifts: worked,
     excused: @excused_days.map(day => @date_of(day * 1440)),
     deductions: @requests,
+    holidays: @holidays.map(day => @date_of(day * 1440)),
   }
 }

@@ -45,9 +45,12 @@ fn model_labels(drawn: Case) -> List<Label> {
         rest = if is_rest { rules.rest_percent } else { 0 }
         daily = if in_day >= rules.daily_limit { rules.daily_percent } else { 0 }
         weekly = if in_week >= rules.weekly_limit { rules.weekly_percent } else { 0 }
-        best = max(rest, max(daily, weekly))
+        holiday = if drawn.holidays.has(minute / 1440) { rules.holiday_percent } else { 0 }
+        best = max(max(holiday, rest), max(daily, weekly))
         category = if best == 0 {
           "ordinary"
+        } else if best == holiday {
+          "holiday"
         } else if best == rest {
           "rest_day"
         } else if best == daily {
@@ -84,6 +87,7 @@ fn model_lines(rules: Rules, labels: [Label]) -> List<(Text, Int)> {
     ("daily_overtime", rules.daily_percent),
     ("weekly_overtime", rules.weekly_percent),
     ("rest_day", rules.rest_percent),
+    ("holiday", rules.holiday_percent),
     ("night", rules.night_percent),
   ] {
     minutes = labels.count(one => one.category == name or (name == "night" and one.is_night))

@@ -9,7 +9,7 @@ import /core/stretches { Stretch }
 import /wages { Contract }
 import ./cases { Case }
 
-// Returns a timesheet for the month with no more shifts than README.md tells a caller to pass.
+// Returns a timesheet for the month with no more shifts or holidays than README.md asks for.
 fn as_asked(
   contract: Contract,
   whole: Timesheet,
@@ -21,10 +21,16 @@ fn as_asked(
   shifts.sort_by(one => one.clock_in.number())
   end = (month.last_day().day_number() + 1) * 1440 + (workday_begins else 0)
   shifts.truncate(shifts.count(one => one.clock_in.number() < end) + 1)
-  Timesheet { ..whole, month, complete_from: since, shifts }
+
+  // A shift with no clock-out may last a day.
+  paid = shifts.filter(one => one.clock_in.number() < end)
+  ends = paid.map(one => one.clock_out?.number() else (one.clock_in.number() + 1440))
+  last = (ends + [month.last_day().day_number() * 1440]).max() else never
+  holidays = whole.holidays.filter(date => since <= date and date.day_number() * 1440 <= last)
+  Timesheet { ..whole, month, complete_from: since, shifts, holidays }
 }
 
-test "shifts that aren't asked for can't change a payslip" (seed: u64) {
+test "shifts and holidays that aren't asked for can't change a payslip" (seed: u64) {
   var rng = random.new(seed)
   drawn = cases.draw(edit rng)
   (contract, whole) = (wages.compile(drawn.rules.contract_text()), drawn.timesheet(edit rng))

@@ -15,6 +15,7 @@ var categoryNames = map[wages.Category]string{
 	wages.CategoryDailyOvertime:  "daily overtime",
 	wages.CategoryWeeklyOvertime: "weekly overtime",
 	wages.CategoryRestDay:        "rest day",
+	wages.CategoryHoliday:        "holiday work",
 }
 
 var rulingNames = map[wages.Ruling]string{
