@@ -4,6 +4,7 @@ import time { Date, YearMonth }
 import ./core/clock
 import ./core/compiler
 import ./core/earnings { TooLarge }
+import ./core/leave { BadLeave }
 import ./core/months
 import ./core/payslips { Payslip, StartsTooLate, Timesheet }
 import ./core/promises
@@ -34,13 +35,14 @@ export fn Contract.needed_from(self, month: YearMonth) -> Date {
 
 // Works out one worker's pay for one month.
 export fn Contract.payslip(self, sheet: Timesheet) -> Payslip
-    fails BadShift | StartsTooLate | TooLarge {
+    fails BadShift | StartsTooLate | TooLarge | BadLeave {
   // A valid timesheet gets a payslip, and no other does.
   claim never panics
   claim terminates
   claim (fails StartsTooLate) == not promises.goes_back_far_enough(@terms, sheet)
   claim (fails BadShift)
     == (promises.goes_back_far_enough(@terms, sheet) and not shifts.are_possible(sheet.shifts))
+  claim (fails BadLeave) == promises.has_only_bad_leave(@terms, sheet)
   claim if fails TooLarge(_) { not earnings.is_modest(@terms) }
 
   // Every worked minute is paid once, under one base category.

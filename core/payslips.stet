@@ -7,6 +7,7 @@ import ./attendance { Attendance }
 import ./clock { ClockTime }
 import ./deductions { Cap, Deduction, Request }
 import ./earnings { Earning }
+import ./leave { Leave }
 import ./promises
 import ./shifts { Shift, Span }
 import ./stretches { Stretch }
@@ -20,12 +21,13 @@ pub data Timesheet {
   complete_from: Date,
   // In any order. A shift is paid in the month that has its workday.
   shifts: List<Shift>,
-  // Days on which no work was due, such as leave, holidays and days before the worker was hired.
+  // Other days on which no work was due, such as those before the worker was hired.
   excused: List<Date> = [],
   // The most important first, since they may not all fit under the cap.
   deductions: List<Request> = [],
   // The public holidays, from the date that's needed until the month's last shift ends.
   holidays: List<Date> = [],
+  leave: List<Leave> = [],
 }
 
 // The timesheet doesn't go back to the start of the month's first week, or to the eve of the 1st.
@@ -84,6 +86,7 @@ pub fn make(terms: Terms, sheet: Timesheet) -> Payslip {
   claim (fails StartsTooLate) == not promises.goes_back_far_enough(terms, sheet)
   claim (fails shifts.BadShift)
     == (promises.goes_back_far_enough(terms, sheet) and not shifts.are_possible(sheet.shifts))
+  claim (fails leave.BadLeave) == promises.has_only_bad_leave(terms, sheet)
   claim if fails earnings.TooLarge(_) { not earnings.is_modest(terms) }
 
   claim if succeeds { promises.has_each_minute_once(terms, sheet, result) }
@@ -115,6 +118,7 @@ pub fn make(terms: Terms, sheet: Timesheet) -> Payslip {
 
   (first, last) = (sheet.month.first_day().day_number(), sheet.month.last_day().day_number())
   spans = shifts.resolve(terms, sheet.shifts)
+  leave.check(terms, sheet.month, sheet.leave)
   counted = spans.filter(span => since.day_number() <= span.workday <= last)
 
   labeled = stretches.label(terms, sheet.holidays, counted)
@@ -136,8 +140,9 @@ pub fn make(terms: Terms, sheet: Timesheet) -> Payslip {
   proof spans_are_worked(terms, sheet, spans, counted, flags)
   proof estimates_are_fair(terms, sheet, spans, counted, flags)
 
-  days = attendance.in_month(terms, sheet.month, spans, sheet.excused)
-  proof attendance_matches_shifts(terms, sheet, spans, days)
+  excused = all_excused(sheet)
+  days = attendance.in_month(terms, sheet.month, spans, excused)
+  proof attendance_matches_shifts(terms, sheet, spans, excused, days)
 
   lines = earnings.itemize(terms, worked, days)
 
@@ -167,6 +172,13 @@ pub fn make(terms: Terms, sheet: Timesheet) -> Payslip {
   prove promises.labels_counted_days(terms, sheet, slip, labeled)
   proof overtime_is_shown(terms, sheet, slip, labeled)
   slip
+}
+
+// A holiday or a date of leave is excused whether or not it's paid.
+fn all_excused(sheet: Timesheet) -> List<Date> {
+  claim every date: Date { result.has(date) == promises.is_excused(sheet, date) }
+
+  sheet.excused + sheet.holidays + sheet.leave.flat_map(entry => entry.dates)
 }
 
 fn first_week_of(terms: Terms, month: YearMonth, labeled: [Stretch]) -> FirstWeek? {

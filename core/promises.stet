@@ -6,6 +6,7 @@ import ./attendance { Attendance }
 import ./clock { ClockTime }
 import ./deductions
 import ./earnings
+import ./leave
 import ./payslips { Flag, Payslip, Timesheet }
 import ./shifts { Shift, start_of, workday_of }
 import ./stretches { Stretch }
@@ -28,6 +29,13 @@ pub spec fn is_counted(terms: Terms, month: YearMonth, day: Int) -> Bool {
 // The timesheet is complete for every day that counts, as far back as the calendar goes.
 pub spec fn goes_back_far_enough(terms: Terms, sheet: Timesheet) -> Bool {
   sheet.complete_from.day_number() <= max(first_counted(terms, sheet.month), clock.first_day)
+}
+
+// The timesheet's leave isn't valid, and nothing else is wrong with it.
+pub spec fn has_only_bad_leave(terms: Terms, sheet: Timesheet) -> Bool {
+  goes_back_far_enough(terms, sheet)
+    and shifts.are_possible(sheet.shifts)
+    and not leave.is_valid(terms, sheet.month, sheet.leave)
 }
 
 // Every clocked minute of the month's shifts is in a stretch, and no minute is in two.
@@ -275,12 +283,18 @@ pub spec fn records_attendance(terms: Terms, sheet: Timesheet, days: Attendance)
     is_absent = is_in_month(day, sheet.month)
       and not has_clock_in
       and not stretches.is_rest_day(terms, day)
-      and not sheet.excused.has(date)
+      and not is_excused(sheet, date)
       and not any shift in sheet.shifts { may_run_past(terms, sheet, shift, start_of(terms, day)) }
 
     days.present.count_of(date) == (if is_present { 1 } else { 0 })
       and days.absent.has(date) == is_absent
   }
+}
+
+pub spec fn is_excused(sheet: Timesheet, date: Date) -> Bool {
+  sheet.excused.has(date)
+    or sheet.holidays.has(date)
+    or any entry in sheet.leave { entry.dates.has(date) }
 }
 
 // Without a clock-out, a shift may last for the contract's whole day, or until the next clock-in.
@@ -306,6 +320,8 @@ pub spec fn counts_clock_ins_as_present(terms: Terms, sheet: Timesheet, slip: Pa
 pub spec fn only_lacks_clock_outs(terms: Terms, forgotten: Timesheet, clocked: Timesheet) -> Bool {
   forgotten.month == clocked.month
     and forgotten.excused == clocked.excused
+    and forgotten.holidays == clocked.holidays
+    and forgotten.leave == clocked.leave
     and forgotten.shifts.size == clocked.shifts.size
     and every at, shift in clocked.shifts {
       forgotten.shifts[at] == shift

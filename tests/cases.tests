@@ -4,6 +4,7 @@ import random { Rng }
 import time { Date, YearMonth }
 import /core/clock { ClockTime }
 import /core/deductions { Request }
+import /core/leave { Leave }
 import /core/payslips { Timesheet }
 import /core/shifts { Shift }
 
@@ -11,9 +12,14 @@ const weekdays = ["monday", "tuesday", "wednesday", "thursday", "friday", "satur
 
 // Some are parts of others, which a match that isn't exact would confuse.
 const categories = ["advance", "advance_2", "damage", "visa", "visa_fee"]
+const kinds_of_leave = ["annual", "sick", "sick_2", "public"]
 
 // An allowance. `per` is its clause's last words.
 pub data Grant { name: Text, amount: Int, per: Text }
+
+// A kind of leave. Only its last step may have no days.
+pub data Scale { name: Text, steps: List<Band> }
+pub data Band { percent: Int, days: Int? }
 
 // Weekdays count from 1 for Monday. Percentages are in hundredths, and 0 means that the clause is
 // left out.
@@ -31,9 +37,10 @@ pub data Rules {
   night_from: Int,
   night_length: Int,
   night_percent: Int,
-  // A contract without this has no rate for holidays either.
+  // A contract without this has no rate for holidays, and no leave.
   day_off: Int?,
   holiday_percent: Int,
+  scales: List<Scale>,
   grants: List<Grant>,
   // Unlike the other percentages, this can be 0 in a clause.
   cap_percent: Int?,
@@ -43,6 +50,8 @@ pub data Rules {
 
 pub data Card { start: Int, end: Int? }
 
+pub data Booking { kind: Text, days: List<Int>, used_before: Size }
+
 // The cards are in order, and run from the month before `month` to the month after.
 pub data Case {
   rules: Rules,
@@ -51,6 +60,7 @@ pub data Case {
   cards: List<Card>,
   excused_days: List<Int>,
   holidays: List<Int>,
+  bookings: List<Booking>,
   requests: List<Request>,
 }
 
@@ -59,13 +69,15 @@ pub fn draw(edit rng: Rng) -> Case {
   year = [1, 1969, 1970, 2000, 2027, 2028, 2100, 9998][rng.below(8)]
   month = YearMonth { year, month: 1 + rng.below(12) }
   origin = month.first_day().plus_days(-12) else panic("that's a date")
+  rules = draw_rules(edit rng)
   Case {
-    rules: draw_rules(edit rng),
+    rules,
     month,
     origin,
     cards: draw_cards(edit rng),
     excused_days: List.filled_by([0, 5, 80][rng.below(3)], _ => rng.below(50)),
     holidays: List.filled_by([0, 4, 12, 60][rng.below(4)], _ => rng.below(56)),
+    bookings: draw_bookings(edit rng, rules.scales),
     requests: List.filled_by(rng.below(8), _ => draw_request(edit rng)),
   }
 }
@@ -118,11 +130,44 @@ fn draw_rules(edit rng: Rng) -> Rules {
     night_percent: draw_percent(edit rng) / 5,
     day_off,
     holiday_percent: if day_off is none { 0 } else { draw_percent(edit rng) },
+    scales: if day_off is none { [] } else { draw_scales(edit rng) },
     grants: List.filled_by(rng.below(6), at => draw_grant(edit rng, "grant_{at}")),
     cap_percent,
     allowed: names[..if cap_percent is none { 0 } else { rng.below(4) }],
     forbidden: names[3..3 + rng.below(3)],
   }
+}
+
+fn draw_scales(edit rng: Rng) -> List<Scale> {
+  var names = kinds_of_leave.map(name => "{name}")
+  rng.shuffle(edit names)
+
+  var scales = List<Scale>()
+  for name in names[..rng.below(5)] {
+    var steps = List.filled_by(1 + rng.below(4), _ => Band {
+      percent: [0, 5000, 10_000, rng.below(10_001)][rng.below(4)],
+      days: [1, 1 + rng.below(4), 1 + rng.below(4), 1 + rng.below(366)][rng.below(4)],
+    })
+
+    if rng.below(2) == 0 { steps[steps.size - 1].days = none }
+    scales.push(Scale { name, steps })
+  }
+
+  scales
+}
+
+// No day is under two kinds, but one may be listed twice.
+fn draw_bookings(edit rng: Rng, scales: [Scale]) -> List<Booking> {
+  var bookings = List<Booking>()
+  for at, scale in scales {
+    if rng.below(5) == 0 { continue }
+    days = List.filled_by(rng.below(30), _ => at + scales.size * rng.below(56 / scales.size))
+    used_before = [0, rng.below(4), rng.below(8), rng.below(400)][rng.below(4)]
+    bookings.push(Booking { kind: scale.name, days, used_before })
+  }
+
+  rng.shuffle(edit bookings)
+  bookings
 }
 
 fn draw_grant(edit rng: Rng, name: Str) -> Grant {
@@ -182,6 +227,14 @@ pub fn Rules.contract_text(self) -> Text {
   }
 
   if @day_off is some(length) { text.add("day_off: a day off counts as {hours(length)}\n") }
+  for scale in @scales {
+    steps = scale.steps.map(
+      step => percentage(step.percent) + (step.days.map(days => " for {days} days") else "")
+    )
+
+    text.add("{scale.name}: leave {scale.name} pays {steps.join(" then ")}\n")
+  }
+
   for grant in @grants {
     text.add("{grant.name}: allowance {grant.name} is {dinars(grant.amount)} a {grant.per}\n")
   }
@@ -232,5 +285,10 @@ pub fn Case.timesheet(self, edit rng: Rng) -> Timesheet {
     excused: @excused_days.map(day => @date_of(day * 1440)),
     deductions: @requests,
     holidays: @holidays.map(day => @date_of(day * 1440)),
+    leave: @bookings.map(booking => Leave {
+      kind: booking.kind,
+      dates: booking.days.map(day => @date_of(day * 1440)),
+      used_before: booking.used_before,
+    }),
   }
 }

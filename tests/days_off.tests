@@ -1,7 +1,8 @@
 // Pays public holidays and leave. The dates are in January 2027, unless they say otherwise.
 
 import time { Date, YearMonth }
-import /core/helpers { at, daily_shifts, january, leave_contract_text, open_shift, shift }
+import /core/helpers { at, january, leave_contract_text, open_shift, shift }
+import /core/leave { BadLeave, Leave }
 import /core/payslips { Payslip, Timesheet }
 import /core/shifts { Shift }
 import /wages
@@ -17,8 +18,12 @@ fn days_of_work(days: [Int]) -> List<Shift> {
   days.map(day => shift("{date(day)} 06:00", "{date(day)} 14:00"))
 }
 
-fn sheet(worked: [Shift], holidays: [Int] = []) -> Timesheet {
-  Timesheet { ..january(worked), holidays: holidays.map(date) }
+fn on_leave(kind: Str, days: [Int], used_before: Size = 0) -> Leave {
+  Leave { kind, dates: days.map(date), used_before }
+}
+
+fn sheet(worked: [Shift], holidays: [Int] = [], listed: [Leave] = []) -> Timesheet {
+  Timesheet { ..january(worked), holidays: holidays.map(date), leave: listed }
 }
 
 fn pay(given: Timesheet, contract: Str = leave_contract_text) -> Payslip {
@@ -85,4 +90,28 @@ test "last month's holiday work doesn't count toward the first week" {
   expect slip.first_week?.ordinary_minutes == 480
   expect lines(slip) == ["32:00 ordinary 38400 [2.1]", "4 meals 6000 [5.1]"]
     and slip.gross == 44_400
+}
+
+test "leave that would need a guess is refused, with its kind or date" {
+  (sick, annual) = (on_leave("sick", [9, 8, 4]), on_leave("annual", [4, 8]))
+  expect pay(sheet([], [], [on_leave("Sick", [4])])) fails BadLeave.unknown_kind("Sick")
+  expect pay(sheet([], [], [on_leave("study", [])])) fails BadLeave.unknown_kind("study")
+  expect pay(sheet([], [], [sick, on_leave("sick", [5])])) fails BadLeave.repeated_kind("sick")
+  expect pay(sheet([], [], [sick, annual])) fails BadLeave.two_kinds(date(4))
+
+  // It's refused even on a rest day that's a holiday, where neither would be used.
+  expect pay(sheet([], [8], [sick, on_leave("annual", [8])])) fails BadLeave.two_kinds(date(8))
+}
+
+test "leave outside the month is ignored, even under two kinds" {
+  slip = pay(sheet([], [], [on_leave("sick", [0, 32]), on_leave("annual", [0, 32])]))
+  expect slip.gross == 0 and slip.attendance == pay(sheet([])).attendance
+}
+
+test "a holiday or leave is never an absence, even if it's unpaid" {
+  contract =
+    leave_contract_text.replace("7.2: ", "# ").replace("annual pays 100%", "annual pays 0%")
+  slip = pay(sheet([], [2, 3], [on_leave("annual", [3, 4])]), contract)
+  expect slip.attendance.absent.first() == date(5) and slip.attendance.present == []
+  expect slip.gross == 0
 }

@@ -116,9 +116,13 @@ fn model_attendance(drawn: Case) -> (List<Date>, List<Date>) {
     if date.year_month() != drawn.month { continue }
 
     is_rest = drawn.rules.rest_percent > 0 and drawn.rules.rest_days.has(date.weekday())
+    is_listed = drawn.excused_days.has(day)
+      or drawn.holidays.has(day)
+      or drawn.bookings.any(booking => booking.days.has(day))
+
     if drawn.cards.any(card => drawn.rules.workday_of(card.start) == day) {
       present.push(date)
-    } else if not (is_rest or drawn.excused_days.has(day) or days_with_work.has(day)) {
+    } else if not (is_rest or is_listed or days_with_work.has(day)) {
       absent.push(date)
     }
   }

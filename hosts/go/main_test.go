@@ -167,11 +167,25 @@ func TestTimesheetHasToCoverTheFirstWeek(t *testing.T) {
 	}
 }
 
+func TestBadLeaveNamesItsKind(t *testing.T) {
+	contract, sheet := sample(t)
+	for kind, shown := range map[string]string{"Sick": `Sick`, "sick\nleave": `"sick\x0aleave"`} {
+		sheet.Leave = []wages.Leave{{Kind: kind}}
+		_, err := contract.Payslip(sheet)
+		var unknown wages.BadLeaveUnknownKind
+		if !errors.As(err, &unknown) || unknown.Kind != kind || !strings.HasSuffix(err.Error(), " "+shown) {
+			t.Errorf("got %v", err)
+		}
+	}
+}
+
 func TestImpossibleValuesAreRejected(t *testing.T) {
 	for name, spoil := range map[string]func(*wages.Timesheet){
 		"negative deduction": func(s *wages.Timesheet) { s.Deductions[0].Amount = -1 },
 		"no clock-in":        func(s *wages.Timesheet) { s.Shifts[0].ClockIn = wages.ClockTime{} },
 		"hour 24":            func(s *wages.Timesheet) { s.Shifts[0].ClockOut.Hour = 24 },
+		"negative leave":     func(s *wages.Timesheet) { s.Leave = []wages.Leave{{UsedBefore: -1}} },
+		"no date":            func(s *wages.Timesheet) { s.Holidays = []wages.TimeDate{{}} },
 		"30 February":        func(s *wages.Timesheet) { s.Excused[0].Month, s.Excused[0].Day = 2, 30 },
 	} {
 		contract, sheet := sample(t)
