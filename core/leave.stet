@@ -47,7 +47,7 @@ pub fn check(terms: Terms, month: YearMonth, leave: [Leave]) fails BadLeave {
   for at, entry in leave {
     invariant has_valid_kinds(terms, leave[..at])
 
-    if not terms.leave.any(kind => kind.name == entry.kind) { fail :unknown_kind(entry.kind) }
+    if terms.leave_named(entry.kind) is none { fail :unknown_kind(entry.kind) }
     if leave[..at].any(earlier => earlier.kind == entry.kind) { fail :repeated_kind(entry.kind) }
   }
 

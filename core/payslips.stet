@@ -11,7 +11,8 @@ import ./leave { Leave }
 import ./promises
 import ./shifts { Shift, Span }
 import ./stretches { Stretch }
-import ./terms { Clause, Currency, Money, Terms, Workday }
+import ./terms { Clause, Currency, FullDayOff, Money, Terms, Workday }
+import ./time_off { DayOff, LeaveUsed }
 
 // What the wage office knows of one worker's month.
 pub data Timesheet {
@@ -58,6 +59,12 @@ pub data Payslip {
   stretches: List<Stretch>,
   // The clock-ins of the timesheet's other shifts, which this payslip doesn't pay.
   other_months: List<ClockTime>,
+  // It's none if the contract has no such clause, and then there are no days off.
+  day_off: FullDayOff?,
+  // Earliest first.
+  days_off: List<DayOff>,
+  // One for each kind on the timesheet, in the same order.
+  leave_used: List<LeaveUsed>,
   attendance: Attendance,
   flags: List<Flag>,
   earnings: List<Earning>,
@@ -144,6 +151,7 @@ pub fn make(terms: Terms, sheet: Timesheet) -> Payslip {
   days = attendance.in_month(terms, sheet.month, spans, excused)
   proof attendance_matches_shifts(terms, sheet, spans, excused, days)
 
+  days_off = time_off.in_month(terms, sheet.month, worked, sheet.holidays, sheet.leave)
   lines = earnings.itemize(terms, worked, days)
 
   gross = earnings.total(lines)
@@ -158,6 +166,9 @@ pub fn make(terms: Terms, sheet: Timesheet) -> Payslip {
     first_week: first_week_of(terms, sheet.month, labeled),
     stretches: worked,
     other_months: spans.filter(span => not first <= span.workday <= last).map(clock_in_of),
+    day_off: terms.day_off,
+    days_off,
+    leave_used: time_off.leave_used(sheet.leave, days_off),
     attendance: days,
     flags,
     earnings: lines,

@@ -222,6 +222,11 @@ pub fn from_day(stretches: [Stretch], day: Int) -> List<Stretch> {
   stretches.filter(stretch => stretch.workday.day_number() >= day)
 }
 
+// Returns all the minutes of one workday's shifts.
+pub fn minutes_in(stretches: [Stretch], day: Int) -> Int {
+  stretches.sum(stretch => if stretch.workday.day_number() == day { stretch.minutes } else { 0 })
+}
+
 // Returns the ordinary minutes of the workdays that come before `day` in its week.
 pub fn carried_into(terms: Terms, stretches: [Stretch], day: time.DayNumber) -> Size {
   proved require are_apart(stretches)

@@ -78,3 +78,7 @@ pub data Terms {
 
 // Without a clause, the workday begins at midnight.
 pub fn Terms.workday_begins(self) -> MinuteOfDay { @workday?.begins else 0 }
+
+pub fn Terms.leave_named(self, name: Str) -> read LeaveKind? {
+  @leave.first_where(kind => kind.name == name)
+}

@@ -46,14 +46,27 @@ fn lines(slip: Payslip) -> List<Text> {
   })
 }
 
+// Returns each day off's day of the month, kind, length and percentage.
+fn days_off(slip: Payslip) -> List<Text> {
+  slip.days_off.map(day => {
+    kind = if day.kind is :leave(name, _) { name } else { "holiday" }
+    "{day.date.day} {kind} {hours(day.minutes)} {day.percent.text().without_trailing_zeros()}%"
+  })
+}
+
+fn used(slip: Payslip) -> List<Text> {
+  slip.leave_used.map(one => "{one.kind} {one.before} to {one.after}")
+}
+
 test "a holiday's work is paid once at its rate, even if it's listed twice" {
   slip = pay(sheet([shift("04 06:00", "04 16:00")], [4, 4]))
   expect lines(slip) == ["10:00 holiday 24000 [7.2]", "1 meals 1500 [5.1]"] and slip.gross == 25_500
+  expect slip.days_off == []
 }
 
 test "a holiday's missing clock-out is flagged, and its estimate is holiday work" {
   slip = pay(sheet([open_shift("04 06:00")], [4, 4]))
-  expect slip.flags is [:missing_clock_out(_, 480, _)]
+  expect slip.flags is [:missing_clock_out(_, 480, _)] and slip.days_off == []
   expect lines(slip) == ["8:00 holiday 19200 [7.2]", "1 meals 1500 [5.1]"] and slip.gross == 20_700
 }
 
@@ -66,7 +79,7 @@ test "on a rest day the better rate wins, and the holiday wins a tie" {
 
   slip =
     pay(sheet([shift("08 06:00", "08 11:00")], [8]), leave_contract_text.replace("200%", percent))
-  expect lines(slip) == [line, "1 meals 1500 [5.1]"] and slip.gross == gross
+  expect lines(slip) == [line, "1 meals 1500 [5.1]"] and slip.gross == gross and slip.days_off == []
 }
 
 test "a holiday goes by the clock, so next month's prices the last night" {
@@ -106,6 +119,7 @@ test "leave that would need a guess is refused, with its kind or date" {
 test "leave outside the month is ignored, even under two kinds" {
   slip = pay(sheet([], [], [on_leave("sick", [0, 32]), on_leave("annual", [0, 32])]))
   expect slip.gross == 0 and slip.attendance == pay(sheet([])).attendance
+  expect used(slip) == ["sick 0 to 0", "annual 0 to 0"]
 }
 
 test "a holiday or leave is never an absence, even if it's unpaid" {
@@ -114,4 +128,44 @@ test "a holiday or leave is never an absence, even if it's unpaid" {
   slip = pay(sheet([], [2, 3], [on_leave("annual", [3, 4])]), contract)
   expect slip.attendance.absent.first() == date(5) and slip.attendance.present == []
   expect slip.gross == 0
+}
+
+// The dates are out of order, and the 15th is a rest day.
+fn sick_week(used_before: Size) -> Payslip {
+  sick = on_leave("sick", [16, 15, 14, 13, 12, 11, 10, 9], used_before)
+  pay(sheet([shift("09 06:00", "09 09:00")], [11], [sick]))
+}
+
+test "leave is used in date order, a whole day at a time, but not on a holiday or a rest day" {
+  slip = sick_week(13)
+  expect days_off(slip) == [
+    "9 sick 5:00 100%",
+    "10 sick 8:00 100%",
+    "11 holiday 8:00 100%",
+    "12 sick 8:00 50%",
+    "13 sick 8:00 50%",
+    "14 sick 8:00 50%",
+    "16 sick 8:00 50%",
+  ]
+
+  expect used(slip) == ["sick 13 to 19"] and slip.day_off?.clause.reference == "7.1"
+  expect slip.attendance.present == [date(9)]
+  expect not slip.attendance.absent.any(absent => 9 <= absent.day <= 16)
+}
+
+test "a day of leave is used just if its work left a minute of it" {
+  worked = [shift("04 06:00", "04 14:00"), shift("05 06:00", "05 13:59"), open_shift("06 06:00")]
+  slip = pay(sheet(worked, [], [on_leave("annual", [4, 5, 6])]))
+  expect days_off(slip) == ["5 annual 0:01 100%"] and used(slip) == ["annual 0 to 1"]
+}
+
+test "being excused too changes nothing" {
+  given = sheet([], [4], [on_leave("annual", [5])])
+  expect pay(Timesheet { ..given, excused: [date(4), date(5)] }) == pay(given)
+}
+
+test "the count of days used can't overflow" {
+  slip = sick_week(1 << 56)
+  expect slip.leave_used is [sick] and sick.after == (1 << 56) + 6
+  expect days_off(slip).first() == "9 sick 5:00 0%"
 }

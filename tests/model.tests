@@ -99,6 +99,43 @@ fn model_lines(rules: Rules, labels: [Label]) -> List<(Text, Int)> {
   lines
 }
 
+// A day off. A holiday's kind is "day_off", as its clause is.
+data Off { date: Date, kind: Text, step: Int, minutes: Int, percent: Int }
+
+// Returns the days off, and each booking's days used by the end of the month.
+fn model_days_off(drawn: Case, labels: [Label]) -> (List<Off>, Map<Text, Int>) {
+  rules = drawn.rules
+  var days = List<Off>(), used = Map.of(drawn.bookings, one => (one.kind, Int(one.used_before)))
+  for day in 0..60 {
+    date = drawn.date_of(day * 1440)
+    is_rest = rules.rest_percent > 0 and rules.rest_days.has(date.weekday())
+    minutes = (rules.day_off else 0) - labels.count(one => one.workday == date)
+    if date.year_month() != drawn.month or is_rest or minutes <= 0 { continue }
+
+    if rules.holiday_percent > 0 and drawn.holidays.has(day) {
+      days.push(Off { date, kind: "day_off", step: 0, minutes, percent: 10_000 })
+      continue
+    }
+
+    for scale in rules.scales {
+      if not drawn.bookings.any(one => one.kind == scale.name and one.days.has(day)) { continue }
+
+      // This has the step of each day that's ever taken, as far as a case can reach.
+      var by_day = List<Int>()
+      for at, step in scale.steps { by_day.grow_by(step.days else 500, at) }
+      by_day.grow_by(500, scale.steps.size)
+
+      edit gone = used.get(scale.name) else panic("it's booked")
+      step = by_day[gone]
+      percent = scale.steps.get(step)?.percent else 0
+      days.push(Off { date, kind: scale.name, step, minutes, percent })
+      gone += 1
+    }
+  }
+
+  (days, used)
+}
+
 // Returns the days present, and the days absent.
 fn model_attendance(drawn: Case) -> (List<Date>, List<Date>) {
   var days_with_work = Set<Int>()
@@ -227,6 +264,23 @@ test "attendance and flags agree with the model" (seed: u64) {
 
   others = drawn.cards.filter(card => drawn.month_of(card.start) != drawn.month)
   expect slip.other_months == others.map(card => drawn.time_of(card.start))
+}
+
+test "days off and the leave used agree with the model" (seed: u64) {
+  set_time_limit(120s)
+  var rng = random.new(seed)
+  drawn = cases.draw(edit rng)
+  slip = wages.compile(drawn.rules.contract_text()).payslip(drawn.timesheet(edit rng))
+
+  (expected, used) = model_days_off(drawn, model_labels(drawn))
+  expect expected == slip.days_off.map(day => {
+    (kind, step) = if day.kind is :leave(name, at) { (name, Int(at)) } else { ("day_off", 0) }
+    Off { date: day.date, kind, step, minutes: day.minutes, percent: day.percent.units }
+  })
+
+  expect slip.day_off.map(full => Int(full.minutes)) == drawn.rules.day_off
+  expect slip.leave_used.map(one => (one.kind, one.before, one.after))
+    == drawn.bookings.map(one => (one.kind, one.used_before, used.get(one.kind) else never))
 }
 
 test "deductions agree with the model" (seed: u64) {

@@ -1,0 +1,90 @@
+// Finds a month's days off, and the rate that each is paid at.
+
+import time { Date, YearMonth }
+import ./leave { Leave }
+import ./stretches { Stretch }
+import ./terms { DayLength, LeaveKind, Rate, Share, Terms }
+
+// Why a day is off. A kind's steps count from 0, and after those that end there's one more.
+pub type TimeOff = holiday | leave(name: Text, step: Size)
+
+// What a workday's shifts left of a holiday or a day of leave. It isn't work, and has no stretch.
+pub data DayOff { date: Date, kind: TimeOff, minutes: DayLength, percent: Share }
+
+// The days of one kind of leave that were used before this month, and by its end.
+pub data LeaveUsed { kind: Text, before: Size, after: Int }
+
+// Returns the days off, earliest first.
+pub fn in_month(
+  terms: Terms,
+  month: YearMonth,
+  worked: [Stretch],
+  holidays: [Date],
+  listed: [Leave],
+) -> List<DayOff> {
+  var days = List<DayOff>()
+  full = terms.day_off else return days
+  for date in month.first_day().through(month.last_day()) {
+    if stretches.is_rest_day(terms, date.day_number()) { continue }
+
+    kind = kind_on(terms, date, holidays, listed, days) else continue
+    minutes = full.minutes - stretches.minutes_in(worked, date.day_number())
+    if minutes > 0 {
+      days.push(DayOff { date, kind, minutes, percent: rate_of(terms, kind).percent })
+    }
+  }
+
+  days
+}
+
+// A holiday uses no leave. But without a rate for holidays, it's just an excused date.
+fn kind_on(
+  terms: Terms,
+  date: Date,
+  holidays: [Date],
+  listed: [Leave],
+  earlier: [DayOff],
+) -> TimeOff? {
+  if terms.holiday is not none and holidays.has(date) { return :holiday }
+
+  entry = try listed.first_where(one => one.dates.has(date))
+  kind = terms.leave_named(entry.kind) else panic("the leave was checked")
+  :leave(entry.kind, next_step(kind, days_used(entry, earlier)))
+}
+
+// Returns the step that has the next day, once `used` days have gone.
+fn next_step(kind: LeaveKind, used: Int) -> Size {
+  var left = used
+  for at, step in kind.steps {
+    if left < step.days { return at }
+    left -= step.days
+  }
+
+  kind.steps.size
+}
+
+// However short it is, a day off uses a whole day of its kind.
+fn days_used(entry: Leave, days: [DayOff]) -> Int {
+  entry.used_before + days.count(day => day.kind is :leave(name, _) and name == entry.kind)
+}
+
+pub fn leave_used(listed: [Leave], days: [DayOff]) -> List<LeaveUsed> {
+  listed.map(entry => LeaveUsed {
+    kind: entry.kind,
+    before: entry.used_before,
+    after: days_used(entry, days),
+  })
+}
+
+pub fn rate_of(terms: Terms, kind: TimeOff) -> Rate {
+  match kind {
+    :holiday => {
+      full = terms.day_off else panic("only a clause gives a day off")
+      Rate { percent: 100, clause: full.clause }
+    }
+    :leave(name, step) => {
+      rule = terms.leave_named(name) else panic("only a clause gives leave")
+      Rate { percent: rule.steps.get(step)?.percent else rule.thereafter, clause: rule.clause }
+    }
+  }
+}
