@@ -1,10 +1,11 @@
-// Prices a month's stretches and allowances. Each line holds all that's needed to work its amount
-// out again.
+// Prices a month's stretches, days off and allowances. Each line holds all that's needed to work
+// its amount out again.
 
 import ./attendance { Attendance }
 import ./clock
 import ./stretches { Category, Stretch }
 import ./terms { Allowance, Per, Clause, Money, Percent, Rate, Terms }
+import ./time_off { DayOff, TimeOff }
 
 // Some minutes at a percentage of the hourly pay.
 pub data PaidTime { minutes: Size, hourly_pay: Money, percent: Percent }
@@ -14,6 +15,7 @@ pub type Basis =
   | base(category: Category, time: PaidTime)
   | night_premium(time: PaidTime)
   | allowance(name: Text, per: Per, times: Size, rate: Money)
+  | time_off(kind: TimeOff, time: PaidTime)
 
 // One line of pay.
 pub data Earning { basis: Basis, amount: Money, clause: Clause }
@@ -49,7 +51,7 @@ spec fn night_minutes(line: Earning) -> Int {
 // The amount is what the line's own numbers come to, to the nearest unit, with a half rounded up.
 pub spec fn adds_up(line: Earning) -> Bool {
   match line.basis {
-    :base(_, time) | :night_premium(time) =>
+    :base(_, time) | :night_premium(time) | :time_off(_, time) =>
       line.amount == (time.minutes * time.percent.units * time.hourly_pay + 300_000) / 600_000
     :allowance(_, _, times, rate) => line.amount == times * rate
   }
@@ -68,6 +70,8 @@ pub spec fn follows_contract(line: Earning, terms: Terms) -> Bool {
     }
     :night_premium(time) => time.hourly_pay == terms.hourly.amount
       and terms.night?.rate == Rate { percent: time.percent, clause: line.clause }
+    :time_off(kind, time) => time.hourly_pay == terms.hourly.amount
+      and time_off.is_rate_of(terms, kind, Rate { percent: time.percent, clause: line.clause })
     :allowance(name, per, _, rate) =>
       terms.allowances.has(Allowance { name, amount: rate, per, clause: line.clause })
   }
@@ -106,9 +110,14 @@ spec fn is_modest_rate(rate: Rate?) -> Bool { rate is not some(given) or given.p
 // Under a modest contract, not even every minute of the calendar comes to more than this.
 const most_for_time = 1_000_000_000_000_000_000
 
-// Returns a line for each category that was worked, then the night premium, and then the
-// allowances.
-pub fn itemize(terms: Terms, worked: [Stretch], days: Attendance) -> List<Earning> {
+// Returns a line for each category that was worked, then the night premium, then the time off, and
+// then the allowances.
+pub fn itemize(
+  terms: Terms,
+  worked: [Stretch],
+  days_off: [DayOff],
+  days: Attendance,
+) -> List<Earning> {
   proved require stretches.are_apart(worked) and days.present.size <= 31
   proved require every stretch in worked { stretches.has_clauses(terms, stretch) }
   claim if is_modest(terms) {
@@ -141,6 +150,7 @@ pub fn itemize(terms: Terms, worked: [Stretch], days: Attendance) -> List<Earnin
   }
 
   if night_line(terms, worked) is some(line) { lines.push(line) }
+  lines.append(time_off_lines(terms, days_off))
   for at, allowance in terms.allowances {
     invariant if is_modest(terms) {
       lines.sum(line => line.amount)
@@ -171,6 +181,24 @@ fn night_line(terms: Terms, worked: [Stretch]) -> Earning? {
   rate = terms.night?.rate else panic("only a clause makes a stretch night")
   time = PaidTime { minutes, hourly_pay: terms.hourly.amount, percent: rate.percent }
   Earning { basis: :night_premium(time), amount: price(time), clause: rate.clause }
+}
+
+// Returns a line for the holidays, and then one for each step that was used, in the contract's
+// order.
+fn time_off_lines(terms: Terms, days: [DayOff]) -> List<Earning> {
+  var kinds = List<TimeOff>()
+  for day in days { kinds.push_unique(day.kind) }
+  kinds.sort_by(kind => time_off.place_of(terms, kind))
+
+  var lines = List<Earning>()
+  for kind in kinds {
+    minutes = days.sum(day => if day.kind == kind { day.minutes } else { 0 })
+    rate = time_off.rate_of(terms, kind)
+    time = PaidTime { minutes, hourly_pay: terms.hourly.amount, percent: rate.percent }
+    lines.push(Earning { basis: :time_off(kind, time), amount: price(time), clause: rate.clause })
+  }
+
+  lines
 }
 
 // A line is rounded once, so the way that its minutes were divided up can't change the pay.

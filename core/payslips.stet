@@ -152,7 +152,7 @@ pub fn make(terms: Terms, sheet: Timesheet) -> Payslip {
   proof attendance_matches_shifts(terms, sheet, spans, excused, days)
 
   days_off = time_off.in_month(terms, sheet.month, worked, sheet.holidays, sheet.leave)
-  lines = earnings.itemize(terms, worked, days)
+  lines = earnings.itemize(terms, worked, days_off, days)
 
   gross = earnings.total(lines)
   cap = deductions.cap_for(terms, gross)

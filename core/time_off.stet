@@ -76,7 +76,21 @@ pub fn leave_used(listed: [Leave], days: [DayOff]) -> List<LeaveUsed> {
   })
 }
 
+// A holiday pays 100% under the clause for a day off, and leave pays its step's percentage under
+// its kind's clause.
+pub spec fn is_rate_of(terms: Terms, kind: TimeOff, rate: Rate) -> Bool {
+  match kind {
+    :holiday => rate.percent == 100 and terms.day_off?.clause == rate.clause
+    :leave(name, step) => terms.leave_named(name) is some(rule)
+      and rate.clause == rule.clause
+      and rate.percent
+        == if step < rule.steps.size { rule.steps[step].percent } else { rule.thereafter }
+  }
+}
+
 pub fn rate_of(terms: Terms, kind: TimeOff) -> Rate {
+  claim is_rate_of(terms, kind, result)
+
   match kind {
     :holiday => {
       full = terms.day_off else panic("only a clause gives a day off")
@@ -87,4 +101,11 @@ pub fn rate_of(terms: Terms, kind: TimeOff) -> Rate {
       Rate { percent: rule.steps.get(step)?.percent else rule.thereafter, clause: rule.clause }
     }
   }
+}
+
+// Returns a key that sorts holidays first, and then steps of leave in the contract's order.
+pub fn place_of(terms: Terms, kind: TimeOff) -> (Int, Int) {
+  :leave(name, step) = kind else return (-1, 0)
+  at = terms.leave.find_where(rule => rule.name == name) else panic("only a clause gives leave")
+  (at, step)
 }

@@ -1,10 +1,12 @@
 // Pays public holidays and leave. The dates are in January 2027, unless they say otherwise.
 
 import time { Date, YearMonth }
+import /core/deductions { Request }
 import /core/helpers { at, january, leave_contract_text, open_shift, shift }
 import /core/leave { BadLeave, Leave }
 import /core/payslips { Payslip, Timesheet }
 import /core/shifts { Shift }
+import /core/time_off { TimeOff }
 import /wages
 
 const february = YearMonth { year: 2027, month: 2 }
@@ -32,12 +34,17 @@ fn pay(given: Timesheet, contract: Str = leave_contract_text) -> Payslip {
 
 fn hours(minutes: Int) -> Text { "{minutes / 60}:{(minutes % 60).zero_pad(2)}" }
 
+fn name_of(kind: TimeOff) -> Text {
+  if kind is :leave(name, _) { name } else { "holiday" }
+}
+
 // Returns each line's working, amount and clause, apart from allowances that weren't earned.
 fn lines(slip: Payslip) -> List<Text> {
   slip.earnings.filter_map(line => {
     paid_for = match line.basis {
       :base(category, paid) => "{hours(paid.minutes)} {category.name}"
       :night_premium(paid) => "{hours(paid.minutes)} night"
+      :time_off(kind, paid) => "{hours(paid.minutes)} {name_of(kind)} off"
       :allowance(_, _, 0, _) => return none
       :allowance(name, _, times, _) => "{times} {name}"
     }
@@ -49,8 +56,8 @@ fn lines(slip: Payslip) -> List<Text> {
 // Returns each day off's day of the month, kind, length and percentage.
 fn days_off(slip: Payslip) -> List<Text> {
   slip.days_off.map(day => {
-    kind = if day.kind is :leave(name, _) { name } else { "holiday" }
-    "{day.date.day} {kind} {hours(day.minutes)} {day.percent.text().without_trailing_zeros()}%"
+    percent = day.percent.text().without_trailing_zeros()
+    "{day.date.day} {name_of(day.kind)} {hours(day.minutes)} {percent}%"
   })
 }
 
@@ -95,7 +102,8 @@ test "a holiday goes by the clock, so next month's prices the last night" {
     ]
 
   second = pay(Timesheet { ..given, month: february }, contract)
-  expect second.first_week?.ordinary_minutes == 360
+  expect lines(second) == ["8:00 holiday off 9600 [7.1]"] and second.gross == 9600
+  expect days_off(second) == ["1 holiday 8:00 100%"] and second.first_week?.ordinary_minutes == 360
 }
 
 test "last month's holiday work doesn't count toward the first week" {
@@ -168,4 +176,75 @@ test "the count of days used can't overflow" {
   slip = sick_week(1 << 56)
   expect slip.leave_used is [sick] and sick.after == (1 << 56) + 6
   expect days_off(slip).first() == "9 sick 5:00 0%"
+}
+
+test "holidays and leave are part of the gross pay, and so of the cap" {
+  worked = days_of_work([2, 3, 5, 6, 7, 9, 10, 11, 12, 13, 14, 30, 31])
+  given = sheet(worked, [4, 19], [on_leave("annual", List.filled_by(13, day => 16 + day))])
+  slip = pay(Timesheet { ..given, deductions: [Request { category: "advance", amount: 50_000 }] })
+  expect lines(slip) == [
+    "101:00 ordinary 121200 [2.1]",
+    "3:00 weekly_overtime 4500 [3.2]",
+    "16:00 holiday off 19200 [7.1]",
+    "88:00 annual off 105600 [7.3]",
+    "13 meals 19500 [5.1]",
+    "1 attendance 10000 [5.2]",
+  ]
+
+  expect (slip.gross, slip.deducted) == (280_000, 28_000) and used(slip) == ["annual 0 to 11"]
+}
+
+test "a holiday pays what its work left of a day" {
+  slip = pay(sheet([shift("04 06:00", "04 09:00")], [4, 4]))
+  expect lines(slip)
+    == ["3:00 holiday 7200 [7.2]", "5:00 holiday off 6000 [7.1]", "1 meals 1500 [5.1]"]
+  expect slip.gross == 14_700
+}
+
+test "each step that's used has a line, even at 0%" {
+  (used_before, first, second, gross) = each(
+    (13, "13:00 sick off 15600 [7.4]", "32:00 sick off 19200 [7.4]", 49_500),
+    (43, "13:00 sick off 7800 [7.4]", "32:00 sick off 0 [7.4]", 22_500),
+  )
+
+  slip = sick_week(used_before)
+  expect lines(slip) == [
+    "3:00 ordinary 3600 [2.1]",
+    "8:00 holiday off 9600 [7.1]",
+    first,
+    second,
+    "1 meals 1500 [5.1]",
+  ]
+
+  expect slip.gross == gross and used(slip) == ["sick {used_before} to {used_before + 6}"]
+  expect not slip.attendance.absent.any(absent => 9 <= absent.day <= 16)
+}
+
+test "lines of time off are in the contract's order, and each is rounded once" {
+  contract = leave_contract_text.replace("12.00", "0.10").replace("as 8:00", "as 0:02")
+  slip = pay(sheet([], [11], [on_leave("sick", [2, 3]), on_leave("annual", [4, 5, 6])]), contract)
+  expect lines(slip)
+    == ["0:02 holiday off 0 [7.1]", "0:06 annual off 1 [7.3]", "0:04 sick off 1 [7.4]"]
+}
+
+test "time off counts toward no overtime, and last month's leave uses none of this month's" {
+  given = sheet(days_of_work([30, 31, 33, 34, 35]), [], [on_leave("annual", [31, 32], 3)])
+  slip = pay(Timesheet { ..given, month: february })
+  expect lines(slip)
+    == ["24:00 ordinary 28800 [2.1]", "8:00 annual off 9600 [7.3]", "3 meals 4500 [5.1]"]
+  expect slip.gross == 42_900 and used(slip) == ["annual 3 to 4"]
+  expect slip.first_week?.ordinary_minutes == 960
+}
+
+test "a date that's listed twice is one day of leave" {
+  slip = pay(sheet([], [], [on_leave("sick", [4, 4])]))
+  expect slip.gross == 9600 and used(slip) == ["sick 0 to 1"]
+}
+
+test "without a rate for holidays, one is just an excused date" {
+  given = sheet(days_of_work([4]), [4, 5, 6], [on_leave("annual", [6])])
+  slip = pay(given, leave_contract_text.replace("7.2: ", "# "))
+  expect lines(slip)
+    == ["8:00 ordinary 9600 [2.1]", "8:00 annual off 9600 [7.3]", "1 meals 1500 [5.1]"]
+  expect slip.gross == 20_700 and not slip.attendance.absent.has(date(5))
 }

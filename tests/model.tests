@@ -136,6 +136,21 @@ fn model_days_off(drawn: Case, labels: [Label]) -> (List<Off>, Map<Text, Int>) {
   (days, used)
 }
 
+fn model_time_off_lines(rules: Rules, days: [Off]) -> List<(Text, Int)> {
+  var lines = List<(Text, Int)>()
+  for kind in ["day_off"] + rules.scales.map(scale => scale.name) {
+    for step in 0..=4 {
+      taken = days.filter(day => day.kind == kind and day.step == step)
+      weighted = taken.sum(day => day.minutes * day.percent)
+      if taken.size > 0 {
+        lines.push((kind, (weighted * rules.hourly + 300_000) / 600_000))
+      }
+    }
+  }
+
+  lines
+}
+
 // Returns the days present, and the days absent.
 fn model_attendance(drawn: Case) -> (List<Date>, List<Date>) {
   var days_with_work = Set<Int>()
@@ -248,7 +263,10 @@ test "a payslip agrees with the model, minute by minute" (seed: u64) {
   }
 
   expect done == expected.size
-  lines = model_lines(drawn.rules, expected) + model_allowances(drawn)
+  lines = model_lines(drawn.rules, expected)
+    + model_time_off_lines(drawn.rules, model_days_off(drawn, expected).0)
+    + model_allowances(drawn)
+
   expect slip.earnings.map(line => (line.clause.reference, Int(line.amount))) == lines
   expect slip.gross == lines.sum(line => line.1)
 }

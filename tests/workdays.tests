@@ -26,6 +26,7 @@ fn paid_for(slip: Payslip) -> List<Text> {
   slip.earnings.filter(line => line.amount > 0).map(line => match line.basis {
     :base(category, paid) => "{hours(paid.minutes)} {category.name}"
     :night_premium(_) => "night"
+    :time_off(_, _) => "time off"
     :allowance(name, _, times, _) => "{times} {name}"
   })
 }

@@ -238,10 +238,15 @@ func TestEveryCodeHasWording(t *testing.T) {
 		t.Error("a category or a ruling has no name")
 	}
 
-	// This panics on a flag or a basis that it doesn't know.
+	// This panics on a flag, a basis or a kind of time off that it doesn't know.
 	slip := wages.Payslip{Flags: wages.FlagCases()}
 	for _, basis := range wages.BasisCases() {
-		slip.Earnings = append(slip.Earnings, wages.Earning{Basis: basis})
+		if _, needsKind := basis.(wages.BasisTimeOff); !needsKind {
+			slip.Earnings = append(slip.Earnings, wages.Earning{Basis: basis})
+		}
+	}
+	for _, kind := range wages.TimeOffCases() {
+		slip.Earnings = append(slip.Earnings, wages.Earning{Basis: wages.BasisTimeOff{Kind: kind}})
 	}
 	render("", slip)
 }

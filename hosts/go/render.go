@@ -80,10 +80,22 @@ func (p page) explain(basis wages.Basis) (name, working string) {
 		return categoryNames[basis.Category], timed(basis.Time)
 	case wages.BasisNightPremium:
 		return "night premium", timed(basis.Time)
+	case wages.BasisTimeOff:
+		return timeOffName(basis.Kind), timed(basis.Time)
 	case wages.BasisAllowance:
 		return basis.Name + " allowance", fmt.Sprintf("%d x %s", basis.Times, p.money(basis.Rate))
 	}
 	panic(fmt.Sprintf("no wording for %T", basis))
+}
+
+func timeOffName(kind wages.TimeOff) string {
+	switch kind := kind.(type) {
+	case wages.TimeOffHoliday:
+		return "holiday off"
+	case wages.TimeOffLeave:
+		return kind.Name + " leave"
+	}
+	panic(fmt.Sprintf("no wording for %T", kind))
 }
 
 func (p page) deductions(slip wages.Payslip) {
