@@ -42,12 +42,54 @@ func minute(n int) *wages.ClockTime {
 }
 
 func TestSamplePayslip(t *testing.T) {
-	got, err := run("sample/contract.txt", "sample/january.json")
+	for _, folder := range []string{"sample", "sample/leave"} {
+		got, err := run(folder+"/contract.txt", folder+"/january.json")
+		must(t, err)
+		want, err := os.ReadFile(folder + "/payslip.txt")
+		must(t, err)
+		if got != string(want) {
+			t.Errorf("the payslip isn't %s/payslip.txt:\n%s", folder, got)
+		}
+	}
+}
+
+func leaveContract(t testing.TB) *wages.Contract {
+	t.Helper()
+	contract, err := loadContract("sample/leave/contract.txt")
 	must(t, err)
-	want, err := os.ReadFile("sample/payslip.txt")
+	t.Cleanup(func() { contract.Close() })
+	return contract
+}
+
+// dates counts its days from 1 January 2027, which is 1.
+func dates(first, last int) (all []wages.TimeDate) {
+	for day := first; day <= last; day++ {
+		all = append(all, minute((day-1)*24*60).Date)
+	}
+	return all
+}
+
+func TestHolidayWorkAndStepsOfLeaveArePrinted(t *testing.T) {
+	sheet := timesheet(1)
+	sheet.Shifts = []wages.Shift{shift(11, 6, 9)}
+	sheet.Holidays = dates(11, 11)
+	sheet.Leave = []wages.Leave{{Kind: "sick", Dates: dates(10, 12), UsedBefore: 44}, {Kind: "annual", UsedBefore: 2}}
+	slip, err := leaveContract(t).Payslip(sheet)
 	must(t, err)
-	if got != string(want) {
-		t.Errorf("the payslip isn't sample/payslip.txt:\n%s", got)
+	text := regexp.MustCompile(" +").ReplaceAllString(render("", slip), " ")
+	for _, want := range []string{
+		"holiday work 3:00 x 12.00 x 200% 72.00 [7.2: ",
+		"holiday off 5:00 x 12.00 x 100% 60.00 [7.1: ",
+		"sick leave 8:00 x 12.00 x 50% 48.00 [7.4: ",
+		"sick leave 8:00 x 12.00 x 0% 0.00 [7.4: ",
+		"2027-01-10 sick leave 8:00 50%\n 2027-01-11 holiday off 5:00 100%\n 2027-01-12 sick leave 8:00 0%\n",
+		"Days of sick leave used: 44 before this month, 46 after it.\n",
+		"Days of annual leave used: 2 before this month, 2 after it.\n",
+		"2027-01-11 06:00 to 09:00 3:00 holiday work\n",
+	} {
+		if !strings.Contains(text, "\n "+want) {
+			t.Errorf("%q isn't in:\n%s", want, text)
+		}
 	}
 }
 
@@ -267,6 +309,9 @@ func TestOutsideTextCannotChangeTheLayout(t *testing.T) {
 		return render(text, wages.Payslip{
 			Workday:    &wages.Workday{Clause: clause},
 			FirstWeek:  &wages.FirstWeek{Clause: clause},
+			DayOff:     &wages.FullDayOff{Clause: clause},
+			DaysOff:    []wages.DayOff{{Kind: wages.TimeOffLeave{Name: text}}},
+			LeaveUsed:  []wages.LeaveUsed{{Kind: text}},
 			Flags:      []wages.Flag{wages.FlagMissingClockOut{Clause: clause}},
 			Earnings:   []wages.Earning{{Basis: wages.BasisAllowance{Name: text}, Clause: clause}},
 			Cap:        &wages.Cap{Clause: clause},
@@ -333,6 +378,24 @@ func TestFullestMonth(t *testing.T) {
 	}
 	if paid != minutes || len(slip.Stretches) != minutes {
 		t.Errorf("paid %d minutes in %d stretches", paid, len(slip.Stretches))
+	}
+}
+
+// This has a shift for each minute from the 2nd to the 30th, and the holidays and leave of some centuries.
+func TestLongListsOfHolidaysAndLeave(t *testing.T) {
+	const minutes = 31 * 24 * 60
+	sheet := timesheet(1)
+	for n := 24 * 60; n < minutes-24*60; n++ {
+		sheet.Shifts = append(sheet.Shifts, wages.Shift{ClockIn: *minute(n), ClockOut: minute(n + 1)})
+	}
+	sheet.Holidays = dates(-100_000, 30)
+	sheet.Leave = []wages.Leave{{Kind: "annual", Dates: dates(-100_000, 30)}, {Kind: "sick", Dates: dates(31, 100_000)}}
+	slip, err := leaveContract(t).Payslip(sheet)
+	must(t, err)
+
+	// That's 29 days of holiday work at 24.00, their nights, a day of sick leave and the allowances.
+	if want := 29*24*2400 + 29*6*300 + 9600 + 29*1500 + 10_000; slip.Gross != want {
+		t.Errorf("got %d, want %d", slip.Gross, want)
 	}
 }
 

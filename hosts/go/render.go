@@ -39,6 +39,7 @@ func render(worker string, slip wages.Payslip) string {
 	p.earnings(slip)
 	p.deductions(slip)
 	p.line("\nNet pay: %s", p.money(slip.Net))
+	p.daysOff(slip)
 	p.hours(slip)
 	p.table.Flush()
 	return text.String()
@@ -116,6 +117,21 @@ func (p page) deductions(slip wages.Payslip) {
 			d.Request.Category, p.money(d.Request.Amount), rulingNames[d.Ruling], p.money(d.Taken), clause)
 	}
 	p.line("  total\t\t%9s", p.money(slip.Deducted))
+}
+
+func (p page) daysOff(slip wages.Payslip) {
+	if slip.DayOff == nil {
+		return
+	}
+	p.line("\nDays off")
+	p.line("  A day off counts as %s, less that workday's shifts.  %s",
+		length(slip.DayOff.Minutes), cite(slip.DayOff.Clause))
+	for _, day := range slip.DaysOff {
+		p.line("  %s\t%s\t%5s\t%4s", day.Date, timeOffName(day.Kind), length(day.Minutes), percent(day.Percent))
+	}
+	for _, used := range slip.LeaveUsed {
+		p.line("  Days of %s leave used: %d before this month, %d after it.", used.Kind, used.Before, used.After)
+	}
 }
 
 func (p page) hours(slip wages.Payslip) {
