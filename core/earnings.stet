@@ -110,6 +110,9 @@ spec fn is_modest_rate(rate: Rate?) -> Bool { rate is not some(given) or given.p
 // Under a modest contract, not even every minute of the calendar comes to more than this.
 const most_for_time = 1_000_000_000_000_000_000
 
+// Nor does a whole month off come to more than this.
+const most_for_days_off = 31 * 24 * 1_000_000_000
+
 // Returns a line for each category that was worked, then the night premium, then the time off, and
 // then the allowances.
 pub fn itemize(
@@ -120,6 +123,9 @@ pub fn itemize(
 ) -> List<Earning> {
   proved require stretches.are_apart(worked) and days.present.size <= 31
   proved require every stretch in worked { stretches.has_clauses(terms, stretch) }
+  proved require days_off.size <= 31
+  proved require every day in days_off { time_off.has_clause(terms, day.kind) }
+  claim never panics
   claim if is_modest(terms) {
     succeeds and result.sum(line => line.amount) <= Int.max_value()
   }
@@ -154,7 +160,7 @@ pub fn itemize(
   for at, allowance in terms.allowances {
     invariant if is_modest(terms) {
       lines.sum(line => line.amount)
-        <= 6 * most_for_time + 31 * terms.allowances[..at].sum(earlier => earlier.amount)
+        <= 7 * most_for_time + 31 * terms.allowances[..at].sum(earlier => earlier.amount)
     }
 
     invariant pay_for(lines, worked)
@@ -175,6 +181,15 @@ fn base_line(terms: Terms, worked: [Stretch], category: Category) -> Earning? {
 }
 
 fn night_line(terms: Terms, worked: [Stretch]) -> Earning? {
+  proved require worked.sum(stretch => stretch.minutes) <= clock.calendar_minutes
+  proved require every stretch in worked { stretches.has_clauses(terms, stretch) }
+  claim never panics
+
+  prove every done in 0..=worked.size {
+    worked[..done].sum(stretch => if stretch.is_night { stretch.minutes } else { 0 })
+      <= worked.sum(stretch => stretch.minutes)
+  }
+
   minutes = worked.sum(stretch => if stretch.is_night { stretch.minutes } else { 0 })
   if minutes == 0 { return none }
 
@@ -186,19 +201,49 @@ fn night_line(terms: Terms, worked: [Stretch]) -> Earning? {
 // Returns a line for the holidays, and then one for each step that was used, in the contract's
 // order.
 fn time_off_lines(terms: Terms, days: [DayOff]) -> List<Earning> {
+  proved require days.size <= 31 and every day in days { time_off.has_clause(terms, day.kind) }
+  claim never panics
+  claim if is_modest(terms) {
+    succeeds and result.sum(line => line.amount) <= most_for_time
+  }
+
+  claim if succeeds {
+    every line in result {
+      line.basis is :time_off(_, _) and adds_up(line) and follows_contract(line, terms)
+    }
+  }
+
   var kinds = List<TimeOff>()
-  for day in days { kinds.push_unique(day.kind) }
+  for at, day in days {
+    invariant kinds.size <= at and every kind in kinds { time_off.has_clause(terms, kind) }
+
+    kinds.push_unique(day.kind)
+  }
+
   kinds.sort_by(kind => time_off.place_of(terms, kind))
 
   var lines = List<Earning>()
-  for kind in kinds {
-    minutes = days.sum(day => if day.kind == kind { day.minutes } else { 0 })
-    rate = time_off.rate_of(terms, kind)
-    time = PaidTime { minutes, hourly_pay: terms.hourly.amount, percent: rate.percent }
-    lines.push(Earning { basis: :time_off(kind, time), amount: price(time), clause: rate.clause })
+  for at, kind in kinds {
+    invariant if is_modest(terms) { lines.sum(line => line.amount) <= at * most_for_days_off }
+
+    lines.push(time_off_line(terms, days, kind))
   }
 
   lines
+}
+
+fn time_off_line(terms: Terms, days: [DayOff], kind: TimeOff) -> Earning {
+  proved require days.size <= 31 and time_off.has_clause(terms, kind)
+  claim never panics
+  claim if is_modest(terms) { succeeds and result.amount <= most_for_days_off }
+  claim if succeeds {
+    result.basis is :time_off(_, _) and adds_up(result) and follows_contract(result, terms)
+  }
+
+  minutes = days.sum(day => if day.kind == kind { day.minutes } else { 0 })
+  rate = time_off.rate_of(terms, kind)
+  time = PaidTime { minutes, hourly_pay: terms.hourly.amount, percent: rate.percent }
+  Earning { basis: :time_off(kind, time), amount: price(time), clause: rate.clause }
 }
 
 // A line is rounded once, so the way that its minutes were divided up can't change the pay.

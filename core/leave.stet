@@ -34,9 +34,9 @@ pub spec fn is_valid(terms: Terms, month: YearMonth, leave: [Leave]) -> Bool {
   }
 }
 
-spec fn has_valid_kinds(terms: Terms, leave: [Leave]) -> Bool {
+pub spec fn has_valid_kinds(terms: Terms, leave: [Leave]) -> Bool {
   every at, entry in leave {
-    (any kind in terms.leave { kind.name == entry.kind })
+    terms.leave_named(entry.kind) is not none
       and every earlier in 0..at { leave[earlier].kind != entry.kind }
   }
 }

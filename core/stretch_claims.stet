@@ -49,7 +49,7 @@ spec fn ordinary_minutes(stretch: Stretch) -> Int {
   if stretch.category == :ordinary { stretch.minutes } else { 0 }
 }
 
-spec fn worked_in_day(stretches: [Stretch], day: Int) -> Int {
+pub spec fn worked_in_day(stretches: [Stretch], day: Int) -> Int {
   stretches.sum(stretch => if stretch.workday.day_number() == day { stretch.minutes } else { 0 })
 }
 

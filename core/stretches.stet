@@ -223,7 +223,16 @@ pub fn from_day(stretches: [Stretch], day: Int) -> List<Stretch> {
 }
 
 // Returns all the minutes of one workday's shifts.
-pub fn minutes_in(stretches: [Stretch], day: Int) -> Int {
+pub fn minutes_in(stretches: [Stretch], day: Int) -> Size {
+  proved require are_apart(stretches)
+  claim never panics
+  claim result == worked_in_day(stretches, day)
+
+  proof fit_in_the_calendar(stretches)
+  prove every done in 0..=stretches.size {
+    worked_in_day(stretches[..done], day) <= stretches.sum(stretch => stretch.minutes)
+  }
+
   stretches.sum(stretch => if stretch.workday.day_number() == day { stretch.minutes } else { 0 })
 }
 

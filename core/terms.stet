@@ -80,5 +80,8 @@ pub data Terms {
 pub fn Terms.workday_begins(self) -> MinuteOfDay { @workday?.begins else 0 }
 
 pub fn Terms.leave_named(self, name: Str) -> read LeaveKind? {
+  claim (result is not none) == any kind in @leave { kind.name == name }
+  claim if result is some(kind) { kind.name == name and @leave.has(kind) }
+
   @leave.first_where(kind => kind.name == name)
 }

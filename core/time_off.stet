@@ -22,9 +22,16 @@ pub fn in_month(
   holidays: [Date],
   listed: [Leave],
 ) -> List<DayOff> {
+  proved require stretches.are_apart(worked) and leave.has_valid_kinds(terms, listed)
+  claim never panics
+  claim result.size <= 31 and every day in result { has_clause(terms, day.kind) }
+
   var days = List<DayOff>()
   full = terms.day_off else return days
-  for date in month.first_day().through(month.last_day()) {
+  dates = month.first_day().through(month.last_day())
+  for at, date in dates {
+    invariant days.size <= at and every day in days { has_clause(terms, day.kind) }
+
     if stretches.is_rest_day(terms, date.day_number()) { continue }
 
     kind = kind_on(terms, date, holidays, listed, days) else continue
@@ -45,6 +52,8 @@ fn kind_on(
   listed: [Leave],
   earlier: [DayOff],
 ) -> TimeOff? {
+  proved require leave.has_valid_kinds(terms, listed)
+
   if terms.holiday is not none and holidays.has(date) { return :holiday }
 
   entry = try listed.first_where(one => one.dates.has(date))
@@ -76,6 +85,13 @@ pub fn leave_used(listed: [Leave], days: [DayOff]) -> List<LeaveUsed> {
   })
 }
 
+pub spec fn has_clause(terms: Terms, kind: TimeOff) -> Bool {
+  match kind {
+    :holiday => terms.day_off is not none
+    :leave(name, _) => terms.leave_named(name) is not none
+  }
+}
+
 // A holiday pays 100% under the clause for a day off, and leave pays its step's percentage under
 // its kind's clause.
 pub spec fn is_rate_of(terms: Terms, kind: TimeOff, rate: Rate) -> Bool {
@@ -89,7 +105,9 @@ pub spec fn is_rate_of(terms: Terms, kind: TimeOff, rate: Rate) -> Bool {
 }
 
 pub fn rate_of(terms: Terms, kind: TimeOff) -> Rate {
-  claim is_rate_of(terms, kind, result)
+  proved require has_clause(terms, kind)
+  claim never panics
+  claim is_rate_of(terms, kind, result) and result.percent <= 100
 
   match kind {
     :holiday => {
@@ -106,6 +124,5 @@ pub fn rate_of(terms: Terms, kind: TimeOff) -> Rate {
 // Returns a key that sorts holidays first, and then steps of leave in the contract's order.
 pub fn place_of(terms: Terms, kind: TimeOff) -> (Int, Int) {
   :leave(name, step) = kind else return (-1, 0)
-  at = terms.leave.find_where(rule => rule.name == name) else panic("only a clause gives leave")
-  (at, step)
+  (terms.leave.find_where(rule => rule.name == name) else terms.leave.size, step)
 }
