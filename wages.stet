@@ -20,6 +20,7 @@ export fn compile(source: Str) -> Contract fails compiler.BadContract {
   claim terminates
   claim if succeeds { compiler.are_terms_of(result.terms, source) }
   claim if succeeds { compiler.is_all_numbered(source) }
+  claim if succeeds { compiler.can_pay_days_off(result.terms) }
 
   Contract { terms: compiler.compile(source) }
 }
@@ -68,6 +69,10 @@ export fn Contract.payslip(self, sheet: Timesheet) -> Payslip
   claim if succeeds {
     promises.records_attendance(@terms, sheet, result.attendance)
   }
+
+  // The days off are those that are owed, and the lines pay just those.
+  claim if succeeds { promises.lists_days_off(@terms, sheet, result) }
+  claim if succeeds { earnings.pay_for_days_off(result.earnings, result.days_off) }
 
   // A missing clock-out is flagged, and never treated as an absence.
   claim if succeeds { promises.flags_doubtful_shifts(@terms, sheet, result.flags) }

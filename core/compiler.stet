@@ -66,6 +66,7 @@ type Draft {
 pub fn compile(source: Str) -> Terms {
   claim if succeeds { are_terms_of(result, source) }
   claim if succeeds { is_all_numbered(source) }
+  claim if succeeds { can_pay_days_off(result) }
 
   var draft = Draft {}
 

@@ -26,6 +26,11 @@ spec fn is_numbered(line: Str) -> Bool {
   }
 }
 
+// A contract that has holidays or leave says how long a day off is.
+pub spec fn can_pay_days_off(terms: Terms) -> Bool {
+  terms.day_off is not none or (terms.holiday is none and terms.leave.size == 0)
+}
+
 spec fn as_draft(terms: Terms) -> Draft {
   Draft {
     currency: terms.currency,

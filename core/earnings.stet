@@ -48,6 +48,22 @@ spec fn night_minutes(line: Earning) -> Int {
   if line.basis is :night_premium(time) { time.minutes } else { 0 }
 }
 
+// Holidays off have one line, and so does each step that's used. It has just those days' minutes.
+pub spec fn pay_for_days_off(lines: [Earning], days: [DayOff]) -> Bool {
+  (every line in lines { has_its_days(line, days) }) and every kind: TimeOff {
+    lines_for(lines, kind) == if days.any(day => day.kind == kind) { 1 } else { 0 }
+  }
+}
+
+spec fn lines_for(lines: [Earning], kind: TimeOff) -> Int {
+  lines.count(line => line.basis is :time_off(paid, _) and paid == kind)
+}
+
+spec fn has_its_days(line: Earning, days: [DayOff]) -> Bool {
+  line.basis is not :time_off(kind, time)
+    or time.minutes == days.sum(day => if day.kind == kind { day.minutes } else { 0 })
+}
+
 // The amount is what the line's own numbers come to, to the nearest unit, with a half rounded up.
 pub spec fn adds_up(line: Earning) -> Bool {
   match line.basis {
@@ -131,6 +147,7 @@ pub fn itemize(
   }
 
   claim if succeeds { pay_for(result, worked) }
+  claim if succeeds { pay_for_days_off(result, days_off) }
   claim if succeeds { grant_allowances(result, terms.allowances, days) }
   claim if succeeds {
     every line in result { adds_up(line) and follows_contract(line, terms) }
@@ -142,6 +159,7 @@ pub fn itemize(
   for at, category in Category.all {
     invariant every line in lines { adds_up(line) and follows_contract(line, terms) }
     invariant lines.sum(night_minutes) == 0
+    invariant every line in lines { line.basis is :base(_, _) }
     invariant if is_modest(terms) { lines.sum(line => line.amount) <= at * most_for_time }
     invariant every other: Category {
       lines.sum(line => base_minutes(line, other))
@@ -164,6 +182,7 @@ pub fn itemize(
     }
 
     invariant pay_for(lines, worked)
+    invariant pay_for_days_off(lines, days_off)
 
     lines.push(allowance_line(allowance, days))
   }
@@ -207,6 +226,7 @@ fn time_off_lines(terms: Terms, days: [DayOff]) -> List<Earning> {
     succeeds and result.sum(line => line.amount) <= most_for_time
   }
 
+  claim if succeeds { pay_for_days_off(result, days) }
   claim if succeeds {
     every line in result {
       line.basis is :time_off(_, _) and adds_up(line) and follows_contract(line, terms)
@@ -216,6 +236,9 @@ fn time_off_lines(terms: Terms, days: [DayOff]) -> List<Earning> {
   var kinds = List<TimeOff>()
   for at, day in days {
     invariant kinds.size <= at and every kind in kinds { time_off.has_clause(terms, kind) }
+    invariant every kind: TimeOff {
+      kinds.count_of(kind) == if days[..at].any(one => one.kind == kind) { 1 } else { 0 }
+    }
 
     kinds.push_unique(day.kind)
   }
@@ -225,6 +248,8 @@ fn time_off_lines(terms: Terms, days: [DayOff]) -> List<Earning> {
   var lines = List<Earning>()
   for at, kind in kinds {
     invariant if is_modest(terms) { lines.sum(line => line.amount) <= at * most_for_days_off }
+    invariant every line in lines { has_its_days(line, days) }
+    invariant every other: TimeOff { lines_for(lines, other) == kinds[..at].count_of(other) }
 
     lines.push(time_off_line(terms, days, kind))
   }
@@ -237,7 +262,11 @@ fn time_off_line(terms: Terms, days: [DayOff], kind: TimeOff) -> Earning {
   claim never panics
   claim if is_modest(terms) { succeeds and result.amount <= most_for_days_off }
   claim if succeeds {
-    result.basis is :time_off(_, _) and adds_up(result) and follows_contract(result, terms)
+    result.basis is :time_off(paid, _)
+      and paid == kind
+      and has_its_days(result, days)
+      and adds_up(result)
+      and follows_contract(result, terms)
   }
 
   minutes = days.sum(day => if day.kind == kind { day.minutes } else { 0 })

@@ -116,6 +116,8 @@ pub fn make(terms: Terms, sheet: Timesheet) -> Payslip {
   claim if succeeds { promises.makes_days_up(terms, sheet, result.flags) }
   claim if succeeds { promises.has_the_worked_minutes(terms, sheet, result) }
   claim if succeeds { promises.counts_clock_ins_as_present(terms, sheet, result) }
+  claim if succeeds { promises.lists_days_off(terms, sheet, result) }
+  claim if succeeds { earnings.pay_for_days_off(result.earnings, result.days_off) }
   claim if succeeds { promises.keeps_to_the_cap(terms, result) }
   claim if succeeds { promises.deducts_only_what_is_allowed(terms, sheet, result) }
   claim if succeeds { promises.explains_deductions(terms, result) }

@@ -11,6 +11,7 @@ import ./payslips { Flag, Payslip, Timesheet }
 import ./shifts { Shift, start_of, workday_of }
 import ./stretches { Stretch }
 import ./terms { Terms }
+import ./time_off
 
 pub spec fn is_in_month(day: Int, month: YearMonth) -> Bool {
   month.first_day().day_number() <= day <= month.last_day().day_number()
@@ -91,6 +92,15 @@ pub spec fn can_be_checked(terms: Terms, slip: Payslip) -> Bool {
     and every line in slip.earnings {
       earnings.adds_up(line) and earnings.follows_contract(line, terms)
     }
+}
+
+// The payslip lists just the days off that are owed, each in its step, and counts the leave used.
+pub spec fn lists_days_off(terms: Terms, sheet: Timesheet, slip: Payslip) -> Bool {
+  days = slip.days_off
+  slip.day_off == terms.day_off
+    and time_off.are_days_off(terms, sheet.month, slip.stretches, sheet.holidays, sheet.leave, days)
+    and time_off.follow_steps(terms, sheet.leave, days)
+    and time_off.count_leave(slip.leave_used, sheet.leave, days)
 }
 
 // Each allowance is listed once, and paid as often as the payslip's attendance earns it.

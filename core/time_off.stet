@@ -1,9 +1,11 @@
 // Finds a month's days off, and the rate that each is paid at.
 
+part time_off_claims
+
 import time { Date, YearMonth }
 import ./leave { Leave }
 import ./stretches { Stretch }
-import ./terms { DayLength, LeaveKind, Rate, Share, Terms }
+import ./terms { DayLength, LeaveKind, Percent, Rate, Share, Terms }
 
 // Why a day is off. A kind's steps count from 0, and after those that end there's one more.
 pub type TimeOff = holiday | leave(name: Text, step: Size)
@@ -25,12 +27,24 @@ pub fn in_month(
   proved require stretches.are_apart(worked) and leave.has_valid_kinds(terms, listed)
   claim never panics
   claim result.size <= 31 and every day in result { has_clause(terms, day.kind) }
+  claim are_days_off(terms, month, worked, holidays, listed, result)
+  claim follow_steps(terms, listed, result)
 
   var days = List<DayOff>()
   full = terms.day_off else return days
   dates = month.first_day().through(month.last_day())
   for at, date in dates {
     invariant days.size <= at and every day in days { has_clause(terms, day.kind) }
+    invariant are_in_order(days) and follow_steps(terms, listed, days)
+    invariant every day in days {
+      0 <= day.date.day_number() - month.first_day().day_number() < at
+        and is_right(terms, worked, holidays, listed, day)
+    }
+
+    invariant every earlier in dates[..at] {
+      not is_owed(terms, worked, holidays, listed, earlier)
+        or any day in days { day.date == earlier }
+    }
 
     if stretches.is_rest_day(terms, date.day_number()) { continue }
 
@@ -53,6 +67,7 @@ fn kind_on(
   earlier: [DayOff],
 ) -> TimeOff? {
   proved require leave.has_valid_kinds(terms, listed)
+  claim if result is some(kind) { follows_steps(terms, listed, earlier, kind) }
 
   if terms.holiday is not none and holidays.has(date) { return :holiday }
 
@@ -63,8 +78,13 @@ fn kind_on(
 
 // Returns the step that has the next day, once `used` days have gone.
 fn next_step(kind: LeaveKind, used: Int) -> Size {
+  proved require used >= 0
+  claim is_step_of(kind, result, used)
+
   var left = used
   for at, step in kind.steps {
+    invariant left >= 0 and left == used - days_given(kind, at)
+
     if left < step.days { return at }
     left -= step.days
   }
@@ -78,30 +98,13 @@ fn days_used(entry: Leave, days: [DayOff]) -> Int {
 }
 
 pub fn leave_used(listed: [Leave], days: [DayOff]) -> List<LeaveUsed> {
+  claim count_leave(result, listed, days)
+
   listed.map(entry => LeaveUsed {
     kind: entry.kind,
     before: entry.used_before,
     after: days_used(entry, days),
   })
-}
-
-pub spec fn has_clause(terms: Terms, kind: TimeOff) -> Bool {
-  match kind {
-    :holiday => terms.day_off is not none
-    :leave(name, _) => terms.leave_named(name) is not none
-  }
-}
-
-// A holiday pays 100% under the clause for a day off, and leave pays its step's percentage under
-// its kind's clause.
-pub spec fn is_rate_of(terms: Terms, kind: TimeOff, rate: Rate) -> Bool {
-  match kind {
-    :holiday => rate.percent == 100 and terms.day_off?.clause == rate.clause
-    :leave(name, step) => terms.leave_named(name) is some(rule)
-      and rate.clause == rule.clause
-      and rate.percent
-        == if step < rule.steps.size { rule.steps[step].percent } else { rule.thereafter }
-  }
 }
 
 pub fn rate_of(terms: Terms, kind: TimeOff) -> Rate {

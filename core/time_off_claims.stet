@@ -1,0 +1,135 @@
+// The terms in which the claims about days off are stated.
+
+part of time_off
+
+pub spec fn has_clause(terms: Terms, kind: TimeOff) -> Bool {
+  match kind {
+    :holiday => terms.day_off is not none
+    :leave(name, _) => terms.leave_named(name) is not none
+  }
+}
+
+// A holiday is paid under the clause for a day off, and leave under its kind's.
+pub spec fn is_rate_of(terms: Terms, kind: TimeOff, rate: Rate) -> Bool {
+  is_percent_of(terms, kind, rate.percent) and match kind {
+    :holiday => terms.day_off?.clause == rate.clause
+    :leave(name, _) => terms.leave_named(name) is some(rule) and rate.clause == rule.clause
+  }
+}
+
+spec fn is_percent_of(terms: Terms, kind: TimeOff, percent: Percent) -> Bool {
+  match kind {
+    :holiday => percent == 100
+    :leave(name, step) => terms.leave_named(name) is some(rule)
+      and percent == if step < rule.steps.size { rule.steps[step].percent } else { rule.thereafter }
+  }
+}
+
+spec fn is_paid_holiday(terms: Terms, holidays: [Date], date: Date) -> Bool {
+  terms.holiday is not none and holidays.has(date)
+}
+
+// What the shifts of a workday left of a full day off. It's 0 or less if they left nothing.
+pub spec fn minutes_short(terms: Terms, worked: [Stretch], date: Date) -> Int {
+  (terms.day_off?.minutes else 0) - stretches.worked_in_day(worked, date.day_number())
+}
+
+spec fn is_owed(
+  terms: Terms,
+  worked: [Stretch],
+  holidays: [Date],
+  listed: [Leave],
+  date: Date,
+) -> Bool {
+  (is_paid_holiday(terms, holidays, date) or any entry in listed { entry.dates.has(date) })
+    and not stretches.is_rest_day(terms, date.day_number())
+    and minutes_short(terms, worked, date) > 0
+}
+
+pub spec fn are_in_order(days: [DayOff]) -> Bool {
+  every later in 0..days.size {
+    every earlier in 0..later {
+      days[earlier].date.day_number() < days[later].date.day_number()
+    }
+  }
+}
+
+// The list has just the month's days that are owed, once each, with their minutes and percentages.
+pub spec fn are_days_off(
+  terms: Terms,
+  month: YearMonth,
+  worked: [Stretch],
+  holidays: [Date],
+  listed: [Leave],
+  days: [DayOff],
+) -> Bool {
+  (first, last) = (month.first_day().day_number(), month.last_day().day_number())
+  has_all = every date: Date {
+    if first <= date.day_number() <= last and is_owed(terms, worked, holidays, listed, date) {
+      any day in days { day.date == date }
+    }
+  }
+
+  has_all and are_in_order(days) and every day in days {
+    first <= day.date.day_number() <= last and is_right(terms, worked, holidays, listed, day)
+  }
+}
+
+spec fn is_right(
+  terms: Terms,
+  worked: [Stretch],
+  holidays: [Date],
+  listed: [Leave],
+  day: DayOff,
+) -> Bool {
+  is_owed(terms, worked, holidays, listed, day.date)
+    and day.minutes == minutes_short(terms, worked, day.date)
+    and is_percent_of(terms, day.kind, day.percent)
+    and match day.kind {
+      :holiday => is_paid_holiday(terms, holidays, day.date)
+      :leave(name, _) => not is_paid_holiday(terms, holidays, day.date)
+        and any entry in listed { entry.kind == name and entry.dates.has(day.date) }
+    }
+}
+
+pub spec fn days_under(days: [DayOff], kind: Text) -> Int {
+  days.count(day => day.kind is :leave(name, _) and name == kind)
+}
+
+pub spec fn days_in_step(days: [DayOff], kind: Text, step: Int) -> Int {
+  days.count(day => day.kind is :leave(name, at) and name == kind and at == step)
+}
+
+// The days that a clause gives in its first `count` steps.
+pub spec fn days_given(rule: LeaveKind, count: Int) -> Int {
+  rule.steps[..min(max(count, 0), rule.steps.size)].sum(step => step.days)
+}
+
+// The step has the day that comes after `used` others.
+spec fn is_step_of(rule: LeaveKind, step: Int, used: Int) -> Bool {
+  0 <= step <= rule.steps.size
+    and days_given(rule, step) <= used
+    and (step == rule.steps.size or used < days_given(rule, step + 1))
+}
+
+// Each day of leave is in the step that the earlier ones have reached, with those already used.
+pub spec fn follow_steps(terms: Terms, listed: [Leave], days: [DayOff]) -> Bool {
+  every at, day in days { follows_steps(terms, listed, days[..at], day.kind) }
+}
+
+spec fn follows_steps(terms: Terms, listed: [Leave], earlier: [DayOff], kind: TimeOff) -> Bool {
+  every entry in listed {
+    if kind is :leave(name, step) and name == entry.kind {
+      terms.leave_named(name) is some(rule)
+        and is_step_of(rule, step, entry.used_before + days_under(earlier, name))
+    }
+  }
+}
+
+pub spec fn count_leave(used: [LeaveUsed], listed: [Leave], days: [DayOff]) -> Bool {
+  used.size == listed.size and every at, entry in listed {
+    used[at].kind == entry.kind
+      and used[at].before == entry.used_before
+      and used[at].after == entry.used_before + days_under(days, entry.kind)
+  }
+}
