@@ -74,6 +74,12 @@ export fn Contract.payslip(self, sheet: Timesheet) -> Payslip
   claim if succeeds { promises.lists_days_off(@terms, sheet, result) }
   claim if succeeds { earnings.pay_for_days_off(result.earnings, result.days_off) }
 
+  // Nobody is paid off for too much, or made absent or underpaid by a holiday or leave.
+  claim if succeeds { promises.pays_off_only_what_is_short(@terms, result) }
+  claim if succeeds { promises.keeps_to_steps(@terms, sheet, result) }
+  claim if succeeds { promises.excuses_holidays_and_leave(sheet, result) }
+  claim if succeeds { promises.pays_holidays_their_rate(@terms, sheet, result) }
+
   // A missing clock-out is flagged, and never treated as an absence.
   claim if succeeds { promises.flags_doubtful_shifts(@terms, sheet, result.flags) }
   claim if succeeds { promises.makes_days_up(@terms, sheet, result.flags) }

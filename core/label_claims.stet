@@ -80,7 +80,7 @@ spec fn is_in_night(terms: Terms, minute: Int) -> Bool {
     and (minute - night.from).floor_mod(1440) < (night.until - night.from).floor_mod(1440)
 }
 
-spec fn is_right_at(
+pub spec fn is_right_at(
   terms: Terms,
   holidays: [Date],
   stretches: [Stretch],

@@ -129,6 +129,33 @@ proof fn overtime_is_shown(terms: Terms, sheet: Timesheet, slip: Payslip, labele
   }
 }
 
+proof fn holidays_have_their_rate(
+  terms: Terms,
+  sheet: Timesheet,
+  slip: Payslip,
+  labeled: [Stretch],
+) {
+  require promises.labels_counted_days(terms, sheet, slip, labeled)
+  claim promises.pays_holidays_their_rate(terms, sheet, slip)
+
+  prove every stretch in slip.stretches {
+    stretch.minutes == 0
+      or stretches.is_right_at(terms, sheet.holidays, labeled, stretch, stretch.start.number())
+  }
+}
+
+proof fn steps_are_kept(terms: Terms, sheet: Timesheet, slip: Payslip) {
+  require leave.has_valid_kinds(terms, sheet.leave)
+  require time_off.follow_steps(terms, sheet.leave, slip.days_off)
+  claim promises.keeps_to_steps(terms, sheet, slip)
+
+  prove every entry in sheet.leave, step: Int {
+    time_off.fits_in_step(terms, entry, slip.days_off, step)
+  } by {
+    time_off.step_fills_up(terms, sheet.leave, entry, slip.days_off, step)
+  }
+}
+
 pub proof fn no_absence_is_added(
   terms: Terms,
   clocked: Timesheet,

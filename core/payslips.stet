@@ -118,6 +118,10 @@ pub fn make(terms: Terms, sheet: Timesheet) -> Payslip {
   claim if succeeds { promises.counts_clock_ins_as_present(terms, sheet, result) }
   claim if succeeds { promises.lists_days_off(terms, sheet, result) }
   claim if succeeds { earnings.pay_for_days_off(result.earnings, result.days_off) }
+  claim if succeeds { promises.pays_off_only_what_is_short(terms, result) }
+  claim if succeeds { promises.keeps_to_steps(terms, sheet, result) }
+  claim if succeeds { promises.excuses_holidays_and_leave(sheet, result) }
+  claim if succeeds { promises.pays_holidays_their_rate(terms, sheet, result) }
   claim if succeeds { promises.keeps_to_the_cap(terms, result) }
   claim if succeeds { promises.deducts_only_what_is_allowed(terms, sheet, result) }
   claim if succeeds { promises.explains_deductions(terms, result) }
@@ -184,6 +188,8 @@ pub fn make(terms: Terms, sheet: Timesheet) -> Payslip {
   // This is the longer list that `labels_each_minute` says exists.
   prove promises.labels_counted_days(terms, sheet, slip, labeled)
   proof overtime_is_shown(terms, sheet, slip, labeled)
+  proof holidays_have_their_rate(terms, sheet, slip, labeled)
+  proof steps_are_kept(terms, sheet, slip)
   slip
 }
 

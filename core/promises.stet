@@ -103,6 +103,45 @@ pub spec fn lists_days_off(terms: Terms, sheet: Timesheet, slip: Payslip) -> Boo
     and time_off.count_leave(slip.leave_used, sheet.leave, days)
 }
 
+// No date is paid off twice, and its time off and its work never come to more than a day.
+pub spec fn pays_off_only_what_is_short(terms: Terms, slip: Payslip) -> Bool {
+  every at, day in slip.days_off {
+    worked = stretches.worked_in_day(slip.stretches, day.date.day_number())
+    is_in_month(day.date.day_number(), slip.month)
+      and worked + day.minutes <= (terms.day_off?.minutes else 0)
+      and every earlier in 0..at { slip.days_off[earlier].date != day.date }
+  }
+}
+
+// No step pays more days than its clause gives, less any of them that were already used.
+pub spec fn keeps_to_steps(terms: Terms, sheet: Timesheet, slip: Payslip) -> Bool {
+  every entry in sheet.leave {
+    terms.leave_named(entry.kind) is some(rule) and every at, step in rule.steps {
+      already_used = max(entry.used_before - time_off.days_given(rule, at), 0)
+      time_off.days_in_step(slip.days_off, entry.kind, at) <= max(step.days - already_used, 0)
+    }
+  }
+}
+
+// A holiday or a date of leave is never an absence, even if it's unpaid.
+pub spec fn excuses_holidays_and_leave(sheet: Timesheet, slip: Payslip) -> Bool {
+  every date in slip.attendance.absent {
+    not sheet.holidays.has(date) and every entry in sheet.leave { not entry.dates.has(date) }
+  }
+}
+
+// No minute of a holiday is ordinary, or paid at less than the contract's rate for holidays.
+pub spec fn pays_holidays_their_rate(terms: Terms, sheet: Timesheet, slip: Payslip) -> Bool {
+  holiday = terms.holiday else return true
+  every stretch in slip.stretches {
+    if stretch.minutes > 0 and sheet.holidays.has(stretch.start.date) {
+      stretch.category != :ordinary
+        and stretches.base_rate(terms, stretch.category) is some(rate)
+        and rate.percent >= holiday.percent
+    }
+  }
+}
+
 // Each allowance is listed once, and paid as often as the payslip's attendance earns it.
 pub spec fn pays_each_allowance(terms: Terms, slip: Payslip) -> Bool {
   earnings.grant_allowances(slip.earnings, terms.allowances, slip.attendance)

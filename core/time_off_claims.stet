@@ -133,3 +133,20 @@ pub spec fn count_leave(used: [LeaveUsed], listed: [Leave], days: [DayOff]) -> B
       and used[at].after == entry.used_before + days_under(days, entry.kind)
   }
 }
+
+// The step has no more days than the count of days used has advanced within it.
+pub spec fn fits_in_step(terms: Terms, entry: Leave, days: [DayOff], step: Int) -> Bool {
+  rule = terms.leave_named(entry.kind) else return true
+  from = max(entry.used_before, days_given(rule, step))
+  until = min(entry.used_before + days_under(days, entry.kind), days_given(rule, step + 1))
+  not 0 <= step < rule.steps.size or days_in_step(days, entry.kind, step) <= max(until - from, 0)
+}
+
+pub proof fn step_fills_up(terms: Terms, listed: [Leave], entry: Leave, days: [DayOff], step: Int) {
+  require follow_steps(terms, listed, days), listed.has(entry)
+  claim fits_in_step(terms, entry, days, step)
+
+  if days.size > 0 {
+    step_fills_up(terms, listed, entry, days[..days.size - 1], step)
+  }
+}
