@@ -1,8 +1,8 @@
 # wages
 
 Turns a contract's pay rules and a month's clock times into a payslip that a worker can check. It
-labels every worked stretch as ordinary, daily overtime, weekly overtime or rest day, and returns
-itemized pay with the clause behind each line.
+labels every worked stretch as ordinary, daily overtime, weekly overtime, rest day or holiday work,
+pays holidays and leave, and returns itemized pay with the clause behind each line.
 
 It's a Stet library for a payroll service in Go. It sees no names, reads no files and moves no money.
 Its results are codes and numbers, so the service chooses the language.
@@ -15,7 +15,8 @@ Build the Go package, which needs Go 1.24 and no cgo, and run the small caller i
     go run . sample/contract.txt sample/january.json
     go test .
 
-That prints [this payslip](hosts/go/sample/payslip.txt).
+That prints [this payslip](hosts/go/sample/payslip.txt). The files in sample/leave give
+[one with holidays and leave](hosts/go/sample/leave/payslip.txt).
 
 ## Write a contract
 Each line is one clause: its number, a colon, a space and a rule. The number's first visible character
@@ -42,22 +43,43 @@ These are all the rules, and a contract needs the first three. The currency come
     6.1: deductions take at most 10% of gross pay
     6.2: may deduct advance, damage
     6.3: never deduct recruitment, visa
+    7.1: a day off counts as 8:00
+    7.2: work on a public holiday pays 200%
+    7.3: leave annual pays 100%
+    7.4: leave sick pays 100% for 15 days then 50% for 30 days
 
-The names of allowances and deductions are yours to choose. A deduction that no clause allows is
-never taken. [NOTES.md](NOTES.md) has the finer rules.
+The names of allowances, deductions and leave are yours to choose. A deduction that no clause allows
+is never taken. [NOTES.md](NOTES.md) has the finer rules.
 
 A date's workday runs from the contract's time on that date until that time on the next, or from
 midnight to midnight without the clause. A whole shift belongs to the workday that has its clock-in,
 and a clock-in at exactly that time is in the new one. Overtime, estimates, flags, the dates present,
-absent and excused, and the month that pays all go by the workday. The rest-day rate and the night
-premium go by the clock. The payslip carries the clause, as `Workday`.
+absent and excused, and the month that pays all go by the workday. The rest-day and holiday rates
+and the night premium go by the clock. The payslip carries the clause, as `Workday`.
 
 - Choose a time when nobody is at work, such as 12:00 for a night crew. Otherwise a break can split
   one day's work between two workdays.
 - Changing the time between months can leave a shift on that 1st in both months, or in neither.
 
-There are no monthly salaries, paid leave, public-holiday rates or shorter Ramadan hours, and a
-contract can't change within a month. For a clock-out with no clock-in, the office has to supply one.
+There are no monthly salaries or shorter Ramadan hours, and a contract can't change within a month.
+For a clock-out with no clock-in, the office has to supply one.
+
+### Holidays and leave
+Clauses like 7.2 to 7.4 need one like 7.1, anywhere in the contract. Its length is 0:01 to 24:00, and
+holiday work pays at least 100%. A kind of leave has any number of steps, and each pays 0% to 100% for
+1 to 366 days. Only the last may omit its days, and then it never ends. If it ends, later days make one
+more step, at 0%.
+
+A day off is a workday of the month that's dated on a holiday or on leave, but not on a rest day.
+
+- It has 7.1's length, less the minutes of that workday's shifts, estimates included. If that leaves
+  none, it isn't a day off.
+- A holiday pays those minutes at 100%, under 7.1, and uses no leave. Any other day off uses one whole
+  day of its kind, however short it is, in date order, and pays that step's percentage.
+- Time off is part of the gross pay, but it isn't work. It counts toward no overtime, and earns no night
+  premium or day present.
+- A date that's listed as a holiday or leave is never an absence, even if it's unpaid. Being excused too
+  changes nothing. Without 7.2, a holiday is just an excused date.
 
 ## Call it from Go
 In your go.mod, require `stet/wages` and replace it with the built folder, as hosts/go/go.mod does.
@@ -94,25 +116,38 @@ fmt.Println(slip.Gross, slip.Deducted, slip.Net) // 54625 2000 52625
 - Pass the next month's first shift too if you have it. Without it, an estimate on the last night can
   run into that shift. Both months would pay for those minutes, and the week that they share could
   pass its limit. Neither payslip is refused, and both flag the estimate for the office to settle.
+- In `Holidays`, pass every public holiday from `NeededFrom` to the month's last date, or to the date on
+  which its last shift ends if that's later. A shift with no clock-out may last a day. Holidays before
+  the 1st change the first week's count, and those after the month's end price its last night. More do
+  no harm, so it's simplest to give every month the same calendar. But **leave out those before the
+  worker was hired or after they left,** since a listed holiday is paid even if it's excused.
+- In `Leave`, pass each kind once, with its `Dates` and the days `UsedBefore` this month. That's the
+  `After` in last month's `slip.LeaveUsed`, until you decide that the count restarts. A date that's
+  repeated in a list counts once, and leave that's dated outside the month is ignored.
+- Show `slip.DayOff`, which is clause 7.1 or nil, with `slip.DaysOff` and `slip.LeaveUsed`.
 - Show `slip.Workday` and `slip.FirstWeek` above the hours, unless they're nil. `FirstWeek` is there if
   the contract has weekly overtime and the 1st's week began earlier. It has that week's first date, the
   ordinary minutes of its workdays before the 1st, estimates included, and the weekly clause.
 - Show `slip.Flags` to the office. The pay may change once they're settled.
-- `Payslip` fails with a `BadShift`, `StartsTooLate` or `TooLarge`, and with `ErrInvalidArgument` for
-  a value such as 30 February or a negative deduction.
+- `Payslip` fails with a `BadShift`, `BadLeave`, `StartsTooLate` or `TooLarge`, and with
+  `ErrInvalidArgument` for a value such as 30 February, a negative deduction, or a count of days used
+  that's negative or over 2^56.
 
 ## What's proved
 The claims are in wages.stet, on the functions that Go calls. None of those can panic, short of running
-out of memory. core/promises.stet, core/compiler_claims.stet and core/months.stet spell the claims out.
+out of memory. core/promises.stet, core/months.stet and the files in core/ that end in _claims spell the
+claims out.
 
 **A compiled contract is its text.** No clause is dropped and none is invented. Each rate, limit, rest
-day, allowance, cap, and allowed or forbidden category is what its own clause's words say, and so is
-the workday's beginning. No contract compiles if a clause's number begins with a mark such as //.
+day, step of leave, allowance, cap, and allowed or forbidden category is what its own clause's words
+say, and so are the workday's beginning and the length of a day off. No contract compiles if a clause's
+number begins with a mark such as //, or if it has holidays or leave without that length.
 
 **A valid timesheet gets a payslip, and no other does.** It's valid if it's complete from the date
 that's needed, each clock-out is after its clock-in by at most 31 days, and no shift begins with or
-during another. The one exception is `TooLarge`. That takes a contract with a rate over 1,000%, or, in
-the smallest unit, hourly pay over 10^9 or allowances that add up to over 10^15.
+during another. Each kind of leave has to be in the contract and be given once, with no date of the
+month under two. The one exception is `TooLarge`. That takes a contract with a rate over 1,000%, or,
+in the smallest unit, hourly pay over 10^9 or allowances that add up to over 10^15.
 
 On every payslip, whenever the workday begins:
 
@@ -121,12 +156,20 @@ On every payslip, whenever the workday begins:
   category's lines pay exactly its stretches' minutes.
 - **Each minute has the right label.** It has the best paid category that covers it, and is ordinary
   only if none does. So overtime begins neither early nor late, counting the week's days before the
-  1st, and no rest day is ordinary. A minute is night just if it's in the contract's window.
+  1st, and no rest day is ordinary. If the contract has a rate for holidays, no minute of a listed one
+  is ordinary or paid less than that. A minute is night just if it's in the contract's window.
 - **The payslip alone shows where weekly overtime begins.** Counting its own ordinary minutes, on top
   of those in `FirstWeek`, a minute is ordinary only under the week's limit, and weekly overtime only
   once the count is exactly that. `FirstWeek` and `Workday` are as described above.
 - **The lines can be checked.** Each has the contract's rate and that rate's clause, and its amount is
   what its own numbers come to. The lines add up to the gross, and the net is that less the deductions.
+- **The days off are those that are owed.** The payslip lists just the days that are described above,
+  each with its kind, step, minutes and percentage, and counts the leave that they use. Holidays off have
+  one line, and so does each step that's used, which pays exactly those days' minutes.
+- **A date is paid off at most once,** and only for what its workday's shifts left short of a day.
+- **No step of leave pays more days than its clause gives,** counting those that the timesheet says
+  were already used.
+- **A holiday or a date of leave is never an absence.**
 - **Each allowance is listed once,** and paid as often as the attendance earns it. The days present
   and absent are exactly those that NOTES.md describes.
 - **Deductions never pass the cap,** or what was asked for. Nothing is taken under a category that's
@@ -144,8 +187,8 @@ On two months' payslips under one contract:
 - **No minute is paid in both,** if the earlier timesheet has the later month's first shift. For
   clocked minutes, it's also enough that the later timesheet has the shifts that run into its month.
 - **A week that they share keeps to one weekly limit,** if they have the same clocked and estimated
-  minutes for its days before the 1st. The later one's `FirstWeek` then has just the ordinary minutes
-  that the earlier one paid in that week.
+  minutes for its days before the 1st, and agree on which of those fall on a holiday. The later one's
+  `FirstWeek` then has just the ordinary minutes that the earlier one paid in that week.
 
 The claims share with the code its way of counting a clock time in minutes, which the model below
 tests, its ways of telling a comment and an invisible character, and Stet's ways of telling letters and
@@ -159,13 +202,14 @@ digits and of splitting a text into lines and words.
 - That an odd line break can't hide a clause, nor an invisible character make one of a comment
   (tests/contracts.tests).
 - That settling a doubtful shift can't change a payslip that didn't flag it (tests/months.tests).
-- That the shifts asked for under "Call it from Go" are enough: more can't change the pay, and with them
-  two months agree on the days that they share (tests/months.tests).
+- That the shifts and holidays asked for under "Call it from Go" are enough: more can't change the pay,
+  and with them two months agree on the days that they share (tests/months.tests).
 - Which of two missing clock-outs on one day gets the minutes, that each category is rounded on a single
   line, the order of the lines, and the list of other months' shifts. These are compared with a separate
   minute-by-minute model of the payslip, on random contracts and months (tests/model.tests).
-- Which shift or date a refused timesheet's error names, by examples.
+- Which shift, kind or date a refused timesheet's error names, by examples.
 - The Go that's generated from the Stet source, the memory that compiling takes, and the caller. The
   proofs are about the source.
 
-Overflow is checked on every call, and gives `TooLarge`. Nothing can check that the caller passed every shift.
+Overflow is checked on every call, and gives `TooLarge`. Nothing can check that the caller passed every
+shift and holiday, or the true count of leave used.
