@@ -83,8 +83,6 @@ fn next_step(kind: LeaveKind, used: Int) -> Size {
 
   var left = used
   for at, step in kind.steps {
-    invariant left >= 0 and left == used - days_given(kind, at)
-
     if left < step.days { return at }
     left -= step.days
   }

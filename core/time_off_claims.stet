@@ -30,7 +30,7 @@ spec fn is_paid_holiday(terms: Terms, holidays: [Date], date: Date) -> Bool {
 }
 
 // What the shifts of a workday left of a full day off. It's 0 or less if they left nothing.
-pub spec fn minutes_short(terms: Terms, worked: [Stretch], date: Date) -> Int {
+spec fn minutes_short(terms: Terms, worked: [Stretch], date: Date) -> Int {
   (terms.day_off?.minutes else 0) - stretches.worked_in_day(worked, date.day_number())
 }
 
@@ -46,7 +46,7 @@ spec fn is_owed(
     and minutes_short(terms, worked, date) > 0
 }
 
-pub spec fn are_in_order(days: [DayOff]) -> Bool {
+spec fn are_in_order(days: [DayOff]) -> Bool {
   every later in 0..days.size {
     every earlier in 0..later {
       days[earlier].date.day_number() < days[later].date.day_number()
@@ -92,7 +92,7 @@ spec fn is_right(
     }
 }
 
-pub spec fn days_under(days: [DayOff], kind: Text) -> Int {
+spec fn days_under(days: [DayOff], kind: Text) -> Int {
   days.count(day => day.kind is :leave(name, _) and name == kind)
 }
 
