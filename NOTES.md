@@ -1,11 +1,10 @@
 # Notes
 
 ## Open questions about the spec
-1. **Is a holiday paid before a worker is hired, or after they leave?** Those dates are passed as
-   excused, and being excused changes nothing, so a listed holiday among them is paid. README.md tells
-   the caller to leave it out. Then a last night that runs into it isn't holiday work either.
-2. **Can the count of leave restart within a month,** as on the date of hiring? A timesheet has one
-   count for each kind, so for now it can only restart on a 1st.
+1. **What should work that's clocked before the first date or after the last earn?** The ticket says
+   that those workdays earn nothing, but rule 1 pays every worked minute, and rule 7 leaves no clause
+   out. So such a shift is paid like any other, with its premiums, any estimate and its day present.
+   It isn't flagged for that. Should it be, or lose its daily allowance, or be refused?
 
 ## Rules that must always hold
 1. Whenever my workday begins, every minute I worked is paid once, in one month and under one base
@@ -25,6 +24,9 @@
 11. I'm paid off for a date at most once, and only for what my work left short of a day.
 12. A holiday or leave never makes me absent.
 13. No step of leave pays more days than its clause gives, counting those already used.
+14. I'm never marked absent, given a day off or charged a day of leave before my first date or after
+    my last.
+15. A timesheet with neither date gets the payslip that it got before there were such dates.
 
 ## Other rules
 - Every minute of a workday counts toward its daily limit. Only ordinary minutes count toward the
@@ -56,15 +58,19 @@
 - A timesheet is refused if two shifts overlap or have the same clock-in, if a clock-out isn't after
   its clock-in, or if a shift is longer than 31 days.
 - Leave is checked after the shifts, and its kinds before its dates. An unknown kind is refused even if
-  it has no dates, and a date under two kinds even if it's a rest day or a holiday.
-- A workday is an absence if it has no clock-in, no earlier work runs past its beginning, and its
-  date isn't a rest day, excused, a holiday or on leave. For this, a shift with no clock-out lasts the
-  contract's whole day, or until the next clock-in, even if it's paid for less. Only a workday with a
-  clock-in is present, and earns a daily allowance.
+  it has no dates, and a date under two kinds even if it's a rest day, a holiday, or outside the first
+  and last dates.
+- The first and last dates are checked after everything else, even the size of the pay. They're refused
+  if the last is before the first, or else if they take in none of the month, even if it has work.
+- A workday from the first date to the last is an absence if it has no clock-in, no earlier work runs
+  past its beginning, and its date isn't a rest day, excused, a holiday or on leave. For this, a shift
+  with no clock-out lasts the contract's whole day, or until the next clock-in, even if it's paid for
+  less. Only a workday with a clock-in is present, and earns a daily allowance.
 - Work that runs on from an earlier workday doesn't shorten a day off, however long its shift is.
 - Nothing comes before 1 January 0000. So its workday also has that date's earlier hours, and a week
   that began earlier is shown as from that date.
-- A monthly allowance is paid in full, however little of the month was worked.
+- A monthly allowance is paid in full, however little of the month was worked or is within the first
+  and last dates.
 - Names of allowances, deductions and kinds of leave have only lower-case letters, digits and
   underscores, and a timesheet has to match them exactly.
 - The Go caller refuses a record with an unknown or repeated key, or with anything after it. It prints
