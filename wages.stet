@@ -60,6 +60,7 @@ export fn Contract.payslip(self, sheet: Timesheet) -> Payslip
   // Each amount follows from the contract.
   claim if succeeds {
     result.month == sheet.month
+      and result.employment == sheet.employment
       and result.currency == @terms.currency
       and result.workday == @terms.workday
   }

@@ -2,6 +2,7 @@
 
 import time { Date, YearMonth }
 import ./clock { minutes_per_day }
+import ./employment { Employment, is_employed }
 import ./shifts { Span }
 import ./stretches
 import ./terms { Terms }
@@ -9,7 +10,7 @@ import ./terms { Terms }
 pub data Attendance {
   // The workdays that have a clock-in, with or without a clock-out.
   present: List<Date>,
-  // The workdays with no clock-in and no work, apart from rest days and excused days.
+  // The workdays of employment with no clock-in and no work, apart from rest days and excused days.
   absent: List<Date>,
 }
 
@@ -17,6 +18,7 @@ pub spec fn follows_spans(
   days: Attendance,
   terms: Terms,
   month: YearMonth,
+  employed: Employment,
   spans: [Span],
   excused: [Date],
 ) -> Bool {
@@ -24,17 +26,28 @@ pub spec fn follows_spans(
     is_in_month =
       month.first_day().day_number() <= date.day_number() <= month.last_day().day_number()
     days.present.count_of(date) == (if is_in_month and has_clock_in(spans, date) { 1 } else { 0 })
-      and days.absent.has(date) == (is_in_month and is_absent(terms, spans, excused, date))
+      and days.absent.has(date)
+        == (is_in_month
+          and is_employed(employed, date.day_number())
+          and is_absent(terms, spans, excused, date))
   }
 }
 
-pub fn in_month(terms: Terms, month: YearMonth, spans: [Span], excused: [Date]) -> Attendance {
-  claim follows_spans(result, terms, month, spans, excused) and result.present.size <= 31
+pub fn in_month(
+  terms: Terms,
+  month: YearMonth,
+  employed: Employment,
+  spans: [Span],
+  excused: [Date],
+) -> Attendance {
+  claim follows_spans(result, terms, month, employed, spans, excused) and result.present.size <= 31
 
   dates = month.first_day().through(month.last_day())
   Attendance {
     present: dates.filter(date => has_clock_in(spans, date)),
-    absent: dates.filter(date => is_absent(terms, spans, excused, date)),
+    absent: dates.filter(
+      date => employed.includes(date) and is_absent(terms, spans, excused, date)
+    ),
   }
 }
 

@@ -105,7 +105,7 @@ proof fn attendance_matches_shifts(
   days: Attendance,
 ) {
   require shifts.are_in_order(spans), shifts.are_spans_of(terms, spans, sheet.shifts)
-  require attendance.follows_spans(days, terms, sheet.month, spans, excused)
+  require attendance.follows_spans(days, terms, sheet.month, sheet.employment, spans, excused)
   require every date: Date { excused.has(date) == promises.is_excused(sheet, date) }
   claim promises.records_attendance(terms, sheet, days)
 }

@@ -7,6 +7,7 @@ import ./attendance { Attendance }
 import ./clock { ClockTime }
 import ./deductions { Cap, Deduction, Request }
 import ./earnings { Earning }
+import ./employment { Employment }
 import ./leave { Leave }
 import ./promises
 import ./shifts { Shift, Span }
@@ -22,13 +23,15 @@ pub data Timesheet {
   complete_from: Date,
   // In any order. A shift is paid in the month that has its workday.
   shifts: List<Shift>,
-  // Other days on which no work was due, such as those before the worker was hired.
+  // Other days on which no work was due. A holiday among them is still paid.
   excused: List<Date> = [],
   // The most important first, since they may not all fit under the cap.
   deductions: List<Request> = [],
   // The public holidays, from the date that's needed until the month's last shift ends.
   holidays: List<Date> = [],
   leave: List<Leave> = [],
+  // A workday outside these dates is neither an absence nor a day off. Work on one is still paid.
+  employment: Employment = Employment {},
 }
 
 // The timesheet doesn't go back to the start of the month's first week, or to the eve of the 1st.
@@ -50,6 +53,8 @@ pub data FirstWeek { first_date: Date, ordinary_minutes: Size, clause: Clause }
 
 pub data Payslip {
   month: YearMonth,
+  // The dates that the timesheet gave.
+  employment: Employment,
   currency: Currency,
   // It's none if the contract has no such clause, and then the workday begins at midnight.
   workday: Workday?,
@@ -105,6 +110,7 @@ pub fn make(terms: Terms, sheet: Timesheet) -> Payslip {
   claim if succeeds { promises.shows_where_overtime_begins(terms, result) }
   claim if succeeds {
     result.month == sheet.month
+      and result.employment == sheet.employment
       and result.currency == terms.currency
       and result.workday == terms.workday
   }
@@ -154,10 +160,11 @@ pub fn make(terms: Terms, sheet: Timesheet) -> Payslip {
   proof estimates_are_fair(terms, sheet, spans, counted, flags)
 
   excused = all_excused(sheet)
-  days = attendance.in_month(terms, sheet.month, spans, excused)
+  days = attendance.in_month(terms, sheet.month, sheet.employment, spans, excused)
   proof attendance_matches_shifts(terms, sheet, spans, excused, days)
 
-  days_off = time_off.in_month(terms, sheet.month, worked, sheet.holidays, sheet.leave)
+  days_off =
+    time_off.in_month(terms, sheet.month, sheet.employment, worked, sheet.holidays, sheet.leave)
   lines = earnings.itemize(terms, worked, days_off, days)
 
   gross = earnings.total(lines)
@@ -167,6 +174,7 @@ pub fn make(terms: Terms, sheet: Timesheet) -> Payslip {
 
   slip = Payslip {
     month: sheet.month,
+    employment: sheet.employment,
     currency: terms.currency,
     workday: terms.workday,
     first_week: first_week_of(terms, sheet.month, labeled),

@@ -6,6 +6,7 @@ import ./attendance { Attendance }
 import ./clock { ClockTime }
 import ./deductions
 import ./earnings
+import ./employment
 import ./leave
 import ./payslips { Flag, Payslip, Timesheet }
 import ./shifts { Shift, start_of, workday_of }
@@ -98,7 +99,9 @@ pub spec fn can_be_checked(terms: Terms, slip: Payslip) -> Bool {
 pub spec fn lists_days_off(terms: Terms, sheet: Timesheet, slip: Payslip) -> Bool {
   days = slip.days_off
   slip.day_off == terms.day_off
-    and time_off.are_days_off(terms, sheet.month, slip.stretches, sheet.holidays, sheet.leave, days)
+    and time_off.are_days_off(
+      terms, sheet.month, sheet.employment, slip.stretches, sheet.holidays, sheet.leave, days,
+    )
     and time_off.follow_steps(terms, sheet.leave, days)
     and time_off.count_leave(slip.leave_used, sheet.leave, days)
 }
@@ -323,13 +326,14 @@ pub spec fn agrees_with_shown_count(
 }
 
 // Each of the month's workdays with a clock-in is present, once. Any other is absent, unless it's
-// dated on a rest day, is excused or may have work left over from an earlier one.
+// outside the employment, is dated on a rest day, is excused or may have earlier work left over.
 pub spec fn records_attendance(terms: Terms, sheet: Timesheet, days: Attendance) -> Bool {
   every date: Date {
     day = date.day_number()
     has_clock_in = any shift in sheet.shifts { workday_of(terms, shift.clock_in) == day }
     is_present = is_in_month(day, sheet.month) and has_clock_in
     is_absent = is_in_month(day, sheet.month)
+      and employment.is_employed(sheet.employment, day)
       and not has_clock_in
       and not stretches.is_rest_day(terms, day)
       and not is_excused(sheet, date)
@@ -371,6 +375,7 @@ pub spec fn only_lacks_clock_outs(terms: Terms, forgotten: Timesheet, clocked: T
     and forgotten.excused == clocked.excused
     and forgotten.holidays == clocked.holidays
     and forgotten.leave == clocked.leave
+    and forgotten.employment == clocked.employment
     and forgotten.shifts.size == clocked.shifts.size
     and every at, shift in clocked.shifts {
       forgotten.shifts[at] == shift

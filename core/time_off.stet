@@ -3,6 +3,7 @@
 part time_off_claims
 
 import time { Date, YearMonth }
+import ./employment { Employment, is_employed }
 import ./leave { Leave }
 import ./stretches { Stretch }
 import ./terms { DayLength, LeaveKind, Percent, Rate, Share, Terms }
@@ -20,6 +21,7 @@ pub data LeaveUsed { kind: Text, before: Size, after: Int }
 pub fn in_month(
   terms: Terms,
   month: YearMonth,
+  employed: Employment,
   worked: [Stretch],
   holidays: [Date],
   listed: [Leave],
@@ -27,7 +29,7 @@ pub fn in_month(
   proved require stretches.are_apart(worked) and leave.has_valid_kinds(terms, listed)
   claim never panics
   claim result.size <= 31 and every day in result { has_clause(terms, day.kind) }
-  claim are_days_off(terms, month, worked, holidays, listed, result)
+  claim are_days_off(terms, month, employed, worked, holidays, listed, result)
   claim follow_steps(terms, listed, result)
 
   var days = List<DayOff>()
@@ -38,15 +40,15 @@ pub fn in_month(
     invariant are_in_order(days) and follow_steps(terms, listed, days)
     invariant every day in days {
       0 <= day.date.day_number() - month.first_day().day_number() < at
-        and is_right(terms, worked, holidays, listed, day)
+        and is_right(terms, employed, worked, holidays, listed, day)
     }
 
     invariant every earlier in dates[..at] {
-      not is_owed(terms, worked, holidays, listed, earlier)
+      not is_owed(terms, employed, worked, holidays, listed, earlier)
         or any day in days { day.date == earlier }
     }
 
-    if stretches.is_rest_day(terms, date.day_number()) { continue }
+    if not employed.includes(date) or stretches.is_rest_day(terms, date.day_number()) { continue }
 
     kind = kind_on(terms, date, holidays, listed, days) else continue
     minutes = full.minutes - stretches.minutes_in(worked, date.day_number())

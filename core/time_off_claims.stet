@@ -36,12 +36,14 @@ spec fn minutes_short(terms: Terms, worked: [Stretch], date: Date) -> Int {
 
 spec fn is_owed(
   terms: Terms,
+  employed: Employment,
   worked: [Stretch],
   holidays: [Date],
   listed: [Leave],
   date: Date,
 ) -> Bool {
   (is_paid_holiday(terms, holidays, date) or any entry in listed { entry.dates.has(date) })
+    and is_employed(employed, date.day_number())
     and not stretches.is_rest_day(terms, date.day_number())
     and minutes_short(terms, worked, date) > 0
 }
@@ -58,6 +60,7 @@ spec fn are_in_order(days: [DayOff]) -> Bool {
 pub spec fn are_days_off(
   terms: Terms,
   month: YearMonth,
+  employed: Employment,
   worked: [Stretch],
   holidays: [Date],
   listed: [Leave],
@@ -65,24 +68,27 @@ pub spec fn are_days_off(
 ) -> Bool {
   (first, last) = (month.first_day().day_number(), month.last_day().day_number())
   has_all = every date: Date {
-    if first <= date.day_number() <= last and is_owed(terms, worked, holidays, listed, date) {
+    if first <= date.day_number() <= last
+        and is_owed(terms, employed, worked, holidays, listed, date) {
       any day in days { day.date == date }
     }
   }
 
   has_all and are_in_order(days) and every day in days {
-    first <= day.date.day_number() <= last and is_right(terms, worked, holidays, listed, day)
+    first <= day.date.day_number() <= last
+      and is_right(terms, employed, worked, holidays, listed, day)
   }
 }
 
 spec fn is_right(
   terms: Terms,
+  employed: Employment,
   worked: [Stretch],
   holidays: [Date],
   listed: [Leave],
   day: DayOff,
 ) -> Bool {
-  is_owed(terms, worked, holidays, listed, day.date)
+  is_owed(terms, employed, worked, holidays, listed, day.date)
     and day.minutes == minutes_short(terms, worked, day.date)
     and is_percent_of(terms, day.kind, day.percent)
     and match day.kind {

@@ -12,19 +12,19 @@ import /wages
 const february = YearMonth { year: 2027, month: 2 }
 
 // Day 32 is 1 February.
-fn date(day: Int) -> Date {
+pub fn date(day: Int) -> Date {
   at("01 00:00").date.plus_days(day - 1) else panic("that's a date")
 }
 
-fn days_of_work(days: [Int]) -> List<Shift> {
+pub fn days_of_work(days: [Int]) -> List<Shift> {
   days.map(day => shift("{date(day)} 06:00", "{date(day)} 14:00"))
 }
 
-fn on_leave(kind: Str, days: [Int], used_before: Size = 0) -> Leave {
+pub fn on_leave(kind: Str, days: [Int], used_before: Size = 0) -> Leave {
   Leave { kind, dates: days.map(date), used_before }
 }
 
-fn sheet(worked: [Shift], holidays: [Int] = [], listed: [Leave] = []) -> Timesheet {
+pub fn sheet(worked: [Shift], holidays: [Int] = [], listed: [Leave] = []) -> Timesheet {
   Timesheet { ..january(worked), holidays: holidays.map(date), leave: listed }
 }
 
@@ -39,7 +39,7 @@ fn name_of(kind: TimeOff) -> Text {
 }
 
 // Returns each line's working, amount and clause, apart from allowances that weren't earned.
-fn lines(slip: Payslip) -> List<Text> {
+pub fn lines(slip: Payslip) -> List<Text> {
   slip.earnings.filter_map(line => {
     paid_for = match line.basis {
       :base(category, paid) => "{hours(paid.minutes)} {category.name}"
@@ -61,7 +61,7 @@ fn days_off(slip: Payslip) -> List<Text> {
   })
 }
 
-fn used(slip: Payslip) -> List<Text> {
+pub fn used(slip: Payslip) -> List<Text> {
   slip.leave_used.map(one => "{one.kind} {one.before} to {one.after}")
 }
 

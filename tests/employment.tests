@@ -1,0 +1,130 @@
+// Pays workers who join or go home. The dates are in January 2027, unless they say otherwise.
+
+import time { Date }
+import /core/employment { Employment }
+import /core/helpers { open_shift, shift }
+import /core/leave { BadLeave }
+import /core/payslips { Payslip, Timesheet }
+import /wages
+import ./days_off { date, days_of_work, lines, on_leave, sheet, used }
+
+const contract_text = """
+    1: wages are in AED with 2 decimals
+    2.1: pay 12.00 an hour
+    2.2: a missing clock-out makes the day up to 8:00
+    3.1: overtime after 8:00 a day pays 125%
+    3.2: overtime after 45:00 a week from saturday pays 125%
+    4.1: rest day friday pays 150%
+    4.2: night from 22:00 to 04:00 adds 25%
+    5.1: allowance housing is 400.00 a month
+    5.2: allowance meals is 15.00 a day present
+    5.3: allowance attendance is 100.00 a month without absence
+    7.1: a day off counts as 8:00
+    7.2: work on a public holiday pays 200%
+    7.3: leave annual pays 100%
+    """
+
+fn between(first: Int?, last: Int?) -> Employment {
+  Employment { first_date: first.map(date), last_date: last.map(date) }
+}
+
+fn pay(given: Timesheet, employed: Employment, contract: Str = contract_text) -> Payslip {
+  wages.compile(contract).payslip(Timesheet { ..given, employment: employed })
+}
+
+fn joiner() -> Timesheet {
+  sheet(days_of_work([20, 21, 23, 24, 26, 27, 28, 30, 31]), [4, 19, 25])
+}
+
+test "before the first date there's no absence, and no holiday is paid" {
+  slip = pay(joiner(), between(20, none))
+  expect lines(slip) == [
+    "72:00 ordinary 86400 [2.1]",
+    "8:00 holiday off 9600 [7.1]",
+    "1 housing 40000 [5.1]",
+    "9 meals 13500 [5.2]",
+    "1 attendance 10000 [5.3]",
+  ]
+
+  expect slip.gross == 159_500 and slip.attendance.absent == []
+  expect slip.days_off is [day] and day.date == date(25)
+  expect slip.employment == between(20, none)
+}
+
+test "dates that take in the whole month pay the same as none" {
+  slip = pay(joiner(), Employment {})
+  expect lines(slip) == [
+    "72:00 ordinary 86400 [2.1]",
+    "24:00 holiday off 28800 [7.1]",
+    "1 housing 40000 [5.1]",
+    "9 meals 13500 [5.2]",
+  ]
+
+  expect slip.gross == 168_700 and slip.attendance.absent.size == 14
+
+  years = Employment { first_date: Date.parse("2020-03-01"), last_date: Date.parse("2030-12-31") }
+  employed = each(years, between(1, 31))
+  expect pay(joiner(), employed) == Payslip { ..slip, employment: employed }
+}
+
+test "after the last date there's no absence, and no leave is paid or used" {
+  annual = on_leave("annual", [10, 11, 12, 13, 14], 2)
+  slip = pay(sheet(days_of_work([2, 3, 4, 5, 6, 7, 9]), [19], [annual]), between(none, 12))
+  expect lines(slip) == [
+    "53:00 ordinary 63600 [2.1]",
+    "3:00 weekly_overtime 4500 [3.2]",
+    "24:00 annual off 28800 [7.3]",
+    "1 housing 40000 [5.1]",
+    "7 meals 10500 [5.2]",
+    "1 attendance 10000 [5.3]",
+  ]
+
+  expect slip.gross == 157_400 and slip.attendance.absent == [] and used(slip) == ["annual 2 to 5"]
+}
+
+test "both dates are included" {
+  off = pay(sheet([], [3, 4, 5]), between(4, 4))
+  expect lines(off)
+    == ["8:00 holiday off 9600 [7.1]", "1 housing 40000 [5.1]", "1 attendance 10000 [5.3]"]
+  expect off.gross == 59_600 and off.days_off is [day] and day.date == date(4)
+
+  missed = pay(sheet([]), between(4, 4))
+  expect missed.gross == 40_000 and missed.attendance.absent == [date(4)]
+}
+
+test "a holiday after the last date still prices the last night" {
+  contract = "{contract_text}\n2.3: the workday begins at 12:00"
+  slip = pay(sheet([shift("18 18:00", "19 06:00")], [19]), between(18, 18), contract)
+  expect lines(slip) == [
+    "6:00 ordinary 7200 [2.1]",
+    "6:00 holiday 14400 [7.2]",
+    "6:00 night 1800 [4.2]",
+    "1 housing 40000 [5.1]",
+    "1 meals 1500 [5.2]",
+    "1 attendance 10000 [5.3]",
+  ]
+
+  expect slip.gross == 74_900 and slip.days_off == []
+}
+
+test "leave outside the dates is still checked" {
+  given = sheet([], [], [on_leave("annual", [4]), on_leave("sick", [4])])
+  expect pay(given, between(20, none)) fails BadLeave.unknown_kind("sick")
+
+  contract = "{contract_text}\n7.4: leave sick pays 50%"
+  expect pay(given, between(20, none), contract) fails BadLeave.two_kinds(date(4))
+}
+
+// NOTES.md has this as an open question.
+test "work outside the dates is still paid, but isn't made up with time off" {
+  worked = [shift("03 06:00", "03 09:00"), open_shift("05 06:00"), shift("06 06:00", "06 07:00")]
+  slip = pay(sheet(worked, [3], [on_leave("annual", [6])]), between(4, 4))
+  expect lines(slip) == [
+    "9:00 ordinary 10800 [2.1]",
+    "3:00 holiday 7200 [7.2]",
+    "1 housing 40000 [5.1]",
+    "3 meals 4500 [5.2]",
+  ]
+
+  expect slip.flags is [:missing_clock_out(_, 480, _)] and used(slip) == ["annual 0 to 0"]
+}
