@@ -4,6 +4,7 @@ import time { Date, YearMonth }
 import ./core/clock
 import ./core/compiler
 import ./core/earnings { TooLarge }
+import ./core/employment { BadEmployment }
 import ./core/leave { BadLeave }
 import ./core/months
 import ./core/payslips { Payslip, StartsTooLate, Timesheet }
@@ -36,7 +37,7 @@ export fn Contract.needed_from(self, month: YearMonth) -> Date {
 
 // Works out one worker's pay for one month.
 export fn Contract.payslip(self, sheet: Timesheet) -> Payslip
-    fails BadShift | StartsTooLate | TooLarge | BadLeave {
+    fails BadShift | StartsTooLate | TooLarge | BadLeave | BadEmployment {
   // A valid timesheet gets a payslip, and no other does.
   claim never panics
   claim terminates
@@ -45,6 +46,8 @@ export fn Contract.payslip(self, sheet: Timesheet) -> Payslip
     == (promises.goes_back_far_enough(@terms, sheet) and not shifts.are_possible(sheet.shifts))
   claim (fails BadLeave) == promises.has_only_bad_leave(@terms, sheet)
   claim if fails TooLarge(_) { not earnings.is_modest(@terms) }
+  claim if succeeds { employment.takes_in(sheet.employment, sheet.month) }
+  claim if fails BadEmployment(bad) { employment.is_reason(bad, sheet.employment, sheet.month) }
 
   // Every worked minute is paid once, under one base category.
   claim if succeeds { promises.has_each_minute_once(@terms, sheet, result) }

@@ -7,7 +7,7 @@ import ./attendance { Attendance }
 import ./clock { ClockTime }
 import ./deductions { Cap, Deduction, Request }
 import ./earnings { Earning }
-import ./employment { Employment }
+import ./employment { BadEmployment, Employment }
 import ./leave { Leave }
 import ./promises
 import ./shifts { Shift, Span }
@@ -100,6 +100,8 @@ pub fn make(terms: Terms, sheet: Timesheet) -> Payslip {
     == (promises.goes_back_far_enough(terms, sheet) and not shifts.are_possible(sheet.shifts))
   claim (fails leave.BadLeave) == promises.has_only_bad_leave(terms, sheet)
   claim if fails earnings.TooLarge(_) { not earnings.is_modest(terms) }
+  claim if succeeds { employment.takes_in(sheet.employment, sheet.month) }
+  claim if fails BadEmployment(bad) { employment.is_reason(bad, sheet.employment, sheet.month) }
 
   claim if succeeds { promises.has_each_minute_once(terms, sheet, result) }
   claim if succeeds { promises.has_only_its_shifts(terms, sheet, result) }
@@ -171,6 +173,9 @@ pub fn make(terms: Terms, sheet: Timesheet) -> Payslip {
   cap = deductions.cap_for(terms, gross)
   decided = deductions.decide(terms, sheet.deductions, cap?.amount else 0)
   deducted = decided.sum(line => line.taken)
+
+  // Every other refusal comes before this one, even that the pay is too large.
+  employment.check(sheet.employment, sheet.month)
 
   slip = Payslip {
     month: sheet.month,

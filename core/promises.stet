@@ -33,7 +33,7 @@ pub spec fn goes_back_far_enough(terms: Terms, sheet: Timesheet) -> Bool {
   sheet.complete_from.day_number() <= max(first_counted(terms, sheet.month), clock.first_day)
 }
 
-// The timesheet's leave isn't valid, and nothing else is wrong with it.
+// The timesheet's leave isn't valid, and nothing that's checked before that is wrong.
 pub spec fn has_only_bad_leave(terms: Terms, sheet: Timesheet) -> Bool {
   goes_back_far_enough(terms, sheet)
     and shifts.are_possible(sheet.shifts)

@@ -1,10 +1,12 @@
 // Pays workers who join or go home. The dates are in January 2027, unless they say otherwise.
 
 import time { Date }
-import /core/employment { Employment }
+import /core/earnings { TooLarge }
+import /core/employment { BadEmployment, Employment }
 import /core/helpers { open_shift, shift }
 import /core/leave { BadLeave }
-import /core/payslips { Payslip, Timesheet }
+import /core/payslips { Payslip, StartsTooLate, Timesheet }
+import /core/shifts { BadShift }
 import /wages
 import ./days_off { date, days_of_work, lines, on_leave, sheet, used }
 
@@ -127,4 +129,33 @@ test "work outside the dates is still paid, but isn't made up with time off" {
   ]
 
   expect slip.flags is [:missing_clock_out(_, 480, _)] and used(slip) == ["annual 0 to 0"]
+}
+
+test "dates that are the wrong way round are refused as that, even outside the month" {
+  employed = each(between(12, 11), between(33, 32), between(0, -1), between(32, 0))
+  expect pay(each(sheet([]), joiner()), employed) fails BadEmployment.last_before_first
+}
+
+test "dates that take in none of the month are refused" {
+  employed = each(between(32, none), between(none, 0), between(32, 32), between(-400, 0))
+  expect pay(each(sheet([]), joiner()), employed) fails BadEmployment.outside_month
+}
+
+test "one workday of the month is enough, even a rest day" {
+  joined = pay(sheet([]), between(31, none))
+  expect joined.attendance.absent == [date(31)] and joined.gross == 40_000
+
+  left = pay(sheet([]), between(none, 1))
+  expect left.attendance.absent == [] and left.gross == 50_000
+}
+
+test "every other refusal comes before that of the dates" {
+  (employed, day) = (each(between(12, 11), between(32, none)), shift("04 06:00", "04 14:00"))
+  late = Timesheet { ..sheet([]), complete_from: date(12) }
+  expect pay(late, employed) fails StartsTooLate { needed_from: date(-5) }
+  expect pay(sheet([day, day]), employed) fails BadShift.overlap(day.clock_in, day.clock_in)
+  expect pay(sheet([], [], [on_leave("sick", [4])]), employed) fails BadLeave.unknown_kind("sick")
+
+  huge = contract_text.replace("12.00", "90000000000000000")
+  expect pay(sheet([day]), employed, huge) fails TooLarge {}
 }
