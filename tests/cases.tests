@@ -4,6 +4,7 @@ import random { Rng }
 import time { Date, YearMonth }
 import /core/clock { ClockTime }
 import /core/deductions { Request }
+import /core/employment { Employment }
 import /core/leave { Leave }
 import /core/payslips { Timesheet }
 import /core/shifts { Shift }
@@ -62,6 +63,8 @@ pub data Case {
   holidays: List<Int>,
   bookings: List<Booking>,
   requests: List<Request>,
+  first_day: Int? = none,
+  last_day: Int? = none,
 }
 
 pub fn draw(edit rng: Rng) -> Case {
@@ -80,6 +83,16 @@ pub fn draw(edit rng: Rng) -> Case {
     bookings: draw_bookings(edit rng, rules.scales),
     requests: List.filled_by(rng.below(8), _ => draw_request(edit rng)),
   }
+}
+
+// Draws a case that may have a first date, a last or both. They take in some of its own month, but
+// maybe none of the others. Either may lie outside the month, and the cards pay them no heed.
+pub fn draw_with_dates(edit rng: Rng) -> Case {
+  var drawn = draw(edit rng)
+  day = 12 + rng.below(drawn.month.last_day().day)
+  if rng.below(2) == 0 { drawn.first_day = rng.below(day + 1) }
+  if rng.below(2) == 0 { drawn.last_day = day + rng.below(25) }
+  drawn
 }
 
 // Half of the lengths are whole hours, so that limits and edges often coincide.
@@ -290,5 +303,9 @@ pub fn Case.timesheet(self, edit rng: Rng) -> Timesheet {
       dates: booking.days.map(day => @date_of(day * 1440)),
       used_before: booking.used_before,
     }),
+    employment: Employment {
+      first_date: @first_day.map(day => @date_of(day * 1440)),
+      last_date: @last_day.map(day => @date_of(day * 1440)),
+    },
   }
 }

@@ -1,5 +1,6 @@
 // Pays workers who join or go home. The dates are in January 2027, unless they say otherwise.
 
+import random
 import time { Date }
 import /core/earnings { TooLarge }
 import /core/employment { BadEmployment, Employment }
@@ -8,6 +9,7 @@ import /core/leave { BadLeave }
 import /core/payslips { Payslip, StartsTooLate, Timesheet }
 import /core/shifts { BadShift }
 import /wages
+import ./cases
 import ./days_off { date, days_of_work, lines, on_leave, sheet, used }
 
 const contract_text = """
@@ -158,4 +160,13 @@ test "every other refusal comes before that of the dates" {
 
   huge = contract_text.replace("12.00", "90000000000000000")
   expect pay(sheet([day]), employed, huge) fails TooLarge {}
+}
+
+test "the dates change nothing about the work, even if it's outside them" (seed: u64) {
+  var rng = random.new(seed)
+  drawn = cases.draw_with_dates(edit rng)
+  (contract, given) = (drawn.rules.contract_text(), drawn.timesheet(edit rng))
+  (dated, plain) = (pay(given, given.employment, contract), pay(given, Employment {}, contract))
+  expect dated.stretches == plain.stretches and dated.first_week == plain.first_week
+  expect dated.flags == plain.flags and dated.attendance.present == plain.attendance.present
 }

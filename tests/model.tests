@@ -99,6 +99,10 @@ fn model_lines(rules: Rules, labels: [Label]) -> List<(Text, Int)> {
   lines
 }
 
+fn is_outside_dates(drawn: Case, day: Int) -> Bool {
+  (drawn.first_day is some(first) and day < first) or (drawn.last_day is some(last) and day > last)
+}
+
 // A day off. A holiday's kind is "day_off", as its clause is.
 data Off { date: Date, kind: Text, step: Int, minutes: Int, percent: Int }
 
@@ -111,6 +115,7 @@ fn model_days_off(drawn: Case, labels: [Label]) -> (List<Off>, Map<Text, Int>) {
     is_rest = rules.rest_percent > 0 and rules.rest_days.has(date.weekday())
     minutes = (rules.day_off else 0) - labels.count(one => one.workday == date)
     if date.year_month() != drawn.month or is_rest or minutes <= 0 { continue }
+    if is_outside_dates(drawn, day) { continue }
 
     if rules.holiday_percent > 0 and drawn.holidays.has(day) {
       days.push(Off { date, kind: "day_off", step: 0, minutes, percent: 10_000 })
@@ -174,7 +179,10 @@ fn model_attendance(drawn: Case) -> (List<Date>, List<Date>) {
 
     if drawn.cards.any(card => drawn.rules.workday_of(card.start) == day) {
       present.push(date)
-    } else if not (is_rest or is_listed or days_with_work.has(day)) {
+    } else if not (is_rest
+        or is_listed
+        or days_with_work.has(day)
+        or is_outside_dates(drawn, day)) {
       absent.push(date)
     }
   }
@@ -247,7 +255,7 @@ fn model_deductions(drawn: Case, cap: Int) -> List<(Int, Text)> {
 test "a payslip agrees with the model, minute by minute" (seed: u64) {
   set_time_limit(120s)
   var rng = random.new(seed)
-  drawn = cases.draw(edit rng)
+  drawn = cases.draw_with_dates(edit rng)
   slip = wages.compile(drawn.rules.contract_text()).payslip(drawn.timesheet(edit rng))
 
   expected = model_labels(drawn)
@@ -274,7 +282,7 @@ test "a payslip agrees with the model, minute by minute" (seed: u64) {
 test "attendance and flags agree with the model" (seed: u64) {
   set_time_limit(120s)
   var rng = random.new(seed)
-  drawn = cases.draw(edit rng)
+  drawn = cases.draw_with_dates(edit rng)
   slip = wages.compile(drawn.rules.contract_text()).payslip(drawn.timesheet(edit rng))
 
   expect (slip.attendance.present, slip.attendance.absent) == model_attendance(drawn)
@@ -287,7 +295,7 @@ test "attendance and flags agree with the model" (seed: u64) {
 test "days off and the leave used agree with the model" (seed: u64) {
   set_time_limit(120s)
   var rng = random.new(seed)
-  drawn = cases.draw(edit rng)
+  drawn = cases.draw_with_dates(edit rng)
   slip = wages.compile(drawn.rules.contract_text()).payslip(drawn.timesheet(edit rng))
 
   (expected, used) = model_days_off(drawn, model_labels(drawn))
@@ -303,7 +311,7 @@ test "days off and the leave used agree with the model" (seed: u64) {
 
 test "deductions agree with the model" (seed: u64) {
   var rng = random.new(seed)
-  drawn = cases.draw(edit rng)
+  drawn = cases.draw_with_dates(edit rng)
   slip = wages.compile(drawn.rules.contract_text()).payslip(drawn.timesheet(edit rng))
 
   cap = slip.gross * (drawn.rules.cap_percent else 0) / 10_000
