@@ -42,7 +42,7 @@ func minute(n int) *wages.ClockTime {
 }
 
 func TestSamplePayslip(t *testing.T) {
-	for _, folder := range []string{"sample", "sample/leave"} {
+	for _, folder := range []string{"sample", "sample/leave", "sample/joiner"} {
 		got, err := run(folder+"/contract.txt", folder+"/january.json")
 		must(t, err)
 		want, err := os.ReadFile(folder + "/payslip.txt")
@@ -89,6 +89,28 @@ func TestHolidayWorkAndStepsOfLeaveArePrinted(t *testing.T) {
 	} {
 		if !strings.Contains(text, "\n "+want) {
 			t.Errorf("%q isn't in:\n%s", want, text)
+		}
+	}
+}
+
+func TestGivenDatesArePrintedUnderTheHeading(t *testing.T) {
+	contract, sheet := sample(t)
+	plain, err := contract.Payslip(sheet)
+	must(t, err)
+	heading, rest, _ := strings.Cut(render("", plain), "\n")
+
+	first, last := &wages.TimeDate{Year: 2020, Month: 3, Day: 1}, &wages.TimeDate{Year: 2030, Month: 12, Day: 31}
+	const firstLine, lastLine = "First date of employment: 2020-03-01\n", "Last date of employment: 2030-12-31\n"
+	for want, given := range map[string]wages.Employment{
+		firstLine:            {FirstDate: first},
+		lastLine:             {LastDate: last},
+		firstLine + lastLine: {FirstDate: first, LastDate: last},
+	} {
+		sheet.Employment = given
+		slip, err := contract.Payslip(sheet)
+		must(t, err)
+		if got := render("", slip); got != heading+"\n"+want+rest {
+			t.Errorf("want just %q added, got:\n%s", want, got)
 		}
 	}
 }
@@ -221,6 +243,21 @@ func TestBadLeaveNamesItsKind(t *testing.T) {
 	}
 }
 
+func TestBadEmploymentSaysWhich(t *testing.T) {
+	contract, sheet := sample(t)
+	sheet.Employment.FirstDate = &wages.TimeDate{Year: 2027, Month: 2, Day: 1}
+	_, err := contract.Payslip(sheet)
+	if !errors.Is(err, wages.BadEmploymentOutsideMonth) || !strings.HasSuffix(err.Error(), "none of the month") {
+		t.Errorf("got %v", err)
+	}
+
+	sheet.Employment.LastDate = &wages.TimeDate{Year: 2027, Month: 1, Day: 31}
+	_, err = contract.Payslip(sheet)
+	if !errors.Is(err, wages.BadEmploymentLastBeforeFirst) || !strings.HasSuffix(err.Error(), "before the first") {
+		t.Errorf("got %v", err)
+	}
+}
+
 func TestImpossibleValuesAreRejected(t *testing.T) {
 	for name, spoil := range map[string]func(*wages.Timesheet){
 		"negative deduction": func(s *wages.Timesheet) { s.Deductions[0].Amount = -1 },
@@ -228,6 +265,7 @@ func TestImpossibleValuesAreRejected(t *testing.T) {
 		"hour 24":            func(s *wages.Timesheet) { s.Shifts[0].ClockOut.Hour = 24 },
 		"negative leave":     func(s *wages.Timesheet) { s.Leave = []wages.Leave{{UsedBefore: -1}} },
 		"no date":            func(s *wages.Timesheet) { s.Holidays = []wages.TimeDate{{}} },
+		"empty last date":    func(s *wages.Timesheet) { s.Employment.LastDate = &wages.TimeDate{} },
 		"30 February":        func(s *wages.Timesheet) { s.Excused[0].Month, s.Excused[0].Day = 2, 30 },
 	} {
 		contract, sheet := sample(t)

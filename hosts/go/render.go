@@ -35,6 +35,7 @@ func render(worker string, slip wages.Payslip) string {
 	var text strings.Builder
 	p := page{tabwriter.NewWriter(&text, 0, 0, 2, ' ', 0), slip.Currency}
 	p.line("Payslip of %s for %s, in %s", worker, slip.Month, slip.Currency.Code)
+	p.employment(slip)
 	p.flags(slip)
 	p.earnings(slip)
 	p.deductions(slip)
@@ -43,6 +44,15 @@ func render(worker string, slip wages.Payslip) string {
 	p.hours(slip)
 	p.table.Flush()
 	return text.String()
+}
+
+func (p page) employment(slip wages.Payslip) {
+	if first := slip.Employment.FirstDate; first != nil {
+		p.line("First date of employment: %s", first)
+	}
+	if last := slip.Employment.LastDate; last != nil {
+		p.line("Last date of employment: %s", last)
+	}
 }
 
 func (p page) flags(slip wages.Payslip) {
