@@ -84,6 +84,9 @@ export fn Contract.payslip(self, sheet: Timesheet) -> Payslip
   claim if succeeds { promises.excuses_holidays_and_leave(sheet, result) }
   claim if succeeds { promises.pays_holidays_their_rate(@terms, sheet, result) }
 
+  // Nobody is absent, off or charged leave outside their first and last dates.
+  claim if succeeds { promises.keeps_within_employment(sheet, result) }
+
   // A missing clock-out is flagged, and never treated as an absence.
   claim if succeeds { promises.flags_doubtful_shifts(@terms, sheet, result.flags) }
   claim if succeeds { promises.makes_days_up(@terms, sheet, result.flags) }

@@ -54,4 +54,8 @@ pub fn check(employed: Employment, month: YearMonth) fails BadEmployment {
 
   if employed.first_date is some(first) and first > month.last_day() { fail :outside_month }
   if employed.last_date is some(last) and last < month.first_day() { fail :outside_month }
+
+  // The month's first workday of employment is the one that `takes_in` says exists.
+  spec begins = (employed.first_date else month.first_day()).day_number()
+  prove is_employed(employed, max(begins, month.first_day().day_number()))
 }

@@ -130,6 +130,7 @@ pub fn make(terms: Terms, sheet: Timesheet) -> Payslip {
   claim if succeeds { promises.keeps_to_steps(terms, sheet, result) }
   claim if succeeds { promises.excuses_holidays_and_leave(sheet, result) }
   claim if succeeds { promises.pays_holidays_their_rate(terms, sheet, result) }
+  claim if succeeds { promises.keeps_within_employment(sheet, result) }
   claim if succeeds { promises.keeps_to_the_cap(terms, result) }
   claim if succeeds { promises.deducts_only_what_is_allowed(terms, sheet, result) }
   claim if succeeds { promises.explains_deductions(terms, result) }

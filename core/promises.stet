@@ -133,6 +133,22 @@ pub spec fn excuses_holidays_and_leave(sheet: Timesheet, slip: Payslip) -> Bool 
   }
 }
 
+// Nobody is absent, off or charged a day of leave before their first date or after their last.
+pub spec fn keeps_within_employment(sheet: Timesheet, slip: Payslip) -> Bool {
+  (every date in slip.attendance.absent { not is_outside_dates(sheet, date) })
+    and (every day in slip.days_off { not is_outside_dates(sheet, day.date) })
+    and every used in slip.leave_used {
+      used.after - used.before
+        == slip.days_off.count(day => day.kind is :leave(name, _) and name == used.kind)
+    }
+}
+
+// This says it again from the worker's side, so that a slip in `is_employed` can't hide.
+spec fn is_outside_dates(sheet: Timesheet, date: Date) -> Bool {
+  (sheet.employment.first_date is some(first) and date < first)
+    or (sheet.employment.last_date is some(last) and date > last)
+}
+
 // No minute of a holiday is ordinary, or paid at less than the contract's rate for holidays.
 pub spec fn pays_holidays_their_rate(terms: Terms, sheet: Timesheet, slip: Payslip) -> Bool {
   holiday = terms.holiday else return true
