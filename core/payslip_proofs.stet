@@ -144,6 +144,14 @@ proof fn holidays_have_their_rate(
   }
 }
 
+// `make` can prove these itself, but only by a long search.
+proof fn absences_and_days_off_are_fair(terms: Terms, sheet: Timesheet, slip: Payslip) {
+  require promises.records_attendance(terms, sheet, slip.attendance)
+  require promises.lists_days_off(terms, sheet, slip)
+  claim promises.excuses_holidays_and_leave(sheet, slip)
+  claim promises.keeps_within_employment(sheet, slip)
+}
+
 proof fn steps_are_kept(terms: Terms, sheet: Timesheet, slip: Payslip) {
   require leave.has_valid_kinds(terms, sheet.leave)
   require time_off.follow_steps(terms, sheet.leave, slip.days_off)

@@ -203,6 +203,7 @@ pub fn make(terms: Terms, sheet: Timesheet) -> Payslip {
   prove promises.labels_counted_days(terms, sheet, slip, labeled)
   proof overtime_is_shown(terms, sheet, slip, labeled)
   proof holidays_have_their_rate(terms, sheet, slip, labeled)
+  proof absences_and_days_off_are_fair(terms, sheet, slip)
   proof steps_are_kept(terms, sheet, slip)
   slip
 }
