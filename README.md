@@ -16,7 +16,8 @@ Build the Go package, which needs Go 1.24 and no cgo, and run the small caller i
     go test .
 
 That prints [this payslip](hosts/go/sample/payslip.txt). The files in sample/leave give
-[one with holidays and leave](hosts/go/sample/leave/payslip.txt).
+[one with holidays and leave](hosts/go/sample/leave/payslip.txt), and those in sample/joiner
+[one for a worker who joins in mid-month](hosts/go/sample/joiner/payslip.txt).
 
 ## Write a contract
 Each line is one clause: its number, a colon, a space and a rule. The number's first visible character
@@ -70,7 +71,8 @@ holiday work pays at least 100%. A kind of leave has any number of steps, and ea
 1 to 366 days. Only the last may omit its days, and then it never ends. If it ends, later days make one
 more step, at 0%.
 
-A day off is a workday of the month that's dated on a holiday or on leave, but not on a rest day.
+A day off is a workday of the month that's dated on a holiday or on leave, but not on a rest day,
+nor outside the worker's first and last dates.
 
 - It has 7.1's length, less the minutes of that workday's shifts, estimates included. If that leaves
   none, it isn't a day off.
@@ -80,6 +82,20 @@ A day off is a workday of the month that's dated on a holiday or on leave, but n
   premium or day present.
 - A date that's listed as a holiday or leave is never an absence, even if it's unpaid. Being excused too
   changes nothing. Without 7.2, a holiday is just an excused date.
+
+### First and last dates
+A timesheet may give the first date of employment, the last, both or neither. Each names a workday, and
+is included. Either may lie outside the month.
+
+- A workday outside those dates isn't an absence. A holiday or leave that's dated on one isn't a day
+  off, and uses no leave, though the leave is still checked.
+- **Such a workday earns nothing unless it has a shift.** Every worked minute is paid, so that shift is
+  paid like any other, with its day present, and isn't flagged for it. To find one, look in the
+  payslip's `Attendance.Present` for a date outside the two.
+- Holiday work still goes by the clock, so a last night can run into a holiday after the last date.
+- Monthly allowances are paid in full, the one for a month without absence too if it's earned.
+- A timesheet is refused if its last date is before its first, or else if its dates take in none of the
+  month. Any other refusal comes first.
 
 ## Call it from Go
 In your go.mod, require `stet/wages` and replace it with the built folder, as hosts/go/go.mod does.
@@ -119,17 +135,21 @@ fmt.Println(slip.Gross, slip.Deducted, slip.Net) // 54625 2000 52625
 - In `Holidays`, pass every public holiday from `NeededFrom` to the month's last date, or to the date on
   which its last shift ends if that's later. A shift with no clock-out may last a day. Holidays before
   the 1st change the first week's count, and those after the month's end price its last night. More do
-  no harm, so it's simplest to give every month the same calendar. But **leave out those before the
-  worker was hired or after they left,** since a listed holiday is paid even if it's excused.
+  no harm, so it's simplest to give every worker and every month the same calendar.
+- In `Employment`, pass the worker's `FirstDate` and `LastDate`, or leave either nil. Excusing the other
+  dates isn't the same, since a holiday that's only excused is still paid. A new worker's timesheet
+  still has to be complete from `NeededFrom`, even if it has no shifts that early.
 - In `Leave`, pass each kind once, with its `Dates` and the days `UsedBefore` this month. That's the
-  `After` in last month's `slip.LeaveUsed`, until you decide that the count restarts. A date that's
-  repeated in a list counts once, and leave that's dated outside the month is ignored.
+  `After` in last month's `slip.LeaveUsed`, until you decide that the count restarts. It can restart
+  only on a 1st, since a timesheet has one count for each kind. A date that's repeated in a list counts
+  once, and leave that's dated outside the month is ignored.
+- Show the dates in `slip.Employment`, which are those that were given, under the heading.
 - Show `slip.DayOff`, which is clause 7.1 or nil, with `slip.DaysOff` and `slip.LeaveUsed`.
 - Show `slip.Workday` and `slip.FirstWeek` above the hours, unless they're nil. `FirstWeek` is there if
   the contract has weekly overtime and the 1st's week began earlier. It has that week's first date, the
   ordinary minutes of its workdays before the 1st, estimates included, and the weekly clause.
 - Show `slip.Flags` to the office. The pay may change once they're settled.
-- `Payslip` fails with a `BadShift`, `BadLeave`, `StartsTooLate` or `TooLarge`, and with
+- `Payslip` fails with a `BadShift`, `BadLeave`, `StartsTooLate`, `TooLarge` or `BadEmployment`, and with
   `ErrInvalidArgument` for a value such as 30 February, a negative deduction, or a count of days used
   that's negative or over 2^56.
 
@@ -146,8 +166,10 @@ number begins with a mark such as //, or if it has holidays or leave without tha
 **A valid timesheet gets a payslip, and no other does.** It's valid if it's complete from the date
 that's needed, each clock-out is after its clock-in by at most 31 days, and no shift begins with or
 during another. Each kind of leave has to be in the contract and be given once, with no date of the
-month under two. The one exception is `TooLarge`. That takes a contract with a rate over 1,000%, or,
-in the smallest unit, hourly pay over 10^9 or allowances that add up to over 10^15.
+month under two. Its first and last dates have to take in a workday of the month, and a refusal of them
+says that they're the wrong way round just if they are. The one exception is `TooLarge`. That takes a
+contract with a rate over 1,000%, or, in the smallest unit, hourly pay over 10^9 or allowances that add
+up to over 10^15.
 
 On every payslip, whenever the workday begins:
 
@@ -170,6 +192,8 @@ On every payslip, whenever the workday begins:
 - **No step of leave pays more days than its clause gives,** counting those that the timesheet says
   were already used.
 - **A holiday or a date of leave is never an absence.**
+- **Nobody is absent, off or charged a day of leave before their first date or after their last.** The
+  payslip carries the dates that were given.
 - **Each allowance is listed once,** and paid as often as the attendance earns it. The days present
   and absent are exactly those that NOTES.md describes.
 - **Deductions never pass the cap,** or what was asked for. Nothing is taken under a category that's
@@ -207,7 +231,10 @@ digits and of splitting a text into lines and words.
 - Which of two missing clock-outs on one day gets the minutes, that each category is rounded on a single
   line, the order of the lines, and the list of other months' shifts. These are compared with a separate
   minute-by-minute model of the payslip, on random contracts and months (tests/model.tests).
-- Which shift, kind or date a refused timesheet's error names, by examples.
+- Which shift, kind or date a refused timesheet's error names, and that `TooLarge` comes before
+  `BadEmployment`, by examples.
+- That dates which take in the whole month give the same payslip as none, by examples, and that the
+  dates never change the stretches or the flags, on random months (tests/employment.tests).
 - The Go that's generated from the Stet source, the memory that compiling takes, and the caller. The
   proofs are about the source.
 
