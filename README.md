@@ -89,13 +89,13 @@ is included. Either may lie outside the month.
 
 - A workday outside those dates isn't an absence. A holiday or leave that's dated on one isn't a day
   off, and uses no leave, though the leave is still checked.
-- **Such a workday earns nothing unless it has a shift.** Every worked minute is paid, so that shift is
-  paid like any other, with its day present, and isn't flagged for it. To find one, look in the
-  payslip's `Attendance.Present` for a date outside the two.
+- **Such a workday earns nothing unless it has a shift.** That shift is paid like any other, with its
+  day present, and isn't flagged for it. To find one, look in the payslip's `Attendance.Present` for a
+  date outside the two.
 - Holiday work still goes by the clock, so a last night can run into a holiday after the last date.
 - Monthly allowances are paid in full, the one for a month without absence too if it's earned.
 - A timesheet is refused if its last date is before its first, or else if its dates take in none of the
-  month. Any other refusal comes first.
+  month, even if it has work. Any other refusal comes first.
 
 ## Call it from Go
 In your go.mod, require `stet/wages` and replace it with the built folder, as hosts/go/go.mod does.
@@ -154,35 +154,40 @@ fmt.Println(slip.Gross, slip.Deducted, slip.Net) // 54625 2000 52625
   that's negative or over 2^56.
 
 ## What's proved
-The claims are in wages.stet, on the functions that Go calls. None of those can panic, short of running
-out of memory. core/promises.stet, core/months.stet and the files in core/ that end in _claims spell the
-claims out.
+The claims are in wages.stet, on `Compile`, `NeededFrom` and `Payslip`. None of those can panic, short
+of running out of memory. core/promises.stet, core/months.stet and the files in core/ that end in
+_claims spell the claims out.
 
-**A compiled contract is its text.** No clause is dropped and none is invented. Each rate, limit, rest
-day, step of leave, allowance, cap, and allowed or forbidden category is what its own clause's words
-say, and so are the workday's beginning and the length of a day off. No contract compiles if a clause's
-number begins with a mark such as //, or if it has holidays or leave without that length.
+**A compiled contract is its text.** Each line that isn't blank or a comment gives one clause, and there
+are no others. Every amount, rate, time, day and name in a rule is what its clause's words say. No
+contract compiles if a clause's number begins with a mark such as //, or if it has holidays or leave
+without the length of a day off.
 
-**A valid timesheet gets a payslip, and no other does.** It's valid if it's complete from the date
-that's needed, each clock-out is after its clock-in by at most 31 days, and no shift begins with or
-during another. Each kind of leave has to be in the contract and be given once, with no date of the
-month under two. Its first and last dates have to take in a workday of the month, and a refusal of them
-says that they're the wrong way round just if they are. The one exception is `TooLarge`. That takes a
-contract with a rate over 1,000%, or, in the smallest unit, hourly pay over 10^9 or allowances that add
-up to over 10^15.
+That covers the words after a line's first colon and space. All before them is taken as the number,
+even a # or a rule. So `9. never deduct fine # was: may deduct fine` allows the fine.
+
+**A valid timesheet gets a payslip, and no other does.** It's valid if:
+
+- It's complete from `NeededFrom`.
+- Each clock-out is after its clock-in, by at most 31 days, and no shift begins with or during another.
+- Each kind of leave is in the contract and is given once, and no date of the month is under two kinds.
+- Its first and last dates take in a workday of the month. A refusal of them gives the right reason.
+
+A valid one can still fail with `TooLarge`, but only under a contract with a rate over 1,000%, or, in
+the smallest unit, hourly pay over 10^9 or allowances that add up to over 10^15.
 
 On every payslip, whenever the workday begins:
 
-- **Each minute is paid once.** The stretches have just the clocked and estimated minutes of the shifts
-  of the month's workdays. Each minute is in one stretch, which has one base category. Each
-  category's lines pay exactly its stretches' minutes.
+- **Each minute is paid once.** The stretches have every clocked or estimated minute of the shifts that
+  began in the month's workdays, and no others. Each minute is in one stretch, which has one base
+  category. Each category's lines pay exactly its stretches' minutes.
 - **Each minute has the right label.** It has the best paid category that covers it, and is ordinary
   only if none does. So overtime begins neither early nor late, counting the week's days before the
-  1st, and no rest day is ordinary. If the contract has a rate for holidays, no minute of a listed one
-  is ordinary or paid less than that. A minute is night just if it's in the contract's window.
-- **The payslip alone shows where weekly overtime begins.** Counting its own ordinary minutes, on top
-  of those in `FirstWeek`, a minute is ordinary only under the week's limit, and weekly overtime only
-  once the count is exactly that. `FirstWeek` and `Workday` are as described above.
+  1st, and no work on a rest day is ordinary. If the contract has a rate for holidays, work on a listed
+  one is paid at least that. The night minutes are exactly those in the contract's window.
+- **The payslip alone shows where weekly overtime begins.** Add up a week's ordinary minutes, starting
+  from those in `FirstWeek` if it began last month. They never pass the weekly limit, and weekly
+  overtime comes only once they reach it. `FirstWeek` and `Workday` are as described above.
 - **The lines can be checked.** Each has the contract's rate and that rate's clause, and its amount is
   what its own numbers come to. The lines add up to the gross, and the net is that less the deductions.
 - **The days off are those that are owed.** The payslip lists just the days that are described above,
@@ -199,24 +204,33 @@ On every payslip, whenever the workday begins:
 - **Deductions never pass the cap,** or what was asked for. Nothing is taken under a category that's
   forbidden or that no clause allows. The cap, rulings and clauses shown are the ones applied, and an
   allowed request is only cut if it doesn't fit in what the earlier ones left.
-- **A missing clock-out is flagged, and its workday is never an absence.** Nor does it add an absence
-  on any other, if the shift really fitted in the contract's day. Its estimate is paid, and makes the
-  workday up to the contract's length and no further, unless the next clock-in or the end of the year
-  9999 comes first. That's nothing if the day is already full. A shift of over a day is flagged too,
-  and nothing else is. Flags are for the shifts of the workdays from `NeededFrom` to the month's
-  last, and any earlier one that's clocked as running into the 1st's workday.
+- **A missing clock-out is flagged.** So is a shift of over 24 hours, and nothing else is. That covers
+  the workdays from `NeededFrom` to the month's last, and any earlier shift that's clocked as running
+  into the 1st's workday.
+- **A workday with a missing clock-out is never an absence.** Nor does it make another day one, if the
+  shift really fitted in the contract's day. After a longer shift, the next day can be marked absent.
+- **A missing clock-out is paid by an estimate,** if its workday is in the month. That makes the workday
+  up to the contract's length, and adds nothing to a day that's already full. It stops sooner only at
+  the next clock-in, or the end of the year 9999.
 
 On two months' payslips under one contract:
 
 - **No minute is paid in both,** if the earlier timesheet has the later month's first shift. For
-  clocked minutes, it's also enough that the later timesheet has the shifts that run into its month.
+  clocked minutes, it's also enough that the later timesheet has the earlier month's shifts that were
+  clocked out on or after its 1st.
 - **A week that they share keeps to one weekly limit,** if they have the same clocked and estimated
   minutes for its days before the 1st, and agree on which of those fall on a holiday. The later one's
   `FirstWeek` then has just the ordinary minutes that the earlier one paid in that week.
 
-The claims share with the code its way of counting a clock time in minutes, which the model below
-tests, its ways of telling a comment and an invisible character, and Stet's ways of telling letters and
-digits and of splitting a text into lines and words.
+**It isn't proved that every shift reaches a payslip.** Only its workday's month pays it, and that month
+is refused if it's wholly outside the first and last dates. So with a last date of 31 December and no
+workday clause, a shift that's clocked in at 01:00 that night is paid in neither month. Check
+`slip.OtherMonths` on a worker's first and last payslips.
+
+The claims and the code share a few helpers, so the proofs could miss a mistake in one. Those count a
+clock time in minutes, which the model below tests, and recognize a comment or an invisible character.
+Both also rely on Stet's calendar, on what it counts as a letter or a digit, and on how it splits a text
+into lines and words.
 
 ## What's only tested
 - That a well-formed contract is accepted and one that repeats a clause is refused, on random contracts
@@ -235,8 +249,9 @@ digits and of splitting a text into lines and words.
   `BadEmployment`, by examples.
 - That dates which take in the whole month give the same payslip as none, by examples, and that the
   dates never change the stretches or the flags, on random months (tests/employment.tests).
-- The Go that's generated from the Stet source, the memory that compiling takes, and the caller. The
-  proofs are about the source.
+- Reading and writing a clock time as text, such as `2027-01-05 06:00` (core/clock.tests).
+- The Go that's generated from the Stet source, the memory that compiling takes, and the caller, which
+  reads the records and prints the payslip. The proofs are about the Stet source.
 
 Overflow is checked on every call, and gives `TooLarge`. Nothing can check that the caller passed every
 shift and holiday, or the true count of leave used.
