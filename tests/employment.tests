@@ -1,13 +1,14 @@
 // Pays workers who join or go home. The dates are in January 2027, unless they say otherwise.
 
 import random
-import time { Date }
+import time { Date, YearMonth }
+import /core/deductions { Request }
 import /core/earnings { TooLarge }
 import /core/employment { BadEmployment, Employment }
 import /core/helpers { open_shift, shift }
 import /core/leave { BadLeave }
 import /core/payslips { Payslip, StartsTooLate, Timesheet }
-import /core/shifts { BadShift }
+import /core/shifts { BadShift, Shift }
 import /wages
 import ./cases
 import ./days_off { date, days_of_work, lines, on_leave, sheet, used }
@@ -131,6 +132,62 @@ test "work outside the dates is still paid, but isn't made up with time off" {
   ]
 
   expect slip.flags is [:missing_clock_out(_, 480, _)] and used(slip) == ["annual 0 to 0"]
+}
+
+// Returns each allowance, and how many times it's paid.
+fn allowances(slip: Payslip) -> List<Text> {
+  slip.earnings.filter_map(line => {
+    :allowance(name, _, times, _) = line.basis else return none
+    "{times} {name}"
+  })
+}
+
+fn last_evening() -> Shift { shift("2026-12-31 18:00", "01 00:00") }
+
+test "a shift in the month after the last date is paid, with no monthly allowance" {
+  given = sheet([last_evening(), shift("01 01:00", "01 06:00")])
+  slip = pay(given, between(none, 0))
+  expect lines(slip) == ["5:00 rest_day 9000 [4.1]", "3:00 night 900 [4.2]", "1 meals 1500 [5.2]"]
+  expect allowances(slip) == ["0 housing", "1 meals", "0 attendance"]
+  expect slip.gross == 11_400 and slip.attendance.absent == []
+
+  month = YearMonth { year: 2026, month: 12 }
+  december = pay(Timesheet { ..given, month, complete_from: date(-40) }, between(none, 0))
+  expect december.gross == 49_300 and december.flags == []
+}
+
+test "a shift with no clock-out is enough for a payslip, but one of another month isn't" {
+  slip = pay(sheet([last_evening(), open_shift("01 01:00")]), between(none, 0))
+  expect lines(slip) == ["8:00 rest_day 14400 [4.1]", "3:00 night 900 [4.2]", "1 meals 1500 [5.2]"]
+  expect slip.gross == 16_800
+
+  earlier = each(last_evening(), shift("2026-12-31 18:00", "01 06:00"))
+  expect pay(sheet([earlier]), between(none, 0)) fails BadEmployment.outside_month
+}
+
+test "a shift whose workday is in the month before the first date is paid there" {
+  contract = "{contract_text}\n2.3: the workday begins at 12:00"
+  (given, employed) = (sheet(days_of_work([32])), between(32, none))
+  slip = pay(given, employed, contract)
+  expect lines(slip) == ["8:00 ordinary 9600 [2.1]", "1 meals 1500 [5.2]"] and slip.gross == 11_100
+
+  month = YearMonth { year: 2027, month: 2 }
+  february = pay(Timesheet { ..given, month }, employed, contract)
+  expect february.gross == 40_000 and february.flags == []
+}
+
+test "a month outside the dates takes deductions as usual, and pays no time off" {
+  contract = """
+      {contract_text}
+      6.1: deductions take at most 10% of gross pay
+      6.2: may deduct advance
+      """
+
+  var given = sheet(days_of_work([4]), [5], [on_leave("annual", [6])])
+  given.deductions = [Request { category: "advance", amount: 5000 }]
+  slip = pay(given, between(none, 0), contract)
+  expect (slip.gross, slip.deducted, slip.net) == (11_100, 1110, 9990)
+  expect slip.days_off == [] and used(slip) == ["annual 0 to 0"]
 }
 
 test "dates that are the wrong way round are refused as that, even outside the month" {
