@@ -49,7 +49,8 @@ export fn Contract.payslip(self, sheet: Timesheet) -> Payslip
   claim if succeeds { employment.takes_in(sheet.employment, sheet.month) }
   claim if fails BadEmployment(bad) { employment.is_reason(bad, sheet.employment, sheet.month) }
 
-  // Every worked minute is paid once, under one base category.
+  // Every worked minute is paid once, under one base category, wherever the dates lie.
+  claim if fails BadEmployment(_) { not promises.owes_for_work(@terms, sheet) }
   claim if succeeds { promises.has_each_minute_once(@terms, sheet, result) }
   claim if succeeds { promises.has_only_its_shifts(@terms, sheet, result) }
   claim if succeeds { promises.stops_at_clock_ins(@terms, sheet, result) }

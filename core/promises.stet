@@ -40,6 +40,12 @@ pub spec fn has_only_bad_leave(terms: Terms, sheet: Timesheet) -> Bool {
     and not leave.is_valid(terms, sheet.month, sheet.leave)
 }
 
+// One of the month's workdays has a shift, and the first and last dates are in order.
+pub spec fn owes_for_work(terms: Terms, sheet: Timesheet) -> Bool {
+  not employment.is_reversed(sheet.employment)
+    and any shift in sheet.shifts { is_in_month(workday_of(terms, shift.clock_in), sheet.month) }
+}
+
 // Every clocked minute of the month's shifts is in a stretch, and no minute is in two.
 pub spec fn has_each_minute_once(terms: Terms, sheet: Timesheet, slip: Payslip) -> Bool {
   stretches.are_apart(slip.stretches) and every shift in sheet.shifts {
