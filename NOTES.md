@@ -7,8 +7,9 @@
    It isn't flagged for that. Should it be, or lose its daily allowance, or be refused?
 
 ## Rules that must always hold
-1. Whenever my workday begins, every minute I worked is paid once, in one month and under one base
-   category. Daily and weekly overtime never count the same minute twice.
+1. Every minute I worked is paid once, in its workday's month and under one base category. That holds
+   whenever my workday begins, and wherever my first and last dates lie, so long as they're in order.
+   Daily and weekly overtime never count the same minute twice.
 2. I'm never paid the ordinary rate beyond the workday's or the week's limit, on my rest day, or for
    work on a public holiday that my contract has a rate for.
 3. My deductions never add up to more than the cap.
@@ -60,8 +61,7 @@
 - Leave is checked after the shifts, and its kinds before its dates. An unknown kind is refused even if
   it has no dates, and a date under two kinds even if it's a rest day, a holiday, or outside the first
   and last dates.
-- The first and last dates are checked after everything else, even the size of the pay. They're refused
-  if the last is before the first, or else if they take in none of the month, even if it has work.
+- The first and last dates are checked after everything else, even the size of the pay.
 - A workday from the first date to the last is an absence if it has no clock-in, no earlier work runs
   past its beginning, and its date isn't a rest day, excused, a holiday or on leave. For this, a shift
   with no clock-out lasts the contract's whole day, or until the next clock-in, even if it's paid for
@@ -69,8 +69,8 @@
 - Work that runs on from an earlier workday doesn't shorten a day off, however long its shift is.
 - Nothing comes before 1 January 0000. So its workday also has that date's earlier hours, and a week
   that began earlier is shown as from that date.
-- A monthly allowance is paid in full, however little of the month was worked or is within the first
-  and last dates.
+- A monthly allowance is paid in full, however little of the month was worked, so long as one of its
+  workdays is within the first and last dates.
 - Names of allowances, deductions and kinds of leave have only lower-case letters, digits and
   underscores, and a timesheet has to match them exactly.
 - The Go caller refuses a record with an unknown or repeated key, or with anything after it. It prints

@@ -93,9 +93,14 @@ is included. Either may lie outside the month.
   day present, and isn't flagged for it. To find one, look in the payslip's `Attendance.Present` for a
   date outside the two.
 - Holiday work still goes by the clock, so a last night can run into a holiday after the last date.
-- Monthly allowances are paid in full, the one for a month without absence too if it's earned.
-- A timesheet is refused if its last date is before its first, or else if its dates take in none of the
-  month, even if it has work. Any other refusal comes first.
+- If the dates take in any of the month, monthly allowances are paid in full, the one for a month
+  without absence too if it's earned.
+- A month that's wholly outside the dates gets a payslip if any of its workdays has a shift, even one
+  with no clock-out. It pays those shifts and their daily allowances, and takes deductions as usual. It
+  lists both kinds of monthly allowance, but pays neither. So ask for that month too, if `OtherMonths`
+  on a worker's first or last payslip has one of its shifts.
+- A timesheet is refused if its last date is before its first, or else if its month is wholly outside
+  the dates and has no shift. Any other refusal comes first.
 
 ## Call it from Go
 In your go.mod, require `stet/wages` and replace it with the built folder, as hosts/go/go.mod does.
@@ -171,12 +176,13 @@ even a # or a rule. So `9. never deduct fine # was: may deduct fine` allows the 
 - It's complete from `NeededFrom`.
 - Each clock-out is after its clock-in, by at most 31 days, and no shift begins with or during another.
 - Each kind of leave is in the contract and is given once, and no date of the month is under two kinds.
-- Its first and last dates take in a workday of the month. A refusal of them gives the right reason.
+- Its first and last dates are in order, and one of the month's workdays is within them or has a shift.
+  A refusal of them gives the right reason.
 
 A valid one can still fail with `TooLarge`, but only under a contract with a rate over 1,000%, or, in
 the smallest unit, hourly pay over 10^9 or allowances that add up to over 10^15.
 
-On every payslip, whenever the workday begins:
+On every payslip, whenever the workday begins and wherever the first and last dates lie:
 
 - **Each minute is paid once.** The stretches have every clocked or estimated minute of the shifts that
   began in the month's workdays, and no others. Each minute is in one stretch, which has one base
@@ -199,8 +205,9 @@ On every payslip, whenever the workday begins:
 - **A holiday or a date of leave is never an absence.**
 - **Nobody is absent, off or charged a day of leave before their first date or after their last.** The
   payslip carries the dates that were given.
-- **Each allowance is listed once,** and paid as often as the attendance earns it. The days present
-  and absent are exactly those that NOTES.md describes.
+- **Each allowance is listed once,** and paid as often as the attendance earns it, but no monthly one is
+  paid for a month that's wholly outside the dates. The days present and absent are exactly those that
+  NOTES.md describes.
 - **Deductions never pass the cap,** or what was asked for. Nothing is taken under a category that's
   forbidden or that no clause allows. The cap, rulings and clauses shown are the ones applied, and an
   allowed request is only cut if it doesn't fit in what the earlier ones left.
@@ -221,11 +228,6 @@ On two months' payslips under one contract:
 - **A week that they share keeps to one weekly limit,** if they have the same clocked and estimated
   minutes for its days before the 1st, and agree on which of those fall on a holiday. The later one's
   `FirstWeek` then has just the ordinary minutes that the earlier one paid in that week.
-
-**It isn't proved that every shift reaches a payslip.** Only its workday's month pays it, and that month
-is refused if it's wholly outside the first and last dates. So with a last date of 31 December and no
-workday clause, a shift that's clocked in at 01:00 that night is paid in neither month. Check
-`slip.OtherMonths` on a worker's first and last payslips.
 
 The claims and the code share a few helpers, so the proofs could miss a mistake in one. Those count a
 clock time in minutes, which the model below tests, and recognize a comment or an invisible character.

@@ -46,7 +46,7 @@ export fn Contract.payslip(self, sheet: Timesheet) -> Payslip
     == (promises.goes_back_far_enough(@terms, sheet) and not shifts.are_possible(sheet.shifts))
   claim (fails BadLeave) == promises.has_only_bad_leave(@terms, sheet)
   claim if fails TooLarge(_) { not earnings.is_modest(@terms) }
-  claim if succeeds { employment.takes_in(sheet.employment, sheet.month) }
+  claim if succeeds { promises.has_a_workday_to_pay(@terms, sheet) }
   claim if fails BadEmployment(bad) { employment.is_reason(bad, sheet.employment, sheet.month) }
 
   // Every worked minute is paid once, under one base category, wherever the dates lie.

@@ -21,6 +21,16 @@ pub fn Employment.includes(self, date: Date) -> Bool {
   (@first_date else date) <= date <= (@last_date else date)
 }
 
+pub fn Employment.overlaps(self, month: YearMonth) -> Bool {
+  claim result == takes_in(self, month)
+
+  earliest = max(@first_date else month.first_day(), month.first_day())
+
+  // That's the workday that `takes_in` says exists.
+  prove @includes(earliest) == is_employed(self, earliest.day_number())
+  earliest <= month.last_day() and @includes(earliest)
+}
+
 pub spec fn is_employed(employed: Employment, day: Int) -> Bool {
   (employed.first_date is not some(first) or first.day_number() <= day)
     and (employed.last_date is not some(last) or day <= last.day_number())
@@ -44,18 +54,14 @@ pub spec fn is_reason(bad: BadEmployment, employed: Employment, month: YearMonth
   not takes_in(employed, month) and (bad == :last_before_first) == is_reversed(employed)
 }
 
-pub fn check(employed: Employment, month: YearMonth) fails BadEmployment {
-  claim succeeds == takes_in(employed, month)
+// A month that's outside the dates passes if it has a shift, since no other month would pay that.
+pub fn check(employed: Employment, month: YearMonth, has_shift: Bool) fails BadEmployment {
+  claim succeeds == (takes_in(employed, month) or (has_shift and not is_reversed(employed)))
   claim if fails BadEmployment(bad) { is_reason(bad, employed, month) }
 
   if employed.first_date is some(first) and employed.last_date is some(last) and last < first {
     fail :last_before_first
   }
 
-  if employed.first_date is some(first) and first > month.last_day() { fail :outside_month }
-  if employed.last_date is some(last) and last < month.first_day() { fail :outside_month }
-
-  // The month's first workday of employment is the one that `takes_in` says exists.
-  spec begins = (employed.first_date else month.first_day()).day_number()
-  prove is_employed(employed, max(begins, month.first_day().day_number()))
+  if not has_shift and not employed.overlaps(month) { fail :outside_month }
 }

@@ -100,7 +100,7 @@ pub fn make(terms: Terms, sheet: Timesheet) -> Payslip {
     == (promises.goes_back_far_enough(terms, sheet) and not shifts.are_possible(sheet.shifts))
   claim (fails leave.BadLeave) == promises.has_only_bad_leave(terms, sheet)
   claim if fails earnings.TooLarge(_) { not earnings.is_modest(terms) }
-  claim if succeeds { employment.takes_in(sheet.employment, sheet.month) }
+  claim if succeeds { promises.has_a_workday_to_pay(terms, sheet) }
   claim if fails BadEmployment(bad) { employment.is_reason(bad, sheet.employment, sheet.month) }
 
   claim if fails BadEmployment(_) { not promises.owes_for_work(terms, sheet) }
@@ -169,7 +169,7 @@ pub fn make(terms: Terms, sheet: Timesheet) -> Payslip {
 
   days_off =
     time_off.in_month(terms, sheet.month, sheet.employment, worked, sheet.holidays, sheet.leave)
-  lines = earnings.itemize(terms, worked, days_off, days)
+  lines = earnings.itemize(terms, worked, days_off, days, sheet.employment.overlaps(sheet.month))
 
   gross = earnings.total(lines)
   cap = deductions.cap_for(terms, gross)
@@ -177,7 +177,8 @@ pub fn make(terms: Terms, sheet: Timesheet) -> Payslip {
   deducted = decided.sum(line => line.taken)
 
   // Every other refusal comes before this one, even that the pay is too large.
-  employment.check(sheet.employment, sheet.month)
+  has_shift = spans.any(span => first <= span.workday <= last)
+  employment.check(sheet.employment, sheet.month, has_shift)
 
   slip = Payslip {
     month: sheet.month,

@@ -46,6 +46,11 @@ pub spec fn owes_for_work(terms: Terms, sheet: Timesheet) -> Bool {
     and any shift in sheet.shifts { is_in_month(workday_of(terms, shift.clock_in), sheet.month) }
 }
 
+// The month has a workday of employment, or else work that no other month would pay.
+pub spec fn has_a_workday_to_pay(terms: Terms, sheet: Timesheet) -> Bool {
+  employment.takes_in(sheet.employment, sheet.month) or owes_for_work(terms, sheet)
+}
+
 // Every clocked minute of the month's shifts is in a stretch, and no minute is in two.
 pub spec fn has_each_minute_once(terms: Terms, sheet: Timesheet, slip: Payslip) -> Bool {
   stretches.are_apart(slip.stretches) and every shift in sheet.shifts {
@@ -167,9 +172,11 @@ pub spec fn pays_holidays_their_rate(terms: Terms, sheet: Timesheet, slip: Paysl
   }
 }
 
-// Each allowance is listed once, and paid as often as the payslip's attendance earns it.
+// Each allowance is listed once, and paid as often as the payslip's attendance earns it. No monthly
+// one is paid for a month that's wholly outside the first and last dates.
 pub spec fn pays_each_allowance(terms: Terms, slip: Payslip) -> Bool {
-  earnings.grant_allowances(slip.earnings, terms.allowances, slip.attendance)
+  is_employed = employment.takes_in(slip.employment, slip.month)
+  earnings.grant_allowances(slip.earnings, terms.allowances, slip.attendance, is_employed)
 }
 
 // The shift began in a workday that counts, or is clocked as running into the month from before.

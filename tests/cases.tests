@@ -85,11 +85,18 @@ pub fn draw(edit rng: Rng) -> Case {
   }
 }
 
-// Draws a case that may have a first date, a last or both. They take in some of its own month, but
-// maybe none of the others. Either may lie outside the month, and the cards pay them no heed.
+// Draws a case that may have a first date, a last or both. They're in order, but may take in none
+// of the month, and the cards pay them no heed.
 pub fn draw_with_dates(edit rng: Rng) -> Case {
   var drawn = draw(edit rng)
-  day = 12 + rng.below(drawn.month.last_day().day)
+  length = drawn.month.last_day().day
+  match rng.below(10) {
+    0 => return Case { ..drawn, last_day: 11 - rng.below(3) }
+    1 => return Case { ..drawn, first_day: 12 + length + rng.below(3) }
+    else => {}
+  }
+
+  day = 12 + rng.below(length)
   if rng.below(2) == 0 { drawn.first_day = rng.below(day + 1) }
   if rng.below(2) == 0 { drawn.last_day = day + rng.below(25) }
   drawn

@@ -195,9 +195,11 @@ test "dates that are the wrong way round are refused as that, even outside the m
   expect pay(each(sheet([]), joiner()), employed) fails BadEmployment.last_before_first
 }
 
-test "dates that take in none of the month are refused" {
+test "dates that take in none of the month are refused, unless it has a shift" {
   employed = each(between(32, none), between(none, 0), between(32, 32), between(-400, 0))
-  expect pay(each(sheet([]), joiner()), employed) fails BadEmployment.outside_month
+  no_shift = sheet(days_of_work([0, 32]), [4], [on_leave("annual", [5])])
+  expect pay(each(sheet([]), no_shift), employed) fails BadEmployment.outside_month
+  expect lines(pay(joiner(), employed)) == ["72:00 ordinary 86400 [2.1]", "9 meals 13500 [5.2]"]
 }
 
 test "one workday of the month is enough, even a rest day" {

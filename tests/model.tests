@@ -191,12 +191,19 @@ fn model_attendance(drawn: Case) -> (List<Date>, List<Date>) {
 }
 
 fn model_allowances(drawn: Case) -> List<(Text, Int)> {
+  var days_employed = 0
+  for day in 0..60 {
+    is_in_month = drawn.date_of(day * 1440).year_month() == drawn.month
+    if is_in_month and not is_outside_dates(drawn, day) { days_employed += 1 }
+  }
+
   (present, absent) = model_attendance(drawn)
   drawn.rules.grants.map(
     grant => (
       grant.name,
       match grant.per {
         "day present" => grant.amount * present.size
+        _ if days_employed == 0 => 0
         "month without absence" if absent.size > 0 => 0
         else => grant.amount
       },

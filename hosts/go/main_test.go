@@ -245,6 +245,7 @@ func TestBadLeaveNamesItsKind(t *testing.T) {
 
 func TestBadEmploymentSaysWhich(t *testing.T) {
 	contract, sheet := sample(t)
+	sheet.Shifts = nil
 	sheet.Employment.FirstDate = &wages.TimeDate{Year: 2027, Month: 2, Day: 1}
 	_, err := contract.Payslip(sheet)
 	if !errors.Is(err, wages.BadEmploymentOutsideMonth) || !strings.HasSuffix(err.Error(), "none of the month") {
