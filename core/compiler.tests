@@ -1,4 +1,4 @@
-import ./helpers { leave_contract_text, noon_contract_text }
+import ./helpers { joiner_contract_text, leave_contract_text, noon_contract_text }
 
 const least = """
     1: wages are in AED with 2 decimals
@@ -209,6 +209,33 @@ test "a clause's number may be in any script, or be another's too" {
   number = each("Art. 4(a)", "(a)", "§ 9", "مادة #2", "٩", "8", "\u{200f}9")
   expect compile("{noon_contract_text}\n{number}: may deduct fine").allowed is [fine]
     and fine.clause.reference == number
+}
+
+fn with_line_16(line: Str) -> Terms {
+  compile("{joiner_contract_text}\n6.1: deductions take at most 10% of gross pay\n{line}")
+}
+
+test "a comment within a line can't put a rule in force" {
+  number = each("9. never deduct fine # was", "9 # removed", "9#old")
+  expect with_line_16("{number}: may deduct fine") fails BadContract { line: 16, .. }
+}
+
+test "a clause's number has three words at most" {
+  expect with_line_16("Annex 2 part 9: may deduct fine") fails BadContract { line: 16, .. }
+
+  number = each("Annex 2 (b)", "Clause #9", "مادة #٩", "(deleted) 9")
+  expect with_line_16("{number}: may deduct fine").allowed is [fine]
+    and fine.clause.reference == number
+}
+
+test "a rule isn't lost in the number of the clause after it" {
+  (written, mistyped, line) = each(
+    ("3.1: overtime after 8:00 a day pays 125%", "3.1:overtime after 8:00 a day pays 125% ", 5),
+    ("4.1: rest day friday pays 150%", "4.1 rest day friday pays 150%", 7),
+  )
+
+  source = joiner_contract_text.replace(written, "{mistyped} 6: never deduct visa")
+  expect compile(source) fails BadContract { line, .. }
 }
 
 test "a contract that leaves out a needed rule is refused" {

@@ -5,7 +5,7 @@ import time { Date, YearMonth }
 import /core/deductions { Request }
 import /core/earnings { TooLarge }
 import /core/employment { BadEmployment, Employment }
-import /core/helpers { open_shift, shift }
+import /core/helpers { joiner_contract_text, open_shift, shift }
 import /core/leave { BadLeave }
 import /core/payslips { Payslip, StartsTooLate, Timesheet }
 import /core/shifts { BadShift, Shift }
@@ -13,27 +13,11 @@ import /wages
 import ./cases
 import ./days_off { date, days_of_work, lines, on_leave, sheet, used }
 
-const contract_text = """
-    1: wages are in AED with 2 decimals
-    2.1: pay 12.00 an hour
-    2.2: a missing clock-out makes the day up to 8:00
-    3.1: overtime after 8:00 a day pays 125%
-    3.2: overtime after 45:00 a week from saturday pays 125%
-    4.1: rest day friday pays 150%
-    4.2: night from 22:00 to 04:00 adds 25%
-    5.1: allowance housing is 400.00 a month
-    5.2: allowance meals is 15.00 a day present
-    5.3: allowance attendance is 100.00 a month without absence
-    7.1: a day off counts as 8:00
-    7.2: work on a public holiday pays 200%
-    7.3: leave annual pays 100%
-    """
-
 fn between(first: Int?, last: Int?) -> Employment {
   Employment { first_date: first.map(date), last_date: last.map(date) }
 }
 
-fn pay(given: Timesheet, employed: Employment, contract: Str = contract_text) -> Payslip {
+fn pay(given: Timesheet, employed: Employment, contract: Str = joiner_contract_text) -> Payslip {
   wages.compile(contract).payslip(Timesheet { ..given, employment: employed })
 }
 
@@ -98,7 +82,7 @@ test "both dates are included" {
 }
 
 test "a holiday after the last date still prices the last night" {
-  contract = "{contract_text}\n2.3: the workday begins at 12:00"
+  contract = "{joiner_contract_text}\n2.3: the workday begins at 12:00"
   slip = pay(sheet([shift("18 18:00", "19 06:00")], [19]), between(18, 18), contract)
   expect lines(slip) == [
     "6:00 ordinary 7200 [2.1]",
@@ -116,7 +100,7 @@ test "leave outside the dates is still checked" {
   given = sheet([], [], [on_leave("annual", [4]), on_leave("sick", [4])])
   expect pay(given, between(20, none)) fails BadLeave.unknown_kind("sick")
 
-  contract = "{contract_text}\n7.4: leave sick pays 50%"
+  contract = "{joiner_contract_text}\n7.4: leave sick pays 50%"
   expect pay(given, between(20, none), contract) fails BadLeave.two_kinds(date(4))
 }
 
@@ -166,7 +150,7 @@ test "a shift with no clock-out is enough for a payslip, but one of another mont
 }
 
 test "a shift whose workday is in the month before the first date is paid there" {
-  contract = "{contract_text}\n2.3: the workday begins at 12:00"
+  contract = "{joiner_contract_text}\n2.3: the workday begins at 12:00"
   (given, employed) = (sheet(days_of_work([32])), between(32, none))
   slip = pay(given, employed, contract)
   expect lines(slip) == ["8:00 ordinary 9600 [2.1]", "1 meals 1500 [5.2]"] and slip.gross == 11_100
@@ -178,7 +162,7 @@ test "a shift whose workday is in the month before the first date is paid there"
 
 test "a month outside the dates takes deductions as usual, and pays no time off" {
   contract = """
-      {contract_text}
+      {joiner_contract_text}
       6.1: deductions take at most 10% of gross pay
       6.2: may deduct advance
       """
@@ -217,7 +201,7 @@ test "every other refusal comes before that of the dates" {
   expect pay(sheet([day, day]), employed) fails BadShift.overlap(day.clock_in, day.clock_in)
   expect pay(sheet([], [], [on_leave("sick", [4])]), employed) fails BadLeave.unknown_kind("sick")
 
-  huge = contract_text.replace("12.00", "90000000000000000")
+  huge = joiner_contract_text.replace("12.00", "90000000000000000")
   expect pay(sheet([day]), employed, huge) fails TooLarge {}
 }
 
