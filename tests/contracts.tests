@@ -223,6 +223,24 @@ test "however one of its lines ends, a contract is refused or keeps all its term
   }
 }
 
+test "a clause whose colon is mistyped is refused, whatever follows its rule" (seed: u64) {
+  var writer = Writer { rng: random.new(seed) }
+  _ = writer.terms()
+  lines = writer.clauses.map(clause => "{clause.reference}: {clause.text}")
+  for at, clause in copy writer.clauses {
+    colon = writer.pick([":", " ", ". ", "; ", ":\t", "\u{ff1a}"])
+    after =
+      writer.pick(["", " # was: may deduct fine", "#old: {clause.text}", " 9: never deduct x"])
+
+    // A word processor may have put in other spaces.
+    rule = clause.text.words().list().join(writer.pick([" ", "\t", "\u{a0}", "\u{3000}"]))
+
+    var mistyped = copy lines
+    mistyped[at] = clause.reference + colon + rule + after
+    expect compiler.compile(mistyped.join("\n")) fails BadContract { line, .. } and line == at + 1
+  }
+}
+
 fn is_unseen(c: Char) -> Bool {
   c.is_space() or c.is_unsafe_to_print() or unicode.is_default_ignorable(c)
 }
@@ -257,6 +275,22 @@ test "a line is in force just if it begins with a letter, a digit, ( or §" {
       expect compiler.compile(marked).forbidden.size == 1
     } else {
       expect compiler.compile(marked) fails BadContract { line: 1, mistake: :no_reference }
+    }
+  }
+}
+
+test "a line with a # in its number is in force just if a digit follows that at once" {
+  set_time_limit(120s)
+  var writer = Writer { rng: random.new(0) }
+  _ = writer.least_terms()
+  source = writer.source().replace("\u{feff}", "")
+  for code in 0..=0x10_ffff {
+    c = Char.of(u32(code)) else continue
+    contract = "{writer.pick(["9", "9 ", "A#1"])}#{c}1: never deduct visa\n{source}"
+    if unicode.category(c).label == "Nd" {
+      expect compiler.compile(contract).forbidden.size == 1
+    } else {
+      expect compiler.compile(contract) fails BadContract { line: 1, .. }
     }
   }
 }
