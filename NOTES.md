@@ -43,6 +43,8 @@
 - A clause's number is whatever comes before its first colon and space. A digit is a decimal one, so
   a number can't begin with a sign such as Ⅳ or ①. Nor can it begin with the Arabic tatweel (ـ,
   U+0640), which Unicode counts as a letter, but is typed as a dash.
+- Any of Unicode's spaces separates the words of a clause's number, and a word counts only if some of
+  it is visible.
 - Each line of pay is rounded once, to the nearest unit, with a half going to the worker.
 - The line for holidays off comes before those for leave, wherever its clause is in the contract. Two
   steps that pay the same still have a line each.

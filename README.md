@@ -24,6 +24,11 @@ Each line is one clause: its number, a colon, a space and a rule. The number's f
 has to be a letter or a digit of any script, `(` or `§`. Two clauses may share a number. Only # begins
 a comment, so a contract with a line that's struck out by another mark, such as // or --, is refused.
 
+The number is all that comes before the line's first colon and space. It has three words at most, and
+any # in it is followed at once by a digit of any script, as in `Annex 2 (b)` or `Clause #9`. Otherwise
+the contract is refused, since a mistyped colon may have left a rule or a comment there. Give each
+comment a line of its own.
+
 **A letter or `(deleted)` doesn't strike a line out.** `x 9: may deduct fine` and
 `(deleted) 9: may deduct fine` are in force, since a number may begin that way. So is a line that
 begins with a letter that looks like a dash, such as 一. Remove the line, or begin it with #.
@@ -168,8 +173,9 @@ are no others. Every amount, rate, time, day and name in a rule is what its clau
 contract compiles if a clause's number begins with a mark such as //, or if it has holidays or leave
 without the length of a day off.
 
-That covers the words after a line's first colon and space. All before them is taken as the number,
-even a # or a rule. So `9. never deduct fine # was: may deduct fine` allows the fine.
+That covers the words after a line's first colon and space. The limits on the words and any # before
+them are only tested, and three words pass for a number whatever they say. So
+`never deduct fine: may deduct fine` allows the fine.
 
 **A valid timesheet gets a payslip, and no other does.** It's valid if:
 
@@ -239,6 +245,8 @@ into lines and words.
   (tests/contracts.tests). The other refusals, and the line and mistake that each names, by examples.
 - That any visible letter or digit of Unicode can begin a clause's number, apart from the Arabic
   tatweel, which is taken for a dash (tests/contracts.tests).
+- That a clause with a mistyped colon is refused when a comment or another clause follows it on the
+  line, and that only a digit can follow a # in a number (tests/contracts.tests).
 - That an odd line break can't hide a clause, nor an invisible character make one of a comment
   (tests/contracts.tests).
 - That settling a doubtful shift can't change a payslip that didn't flag it (tests/months.tests).

@@ -32,6 +32,8 @@ pub table Mistake | explanation: Str {
   no_day_off      | "holidays or leave are paid, but no clause says what a day off counts as"
   above_ordinary  | "leave can't pay more than 100%"
   bad_leave_days  | "a step of leave lasts 1 to 366 days"
+  stray_hash      | "a # in a clause's number needs a digit right after it, so put a comment on its own line"
+  long_reference  | "a clause's number has three words at most, so shorten it, or end it with a colon and a space"
 }
 
 // Why a contract was refused. Lines count from 1, and there's none if a whole clause is missing.
@@ -104,7 +106,26 @@ fn read_clause(line: Str) -> Clause {
   // A line that begins with a mark such as // or -- looks struck out, and mustn't be in force.
   first = reference.chars.first_where(c => not is_invisible(c)) else fail Mistake.no_reference
   if not can_begin_number(first) { fail Mistake.no_reference }
+
+  // After a mistyped colon, the number would take in a rule or a comment, up to the next one.
+  if has_stray_hash(reference) { fail Mistake.stray_hash }
+  if count_words(reference) > 3 { fail Mistake.long_reference }
   Clause { reference: reference.trim(), text: text.trim() }
+}
+
+fn has_stray_hash(text: Str) -> Bool {
+  var needs_digit = false
+  for c in text.chars {
+    if needs_digit and not unicode.is_digit(c) { return true }
+    needs_digit = c == '#'
+  }
+
+  needs_digit
+}
+
+// A direction mark between two spaces isn't a word, since its writer can't see it.
+fn count_words(text: Str) -> Int {
+  unicode.words(text).count(word => not word.chars.all(is_invisible))
 }
 
 // Unicode counts this Arabic stroke as a letter, but people type it as a dash.

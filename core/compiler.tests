@@ -216,14 +216,21 @@ fn with_line_16(line: Str) -> Terms {
 }
 
 test "a comment within a line can't put a rule in force" {
-  number = each("9. never deduct fine # was", "9 # removed", "9#old")
-  expect with_line_16("{number}: may deduct fine") fails BadContract { line: 16, .. }
+  number = each("9. never deduct fine # was", "9 # removed", "9#old", "9#", "9 # 1")
+  expect with_line_16("{number}: may deduct fine") fails BadContract {
+    line: 16,
+    mistake: :stray_hash,
+  }
 }
 
 test "a clause's number has three words at most" {
-  expect with_line_16("Annex 2 part 9: may deduct fine") fails BadContract { line: 16, .. }
+  long = "Annex 2 part 9".replace(" ", each(" ", "\t", "\u{a0}"))
+  expect with_line_16("{long}: may deduct fine") fails BadContract {
+    line: 16,
+    mistake: :long_reference,
+  }
 
-  number = each("Annex 2 (b)", "Clause #9", "مادة #٩", "(deleted) 9")
+  number = each("Annex 2 (b)", "Clause #9", "مادة #٩", "(deleted) 9", "\u{200f} Annex  2  (b)")
   expect with_line_16("{number}: may deduct fine").allowed is [fine]
     and fine.clause.reference == number
 }
@@ -235,7 +242,7 @@ test "a rule isn't lost in the number of the clause after it" {
   )
 
   source = joiner_contract_text.replace(written, "{mistyped} 6: never deduct visa")
-  expect compile(source) fails BadContract { line, .. }
+  expect compile(source) fails BadContract { line, mistake: :long_reference }
 }
 
 test "a contract that leaves out a needed rule is refused" {
