@@ -8,6 +8,7 @@ import (
 	"reflect"
 	"regexp"
 	"runtime"
+	"slices"
 	"strings"
 	"sync"
 	"testing"
@@ -155,6 +156,38 @@ func TestWorkdayIsPrintedAboveTheHours(t *testing.T) {
 		"2027-05-01 22:00 to 00:00   2:00  ordinary, night",
 		"2027-05-02 01:00 to 03:00   2:00  ordinary, night, workday of 2027-05-01",
 		"2027-05-02 03:00 to 04:00   1:00  daily overtime, night, workday of 2027-05-01")
+}
+
+// joinerContract adds some lines to the mid-month joiner's contract.
+func joinerContract(t *testing.T, extra string) *wages.Contract {
+	t.Helper()
+	source, err := os.ReadFile("sample/joiner/contract.txt")
+	must(t, err)
+	contract, err := wages.Compile(string(source) + extra)
+	must(t, err)
+	t.Cleanup(func() { contract.Close() })
+	return contract
+}
+
+func TestWorkdayIsNamedWithoutAClause(t *testing.T) {
+	check := func(night []wages.Shift, gross int, want ...string) {
+		t.Helper()
+		sheet := timesheet(1)
+		sheet.Shifts = night
+		for day := 10; day <= 14; day++ {
+			sheet.Shifts = append(sheet.Shifts, shift(day, 6, 14))
+		}
+		slip, err := joinerContract(t, "").Payslip(sheet)
+		must(t, err)
+		named := regexp.MustCompile(`\S.*workday of.*`).FindAllString(render("", slip), -1)
+		if slip.Gross != gross || !slices.Equal(named, want) {
+			t.Errorf("the gross is %d, and these rows name a workday: %q", slip.Gross, named)
+		}
+	}
+	check([]wages.Shift{shift(8, 22, 30)}, 109_600,
+		"2027-01-09 00:00 to 04:00   4:00  ordinary, night, workday of 2027-01-08",
+		"2027-01-09 04:00 to 06:00   2:00  ordinary, workday of 2027-01-08")
+	check([]wages.Shift{shift(8, 22, 24), shift(9, 0, 6)}, 111_400)
 }
 
 func TestFirstWeekIsPrintedAboveTheHours(t *testing.T) {
