@@ -1,8 +1,10 @@
 package main
 
 import (
+	"cmp"
 	"errors"
 	"fmt"
+	"math/rand/v2"
 	"os"
 	"path/filepath"
 	"reflect"
@@ -188,6 +190,41 @@ func TestWorkdayIsNamedWithoutAClause(t *testing.T) {
 		"2027-01-09 00:00 to 04:00   4:00  ordinary, night, workday of 2027-01-08",
 		"2027-01-09 04:00 to 06:00   2:00  ordinary, workday of 2027-01-08")
 	check([]wages.Shift{shift(8, 22, 24), shift(9, 0, 6)}, 111_400)
+}
+
+// A worker takes a row for its own date's workday, unless it names another.
+func TestEachStretchsWorkdayCanBeReadBack(t *testing.T) {
+	row := regexp.MustCompile(`(?m)^  (\S+) \d\d:\d\d to .*?(?:, workday of (\S+))?$`)
+	for seed := range uint64(200) {
+		rng := rand.New(rand.NewPCG(seed, 0))
+		clause := ""
+		if rng.IntN(2) == 0 {
+			clause = fmt.Sprintf("2.3: the workday begins at %d:00", rng.IntN(24))
+		}
+		sheet := timesheet(1)
+		for end := 0; end < 32*24*60; {
+			start := end + rng.IntN(24*60)
+			end = start + 1 + rng.IntN(50*60)
+			drawn := wages.Shift{ClockIn: *minute(start)}
+			if rng.IntN(6) > 0 {
+				drawn.ClockOut = minute(end)
+			}
+			sheet.Shifts = append(sheet.Shifts, drawn)
+		}
+		slip, err := joinerContract(t, clause).Payslip(sheet)
+		must(t, err)
+
+		rows := row.FindAllStringSubmatch(render("", slip), -1)
+		if len(rows) != len(slip.Stretches) {
+			t.Fatalf("seed %d: %d stretches have %d rows", seed, len(slip.Stretches), len(rows))
+		}
+		for at, stretch := range slip.Stretches {
+			text, date, named := rows[at][0], rows[at][1], rows[at][2]
+			if cmp.Or(named, date) != stretch.Workday.String() || named == date {
+				t.Fatalf("seed %d: a stretch of %s is printed as %q", seed, stretch.Workday, text)
+			}
+		}
+	}
 }
 
 func TestFirstWeekIsPrintedAboveTheHours(t *testing.T) {
