@@ -28,6 +28,7 @@
 14. I'm never marked absent, given a day off or charged a day of leave before my first date or after
     my last.
 15. A timesheet with neither date gets the payslip that it got before there were such dates.
+16. I can tell from the printed payslip alone which workday each stretch belongs to.
 
 ## Other rules
 - Every minute of a workday counts toward its daily limit. Only ordinary minutes count toward the
@@ -77,4 +78,3 @@
   underscores, and a timesheet has to match them exactly.
 - The Go caller refuses a record with an unknown or repeated key, or with anything after it. It prints
   control characters and direction marks in a name, a category or a clause as spaces.
-- Under a workday clause, the Go caller names the workday of each stretch that's on another date.

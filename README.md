@@ -158,6 +158,8 @@ fmt.Println(slip.Gross, slip.Deducted, slip.Net) // 54625 2000 52625
 - Show `slip.Workday` and `slip.FirstWeek` above the hours, unless they're nil. `FirstWeek` is there if
   the contract has weekly overtime and the 1st's week began earlier. It has that week's first date, the
   ordinary minutes of its workdays before the 1st, estimates included, and the weekly clause.
+- Name the `Workday` of each stretch that's on another date, whether or not the contract has a workday
+  clause. The times alone don't show which day and week it counts toward.
 - Show `slip.Flags` to the office. The pay may change once they're settled.
 - `Payslip` fails with a `BadShift`, `BadLeave`, `StartsTooLate`, `TooLarge` or `BadEmployment`, and with
   `ErrInvalidArgument` for a value such as 30 February, a negative deduction, or a count of days used
@@ -260,6 +262,8 @@ into lines and words.
 - That dates which take in the whole month give the same payslip as none, by examples, and that the
   dates never change the stretches or the flags, on random months (tests/employment.tests).
 - Reading and writing a clock time as text, such as `2027-01-05 06:00` (core/clock.tests).
+- That each stretch's workday can be read from the printed payslip, on random months
+  (hosts/go/main_test.go).
 - The Go that's generated from the Stet source, the memory that compiling takes, and the caller, which
   reads the records and prints the payslip. The proofs are about the Stet source.
 

@@ -162,7 +162,7 @@ func (p page) hours(slip wages.Payslip) {
 			label += ", estimated"
 		}
 		// The times alone don't show which day and week a stretch counts toward.
-		if slip.Workday != nil && s.Workday != s.Start.Date {
+		if s.Workday != s.Start.Date {
 			label += ", workday of " + s.Workday.String()
 		}
 		p.line("  %s to %02d:%02d\t%5s\t%s", s.Start, s.End.Hour, s.End.Minute, length(s.Minutes), label)

@@ -47,8 +47,8 @@ Hours
   2027-01-18 06:00 to 14:00   8:00  ordinary
   2027-01-19 18:00 to 22:00   4:00  ordinary
   2027-01-19 22:00 to 00:00   2:00  ordinary, night
-  2027-01-20 00:00 to 02:00   2:00  ordinary, night
-  2027-01-20 02:00 to 03:30   1:30  daily overtime, night
+  2027-01-20 00:00 to 02:00   2:00  ordinary, night, workday of 2027-01-19
+  2027-01-20 02:00 to 03:30   1:30  daily overtime, night, workday of 2027-01-19
   2027-01-20 18:00 to 22:00   4:00  ordinary
   2027-01-20 22:00 to 23:00   1:00  ordinary, night
   2027-01-21 06:00 to 14:00   8:00  ordinary
