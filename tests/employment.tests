@@ -118,6 +118,16 @@ test "work outside the dates is still paid, but isn't made up with time off" {
   expect slip.flags is [:missing_clock_out(_, 480, _)] and used(slip) == ["annual 0 to 0"]
 }
 
+test "a shift outside the dates is paid in full, and flagged" {
+  slip = pay(sheet(days_of_work([20])), between(none, 1))
+  expect slip.gross == 61_100 and slip.flags.size == 1
+}
+
+test "a shift that only runs on past the last date isn't flagged" {
+  slip = pay(sheet([shift("20 18:00", "21 06:00")]), between(none, 20))
+  expect slip.gross == 58_900 and slip.flags == []
+}
+
 // Returns each allowance, and how many times it's paid.
 fn allowances(slip: Payslip) -> List<Text> {
   slip.earnings.filter_map(line => {
