@@ -88,6 +88,11 @@ export fn Contract.payslip(self, sheet: Timesheet) -> Payslip
   // Nobody is absent, off or charged leave outside their first and last dates.
   claim if succeeds { promises.keeps_within_employment(sheet, result) }
 
+  // Nobody is paid for a workday outside those dates without a flag.
+  claim if succeeds {
+    promises.flags_work_outside_dates(@terms, sheet, result.flags)
+  }
+
   // A missing clock-out is flagged, and never treated as an absence.
   claim if succeeds { promises.flags_doubtful_shifts(@terms, sheet, result.flags) }
   claim if succeeds { promises.makes_days_up(@terms, sheet, result.flags) }

@@ -12,6 +12,7 @@ spec fn reports(terms: Terms, flag: Flag, span: Span) -> Bool {
         span.is_estimated and minutes == span.end - span.start and clause == terms.estimate.clause
       :longer_than_a_day(_, minutes) =>
         not span.is_estimated and minutes == span.end - span.start and minutes > 1440
+      :outside_employment(_) => false
     }
 }
 

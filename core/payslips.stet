@@ -46,6 +46,8 @@ pub type Flag =
   | missing_clock_out(clock_in: ClockTime, estimated_minutes: Size, clause: Clause)
   // It's paid as clocked, but a clock-out and the next clock-in may both be missing.
   | longer_than_a_day(clock_in: ClockTime, minutes: Size)
+  // It's paid in full, but its workday is before the first date or after the last.
+  | outside_employment(clock_in: ClockTime)
 
 // The week that has the 1st, and the ordinary minutes of its workdays before then. Those count
 // toward the clause's limit, but are paid in the month before.
@@ -132,6 +134,10 @@ pub fn make(terms: Terms, sheet: Timesheet) -> Payslip {
   claim if succeeds { promises.excuses_holidays_and_leave(sheet, result) }
   claim if succeeds { promises.pays_holidays_their_rate(terms, sheet, result) }
   claim if succeeds { promises.keeps_within_employment(sheet, result) }
+  claim if succeeds {
+    promises.flags_work_outside_dates(terms, sheet, result.flags)
+  }
+
   claim if succeeds { promises.keeps_to_the_cap(terms, result) }
   claim if succeeds { promises.deducts_only_what_is_allowed(terms, sheet, result) }
   claim if succeeds { promises.explains_deductions(terms, result) }

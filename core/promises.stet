@@ -154,6 +154,19 @@ pub spec fn keeps_within_employment(sheet: Timesheet, slip: Payslip) -> Bool {
     }
 }
 
+// Each of the month's shifts is flagged if its workday is before the first date or after the last.
+pub spec fn flags_work_outside_dates(terms: Terms, sheet: Timesheet, flags: [Flag]) -> Bool {
+  every shift in sheet.shifts {
+    if is_paid_outside_dates(sheet, workday_of(terms, shift.clock_in)) {
+      flags.has(:outside_employment(shift.clock_in))
+    }
+  }
+}
+
+pub spec fn is_paid_outside_dates(sheet: Timesheet, workday: time.DayNumber) -> Bool {
+  is_in_month(workday, sheet.month) and is_outside_dates(sheet, Date.from_day_number(workday))
+}
+
 // This says it again from the worker's side, so that a slip in `is_employed` can't hide.
 spec fn is_outside_dates(sheet: Timesheet, date: Date) -> Bool {
   (sheet.employment.first_date is some(first) and date < first)
@@ -187,34 +200,38 @@ spec fn is_relevant(terms: Terms, month: YearMonth, shift: Shift) -> Bool {
       and shift.clock_in.number() < opening < clock_out.number())
 }
 
-// Each relevant shift is flagged once if it has no clock-out or is longer than a day. No other is.
+// Each relevant shift is flagged once if it has no clock-out or is longer than a day. The only
+// other flags are for the month's shifts that are outside the first and last dates.
 pub spec fn flags_doubtful_shifts(terms: Terms, sheet: Timesheet, flags: [Flag]) -> Bool {
   has_all = every shift in sheet.shifts {
     if is_relevant(terms, sheet.month, shift)
         and (shift.clock_out is none or shifts.clocked_minutes(shift) > 1440) {
-      any flag in flags { is_flag_of(terms, flag, shift) }
+      any flag in flags {
+        flag is not :outside_employment(_) and is_flag_of(terms, sheet, flag, shift)
+      }
     }
   }
 
   has_no_others = every flag in flags {
     any shift in sheet.shifts {
-      is_relevant(terms, sheet.month, shift) and is_flag_of(terms, flag, shift)
+      is_relevant(terms, sheet.month, shift) and is_flag_of(terms, sheet, flag, shift)
     }
   }
 
   has_all and has_no_others and are_in_order(flags)
 }
 
-spec fn is_flag_of(terms: Terms, flag: Flag, shift: Shift) -> Bool {
+spec fn is_flag_of(terms: Terms, sheet: Timesheet, flag: Flag, shift: Shift) -> Bool {
   flagged_at(flag) == shift.clock_in and match flag {
     :missing_clock_out(_, _, clause) => shift.clock_out is none and clause == terms.estimate.clause
     :longer_than_a_day(_, minutes) => minutes == shifts.clocked_minutes(shift) and minutes > 1440
+    :outside_employment(at) => is_paid_outside_dates(sheet, workday_of(terms, at))
   }
 }
 
 pub spec fn flagged_at(flag: Flag) -> ClockTime {
   match flag {
-    :missing_clock_out(at, _, _) | :longer_than_a_day(at, _) => at
+    :missing_clock_out(at, _, _) | :longer_than_a_day(at, _) | :outside_employment(at) => at
   }
 }
 

@@ -228,6 +228,11 @@ fn model_flags(drawn: Case) -> List<Text> {
     minutes = ends[at] - card.start
     if card.end is none { flags.push("{card.start} is missing, {minutes} by estimate") }
     if minutes > 1440 { flags.push("{card.start} is long, {minutes}") }
+
+    is_paid = drawn.month_of(card.start) == drawn.month
+    if is_paid and is_outside_dates(drawn, rules.workday_of(card.start)) {
+      flags.push("{card.start} is outside")
+    }
   }
 
   flags
@@ -238,6 +243,7 @@ fn describe(drawn: Case, flag: Flag) -> Text {
     :missing_clock_out(at, minutes, clause) =>
       "{drawn.minute_of(at)} is missing, {minutes} by {clause.reference}"
     :longer_than_a_day(at, minutes) => "{drawn.minute_of(at)} is long, {minutes}"
+    :outside_employment(at) => "{drawn.minute_of(at)} is outside"
   }
 }
 

@@ -48,6 +48,7 @@ test "settling a doubtful shift can't change a payslip that didn't flag it" (see
   slip = contract.payslip(whole)
   flagged = slip.flags.map(flag => match flag {
     :missing_clock_out(clock_in, _, _) | :longer_than_a_day(clock_in, _) => clock_in
+    :outside_employment(_) => panic("this case has no dates")
   })
 
   var settled = copy whole
