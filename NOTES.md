@@ -1,10 +1,7 @@
 # Notes
 
 ## Open questions about the spec
-1. **What should work that's clocked before the first date or after the last earn?** The ticket says
-   that those workdays earn nothing, but rule 1 pays every worked minute, and rule 7 leaves no clause
-   out. So such a shift is paid like any other, with its premiums, any estimate and its day present.
-   It isn't flagged for that. Should it be, or lose its daily allowance, or be refused?
+None.
 
 ## Rules that must always hold
 1. Every minute I worked is paid once, in its workday's month and under one base category. That holds
@@ -29,6 +26,7 @@
     my last.
 15. A timesheet with neither date gets the payslip that it got before there were such dates.
 16. I can tell from the printed payslip alone which workday each stretch belongs to.
+17. If I'm paid for a workday outside my first and last dates, my payslip flags it.
 
 ## Other rules
 - Every minute of a workday counts toward its daily limit. Only ordinary minutes count toward the

@@ -95,8 +95,9 @@ is included. Either may lie outside the month.
 - A workday outside those dates isn't an absence. A holiday or leave that's dated on one isn't a day
   off, and uses no leave, though the leave is still checked.
 - **Such a workday earns nothing unless it has a shift.** That shift is paid like any other, with its
-  day present, and isn't flagged for it. To find one, look in the payslip's `Attendance.Present` for a
-  date outside the two.
+  day present. The payslip that pays it has a `FlagOutsideEmployment` with its clock-in, after any other
+  flag of that shift, even if its estimate has no minutes. A shift that only runs on past the last date
+  isn't flagged for that.
 - Holiday work still goes by the clock, so a last night can run into a holiday after the last date.
 - If the dates take in any of the month, monthly allowances are paid in full, the one for a month
   without absence too if it's earned.
@@ -219,9 +220,11 @@ On every payslip, whenever the workday begins and wherever the first and last da
 - **Deductions never pass the cap,** or what was asked for. Nothing is taken under a category that's
   forbidden or that no clause allows. The cap, rulings and clauses shown are the ones applied, and an
   allowed request is only cut if it doesn't fit in what the earlier ones left.
-- **A missing clock-out is flagged.** So is a shift of over 24 hours, and nothing else is. That covers
-  the workdays from `NeededFrom` to the month's last, and any earlier shift that's clocked as running
-  into the 1st's workday.
+- **A missing clock-out is flagged.** So is a shift of over 24 hours. That covers the workdays from
+  `NeededFrom` to the month's last, and any earlier shift that's clocked as running into the 1st's
+  workday.
+- **Work outside the first and last dates is flagged.** Each of the month's shifts on such a workday has
+  one flag for that, which follows any other that it has. Nothing else is flagged.
 - **A workday with a missing clock-out is never an absence.** Nor does it make another day one, if the
   shift really fitted in the contract's day. After a longer shift, the next day can be marked absent.
 - **A missing clock-out is paid by an estimate,** if its workday is in the month. That makes the workday
@@ -260,7 +263,7 @@ into lines and words.
 - Which shift, kind or date a refused timesheet's error names, and that `TooLarge` comes before
   `BadEmployment`, by examples.
 - That dates which take in the whole month give the same payslip as none, by examples, and that the
-  dates never change the stretches or the flags, on random months (tests/employment.tests).
+  dates never change the stretches or the other flags, on random months (tests/employment.tests).
 - Reading and writing a clock time as text, such as `2027-01-05 06:00` (core/clock.tests).
 - That each stretch's workday can be read from the printed payslip, on random months
   (hosts/go/main_test.go).

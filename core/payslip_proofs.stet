@@ -2,7 +2,7 @@
 
 part of payslips
 
-spec fn reports(terms: Terms, flag: Flag, span: Span) -> Bool {
+spec fn reports(terms: Terms, sheet: Timesheet, flag: Flag, span: Span) -> Bool {
   at = promises.flagged_at(flag)
   at == ClockTime.from_number(span.start)
     and at.number() == span.start
@@ -12,19 +12,24 @@ spec fn reports(terms: Terms, flag: Flag, span: Span) -> Bool {
         span.is_estimated and minutes == span.end - span.start and clause == terms.estimate.clause
       :longer_than_a_day(_, minutes) =>
         not span.is_estimated and minutes == span.end - span.start and minutes > 1440
-      :outside_employment(_) => false
+      :outside_employment(_) => promises.is_paid_outside_dates(sheet, span.workday)
     }
 }
 
-spec fn report_all(terms: Terms, flags: [Flag], spans: [Span]) -> Bool {
+spec fn report_all(terms: Terms, sheet: Timesheet, flags: [Flag], spans: [Span]) -> Bool {
   (every flag in flags {
-    any span in spans { reports(terms, flag, span) }
-  })
-    and every span in spans {
-      if span.is_estimated or span.end - span.start > 1440 {
-        any flag in flags { reports(terms, flag, span) }
-      }
-    }
+    any span in spans { reports(terms, sheet, flag, span) }
+  }) and every span in spans { has_its_flags(terms, sheet, flags, span) }
+}
+
+spec fn has_its_flags(terms: Terms, sheet: Timesheet, flags: [Flag], span: Span) -> Bool {
+  has_clock_flag = any flag in flags {
+    flag is not :outside_employment(_) and reports(terms, sheet, flag, span)
+  }
+
+  has_dates_flag = flags.has(:outside_employment(ClockTime.from_number(span.start)))
+  (has_clock_flag or not (span.is_estimated or span.end - span.start > 1440))
+    and (has_dates_flag or not promises.is_paid_outside_dates(sheet, span.workday))
 }
 
 // `spans` are the timesheet's, and `counted` are those of them that count toward its month.
@@ -46,22 +51,19 @@ spec fn is_relevant(terms: Terms, month: YearMonth, span: Span) -> Bool {
 }
 
 // The flags report just the doubtful spans that are relevant to the month.
-spec fn are_flagged(terms: Terms, month: YearMonth, spans: [Span], flags: [Flag]) -> Bool {
+spec fn are_flagged(terms: Terms, sheet: Timesheet, spans: [Span], flags: [Flag]) -> Bool {
   (every flag in flags {
     any span in spans {
-      is_relevant(terms, month, span) and reports(terms, flag, span)
+      is_relevant(terms, sheet.month, span) and reports(terms, sheet, flag, span)
     }
   })
     and every span in spans {
-      if is_relevant(terms, month, span) and (span.is_estimated or span.end - span.start > 1440) {
-        any flag in flags { reports(terms, flag, span) }
-      }
+      if is_relevant(terms, sheet.month, span) { has_its_flags(terms, sheet, flags, span) }
     }
 }
 
 proof fn flags_match_shifts(terms: Terms, sheet: Timesheet, spans: [Span], flags: [Flag]) {
-  require shifts.are_spans_of(terms, spans, sheet.shifts),
-    are_flagged(terms, sheet.month, spans, flags)
+  require shifts.are_spans_of(terms, spans, sheet.shifts), are_flagged(terms, sheet, spans, flags)
   require promises.are_in_order(flags)
   claim promises.flags_doubtful_shifts(terms, sheet, flags)
 }
@@ -73,7 +75,7 @@ proof fn estimates_are_fair(
   counted: [Span],
   flags: [Flag],
 ) {
-  require are_counted(terms, sheet, spans, counted), are_flagged(terms, sheet.month, spans, flags)
+  require are_counted(terms, sheet, spans, counted), are_flagged(terms, sheet, spans, flags)
   require shifts.are_made_up(spans, terms.estimate.day_minutes),
     shifts.add_up_to(terms, spans, sheet.shifts)
   require every span in counted {
@@ -90,7 +92,7 @@ proof fn spans_are_worked(
   counted: [Span],
   flags: [Flag],
 ) {
-  require are_counted(terms, sheet, spans, counted), are_flagged(terms, sheet.month, spans, flags)
+  require are_counted(terms, sheet, spans, counted), are_flagged(terms, sheet, spans, flags)
   claim every day: Int, minute: Int {
     shifts.has_minute(counted, day, minute)
       == (promises.is_counted(terms, sheet.month, day)

@@ -30,7 +30,8 @@ pub data Timesheet {
   // The public holidays, from the date that's needed until the month's last shift ends.
   holidays: List<Date> = [],
   leave: List<Leave> = [],
-  // A workday outside these dates is neither an absence nor a day off. Work on one is still paid.
+  // A workday outside these dates is neither an absence nor a day off. Work on one is still paid,
+  // and is flagged.
   employment: Employment = Employment {},
 }
 
@@ -73,6 +74,7 @@ pub data Payslip {
   // One for each kind on the timesheet, in the same order.
   leave_used: List<LeaveUsed>,
   attendance: Attendance,
+  // Earliest first. If a shift has two, the one about the dates of employment comes second.
   flags: List<Flag>,
   earnings: List<Earning>,
   gross: Money,
@@ -164,7 +166,7 @@ pub fn make(terms: Terms, sheet: Timesheet) -> Payslip {
     }
   }
 
-  flags = flags_in_month(terms, sheet.month, spans)
+  flags = flags_in_month(terms, sheet, spans)
   proof flags_match_shifts(terms, sheet, spans, flags)
   proof spans_are_worked(terms, sheet, spans, counted, flags)
   proof estimates_are_fair(terms, sheet, spans, counted, flags)
@@ -242,36 +244,54 @@ fn first_week_of(terms: Terms, month: YearMonth, labeled: [Stretch]) -> FirstWee
 fn clock_in_of(span: Span) -> ClockTime { ClockTime.from_number(span.start) }
 
 // A long shift from before the days that count still changes the attendance, if it reaches the 1st.
-fn flags_in_month(terms: Terms, month: YearMonth, spans: [Span]) -> List<Flag> {
+fn flags_in_month(terms: Terms, sheet: Timesheet, spans: [Span]) -> List<Flag> {
   proved require shifts.are_in_order(spans), shifts.are_made_up(spans, terms.estimate.day_minutes)
   proved require shifts.have_their_workdays(terms, spans)
-  claim promises.are_in_order(result) and are_flagged(terms, month, spans, result)
+  claim promises.are_in_order(result) and are_flagged(terms, sheet, spans, result)
   claim every day: Int {
-    if promises.is_counted(terms, month, day) {
+    if promises.is_counted(terms, sheet.month, day) {
       promises.estimated_on(terms, result, day) == shifts.estimated_on(spans, day)
     }
   }
 
+  month = sheet.month
   (since, last) = (needed_from(terms, month).day_number(), month.last_day().day_number())
   opening = month.first_day().day_number() * clock.minutes_per_day + terms.workday_begins()
   relevant = spans.filter(span => since <= span.workday <= last or span.start < opening < span.end)
   prove shifts.are_in_order(relevant)
-  flags_for(terms, relevant)
+  flags_for(terms, sheet, relevant)
 }
 
-fn flags_for(terms: Terms, spans: [Span]) -> List<Flag> {
+fn flags_for(terms: Terms, sheet: Timesheet, spans: [Span]) -> List<Flag> {
   proved require shifts.have_their_workdays(terms, spans)
   claim if shifts.are_in_order(spans) { promises.are_in_order(result) }
   claim every day: Int {
     promises.estimated_on(terms, result, day) == shifts.estimated_on(spans, day)
   }
 
-  claim report_all(terms, result, spans)
+  claim report_all(terms, sheet, result, spans)
 
-  spans.filter_map(span => flag_for(terms, span))
+  var flags = List<Flag>()
+  for at, span in spans {
+    invariant if shifts.are_in_order(spans) { promises.are_in_order(flags) }
+    invariant report_all(terms, sheet, flags, spans[..at])
+    invariant every day: Int {
+      promises.estimated_on(terms, flags, day) == shifts.estimated_on(spans[..at], day)
+    }
+
+    if clock_flag(terms, span) is some(flag) { flags.push(flag) }
+
+    workday = Date.from_day_number(span.workday)
+    is_paid = sheet.month.first_day() <= workday <= sheet.month.last_day()
+    if is_paid and not sheet.employment.includes(workday) {
+      flags.push(:outside_employment(clock_in_of(span)))
+    }
+  }
+
+  flags
 }
 
-fn flag_for(terms: Terms, span: Span) -> Flag? {
+fn clock_flag(terms: Terms, span: Span) -> Flag? {
   (clock_in, minutes) = (clock_in_of(span), span.end - span.start)
   if span.is_estimated {
     return :missing_clock_out(clock_in, minutes, terms.estimate.clause)

@@ -237,10 +237,17 @@ pub spec fn flagged_at(flag: Flag) -> ClockTime {
 
 pub spec fn are_in_order(flags: [Flag]) -> Bool {
   every later in 0..flags.size {
-    every earlier in 0..later {
-      flagged_at(flags[earlier]).number() < flagged_at(flags[later]).number()
-    }
+    every earlier in 0..later { comes_before(flags[earlier], flags[later]) }
   }
+}
+
+// A shift's flag for the dates follows its other one.
+spec fn comes_before(first: Flag, second: Flag) -> Bool {
+  (earlier, later) = (flagged_at(first).number(), flagged_at(second).number())
+  earlier < later
+    or (earlier == later
+      and first is not :outside_employment(_)
+      and second is :outside_employment(_))
 }
 
 pub spec fn estimated_on(terms: Terms, flags: [Flag], day: Int) -> Int {

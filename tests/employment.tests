@@ -5,7 +5,7 @@ import time { Date, YearMonth }
 import /core/deductions { Request }
 import /core/earnings { TooLarge }
 import /core/employment { BadEmployment, Employment }
-import /core/helpers { joiner_contract_text, open_shift, shift }
+import /core/helpers { at, joiner_contract_text, open_shift, shift }
 import /core/leave { BadLeave }
 import /core/payslips { Payslip, StartsTooLate, Timesheet }
 import /core/shifts { BadShift, Shift }
@@ -104,7 +104,6 @@ test "leave outside the dates is still checked" {
   expect pay(given, between(20, none), contract) fails BadLeave.two_kinds(date(4))
 }
 
-// NOTES.md has this as an open question.
 test "work outside the dates is still paid, but isn't made up with time off" {
   worked = [shift("03 06:00", "03 09:00"), open_shift("05 06:00"), shift("06 06:00", "06 07:00")]
   slip = pay(sheet(worked, [3], [on_leave("annual", [6])]), between(4, 4))
@@ -115,12 +114,34 @@ test "work outside the dates is still paid, but isn't made up with time off" {
     "3 meals 4500 [5.2]",
   ]
 
-  expect slip.flags is [:missing_clock_out(_, 480, _)] and used(slip) == ["annual 0 to 0"]
+  expect used(slip) == ["annual 0 to 0"]
+  expect slip.flags is [
+    :outside_employment(_),
+    :missing_clock_out(_, 480, _),
+    :outside_employment(_),
+    :outside_employment(_),
+  ]
 }
 
 test "a shift outside the dates is paid in full, and flagged" {
   slip = pay(sheet(days_of_work([20])), between(none, 1))
-  expect slip.gross == 61_100 and slip.flags.size == 1
+  expect slip.gross == 61_100 and slip.flags == [:outside_employment(at("20 06:00"))]
+}
+
+test "the flag for the dates follows a shift's other one, even if its estimate has no minutes" {
+  (empty, long) = (open_shift("20 05:00"), shift("20 06:00", "21 06:01"))
+  flags = pay(sheet([long, empty]), each(between(none, 19), between(21, none))).flags
+  expect flags[0] is :missing_clock_out(clock_in, 0, _) and clock_in == empty.clock_in
+  expect flags[1..] == [
+    :outside_employment(empty.clock_in),
+    :longer_than_a_day(long.clock_in, 1441),
+    :outside_employment(long.clock_in),
+  ]
+}
+
+test "a shift that another month pays isn't flagged for the dates" {
+  given = sheet([open_shift("2026-12-31 06:00")] + days_of_work([32]))
+  expect pay(given, between(4, 4)).flags is [:missing_clock_out(_, 480, _)]
 }
 
 test "a shift that only runs on past the last date isn't flagged" {
@@ -144,6 +165,7 @@ test "a shift in the month after the last date is paid, with no monthly allowanc
   expect lines(slip) == ["5:00 rest_day 9000 [4.1]", "3:00 night 900 [4.2]", "1 meals 1500 [5.2]"]
   expect allowances(slip) == ["0 housing", "1 meals", "0 attendance"]
   expect slip.gross == 11_400 and slip.attendance.absent == []
+  expect slip.flags == [:outside_employment(at("01 01:00"))]
 
   month = YearMonth { year: 2026, month: 12 }
   december = pay(Timesheet { ..given, month, complete_from: date(-40) }, between(none, 0))
@@ -154,6 +176,7 @@ test "a shift with no clock-out is enough for a payslip, but one of another mont
   slip = pay(sheet([last_evening(), open_shift("01 01:00")]), between(none, 0))
   expect lines(slip) == ["8:00 rest_day 14400 [4.1]", "3:00 night 900 [4.2]", "1 meals 1500 [5.2]"]
   expect slip.gross == 16_800
+  expect slip.flags is [:missing_clock_out(_, 480, _), :outside_employment(_)]
 
   earlier = each(last_evening(), shift("2026-12-31 18:00", "01 06:00"))
   expect pay(sheet([earlier]), between(none, 0)) fails BadEmployment.outside_month
@@ -164,6 +187,7 @@ test "a shift whose workday is in the month before the first date is paid there"
   (given, employed) = (sheet(days_of_work([32])), between(32, none))
   slip = pay(given, employed, contract)
   expect lines(slip) == ["8:00 ordinary 9600 [2.1]", "1 meals 1500 [5.2]"] and slip.gross == 11_100
+  expect slip.flags == [:outside_employment(at("2027-02-01 06:00"))]
 
   month = YearMonth { year: 2027, month: 2 }
   february = pay(Timesheet { ..given, month }, employed, contract)
@@ -215,11 +239,12 @@ test "every other refusal comes before that of the dates" {
   expect pay(sheet([day]), employed, huge) fails TooLarge {}
 }
 
-test "the dates change nothing about the work, even if it's outside them" (seed: u64) {
+test "the dates change nothing about the work outside them, but to flag it" (seed: u64) {
   var rng = random.new(seed)
   drawn = cases.draw_with_dates(edit rng)
   (contract, given) = (drawn.rules.contract_text(), drawn.timesheet(edit rng))
   (dated, plain) = (pay(given, given.employment, contract), pay(given, Employment {}, contract))
   expect dated.stretches == plain.stretches and dated.first_week == plain.first_week
-  expect dated.flags == plain.flags and dated.attendance.present == plain.attendance.present
+  expect dated.flags.filter(flag => flag is not :outside_employment(_)) == plain.flags
+  expect dated.attendance.present == plain.attendance.present
 }

@@ -227,6 +227,26 @@ func TestEachStretchsWorkdayCanBeReadBack(t *testing.T) {
 	}
 }
 
+func TestWorkOutsideTheDatesIsAmongTheThingsToSettle(t *testing.T) {
+	sheet := timesheet(1)
+	sheet.Employment.LastDate = &minute(-1).Date
+	sheet.Shifts = []wages.Shift{shift(0, 18, 24), {ClockIn: *minute(60)}}
+	slip, err := joinerContract(t, "").Payslip(sheet)
+	must(t, err)
+	text := regexp.MustCompile(" +").ReplaceAllString(render("", slip), " ")
+	for _, want := range []string{
+		"Please settle these with the wage office\n The shift from 2027-01-01 01:00 has no clock-out",
+		" The shift from 2027-01-01 01:00 is paid, but its workday is outside the dates of employment.\n\nEarnings",
+		" housing allowance 0 x 400.00 0.00 [5.1: ",
+		" attendance allowance 0 x 100.00 0.00 [5.3: ",
+		" gross pay 168.00\n",
+	} {
+		if !strings.Contains(text, "\n"+want) {
+			t.Errorf("%q isn't in:\n%s", want, text)
+		}
+	}
+}
+
 func TestFirstWeekIsPrintedAboveTheHours(t *testing.T) {
 	sheet := timesheet(2)
 	for day := 30; day <= 35; day++ {

@@ -66,6 +66,8 @@ func (p page) flags(slip wages.Payslip) {
 				flag.ClockIn, length(flag.EstimatedMinutes), cite(flag.Clause))
 		case wages.FlagLongerThanADay:
 			p.line("  The shift from %s is clocked as %s long.", flag.ClockIn, length(flag.Minutes))
+		case wages.FlagOutsideEmployment:
+			p.line("  The shift from %s is paid, but its workday is outside the dates of employment.", flag.ClockIn)
 		default:
 			panic(fmt.Sprintf("no wording for %T", flag))
 		}
