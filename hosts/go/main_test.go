@@ -367,11 +367,16 @@ func TestImpossibleValuesAreRejected(t *testing.T) {
 	}
 }
 
-func checkRefused(t *testing.T, text string) {
+func loadText(t *testing.T, text string) (record, error) {
 	t.Helper()
 	path := filepath.Join(t.TempDir(), "record.json")
 	must(t, os.WriteFile(path, []byte(text), 0o600))
-	if _, err := loadRecord(path); err == nil {
+	return loadRecord(path)
+}
+
+func checkRefused(t *testing.T, text string) {
+	t.Helper()
+	if _, err := loadText(t, text); err == nil {
 		t.Errorf("%s was accepted", text)
 	}
 }
@@ -402,6 +407,49 @@ func TestNoPartOfARecordIsIgnored(t *testing.T) {
 	for extra := '!'; extra <= '~'; extra++ {
 		checkRefused(t, text+string(extra))
 	}
+}
+
+func checkRefusedFor(t *testing.T, key, text string) {
+	t.Helper()
+	if _, err := loadText(t, text); err == nil || !strings.Contains(err.Error(), key) {
+		t.Errorf("%s wasn't refused for its %s: %v", text, key, err)
+	}
+}
+
+// januaryWith returns a record that has no shifts, and one more member in its timesheet.
+func januaryWith(member string) string {
+	return `{"Timesheet": {"Month": "2027-01", "CompleteFrom": "2026-12-26", ` + member + `}}`
+}
+
+func TestLeaveNeedsTheDaysUsedBefore(t *testing.T) {
+	sick := func(count string) string {
+		return januaryWith(`"Leave": [{"Kind": "sick", "Dates": ["2027-01-04", "2027-01-05"]` + count + `}]`)
+	}
+	checkRefusedFor(t, "UsedBefore", sick(``))
+	checkRefusedFor(t, "UsedBefore", sick(`, "UsedBefore": null`))
+
+	contract := joinerContract(t, "7.4: leave sick pays 100% for 15 days then 50% for 30 days")
+	for count, gross := range map[string]int{`, "UsedBefore": 0`: 59_200, `, "usedbefore": 45`: 40_000} {
+		month, err := loadText(t, sick(count))
+		must(t, err)
+		slip, err := contract.Payslip(month.Timesheet)
+		must(t, err)
+		if slip.Gross != gross {
+			t.Errorf("%s: got %d, want %d", count, slip.Gross, gross)
+		}
+	}
+}
+
+func TestDeductionNeedsItsAmount(t *testing.T) {
+	asking := func(second string) string {
+		return januaryWith(`"Deductions": [{"Category": "advance", "Amount": 100}, ` + second + `]`)
+	}
+	checkRefusedFor(t, "Amount", asking(`{"Category": "fine"}`))
+	checkRefusedFor(t, "Amount", asking(`{"Category": "fine", "Amount": null}`))
+	checkRefusedFor(t, "Amount", asking(`null`))
+
+	_, err := loadText(t, asking(`{"Category": "fine", "Amount": 0}`))
+	must(t, err)
 }
 
 func TestEveryCodeHasWording(t *testing.T) {
