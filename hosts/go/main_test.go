@@ -2,6 +2,7 @@ package main
 
 import (
 	"cmp"
+	"encoding"
 	"errors"
 	"fmt"
 	"math/rand/v2"
@@ -450,6 +451,42 @@ func TestDeductionNeedsItsAmount(t *testing.T) {
 
 	_, err := loadText(t, asking(`{"Category": "fine", "Amount": 0}`))
 	must(t, err)
+}
+
+// This finds the numbers from the record's type, so it covers one that the library adds later.
+func TestNoNumberIsTakenForZero(t *testing.T) {
+	text := skeleton(reflect.TypeFor[record]())
+	_, err := loadText(t, text)
+	must(t, err)
+
+	numbers := regexp.MustCompile(`"(\w+)":0`).FindAllStringSubmatchIndex(text, -1)
+	if len(numbers) == 0 {
+		t.Fatalf("%s has no numbers", text)
+	}
+	tidy := strings.NewReplacer(",,", ",", "{,", "{", ",}", "}")
+	for _, at := range numbers {
+		before, key, after := text[:at[0]], text[at[2]:at[3]], text[at[1]:]
+		checkRefusedFor(t, key, tidy.Replace(before+after))
+		checkRefusedFor(t, key, fmt.Sprintf("%s%q:null%s", before, key, after))
+	}
+}
+
+// skeleton returns JSON with every key of a type, one item in each list, and 0 for each number.
+func skeleton(shape reflect.Type) string {
+	isText := reflect.PointerTo(shape).Implements(reflect.TypeFor[encoding.TextUnmarshaler]())
+	switch {
+	case shape.Kind() == reflect.Struct && !isText:
+		var members []string
+		for _, field := range reflect.VisibleFields(shape) {
+			members = append(members, fmt.Sprintf("%q:%s", field.Name, skeleton(field.Type)))
+		}
+		return "{" + strings.Join(members, ",") + "}"
+	case shape.Kind() == reflect.Slice:
+		return "[" + skeleton(shape.Elem()) + "]"
+	case shape.ConvertibleTo(reflect.TypeFor[float64]()):
+		return "0"
+	}
+	return "null"
 }
 
 func TestEveryCodeHasWording(t *testing.T) {
