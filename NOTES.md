@@ -76,3 +76,5 @@ None.
   underscores, and a timesheet has to match them exactly.
 - The Go caller refuses a record with an unknown or repeated key, or with anything after it. It prints
   control characters and direction marks in a name, a category or a clause as spaces.
+- The Go caller refuses a record in which a `UsedBefore` or a deduction's `Amount` is left out or null,
+  even for leave with no dates, and names the key. A written 0 is accepted.

@@ -154,6 +154,8 @@ fmt.Println(slip.Gross, slip.Deducted, slip.Net) // 54625 2000 52625
   `After` in last month's `slip.LeaveUsed`, until you decide that the count restarts. It can restart
   only on a 1st, since a timesheet has one count for each kind. A date that's repeated in a list counts
   once, and leave that's dated outside the month is ignored.
+- The library can't tell a missing `UsedBefore` or `Amount` from 0. So refuse a record that lacks one as
+  you read it, as hosts/go/main.go does.
 - Show the dates in `slip.Employment`, which are those that were given, under the heading.
 - Show `slip.DayOff`, which is clause 7.1 or nil, with `slip.DaysOff` and `slip.LeaveUsed`.
 - Show `slip.Workday` and `slip.FirstWeek` above the hours, unless they're nil. `FirstWeek` is there if

@@ -81,7 +81,35 @@ func loadRecord(path string) (record, error) {
 	if err := refuseRepeatedKeys(json.NewDecoder(bytes.NewReader(source))); err != nil {
 		return record{}, err
 	}
+	if err := refuseMissingNumbers(source); err != nil {
+		return record{}, err
+	}
 	return month, nil
+}
+
+// refuseMissingNumbers reads a record's numbers again. Decode takes one that's left out or null for 0,
+// which would restart a count of leave, or drop a deduction.
+func refuseMissingNumbers(source []byte) error {
+	var given struct {
+		Timesheet struct {
+			Leave      []struct{ UsedBefore *wages.Int }
+			Deductions []struct{ Amount *wages.Int }
+		}
+	}
+	if err := json.Unmarshal(source, &given); err != nil {
+		return err
+	}
+	for at, leave := range given.Timesheet.Leave {
+		if leave.UsedBefore == nil {
+			return fmt.Errorf(`"UsedBefore" is left out or null, in item %d of "Leave"`, at+1)
+		}
+	}
+	for at, request := range given.Timesheet.Deductions {
+		if request.Amount == nil {
+			return fmt.Errorf(`"Amount" is left out or null, in item %d of "Deductions"`, at+1)
+		}
+	}
+	return nil
 }
 
 // refuseRepeatedKeys reads one value. Decode lets a key overwrite an earlier one of the same name, in
