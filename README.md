@@ -155,7 +155,8 @@ fmt.Println(slip.Gross, slip.Deducted, slip.Net) // 54625 2000 52625
   only on a 1st, since a timesheet has one count for each kind. A date that's repeated in a list counts
   once, and leave that's dated outside the month is ignored.
 - The library can't tell a missing `UsedBefore` or `Amount` from 0. So refuse a record that lacks one as
-  you read it, as hosts/go/main.go does.
+  you read it, as hosts/go/main.go does. It names a key that's left out or null, even for leave with no
+  dates, and accepts a written 0.
 - Show the dates in `slip.Employment`, which are those that were given, under the heading.
 - Show `slip.DayOff`, which is clause 7.1 or nil, with `slip.DaysOff` and `slip.LeaveUsed`.
 - Show `slip.Workday` and `slip.FirstWeek` above the hours, unless they're nil. `FirstWeek` is there if
@@ -251,7 +252,7 @@ into lines and words.
 - That a well-formed contract is accepted and one that repeats a clause is refused, on random contracts
   (tests/contracts.tests). The other refusals, and the line and mistake that each names, by examples.
 - That any visible letter or digit of Unicode can begin a clause's number, apart from the Arabic
-  tatweel, which is taken for a dash (tests/contracts.tests).
+  tatweel (ـ, U+0640), which Unicode counts as a letter, but is typed as a dash (tests/contracts.tests).
 - That a clause with a mistyped colon is refused when a comment or another clause follows it on the
   line, and that only a digit can follow a # in a number (tests/contracts.tests).
 - That an odd line break can't hide a clause, nor an invisible character make one of a comment
