@@ -1,4 +1,4 @@
-import ./helpers { joiner_contract_text, leave_contract_text, noon_contract_text }
+import ./helpers { joiner_contract, leave_contract, noon_contract }
 
 const least = """
     1: wages are in AED with 2 decimals
@@ -81,12 +81,12 @@ test "the workday begins at a time from 00:00 to 23:59" {
   expect with_clause("the workday begins at 00:00").workday?.begins == 0
   expect with_clause("the workday begins at 23:59").workday?.begins == 1439
 
-  source = noon_contract_text.replace("12:00", each("24:00", "12:60", "noon", "-1:00", "12"))
+  source = noon_contract.replace("12:00", each("24:00", "12:60", "noon", "-1:00", "12"))
   expect compile(source) fails BadContract { line: 4, mistake: :bad_workday }
 }
 
 test "the workday can't begin twice" {
-  source = "{noon_contract_text}\n9: the workday begins at 04:00"
+  source = "{noon_contract}\n9: the workday begins at 04:00"
   expect compile(source) fails BadContract { line: 11, mistake: :repeated_rule }
 }
 
@@ -94,24 +94,24 @@ test "a day off counts as 0:01 to 24:00" {
   expect with_clause("a day off counts as 0:01").day_off?.minutes == 1
   expect with_clause("a day off counts as 24:00").day_off?.minutes == 1440
 
-  source = leave_contract_text.replace("as 8:00", each("as 0:00", "as 24:01", "as 8"))
+  source = leave_contract.replace("as 8:00", each("as 0:00", "as 24:01", "as 8"))
   expect compile(source) fails BadContract { line: 12, mistake: :bad_length }
 }
 
 test "holiday work pays at least 100%" {
-  expect compile(leave_contract_text.replace("200%", "100%")).holiday is some(rate)
+  expect compile(leave_contract.replace("200%", "100%")).holiday is some(rate)
     and rate.percent == 100
 
-  source = leave_contract_text.replace("200%", each("99%", "99.99%"))
+  source = leave_contract.replace("200%", each("99%", "99.99%"))
   expect compile(source) fails BadContract { line: 13, mistake: :below_ordinary }
 }
 
 fn with_sick_pay(steps: Str) -> Terms {
-  compile(leave_contract_text.replace("100% for 15 days then 50% for 30 days", steps))
+  compile(leave_contract.replace("100% for 15 days then 50% for 30 days", steps))
 }
 
 test "leave is compiled with its steps, and pays nothing after the last has ended" {
-  expect compile(leave_contract_text).leave is [annual, sick]
+  expect compile(leave_contract).leave is [annual, sick]
     and (annual.name, annual.clause.reference) == ("annual", "7.3")
     and annual.steps == []
     and annual.thereafter == 100
@@ -122,7 +122,7 @@ test "leave is compiled with its steps, and pays nothing after the last has ende
     and sick.steps == [Step { percent: 0, days: 1 }, Step { percent: 100, days: 366 }]
     and sick.thereafter == 12.5
 
-  expect compile("{leave_contract_text}\n7.5: leave unpaid pays 0%").leave.size == 3
+  expect compile("{leave_contract}\n7.5: leave unpaid pays 0%").leave.size == 3
 }
 
 test "bad steps of leave are refused, with their line" {
@@ -146,7 +146,7 @@ test "bad steps of leave are refused, with their line" {
 
 test "a kind of leave is named as an allowance is, and only once" {
   (name, mistake) = each(("annual", Mistake.repeated_rule), ("Annual", Mistake.bad_name))
-  source = "{leave_contract_text}\n8: leave {name} pays 50%"
+  source = "{leave_contract}\n8: leave {name} pays 50%"
   expect compile(source) fails BadContract { line: 16, mistake }
 }
 
@@ -154,9 +154,9 @@ test "holidays and leave need the length of a day off, anywhere in the contract"
   rule = each("work on a public holiday pays 200%", "leave unpaid pays 0%")
   expect with_clause(rule) fails BadContract { line: none, mistake: :no_day_off }
 
-  without = leave_contract_text.replace("7.1: ", "# ")
+  without = leave_contract.replace("7.1: ", "# ")
   expect compile(without) fails BadContract { line: none, mistake: :no_day_off }
-  expect compile("{without}\n7.1: a day off counts as 8:00") == compile(leave_contract_text)
+  expect compile("{without}\n7.1: a day off counts as 8:00") == compile(leave_contract)
 }
 
 test "an allowance can't be granted twice" {
@@ -201,23 +201,24 @@ test "an invisible character before its # doesn't make a comment a clause" {
 
 test "a struck-out clause is refused" {
   number = each("// 9", "-- 9", "; 9", "* 9", "\u{ff03} 9", "\u{200f}// 9", "\u{640}\u{640} 9")
-  source = "{noon_contract_text}\n{number}: may deduct fine"
+  source = "{noon_contract}\n{number}: may deduct fine"
   expect compile(source) fails BadContract { line: 11, mistake: :no_reference }
 }
 
 test "a clause's number may be in any script, or be another's too" {
   number = each("Art. 4(a)", "(a)", "§ 9", "مادة #2", "٩", "8", "\u{200f}9")
-  expect compile("{noon_contract_text}\n{number}: may deduct fine").allowed is [fine]
+  expect compile("{noon_contract}\n{number}: may deduct fine").allowed is [fine]
     and fine.clause.reference == number
 }
 
-fn with_line_16(line: Str) -> Terms {
-  compile("{joiner_contract_text}\n6.1: deductions take at most 10% of gross pay\n{line}")
+// Compiles a contract that has a cap and allows no deduction, with this as its 16th line.
+fn with_last_line(line: Str) -> Terms {
+  compile("{joiner_contract}\n6.1: deductions take at most 10% of gross pay\n{line}")
 }
 
 test "a comment within a line can't put a rule in force" {
   number = each("9. never deduct fine # was", "9 # removed", "9#old", "9#", "9 # 1")
-  expect with_line_16("{number}: may deduct fine") fails BadContract {
+  expect with_last_line("{number}: may deduct fine") fails BadContract {
     line: 16,
     mistake: :stray_hash,
   }
@@ -225,13 +226,13 @@ test "a comment within a line can't put a rule in force" {
 
 test "a clause's number has three words at most" {
   long = "Annex 2 part 9".replace(" ", each(" ", "\t", "\u{a0}"))
-  expect with_line_16("{long}: may deduct fine") fails BadContract {
+  expect with_last_line("{long}: may deduct fine") fails BadContract {
     line: 16,
     mistake: :long_reference,
   }
 
   number = each("Annex 2 (b)", "Clause #9", "مادة #٩", "(deleted) 9", "\u{200f} Annex  2  (b)")
-  expect with_line_16("{number}: may deduct fine").allowed is [fine]
+  expect with_last_line("{number}: may deduct fine").allowed is [fine]
     and fine.clause.reference == number
 }
 
@@ -241,7 +242,7 @@ test "a rule isn't lost in the number of the clause after it" {
     ("4.1: rest day friday pays 150%", "4.1 rest day friday pays 150%", 7),
   )
 
-  source = joiner_contract_text.replace(written, "{mistyped} 6: never deduct visa")
+  source = joiner_contract.replace(written, "{mistyped} 6: never deduct visa")
   expect compile(source) fails BadContract { line, mistake: :long_reference }
 }
 

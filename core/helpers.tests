@@ -1,11 +1,18 @@
-import time { YearMonth }
+// The contracts and timesheets that the tests share, and ways to read a payslip as text.
+
+import time { Date, YearMonth }
+import /wages
 import ./clock { ClockTime }
 import ./compiler
+import ./earnings { Earning }
+import ./employment { Employment }
+import ./leave { Leave }
+import ./payslips { Payslip, Timesheet }
 import ./shifts { Shift }
-import ./payslips { Timesheet }
 import ./terms { Terms }
+import ./time_off { TimeOff }
 
-pub const contract_text = """
+pub const usual_contract = """
     1: wages are in AED with 2 decimals
     2: pay 12.00 an hour
     3: a missing clock-out makes the day up to 8:00
@@ -15,7 +22,7 @@ pub const contract_text = """
     5.2: night from 22:00 to 04:00 adds 25%
     """
 
-pub const noon_contract_text = """
+pub const noon_contract = """
     1: wages are in AED with 2 decimals
     2.1: pay 12.00 an hour
     2.2: a missing clock-out makes the day up to 8:00
@@ -28,7 +35,7 @@ pub const noon_contract_text = """
     8: deductions take at most 10% of gross pay
     """
 
-pub const leave_contract_text = """
+pub const leave_contract = """
     1: wages are in AED with 2 decimals
     2.1: pay 12.00 an hour
     2.2: a missing clock-out makes the day up to 8:00
@@ -46,7 +53,7 @@ pub const leave_contract_text = """
     7.4: leave sick pays 100% for 15 days then 50% for 30 days
     """
 
-pub const joiner_contract_text = """
+pub const joiner_contract = """
     # A made-up contract, for a worker who joins in mid-month.
     1: wages are in AED with 2 decimals
     2.1: pay 12.00 an hour
@@ -63,7 +70,7 @@ pub const joiner_contract_text = """
     7.3: leave annual pays 100%
     """
 
-pub fn usual_terms() -> Terms { compiler.compile(contract_text) }
+pub fn usual_terms() -> Terms { compiler.compile(usual_contract) }
 
 // Reads a time such as "2027-01-04 06:00", or "04 06:00" for one in January 2027. The 1st of that
 // month is a Friday.
@@ -82,10 +89,79 @@ pub fn daily_shifts(days: [Int], clock_in: Str, clock_out: Str) -> List<Shift> {
   days.map(day => shift("{day.zero_pad(2)} {clock_in}", "{day.zero_pad(2)} {clock_out}"))
 }
 
-pub fn january(worked: [Shift]) -> Timesheet {
+// Day 32 is 1 February.
+pub fn date(day: Int) -> Date {
+  at("01 00:00").date.plus_days(day - 1) else panic("that's a date")
+}
+
+pub fn days_of_work(days: [Int]) -> List<Shift> {
+  days.map(day => shift("{date(day)} 06:00", "{date(day)} 14:00"))
+}
+
+pub fn on_leave(kind: Str, days: [Int], used_before: Size = 0) -> Leave {
+  Leave { kind, dates: days.map(date), used_before }
+}
+
+pub fn between(first: Int?, last: Int?) -> Employment {
+  Employment { first_date: first.map(date), last_date: last.map(date) }
+}
+
+pub fn january(
+  worked: [Shift],
+  holidays: [Int] = [],
+  leave: [Leave] = [],
+  dates: Employment = Employment {},
+) -> Timesheet {
   Timesheet {
     month: YearMonth { year: 2027, month: 1 },
     complete_from: at("2026-12-26 00:00").date,
     shifts: worked,
+    holidays: holidays.map(date),
+    leave,
+    employment: dates,
   }
+}
+
+// Returns the same records as a timesheet for another month of 2027.
+pub fn for_month(month: time.Month, sheet: Timesheet) -> Timesheet {
+  Timesheet { ..sheet, month: YearMonth { year: 2027, month } }
+}
+
+pub fn pay(sheet: Timesheet, contract: Str = usual_contract) -> Payslip {
+  wages.compile(contract).payslip(sheet)
+}
+
+pub fn hours(minutes: Int) -> Text { "{minutes / 60}:{(minutes % 60).zero_pad(2)}" }
+
+// Returns a line's working, amount and clause.
+pub fn line_text(line: Earning) -> Text {
+  working = match line.basis {
+    :base(category, paid) => "{hours(paid.minutes)} {category.name}"
+    :night_premium(paid) => "{hours(paid.minutes)} night"
+    :time_off(kind, paid) => "{hours(paid.minutes)} {name_of(kind)} off"
+    :allowance(name, _, times, _) => "{times} {name}"
+  }
+
+  "{working} {line.amount} [{line.clause.reference}]"
+}
+
+// Returns the text of each line, apart from allowances that weren't earned.
+pub fn lines(slip: Payslip) -> List<Text> {
+  slip.earnings.filter(line => line.basis is not :allowance(_, _, 0, _)).map(line_text)
+}
+
+// Returns each day off's day of the month, kind, length and percentage.
+pub fn days_off(slip: Payslip) -> List<Text> {
+  slip.days_off.map(day => {
+    percent = day.percent.text().without_trailing_zeros()
+    "{day.date.day} {name_of(day.kind)} {hours(day.minutes)} {percent}%"
+  })
+}
+
+fn name_of(kind: TimeOff) -> Text {
+  if kind is :leave(name, _) { name } else { "holiday" }
+}
+
+pub fn used(slip: Payslip) -> List<Text> {
+  slip.leave_used.map(one => "{one.kind} {one.before} to {one.after}")
 }

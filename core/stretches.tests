@@ -1,5 +1,5 @@
 import ./compiler
-import ./helpers { contract_text, daily_shifts, open_shift, shift, usual_terms }
+import ./helpers { daily_shifts, open_shift, shift, usual_contract, usual_terms }
 import ./shifts { Shift }
 
 fn describe(stretch: Stretch) -> Text {
@@ -51,7 +51,7 @@ test "the rest day goes by the clock" {
 }
 
 test "the best paid category wins" {
-  terms = compiler.compile(contract_text.replace("a day pays 125%", "a day pays 200%"))
+  terms = compiler.compile(usual_contract.replace("a day pays 125%", "a day pays 200%"))
   expect labels(terms, [shift("08 06:00", "08 16:00")])
     == ["08 06:00 480 rest_day", "08 14:00 120 daily_overtime"]
 }

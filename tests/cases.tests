@@ -5,6 +5,7 @@ import time { Date, YearMonth }
 import /core/clock { ClockTime }
 import /core/deductions { Request }
 import /core/employment { Employment }
+import /core/helpers { hours }
 import /core/leave { Leave }
 import /core/payslips { Timesheet }
 import /core/shifts { Shift }
@@ -214,7 +215,6 @@ fn draw_cards(edit rng: Rng) -> List<Card> {
   cards
 }
 
-fn hours(minutes: Int) -> Text { "{minutes / 60}:{(minutes % 60).zero_pad(2)}" }
 fn dinars(fils: Int) -> Text { "{fils / 1000}.{(fils % 1000).zero_pad(3)}" }
 
 fn percentage(hundredths: Int) -> Text {

@@ -4,6 +4,7 @@ import random { Rng }
 import unicode
 import /core/clock { Weekday }
 import /core/compiler { BadContract }
+import /core/helpers { hours }
 import /core/terms {
   Allowance, Clause, Currency, DailyOvertime, DeductionLimit, Estimate, FullDayOff, HourlyPay,
   LeaveKind, Listed, Night, Per, Percentage, Rate, RestDays, Step, Terms, WeeklyOvertime, Workday,
@@ -42,8 +43,6 @@ fn Writer.rate(edit self, rule: Str, least: Int) -> Rate {
   units = least + @units(30_000)
   Rate { percent: Percentage.units(units), clause: @clause("{rule} {@number(units, 2)}%") }
 }
-
-fn hours(minutes: Int) -> Text { "{minutes / 60}:{(minutes % 60).zero_pad(2)}" }
 
 fn Writer.least_terms(edit self) -> Terms {
   currency = Currency { code: @pick(["AED", "KWD", "QAR"]), decimals: @rng.below(5) }

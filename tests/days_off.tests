@@ -1,78 +1,21 @@
 // Pays public holidays and leave. The dates are in January 2027, unless they say otherwise.
 
-import time { Date, YearMonth }
 import /core/deductions { Request }
-import /core/helpers { at, january, leave_contract_text, open_shift, shift }
-import /core/leave { BadLeave, Leave }
+import /core/helpers {
+  date, days_of_work, days_off, for_month, january, leave_contract, lines, on_leave, open_shift,
+  pay, shift, used,
+}
+import /core/leave { BadLeave }
 import /core/payslips { Payslip, Timesheet }
-import /core/shifts { Shift }
-import /core/time_off { TimeOff }
-import /wages
-
-const february = YearMonth { year: 2027, month: 2 }
-
-// Day 32 is 1 February.
-pub fn date(day: Int) -> Date {
-  at("01 00:00").date.plus_days(day - 1) else panic("that's a date")
-}
-
-pub fn days_of_work(days: [Int]) -> List<Shift> {
-  days.map(day => shift("{date(day)} 06:00", "{date(day)} 14:00"))
-}
-
-pub fn on_leave(kind: Str, days: [Int], used_before: Size = 0) -> Leave {
-  Leave { kind, dates: days.map(date), used_before }
-}
-
-pub fn sheet(worked: [Shift], holidays: [Int] = [], listed: [Leave] = []) -> Timesheet {
-  Timesheet { ..january(worked), holidays: holidays.map(date), leave: listed }
-}
-
-fn pay(given: Timesheet, contract: Str = leave_contract_text) -> Payslip {
-  wages.compile(contract).payslip(given)
-}
-
-fn hours(minutes: Int) -> Text { "{minutes / 60}:{(minutes % 60).zero_pad(2)}" }
-
-fn name_of(kind: TimeOff) -> Text {
-  if kind is :leave(name, _) { name } else { "holiday" }
-}
-
-// Returns each line's working, amount and clause, apart from allowances that weren't earned.
-pub fn lines(slip: Payslip) -> List<Text> {
-  slip.earnings.filter_map(line => {
-    paid_for = match line.basis {
-      :base(category, paid) => "{hours(paid.minutes)} {category.name}"
-      :night_premium(paid) => "{hours(paid.minutes)} night"
-      :time_off(kind, paid) => "{hours(paid.minutes)} {name_of(kind)} off"
-      :allowance(_, _, 0, _) => return none
-      :allowance(name, _, times, _) => "{times} {name}"
-    }
-
-    "{paid_for} {line.amount} [{line.clause.reference}]"
-  })
-}
-
-// Returns each day off's day of the month, kind, length and percentage.
-fn days_off(slip: Payslip) -> List<Text> {
-  slip.days_off.map(day => {
-    percent = day.percent.text().without_trailing_zeros()
-    "{day.date.day} {name_of(day.kind)} {hours(day.minutes)} {percent}%"
-  })
-}
-
-pub fn used(slip: Payslip) -> List<Text> {
-  slip.leave_used.map(one => "{one.kind} {one.before} to {one.after}")
-}
 
 test "a holiday's work is paid once at its rate, even if it's listed twice" {
-  slip = pay(sheet([shift("04 06:00", "04 16:00")], [4, 4]))
+  slip = pay(january([shift("04 06:00", "04 16:00")], [4, 4]), leave_contract)
   expect lines(slip) == ["10:00 holiday 24000 [7.2]", "1 meals 1500 [5.1]"] and slip.gross == 25_500
   expect slip.days_off == []
 }
 
 test "a holiday's missing clock-out is flagged, and its estimate is holiday work" {
-  slip = pay(sheet([open_shift("04 06:00")], [4, 4]))
+  slip = pay(january([open_shift("04 06:00")], [4, 4]), leave_contract)
   expect slip.flags is [:missing_clock_out(_, 480, _)] and slip.days_off == []
   expect lines(slip) == ["8:00 holiday 19200 [7.2]", "1 meals 1500 [5.1]"] and slip.gross == 20_700
 }
@@ -84,14 +27,13 @@ test "on a rest day the better rate wins, and the holiday wins a tie" {
     ("125%", "5:00 rest_day 9000 [4.1]", 10_500),
   )
 
-  slip =
-    pay(sheet([shift("08 06:00", "08 11:00")], [8]), leave_contract_text.replace("200%", percent))
+  slip = pay(january([shift("08 06:00", "08 11:00")], [8]), leave_contract.replace("200%", percent))
   expect lines(slip) == [line, "1 meals 1500 [5.1]"] and slip.gross == gross and slip.days_off == []
 }
 
 test "a holiday goes by the clock, so next month's prices the last night" {
-  contract = "{leave_contract_text}\n2.3: the workday begins at 12:00"
-  given = sheet([shift("31 18:00", "2027-02-01 06:00")], [32])
+  contract = "{leave_contract}\n2.3: the workday begins at 12:00"
+  given = january([shift("31 18:00", "2027-02-01 06:00")], [32])
   first = pay(given, contract)
   expect first.gross == 24_900
     and lines(first) == [
@@ -101,39 +43,47 @@ test "a holiday goes by the clock, so next month's prices the last night" {
       "1 meals 1500 [5.1]",
     ]
 
-  second = pay(Timesheet { ..given, month: february }, contract)
+  second = pay(for_month(2, given), contract)
   expect lines(second) == ["8:00 holiday off 9600 [7.1]"] and second.gross == 9600
   expect days_off(second) == ["1 holiday 8:00 100%"] and second.first_week?.ordinary_minutes == 360
 }
 
 test "last month's holiday work doesn't count toward the first week" {
-  slip = pay(Timesheet { ..sheet(days_of_work([30, 31, 32, 33, 34, 35]), [30]), month: february })
+  slip = pay(for_month(2, january(days_of_work([30, 31, 32, 33, 34, 35]), [30])), leave_contract)
   expect slip.first_week?.ordinary_minutes == 480
   expect lines(slip) == ["32:00 ordinary 38400 [2.1]", "4 meals 6000 [5.1]"]
     and slip.gross == 44_400
 }
 
 test "leave that would need a guess is refused, with its kind or date" {
-  (sick, annual) = (on_leave("sick", [9, 8, 4]), on_leave("annual", [4, 8]))
-  expect pay(sheet([], [], [on_leave("Sick", [4])])) fails BadLeave.unknown_kind("Sick")
-  expect pay(sheet([], [], [on_leave("study", [])])) fails BadLeave.unknown_kind("study")
-  expect pay(sheet([], [], [sick, on_leave("sick", [5])])) fails BadLeave.repeated_kind("sick")
-  expect pay(sheet([], [], [sick, annual])) fails BadLeave.two_kinds(date(4))
+  sick = on_leave("sick", [9, 8, 4])
+  misspelled = january([], [], [on_leave("Sick", [4])])
+  expect pay(misspelled, leave_contract) fails BadLeave.unknown_kind("Sick")
+
+  undated = january([], [], [on_leave("study", [])])
+  expect pay(undated, leave_contract) fails BadLeave.unknown_kind("study")
+
+  repeated = january([], [], [sick, on_leave("sick", [5])])
+  expect pay(repeated, leave_contract) fails BadLeave.repeated_kind("sick")
+
+  clashing = january([], [], [sick, on_leave("annual", [4, 8])])
+  expect pay(clashing, leave_contract) fails BadLeave.two_kinds(date(4))
 
   // It's refused even on a rest day that's a holiday, where neither would be used.
-  expect pay(sheet([], [8], [sick, on_leave("annual", [8])])) fails BadLeave.two_kinds(date(8))
+  unused = january([], [8], [sick, on_leave("annual", [8])])
+  expect pay(unused, leave_contract) fails BadLeave.two_kinds(date(8))
 }
 
 test "leave outside the month is ignored, even under two kinds" {
-  slip = pay(sheet([], [], [on_leave("sick", [0, 32]), on_leave("annual", [0, 32])]))
-  expect slip.gross == 0 and slip.attendance == pay(sheet([])).attendance
+  slip =
+    pay(january([], [], [on_leave("sick", [0, 32]), on_leave("annual", [0, 32])]), leave_contract)
+  expect slip.gross == 0 and slip.attendance == pay(january([]), leave_contract).attendance
   expect used(slip) == ["sick 0 to 0", "annual 0 to 0"]
 }
 
 test "a holiday or leave is never an absence, even if it's unpaid" {
-  contract =
-    leave_contract_text.replace("7.2: ", "# ").replace("annual pays 100%", "annual pays 0%")
-  slip = pay(sheet([], [2, 3], [on_leave("annual", [3, 4])]), contract)
+  contract = leave_contract.replace("7.2: ", "# ").replace("annual pays 100%", "annual pays 0%")
+  slip = pay(january([], [2, 3], [on_leave("annual", [3, 4])]), contract)
   expect slip.attendance.absent.first() == date(5) and slip.attendance.present == []
   expect slip.gross == 0
 }
@@ -141,7 +91,7 @@ test "a holiday or leave is never an absence, even if it's unpaid" {
 // The dates are out of order, and the 15th is a rest day.
 fn sick_week(used_before: Size) -> Payslip {
   sick = on_leave("sick", [16, 15, 14, 13, 12, 11, 10, 9], used_before)
-  pay(sheet([shift("09 06:00", "09 09:00")], [11], [sick]))
+  pay(january([shift("09 06:00", "09 09:00")], [11], [sick]), leave_contract)
 }
 
 test "leave is used in date order, a whole day at a time, but not on a holiday or a rest day" {
@@ -163,13 +113,14 @@ test "leave is used in date order, a whole day at a time, but not on a holiday o
 
 test "a day of leave is used just if its work left a minute of it" {
   worked = [shift("04 06:00", "04 14:00"), shift("05 06:00", "05 13:59"), open_shift("06 06:00")]
-  slip = pay(sheet(worked, [], [on_leave("annual", [4, 5, 6])]))
+  slip = pay(january(worked, [], [on_leave("annual", [4, 5, 6])]), leave_contract)
   expect days_off(slip) == ["5 annual 0:01 100%"] and used(slip) == ["annual 0 to 1"]
 }
 
 test "being excused too changes nothing" {
-  given = sheet([], [4], [on_leave("annual", [5])])
-  expect pay(Timesheet { ..given, excused: [date(4), date(5)] }) == pay(given)
+  given = january([], [4], [on_leave("annual", [5])])
+  expect pay(Timesheet { ..given, excused: [date(4), date(5)] }, leave_contract)
+    == pay(given, leave_contract)
 }
 
 test "the count of days used can't overflow" {
@@ -180,8 +131,11 @@ test "the count of days used can't overflow" {
 
 test "holidays and leave are part of the gross pay, and so of the cap" {
   worked = days_of_work([2, 3, 5, 6, 7, 9, 10, 11, 12, 13, 14, 30, 31])
-  given = sheet(worked, [4, 19], [on_leave("annual", List.filled_by(13, day => 16 + day))])
-  slip = pay(Timesheet { ..given, deductions: [Request { category: "advance", amount: 50_000 }] })
+  given = january(worked, [4, 19], [on_leave("annual", List.filled_by(13, day => 16 + day))])
+  slip = pay(
+    Timesheet { ..given, deductions: [Request { category: "advance", amount: 50_000 }] },
+    leave_contract,
+  )
   expect lines(slip) == [
     "101:00 ordinary 121200 [2.1]",
     "3:00 weekly_overtime 4500 [3.2]",
@@ -195,7 +149,7 @@ test "holidays and leave are part of the gross pay, and so of the cap" {
 }
 
 test "a holiday pays what its work left of a day" {
-  slip = pay(sheet([shift("04 06:00", "04 09:00")], [4, 4]))
+  slip = pay(january([shift("04 06:00", "04 09:00")], [4, 4]), leave_contract)
   expect lines(slip)
     == ["3:00 holiday 7200 [7.2]", "5:00 holiday off 6000 [7.1]", "1 meals 1500 [5.1]"]
   expect slip.gross == 14_700
@@ -221,15 +175,15 @@ test "each step that's used has a line, even at 0%" {
 }
 
 test "lines of time off are in the contract's order, and each is rounded once" {
-  contract = leave_contract_text.replace("12.00", "0.10").replace("as 8:00", "as 0:02")
-  slip = pay(sheet([], [11], [on_leave("sick", [2, 3]), on_leave("annual", [4, 5, 6])]), contract)
+  contract = leave_contract.replace("12.00", "0.10").replace("as 8:00", "as 0:02")
+  slip = pay(january([], [11], [on_leave("sick", [2, 3]), on_leave("annual", [4, 5, 6])]), contract)
   expect lines(slip)
     == ["0:02 holiday off 0 [7.1]", "0:06 annual off 1 [7.3]", "0:04 sick off 1 [7.4]"]
 }
 
 test "time off counts toward no overtime, and last month's leave uses none of this month's" {
-  given = sheet(days_of_work([30, 31, 33, 34, 35]), [], [on_leave("annual", [31, 32], 3)])
-  slip = pay(Timesheet { ..given, month: february })
+  given = january(days_of_work([30, 31, 33, 34, 35]), [], [on_leave("annual", [31, 32], 3)])
+  slip = pay(for_month(2, given), leave_contract)
   expect lines(slip)
     == ["24:00 ordinary 28800 [2.1]", "8:00 annual off 9600 [7.3]", "3 meals 4500 [5.1]"]
   expect slip.gross == 42_900 and used(slip) == ["annual 3 to 4"]
@@ -237,13 +191,13 @@ test "time off counts toward no overtime, and last month's leave uses none of th
 }
 
 test "a date that's listed twice is one day of leave" {
-  slip = pay(sheet([], [], [on_leave("sick", [4, 4])]))
+  slip = pay(january([], [], [on_leave("sick", [4, 4])]), leave_contract)
   expect slip.gross == 9600 and used(slip) == ["sick 0 to 1"]
 }
 
 test "without a rate for holidays, one is just an excused date" {
-  given = sheet(days_of_work([4]), [4, 5, 6], [on_leave("annual", [6])])
-  slip = pay(given, leave_contract_text.replace("7.2: ", "# "))
+  given = january(days_of_work([4]), [4, 5, 6], [on_leave("annual", [6])])
+  slip = pay(given, leave_contract.replace("7.2: ", "# "))
   expect lines(slip)
     == ["8:00 ordinary 9600 [2.1]", "8:00 annual off 9600 [7.3]", "1 meals 1500 [5.1]"]
   expect slip.gross == 20_700 and not slip.attendance.absent.has(date(5))

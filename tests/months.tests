@@ -3,7 +3,7 @@
 
 import random
 import time { Date, YearMonth }
-import /core/helpers { at, contract_text, january, open_shift, shift }
+import /core/helpers { at, january, open_shift, shift, usual_contract }
 import /core/payslips { Payslip, Timesheet }
 import /core/stretches { Stretch }
 import /wages { Contract }
@@ -129,7 +129,7 @@ test "a payslip shows the ordinary minutes that last month paid in its first wee
 const december = YearMonth { year: 2026, month: 12 }
 
 test "a long shift from before the date that's asked for keeps the 1st from being an absence" {
-  contract = wages.compile(contract_text.replace("4.2: ", "# ").replace("5.1: ", "# "))
+  contract = wages.compile(usual_contract.replace("4.2: ", "# ").replace("5.1: ", "# "))
   whole = january([shift("2026-12-30 20:00", "01 04:00")])
   slip = contract.payslip(as_asked(contract, whole, whole.month))
   expect slip.stretches == [] and slip.attendance.absent.first() == at("02 00:00").date
@@ -137,7 +137,7 @@ test "a long shift from before the date that's asked for keeps the 1st from bein
 
 // December can't know of a shift that it isn't given. README.md warns the caller of this.
 test "an estimate that ran into the next month's shift is flagged again at its true length" {
-  contract = wages.compile(contract_text.replace("4.2: ", each("4.2: ", "# ")))
+  contract = wages.compile(usual_contract.replace("4.2: ", each("4.2: ", "# ")))
   (night, early) = (open_shift("2026-12-31 22:00"), shift("01 02:00", "01 10:00"))
   expect contract.payslip(as_asked(contract, january([night]), december)).flags
     is [:missing_clock_out(_, 480, _)]
