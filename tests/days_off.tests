@@ -2,8 +2,8 @@
 
 import /core/deductions { Request }
 import /core/helpers {
-  date, days_of_work, days_off, for_month, january, leave_contract, lines, on_leave, open_shift,
-  pay, shift, used,
+  at, between, date, days_of_work, days_off, for_month, january, joiner_contract, leave_contract,
+  lines, on_leave, open_shift, pay, shift, used,
 }
 import /core/leave { BadLeave }
 import /core/payslips { Payslip, Timesheet }
@@ -201,4 +201,65 @@ test "without a rate for holidays, one is just an excused date" {
   expect lines(slip)
     == ["8:00 ordinary 9600 [2.1]", "8:00 annual off 9600 [7.3]", "1 meals 1500 [5.1]"]
   expect slip.gross == 20_700 and not slip.attendance.absent.has(date(5))
+}
+
+test "a clock-in just before midnight takes the day off from a holiday" {
+  on_time = january([shift("05 00:00", "05 08:00")], [4], dates: between(4, 5))
+  kept = pay(on_time, joiner_contract)
+  expect days_off(kept) == ["4 holiday 8:00 100%"] and kept.gross == 71_900
+  expect kept.attendance.absent == [] and kept.flags == []
+
+  lost = pay(Timesheet { ..on_time, shifts: [shift("04 23:55", "05 08:00")] }, joiner_contract)
+  expect lines(lost)[..3]
+    == ["7:55 ordinary 9500 [2.1]", "0:05 daily_overtime 125 [3.1]", "0:05 holiday 200 [7.2]"]
+  expect lost.days_off == [] and lost.gross == 62_550
+  expect lost.attendance.absent == [] and lost.flags == []
+}
+
+test "a clock-in just before a holiday's workday has it paid as both work and a day off" {
+  contract = "{joiner_contract}\n2.3: the workday begins at 06:00"
+  once = pay(january([shift("04 06:00", "04 14:00")], [4], dates: between(4, 4)), contract)
+  expect lines(once)[0] == "8:00 holiday 19200 [7.2]"
+  expect once.days_off == [] and once.gross == 70_700 and once.flags == []
+
+  twice = pay(january([shift("04 05:59", "04 14:00")], [4], dates: between(4, 4)), contract)
+  expect lines(twice)[0] == "8:01 holiday 19240 [7.2]"
+  expect days_off(twice) == ["4 holiday 8:00 100%"] and twice.gross == 80_340
+  expect twice.flags == [:outside_employment(at("04 05:59"))]
+}
+
+test "holiday work doesn't count toward the weekly limit, even if that lowers the pay" {
+  (contract, worked) = (joiner_contract.replace("200%", "100%"), days_of_work([2, 3, 4, 5, 6, 7]))
+  plain = pay(january(worked), contract)
+  expect lines(plain)[..2] == ["45:00 ordinary 54000 [2.1]", "3:00 weekly_overtime 4500 [3.2]"]
+  expect plain.gross == 107_500
+
+  with_holiday = pay(january(worked, [4]), contract)
+  expect lines(with_holiday)[..2] == ["40:00 ordinary 48000 [2.1]", "8:00 holiday 9600 [7.2]"]
+  expect with_holiday.gross == 106_600
+}
+
+test "leave is paid and used on the dates that one long shift runs through" {
+  long = shift("04 06:00", "07 14:00")
+  slip = pay(january([long], [], [on_leave("annual", [5, 6])]), joiner_contract)
+  expect lines(slip) == [
+    "8:00 ordinary 9600 [2.1]",
+    "72:00 daily_overtime 108000 [3.1]",
+    "18:00 night 5400 [4.2]",
+    "16:00 annual off 19200 [7.3]",
+    "1 housing 40000 [5.1]",
+    "1 meals 1500 [5.2]",
+  ]
+
+  expect slip.gross == 183_700 and used(slip) == ["annual 0 to 2"]
+  expect slip.flags == [:longer_than_a_day(long.clock_in, 80 * 60)]
+}
+
+test "a whole month of unpaid leave keeps the attendance allowance" {
+  unpaid = on_leave("unpaid", List.filled_by(31, day => 1 + day))
+  slip = pay(january([], [], [unpaid]), "{joiner_contract}\n7.5: leave unpaid pays 0%")
+  expect lines(slip)
+    == ["208:00 unpaid off 0 [7.5]", "1 housing 40000 [5.1]", "1 attendance 10000 [5.3]"]
+  expect slip.earnings[0].basis is :time_off(_, paid) and paid.percent == 0
+  expect slip.gross == 50_000 and slip.attendance.absent == [] and used(slip) == ["unpaid 0 to 26"]
 }

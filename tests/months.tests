@@ -3,7 +3,7 @@
 
 import random
 import time { Date, YearMonth }
-import /core/helpers { at, january, open_shift, shift, usual_contract }
+import /core/helpers { at, january, joiner_contract, lines, open_shift, pay, shift, usual_contract }
 import /core/payslips { Payslip, Timesheet }
 import /core/stretches { Stretch }
 import /wages { Contract }
@@ -124,6 +124,31 @@ test "a payslip shows the ordinary minutes that last month paid in its first wee
   paid = contract.payslip(earlier).stretches.filter(one => one.workday >= week.first_date)
   expect week.ordinary_minutes
     == paid.sum(one => if one.category == :ordinary { one.minutes } else { 0 })
+}
+
+test "a leap day's night is paid in February, and counts toward March's first week" {
+  sheet = Timesheet {
+    month: YearMonth { year: 2028, month: 2 },
+    complete_from: at("2028-01-29 00:00").date,
+    shifts: [shift("2028-02-29 18:00", "2028-03-01 06:00")],
+  }
+
+  february = pay(sheet, joiner_contract)
+  expect lines(february) == [
+    "8:00 ordinary 9600 [2.1]",
+    "4:00 daily_overtime 6000 [3.1]",
+    "6:00 night 1800 [4.2]",
+    "1 housing 40000 [5.1]",
+    "1 meals 1500 [5.2]",
+  ]
+
+  expect february.gross == 58_900
+
+  march = pay(Timesheet { ..sheet, month: YearMonth { year: 2028, month: 3 } }, joiner_contract)
+  expect march.stretches == [] and march.gross == 40_000
+  expect march.first_week is some(week)
+    and "{week.first_date}" == "2028-02-26"
+    and week.ordinary_minutes == 480
 }
 
 const december = YearMonth { year: 2026, month: 12 }
