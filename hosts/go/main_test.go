@@ -21,14 +21,41 @@ import (
 	"stet/wages"
 )
 
-func sample(t testing.TB) (*wages.Contract, wages.Timesheet) {
+// Each of these folders has a contract.txt, a january.json and the payslip.txt that they give.
+const (
+	usualSample  = "sample"
+	leaveSample  = "sample/leave"
+	joinerSample = "sample/joiner"
+)
+
+// sampleSource returns the text of a sample's contract, with any extra lines at its end.
+func sampleSource(t testing.TB, folder string, extra ...string) string {
 	t.Helper()
-	contract, err := loadContract("sample/contract.txt")
+	return readFile(t, folder+"/contract.txt") + strings.Join(extra, "\n")
+}
+
+// sampleContract compiles that text, and closes the contract when the test ends.
+func sampleContract(t testing.TB, folder string, extra ...string) *wages.Contract {
+	t.Helper()
+	contract, err := wages.Compile(sampleSource(t, folder, extra...))
 	must(t, err)
 	t.Cleanup(func() { contract.Close() })
-	month, err := loadRecord("sample/january.json")
+	return contract
+}
+
+// sample returns the usual sample's contract and timesheet.
+func sample(t testing.TB) (*wages.Contract, wages.Timesheet) {
+	t.Helper()
+	month, err := loadRecord(usualSample + "/january.json")
 	must(t, err)
-	return contract, month.Timesheet
+	return sampleContract(t, usualSample), month.Timesheet
+}
+
+func readFile(t testing.TB, path string) string {
+	t.Helper()
+	text, err := os.ReadFile(path)
+	must(t, err)
+	return string(text)
 }
 
 func must(t testing.TB, err error) {
@@ -46,23 +73,13 @@ func minute(n int) *wages.ClockTime {
 }
 
 func TestSamplePayslip(t *testing.T) {
-	for _, folder := range []string{"sample", "sample/leave", "sample/joiner"} {
+	for _, folder := range []string{usualSample, leaveSample, joinerSample} {
 		got, err := run(folder+"/contract.txt", folder+"/january.json")
 		must(t, err)
-		want, err := os.ReadFile(folder + "/payslip.txt")
-		must(t, err)
-		if got != string(want) {
+		if got != readFile(t, folder+"/payslip.txt") {
 			t.Errorf("the payslip isn't %s/payslip.txt:\n%s", folder, got)
 		}
 	}
-}
-
-func leaveContract(t testing.TB) *wages.Contract {
-	t.Helper()
-	contract, err := loadContract("sample/leave/contract.txt")
-	must(t, err)
-	t.Cleanup(func() { contract.Close() })
-	return contract
 }
 
 // dates counts its days from 1 January 2027, which is 1.
@@ -78,7 +95,7 @@ func TestHolidayWorkAndStepsOfLeaveArePrinted(t *testing.T) {
 	sheet.Shifts = []wages.Shift{shift(11, 6, 9)}
 	sheet.Holidays = dates(11, 11)
 	sheet.Leave = []wages.Leave{{Kind: "sick", Dates: dates(10, 12), UsedBefore: 44}, {Kind: "annual", UsedBefore: 2}}
-	slip, err := leaveContract(t).Payslip(sheet)
+	slip, err := sampleContract(t, leaveSample).Payslip(sheet)
 	must(t, err)
 	text := regexp.MustCompile(" +").ReplaceAllString(render("", slip), " ")
 	for _, want := range []string{
@@ -122,12 +139,7 @@ func TestGivenDatesArePrintedUnderTheHeading(t *testing.T) {
 // checkHours adds a line to the sample contract, and checks how the printed hours begin.
 func checkHours(t *testing.T, extra string, sheet wages.Timesheet, want ...string) {
 	t.Helper()
-	source, err := os.ReadFile("sample/contract.txt")
-	must(t, err)
-	contract, err := wages.Compile(string(source) + extra)
-	must(t, err)
-	defer contract.Close()
-	slip, err := contract.Payslip(sheet)
+	slip, err := sampleContract(t, usualSample, extra).Payslip(sheet)
 	must(t, err)
 	_, hours, _ := strings.Cut(render("", slip), "\nHours\n")
 	if !strings.HasPrefix(hours, "  "+strings.Join(want, "\n  ")+"\n") {
@@ -161,17 +173,6 @@ func TestWorkdayIsPrintedAboveTheHours(t *testing.T) {
 		"2027-05-02 03:00 to 04:00   1:00  daily overtime, night, workday of 2027-05-01")
 }
 
-// joinerContract adds some lines to the mid-month joiner's contract.
-func joinerContract(t *testing.T, extra string) *wages.Contract {
-	t.Helper()
-	source, err := os.ReadFile("sample/joiner/contract.txt")
-	must(t, err)
-	contract, err := wages.Compile(string(source) + extra)
-	must(t, err)
-	t.Cleanup(func() { contract.Close() })
-	return contract
-}
-
 func TestWorkdayIsNamedWithoutAClause(t *testing.T) {
 	check := func(night []wages.Shift, gross int, want ...string) {
 		t.Helper()
@@ -180,7 +181,7 @@ func TestWorkdayIsNamedWithoutAClause(t *testing.T) {
 		for day := 10; day <= 14; day++ {
 			sheet.Shifts = append(sheet.Shifts, shift(day, 6, 14))
 		}
-		slip, err := joinerContract(t, "").Payslip(sheet)
+		slip, err := sampleContract(t, joinerSample).Payslip(sheet)
 		must(t, err)
 		named := regexp.MustCompile(`\S.*workday of.*`).FindAllString(render("", slip), -1)
 		if slip.Gross != gross || !slices.Equal(named, want) {
@@ -212,7 +213,7 @@ func TestEachStretchsWorkdayCanBeReadBack(t *testing.T) {
 			}
 			sheet.Shifts = append(sheet.Shifts, drawn)
 		}
-		slip, err := joinerContract(t, clause).Payslip(sheet)
+		slip, err := sampleContract(t, joinerSample, clause).Payslip(sheet)
 		must(t, err)
 
 		rows := row.FindAllStringSubmatch(render("", slip), -1)
@@ -232,7 +233,7 @@ func TestWorkOutsideTheDatesIsAmongTheThingsToSettle(t *testing.T) {
 	sheet := timesheet(1)
 	sheet.Employment.LastDate = &minute(-1).Date
 	sheet.Shifts = []wages.Shift{shift(0, 18, 24), {ClockIn: *minute(60)}}
-	slip, err := joinerContract(t, "").Payslip(sheet)
+	slip, err := sampleContract(t, joinerSample).Payslip(sheet)
 	must(t, err)
 	text := regexp.MustCompile(" +").ReplaceAllString(render("", slip), " ")
 	for _, want := range []string{
@@ -271,9 +272,7 @@ func TestBadContractNamesItsLine(t *testing.T) {
 // It counts the bytes allocated, which unlike the time don't depend on the machine.
 func checkCompileCost(t *testing.T, head, item string) {
 	t.Helper()
-	contractText, err := os.ReadFile("sample/contract.txt")
-	must(t, err)
-	source := string(contractText) + head
+	source := sampleSource(t, usualSample, head)
 	for n := range 1000 {
 		source += strings.ReplaceAll(item, "N", fmt.Sprint(n))
 	}
@@ -394,9 +393,7 @@ func TestBadRecordIsRefused(t *testing.T) {
 }
 
 func TestNoPartOfARecordIsIgnored(t *testing.T) {
-	source, err := os.ReadFile("sample/january.json")
-	must(t, err)
-	text := string(source)
+	text := readFile(t, usualSample+"/january.json")
 
 	// Any field may be given twice, and the decoder matches names in either case.
 	for _, at := range regexp.MustCompile(`"\w+":`).FindAllStringIndex(text, -1) {
@@ -429,7 +426,7 @@ func TestLeaveNeedsTheDaysUsedBefore(t *testing.T) {
 	checkRefusedFor(t, "UsedBefore", sick(``))
 	checkRefusedFor(t, "UsedBefore", sick(`, "UsedBefore": null`))
 
-	contract := joinerContract(t, "7.4: leave sick pays 100% for 15 days then 50% for 30 days")
+	contract := sampleContract(t, joinerSample, "7.4: leave sick pays 100% for 15 days then 50% for 30 days")
 	for count, gross := range map[string]int{`, "UsedBefore": 0`: 59_200, `, "usedbefore": 45`: 40_000} {
 		month, err := loadText(t, sick(count))
 		must(t, err)
@@ -604,7 +601,7 @@ func TestLongListsOfHolidaysAndLeave(t *testing.T) {
 	}
 	sheet.Holidays = dates(-100_000, 30)
 	sheet.Leave = []wages.Leave{{Kind: "annual", Dates: dates(-100_000, 30)}, {Kind: "sick", Dates: dates(31, 100_000)}}
-	slip, err := leaveContract(t).Payslip(sheet)
+	slip, err := sampleContract(t, leaveSample).Payslip(sheet)
 	must(t, err)
 
 	// That's 29 days of holiday work at 24.00, their nights, a day of sick leave and the allowances.
