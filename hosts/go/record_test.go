@@ -5,8 +5,6 @@ package main
 import (
 	"encoding"
 	"fmt"
-	"os"
-	"path/filepath"
 	"reflect"
 	"regexp"
 	"strings"
@@ -15,9 +13,7 @@ import (
 
 func loadText(t *testing.T, text string) (record, error) {
 	t.Helper()
-	path := filepath.Join(t.TempDir(), "record.json")
-	must(t, os.WriteFile(path, []byte(text), 0o600))
-	return loadRecord(path)
+	return loadRecord(writeFile(t, "record.json", text))
 }
 
 func checkRefused(t *testing.T, text string) {
