@@ -2,7 +2,7 @@
 
 import time { Date, YearMonth }
 import ./clock { minutes_per_day }
-import ./employment { Employment, is_employed }
+import ./employment { Employment, includes_day }
 import ./shifts { Span }
 import ./stretches
 import ./terms { Terms }
@@ -28,7 +28,7 @@ pub spec fn follows_spans(
     days.present.count_of(date) == (if is_in_month and has_clock_in(spans, date) { 1 } else { 0 })
       and days.absent.has(date)
         == (is_in_month
-          and is_employed(employed, date.day_number())
+          and includes_day(employed, date.day_number())
           and is_absent(terms, spans, excused, date))
   }
 }

@@ -98,20 +98,27 @@ pub spec fn grant_allowances(
   lines: [Earning],
   allowances: [Allowance],
   days: Attendance,
-  is_employed: Bool,
+  dates_overlap_month: Bool,
 ) -> Bool {
   granted = lines.filter(line => line.basis is :allowance(_, _, _, _))
-  granted.size == allowances.size
-    and every at, allowance in allowances { grants(granted[at], allowance, days, is_employed) }
+  granted.size == allowances.size and every at, allowance in allowances {
+    grants(granted[at], allowance, days, dates_overlap_month)
+  }
 }
 
-spec fn grants(line: Earning, allowance: Allowance, days: Attendance, is_employed: Bool) -> Bool {
+spec fn grants(
+  line: Earning,
+  allowance: Allowance,
+  days: Attendance,
+  dates_overlap_month: Bool,
+) -> Bool {
   line.basis is :allowance(name, per, times, rate)
     and allowance == Allowance { name, amount: rate, per, clause: line.clause }
     and match per {
-      :month => times == if is_employed { 1 } else { 0 }
+      :month => times == if dates_overlap_month { 1 } else { 0 }
       :day_present => times == days.present.size
-      :month_without_absence => times == if is_employed and days.absent.size == 0 { 1 } else { 0 }
+      :month_without_absence => times
+        == if dates_overlap_month and days.absent.size == 0 { 1 } else { 0 }
     }
 }
 
@@ -135,13 +142,13 @@ const most_for_time = 1_000_000_000_000_000_000
 const most_for_days_off = 31 * 24 * 1_000_000_000
 
 // Returns a line for each category that was worked, then the night premium, then the time off, and
-// then the allowances. `is_employed` is whether the worker's dates take in any of the month.
+// then the allowances. `dates_overlap_month` is about the worker's first and last dates.
 pub fn itemize(
   terms: Terms,
   worked: [Stretch],
   days_off: [DayOff],
   days: Attendance,
-  is_employed: Bool,
+  dates_overlap_month: Bool,
 ) -> List<Earning> {
   proved require stretches.are_apart(worked) and days.present.size <= 31
   proved require every stretch in worked { stretches.has_clauses(terms, stretch) }
@@ -155,7 +162,7 @@ pub fn itemize(
   claim if succeeds { pay_for(result, worked) }
   claim if succeeds { pay_for_days_off(result, days_off) }
   claim if succeeds {
-    grant_allowances(result, terms.allowances, days, is_employed)
+    grant_allowances(result, terms.allowances, days, dates_overlap_month)
   }
 
   claim if succeeds {
@@ -192,9 +199,9 @@ pub fn itemize(
 
     invariant pay_for(lines, worked)
     invariant pay_for_days_off(lines, days_off)
-    invariant grant_allowances(lines, terms.allowances[..at], days, is_employed)
+    invariant grant_allowances(lines, terms.allowances[..at], days, dates_overlap_month)
 
-    lines.push(allowance_line(allowance, days, is_employed))
+    lines.push(allowance_line(allowance, days, dates_overlap_month))
   }
 
   lines
@@ -303,15 +310,15 @@ fn price(time: PaidTime) -> Money {
 }
 
 // An allowance that wasn't earned still gets a line, so that the worker can see its clause.
-fn allowance_line(allowance: Allowance, days: Attendance, is_employed: Bool) -> Earning {
+fn allowance_line(allowance: Allowance, days: Attendance, dates_overlap_month: Bool) -> Earning {
   claim if days.present.size <= 31 and 31 * allowance.amount <= Int.max_value() {
     succeeds and result.amount <= 31 * allowance.amount
   }
 
   times = match allowance.per {
-    :month => if is_employed { 1 } else { 0 }
+    :month => if dates_overlap_month { 1 } else { 0 }
     :day_present => days.present.size
-    :month_without_absence => if is_employed and days.absent.is_empty() { 1 } else { 0 }
+    :month_without_absence => if dates_overlap_month and days.absent.is_empty() { 1 } else { 0 }
   }
 
   Earning {

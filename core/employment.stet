@@ -22,16 +22,16 @@ pub fn Employment.includes(self, date: Date) -> Bool {
 }
 
 pub fn Employment.overlaps(self, month: YearMonth) -> Bool {
-  claim result == takes_in(self, month)
+  claim result == overlaps_month(self, month)
 
   earliest = max(@first_date else month.first_day(), month.first_day())
 
-  // That's the workday that `takes_in` says exists.
-  prove @includes(earliest) == is_employed(self, earliest.day_number())
+  // That's the workday that `overlaps_month` says exists.
+  prove @includes(earliest) == includes_day(self, earliest.day_number())
   earliest <= month.last_day() and @includes(earliest)
 }
 
-pub spec fn is_employed(employed: Employment, day: Int) -> Bool {
+pub spec fn includes_day(employed: Employment, day: Int) -> Bool {
   (employed.first_date is not some(first) or first.day_number() <= day)
     and (employed.last_date is not some(last) or day <= last.day_number())
 }
@@ -43,20 +43,20 @@ pub spec fn is_reversed(employed: Employment) -> Bool {
 }
 
 // At least one of the month's workdays is within the dates.
-pub spec fn takes_in(employed: Employment, month: YearMonth) -> Bool {
+pub spec fn overlaps_month(employed: Employment, month: YearMonth) -> Bool {
   any day in month.first_day().day_number()..=month.last_day().day_number() {
-    is_employed(employed, day)
+    includes_day(employed, day)
   }
 }
 
 // The dates take in none of the month, and are called reversed just if they are.
 pub spec fn is_reason(bad: BadEmployment, employed: Employment, month: YearMonth) -> Bool {
-  not takes_in(employed, month) and (bad == :last_before_first) == is_reversed(employed)
+  not overlaps_month(employed, month) and (bad == :last_before_first) == is_reversed(employed)
 }
 
 // A month that's outside the dates passes if it has a shift, since no other month would pay that.
 pub fn check(employed: Employment, month: YearMonth, has_shift: Bool) fails BadEmployment {
-  claim succeeds == (takes_in(employed, month) or (has_shift and not is_reversed(employed)))
+  claim succeeds == (overlaps_month(employed, month) or (has_shift and not is_reversed(employed)))
   claim if fails BadEmployment(bad) { is_reason(bad, employed, month) }
 
   if employed.first_date is some(first) and employed.last_date is some(last) and last < first {

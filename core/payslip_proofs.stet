@@ -33,7 +33,12 @@ spec fn has_its_flags(terms: Terms, sheet: Timesheet, flags: [Flag], span: Span)
 }
 
 // `spans` are the timesheet's, and `counted` are those of them that count toward its month.
-spec fn are_counted(terms: Terms, sheet: Timesheet, spans: [Span], counted: [Span]) -> Bool {
+spec fn are_spans_that_count(
+  terms: Terms,
+  sheet: Timesheet,
+  spans: [Span],
+  counted: [Span],
+) -> Bool {
   shifts.are_in_order(spans)
     and shifts.are_spans_of(terms, spans, sheet.shifts)
     and (every span in counted {
@@ -75,7 +80,8 @@ proof fn estimates_are_fair(
   counted: [Span],
   flags: [Flag],
 ) {
-  require are_counted(terms, sheet, spans, counted), are_flagged(terms, sheet, spans, flags)
+  require are_spans_that_count(terms, sheet, spans, counted),
+    are_flagged(terms, sheet, spans, flags)
   require shifts.are_made_up(spans, terms.estimate.day_minutes),
     shifts.add_up_to(terms, spans, sheet.shifts)
   require every span in counted {
@@ -92,7 +98,8 @@ proof fn spans_are_worked(
   counted: [Span],
   flags: [Flag],
 ) {
-  require are_counted(terms, sheet, spans, counted), are_flagged(terms, sheet, spans, flags)
+  require are_spans_that_count(terms, sheet, spans, counted),
+    are_flagged(terms, sheet, spans, flags)
   claim every day: Int, minute: Int {
     shifts.has_minute(counted, day, minute)
       == (promises.is_counted(terms, sheet.month, day)

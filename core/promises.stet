@@ -48,7 +48,7 @@ pub spec fn owes_for_work(terms: Terms, sheet: Timesheet) -> Bool {
 
 // The month has a workday of employment, or else work that no other month would pay.
 pub spec fn has_a_workday_to_pay(terms: Terms, sheet: Timesheet) -> Bool {
-  employment.takes_in(sheet.employment, sheet.month) or owes_for_work(terms, sheet)
+  employment.overlaps_month(sheet.employment, sheet.month) or owes_for_work(terms, sheet)
 }
 
 // Every clocked minute of the month's shifts is in a stretch, and no minute is in two.
@@ -167,7 +167,7 @@ pub spec fn is_paid_outside_dates(sheet: Timesheet, workday: time.DayNumber) -> 
   is_in_month(workday, sheet.month) and is_outside_dates(sheet, Date.from_day_number(workday))
 }
 
-// This says it again from the worker's side, so that a slip in `is_employed` can't hide.
+// This says it again from the worker's side, so that a slip in `includes_day` can't hide.
 spec fn is_outside_dates(sheet: Timesheet, date: Date) -> Bool {
   (sheet.employment.first_date is some(first) and date < first)
     or (sheet.employment.last_date is some(last) and date > last)
@@ -188,8 +188,8 @@ pub spec fn pays_holidays_their_rate(terms: Terms, sheet: Timesheet, slip: Paysl
 // Each allowance is listed once, and paid as often as the payslip's attendance earns it. No monthly
 // one is paid for a month that's wholly outside the first and last dates.
 pub spec fn pays_each_allowance(terms: Terms, slip: Payslip) -> Bool {
-  is_employed = employment.takes_in(slip.employment, slip.month)
-  earnings.grant_allowances(slip.earnings, terms.allowances, slip.attendance, is_employed)
+  dates_overlap_month = employment.overlaps_month(slip.employment, slip.month)
+  earnings.grant_allowances(slip.earnings, terms.allowances, slip.attendance, dates_overlap_month)
 }
 
 // The shift began in a workday that counts, or is clocked as running into the month from before.
@@ -386,7 +386,7 @@ pub spec fn records_attendance(terms: Terms, sheet: Timesheet, days: Attendance)
     has_clock_in = any shift in sheet.shifts { workday_of(terms, shift.clock_in) == day }
     is_present = is_in_month(day, sheet.month) and has_clock_in
     is_absent = is_in_month(day, sheet.month)
-      and employment.is_employed(sheet.employment, day)
+      and employment.includes_day(sheet.employment, day)
       and not has_clock_in
       and not stretches.is_rest_day(terms, day)
       and not is_excused(sheet, date)

@@ -109,7 +109,7 @@ spec fn fill(stretches: [Stretch], spans: [Span]) -> Bool {
 }
 
 // The running counts are those of the stretches.
-spec fn are_counted(
+spec fn match_running_counts(
   terms: Terms,
   stretches: [Stretch],
   by_day: Map<Int, Int>,

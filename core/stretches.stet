@@ -165,7 +165,7 @@ pub fn label(terms: Terms, holidays: [Date], spans: [Span]) -> List<Stretch> {
   var worked_by_day = Map<Int, Int>(), ordinary_by_week = Map<Int, Int>()
   for at, span in spans {
     invariant are_sound(terms, stretches) and have_right_labels(terms, holidays, stretches)
-    invariant are_counted(terms, stretches, worked_by_day, ordinary_by_week)
+    invariant match_running_counts(terms, stretches, worked_by_day, ordinary_by_week)
     invariant come_from(stretches, spans[..at]) and fill(stretches, spans[..at])
 
     (day, week) = (span.workday, week_start(terms, span.workday))
@@ -173,7 +173,7 @@ pub fn label(terms: Terms, holidays: [Date], spans: [Span]) -> List<Stretch> {
     while start < span.end {
       invariant span.start <= start <= span.end
       invariant are_sound(terms, stretches) and have_right_labels(terms, holidays, stretches)
-      invariant are_counted(terms, stretches, worked_by_day, ordinary_by_week)
+      invariant match_running_counts(terms, stretches, worked_by_day, ordinary_by_week)
       invariant come_from(stretches, spans[..at + 1]) and fill(stretches, spans[..at])
       invariant fill_until(stretches, span, start)
       invariant every stretch in stretches { stretch.end.number() <= start }

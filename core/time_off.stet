@@ -3,7 +3,7 @@
 part time_off_claims
 
 import time { Date, YearMonth }
-import ./employment { Employment, is_employed }
+import ./employment { Employment, includes_day }
 import ./leave { Leave }
 import ./stretches { Stretch }
 import ./terms { DayLength, LeaveKind, Percent, Rate, Share, Terms }
@@ -24,33 +24,33 @@ pub fn in_month(
   employed: Employment,
   worked: [Stretch],
   holidays: [Date],
-  listed: [Leave],
+  booked: [Leave],
 ) -> List<DayOff> {
-  proved require stretches.are_apart(worked) and leave.has_valid_kinds(terms, listed)
+  proved require stretches.are_apart(worked) and leave.has_valid_kinds(terms, booked)
   claim never panics
   claim result.size <= 31 and every day in result { has_clause(terms, day.kind) }
-  claim are_days_off(terms, month, employed, worked, holidays, listed, result)
-  claim follow_steps(terms, listed, result)
+  claim are_days_off(terms, month, employed, worked, holidays, booked, result)
+  claim follow_steps(terms, booked, result)
 
   var days = List<DayOff>()
   full = terms.day_off else return days
   dates = month.first_day().through(month.last_day())
   for at, date in dates {
     invariant days.size <= at and every day in days { has_clause(terms, day.kind) }
-    invariant are_in_order(days) and follow_steps(terms, listed, days)
+    invariant are_in_order(days) and follow_steps(terms, booked, days)
     invariant every day in days {
       0 <= day.date.day_number() - month.first_day().day_number() < at
-        and is_right(terms, employed, worked, holidays, listed, day)
+        and is_right(terms, employed, worked, holidays, booked, day)
     }
 
     invariant every earlier in dates[..at] {
-      not is_owed(terms, employed, worked, holidays, listed, earlier)
+      not is_owed(terms, employed, worked, holidays, booked, earlier)
         or any day in days { day.date == earlier }
     }
 
     if not employed.includes(date) or stretches.is_rest_day(terms, date.day_number()) { continue }
 
-    kind = kind_on(terms, date, holidays, listed, days) else continue
+    kind = time_off_on(terms, date, holidays, booked, days) else continue
     minutes = full.minutes - stretches.minutes_in(worked, date.day_number())
     if minutes > 0 {
       days.push(DayOff { date, kind, minutes, percent: rate_of(terms, kind).percent })
@@ -61,35 +61,36 @@ pub fn in_month(
 }
 
 // A holiday uses no leave. But without a rate for holidays, it's just an excused date.
-fn kind_on(
+fn time_off_on(
   terms: Terms,
   date: Date,
   holidays: [Date],
-  listed: [Leave],
+  booked: [Leave],
   earlier: [DayOff],
 ) -> TimeOff? {
-  proved require leave.has_valid_kinds(terms, listed)
-  claim if result is some(kind) { follows_steps(terms, listed, earlier, kind) }
+  proved require leave.has_valid_kinds(terms, booked)
+  claim if result is some(kind) { is_in_step_reached(terms, booked, earlier, kind) }
 
   if terms.holiday is not none and holidays.has(date) { return :holiday }
 
-  entry = try listed.first_where(one => one.dates.has(date))
-  kind = terms.leave_named(entry.kind) else panic("the leave was checked")
-  :leave(entry.kind, next_step(kind, days_used(entry, earlier)))
+  entry = try booked.first_where(one => one.dates.has(date))
+  name = entry.kind
+  rule = terms.leave_named(name) else panic("the leave was checked")
+  :leave(name, next_step(rule, days_used(entry, earlier)))
 }
 
 // Returns the step that has the next day, once `used` days have gone.
-fn next_step(kind: LeaveKind, used: Int) -> Size {
+fn next_step(rule: LeaveKind, used: Int) -> Size {
   proved require used >= 0
-  claim is_step_of(kind, result, used)
+  claim is_step_of(rule, result, used)
 
   var left = used
-  for at, step in kind.steps {
+  for at, step in rule.steps {
     if left < step.days { return at }
     left -= step.days
   }
 
-  kind.steps.size
+  rule.steps.size
 }
 
 // However short it is, a day off uses a whole day of its kind.
@@ -97,10 +98,10 @@ fn days_used(entry: Leave, days: [DayOff]) -> Int {
   entry.used_before + days.count(day => day.kind is :leave(name, _) and name == entry.kind)
 }
 
-pub fn leave_used(listed: [Leave], days: [DayOff]) -> List<LeaveUsed> {
-  claim count_leave(result, listed, days)
+pub fn leave_used(booked: [Leave], days: [DayOff]) -> List<LeaveUsed> {
+  claim count_leave(result, booked, days)
 
-  listed.map(entry => LeaveUsed {
+  booked.map(entry => LeaveUsed {
     kind: entry.kind,
     before: entry.used_before,
     after: days_used(entry, days),

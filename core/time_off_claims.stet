@@ -39,11 +39,11 @@ spec fn is_owed(
   employed: Employment,
   worked: [Stretch],
   holidays: [Date],
-  listed: [Leave],
+  booked: [Leave],
   date: Date,
 ) -> Bool {
-  (is_paid_holiday(terms, holidays, date) or any entry in listed { entry.dates.has(date) })
-    and is_employed(employed, date.day_number())
+  (is_paid_holiday(terms, holidays, date) or any entry in booked { entry.dates.has(date) })
+    and includes_day(employed, date.day_number())
     and not stretches.is_rest_day(terms, date.day_number())
     and minutes_short(terms, worked, date) > 0
 }
@@ -63,20 +63,20 @@ pub spec fn are_days_off(
   employed: Employment,
   worked: [Stretch],
   holidays: [Date],
-  listed: [Leave],
+  booked: [Leave],
   days: [DayOff],
 ) -> Bool {
   (first, last) = (month.first_day().day_number(), month.last_day().day_number())
   has_all = every date: Date {
     if first <= date.day_number() <= last
-        and is_owed(terms, employed, worked, holidays, listed, date) {
+        and is_owed(terms, employed, worked, holidays, booked, date) {
       any day in days { day.date == date }
     }
   }
 
   has_all and are_in_order(days) and every day in days {
     first <= day.date.day_number() <= last
-      and is_right(terms, employed, worked, holidays, listed, day)
+      and is_right(terms, employed, worked, holidays, booked, day)
   }
 }
 
@@ -85,16 +85,16 @@ spec fn is_right(
   employed: Employment,
   worked: [Stretch],
   holidays: [Date],
-  listed: [Leave],
+  booked: [Leave],
   day: DayOff,
 ) -> Bool {
-  is_owed(terms, employed, worked, holidays, listed, day.date)
+  is_owed(terms, employed, worked, holidays, booked, day.date)
     and day.minutes == minutes_short(terms, worked, day.date)
     and is_percent_of(terms, day.kind, day.percent)
     and match day.kind {
       :holiday => is_paid_holiday(terms, holidays, day.date)
       :leave(name, _) => not is_paid_holiday(terms, holidays, day.date)
-        and any entry in listed { entry.kind == name and entry.dates.has(day.date) }
+        and any entry in booked { entry.kind == name and entry.dates.has(day.date) }
     }
 }
 
@@ -119,12 +119,17 @@ spec fn is_step_of(rule: LeaveKind, step: Int, used: Int) -> Bool {
 }
 
 // Each day of leave is in the step that the earlier ones have reached, with those already used.
-pub spec fn follow_steps(terms: Terms, listed: [Leave], days: [DayOff]) -> Bool {
-  every at, day in days { follows_steps(terms, listed, days[..at], day.kind) }
+pub spec fn follow_steps(terms: Terms, booked: [Leave], days: [DayOff]) -> Bool {
+  every at, day in days { is_in_step_reached(terms, booked, days[..at], day.kind) }
 }
 
-spec fn follows_steps(terms: Terms, listed: [Leave], earlier: [DayOff], kind: TimeOff) -> Bool {
-  every entry in listed {
+spec fn is_in_step_reached(
+  terms: Terms,
+  booked: [Leave],
+  earlier: [DayOff],
+  kind: TimeOff,
+) -> Bool {
+  every entry in booked {
     if kind is :leave(name, step) and name == entry.kind {
       terms.leave_named(name) is some(rule)
         and is_step_of(rule, step, entry.used_before + days_under(earlier, name))
@@ -132,8 +137,8 @@ spec fn follows_steps(terms: Terms, listed: [Leave], earlier: [DayOff], kind: Ti
   }
 }
 
-pub spec fn count_leave(used: [LeaveUsed], listed: [Leave], days: [DayOff]) -> Bool {
-  used.size == listed.size and every at, entry in listed {
+pub spec fn count_leave(used: [LeaveUsed], booked: [Leave], days: [DayOff]) -> Bool {
+  used.size == booked.size and every at, entry in booked {
     used[at].kind == entry.kind
       and used[at].before == entry.used_before
       and used[at].after == entry.used_before + days_under(days, entry.kind)
@@ -148,11 +153,11 @@ pub spec fn fits_in_step(terms: Terms, entry: Leave, days: [DayOff], step: Int) 
   not 0 <= step < rule.steps.size or days_in_step(days, entry.kind, step) <= max(until - from, 0)
 }
 
-pub proof fn step_fills_up(terms: Terms, listed: [Leave], entry: Leave, days: [DayOff], step: Int) {
-  require follow_steps(terms, listed, days), listed.has(entry)
+pub proof fn step_fills_up(terms: Terms, booked: [Leave], entry: Leave, days: [DayOff], step: Int) {
+  require follow_steps(terms, booked, days), booked.has(entry)
   claim fits_in_step(terms, entry, days, step)
 
   if days.size > 0 {
-    step_fills_up(terms, listed, entry, days[..days.size - 1], step)
+    step_fills_up(terms, booked, entry, days[..days.size - 1], step)
   }
 }
