@@ -8,6 +8,7 @@ import ./core/employment { BadEmployment }
 import ./core/leave { BadLeave }
 import ./core/months
 import ./core/payslips { Payslip, StartsTooLate, Timesheet }
+import ./core/periods
 import ./core/promises
 import ./core/shifts { BadShift }
 import ./core/terms { Terms }
@@ -32,7 +33,7 @@ export fn Contract.needed_from(self, month: YearMonth) -> Date {
   claim never panics
   claim result.day_number() == max(promises.first_counted(@terms, month), clock.first_day)
 
-  payslips.needed_from(@terms, month)
+  periods.needed_from(@terms, month)
 }
 
 // Works out one worker's pay for one month.

@@ -9,6 +9,7 @@ import ./deductions { Cap, Deduction, Request }
 import ./earnings { Earning }
 import ./employment { BadEmployment, Employment }
 import ./leave { Leave }
+import ./periods { Period }
 import ./promises
 import ./shifts { Shift, Span }
 import ./stretches { Stretch }
@@ -86,16 +87,6 @@ pub data Payslip {
   net: Money,
 }
 
-// Returns the first day whose shifts can affect the month's pay. That's never later than the eve of
-// the 1st, since work that's left over from that night keeps the 1st from being an absence.
-pub fn needed_from(terms: Terms, month: YearMonth) -> Date {
-  claim result.day_number() <= month.first_day().day_number()
-
-  first = month.first_day().day_number()
-  since = min(stretches.week_start(terms, first), first - 1)
-  Date.from_day_number(max(since, clock.first_day))
-}
-
 pub fn make(terms: Terms, sheet: Timesheet) -> Payslip {
   claim never panics
   claim terminates
@@ -144,22 +135,24 @@ pub fn make(terms: Terms, sheet: Timesheet) -> Payslip {
   claim if succeeds { promises.deducts_only_what_is_allowed(terms, sheet, result) }
   claim if succeeds { promises.explains_deductions(terms, result) }
 
-  since = needed_from(terms, sheet.month)
+  since = periods.needed_from(terms, sheet.month)
   if sheet.complete_from > since { fail StartsTooLate { needed_from: since } }
 
-  (first, last) = (sheet.month.first_day().day_number(), sheet.month.last_day().day_number())
+  period = Period(terms, sheet.month)
   spans = shifts.resolve(terms, sheet.shifts)
   leave.check(terms, sheet.month, sheet.leave)
-  counted = spans.filter(span => since.day_number() <= span.workday <= last)
+  counted = spans.filter(span => period.counts(span))
 
   labeled = stretches.label(terms, sheet.holidays, counted)
-  worked = stretches.from_day(labeled, first)
+  worked = stretches.from_day(labeled, period.first)
   prove every stretch in worked {
-    any span in spans { stretches.is_part_of(stretch, span) and span.workday <= last }
+    any span in spans {
+      stretches.is_part_of(stretch, span) and span.workday <= period.last
+    }
   }
 
   prove every span in counted {
-    if first <= span.workday {
+    if period.pays(span) {
       every minute in span.start..span.end {
         any stretch in worked { stretches.covers(stretch, minute) }
       }
@@ -185,7 +178,7 @@ pub fn make(terms: Terms, sheet: Timesheet) -> Payslip {
   deducted = decided.sum(line => line.taken)
 
   // Every other refusal comes before this one, even that the pay is too large.
-  has_shift = spans.any(span => first <= span.workday <= last)
+  has_shift = spans.any(span => period.pays(span))
   employment.check(sheet.employment, sheet.month, has_shift)
 
   slip = Payslip {
@@ -195,7 +188,7 @@ pub fn make(terms: Terms, sheet: Timesheet) -> Payslip {
     workday: terms.workday,
     first_week: first_week_of(terms, sheet.month, labeled),
     stretches: worked,
-    other_months: spans.filter(span => not first <= span.workday <= last).map(clock_in_of),
+    other_months: spans.filter(span => not period.pays(span)).map(clock_in_of),
     day_off: terms.day_off,
     days_off,
     leave_used: time_off.leave_used(sheet.leave, days_off),
@@ -254,10 +247,9 @@ fn flags_in_month(terms: Terms, sheet: Timesheet, spans: [Span]) -> List<Flag> {
     }
   }
 
-  month = sheet.month
-  (since, last) = (needed_from(terms, month).day_number(), month.last_day().day_number())
-  opening = month.first_day().day_number() * clock.minutes_per_day + terms.workday_begins()
-  relevant = spans.filter(span => since <= span.workday <= last or span.start < opening < span.end)
+  period = Period(terms, sheet.month)
+  opening = period.first * clock.minutes_per_day + terms.workday_begins()
+  relevant = spans.filter(span => period.counts(span) or span.start < opening < span.end)
   prove shifts.are_in_order(relevant)
   flags_for(terms, sheet, relevant)
 }
@@ -271,6 +263,7 @@ fn flags_for(terms: Terms, sheet: Timesheet, spans: [Span]) -> List<Flag> {
 
   claim report_all(terms, sheet, result, spans)
 
+  period = Period(terms, sheet.month)
   var flags = List<Flag>()
   for at, span in spans {
     invariant if shifts.are_in_order(spans) { promises.are_in_order(flags) }
@@ -281,9 +274,7 @@ fn flags_for(terms: Terms, sheet: Timesheet, spans: [Span]) -> List<Flag> {
 
     if clock_flag(terms, span) is some(flag) { flags.push(flag) }
 
-    workday = Date.from_day_number(span.workday)
-    is_paid = sheet.month.first_day() <= workday <= sheet.month.last_day()
-    if is_paid and not sheet.employment.includes(workday) {
+    if period.pays(span) and not sheet.employment.includes(Date.from_day_number(span.workday)) {
       flags.push(:outside_employment(clock_in_of(span)))
     }
   }
