@@ -5,6 +5,7 @@ import ./core/clock
 import ./core/compiler
 import ./core/earnings { TooLarge }
 import ./core/employment { BadEmployment }
+import ./core/flags
 import ./core/leave { BadLeave }
 import ./core/months
 import ./core/payslips { Payslip, StartsTooLate, Timesheet }
@@ -90,13 +91,13 @@ export fn Contract.payslip(self, sheet: Timesheet) -> Payslip
   claim if succeeds { promises.keeps_within_employment(sheet, result) }
 
   // Nobody is paid for a workday outside those dates without a flag.
-  claim if succeeds {
-    promises.flags_work_outside_dates(@terms, sheet, result.flags)
-  }
+  claim if succeeds { flags.cover_work_outside_dates(@terms, sheet, result.flags) }
 
   // A missing clock-out is flagged, and never treated as an absence.
-  claim if succeeds { promises.flags_doubtful_shifts(@terms, sheet, result.flags) }
-  claim if succeeds { promises.makes_days_up(@terms, sheet, result.flags) }
+  claim if succeeds { flags.cover_doubtful_shifts(@terms, sheet, result.flags) }
+  claim if succeeds { flags.are_justified(@terms, sheet, result.flags) }
+  claim if succeeds { flags.are_in_order(result.flags) }
+  claim if succeeds { flags.have_fair_estimates(@terms, sheet, result.flags) }
   claim if succeeds { promises.has_the_worked_minutes(@terms, sheet, result) }
   claim if succeeds { promises.counts_clock_ins_as_present(@terms, sheet, result) }
 

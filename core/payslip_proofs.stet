@@ -2,36 +2,6 @@
 
 part of payslips
 
-spec fn reports(terms: Terms, sheet: Timesheet, flag: Flag, span: Span) -> Bool {
-  at = promises.flagged_at(flag)
-  at == ClockTime.from_number(span.start)
-    and at.number() == span.start
-    and shifts.workday_of(terms, at) == span.workday
-    and match flag {
-      :missing_clock_out(_, minutes, clause) =>
-        span.is_estimated and minutes == span.end - span.start and clause == terms.estimate.clause
-      :longer_than_a_day(_, minutes) =>
-        not span.is_estimated and minutes == span.end - span.start and minutes > 1440
-      :outside_employment(_) => promises.is_paid_outside_dates(sheet, span.workday)
-    }
-}
-
-spec fn report_all(terms: Terms, sheet: Timesheet, flags: [Flag], spans: [Span]) -> Bool {
-  (every flag in flags {
-    any span in spans { reports(terms, sheet, flag, span) }
-  }) and every span in spans { has_its_flags(terms, sheet, flags, span) }
-}
-
-spec fn has_its_flags(terms: Terms, sheet: Timesheet, flags: [Flag], span: Span) -> Bool {
-  has_clock_flag = any flag in flags {
-    flag is not :outside_employment(_) and reports(terms, sheet, flag, span)
-  }
-
-  has_dates_flag = flags.has(:outside_employment(ClockTime.from_number(span.start)))
-  (has_clock_flag or not (span.is_estimated or span.end - span.start > 1440))
-    and (has_dates_flag or not promises.is_paid_outside_dates(sheet, span.workday))
-}
-
 // `spans` are the timesheet's, and `counted` are those of them that count toward its month.
 spec fn are_spans_that_count(
   terms: Terms,
@@ -49,61 +19,19 @@ spec fn are_spans_that_count(
     }
 }
 
-spec fn is_relevant(terms: Terms, month: YearMonth, span: Span) -> Bool {
-  opening = shifts.start_of(terms, month.first_day().day_number())
-  promises.is_counted(terms, month, span.workday)
-    or (not span.is_estimated and span.start < opening < span.end)
-}
-
-// The flags report just the doubtful spans that are relevant to the month.
-spec fn are_flagged(terms: Terms, sheet: Timesheet, spans: [Span], flags: [Flag]) -> Bool {
-  (every flag in flags {
-    any span in spans {
-      is_relevant(terms, sheet.month, span) and reports(terms, sheet, flag, span)
-    }
-  })
-    and every span in spans {
-      if is_relevant(terms, sheet.month, span) { has_its_flags(terms, sheet, flags, span) }
-    }
-}
-
-proof fn flags_match_shifts(terms: Terms, sheet: Timesheet, spans: [Span], flags: [Flag]) {
-  require shifts.are_spans_of(terms, spans, sheet.shifts), are_flagged(terms, sheet, spans, flags)
-  require promises.are_in_order(flags)
-  claim promises.flags_doubtful_shifts(terms, sheet, flags)
-}
-
-proof fn estimates_are_fair(
-  terms: Terms,
-  sheet: Timesheet,
-  spans: [Span],
-  counted: [Span],
-  flags: [Flag],
-) {
-  require are_spans_that_count(terms, sheet, spans, counted),
-    are_flagged(terms, sheet, spans, flags)
-  require shifts.are_made_up(spans, terms.estimate.day_minutes),
-    shifts.add_up_to(terms, spans, sheet.shifts)
-  require every span in counted {
-    promises.estimated_on(terms, flags, span.workday) == shifts.estimated_on(spans, span.workday)
-  }
-
-  claim promises.makes_days_up(terms, sheet, flags)
-}
-
 proof fn spans_are_worked(
   terms: Terms,
   sheet: Timesheet,
   spans: [Span],
   counted: [Span],
-  flags: [Flag],
+  flagged: [Flag],
 ) {
   require are_spans_that_count(terms, sheet, spans, counted),
-    are_flagged(terms, sheet, spans, flags)
+    flags.match_spans(terms, sheet, flagged, spans)
   claim every day: Int, minute: Int {
     shifts.has_minute(counted, day, minute)
       == (promises.is_counted(terms, sheet.month, day)
-        and promises.is_worked(terms, sheet, flags, day, minute))
+        and promises.is_worked(terms, sheet, flagged, day, minute))
   }
 }
 

@@ -8,6 +8,7 @@ import ./clock { ClockTime }
 import ./deductions { Cap, Deduction, Request }
 import ./earnings { Earning }
 import ./employment { BadEmployment, Employment }
+import ./flags { Flag }
 import ./leave { Leave }
 import ./periods { Period }
 import ./promises
@@ -42,14 +43,6 @@ pub data StartsTooLate { needed_from: Date }
 StartsTooLate is Shown {
   fn text(self) -> Text { "the timesheet has to be complete from {@needed_from}" }
 }
-
-// Something that the office should settle with the worker, since it may change the pay.
-pub type Flag =
-  | missing_clock_out(clock_in: ClockTime, estimated_minutes: Size, clause: Clause)
-  // It's paid as clocked, but a clock-out and the next clock-in may both be missing.
-  | longer_than_a_day(clock_in: ClockTime, minutes: Size)
-  // It's paid in full, but its workday is before the first date or after the last.
-  | outside_employment(clock_in: ClockTime)
 
 // The week that has the 1st, and the ordinary minutes of its workdays before then. Those count
 // toward the clause's limit, but are paid in the month before.
@@ -116,8 +109,10 @@ pub fn make(terms: Terms, sheet: Timesheet) -> Payslip {
   claim if succeeds { promises.can_be_checked(terms, result) }
   claim if succeeds { promises.pays_each_allowance(terms, result) }
   claim if succeeds { promises.records_attendance(terms, sheet, result.attendance) }
-  claim if succeeds { promises.flags_doubtful_shifts(terms, sheet, result.flags) }
-  claim if succeeds { promises.makes_days_up(terms, sheet, result.flags) }
+  claim if succeeds { flags.cover_doubtful_shifts(terms, sheet, result.flags) }
+  claim if succeeds { flags.are_justified(terms, sheet, result.flags) }
+  claim if succeeds { flags.are_in_order(result.flags) }
+  claim if succeeds { flags.have_fair_estimates(terms, sheet, result.flags) }
   claim if succeeds { promises.has_the_worked_minutes(terms, sheet, result) }
   claim if succeeds { promises.counts_clock_ins_as_present(terms, sheet, result) }
   claim if succeeds { promises.lists_days_off(terms, sheet, result) }
@@ -127,9 +122,7 @@ pub fn make(terms: Terms, sheet: Timesheet) -> Payslip {
   claim if succeeds { promises.excuses_holidays_and_leave(sheet, result) }
   claim if succeeds { promises.pays_holidays_their_rate(terms, sheet, result) }
   claim if succeeds { promises.keeps_within_employment(sheet, result) }
-  claim if succeeds {
-    promises.flags_work_outside_dates(terms, sheet, result.flags)
-  }
+  claim if succeeds { flags.cover_work_outside_dates(terms, sheet, result.flags) }
 
   claim if succeeds { promises.keeps_to_the_cap(terms, result) }
   claim if succeeds { promises.deducts_only_what_is_allowed(terms, sheet, result) }
@@ -159,10 +152,8 @@ pub fn make(terms: Terms, sheet: Timesheet) -> Payslip {
     }
   }
 
-  flags = flags_in_month(terms, sheet, spans)
-  proof flags_match_shifts(terms, sheet, spans, flags)
-  proof spans_are_worked(terms, sheet, spans, counted, flags)
-  proof estimates_are_fair(terms, sheet, spans, counted, flags)
+  flagged = flags.in_month(terms, sheet, spans)
+  proof spans_are_worked(terms, sheet, spans, counted, flagged)
 
   excused = all_excused(sheet)
   days = attendance.in_month(terms, sheet.month, sheet.employment, spans, excused)
@@ -188,12 +179,12 @@ pub fn make(terms: Terms, sheet: Timesheet) -> Payslip {
     workday: terms.workday,
     first_week: first_week_of(terms, sheet.month, labeled),
     stretches: worked,
-    other_months: spans.filter(span => not period.pays(span)).map(clock_in_of),
+    other_months: spans.filter(span => not period.pays(span)).map(span => span.clock_in()),
     day_off: terms.day_off,
     days_off,
     leave_used: time_off.leave_used(sheet.leave, days_off),
     attendance: days,
-    flags,
+    flags: flagged,
     earnings: lines,
     gross,
     cap,
@@ -232,61 +223,4 @@ fn first_week_of(terms: Terms, month: YearMonth, labeled: [Stretch]) -> FirstWee
     ordinary_minutes: stretches.carried_into(terms, labeled, first),
     clause: weekly.rate.clause,
   }
-}
-
-fn clock_in_of(span: Span) -> ClockTime { ClockTime.from_number(span.start) }
-
-// A long shift from before the days that count still changes the attendance, if it reaches the 1st.
-fn flags_in_month(terms: Terms, sheet: Timesheet, spans: [Span]) -> List<Flag> {
-  proved require shifts.are_in_order(spans), shifts.are_made_up(spans, terms.estimate.day_minutes)
-  proved require shifts.have_their_workdays(terms, spans)
-  claim promises.are_in_order(result) and are_flagged(terms, sheet, spans, result)
-  claim every day: Int {
-    if promises.is_counted(terms, sheet.month, day) {
-      promises.estimated_on(terms, result, day) == shifts.estimated_on(spans, day)
-    }
-  }
-
-  period = Period(terms, sheet.month)
-  opening = period.first * clock.minutes_per_day + terms.workday_begins()
-  relevant = spans.filter(span => period.counts(span) or span.start < opening < span.end)
-  prove shifts.are_in_order(relevant)
-  flags_for(terms, sheet, relevant)
-}
-
-fn flags_for(terms: Terms, sheet: Timesheet, spans: [Span]) -> List<Flag> {
-  proved require shifts.have_their_workdays(terms, spans)
-  claim if shifts.are_in_order(spans) { promises.are_in_order(result) }
-  claim every day: Int {
-    promises.estimated_on(terms, result, day) == shifts.estimated_on(spans, day)
-  }
-
-  claim report_all(terms, sheet, result, spans)
-
-  period = Period(terms, sheet.month)
-  var flags = List<Flag>()
-  for at, span in spans {
-    invariant if shifts.are_in_order(spans) { promises.are_in_order(flags) }
-    invariant report_all(terms, sheet, flags, spans[..at])
-    invariant every day: Int {
-      promises.estimated_on(terms, flags, day) == shifts.estimated_on(spans[..at], day)
-    }
-
-    if clock_flag(terms, span) is some(flag) { flags.push(flag) }
-
-    if period.pays(span) and not sheet.employment.includes(Date.from_day_number(span.workday)) {
-      flags.push(:outside_employment(clock_in_of(span)))
-    }
-  }
-
-  flags
-}
-
-fn clock_flag(terms: Terms, span: Span) -> Flag? {
-  (clock_in, minutes) = (clock_in_of(span), span.end - span.start)
-  if span.is_estimated {
-    return :missing_clock_out(clock_in, minutes, terms.estimate.clause)
-  }
-
-  if minutes > clock.minutes_per_day { :longer_than_a_day(clock_in, minutes) } else { none }
 }

@@ -7,8 +7,9 @@ import ./clock { ClockTime }
 import ./deductions
 import ./earnings
 import ./employment
+import ./flags { Flag }
 import ./leave
-import ./payslips { Flag, Payslip, Timesheet }
+import ./payslips { Payslip, Timesheet }
 import ./shifts { Shift, start_of, workday_of }
 import ./stretches { Stretch }
 import ./terms { Terms }
@@ -154,21 +155,8 @@ pub spec fn keeps_within_employment(sheet: Timesheet, slip: Payslip) -> Bool {
     }
 }
 
-// Each of the month's shifts is flagged if its workday is before the first date or after the last.
-pub spec fn flags_work_outside_dates(terms: Terms, sheet: Timesheet, flags: [Flag]) -> Bool {
-  every shift in sheet.shifts {
-    if is_paid_outside_dates(sheet, workday_of(terms, shift.clock_in)) {
-      flags.has(:outside_employment(shift.clock_in))
-    }
-  }
-}
-
-pub spec fn is_paid_outside_dates(sheet: Timesheet, workday: time.DayNumber) -> Bool {
-  is_in_month(workday, sheet.month) and is_outside_dates(sheet, Date.from_day_number(workday))
-}
-
 // This says it again from the worker's side, so that a slip in `includes_day` can't hide.
-spec fn is_outside_dates(sheet: Timesheet, date: Date) -> Bool {
+pub spec fn is_outside_dates(sheet: Timesheet, date: Date) -> Bool {
   (sheet.employment.first_date is some(first) and date < first)
     or (sheet.employment.last_date is some(last) and date > last)
 }
@@ -190,98 +178,6 @@ pub spec fn pays_holidays_their_rate(terms: Terms, sheet: Timesheet, slip: Paysl
 pub spec fn pays_each_allowance(terms: Terms, slip: Payslip) -> Bool {
   dates_overlap_month = employment.overlaps_month(slip.employment, slip.month)
   earnings.grant_allowances(slip.earnings, terms.allowances, slip.attendance, dates_overlap_month)
-}
-
-// The shift began in a workday that counts, or is clocked as running into the month from before.
-spec fn is_relevant(terms: Terms, month: YearMonth, shift: Shift) -> Bool {
-  opening = start_of(terms, month.first_day().day_number())
-  is_counted(terms, month, workday_of(terms, shift.clock_in))
-    or (shift.clock_out is some(clock_out)
-      and shift.clock_in.number() < opening < clock_out.number())
-}
-
-// Each relevant shift is flagged once if it has no clock-out or is longer than a day. The only
-// other flags are for the month's shifts that are outside the first and last dates.
-pub spec fn flags_doubtful_shifts(terms: Terms, sheet: Timesheet, flags: [Flag]) -> Bool {
-  has_all = every shift in sheet.shifts {
-    if is_relevant(terms, sheet.month, shift)
-        and (shift.clock_out is none or shifts.clocked_minutes(shift) > 1440) {
-      any flag in flags {
-        flag is not :outside_employment(_) and is_flag_of(terms, sheet, flag, shift)
-      }
-    }
-  }
-
-  has_no_others = every flag in flags {
-    any shift in sheet.shifts {
-      is_relevant(terms, sheet.month, shift) and is_flag_of(terms, sheet, flag, shift)
-    }
-  }
-
-  has_all and has_no_others and are_in_order(flags)
-}
-
-spec fn is_flag_of(terms: Terms, sheet: Timesheet, flag: Flag, shift: Shift) -> Bool {
-  flagged_at(flag) == shift.clock_in and match flag {
-    :missing_clock_out(_, _, clause) => shift.clock_out is none and clause == terms.estimate.clause
-    :longer_than_a_day(_, minutes) => minutes == shifts.clocked_minutes(shift) and minutes > 1440
-    :outside_employment(at) => is_paid_outside_dates(sheet, workday_of(terms, at))
-  }
-}
-
-pub spec fn flagged_at(flag: Flag) -> ClockTime {
-  match flag {
-    :missing_clock_out(at, _, _) | :longer_than_a_day(at, _) | :outside_employment(at) => at
-  }
-}
-
-pub spec fn are_in_order(flags: [Flag]) -> Bool {
-  every later in 0..flags.size {
-    every earlier in 0..later { comes_before(flags[earlier], flags[later]) }
-  }
-}
-
-// A shift's flag for the dates follows its other one.
-spec fn comes_before(first: Flag, second: Flag) -> Bool {
-  (earlier, later) = (flagged_at(first).number(), flagged_at(second).number())
-  earlier < later
-    or (earlier == later
-      and first is not :outside_employment(_)
-      and second is :outside_employment(_))
-}
-
-pub spec fn estimated_on(terms: Terms, flags: [Flag], day: Int) -> Int {
-  flags.sum(flag => if flag is :missing_clock_out(at, minutes, _) and workday_of(terms, at) == day {
-    minutes
-  } else {
-    0
-  })
-}
-
-// An estimate makes its workday up to the contract's length, and no further. Only the next clock-in
-// or the end of the calendar stops it sooner.
-pub spec fn makes_days_up(terms: Terms, sheet: Timesheet, flags: [Flag]) -> Bool {
-  every flag in flags {
-    if flag is :missing_clock_out(at, minutes, _) {
-      is_fair_estimate(terms, sheet, flags, at, minutes)
-    }
-  }
-}
-
-spec fn is_fair_estimate(
-  terms: Terms,
-  sheet: Timesheet,
-  flags: [Flag],
-  at: ClockTime,
-  minutes: Int,
-) -> Bool {
-  (day, end) = (workday_of(terms, at), at.number() + minutes)
-  in_day = shifts.clocked_on(terms, sheet.shifts, day) + estimated_on(terms, flags, day)
-  is_cut_short = end == clock.last_minute
-    or (minutes > 0 and any next in sheet.shifts { next.clock_in.number() == end })
-
-  (in_day >= terms.estimate.day_minutes or is_cut_short)
-    and (in_day <= terms.estimate.day_minutes or minutes == 0)
 }
 
 // A shift of the workday `day` has this minute, by its clock times or by the estimate in its flag.

@@ -32,12 +32,6 @@ pub spec fn are_spans_of(terms: Terms, spans: [Span], shifts: [Shift]) -> Bool {
     }
 }
 
-pub spec fn have_their_workdays(terms: Terms, spans: [Span]) -> Bool {
-  every span in spans {
-    span.workday == workday_of(terms, ClockTime.from_number(span.start))
-  }
-}
-
 pub spec fn are_in_order(spans: [Span]) -> Bool {
   every later in 0..spans.size {
     every earlier in 0..later {
@@ -127,4 +121,12 @@ pub spec fn add_up_to(terms: Terms, spans: [Span], shifts: [Shift]) -> Bool {
   every day: Int {
     minutes_on(spans, day) == clocked_on(terms, shifts, day) + estimated_on(spans, day)
   }
+}
+
+// All that `resolve` promises of the spans that it returns.
+pub spec fn are_resolved(terms: Terms, spans: [Span], shifts: [Shift]) -> Bool {
+  are_in_order(spans)
+    and are_spans_of(terms, spans, shifts)
+    and are_made_up(spans, terms.estimate.day_minutes)
+    and add_up_to(terms, spans, shifts)
 }

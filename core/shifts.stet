@@ -30,13 +30,12 @@ BadShift is Shown {
 pub data Span { workday: DayNumber, start: Minute, end: Minute, is_estimated: Bool }
   where start <= end
 
+pub fn Span.clock_in(self) -> ClockTime { ClockTime.from_number(@start) }
+
 // Returns a span for each shift, earliest first.
 pub fn resolve(terms: Terms, shifts: [Shift]) -> List<Span> {
   claim succeeds == are_possible(shifts)
-  claim if succeeds { are_in_order(result) and are_spans_of(terms, result, shifts) }
-  claim if succeeds {
-    are_made_up(result, terms.estimate.day_minutes) and add_up_to(terms, result, shifts)
-  }
+  claim if succeeds { are_resolved(terms, result, shifts) }
 
   var spans = List<Span>()
   for at, shift in shifts {

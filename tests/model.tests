@@ -3,7 +3,7 @@
 
 import random
 import time { Date }
-import /core/payslips { Flag }
+import /core/flags { Flag }
 import /wages
 import ./cases { Card, Case, Rules }
 
