@@ -2,36 +2,56 @@
 
 part of payslips
 
-// `spans` are the timesheet's, and `counted` are those of them that count toward its month.
-spec fn are_spans_that_count(
-  terms: Terms,
-  sheet: Timesheet,
-  spans: [Span],
-  counted: [Span],
-) -> Bool {
-  shifts.are_in_order(spans)
-    and shifts.are_spans_of(terms, spans, sheet.shifts)
-    and (every span in counted {
-      spans.has(span) and promises.is_counted(terms, sheet.month, span.workday)
-    })
-    and every span in spans {
-      not promises.is_counted(terms, sheet.month, span.workday) or counted.has(span)
+// The stretches have just the minutes of the spans that count toward the month.
+spec fn divide_counted_spans(labeled: [Stretch], period: Period, spans: [Span]) -> Bool {
+  (every stretch in labeled {
+    any span in spans { period.counts(span) and stretches.is_part_of(stretch, span) }
+  })
+    and every day: Int, minute: Int {
+      stretches.has_minute(labeled, day, minute)
+        == (period.counted_from <= day <= period.last and shifts.has_minute(spans, day, minute))
     }
 }
 
-proof fn spans_are_worked(
+proof fn spans_are_worked(terms: Terms, sheet: Timesheet, spans: [Span], flagged: [Flag]) {
+  require shifts.are_spans_of(terms, spans, sheet.shifts)
+  require flags.match_spans(terms, sheet, flagged, spans)
+  claim every day: Int, minute: Int {
+    if promises.is_counted(terms, sheet.month, day) {
+      shifts.has_minute(spans, day, minute)
+        == promises.is_worked(terms, sheet, flagged, day, minute)
+    }
+  }
+}
+
+proof fn stretches_match_shifts(
   terms: Terms,
   sheet: Timesheet,
+  slip: Payslip,
   spans: [Span],
-  counted: [Span],
-  flagged: [Flag],
+  labeled: [Stretch],
 ) {
-  require are_spans_that_count(terms, sheet, spans, counted),
-    flags.match_spans(terms, sheet, flagged, spans)
-  claim every day: Int, minute: Int {
-    shifts.has_minute(counted, day, minute)
-      == (promises.is_counted(terms, sheet.month, day)
-        and promises.is_worked(terms, sheet, flagged, day, minute))
+  spec period = Period(terms, sheet.month)
+
+  require shifts.are_in_order(spans), shifts.are_spans_of(terms, spans, sheet.shifts)
+  require divide_counted_spans(labeled, period, spans), stretches.are_apart(slip.stretches)
+  require slip.stretches == stretches.starting_from(labeled, period.first)
+
+  claim promises.has_each_minute_once(terms, sheet, slip)
+  claim promises.has_only_its_shifts(terms, sheet, slip)
+  claim promises.stops_at_clock_ins(terms, sheet, slip)
+
+  prove every stretch in slip.stretches {
+    any span in spans { stretches.is_part_of(stretch, span) and period.pays(span) }
+  }
+
+  prove every span in spans {
+    if period.pays(span) {
+      every minute in span.start..span.end {
+        stretches.has_minute(labeled, span.workday, minute)
+          and any stretch in slip.stretches { stretches.covers(stretch, minute) }
+      }
+    }
   }
 }
 
@@ -86,6 +106,7 @@ proof fn holidays_have_their_rate(
 proof fn absences_and_days_off_are_fair(terms: Terms, sheet: Timesheet, slip: Payslip) {
   require promises.records_attendance(terms, sheet, slip.attendance)
   require promises.lists_days_off(terms, sheet, slip)
+  claim promises.counts_clock_ins_as_present(terms, sheet, slip)
   claim promises.excuses_holidays_and_leave(sheet, slip)
   claim promises.keeps_within_employment(sheet, slip)
 }

@@ -128,49 +128,26 @@ pub fn make(terms: Terms, sheet: Timesheet) -> Payslip {
   claim if succeeds { promises.deducts_only_what_is_allowed(terms, sheet, result) }
   claim if succeeds { promises.explains_deductions(terms, result) }
 
-  since = periods.needed_from(terms, sheet.month)
-  if sheet.complete_from > since { fail StartsTooLate { needed_from: since } }
-
+  spans = checked_spans(terms, sheet)
   period = Period(terms, sheet.month)
-  spans = shifts.resolve(terms, sheet.shifts)
-  leave.check(terms, sheet.month, sheet.leave)
-  counted = spans.filter(span => period.counts(span))
+  other_months = unpaid_clock_ins(period, spans)
 
-  labeled = stretches.label(terms, sheet.holidays, counted)
+  labeled = counted_stretches(terms, sheet, period, spans)
   worked = stretches.from_day(labeled, period.first)
-  prove every stretch in worked {
-    any span in spans {
-      stretches.is_part_of(stretch, span) and span.workday <= period.last
-    }
-  }
-
-  prove every span in counted {
-    if period.pays(span) {
-      every minute in span.start..span.end {
-        any stretch in worked { stretches.covers(stretch, minute) }
-      }
-    }
-  }
-
-  flagged = flags.in_month(terms, sheet, spans)
-  proof spans_are_worked(terms, sheet, spans, counted, flagged)
-
-  excused = all_excused(sheet)
-  days = attendance.in_month(terms, sheet.month, sheet.employment, spans, excused)
-  proof attendance_matches_shifts(terms, sheet, spans, excused, days)
-
+  days = attendance_of(terms, sheet, spans)
   days_off =
     time_off.in_month(terms, sheet.month, sheet.employment, worked, sheet.holidays, sheet.leave)
-  lines = earnings.itemize(terms, worked, days_off, days, sheet.employment.overlaps(sheet.month))
 
+  lines = earnings.itemize(terms, worked, days_off, days, sheet.employment.overlaps(sheet.month))
   gross = earnings.total(lines)
+
+  // Callers are promised that every other refusal comes first. That includes TooLarge, which isn't
+  // known until the pay is added up.
+  employment.check(sheet.employment, sheet.month, has_shift: other_months.size < spans.size)
+
   cap = deductions.cap_for(terms, gross)
   decided = deductions.decide(terms, sheet.deductions, cap?.amount else 0)
   deducted = decided.sum(line => line.taken)
-
-  // Every other refusal comes before this one, even that the pay is too large.
-  has_shift = spans.any(span => period.pays(span))
-  employment.check(sheet.employment, sheet.month, has_shift)
 
   slip = Payslip {
     month: sheet.month,
@@ -179,12 +156,12 @@ pub fn make(terms: Terms, sheet: Timesheet) -> Payslip {
     workday: terms.workday,
     first_week: first_week_of(terms, sheet.month, labeled),
     stretches: worked,
-    other_months: spans.filter(span => not period.pays(span)).map(span => span.clock_in()),
+    other_months,
     day_off: terms.day_off,
     days_off,
     leave_used: time_off.leave_used(sheet.leave, days_off),
     attendance: days,
-    flags: flagged,
+    flags: flags.in_month(terms, sheet, spans),
     earnings: lines,
     gross,
     cap,
@@ -194,12 +171,57 @@ pub fn make(terms: Terms, sheet: Timesheet) -> Payslip {
   }
 
   // This is the longer list that `labels_each_minute` says exists.
-  prove promises.labels_counted_days(terms, sheet, slip, labeled)
+  prove promises.labels_counted_days(terms, sheet, slip, labeled) by {
+    spans_are_worked(terms, sheet, spans, slip.flags)
+  }
+
+  proof stretches_match_shifts(terms, sheet, slip, spans, labeled)
   proof overtime_is_shown(terms, sheet, slip, labeled)
   proof holidays_have_their_rate(terms, sheet, slip, labeled)
   proof absences_and_days_off_are_fair(terms, sheet, slip)
   proof steps_are_kept(terms, sheet, slip)
   slip
+}
+
+// Returns a span for each shift, unless the timesheet starts too late, or has bad shifts or leave.
+fn checked_spans(terms: Terms, sheet: Timesheet) -> List<Span> {
+  since = periods.needed_from(terms, sheet.month)
+  if sheet.complete_from > since { fail StartsTooLate { needed_from: since } }
+
+  spans = shifts.resolve(terms, sheet.shifts)
+  leave.check(terms, sheet.month, sheet.leave)
+  spans
+}
+
+fn unpaid_clock_ins(period: Period, spans: [Span]) -> List<ClockTime> {
+  claim (result.size < spans.size) == any span in spans { period.pays(span) }
+
+  spans.filter(span => not period.pays(span)).map(span => span.clock_in())
+}
+
+// The days before the 1st are labeled too, since they count toward the first week's limit.
+fn counted_stretches(
+  terms: Terms,
+  sheet: Timesheet,
+  period: Period,
+  spans: [Span],
+) -> List<Stretch> {
+  proved require shifts.are_in_order(spans)
+  claim stretches.are_sound(terms, result) and stretches.have_days_in_order(result)
+  claim stretches.have_right_labels(terms, sheet.holidays, result)
+  claim divide_counted_spans(result, period, spans)
+
+  stretches.label(terms, sheet.holidays, spans.filter(span => period.counts(span)))
+}
+
+fn attendance_of(terms: Terms, sheet: Timesheet, spans: [Span]) -> Attendance {
+  proved require shifts.are_in_order(spans), shifts.are_spans_of(terms, spans, sheet.shifts)
+  claim promises.records_attendance(terms, sheet, result) and result.present.size <= 31
+
+  excused = all_excused(sheet)
+  days = attendance.in_month(terms, sheet.month, sheet.employment, spans, excused)
+  proof attendance_matches_shifts(terms, sheet, spans, excused, days)
+  days
 }
 
 // A holiday or a date of leave is excused whether or not it's paid.
