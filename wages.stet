@@ -48,63 +48,60 @@ export fn Contract.payslip(self, sheet: Timesheet) -> Payslip
     == (promises.goes_back_far_enough(@terms, sheet) and not shifts.are_possible(sheet.shifts))
   claim (fails BadLeave) == promises.has_only_bad_leave(@terms, sheet)
   claim if fails TooLarge(_) { not earnings.is_modest(@terms) }
-  claim if succeeds { promises.has_a_workday_to_pay(@terms, sheet) }
   claim if fails BadEmployment(bad) { employment.is_reason(bad, sheet.employment, sheet.month) }
-
-  // Every worked minute is paid once, under one base category, wherever the dates lie.
   claim if fails BadEmployment(_) { not promises.owes_for_work(@terms, sheet) }
+  claim if succeeds { promises.has_a_workday_to_pay(@terms, sheet) }
+
+  // The heading has the month, dates, currency and workday that were given.
+  claim if succeeds { promises.repeats_what_was_given(@terms, sheet, result) }
+
+  // Every worked minute is paid once, wherever the dates lie.
   claim if succeeds { promises.has_each_minute_once(@terms, sheet, result) }
+  claim if succeeds { promises.has_the_worked_minutes(@terms, sheet, result) }
   claim if succeeds { promises.has_only_its_shifts(@terms, sheet, result) }
   claim if succeeds { promises.stops_at_clock_ins(@terms, sheet, result) }
-  claim if succeeds { promises.limits_ordinary_time(@terms, result) }
+
+  // Each minute has one base category, which is the best paid that covers it.
   claim if succeeds { promises.labels_each_minute(@terms, sheet, result) }
+  claim if succeeds { promises.limits_ordinary_time(@terms, result) }
+  claim if succeeds { promises.pays_holidays_their_rate(@terms, sheet, result) }
 
   // The payslip alone shows where each week's overtime begins.
   claim if succeeds { promises.names_the_first_week(@terms, result) }
   claim if succeeds { promises.shows_where_overtime_begins(@terms, result) }
 
-  // Each amount follows from the contract.
-  claim if succeeds {
-    result.month == sheet.month
-      and result.employment == sheet.employment
-      and result.currency == @terms.currency
-      and result.workday == @terms.workday
-  }
-
-  claim if succeeds { promises.can_be_checked(@terms, result) }
-  claim if succeeds { promises.pays_each_allowance(@terms, result) }
+  // A missing clock-out, a holiday or leave is never treated as an absence.
   claim if succeeds {
     promises.records_attendance(@terms, sheet, result.attendance)
   }
 
-  // The days off are those that are owed, and the lines pay just those.
-  claim if succeeds { promises.lists_days_off(@terms, sheet, result) }
-  claim if succeeds { earnings.pay_for_days_off(result.earnings, result.days_off) }
+  claim if succeeds { promises.counts_clock_ins_as_present(@terms, sheet, result) }
+  claim if succeeds { promises.excuses_holidays_and_leave(sheet, result) }
 
-  // Nobody is paid off for too much, or made absent or underpaid by a holiday or leave.
+  // The days off are those that are owed, and nobody is paid off for too much.
+  claim if succeeds { promises.lists_days_off(@terms, sheet, result) }
   claim if succeeds { promises.pays_off_only_what_is_short(@terms, result) }
   claim if succeeds { promises.keeps_to_steps(@terms, sheet, result) }
-  claim if succeeds { promises.excuses_holidays_and_leave(sheet, result) }
-  claim if succeeds { promises.pays_holidays_their_rate(@terms, sheet, result) }
 
   // Nobody is absent, off or charged leave outside their first and last dates.
   claim if succeeds { promises.keeps_within_employment(sheet, result) }
 
-  // Nobody is paid for a workday outside those dates without a flag.
-  claim if succeeds { flags.cover_work_outside_dates(@terms, sheet, result.flags) }
-
-  // A missing clock-out is flagged, and never treated as an absence.
-  claim if succeeds { flags.cover_doubtful_shifts(@terms, sheet, result.flags) }
-  claim if succeeds { flags.are_justified(@terms, sheet, result.flags) }
-  claim if succeeds { flags.are_in_order(result.flags) }
-  claim if succeeds { flags.have_fair_estimates(@terms, sheet, result.flags) }
-  claim if succeeds { promises.has_the_worked_minutes(@terms, sheet, result) }
-  claim if succeeds { promises.counts_clock_ins_as_present(@terms, sheet, result) }
+  // Each amount follows from the contract, and the lines pay just what the payslip lists.
+  claim if succeeds { promises.can_be_checked(@terms, result) }
+  claim if succeeds { promises.pays_each_allowance(@terms, result) }
+  claim if succeeds { earnings.pay_for_days_off(result.earnings, result.days_off) }
 
   // Deductions never exceed the cap, or use a forbidden category.
   claim if succeeds { promises.keeps_to_the_cap(@terms, result) }
   claim if succeeds { promises.deducts_only_what_is_allowed(@terms, sheet, result) }
   claim if succeeds { promises.explains_deductions(@terms, result) }
+
+  // A missing clock-out, a long shift and work outside the dates are flagged, and nothing else is.
+  claim if succeeds { flags.cover_doubtful_shifts(@terms, sheet, result.flags) }
+  claim if succeeds { flags.cover_work_outside_dates(@terms, sheet, result.flags) }
+  claim if succeeds { flags.are_justified(@terms, sheet, result.flags) }
+  claim if succeeds { flags.are_in_order(result.flags) }
+  claim if succeeds { flags.have_fair_estimates(@terms, sheet, result.flags) }
 
   payslips.make(@terms, sheet)
 }

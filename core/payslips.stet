@@ -6,13 +6,13 @@ import time { Date, YearMonth }
 import ./attendance { Attendance }
 import ./clock { ClockTime }
 import ./deductions { Cap, Deduction, Request }
-import ./earnings { Earning }
+import ./earnings { Earning, TooLarge }
 import ./employment { BadEmployment, Employment }
 import ./flags { Flag }
-import ./leave { Leave }
+import ./leave { BadLeave, Leave }
 import ./periods { Period }
 import ./promises
-import ./shifts { Shift, Span }
+import ./shifts { BadShift, Shift, Span }
 import ./stretches { Stretch }
 import ./terms { Clause, Currency, FullDayOff, Money, Terms, Workday }
 import ./time_off { DayOff, LeaveUsed }
@@ -80,53 +80,56 @@ pub data Payslip {
   net: Money,
 }
 
+// Its claims are those of `Contract.payslip` in wages.stet, line for line, and are explained there.
 pub fn make(terms: Terms, sheet: Timesheet) -> Payslip {
   claim never panics
   claim terminates
   claim (fails StartsTooLate) == not promises.goes_back_far_enough(terms, sheet)
-  claim (fails shifts.BadShift)
+  claim (fails BadShift)
     == (promises.goes_back_far_enough(terms, sheet) and not shifts.are_possible(sheet.shifts))
-  claim (fails leave.BadLeave) == promises.has_only_bad_leave(terms, sheet)
-  claim if fails earnings.TooLarge(_) { not earnings.is_modest(terms) }
-  claim if succeeds { promises.has_a_workday_to_pay(terms, sheet) }
+  claim (fails BadLeave) == promises.has_only_bad_leave(terms, sheet)
+  claim if fails TooLarge(_) { not earnings.is_modest(terms) }
   claim if fails BadEmployment(bad) { employment.is_reason(bad, sheet.employment, sheet.month) }
-
   claim if fails BadEmployment(_) { not promises.owes_for_work(terms, sheet) }
+  claim if succeeds { promises.has_a_workday_to_pay(terms, sheet) }
+
+  claim if succeeds { promises.repeats_what_was_given(terms, sheet, result) }
+
   claim if succeeds { promises.has_each_minute_once(terms, sheet, result) }
+  claim if succeeds { promises.has_the_worked_minutes(terms, sheet, result) }
   claim if succeeds { promises.has_only_its_shifts(terms, sheet, result) }
   claim if succeeds { promises.stops_at_clock_ins(terms, sheet, result) }
-  claim if succeeds { promises.limits_ordinary_time(terms, result) }
+
   claim if succeeds { promises.labels_each_minute(terms, sheet, result) }
+  claim if succeeds { promises.limits_ordinary_time(terms, result) }
+  claim if succeeds { promises.pays_holidays_their_rate(terms, sheet, result) }
+
   claim if succeeds { promises.names_the_first_week(terms, result) }
   claim if succeeds { promises.shows_where_overtime_begins(terms, result) }
-  claim if succeeds {
-    result.month == sheet.month
-      and result.employment == sheet.employment
-      and result.currency == terms.currency
-      and result.workday == terms.workday
-  }
+
+  claim if succeeds { promises.records_attendance(terms, sheet, result.attendance) }
+  claim if succeeds { promises.counts_clock_ins_as_present(terms, sheet, result) }
+  claim if succeeds { promises.excuses_holidays_and_leave(sheet, result) }
+
+  claim if succeeds { promises.lists_days_off(terms, sheet, result) }
+  claim if succeeds { promises.pays_off_only_what_is_short(terms, result) }
+  claim if succeeds { promises.keeps_to_steps(terms, sheet, result) }
+
+  claim if succeeds { promises.keeps_within_employment(sheet, result) }
 
   claim if succeeds { promises.can_be_checked(terms, result) }
   claim if succeeds { promises.pays_each_allowance(terms, result) }
-  claim if succeeds { promises.records_attendance(terms, sheet, result.attendance) }
-  claim if succeeds { flags.cover_doubtful_shifts(terms, sheet, result.flags) }
-  claim if succeeds { flags.are_justified(terms, sheet, result.flags) }
-  claim if succeeds { flags.are_in_order(result.flags) }
-  claim if succeeds { flags.have_fair_estimates(terms, sheet, result.flags) }
-  claim if succeeds { promises.has_the_worked_minutes(terms, sheet, result) }
-  claim if succeeds { promises.counts_clock_ins_as_present(terms, sheet, result) }
-  claim if succeeds { promises.lists_days_off(terms, sheet, result) }
   claim if succeeds { earnings.pay_for_days_off(result.earnings, result.days_off) }
-  claim if succeeds { promises.pays_off_only_what_is_short(terms, result) }
-  claim if succeeds { promises.keeps_to_steps(terms, sheet, result) }
-  claim if succeeds { promises.excuses_holidays_and_leave(sheet, result) }
-  claim if succeeds { promises.pays_holidays_their_rate(terms, sheet, result) }
-  claim if succeeds { promises.keeps_within_employment(sheet, result) }
-  claim if succeeds { flags.cover_work_outside_dates(terms, sheet, result.flags) }
 
   claim if succeeds { promises.keeps_to_the_cap(terms, result) }
   claim if succeeds { promises.deducts_only_what_is_allowed(terms, sheet, result) }
   claim if succeeds { promises.explains_deductions(terms, result) }
+
+  claim if succeeds { flags.cover_doubtful_shifts(terms, sheet, result.flags) }
+  claim if succeeds { flags.cover_work_outside_dates(terms, sheet, result.flags) }
+  claim if succeeds { flags.are_justified(terms, sheet, result.flags) }
+  claim if succeeds { flags.are_in_order(result.flags) }
+  claim if succeeds { flags.have_fair_estimates(terms, sheet, result.flags) }
 
   spans = checked_spans(terms, sheet)
   period = Period(terms, sheet.month)

@@ -1,5 +1,5 @@
 // What a payslip promises the worker. wages.stet claims each of these of the function that Go
-// calls.
+// calls, in this order. The promises about flags are in flag_claims.stet.
 
 import time { Date, YearMonth }
 import ./attendance { Attendance }
@@ -15,6 +15,8 @@ import ./stretches { Stretch }
 import ./terms { Terms }
 import ./time_off
 
+// ---- The days that count ----
+
 pub spec fn is_in_month(day: Int, month: YearMonth) -> Bool {
   month.first_day().day_number() <= day <= month.last_day().day_number()
 }
@@ -28,6 +30,8 @@ pub spec fn first_counted(terms: Terms, month: YearMonth) -> Int {
 pub spec fn is_counted(terms: Terms, month: YearMonth, day: Int) -> Bool {
   first_counted(terms, month) <= day <= month.last_day().day_number()
 }
+
+// ---- Valid timesheets ----
 
 // The timesheet is complete for every day that counts, as far back as the calendar goes.
 pub spec fn goes_back_far_enough(terms: Terms, sheet: Timesheet) -> Bool {
@@ -52,6 +56,17 @@ pub spec fn has_a_workday_to_pay(terms: Terms, sheet: Timesheet) -> Bool {
   employment.overlaps_month(sheet.employment, sheet.month) or owes_for_work(terms, sheet)
 }
 
+// ---- The heading ----
+
+pub spec fn repeats_what_was_given(terms: Terms, sheet: Timesheet, slip: Payslip) -> Bool {
+  slip.month == sheet.month
+    and slip.employment == sheet.employment
+    and slip.currency == terms.currency
+    and slip.workday == terms.workday
+}
+
+// ---- Worked minutes ----
+
 // Every clocked minute of the month's shifts is in a stretch, and no minute is in two.
 pub spec fn has_each_minute_once(terms: Terms, sheet: Timesheet, slip: Payslip) -> Bool {
   stretches.are_apart(slip.stretches) and every shift in sheet.shifts {
@@ -62,6 +77,36 @@ pub spec fn has_each_minute_once(terms: Terms, sheet: Timesheet, slip: Payslip) 
       }
     }
   }
+}
+
+// The stretches have just the month's worked minutes, so an estimate is paid as its flag says.
+pub spec fn has_the_worked_minutes(terms: Terms, sheet: Timesheet, slip: Payslip) -> Bool {
+  (first, last) = (sheet.month.first_day().day_number(), sheet.month.last_day().day_number())
+  every day: Int, minute: Int {
+    stretches.has_minute(slip.stretches, day, minute)
+      == (first <= day <= last and is_worked(terms, sheet, slip.flags, day, minute))
+  }
+}
+
+// A shift of the workday `day` has this minute, by its clock times or by the estimate in its flag.
+pub spec fn is_worked(
+  terms: Terms,
+  sheet: Timesheet,
+  flags: [Flag],
+  day: Int,
+  minute: Int,
+) -> Bool {
+  is_clocked = any shift in sheet.shifts {
+    is_within(terms, shift.clock_in, shifts.clocked_minutes(shift), day, minute)
+  }
+
+  is_clocked or any flag in flags {
+    flag is :missing_clock_out(at, minutes, _) and is_within(terms, at, minutes, day, minute)
+  }
+}
+
+spec fn is_within(terms: Terms, clock_in: ClockTime, minutes: Int, day: Int, minute: Int) -> Bool {
+  workday_of(terms, clock_in) == day and 0 <= minute - clock_in.number() < minutes
 }
 
 // Every stretch comes from one of the month's shifts.
@@ -92,123 +137,7 @@ pub spec fn stops_at_clock_ins(terms: Terms, sheet: Timesheet, slip: Payslip) ->
   }
 }
 
-// The ordinary rate is never paid beyond a limit, or on a rest day.
-pub spec fn limits_ordinary_time(terms: Terms, slip: Payslip) -> Bool {
-  stretches.keep_to_limits(terms, slip.stretches)
-    and every stretch in slip.stretches { stretches.respects_rest(terms, stretch) }
-}
-
-// The lines pay for just the stretches, at the contract's rates, and add up to the gross.
-pub spec fn can_be_checked(terms: Terms, slip: Payslip) -> Bool {
-  earnings.pay_for(slip.earnings, slip.stretches)
-    and slip.gross == slip.earnings.sum(line => line.amount)
-    and every line in slip.earnings {
-      earnings.adds_up(line) and earnings.follows_contract(line, terms)
-    }
-}
-
-// The payslip lists just the days off that are owed, each in its step, and counts the leave used.
-pub spec fn lists_days_off(terms: Terms, sheet: Timesheet, slip: Payslip) -> Bool {
-  days = slip.days_off
-  slip.day_off == terms.day_off
-    and time_off.are_days_off(
-      terms, sheet.month, sheet.employment, slip.stretches, sheet.holidays, sheet.leave, days,
-    )
-    and time_off.follow_steps(terms, sheet.leave, days)
-    and time_off.count_leave(slip.leave_used, sheet.leave, days)
-}
-
-// No date is paid off twice, and its time off and its work never come to more than a day.
-pub spec fn pays_off_only_what_is_short(terms: Terms, slip: Payslip) -> Bool {
-  every at, day in slip.days_off {
-    worked = stretches.worked_in_day(slip.stretches, day.date.day_number())
-    is_in_month(day.date.day_number(), slip.month)
-      and worked + day.minutes <= (terms.day_off?.minutes else 0)
-      and every earlier in 0..at { slip.days_off[earlier].date != day.date }
-  }
-}
-
-// No step pays more days than its clause gives, less any of them that were already used.
-pub spec fn keeps_to_steps(terms: Terms, sheet: Timesheet, slip: Payslip) -> Bool {
-  every entry in sheet.leave {
-    terms.leave_named(entry.kind) is some(rule) and every at, step in rule.steps {
-      already_used = max(entry.used_before - time_off.days_given(rule, at), 0)
-      time_off.days_in_step(slip.days_off, entry.kind, at) <= max(step.days - already_used, 0)
-    }
-  }
-}
-
-// A holiday or a date of leave is never an absence, even if it's unpaid.
-pub spec fn excuses_holidays_and_leave(sheet: Timesheet, slip: Payslip) -> Bool {
-  every date in slip.attendance.absent {
-    not sheet.holidays.has(date) and every entry in sheet.leave { not entry.dates.has(date) }
-  }
-}
-
-// Nobody is absent, off or charged a day of leave before their first date or after their last.
-pub spec fn keeps_within_employment(sheet: Timesheet, slip: Payslip) -> Bool {
-  (every date in slip.attendance.absent { not is_outside_dates(sheet, date) })
-    and (every day in slip.days_off { not is_outside_dates(sheet, day.date) })
-    and every used in slip.leave_used {
-      used.after - used.before
-        == slip.days_off.count(day => day.kind is :leave(name, _) and name == used.kind)
-    }
-}
-
-// This says it again from the worker's side, so that a slip in `includes_day` can't hide.
-pub spec fn is_outside_dates(sheet: Timesheet, date: Date) -> Bool {
-  (sheet.employment.first_date is some(first) and date < first)
-    or (sheet.employment.last_date is some(last) and date > last)
-}
-
-// No minute of a holiday is ordinary, or paid at less than the contract's rate for holidays.
-pub spec fn pays_holidays_their_rate(terms: Terms, sheet: Timesheet, slip: Payslip) -> Bool {
-  holiday = terms.holiday else return true
-  every stretch in slip.stretches {
-    if stretch.minutes > 0 and sheet.holidays.has(stretch.start.date) {
-      stretch.category != :ordinary
-        and stretches.base_rate(terms, stretch.category) is some(rate)
-        and rate.percent >= holiday.percent
-    }
-  }
-}
-
-// Each allowance is listed once, and paid as often as the payslip's attendance earns it. No monthly
-// one is paid for a month that's wholly outside the first and last dates.
-pub spec fn pays_each_allowance(terms: Terms, slip: Payslip) -> Bool {
-  dates_overlap_month = employment.overlaps_month(slip.employment, slip.month)
-  earnings.grant_allowances(slip.earnings, terms.allowances, slip.attendance, dates_overlap_month)
-}
-
-// A shift of the workday `day` has this minute, by its clock times or by the estimate in its flag.
-pub spec fn is_worked(
-  terms: Terms,
-  sheet: Timesheet,
-  flags: [Flag],
-  day: Int,
-  minute: Int,
-) -> Bool {
-  is_clocked = any shift in sheet.shifts {
-    is_within(terms, shift.clock_in, shifts.clocked_minutes(shift), day, minute)
-  }
-
-  is_clocked or any flag in flags {
-    flag is :missing_clock_out(at, minutes, _) and is_within(terms, at, minutes, day, minute)
-  }
-}
-
-spec fn is_within(terms: Terms, clock_in: ClockTime, minutes: Int, day: Int, minute: Int) -> Bool {
-  workday_of(terms, clock_in) == day and 0 <= minute - clock_in.number() < minutes
-}
-
-// The stretches have just the month's worked minutes, so an estimate is paid as its flag says.
-pub spec fn has_the_worked_minutes(terms: Terms, sheet: Timesheet, slip: Payslip) -> Bool {
-  (first, last) = (sheet.month.first_day().day_number(), sheet.month.last_day().day_number())
-  every day: Int, minute: Int {
-    stretches.has_minute(slip.stretches, day, minute)
-      == (first <= day <= last and is_worked(terms, sheet, slip.flags, day, minute))
-  }
-}
+// ---- Labels ----
 
 // Each minute has the best paid category that covers it, and is night just if it's in the window.
 // The week's count may begin before the 1st, so the stretches are the end of a longer list.
@@ -237,7 +166,25 @@ pub spec fn labels_counted_days(
     }
 }
 
-pub spec fn already_counted(slip: Payslip) -> Int { slip.first_week?.ordinary_minutes else 0 }
+// The ordinary rate is never paid beyond a limit, or on a rest day.
+pub spec fn limits_ordinary_time(terms: Terms, slip: Payslip) -> Bool {
+  stretches.keep_to_limits(terms, slip.stretches)
+    and every stretch in slip.stretches { stretches.respects_rest(terms, stretch) }
+}
+
+// No minute of a holiday is ordinary, or paid at less than the contract's rate for holidays.
+pub spec fn pays_holidays_their_rate(terms: Terms, sheet: Timesheet, slip: Payslip) -> Bool {
+  holiday = terms.holiday else return true
+  every stretch in slip.stretches {
+    if stretch.minutes > 0 and sheet.holidays.has(stretch.start.date) {
+      stretch.category != :ordinary
+        and stretches.base_rate(terms, stretch.category) is some(rate)
+        and rate.percent >= holiday.percent
+    }
+  }
+}
+
+// ---- The weekly count ----
 
 // The payslip has the 1st's week just if that began earlier, as far back as the calendar goes.
 pub spec fn names_the_first_week(terms: Terms, slip: Payslip) -> Bool {
@@ -273,6 +220,10 @@ pub spec fn agrees_with_shown_count(
   (stretch.category != :ordinary or so_far < weekly.after_minutes)
     and (stretch.category != :weekly_overtime or so_far == weekly.after_minutes)
 }
+
+pub spec fn already_counted(slip: Payslip) -> Int { slip.first_week?.ordinary_minutes else 0 }
+
+// ---- Attendance ----
 
 // Each of the month's workdays with a clock-in is present, once. Any other is absent, unless it's
 // outside the employment, is dated on a rest day, is excused or may have earlier work left over.
@@ -318,6 +269,13 @@ pub spec fn counts_clock_ins_as_present(terms: Terms, sheet: Timesheet, slip: Pa
   }
 }
 
+// A holiday or a date of leave is never an absence, even if it's unpaid.
+pub spec fn excuses_holidays_and_leave(sheet: Timesheet, slip: Payslip) -> Bool {
+  every date in slip.attendance.absent {
+    not sheet.holidays.has(date) and every entry in sheet.leave { not entry.dates.has(date) }
+  }
+}
+
 // The timesheets have the same shifts, but some that fit in the contract's day have no clock-out.
 pub spec fn only_lacks_clock_outs(terms: Terms, forgotten: Timesheet, clocked: Timesheet) -> Bool {
   forgotten.month == clocked.month
@@ -332,6 +290,77 @@ pub spec fn only_lacks_clock_outs(terms: Terms, forgotten: Timesheet, clocked: T
           and shifts.clocked_minutes(shift) <= terms.estimate.day_minutes)
     }
 }
+
+// ---- Days off ----
+
+// The payslip lists just the days off that are owed, each in its step, and counts the leave used.
+pub spec fn lists_days_off(terms: Terms, sheet: Timesheet, slip: Payslip) -> Bool {
+  days = slip.days_off
+  slip.day_off == terms.day_off
+    and time_off.are_days_off(
+      terms, sheet.month, sheet.employment, slip.stretches, sheet.holidays, sheet.leave, days,
+    )
+    and time_off.follow_steps(terms, sheet.leave, days)
+    and time_off.count_leave(slip.leave_used, sheet.leave, days)
+}
+
+// No date is paid off twice, and its time off and its work never come to more than a day.
+pub spec fn pays_off_only_what_is_short(terms: Terms, slip: Payslip) -> Bool {
+  every at, day in slip.days_off {
+    worked = stretches.worked_in_day(slip.stretches, day.date.day_number())
+    is_in_month(day.date.day_number(), slip.month)
+      and worked + day.minutes <= (terms.day_off?.minutes else 0)
+      and every earlier in 0..at { slip.days_off[earlier].date != day.date }
+  }
+}
+
+// No step pays more days than its clause gives, less any of them that were already used.
+pub spec fn keeps_to_steps(terms: Terms, sheet: Timesheet, slip: Payslip) -> Bool {
+  every entry in sheet.leave {
+    terms.leave_named(entry.kind) is some(rule) and every at, step in rule.steps {
+      already_used = max(entry.used_before - time_off.days_given(rule, at), 0)
+      time_off.days_in_step(slip.days_off, entry.kind, at) <= max(step.days - already_used, 0)
+    }
+  }
+}
+
+// ---- The first and last dates ----
+
+// Nobody is absent, off or charged a day of leave before their first date or after their last.
+pub spec fn keeps_within_employment(sheet: Timesheet, slip: Payslip) -> Bool {
+  (every date in slip.attendance.absent { not is_outside_dates(sheet, date) })
+    and (every day in slip.days_off { not is_outside_dates(sheet, day.date) })
+    and every used in slip.leave_used {
+      used.after - used.before
+        == slip.days_off.count(day => day.kind is :leave(name, _) and name == used.kind)
+    }
+}
+
+// This says it again from the worker's side, so that a slip in `includes_day` can't hide.
+pub spec fn is_outside_dates(sheet: Timesheet, date: Date) -> Bool {
+  (sheet.employment.first_date is some(first) and date < first)
+    or (sheet.employment.last_date is some(last) and date > last)
+}
+
+// ---- Earnings ----
+
+// The lines pay for just the stretches, at the contract's rates, and add up to the gross.
+pub spec fn can_be_checked(terms: Terms, slip: Payslip) -> Bool {
+  earnings.pay_for(slip.earnings, slip.stretches)
+    and slip.gross == slip.earnings.sum(line => line.amount)
+    and every line in slip.earnings {
+      earnings.adds_up(line) and earnings.follows_contract(line, terms)
+    }
+}
+
+// Each allowance is listed once, and paid as often as the payslip's attendance earns it. No monthly
+// one is paid for a month that's wholly outside the first and last dates.
+pub spec fn pays_each_allowance(terms: Terms, slip: Payslip) -> Bool {
+  dates_overlap_month = employment.overlaps_month(slip.employment, slip.month)
+  earnings.grant_allowances(slip.earnings, terms.allowances, slip.attendance, dates_overlap_month)
+}
+
+// ---- Deductions ----
 
 pub spec fn keeps_to_the_cap(terms: Terms, slip: Payslip) -> Bool {
   slip.deducted == slip.deductions.sum(line => line.taken)
