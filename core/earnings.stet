@@ -64,13 +64,19 @@ spec fn has_its_days(line: Earning, days: [DayOff]) -> Bool {
     or time.minutes == days.sum(day => if day.kind == kind { day.minutes } else { 0 })
 }
 
-// The amount is what the line's own numbers come to, to the nearest unit, with a half rounded up.
+// The amount is what the line's own numbers come to.
 pub spec fn adds_up(line: Earning) -> Bool {
   match line.basis {
-    :base(_, time) | :night_premium(time) | :time_off(_, time) =>
-      line.amount == (time.minutes * time.percent.units * time.hourly_pay + 300_000) / 600_000
+    :base(_, time) | :night_premium(time) | :time_off(_, time) => line.amount == worth_of(time)
     :allowance(_, _, times, rate) => line.amount == times * rate
   }
+}
+
+// An hour is 60 minutes, and 100% is 10,000 of a percentage's units. Adding half of the divisor
+// rounds to the nearest unit of money, with a half going up.
+spec fn worth_of(time: PaidTime) -> Int {
+  divisor = 60 * 10_000
+  (time.minutes * time.percent.units * time.hourly_pay + divisor / 2) / divisor
 }
 
 // The line's rate is the contract's for what it pays, and its clause is the one that gives that
@@ -141,8 +147,11 @@ const most_for_time = 1_000_000_000_000_000_000
 // Nor does a whole month off come to more than this.
 const most_for_days_off = 31 * 24 * 1_000_000_000
 
-// Returns a line for each category that was worked, then the night premium, then the time off, and
-// then the allowances. `dates_overlap_month` is about the worker's first and last dates.
+// Work has at most a line for each category, and one more for the night premium.
+const most_for_work = (Category.all.size + 1) * most_for_time
+
+// Returns the lines for work, then for time off, and then the allowances. `dates_overlap_month`
+// is about the worker's first and last dates.
 pub fn itemize(
   terms: Terms,
   worked: [Stretch],
@@ -155,6 +164,8 @@ pub fn itemize(
   proved require days_off.size <= 31
   proved require every day in days_off { time_off.has_clause(terms, day.kind) }
   claim never panics
+
+  // Work and time off come to at most 7 * 10^18, which leaves room for 31 days of every allowance.
   claim if is_modest(terms) {
     succeeds and result.sum(line => line.amount) <= Int.max_value()
   }
@@ -167,6 +178,30 @@ pub fn itemize(
 
   claim if succeeds {
     every line in result { adds_up(line) and follows_contract(line, terms) }
+  }
+
+  var lines = work_lines(terms, worked)
+  lines.append(time_off_lines(terms, days_off))
+  lines.append(allowance_lines(terms, days, dates_overlap_month))
+  lines
+}
+
+// Returns a line for each category that was worked, and then the night premium.
+fn work_lines(terms: Terms, worked: [Stretch]) -> List<Earning> {
+  proved require stretches.are_apart(worked)
+  proved require every stretch in worked { stretches.has_clauses(terms, stretch) }
+  claim never panics
+  claim if is_modest(terms) {
+    succeeds and result.sum(line => line.amount) <= most_for_work
+  }
+
+  claim if succeeds { pay_for(result, worked) and pay_for_days_off(result, []) }
+  claim if succeeds {
+    every line in result {
+      (line.basis is :base(_, _) | :night_premium(_))
+        and adds_up(line)
+        and follows_contract(line, terms)
+    }
   }
 
   proof stretches.fit_in_the_calendar(worked)
@@ -190,20 +225,6 @@ pub fn itemize(
   }
 
   if night_line(terms, worked) is some(line) { lines.push(line) }
-  lines.append(time_off_lines(terms, days_off))
-  for at, allowance in terms.allowances {
-    invariant if is_modest(terms) {
-      lines.sum(line => line.amount)
-        <= 7 * most_for_time + 31 * terms.allowances[..at].sum(earlier => earlier.amount)
-    }
-
-    invariant pay_for(lines, worked)
-    invariant pay_for_days_off(lines, days_off)
-    invariant grant_allowances(lines, terms.allowances[..at], days, dates_overlap_month)
-
-    lines.push(allowance_line(allowance, days, dates_overlap_month))
-  }
-
   lines
 }
 
@@ -212,8 +233,7 @@ fn base_line(terms: Terms, worked: [Stretch], category: Category) -> Earning? {
   if minutes == 0 { return none }
 
   rate = stretches.base_rate(terms, category) else panic("only a clause gives a category")
-  time = PaidTime { minutes, hourly_pay: terms.hourly.amount, percent: rate.percent }
-  Earning { basis: :base(category, time), amount: price(time), clause: rate.clause }
+  timed_line(terms, minutes, rate, time => :base(category, time))
 }
 
 fn night_line(terms: Terms, worked: [Stretch]) -> Earning? {
@@ -230,8 +250,7 @@ fn night_line(terms: Terms, worked: [Stretch]) -> Earning? {
   if minutes == 0 { return none }
 
   rate = terms.night?.rate else panic("only a clause makes a stretch night")
-  time = PaidTime { minutes, hourly_pay: terms.hourly.amount, percent: rate.percent }
-  Earning { basis: :night_premium(time), amount: price(time), clause: rate.clause }
+  timed_line(terms, minutes, rate, time => :night_premium(time))
 }
 
 // Returns a line for the holidays, and then one for each step that was used, in the contract's
@@ -243,7 +262,7 @@ fn time_off_lines(terms: Terms, days: [DayOff]) -> List<Earning> {
     succeeds and result.sum(line => line.amount) <= most_for_time
   }
 
-  claim if succeeds { pay_for_days_off(result, days) }
+  claim if succeeds { pay_for_days_off(result, days) and pay_for(result, []) }
   claim if succeeds {
     every line in result {
       line.basis is :time_off(_, _) and adds_up(line) and follows_contract(line, terms)
@@ -288,8 +307,18 @@ fn time_off_line(terms: Terms, days: [DayOff], kind: TimeOff) -> Earning {
 
   minutes = days.sum(day => if day.kind == kind { day.minutes } else { 0 })
   rate = time_off.rate_of(terms, kind)
+  timed_line(terms, minutes, rate, time => :time_off(kind, time))
+}
+
+// Prices some minutes at a rate. `basis_of` says what they're paid for.
+fn timed_line(
+  terms: Terms,
+  minutes: Size,
+  take rate: Rate,
+  basis_of: fn(PaidTime) -> Basis,
+) -> Earning {
   time = PaidTime { minutes, hourly_pay: terms.hourly.amount, percent: rate.percent }
-  Earning { basis: :time_off(kind, time), amount: price(time), clause: rate.clause }
+  Earning { basis: basis_of(time), amount: price(time), clause: rate.clause }
 }
 
 // A line is rounded once, so the way that its minutes were divided up can't change the pay.
@@ -300,13 +329,30 @@ fn price(time: PaidTime) -> Money {
     succeeds and result <= most_for_time
   }
 
-  claim if succeeds {
-    result == (time.minutes * time.percent.units * time.hourly_pay + 300_000) / 600_000
-  }
+  claim if succeeds { result == worth_of(time) }
 
   weighted_minutes = time.minutes.checked_mul(time.percent.units) else fail TooLarge {}
   time.hourly_pay.mul_div(weighted_minutes, 60 * terms.whole_in_units, :half_up)
     else fail TooLarge {}
+}
+
+fn allowance_lines(terms: Terms, days: Attendance, dates_overlap_month: Bool) -> List<Earning> {
+  proved require days.present.size <= 31
+
+  // No allowance is paid more than once a day.
+  spec most = 31 * terms.allowances.sum(allowance => allowance.amount)
+
+  claim if most <= Int.max_value() { succeeds and result.sum(line => line.amount) <= most }
+  claim if succeeds {
+    grant_allowances(result, terms.allowances, days, dates_overlap_month)
+  }
+
+  claim if succeeds { pay_for(result, []) and pay_for_days_off(result, []) }
+  claim if succeeds {
+    every line in result { adds_up(line) and follows_contract(line, terms) }
+  }
+
+  terms.allowances.map(allowance => allowance_line(allowance, days, dates_overlap_month))
 }
 
 // An allowance that wasn't earned still gets a line, so that the worker can see its clause.
