@@ -46,8 +46,11 @@ pub fn resolve(terms: Terms, shifts: [Shift]) -> List<Span> {
     spans.push(as_clocked(terms, shift))
   }
 
+  // The shifts are possible just if no two spans overlap.
   prove are_all_separate(spans) == are_possible(shifts)
   spans.sort_by(span => span.start)
+
+  // Sorting doesn't change that, and leaves only neighbors to compare.
   prove are_all_separate(spans) == are_possible(shifts)
   refuse_overlaps(spans)
   estimate_ends(edit spans, terms.estimate.day_minutes)
