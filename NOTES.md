@@ -45,20 +45,17 @@ None.
   it has no dates, and a date under two kinds even if it's a rest day or a holiday.
 
 ### Hours and attendance
-- Every minute of a workday counts toward its daily limit. Only ordinary minutes count toward the
-  weekly limit.
+- Every minute of a workday counts toward its daily limit.
 - When categories pay the same, holiday work comes first, then the rest day, then daily overtime, and
   then weekly.
 - Night is not a base category. Its premium is a share of the ordinary rate, added on top.
 - Breaks are unpaid only if the worker clocks out for them.
 - An estimate runs from the clock-in. It counts toward overtime, and is flagged even if it has no
   minutes.
-- A shift of over 24 hours is paid as clocked.
 - A workday from the first date to the last is an absence if it has no clock-in, no earlier work runs
   past its beginning, and its date isn't a rest day, excused, a holiday or on leave. For this, a shift
   with no clock-out lasts the contract's whole day, or until the next clock-in, even if it's paid for
   less. Only a workday with a clock-in is present, and earns a daily allowance.
-- Work that runs on from an earlier workday doesn't shorten a day off, however long its shift is.
 - Nothing comes before 1 January 0000. So its workday also has that date's earlier hours, and a week
   that began earlier is shown as from that date.
 

@@ -1,23 +1,143 @@
 # wages
 
-Turns a contract's pay rules and a month's clock times into a payslip that a worker can check. It
-labels every worked stretch as ordinary, daily overtime, weekly overtime, rest day or holiday work,
-pays holidays and leave, and returns itemized pay with the clause behind each line.
+This library turns a contract's pay rules and a month's clock times into a payslip that a worker can
+check. It labels every worked stretch as ordinary, daily overtime, weekly overtime, rest day or holiday
+work, pays holidays and leave, and returns itemized pay with the clause behind each line.
 
-It's a Stet library for a payroll service in Go. It sees no names, reads no files and moves no money.
-Its results are codes and numbers, so the service chooses the language.
+It's written in Stet, for a wage office's payroll service in Go. It sees no names, reads no files and
+moves no money. Its results are codes and numbers, so the service chooses the language.
 
-## Try it
-Build the Go package, which needs Go 1.24 and no cgo, and run the small caller in hosts/go:
+It's [proved](#whats-proved) that a payslip pays each worked minute under one base category, keeps
+deductions within the cap and the allowed categories, and flags a missing clock-out without making its
+workday an absence. The Go code is [only tested](#whats-only-tested). Before you pay anybody, read the
+[limits that can cost somebody money](#limits-that-can-cost-somebody-money).
+
+## Get a payslip
+You need Go 1.24, and no cgo. From this folder, build the Go package and start a module that uses it:
 
     stet release --lib go wages.stet -o dist/go
-    cd hosts/go
-    go run . sample/contract.txt sample/january.json
-    go test .
+    mkdir dist/example
+    cd dist/example
+    go mod init example
+    go mod edit -require stet/wages@v0.0.0 -replace stet/wages=../go
 
-That prints [this payslip](hosts/go/sample/payslip.txt). The files in sample/leave give
-[one with holidays and leave](hosts/go/sample/leave/payslip.txt), and those in sample/joiner
-[one for a worker who joins in mid-month](hosts/go/sample/joiner/payslip.txt).
+Save this program there as main.go. It pays one ten-hour shift, and deducts an advance.
+
+```go
+package main
+
+import (
+	"fmt"
+	"log"
+
+	"stet/wages"
+)
+
+const source = `1: wages are in AED with 2 decimals
+2: pay 12.00 an hour
+3: a missing clock-out makes the day up to 8:00
+4: overtime after 8:00 a day pays 125%
+5: deductions take at most 10% of gross pay
+6: may deduct advance`
+
+func main() {
+	contract, err := wages.Compile(source) // Goroutines can share it.
+	if err != nil {
+		log.Fatal(err) // A wages.BadContract has the line and the mistake.
+	}
+	defer contract.Close()
+
+	day := wages.TimeDate{Year: 2027, Month: 1, Day: 4}
+	slip, err := contract.Payslip(wages.Timesheet{
+		Month:        wages.TimeYearMonth{Year: 2027, Month: 1},
+		CompleteFrom: wages.TimeDate{Year: 2026, Month: 12, Day: 31}, // No shift since is left out.
+		Shifts: []wages.Shift{{
+			ClockIn:  wages.ClockTime{Date: day, Hour: 6},
+			ClockOut: &wages.ClockTime{Date: day, Hour: 16}, // Or nil, if it's missing.
+		}},
+		Deductions: []wages.Request{{Category: "advance", Amount: 2000}},
+	})
+	if err != nil {
+		log.Fatal(err)
+	}
+	for _, line := range slip.Earnings {
+		fmt.Printf("%d by clause %s: %s\n", line.Amount, line.Clause.Reference, line.Clause.Text)
+	}
+	fmt.Printf("gross %d, deducted %d, net %d\n", slip.Gross, slip.Deducted, slip.Net)
+}
+```
+
+Then `go run .` prints the pay in fils. The cap lets only 12.60 of the 20.00 be deducted.
+
+```text
+9600 by clause 2: pay 12.00 an hour
+3000 by clause 4: overtime after 8:00 a day pays 125%
+gross 12600, deducted 1260, net 11340
+```
+
+The small caller in hosts/go reads a worker's record and prints a whole payslip. In that folder,
+`go test .` runs its tests, and `go run . sample/contract.txt sample/january.json` prints
+[this one](hosts/go/sample/payslip.txt). Other samples have
+[holidays and leave](hosts/go/sample/leave/payslip.txt), and
+[a worker who joins in mid-month](hosts/go/sample/joiner/payslip.txt).
+
+### What to pass
+- Amounts are in the currency's smallest unit, and times are on the site's own clock.
+- Pass every shift from the date that `contract.NeededFrom(month)` returns, and any earlier one that
+  was clocked out on or after it. The month's first week and first night may begin in the month
+  before. Only the shifts of the month's workdays are paid.
+- A month's timesheet runs until the workday begins on the next 1st. If that's at 12:00, January
+  needs every shift that was clocked in before 12:00 on 1 February.
+- Pass the next month's first shift too if you have it. Without it, an estimate on the last night can
+  run into that shift. Both months would pay for those minutes, and the week that they share could
+  pass its limit. Neither payslip is refused, and both flag the estimate for the office to settle.
+- In `Holidays`, pass every public holiday from `NeededFrom` to the month's last date, or to the date on
+  which its last shift ends if that's later. A shift with no clock-out may last a day. Holidays before
+  the 1st change the first week's count, and those after the month's end price its last night. More do
+  no harm, so it's simplest to give every worker and every month the same calendar.
+- In `Employment`, pass the worker's `FirstDate` and `LastDate`, or leave either nil. Excusing the other
+  dates isn't the same, since a holiday that's only excused is still paid. A new worker's timesheet
+  still has to be complete from `NeededFrom`, even if it has no shifts that early.
+- In `Leave`, pass each kind once, with its `Dates` and the days `UsedBefore` this month. That's the
+  `After` in last month's `slip.LeaveUsed`, until you decide that the count restarts. It can restart
+  only on a 1st, since a timesheet has one count for each kind. A date that's repeated in a list counts
+  once.
+- The library can't tell a missing `UsedBefore` or `Amount` from 0. So refuse a record that lacks one as
+  you read it, as hosts/go/main.go does. It names a key that's left out or null, even for leave with no
+  dates, and accepts a written 0.
+
+`Payslip` fails with a `BadShift`, `BadLeave`, `StartsTooLate`, `TooLarge` or `BadEmployment`, and with
+`ErrInvalidArgument` for a value such as 30 February, a negative deduction, or a count of days used
+that's negative or over 2^56.
+
+### What to show
+A worker needs more than the earnings, deductions and stretches to check a payslip.
+
+- Show the dates in `slip.Employment`, which are those that were given, under the heading.
+- Show `slip.DayOff`, which is clause 7.1 or nil, with `slip.DaysOff` and `slip.LeaveUsed`.
+- Show `slip.Workday` and `slip.FirstWeek` above the hours, unless they're nil. `FirstWeek` is there if
+  the contract has weekly overtime and the 1st's week began earlier. It has that week's first date, the
+  ordinary minutes of its workdays before the 1st, estimates included, and the weekly clause.
+- Name the `Workday` of each stretch that's on another date, whether or not the contract has a workday
+  clause. The times alone don't show which day and week it counts toward.
+- Show `slip.Flags` to the office. The pay may change once they're settled.
+
+## Limits that can cost somebody money
+- A clock-in just before the workday begins can lose a holiday's pay, or have it paid as both work and a
+  day off, since the whole shift belongs to the workday before.
+- Holiday work doesn't count toward the weekly limit, since only ordinary minutes do. So a holiday can
+  take away that week's overtime.
+- A part day of leave uses a whole day. That can lower the month's pay, by moving a later day into a
+  step that pays less.
+- Leave is paid and used on dates that one long shift runs through, since work that runs on from an
+  earlier workday never shortens a day off.
+- A shift of up to 24 hours isn't flagged as long, even if the next morning's swipe closed it. A longer
+  one is flagged, but both are paid as clocked.
+- If a shift was longer than the contract's day and its clock-out is missing, the next day can be an
+  absence.
+- Leave that's dated in the wrong month is ignored without a word, so the date that was meant can be an
+  absence.
+- Unpaid leave keeps the attendance allowance, even for a whole month.
 
 ## Write a contract
 Each line is one clause: its number, a colon, a space and a rule. The number's first visible character
@@ -108,67 +228,6 @@ is included. Either may lie outside the month.
 - A timesheet is refused if its last date is before its first, or else if its month is wholly outside
   the dates and has no shift. Any other refusal comes first.
 
-## Call it from Go
-In your go.mod, require `stet/wages` and replace it with the built folder, as hosts/go/go.mod does.
-
-```go
-contract, err := wages.Compile(source) // Goroutines can share it.
-if err != nil {
-	return err // A wages.BadContract has the line and the mistake.
-}
-defer contract.Close()
-
-day := wages.TimeDate{Year: 2027, Month: 1, Day: 4}
-slip, err := contract.Payslip(wages.Timesheet{
-	Month:        wages.TimeYearMonth{Year: 2027, Month: 1},
-	CompleteFrom: wages.TimeDate{Year: 2026, Month: 12, Day: 26},
-	Shifts: []wages.Shift{{
-		ClockIn:  wages.ClockTime{Date: day, Hour: 6},
-		ClockOut: &wages.ClockTime{Date: day, Hour: 16}, // Or nil, if it's missing.
-	}},
-	Deductions: []wages.Request{{Category: "advance", Amount: 2000}},
-})
-if err != nil {
-	return err
-}
-fmt.Println(slip.Gross, slip.Deducted, slip.Net) // 54625 2000 52625
-```
-
-- Amounts are in the currency's smallest unit, and times are on the site's own clock.
-- Pass every shift from the date that `contract.NeededFrom(month)` returns, and any earlier one that
-  was clocked out on or after it. The month's first week and first night may begin in the month
-  before. Only the shifts of the month's workdays are paid.
-- A month's timesheet runs until the workday begins on the next 1st. If that's at 12:00, January
-  needs every shift that was clocked in before 12:00 on 1 February.
-- Pass the next month's first shift too if you have it. Without it, an estimate on the last night can
-  run into that shift. Both months would pay for those minutes, and the week that they share could
-  pass its limit. Neither payslip is refused, and both flag the estimate for the office to settle.
-- In `Holidays`, pass every public holiday from `NeededFrom` to the month's last date, or to the date on
-  which its last shift ends if that's later. A shift with no clock-out may last a day. Holidays before
-  the 1st change the first week's count, and those after the month's end price its last night. More do
-  no harm, so it's simplest to give every worker and every month the same calendar.
-- In `Employment`, pass the worker's `FirstDate` and `LastDate`, or leave either nil. Excusing the other
-  dates isn't the same, since a holiday that's only excused is still paid. A new worker's timesheet
-  still has to be complete from `NeededFrom`, even if it has no shifts that early.
-- In `Leave`, pass each kind once, with its `Dates` and the days `UsedBefore` this month. That's the
-  `After` in last month's `slip.LeaveUsed`, until you decide that the count restarts. It can restart
-  only on a 1st, since a timesheet has one count for each kind. A date that's repeated in a list counts
-  once, and leave that's dated outside the month is ignored.
-- The library can't tell a missing `UsedBefore` or `Amount` from 0. So refuse a record that lacks one as
-  you read it, as hosts/go/main.go does. It names a key that's left out or null, even for leave with no
-  dates, and accepts a written 0.
-- Show the dates in `slip.Employment`, which are those that were given, under the heading.
-- Show `slip.DayOff`, which is clause 7.1 or nil, with `slip.DaysOff` and `slip.LeaveUsed`.
-- Show `slip.Workday` and `slip.FirstWeek` above the hours, unless they're nil. `FirstWeek` is there if
-  the contract has weekly overtime and the 1st's week began earlier. It has that week's first date, the
-  ordinary minutes of its workdays before the 1st, estimates included, and the weekly clause.
-- Name the `Workday` of each stretch that's on another date, whether or not the contract has a workday
-  clause. The times alone don't show which day and week it counts toward.
-- Show `slip.Flags` to the office. The pay may change once they're settled.
-- `Payslip` fails with a `BadShift`, `BadLeave`, `StartsTooLate`, `TooLarge` or `BadEmployment`, and with
-  `ErrInvalidArgument` for a value such as 30 February, a negative deduction, or a count of days used
-  that's negative or over 2^56.
-
 ## What's proved
 The claims are in wages.stet, on `Compile`, `NeededFrom` and `Payslip`. None of those can panic, short
 of running out of memory. core/promises.stet, core/months.stet and the files in core/ that end in
@@ -194,7 +253,7 @@ them are only tested, and three words pass for a number whatever they say. So
 A valid one can still fail with `TooLarge`, but only under a contract with a rate over 1,000%, or, in
 the smallest unit, hourly pay over 10^9 or allowances that add up to over 10^15.
 
-On every payslip, whenever the workday begins and wherever the first and last dates lie:
+These hold on every payslip, whenever the workday begins and wherever the first and last dates lie:
 
 - **Each minute is paid once.** The stretches have every clocked or estimated minute of the shifts that
   began in the month's workdays, and no others. Each minute is in one stretch, which has one base
@@ -229,12 +288,12 @@ On every payslip, whenever the workday begins and wherever the first and last da
 - **Work outside the first and last dates is flagged.** Each of the month's shifts on such a workday has
   one flag for that, which follows any other that it has. Nothing else is flagged.
 - **A workday with a missing clock-out is never an absence.** Nor does it make another day one, if the
-  shift really fitted in the contract's day. After a longer shift, the next day can be marked absent.
+  shift really fitted in the contract's day.
 - **A missing clock-out is paid by an estimate,** if its workday is in the month. That makes the workday
   up to the contract's length, and adds nothing to a day that's already full. It stops sooner only at
   the next clock-in, or the end of the year 9999.
 
-On two months' payslips under one contract:
+These hold for two months' payslips under one contract:
 
 - **No minute is paid in both,** if the earlier timesheet has the later month's first shift. For
   clocked minutes, it's also enough that the later timesheet has the earlier month's shifts that were
@@ -249,29 +308,27 @@ Both also rely on Stet's calendar, on what it counts as a letter or a digit, and
 into lines and words.
 
 ## What's only tested
-- That a well-formed contract is accepted and one that repeats a clause is refused, on random contracts
-  (tests/contracts.tests). The other refusals, and the line and mistake that each names, by examples.
-- That any visible letter or digit of Unicode can begin a clause's number, apart from the Arabic
-  tatweel (ـ, U+0640), which Unicode counts as a letter, but is typed as a dash (tests/contracts.tests).
-- That a clause with a mistyped colon is refused when a comment or another clause follows it on the
-  line, and that only a digit can follow a # in a number (tests/contracts.tests).
-- That an odd line break can't hide a clause, nor an invisible character make one of a comment
-  (tests/contracts.tests).
-- That settling a doubtful shift can't change a payslip that didn't flag it (tests/months.tests).
-- That the shifts and holidays asked for under "Call it from Go" are enough: more can't change the pay,
-  and with them two months agree on the days that they share (tests/months.tests).
-- Which of two missing clock-outs on one day gets the minutes, that each category is rounded on a single
-  line, the order of the lines, and the list of other months' shifts. These are compared with a separate
-  minute-by-minute model of the payslip, on random contracts and months (tests/model.tests).
-- Which shift, kind or date a refused timesheet's error names, and that `TooLarge` comes before
-  `BadEmployment`, by examples.
-- That dates which take in the whole month give the same payslip as none, by examples, and that the
-  dates never change the stretches or the other flags, on random months (tests/employment.tests).
-- Reading and writing a clock time as text, such as `2027-01-05 06:00` (core/clock.tests).
-- That each stretch's workday can be read from the printed payslip, on random months
-  (hosts/go/main_test.go).
-- The Go that's generated from the Stet source, the memory that compiling takes, and the caller, which
-  reads the records and prints the payslip. The proofs are about the Stet source.
+- Random contracts show that a well-formed one is accepted, and that a repeated clause or a mistyped
+  colon is refused, even with a comment or another clause after it (tests/contracts.tests). Examples
+  cover the other refusals, and the line and mistake that each names.
+- The same file tests that any visible letter or digit of Unicode can begin a clause's number, apart
+  from the Arabic tatweel (ـ, U+0640), which is typed as a dash. It also tests that only a digit can
+  follow a # in a number, that an odd line break can't hide a clause, and that an invisible character
+  can't make one of a comment.
+- Random months show that settling a doubtful shift can't change a payslip that didn't flag it. They
+  also show that the shifts and holidays under "What to pass" are enough: more can't change the pay, and
+  with them two months agree on the days that they share (tests/months.tests).
+- A separate minute-by-minute model checks which of two missing clock-outs on one day gets the minutes,
+  that each category is rounded on a single line, the order of the lines, and the list of other months'
+  shifts, on random contracts and months (tests/model.tests).
+- Examples show which shift, kind or date a refused timesheet's error names, that `TooLarge` comes before
+  `BadEmployment`, and that dates which take in the whole month give the same payslip as none. Random
+  months show that the dates never change the stretches or the other flags (tests/employment.tests).
+- Clock times are written and read back as text, such as `2027-01-05 06:00` (core/clock.tests).
+- The proofs are about the Stet source. The tests in hosts/go cover the Go that's generated from it, the
+  memory that compiling takes, and the caller, which reads the records and prints the payslip. They read
+  each stretch's workday back from the printed payslips of random months. test/hosts.sh runs them, and
+  the program on this page.
 
 Overflow is checked on every call, and gives `TooLarge`. Nothing can check that the caller passed every
 shift and holiday, or the true count of leave used.
