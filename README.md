@@ -114,7 +114,8 @@ that's negative or over 2^56.
 A worker needs more than the earnings, deductions and stretches to check a payslip.
 
 - Show the dates in `slip.Employment`, which are those that were given, under the heading.
-- Show `slip.DayOff`, which is clause 7.1 or nil, with `slip.DaysOff` and `slip.LeaveUsed`.
+- Show `slip.DaysOff` and `slip.LeaveUsed` with `slip.DayOff`, which is the clause that gives a day off
+  its length, or nil.
 - Show `slip.Workday` and `slip.FirstWeek` above the hours, unless they're nil. `FirstWeek` is there if
   the contract has weekly overtime and the 1st's week began earlier. It has that week's first date, the
   ordinary minutes of its workdays before the 1st, estimates included, and the weekly clause.
